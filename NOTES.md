@@ -1,0 +1,56 @@
+# Notes
+
+## Open questions about the brief
+Each has an answer for now, which the app follows.
+
+- **Does "a tie goes to the lead" mean that the lead picks?** We take it so. The lead takes no side and has no ballot in their own dispute, and picks an option once the count is level. A count of 0 to 0 is a tie too, so a lead who closes a vote before anyone has voted decides alone, and the result shows that.
+- **What if one side won't accept any summary?** Nobody can overrule them, since the brief lets only an opponent grant a ballot. Each return needs a signed note, which the lead can read.
+- **May a latecomer join once sides are locked?** No. Otherwise a friend could join the other side just to accept a summary.
+- **Is the vote secret?** We take it so, since it's easier to change your mind in private. In a small room the totals can still give a vote away.
+- **Should the app be in Polish?** Its own words are in English, as the brief's are. What people write can be in any language.
+
+## Rules that must always hold
+### Who may see and do what
+- Only people who were invited can sign in. A visitor sees nothing of the story.
+- A **writer** sees every dispute, who started on which side and why, who has earned a ballot, and who has voted.
+- A **narrative lead** can also post a dispute, and invite and disable writers. They take part as a writer in other leads' disputes.
+- An **admin** is a lead who also gives out roles, and can take over an open dispute in which they have no side.
+- Only a dispute's own lead edits it, moves it on, withdraws it or breaks its tie.
+- Nobody takes a side, writes a summary, reviews one or votes in someone else's name.
+- Until sides lock, only its author reads a summary. Then their opponents and the lead do too. The rest read it once the vote is over, so that nobody copies an ally's.
+- Nobody, not even the lead or an admin, is shown how someone else voted, or any count before the vote closes.
+
+### Sides
+- A dispute goes from taking sides, to reviewing summaries, to voting, to its result, and never back.
+- The question and its options don't change under a writer who has taken a side.
+- Once summaries are being reviewed, nobody takes, changes or leaves a side.
+- Reviews don't start until each side has a writer.
+- The lead has no side in their own dispute.
+
+### Summaries
+- Only someone who started on the opposite side accepts or returns a summary.
+- An acceptance or a return of outdated wording is refused.
+- Rewording a summary takes away its acceptance. Nothing else does, so an opponent can't take a ballot back.
+- A summary is returned only with a note.
+
+### The vote
+- A writer can vote only while their current summary is accepted.
+- A ballot counts only if, when the vote closes, someone who started on the opposite side has accepted that writer's current summary. Each such ballot counts once.
+- The option with more counted ballots wins. The lead decides a tie, and only a tie.
+- A writer changed their mind if their counted ballot is for the option that they didn't start on.
+- A result never changes.
+
+## Other rules that a user would notice
+- One opponent's acceptance is enough, even if another has returned the same wording. An accepted wording takes no more reviews.
+- An opponent returns each wording at most once, and can still accept it afterward.
+- Summaries can still be written and reviewed during the vote, so a latecomer to the review can earn a ballot.
+- A writer can change their vote until the vote closes.
+- If a writer rewords their summary after voting, their ballot is kept, and counts again once the new wording is accepted.
+- Saving a summary with the same words changes nothing.
+- Changing or leaving a side discards the writer's argument and draft summary, which were about the other option.
+- Drafts from before sides lock aren't kept. Every later wording is, with its reviews.
+- A writer's own argument locks with the sides, so that the case to be summarized holds still.
+- There are no deadlines. The lead moves a dispute on, and is told first who would be left out.
+- The lead can withdraw a dispute until its vote closes. It stays on record, and its ballots are never counted.
+- A writer who is disabled keeps their side, their reviews and their ballot.
+- A lead who is made a writer can no longer run their disputes, which wait for an admin to take them over.
