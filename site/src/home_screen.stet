@@ -1,0 +1,49 @@
+// The first screen, which lists the open disputes.
+import icons { Icon }
+import widgets/relative_time { RelativeTime }
+import ../../share/proposal { Side }
+import ../../src/account
+import ../../src/disputes { Listed }
+import ./layout { Shell }
+import ./parts { OptionLabel }
+
+view HomeScreen() at "/" in Shell {
+  live listed = await Server.disputes.list()
+  live is_lead = await Server.account.is_lead()
+
+  <title>"Open disputes"</title>
+  <header>
+    <hgroup>
+      <h1>"Open disputes"</h1>
+      <p>"Take a side, state theirs fairly, and then vote."</p>
+    </hgroup>
+    if @is_lead {
+      <a class="button primary" href="/disputes/new"><Icon name={icons.plus}/>"Post a dispute"</a>
+    }
+  </header>
+  if @listed.is_empty() {
+    <div class="empty">
+      <Icon name={icons.feather}/>
+      <h2>"No open disputes"</h2>
+      <p>"When the room splits over a turn in the plot, the lead posts the two options here."</p>
+    </div>
+  }
+  <div class="cards">
+    for dispute in @listed { <DisputeCard dispute={dispute}/> }
+  </div>
+}
+
+view DisputeCard(dispute: Listed) {
+  <article class="card dispute-card">
+    <h3>{dispute.proposal.question}</h3>
+    <ul>
+      for side in Side.all key side {
+        <li><OptionLabel proposal={dispute.proposal} side={side}/></li>
+      }
+    </ul>
+    <small class="muted">
+      "Led by {dispute.lead} · "
+      <RelativeTime at={dispute.posted_at} is_past={true}/>
+    </small>
+  </article>
+}

@@ -1,0 +1,60 @@
+import test_tabs { css }
+import server/scenarios { anonymous, kill, start, wait }
+import ../share/proposal { PlotOption }
+import ./account { joined }
+import ./main { play }
+import ./people { invited }
+
+with scenarios
+
+pub fn companion() -> Proposal {
+  Proposal {
+    question: "Does Jagna survive the siege?",
+    background: "Act 3 opens the morning after the gate falls.",
+    a: PlotOption { name: "She dies", pitch: "She holds the gate alone." },
+    b: PlotOption { name: "She lives", pitch: "She's pulled from the rubble." },
+  }
+}
+
+test "a lead posts a dispute, and writers see the newest first" with test_tabs {
+  play(() => {
+    (lena, _) = invited("lena", :lead)
+    writer = joined("ania").open_tab("/")
+    expect writer.is_visible("No open disputes") and not writer.is_visible("Post a dispute")
+    _ = lena.send(Server.disputes.post(companion()))
+
+    tab = lena.open_tab("/", browser: "lena")
+    tab.click("Post a dispute")
+    tab.type("Question", "Who burned the mill?")
+    tab.type("Option A", "The miller")
+    tab.type("Option B", "the MILLER")
+    tab.click("Post")
+    expect tab.is_visible("Give the two options different names.")
+    tab.type("Option B", "Żmij")
+    tab.click("Post")
+
+    wait(15s)
+    expect writer.texts(css(".dispute-card h3"))
+      == ["Who burned the mill?", "Does Jagna survive the siege?"]
+    expect writer.texts(css(".option-name")) == ["The miller", "Żmij", "She dies", "She lives"]
+  })
+}
+
+test "a writer can't post a dispute, and a visitor sees none" {
+  play(() => {
+    expect joined("ania").send(Server.disputes.post(companion())) fails e and e.kind is :forbidden
+    expect anonymous().send(Server.disputes.list()) fails e and e.kind is :signed_out
+  })
+}
+
+test "a dispute is posted once, even if it's sent again after the server is killed" {
+  play(() => {
+    (lena, _) = invited("lena", :lead)
+    same_call = lena.with_header("idempotency-key", "k1")
+    id = same_call.send(Server.disputes.post(companion()))
+    kill()
+    start([])
+    expect same_call.send(Server.disputes.post(companion())) == id
+    expect lena.send(Server.disputes.list()).size == 1
+  })
+}

@@ -1,0 +1,42 @@
+// These tests break each rule on purpose. The mutations never do, so nothing else would notice if a
+// rule were weakened or removed.
+import server/saved_state
+import ./disputes { companion }
+import ./state { Dispute }
+
+// Lena leads the dispute "d". She and Marek are leads, and everyone else is a writer.
+fn sample() -> State {
+  var db = State {}
+  db.disputes.insert("d", led_by("lena"))
+  db
+}
+
+fn led_by(lead_id: Str) -> Dispute {
+  Dispute { proposal: companion(), lead_id, posted_at: Moment.epoch() }
+}
+
+table role_of(user_id: Str) -> Role {
+  "lena" or "marek" => :lead
+  else              => :writer
+}
+
+// Returns whether the rules let this user make this edit.
+fn allows(before: State, user_id: Str, make_edit: fn(edit State)) -> Bool {
+  var after = copy before
+  var tx = saved_state.fake_tx(user_id, Moment.epoch(), role_of(user_id).rank())
+  make_edit(edit after)
+  saved_state.run_rules(before, after, edit tx)
+  tx.broken_rule is none
+}
+
+test "only a lead can set someone else's name" {
+  expect allows(sample(), each("ania", "lena"), db => db.names.put("ania", "Ania"))
+  expect not allows(sample(), "bartek", db => db.names.put("ania", "Ania"))
+}
+
+test "only a lead posts a dispute, in their own name, and nobody removes one" {
+  expect allows(sample(), "marek", db => db.disputes.put("new", led_by("marek")))
+  expect not allows(sample(), "marek", db => db.disputes.put("new", led_by("lena")))
+  expect not allows(sample(), "ania", db => db.disputes.put("new", led_by("ania")))
+  expect not allows(sample(), "lena", db => db.disputes.remove("d"))
+}
