@@ -18,6 +18,7 @@ h2 { font-size: 1.375rem }
 
 /* What the writers wrote is set like a manuscript, with their own line breaks. */
 .prose { font: 1.0625rem/1.5 var(--font-heading); white-space: pre-wrap; overflow-wrap: anywhere }
+.background { max-width: 46rem }
 textarea.prose { min-height: 6rem }
 
 /* Amber and blue stay apart for color-blind readers, and each option has its letter too. */

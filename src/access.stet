@@ -1,9 +1,54 @@
 // Who may see and do what. Queries and mutations get their rows from these functions, and don't
 // test the user themselves.
+import calls
 import server/backend { User }
+import ./roles { Role }
 import ./state { Dispute, State }
 
 // Everyone who has an account was invited to the writers' room, so each may see every dispute.
 pub fn disputes_newest_first(db: State, _user: User) -> List<(Text, Dispute)> {
   db.disputes.all().reversed().to_list()
+}
+
+pub fn dispute_to_read(db: State, _user: User, id: Str) -> Dispute {
+  db.disputes.get(id) else fail calls.not_found("There's no such dispute.")
+}
+
+pub fn check_may_post(user: User) {
+  if user.role < Role.lead.rank() {
+    fail calls.forbidden("Only a narrative lead can post a dispute.")
+  }
+}
+
+// What someone is to one dispute.
+pub type Part = lead | writer | onlooker
+
+pub fn part_in(db: State, user: User, id: Str, dispute: Dispute) -> Part {
+  if dispute.lead_id == user.id { return :lead }
+  if db.stances.has((id, user.id)) { :writer } else { :onlooker }
+}
+
+pub type Action = take_side | argue
+
+// Returns the dispute if `user` may do `action` in it now. Otherwise the page shows why not.
+pub fn dispute(db: State, user: User, id: Str, action: Action) -> Dispute {
+  saved = dispute_to_read(db, user, id)
+  if refusal(db, user, id, saved, action) is some(reason) { fail calls.forbidden(reason) }
+  saved
+}
+
+// The page draws its buttons from this, so it offers only what the server would allow.
+pub fn allowed(db: State, user: User, id: Str, saved: Dispute) -> List<Action> {
+  Action.all.filter(action => refusal(db, user, id, saved, action) is none)
+}
+
+fn refusal(db: State, user: User, id: Str, saved: Dispute, action: Action) -> Str? {
+  wrong_person(action, part_in(db, user, id, saved))
+}
+
+// The first row that matches wins.
+table wrong_person(action: Action, part: Part) -> Str? {
+  :take_side or :argue | :lead     => "You lead this dispute, so you take no side in it."
+  :argue               | :onlooker => "You haven't taken a side in this dispute."
+  :take_side or :argue | _         => none
 }

@@ -1,7 +1,7 @@
 // Posting a dispute, and listing them.
 import calls
 import unicode
-import server/backend { Staff, Tx, User }
+import server/backend { Tx, User }
 import ../share/proposal { Proposal }
 import ./access
 import ./account
@@ -19,10 +19,11 @@ export query list(user: User, db: State) -> List<Listed> {
 }
 
 // Returns the new dispute's id.
-export mutation post(lead: Staff, edit db: State, edit tx: Tx, proposal: Proposal) -> Text {
+export mutation post(user: User, edit db: State, edit tx: Tx, proposal: Proposal) -> Text {
+  access.check_may_post(user)
   check_options_differ(proposal)
   id = tx.new_id()
-  db.disputes.insert(id, Dispute { proposal, lead_id: lead.id, posted_at: tx.now })
+  db.disputes.insert(id, Dispute { proposal, lead_id: user.id, posted_at: tx.now })
   id
 }
 

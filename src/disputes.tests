@@ -1,20 +1,11 @@
 import test_tabs { css }
 import server/scenarios { anonymous, kill, start, wait }
-import ../share/proposal { PlotOption }
 import ./account { joined }
 import ./main { play }
 import ./people { invited }
+import ./studio { companion }
 
 with scenarios
-
-pub fn companion() -> Proposal {
-  Proposal {
-    question: "Does Jagna survive the siege?",
-    background: "Act 3 opens the morning after the gate falls.",
-    a: PlotOption { name: "She dies", pitch: "She holds the gate alone." },
-    b: PlotOption { name: "She lives", pitch: "She's pulled from the rubble." },
-  }
-}
 
 test "a lead posts a dispute, and writers see the newest first" with test_tabs {
   play(() => {

@@ -1,23 +1,30 @@
-// How saved data may change. `State.rules` runs all of these on every change, and `stet prove`
-// shows that no mutation breaks one that's followed by `proved require`. The mutations still refuse
-// a call themselves, in words that suit the person who made it.
-import server/saved_state { Tx }
+// How saved data may change. Each method says whether a change kept one rule, and `State.rules`
+// runs them all. The mutations still refuse a call themselves, in words that suit whoever made it.
 import ./roles { Role }
 import ./state { State }
 
-pub fn check_names(before: State, after: State, edit tx: Tx) {
-  is_own_name = after.names.all_changes(before.names, (id, _, _) => id == tx.user_id)
-  tx.guard_rule(
-    "only a lead can set someone else's name",
-    is_own_name or tx.role >= Role.lead.rank(),
-  )
+pub data Change { before: read State, after: read State, user_id: Str, role: Int }
+
+pub fn Change.names_are_own(self) -> Bool {
+  @role >= Role.lead.rank() or @after.names.all_changes(@before.names, (id, _, _) => id == @user_id)
 }
 
-pub fn check_disputes(before: State, after: State, edit tx: Tx) {
-  is_by_its_lead = after.disputes.all_changes(before.disputes, (_, _, dispute) => {
-    dispute?.lead_id == tx.user_id and tx.role >= Role.lead.rank()
-  })
+// ## Disputes
 
-  kept_lead = tx.keeps_rule("only its lead posts or changes a dispute", is_by_its_lead)
-  proved require kept_lead
+pub fn Change.is_by_lead(self) -> Bool {
+  @after.disputes.all_changes(@before.disputes, (_, _, dispute) => {
+    dispute?.lead_id == @user_id and @role >= Role.lead.rank()
+  })
+}
+
+// ## Sides
+
+pub fn Change.sides_are_own(self) -> Bool {
+  @after.stances.all_changes(@before.stances, (seat, _, _) => seat.1 == @user_id)
+}
+
+pub fn Change.lead_has_no_side(self) -> Bool {
+  @after.stances.all_changes(@before.stances, (seat, _, stance) => {
+    stance is none or (@after.disputes.get(seat.0) is some(dispute) and dispute.lead_id != seat.1)
+  })
 }

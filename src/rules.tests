@@ -1,8 +1,8 @@
 // These tests break each rule on purpose. The mutations never do, so nothing else would notice if a
 // rule were weakened or removed.
 import server/saved_state
-import ./disputes { companion }
-import ./state { Dispute }
+import ./studio { companion }
+import ./state { Dispute, Stance }
 
 // Lena leads the dispute "d". She and Marek are leads, and everyone else is a writer.
 fn sample() -> State {
@@ -39,4 +39,12 @@ test "only a lead posts a dispute, in their own name, and nobody removes one" {
   expect not allows(sample(), "marek", db => db.disputes.put("new", led_by("lena")))
   expect not allows(sample(), "ania", db => db.disputes.put("new", led_by("ania")))
   expect not allows(sample(), "lena", db => db.disputes.remove("d"))
+}
+
+test "a writer takes only their own side, and the lead takes none" {
+  stance = Stance { side: :a }
+  expect allows(sample(), "ewa", db => db.stances.put(("d", "ewa"), stance))
+  expect not allows(sample(), "lena", db => db.stances.put(("d", "ewa"), stance))
+  expect not allows(sample(), "lena", db => db.stances.put(("d", "lena"), stance))
+  expect not allows(sample(), "ewa", db => db.stances.put(("missing", "ewa"), stance))
 }

@@ -3,7 +3,7 @@
 import server/members
 import server/saved_state
 import server/store
-import ../share/proposal { Proposal }
+import ../share/proposal { Proposal, Prose, Side }
 import ./roles { Role }
 import ./rules
 
@@ -13,10 +13,17 @@ pub type UserName = Text
 
 pub data Dispute { proposal: Proposal, lead_id: Text, posted_at: Moment }
 
+// The side that a writer starts on, and why. Their opponents' summaries are of these arguments.
+pub data Stance { side: Side, argument: Prose = "" }
+
+// One writer's place in one dispute: the dispute's id, and then the writer's.
+pub type Seat = (Text, Text)
+
 pub type State {
   // By user id. Show these to others, and not email addresses.
   pub names: store.Table<Text, UserName> = store.Table(),
   pub disputes: store.Table<Text, Dispute> = store.Table(),  // by id
+  pub stances: store.Table<Seat, Stance> = store.Table(),
 }
 
 pub State is store.Tables
@@ -40,11 +47,24 @@ pub State is saved_state.Stored {
   staff_role = Role.lead.rank()  // The lowest rank for an export that takes `Staff`.
 
   // This runs after every change, whichever mutation or job made it. If a rule is broken, nothing
-  // is saved.
+  // is saved. `stet prove` shows that no mutation breaks one that has a `proved require`.
   fn rules(before: State, after: State, edit tx: saved_state.Tx) {
     // A new table won't compile until it's listed here, as a reminder to give it rules.
-    State { names: _, disputes: _ } = after
-    rules.check_names(before, after, edit tx)
-    rules.check_disputes(before, after, edit tx)
+    State { names: _, disputes: _, stances: _ } = after
+    user_id = copy tx.user_id
+    change = rules.Change { before, after, user_id, role: tx.role }
+    tx.guard_rule("only a lead can set someone else's name", change.names_are_own())
+
+    kept_lead = tx.keeps_rule("only its lead changes a dispute", change.is_by_lead())
+    proved require kept_lead
+
+    kept_own_sides = tx.keeps_rule("nobody takes a side for another", change.sides_are_own())
+    proved require kept_own_sides
+    kept_neutral = tx.keeps_rule("the lead takes no side", change.lead_has_no_side())
+    proved require kept_neutral
   }
+}
+
+pub fn State.starting_side(self, dispute_id: Str, writer_id: Str) -> Side? {
+  @stances.get((dispute_id, writer_id))?.side
 }

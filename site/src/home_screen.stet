@@ -35,7 +35,7 @@ view HomeScreen() at "/" in Shell {
 
 view DisputeCard(dispute: Listed) {
   <article class="card dispute-card">
-    <h3>{dispute.proposal.question}</h3>
+    <h3><a href="/disputes/{dispute.id}">{dispute.proposal.question}</a></h3>
     <ul>
       for side in Side.all key side {
         <li><OptionLabel proposal={dispute.proposal} side={side}/></li>

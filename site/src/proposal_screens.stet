@@ -19,9 +19,9 @@ view NewDisputeScreen() at "/disputes/new" in Shell {
     edits={edit @draft}
     key={1}
     on.submit={
-      _ = await Server.disputes.post(form)
+      id = await Server.disputes.post(form)
       form.reset()
-      router.push("/")
+      router.push("/disputes/{id}")
     }
   >
     <ProposalFields draft={edit @draft}/>

@@ -1,0 +1,14 @@
+// Picks out the writers in a dispute that a part of the screen is about.
+import locale
+import ../../share/proposal { Side }
+import ../../src/room { Room, Writer }
+
+// Returns the person who is looking, if they've taken a side.
+pub fn me(dispute: Room) -> Writer? { dispute.writers.first_where(writer => writer.is_me) }
+
+// Returns those who started on this side, in the order of their names.
+pub fn on_side(dispute: Room, side: Side) -> List<Writer> {
+  var found = dispute.writers.filter(writer => writer.side == side)
+  locale.sort_by(edit found, writer => writer.name)
+  found
+}

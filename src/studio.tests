@@ -1,0 +1,51 @@
+// The people and the dispute that the scenes share.
+import calls { Seen }
+import test_tabs { BrowserTab }
+import server/scenarios { TestClient }
+import ../share/proposal { PlotOption, Proposal, Side }
+import ./account { joined }
+import ./disputes
+import ./people { invited }
+import ./room { Room, Writer }
+import ./stances
+
+pub fn companion() -> Proposal {
+  Proposal {
+    question: "Does Jagna survive the siege?",
+    background: "Act 3 opens the morning after the gate falls.",
+    a: PlotOption { name: "She dies", pitch: "She holds the gate alone." },
+    b: PlotOption { name: "She lives", pitch: "She's pulled from the rubble." },
+  }
+}
+
+// Someone who is signed in, and the id of the dispute that their calls are about.
+pub data Actor { name: Text, client: TestClient, id: Text }
+
+// Returns Lena, who has just posted the dispute.
+pub fn posted() -> Actor {
+  (client, _) = invited("Lena", :lead)
+  Actor { name: "Lena", id: client.send(Server.disputes.post(companion())), client }
+}
+
+// Returns a new writer who has no side.
+pub fn Actor.invite(self, name: Str) -> Actor { Actor { name, client: joined(name), id: @id } }
+
+// Returns a new writer who has taken this side.
+pub fn Actor.recruit(self, name: Str, side: Side) -> Actor {
+  writer = @invite(name)
+  writer.take_side(side)
+  writer
+}
+
+pub fn Actor.open(self) -> BrowserTab { @client.open_tab("/disputes/{@id}", browser: @name) }
+
+pub fn Actor.room(self) -> Room { @client.send(Server.room.show(@id)) }
+
+// Returns what this person is shown of a writer.
+pub fn Actor.sees(self, writer: Actor) -> Writer {
+  @room().writers.first_where(it => it.name == writer.name) else panic("they have no side")
+}
+
+pub fn Actor.take_side(self, side: Side) {
+  @client.send(Server.stances.take_side(@id, Seen.of(@room().proposal), side))
+}
