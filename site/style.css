@@ -26,6 +26,7 @@ textarea.prose { min-height: 6rem }
 .side-b { --side: light-dark(#27569e, #8fb6f5) }
 .sides { display: grid; grid-template-columns: repeat(auto-fit, minmax(min(100%, 18rem), 1fr)); gap: 1rem }
 .side-card { border-top: 3px solid var(--side); background: color-mix(in oklab, var(--side) 4%, var(--card)) }
+.headcount { white-space: nowrap }
 .option-label { display: inline-flex; align-items: center; gap: 0.5em; min-width: 0; overflow-wrap: anywhere }
 .side-mark {
   display: inline-grid;

@@ -2,6 +2,8 @@
 // test the user themselves.
 import calls
 import server/backend { User }
+import ../share/proposal { Side }
+import ../share/stage { Stage }
 import ./roles { Role }
 import ./state { Dispute, State }
 
@@ -21,14 +23,17 @@ pub fn check_may_post(user: User) {
 }
 
 // What someone is to one dispute.
-pub type Part = lead | writer | onlooker
+pub type Part = lead | demoted_lead | writer | onlooker
 
 pub fn part_in(db: State, user: User, id: Str, dispute: Dispute) -> Part {
-  if dispute.lead_id == user.id { return :lead }
+  if dispute.lead_id == user.id {
+    return if user.role >= Role.lead.rank() { :lead } else { :demoted_lead }
+  }
+
   if db.stances.has((id, user.id)) { :writer } else { :onlooker }
 }
 
-pub type Action = take_side | argue
+pub type Action = take_side | argue | edit_proposal | open_review | withdraw
 
 // Returns the dispute if `user` may do `action` in it now. Otherwise the page shows why not.
 pub fn dispute(db: State, user: User, id: Str, action: Action) -> Dispute {
@@ -43,12 +48,31 @@ pub fn allowed(db: State, user: User, id: Str, saved: Dispute) -> List<Action> {
 }
 
 fn refusal(db: State, user: User, id: Str, saved: Dispute, action: Action) -> Str? {
-  wrong_person(action, part_in(db, user, id, saved))
+  if wrong_person(action, part_in(db, user, id, saved)) is some(reason) { return reason }
+  if wrong_time(action, saved.stage) is some(reason) { return reason }
+  match action {
+    :edit_proposal if db.stances.count_under(id) > 0 =>
+      "A writer has taken a side, so the options can't change."
+    :open_review if Side.all.any(side => db.headcount(id, side) == 0) =>
+      "Each side needs a writer before summaries can be reviewed."
+    else => none
+  }
 }
 
-// The first row that matches wins.
+// In these tables, the first row that matches wins.
 table wrong_person(action: Action, part: Part) -> Str? {
-  :take_side or :argue | :lead     => "You lead this dispute, so you take no side in it."
-  :argue               | :onlooker => "You haven't taken a side in this dispute."
-  :take_side or :argue | _         => none
+  _                    | :demoted_lead => "You're no longer a lead, so an admin has to take this dispute over."
+  :take_side or :argue | :lead         => "You lead this dispute, so you take no side in it."
+  :argue               | :onlooker     => "You haven't taken a side in this dispute."
+  :take_side or :argue | _             => none
+  _                    | :lead         => none
+  _                    | _             => "Only this dispute's lead can do that."
+}
+
+table wrong_time(action: Action, stage: Stage) -> Str? {
+  _         | :withdrawn        => "This dispute has been withdrawn."
+  _         | :settled or :tied => "The vote has closed."
+  :withdraw | _                 => none
+  _         | :choosing         => none
+  _         | _                 => "Sides are locked, now that summaries are being reviewed."
 }

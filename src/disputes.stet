@@ -1,13 +1,21 @@
-// Posting a dispute, and listing them.
-import calls
+// Posting a dispute, editing it, and listing them.
+import calls { Edit }
 import unicode
 import server/backend { Tx, User }
-import ../share/proposal { Proposal }
+import ../share/proposal { Proposal, Side }
+import ../share/stage { Stage }
 import ./access
 import ./account
 import ./state { Dispute, State }
 
-pub data Listed { key id: Text, proposal: Proposal, lead: Text, posted_at: Moment }
+pub data Listed {
+  key id: Text,
+  proposal: Proposal,
+  lead: Text,
+  posted_at: Moment,
+  stage: Stage,
+  headcounts: List<(Side, Int)>,
+}
 
 export query list(user: User, db: State) -> List<Listed> {
   access.disputes_newest_first(db, user).map(((id, dispute)) => Listed {
@@ -15,6 +23,8 @@ export query list(user: User, db: State) -> List<Listed> {
     proposal: dispute.proposal,
     lead: account.name_of(db, dispute.lead_id),
     posted_at: dispute.posted_at,
+    stage: dispute.stage,
+    headcounts: Side.all.map(side => (side, db.headcount(id, side))),
   })
 }
 
@@ -25,6 +35,14 @@ export mutation post(user: User, edit db: State, edit tx: Tx, proposal: Proposal
   id = tx.new_id()
   db.disputes.insert(id, Dispute { proposal, lead_id: user.id, posted_at: tx.now })
   id
+}
+
+export mutation update(user: User, edit db: State, id: Text, change: Edit<Proposal>) -> Proposal {
+  dispute = access.dispute(db, user, id, :edit_proposal)
+  proposal = change.over(dispute.proposal)
+  check_options_differ(proposal)
+  db.disputes.put(id, Dispute { ..dispute, proposal })
+  proposal
 }
 
 // Ballots and results call an option by its name.

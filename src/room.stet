@@ -1,6 +1,7 @@
 // One dispute, as the person who asks may see it.
 import server/backend { User }
 import ../share/proposal { Proposal, Prose, Side }
+import ../share/stage { Stage }
 import ./access { Action, Part }
 import ./account
 import ./state { Stance, State }
@@ -12,6 +13,7 @@ pub data Room {
   proposal: Proposal,
   lead: Text,
   posted_at: Moment,
+  stage: Stage,
   writers: List<Writer>,
   my_part: Part,
   allowed: List<Action>,
@@ -24,6 +26,7 @@ export query show(user: User, db: State, id: Text) -> Room {
     proposal: dispute.proposal,
     lead: account.name_of(db, dispute.lead_id),
     posted_at: dispute.posted_at,
+    stage: dispute.stage,
     writers: db.stances.all().under(id).map(row => writer(db, user, row.key().1, row.value())),
     my_part: access.part_in(db, user, id, dispute),
     allowed: access.allowed(db, user, id, dispute),

@@ -17,6 +17,20 @@ pub fn Change.is_by_lead(self) -> Bool {
   })
 }
 
+pub fn Change.stages_are_in_order(self) -> Bool {
+  @after.disputes.all_changes(@before.disputes, (_, earlier, later) => {
+    dispute = later else return false
+    previous = earlier else return dispute.stage is :choosing
+    dispute.stage == previous.stage or previous.stage.leads_to(dispute.stage)
+  })
+}
+
+pub fn Change.options_hold_still(self) -> Bool {
+  @after.disputes.all_changes(@before.disputes, (id, earlier, later) => {
+    earlier is none or later?.proposal == earlier?.proposal or @before.stances.count_under(id) == 0
+  })
+}
+
 // ## Sides
 
 pub fn Change.sides_are_own(self) -> Bool {
@@ -27,4 +41,8 @@ pub fn Change.lead_has_no_side(self) -> Bool {
   @after.stances.all_changes(@before.stances, (seat, _, stance) => {
     stance is none or (@after.disputes.get(seat.0) is some(dispute) and dispute.lead_id != seat.1)
   })
+}
+
+pub fn Change.sides_stay_locked(self) -> Bool {
+  @after.stances.all_changes(@before.stances, (seat, _, _) => @before.stage(seat.0) == :choosing)
 }

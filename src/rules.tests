@@ -1,15 +1,23 @@
 // These tests break each rule on purpose. The mutations never do, so nothing else would notice if a
 // rule were weakened or removed.
 import server/saved_state
+import ../share/proposal { Side }
+import ../share/stage { Stage }
 import ./studio { companion }
 import ./state { Dispute, Stance }
 
-// Lena leads the dispute "d". She and Marek are leads, and everyone else is a writer.
-fn sample() -> State {
+// Lena leads the dispute "d", in which Ania and Adam start on side A, and Bartek on side B.
+fn sample(stage: Stage = :choosing) -> State {
   var db = State {}
-  db.disputes.insert("d", led_by("lena"))
+  db.disputes.insert("d", at_stage(stage))
+  for (id, side) in [("ania", Side.a), ("adam", Side.a), ("bartek", Side.b)] {
+    db.stances.insert(("d", id), Stance { side })
+  }
+
   db
 }
+
+fn at_stage(stage: Stage) -> Dispute { Dispute { ..led_by("lena"), stage } }
 
 fn led_by(lead_id: Str) -> Dispute {
   Dispute { proposal: companion(), lead_id, posted_at: Moment.epoch() }
@@ -47,4 +55,31 @@ test "a writer takes only their own side, and the lead takes none" {
   expect not allows(sample(), "lena", db => db.stances.put(("d", "ewa"), stance))
   expect not allows(sample(), "lena", db => db.stances.put(("d", "lena"), stance))
   expect not allows(sample(), "ewa", db => db.stances.put(("missing", "ewa"), stance))
+}
+
+test "only its lead moves a dispute on, and never back or past a stage" {
+  expect allows(sample(), "lena", db => db.disputes.put("d", at_stage(:reviewing)))
+  expect not allows(sample(), "marek", db => db.disputes.put("d", at_stage(:reviewing)))
+  expect not allows(sample(), "lena", db => db.disputes.put("d", at_stage(:voting)))
+  expect not allows(sample(:reviewing), "lena", db => db.disputes.put("d", at_stage(:choosing)))
+  expect not allows(sample(), "lena", db => db.disputes.put("new", at_stage(:reviewing)))
+}
+
+test "options don't change under a writer" {
+  var reworded = led_by("lena")
+  reworded.proposal.a.name = "She falls"
+  expect not allows(sample(), "lena", db => db.disputes.put("d", reworded))
+
+  var no_sides = State {}
+  no_sides.disputes.insert("d", led_by("lena"))
+  expect allows(no_sides, "lena", db => db.disputes.put("d", reworded))
+}
+
+test "sides lock when reviews start" {
+  stage = each(Stage.choosing, Stage.reviewing, Stage.voting)
+  id = each("ania", "ewa")
+  expect allows(sample(stage), id, db => db.stances.put(("d", id), Stance { side: :b }))
+    == (stage is :choosing)
+  expect allows(sample(stage), "ania", db => db.stances.remove(("d", "ania")))
+    == (stage is :choosing)
 }

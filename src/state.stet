@@ -4,6 +4,7 @@ import server/members
 import server/saved_state
 import server/store
 import ../share/proposal { Proposal, Prose, Side }
+import ../share/stage { Stage }
 import ./roles { Role }
 import ./rules
 
@@ -11,7 +12,7 @@ import ./rules
 pub type UserName = Text
   where not it.is_blank() and it.char_count() <= 100, "Enter a name of up to 100 characters."
 
-pub data Dispute { proposal: Proposal, lead_id: Text, posted_at: Moment }
+pub data Dispute { proposal: Proposal, lead_id: Text, posted_at: Moment, stage: Stage = :choosing }
 
 // The side that a writer starts on, and why. Their opponents' summaries are of these arguments.
 pub data Stance { side: Side, argument: Prose = "" }
@@ -57,14 +58,26 @@ pub State is saved_state.Stored {
 
     kept_lead = tx.keeps_rule("only its lead changes a dispute", change.is_by_lead())
     proved require kept_lead
+    kept_order = tx.keeps_rule("stages come in order", change.stages_are_in_order())
+    proved require kept_order
+    kept_options = tx.keeps_rule("options don't change under a writer", change.options_hold_still())
+    proved require kept_options
 
     kept_own_sides = tx.keeps_rule("nobody takes a side for another", change.sides_are_own())
     proved require kept_own_sides
     kept_neutral = tx.keeps_rule("the lead takes no side", change.lead_has_no_side())
     proved require kept_neutral
+    kept_lock = tx.keeps_rule("sides lock when reviews start", change.sides_stay_locked())
+    proved require kept_lock
   }
 }
 
 pub fn State.starting_side(self, dispute_id: Str, writer_id: Str) -> Side? {
   @stances.get((dispute_id, writer_id))?.side
+}
+
+pub fn State.stage(self, dispute_id: Str) -> Stage? { @disputes.get(dispute_id)?.stage }
+
+pub fn State.headcount(self, dispute_id: Str, side: Side) -> Int {
+  @stances.all().under(dispute_id).values().count(stance => stance.side == side)
 }

@@ -5,6 +5,7 @@ import server/scenarios { TestClient }
 import ../share/proposal { PlotOption, Proposal, Side }
 import ./account { joined }
 import ./disputes
+import ./leading
 import ./people { invited }
 import ./room { Room, Writer }
 import ./stances
@@ -48,4 +49,22 @@ pub fn Actor.sees(self, writer: Actor) -> Writer {
 
 pub fn Actor.take_side(self, side: Side) {
   @client.send(Server.stances.take_side(@id, Seen.of(@room().proposal), side))
+}
+
+pub fn Actor.open_review(self) {
+  @client.send(Server.leading.open_review(@id, Seen.of(@room().writers.map(writer => writer.id))))
+}
+
+pub data Studio { lena: Actor, ania: Actor, adam: Actor, bartek: Actor, basia: Actor }
+
+// Lena leads. Ania and Adam start on side A, and Bartek and Basia on side B.
+pub fn sides_taken() -> Studio {
+  lena = posted()
+  Studio {
+    ania: lena.recruit("Ania", :a),
+    adam: lena.recruit("Adam", :a),
+    bartek: lena.recruit("Bartek", :b),
+    basia: lena.recruit("Basia", :b),
+    lena,
+  }
 }

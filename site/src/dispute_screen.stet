@@ -2,7 +2,9 @@
 import widgets/relative_time { RelativeTime }
 import ../../src/room
 import ./layout { Shell }
+import ./lead_panel { LeadPanel }
 import ./sides { Sides }
+import ./stages { StageTrack }
 
 view DisputeScreen(id: Text) at "/disputes/{id}" in Shell {
   live dispute = await Server.room.show(id)
@@ -15,8 +17,15 @@ view DisputeScreen(id: Text) at "/disputes/{id}" in Shell {
       <RelativeTime at={@dispute.posted_at} is_past={true}/>
     </p>
   </hgroup>
-  if not @dispute.proposal.background.is_blank() {
-    <p class="prose background">{@dispute.proposal.background}</p>
-  }
-  <Sides dispute={@dispute}/>
+  <StageTrack stage={@dispute.stage}/>
+  <div class="room">
+    <div class="stack">
+      <Sides dispute={@dispute}/>
+    </div>
+    <aside class="stack">
+      if @dispute.my_part is :lead and not @dispute.allowed.is_empty() {
+        <LeadPanel dispute={@dispute}/>
+      }
+    </aside>
+  </div>
 }

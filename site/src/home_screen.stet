@@ -1,14 +1,15 @@
 // The first screen, which lists the open disputes.
 import icons { Icon }
 import widgets/relative_time { RelativeTime }
-import ../../share/proposal { Side }
 import ../../src/account
 import ../../src/disputes { Listed }
 import ./layout { Shell }
 import ./parts { OptionLabel }
+import ./stages { StageBadge }
 
 view HomeScreen() at "/" in Shell {
   live listed = await Server.disputes.list()
+  live open = @listed.filter(dispute => dispute.stage.is_open())
   live is_lead = await Server.account.is_lead()
 
   <title>"Open disputes"</title>
@@ -21,7 +22,7 @@ view HomeScreen() at "/" in Shell {
       <a class="button primary" href="/disputes/new"><Icon name={icons.plus}/>"Post a dispute"</a>
     }
   </header>
-  if @listed.is_empty() {
+  if @open.is_empty() {
     <div class="empty">
       <Icon name={icons.feather}/>
       <h2>"No open disputes"</h2>
@@ -29,16 +30,20 @@ view HomeScreen() at "/" in Shell {
     </div>
   }
   <div class="cards">
-    for dispute in @listed { <DisputeCard dispute={dispute}/> }
+    for dispute in @open { <DisputeCard dispute={dispute}/> }
   </div>
 }
 
 view DisputeCard(dispute: Listed) {
   <article class="card dispute-card">
+    <div><StageBadge stage={dispute.stage}/></div>
     <h3><a href="/disputes/{dispute.id}">{dispute.proposal.question}</a></h3>
     <ul>
-      for side in Side.all key side {
-        <li><OptionLabel proposal={dispute.proposal} side={side}/></li>
+      for (side, headcount) in dispute.headcounts key side {
+        <li>
+          <OptionLabel proposal={dispute.proposal} side={side}/>
+          <small class="muted headcount">{headcount.with_noun("writer", "writers")}</small>
+        </li>
       }
     </ul>
     <small class="muted">

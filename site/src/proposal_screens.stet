@@ -3,6 +3,7 @@ import editing { Draft }
 import router
 import ../../share/proposal { PlotOption, Proposal, Side }
 import ../../src/disputes
+import ../../src/room
 import ./layout { Field, ProseField, Shell }
 import ./parts { letter }
 
@@ -28,6 +29,32 @@ view NewDisputeScreen() at "/disputes/new" in Shell {
     <footer>
       <button class="primary">"Post"</button>
       <button type="button" on.click={router.push("/")}>"Cancel"</button>
+    </footer>
+  </form>
+}
+
+view EditDisputeScreen(id: Text) at "/disputes/{id}/edit" in Shell {
+  live dispute = await Server.room.show(id)
+  var draft = Draft.of(@dispute.proposal)
+
+  <title>"Edit the dispute"</title>
+  <hgroup>
+    <h1>"Edit the dispute"</h1>
+    <p>"Its lead can change it until a writer takes a side."</p>
+  </hgroup>
+  <form
+    class="proposal-form"
+    edits={edit @draft}
+    key={id}
+    on.submit={
+      await Server.disputes.update(id, form)
+      router.push("/disputes/{id}")
+    }
+  >
+    <ProposalFields draft={edit @draft}/>
+    <footer>
+      <button class="primary">"Save"</button>
+      <button type="button" on.click={router.push("/disputes/{id}")}>"Cancel"</button>
     </footer>
   </form>
 }

@@ -1,5 +1,4 @@
 header { flex-wrap: nowrap; align-items: baseline }
-.headcount { white-space: nowrap }
 .arguments { display: grid; gap: 0.875rem; margin: 0 0 auto; padding: 0; list-style: none }
 .arguments:has(li) { padding-top: 1rem; border-top: 1px solid var(--border) }
 .arguments li { display: flex; gap: 0.625rem; margin: 0 }

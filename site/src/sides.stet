@@ -11,6 +11,9 @@ import ./parts { OptionLabel }
 import ./writers
 
 pub view Sides(dispute: Room) {
+  if not dispute.proposal.background.is_blank() {
+    <p class="prose background">{dispute.proposal.background}</p>
+  }
   <div class="sides">
     for side in Side.all key side { <SideCard dispute={dispute} side={side}/> }
   </div>

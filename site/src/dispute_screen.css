@@ -1,0 +1,7 @@
+.room { display: grid; gap: 2rem; align-items: start }
+.room > * { min-width: 0 }
+aside :global(h2) { font-size: 1.125rem }
+
+@media (width >= 60rem) {
+  .room { grid-template-columns: 1fr 19.5rem }
+}

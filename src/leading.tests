@@ -1,0 +1,119 @@
+import calls { Edit }
+import test_tabs { css }
+import server/scenarios { wait }
+import ./account { signed_in }
+import ./disputes
+import ./main { play }
+import ./people { invited }
+import ./stances
+import ./studio { Actor, Studio, companion, posted, sides_taken }
+
+with scenarios
+
+test "the lead locks the sides once both have a writer, and is told who is left out"
+    with test_tabs {
+  play(() => {
+    lena = posted()
+    _ = lena.recruit("Ania", :a)
+    tab = lena.open()
+    expect tab.is_disabled("Lock sides and start reviews")
+    expect lena.open_review() fails e and e.message.contains("Each side needs a writer")
+
+    _ = (lena.recruit("Bartek", :b), lena.recruit("Basia", :b), lena.invite("Ewa"))
+    signed_in("admin").send(Server.people.set_disabled(invited("Gone").1, true))
+    tab.reload()
+    expect tab.is_visible("No side yet: Admin, Ewa.")
+    tab.click("Lock sides and start reviews")
+    expect tab.has_text(css("dialog"), "This leaves out Admin, Ewa.")
+    tab.click("Lock them")
+    expect tab.texts(css("[aria-current=step] .step-name")) == ["Reviewing summaries"]
+
+    tab.click("Disputes")
+    expect tab.texts(css(".dispute-card .badge")) == ["Reviewing summaries"]
+    expect tab.texts(css(".headcount")) == ["1 writer", "2 writers"]
+  })
+}
+
+test "once reviews start, nobody takes, changes, leaves or reargues a side" with test_tabs {
+  play(() => {
+    Studio { lena, ania, .. } = sides_taken()
+    ewa = lena.invite("Ewa")
+    lena.open_review()
+    locked = "Sides are locked, now that summaries are being reviewed."
+    expect ewa.take_side(:b) fails e and e.message == locked
+    expect ania.take_side(:b) fails e and e.message == locked
+    expect ania.client.send(Server.stances.leave(ania.id)) fails e and e.message == locked
+    expect ania.client.send(Server.stances.argue(ania.id, :a, Edit.of("", "New."))) fails e
+      and e.message == locked
+    expect ania.open().count(css(".side-card button")) == 0
+  })
+}
+
+test "a switch that arrives just after the lock is refused, and the writer is told" with test_tabs {
+  play(() => {
+    Studio { lena, ania, .. } = sides_taken()
+    tab = ania.open()
+    tab.set_network(:late_request(5s))
+    tab.click("Switch to “She lives”")
+    lena.open_review()
+    wait(20s)
+    expect tab.has_text(css("body"), "Sides are locked, now that summaries are being reviewed.")
+    expect lena.sees(ania).side is :a
+  })
+}
+
+test "sides don't lock if someone has left since the lead looked" {
+  play(() => {
+    Studio { lena, ania, .. } = sides_taken()
+    seen = Seen.of(lena.room().writers.map(writer => writer.id))
+    ania.client.send(Server.stances.leave(ania.id))
+    expect lena.client.send(Server.leading.open_review(lena.id, seen)) fails e
+      and e.message.contains("just taken or left a side")
+  })
+}
+
+test "the lead edits the options until a writer takes a side" with test_tabs {
+  play(() => {
+    lena = posted()
+    (ania, tab) = (lena.invite("Ania"), lena.open())
+    tab.click("Edit")
+    tab.type("Option A", "She falls")
+    tab.click("Save")
+    expect tab.texts(css(".side-card .option-name")) == ["She falls", "She lives"]
+
+    taking_as_it_was = Server.stances.take_side(lena.id, Seen.of(companion()), :a)
+    expect ania.client.send(taking_as_it_was) fails e and e.code == "changed_elsewhere"
+    ania.take_side(:a)
+    undoing = Server.disputes.update(lena.id, Edit.of(lena.room().proposal, companion()))
+    expect lena.client.send(undoing) fails e and e.message.contains("the options can't change")
+  })
+}
+
+test "a withdrawn dispute leaves the open list, and takes no more changes" with test_tabs {
+  play(() => {
+    Studio { lena, ania, .. } = sides_taken()
+    tab = lena.open()
+    tab.click("Withdraw")
+    tab.click("Withdraw it")
+    expect tab.is_visible("This dispute was withdrawn, so it has no result.")
+    tab.click("Disputes")
+    expect tab.is_visible("No open disputes")
+    expect ania.take_side(:b) fails e and e.message == "This dispute has been withdrawn."
+    expect lena.open_review() fails e and e.message == "This dispute has been withdrawn."
+  })
+}
+
+test "nobody else runs a lead's dispute, even another lead or an admin" with test_tabs {
+  play(() => {
+    Studio { lena, ania, .. } = sides_taken()
+    for client in [ania.client, invited("Marek", :lead).0, signed_in("admin")] {
+      other = Actor { name: "other", client, id: lena.id }
+      refusal = "Only this dispute's lead can do that."
+      editing = Server.disputes.update(lena.id, Edit.of(companion(), companion()))
+      expect client.send(editing) fails e and e.message == refusal
+      expect other.open_review() fails e and e.message == refusal
+      expect client.send(Server.leading.withdraw(lena.id)) fails e and e.message == refusal
+      expect other.open().count(css(".lead-panel")) == 0
+    }
+  })
+}
