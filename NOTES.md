@@ -51,6 +51,6 @@ Each has an answer for now, which the app follows.
 - Drafts from before sides lock aren't kept. Every later wording is, with its reviews.
 - A writer's own argument locks with the sides, so that the case to be summarized holds still.
 - There are no deadlines. The lead moves a dispute on, and is told first who would be left out.
-- The lead can withdraw a dispute until its vote closes. It stays on record, and its ballots are never counted.
+- The lead can withdraw a dispute until its vote closes. It stays on record, its ballots are never counted, and each summary in it can then be read only by its author.
 - A writer who is disabled keeps their side, their reviews and their ballot.
 - A lead who is made a writer can no longer run their disputes, which wait for an admin to take them over.

@@ -20,6 +20,8 @@ h2 { font-size: 1.375rem }
 .prose { font: 1.0625rem/1.5 var(--font-heading); white-space: pre-wrap; overflow-wrap: anywhere }
 .background { max-width: 46rem }
 textarea.prose { min-height: 6rem }
+.remark { display: grid; gap: 0.125rem; padding-inline-start: 0.875rem; border-inline-start: 2px solid var(--border) }
+.remark .prose { font-size: 1rem }
 
 /* Amber and blue stay apart for color-blind readers, and each option has its letter too. */
 .side-a { --side: light-dark(#a84f08, #f2a65a) }

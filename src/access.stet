@@ -6,6 +6,7 @@ import ../share/proposal { Side }
 import ../share/stage { Stage }
 import ./roles { Role }
 import ./state { Dispute, State }
+import ./summary { Summary }
 
 // Everyone who has an account was invited to the writers' room, so each may see every dispute.
 pub fn disputes_newest_first(db: State, _user: User) -> List<(Text, Dispute)> {
@@ -33,7 +34,7 @@ pub fn part_in(db: State, user: User, id: Str, dispute: Dispute) -> Part {
   if db.stances.has((id, user.id)) { :writer } else { :onlooker }
 }
 
-pub type Action = take_side | argue | edit_proposal | open_review | withdraw
+pub type Action = take_side | argue | summarize | edit_proposal | open_review | withdraw
 
 // Returns the dispute if `user` may do `action` in it now. Otherwise the page shows why not.
 pub fn dispute(db: State, user: User, id: Str, action: Action) -> Dispute {
@@ -61,18 +62,29 @@ fn refusal(db: State, user: User, id: Str, saved: Dispute, action: Action) -> St
 
 // In these tables, the first row that matches wins.
 table wrong_person(action: Action, part: Part) -> Str? {
-  _                    | :demoted_lead => "You're no longer a lead, so an admin has to take this dispute over."
-  :take_side or :argue | :lead         => "You lead this dispute, so you take no side in it."
-  :argue               | :onlooker     => "You haven't taken a side in this dispute."
-  :take_side or :argue | _             => none
-  _                    | :lead         => none
-  _                    | _             => "Only this dispute's lead can do that."
+  _                                  | :demoted_lead => "You're no longer a lead, so an admin has to take this dispute over."
+  :take_side or :argue or :summarize | :lead         => "You lead this dispute, so you take no side in it."
+  :argue or :summarize               | :onlooker     => "You haven't taken a side in this dispute."
+  :take_side or :argue or :summarize | _             => none
+  _                                  | :lead         => none
+  _                                  | _             => "Only this dispute's lead can do that."
 }
 
 table wrong_time(action: Action, stage: Stage) -> Str? {
-  _         | :withdrawn        => "This dispute has been withdrawn."
-  _         | :settled or :tied => "The vote has closed."
-  :withdraw | _                 => none
-  _         | :choosing         => none
-  _         | _                 => "Sides are locked, now that summaries are being reviewed."
+  _                       | :withdrawn        => "This dispute has been withdrawn."
+  _                       | :settled or :tied => "The vote has closed."
+  :withdraw or :summarize | _                 => none
+  _                       | :choosing         => none
+  _                       | _                 => "Sides are locked, now that summaries are being reviewed."
+}
+
+// Returns none if this writer has no summary, or if `user` may not read it yet.
+pub fn summary_to_read(db: State, user: User, id: Str, saved: Dispute, writer_id: Str) -> Summary? {
+  may_read = writer_id == user.id or match saved.stage {
+    :choosing | :withdrawn => false  // A withdrawn dispute may have drafts that were never shown.
+    :reviewing | :voting => saved.lead_id == user.id or db.are_opponents(id, writer_id, user.id)
+    :tied | :settled => true
+  }
+
+  if may_read { db.summaries.get((id, writer_id)) } else { none }
 }

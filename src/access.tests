@@ -17,6 +17,7 @@ test "each route keeps users apart" with scenarios {
     :shared("/_calls/leading/*"),
     :shared("/_calls/room/*"),
     :shared("/_calls/stances/*"),
+    :shared("/_calls/summaries/*"),
   ])
 }
 

@@ -45,7 +45,10 @@ test "once reviews start, nobody takes, changes, leaves or reargues a side" with
     expect ania.client.send(Server.stances.leave(ania.id)) fails e and e.message == locked
     expect ania.client.send(Server.stances.argue(ania.id, :a, Edit.of("", "New."))) fails e
       and e.message == locked
-    expect ania.open().count(css(".side-card button")) == 0
+
+    tab = ania.open()
+    tab.click("The two cases")
+    expect tab.count(css(".side-card")) == 2 and tab.count(css(".side-card button")) == 0
   })
 }
 

@@ -46,3 +46,11 @@ pub fn Change.lead_has_no_side(self) -> Bool {
 pub fn Change.sides_stay_locked(self) -> Bool {
   @after.stances.all_changes(@before.stances, (seat, _, _) => @before.stage(seat.0) == :choosing)
 }
+
+// ## Summaries
+
+pub fn Change.words_are_own(self) -> Bool {
+  @after.summaries.all_changes(@before.summaries, (seat, earlier, later) => {
+    seat.1 == @user_id or later?.current.text == earlier?.current.text
+  })
+}

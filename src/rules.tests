@@ -4,6 +4,7 @@ import server/saved_state
 import ../share/proposal { Side }
 import ../share/stage { Stage }
 import ./studio { companion }
+import ./summary { Summary, Wording }
 import ./state { Dispute, Stance }
 
 // Lena leads the dispute "d", in which Ania and Adam start on side A, and Bartek on side B.
@@ -14,7 +15,12 @@ fn sample(stage: Stage = :choosing) -> State {
     db.stances.insert(("d", id), Stance { side })
   }
 
+  db.summaries.insert(("d", "ania"), worded("They like her."))
   db
+}
+
+fn worded(text: Str) -> Summary {
+  Summary { current: Wording { text, written_at: Moment.epoch() } }
 }
 
 fn at_stage(stage: Stage) -> Dispute { Dispute { ..led_by("lena"), stage } }
@@ -82,4 +88,11 @@ test "sides lock when reviews start" {
     == (stage is :choosing)
   expect allows(sample(stage), "ania", db => db.stances.remove(("d", "ania")))
     == (stage is :choosing)
+}
+
+test "only its author words a summary" {
+  id = each("ania", "bartek", "lena")
+  expect allows(sample(), id, db => db.summaries.put(("d", "ania"), worded("Other words.")))
+    == (id == "ania")
+  expect allows(sample(), id, db => db.summaries.remove(("d", "ania"))) == (id == "ania")
 }

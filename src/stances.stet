@@ -11,11 +11,13 @@ export mutation take_side(user: User, edit db: State, id: Text, seen: Seen<Propo
   seen.check_unchanged(dispute.proposal)
   if db.starting_side(id, user.id) == side { return }
   db.stances.put((id, user.id), Stance { side })
+  db.summaries.remove((id, user.id))  // It was of the side that they're now on.
 }
 
 export mutation leave(user: User, edit db: State, id: Text) {
   _ = access.dispute(db, user, id, :take_side)
   db.stances.remove((id, user.id))
+  db.summaries.remove((id, user.id))
 }
 
 export mutation argue(

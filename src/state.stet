@@ -7,6 +7,7 @@ import ../share/proposal { Proposal, Prose, Side }
 import ../share/stage { Stage }
 import ./roles { Role }
 import ./rules
+import ./summary { Summary }
 
 // A form shows the message that follows each `where`.
 pub type UserName = Text
@@ -25,6 +26,7 @@ pub type State {
   pub names: store.Table<Text, UserName> = store.Table(),
   pub disputes: store.Table<Text, Dispute> = store.Table(),  // by id
   pub stances: store.Table<Seat, Stance> = store.Table(),
+  pub summaries: store.Table<Seat, Summary> = store.Table(),
 }
 
 pub State is store.Tables
@@ -51,7 +53,7 @@ pub State is saved_state.Stored {
   // is saved. `stet prove` shows that no mutation breaks one that has a `proved require`.
   fn rules(before: State, after: State, edit tx: saved_state.Tx) {
     // A new table won't compile until it's listed here, as a reminder to give it rules.
-    State { names: _, disputes: _, stances: _ } = after
+    State { names: _, disputes: _, stances: _, summaries: _ } = after
     user_id = copy tx.user_id
     change = rules.Change { before, after, user_id, role: tx.role }
     tx.guard_rule("only a lead can set someone else's name", change.names_are_own())
@@ -69,6 +71,9 @@ pub State is saved_state.Stored {
     proved require kept_neutral
     kept_lock = tx.keeps_rule("sides lock when reviews start", change.sides_stay_locked())
     proved require kept_lock
+
+    kept_own_words = tx.keeps_rule("only its author words a summary", change.words_are_own())
+    proved require kept_own_words
   }
 }
 
@@ -80,4 +85,15 @@ pub fn State.stage(self, dispute_id: Str) -> Stage? { @disputes.get(dispute_id)?
 
 pub fn State.headcount(self, dispute_id: Str, side: Side) -> Int {
   @stances.all().under(dispute_id).values().count(stance => stance.side == side)
+}
+
+// Whether both writers have a side in this dispute, and started on opposite ones.
+pub fn State.are_opponents(self, dispute_id: Str, one_id: Str, other_id: Str) -> Bool {
+  claim result
+    == (@stances.row((dispute_id, one_id)) is some(one)
+      and @stances.row((dispute_id, other_id)) is some(other)
+      and one.side != other.side)
+
+  side = @starting_side(dispute_id, one_id) else return false
+  @starting_side(dispute_id, other_id) == side.opposite()
 }

@@ -1,14 +1,15 @@
 // The people and the dispute that the scenes share.
-import calls { Seen }
+import calls { Edit, ExportCall, Seen }
 import test_tabs { BrowserTab }
 import server/scenarios { TestClient }
-import ../share/proposal { PlotOption, Proposal, Side }
+import ../share/proposal { PlotOption, Proposal, Prose, Side }
 import ./account { joined }
 import ./disputes
 import ./leading
 import ./people { invited }
 import ./room { Room, Writer }
 import ./stances
+import ./summaries
 
 pub fn companion() -> Proposal {
   Proposal {
@@ -54,6 +55,13 @@ pub fn Actor.take_side(self, side: Side) {
 pub fn Actor.open_review(self) {
   @client.send(Server.leading.open_review(@id, Seen.of(@room().writers.map(writer => writer.id))))
 }
+
+pub fn Actor.writing(self, text: Str) -> ExportCall<Prose> {
+  me = @sees(self)
+  Server.summaries.write(@id, me.side, Edit.of(me.wordings.last()?.text else "", text))
+}
+
+pub fn Actor.write(self, text: Str) { _ = @client.send(@writing(text)) }
 
 pub data Studio { lena: Actor, ania: Actor, adam: Actor, bartek: Actor, basia: Actor }
 

@@ -1,13 +1,27 @@
 // One dispute, from its question to its result.
 import widgets/relative_time { RelativeTime }
-import ../../src/room
+import widgets/tabs
+import ../../src/room { Room }
 import ./layout { Shell }
 import ./lead_panel { LeadPanel }
 import ./sides { Sides }
 import ./stages { StageTrack }
+import ./summary_list { SummaryList }
+
+table Tab   | title: Str {
+  cases     | "The two cases"
+  summaries | "Summaries"
+}
+
+fn first_tab(dispute: Room) -> Tab {
+  if dispute.stage is :reviewing { :summaries } else { :cases }
+}
 
 view DisputeScreen(id: Text) at "/disputes/{id}" in Shell {
   live dispute = await Server.room.show(id)
+
+  // The tab doesn't follow a later change of stage, which would interrupt someone's writing.
+  var tab = first_tab(@dispute)
 
   <title>{@dispute.proposal.question}</title>
   <hgroup>
@@ -20,7 +34,21 @@ view DisputeScreen(id: Text) at "/disputes/{id}" in Shell {
   <StageTrack stage={@dispute.stage}/>
   <div class="room">
     <div class="stack">
-      <Sides dispute={@dispute}/>
+      <tabs.Tabs
+        id="room"
+        aria-label="Parts of the dispute"
+        items={Tab.all}
+        selected={@tab}
+        on.select={@tab = value}
+      >
+        view label(item) { {item.title} }
+      </tabs.Tabs>
+      <tabs.Panel id="room" class="stack">
+        match @tab {
+          :cases => <Sides dispute={@dispute}/>
+          :summaries => <SummaryList dispute={@dispute}/>
+        }
+      </tabs.Panel>
     </div>
     <aside class="stack">
       if @dispute.my_part is :lead and not @dispute.allowed.is_empty() {

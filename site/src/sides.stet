@@ -108,7 +108,7 @@ view SideButton(dispute: Room, side: Side) {
 // Asks first, if giving up their side would lose something that the writer wrote.
 fn may_discard(me: Writer?) -> Bool {
   writer = me else return true
-  if writer.argument.is_blank() { return true }
+  if writer.argument.is_blank() and writer.wordings.is_empty() { return true }
   await dialog.confirm(
     "Give up your side?",
     detail: "What you've written in this dispute will be discarded.",

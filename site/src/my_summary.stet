@@ -1,0 +1,91 @@
+// Where a writer states the other side's case, and rewords it.
+import drafts
+import editing { Draft }
+import ../../share/proposal { Prose, Side }
+import ../../src/room { Room, Writer }
+import ../../src/summaries
+import ./layout { ProseField }
+import ./parts { OptionLabel }
+import ./summary_text { SummaryText }
+import ./writers
+
+pub view MySummary(dispute: Room, me: Writer) {
+  var is_rewording = false
+  live their_side = me.side.opposite()
+  live may_write = dispute.allowed.has(:summarize)
+
+  <article class="card stack side-card my-summary side-{@their_side.name}">
+    <hgroup>
+      <p>"Your summary of the case for"</p>
+      <h2><OptionLabel proposal={dispute.proposal} side={@their_side}/></h2>
+    </hgroup>
+    <SummaryText writer={me}/>
+    if @may_write and (@is_rewording or me.wordings.is_empty()) {
+      <TheirWords dispute={dispute} side={@their_side}/>
+      <SummaryForm dispute={dispute} me={me} on.close={@is_rewording = false}/>
+    } else if @may_write {
+      <div><button on.click={@is_rewording = true}>"Reword"</button></div>
+    } else if me.wordings.is_empty() {
+      <p class="muted">"You didn't write one."</p>
+    }
+  </article>
+}
+
+// The other side's own words, to have at hand while writing.
+view TheirWords(dispute: Room, side: Side) {
+  live pitch = dispute.proposal.option(side).pitch
+  live arguing = writers.on_side(dispute, side).filter(writer => not writer.argument.is_blank())
+
+  if not @pitch.is_blank() or not @arguing.is_empty() {
+    <details open>
+      <summary>"What they say"</summary>
+      <div class="stack">
+        if not @pitch.is_blank() { <p class="prose">{@pitch}</p> }
+        for writer in @arguing {
+          <div class="remark">
+            <strong>{writer.name}</strong><p class="prose">{writer.argument}</p>
+          </div>
+        }
+      </div>
+    </details>
+  }
+}
+
+view SummaryForm(dispute: Room, me: Writer, on.close) {
+  live saved: Prose = me.wordings.last()?.text else ""
+  var draft = Draft.of(@saved)
+
+  <form
+    edits={edit @draft}
+    key={me.side}
+    on.submit={
+      await Server.summaries.write(dispute.id, me.side, form)
+      on.close()
+    }
+  >
+    <ProseField
+      label="Their case, in your words"
+      value={edit @draft}
+      placeholder="Put it so well that they'd wish they had said it that way."
+      required
+    />
+    <drafts.Autosave name="summary {me.side.name}"/>
+    <footer>
+      <button class="primary">
+        if dispute.stage is :choosing { "Save draft" } else { "Send for review" }
+      </button>
+      if not me.wordings.is_empty() {
+        <button
+          type="button"
+          class="ghost"
+          on.click={
+            form.reset()
+            on.close()
+          }
+        >
+          "Cancel"
+        </button>
+      }
+    </footer>
+  </form>
+}

@@ -1,0 +1,1 @@
+.summaries { margin-top: 1rem }

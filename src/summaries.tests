@@ -1,0 +1,109 @@
+import test_tabs { css }
+import server/scenarios { TestClient, anonymous, wait }
+import server/two_worlds
+import ./main { play }
+import ./studio { Studio, sides_taken }
+
+with scenarios
+
+test "a writer drafts a summary, and their opponents read it once sides lock" with test_tabs {
+  play(() => {
+    Studio { lena, ania, adam, bartek, .. } = sides_taken()
+    tab = ania.open()
+    tab.click("Summaries")
+    expect tab.texts(css(".my-summary .option-name")) == ["She lives"]
+    tab.type("Their case, in your words", "Living is the harder story.")
+    tab.click("Save draft")
+    expect tab.texts(css(".summary-text")) == ["Living is the harder story."]
+    expect bartek.sees(ania).wordings.is_empty()
+
+    lena.open_review()
+    opponent = bartek.open()
+    expect opponent.texts(css(".summaries h2")) == ["How its opponents put “She lives”"]
+    expect opponent.texts(css(".summary-text")) == ["Living is the harder story."]
+    expect lena.open().texts(css(".summary-text")) == ["Living is the harder story."]
+    expect adam.open().count(css(".summary-text")) == 0
+  })
+}
+
+test "only the wordings since the lock are kept, and the page shows what changed" with test_tabs {
+  play(() => {
+    Studio { lena, ania, bartek, .. } = sides_taken()
+    ania.write("A private first try.")
+    ania.write("They like her.")
+    lena.open_review()
+    ania.write("They need her.")
+    ania.write("  They need her.\n")
+    expect bartek.sees(ania).wordings.map(it => it.text) == ["They like her.", "They need her."]
+
+    tab = bartek.open()
+    tab.click("What changed over 2 wordings")
+    expect tab.texts(css("del")) == ["like"] and tab.texts(css("ins")) == ["need"]
+  })
+}
+
+test "a summary needs words and a side, and goes when its writer changes sides" {
+  play(() => {
+    Studio { lena, ania, adam, .. } = sides_taken()
+    expect ania.write(" \n ") fails e and e.message == "Write your summary first."
+    for outsider in [lena.invite("Ewa"), lena] {
+      expect outsider.client.send(Server.summaries.write(lena.id, :a, Edit.of("", "Hm."))) fails e
+        and e.kind is :forbidden
+    }
+
+    begun_on_side_a = ania.writing("Living is harder.")
+    ania.write("Living is harder.")
+    ania.take_side(:b)
+    expect ania.sees(ania).wordings.is_empty()
+    expect ania.client.send(begun_on_side_a) fails e and e.message.contains("You've changed sides")
+
+    adam.write("Living is harder.")
+    adam.client.send(Server.stances.leave(adam.id))
+    adam.take_side(:b)
+    expect adam.sees(adam).wordings.is_empty()
+  })
+}
+
+test "a rewording is saved once, whatever the network does" with test_tabs {
+  play(() => {
+    Studio { lena, ania, .. } = sides_taken()
+    ania.write("They like her.")
+    lena.open_review()
+    tab = ania.open()
+    tab.click("Reword")
+    tab.type("Their case, in your words", "They need her.")
+    tab.set_network(each(:lost_request(1), :lost_reply(1), :repeat(5s)))
+    tab.click("Send for review")
+    wait(45s)
+    expect ania.sees(ania).wordings.size == 2 and tab.is_visible("Reword")
+  })
+}
+
+test "an unsent summary survives a look at the other tab" with test_tabs {
+  play(() => {
+    Studio { lena, ania, .. } = sides_taken()
+    lena.open_review()
+    tab = ania.open()
+    tab.type("Their case, in your words", "Half a thought")
+    tab.click("The two cases")
+    tab.click("Summaries")
+    expect tab.value("Their case, in your words") == "Half a thought"
+  })
+}
+
+test "nobody else can tell what a draft says, nor an ally what's under review" {
+  set_time_limit(5m)
+  is_locked = each(false, true)
+  two_worlds.run(play, worlds => {
+    Studio { lena, ania, adam, bartek, .. } = sides_taken()
+    var outsiders: List<TestClient> = [adam.client, lena.invite("Ewa").client, anonymous()]
+    if is_locked { lena.open_review() } else { outsiders.push(bartek.client) }
+    (first, second) = (ania.writing("They like her."), ania.writing("They need her."))
+    _ = worlds.secretly_either(
+      owner: ania.client,
+      outsiders: outsiders,
+      () => ania.client.post_call(first),
+      () => ania.client.post_call(second),
+    )
+  })
+}
