@@ -6,7 +6,7 @@ import ../share/proposal { Side }
 import ../share/stage { Stage }
 import ./roles { Role }
 import ./state { Dispute, State }
-import ./summary { Summary }
+import ./summary { Summary, Wording }
 
 // Everyone who has an account was invited to the writers' room, so each may see every dispute.
 pub fn disputes_newest_first(db: State, _user: User) -> List<(Text, Dispute)> {
@@ -34,7 +34,7 @@ pub fn part_in(db: State, user: User, id: Str, dispute: Dispute) -> Part {
   if db.stances.has((id, user.id)) { :writer } else { :onlooker }
 }
 
-pub type Action = take_side | argue | summarize | edit_proposal | open_review | withdraw
+pub type Action = take_side | argue | summarize | review | edit_proposal | open_review | withdraw
 
 // Returns the dispute if `user` may do `action` in it now. Otherwise the page shows why not.
 pub fn dispute(db: State, user: User, id: Str, action: Action) -> Dispute {
@@ -60,23 +60,32 @@ fn refusal(db: State, user: User, id: Str, saved: Dispute, action: Action) -> St
   }
 }
 
-// In these tables, the first row that matches wins.
-table wrong_person(action: Action, part: Part) -> Str? {
-  _                                  | :demoted_lead => "You're no longer a lead, so an admin has to take this dispute over."
-  :take_side or :argue or :summarize | :lead         => "You lead this dispute, so you take no side in it."
-  :argue or :summarize               | :onlooker     => "You haven't taken a side in this dispute."
-  :take_side or :argue or :summarize | _             => none
-  _                                  | :lead         => none
-  _                                  | _             => "Only this dispute's lead can do that."
+fn wrong_person(action: Action, part: Part) -> Str? {
+  if part is :demoted_lead {
+    return "You're no longer a lead, so an admin has to take this dispute over."
+  }
+
+  match (action, part) {
+    (:edit_proposal | :open_review | :withdraw, :lead) => none
+    (:edit_proposal | :open_review | :withdraw, _) => "Only this dispute's lead can do that."
+    (_, :lead) => "You lead this dispute, so you take no side in it."
+    (:take_side, _) | (_, :writer) => none
+    else => "You haven't taken a side in this dispute."
+  }
 }
 
-table wrong_time(action: Action, stage: Stage) -> Str? {
-  _                       | :withdrawn        => "This dispute has been withdrawn."
-  _                       | :settled or :tied => "The vote has closed."
-  :withdraw or :summarize | _                 => none
-  _                       | :choosing         => none
-  _                       | _                 => "Sides are locked, now that summaries are being reviewed."
+fn wrong_time(action: Action, stage: Stage) -> Str? {
+  match (action, stage) {
+    (_, :withdrawn) => "This dispute has been withdrawn."
+    (_, :tied | :settled) => "The vote has closed."
+    (:withdraw | :summarize, _) => none
+    (:review, :choosing) => "Reviews start when the lead locks the sides."
+    (:review, _) | (_, :choosing) => none
+    else => "Sides are locked, now that summaries are being reviewed."
+  }
 }
+
+// ## Summaries
 
 // Returns none if this writer has no summary, or if `user` may not read it yet.
 pub fn summary_to_read(db: State, user: User, id: Str, saved: Dispute, writer_id: Str) -> Summary? {
@@ -87,4 +96,30 @@ pub fn summary_to_read(db: State, user: User, id: Str, saved: Dispute, writer_id
   }
 
   if may_read { db.summaries.get((id, writer_id)) } else { none }
+}
+
+pub fn summary_to_review(db: State, user: User, id: Str, writer_id: Str) -> Summary {
+  _ = dispute(db, user, id, :review)
+  if not db.are_opponents(id, writer_id, user.id) {
+    fail calls.forbidden("Only someone who started on the opposite side can review this summary.")
+  }
+
+  db.summaries.get((id, writer_id)) else fail calls.not_found("They haven't written a summary yet.")
+}
+
+pub type Verdict = accept | send_back
+
+// Returns what `user` may now say of this writer's current wording.
+pub fn verdicts(db: State, user: User, id: Str, writer_id: Str) -> List<Verdict> {
+  saved = summary_to_review(db, user, id, writer_id) catch _ { return [] }
+  Verdict.all.filter(verdict => wrong_verdict(user, saved.current, verdict) is none)
+}
+
+pub fn wrong_verdict(user: User, wording: Wording, verdict: Verdict) -> Str? {
+  if wording.acceptance is not none { return "This summary has already been accepted." }
+  if verdict is :send_back and wording.returns.any(it => it.reviewer_id == user.id) {
+    return "You've already returned this wording."
+  }
+
+  none
 }

@@ -15,6 +15,7 @@ test "each route keeps users apart" with scenarios {
     :shared("/_calls/reset/*"),
     :shared("/_calls/disputes/*"),
     :shared("/_calls/leading/*"),
+    :shared("/_calls/reviews/*"),
     :shared("/_calls/room/*"),
     :shared("/_calls/stances/*"),
     :shared("/_calls/summaries/*"),

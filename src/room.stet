@@ -2,13 +2,23 @@
 import server/backend { User }
 import ../share/proposal { Proposal, Prose, Side }
 import ../share/stage { Stage }
-import ./access { Action, Part }
+import ./access { Action, Part, Verdict }
 import ./account
 import ./state { Dispute, Seat, Stance, State }
 import ./summary { Summary }
 
-// A summary's wordings are numbered from 1.
-pub data Wording { key number: Int, text: Text, written_at: Moment }
+pub data Note { reviewer: Text, text: Text }
+
+pub data Wording {
+  key number: Int,
+  text: Text,
+  written_at: Moment,
+  notes: List<Note>,
+  accepted_by: Text?,
+}
+
+// How near a writer is to a ballot.
+pub type Standing = unwritten | waiting | returned | earned
 
 pub data Writer {
   key id: Text,
@@ -16,6 +26,8 @@ pub data Writer {
   is_me: Bool,
   side: Side,
   argument: Prose,
+  standing: Standing,
+  verdicts: List<Verdict>,  // What the person who asks may say of this summary.
   wordings: List<Wording>,  // The current one is last. There are none if the summary is hidden.
 }
 
@@ -55,14 +67,31 @@ fn writer(db: State, user: User, dispute: Dispute, seat: Seat, stance: Stance) -
     is_me: writer_id == user.id,
     side: stance.side,
     argument: stance.argument,
-    wordings: readable.map(it => wordings(it)) else [],
+    standing: standing(db, id, writer_id),
+    verdicts: access.verdicts(db, user, id, writer_id),
+    wordings: readable.map(it => wordings(db, it)) else [],
   }
 }
 
-fn wordings(saved: Summary) -> List<Wording> {
+fn standing(db: State, id: Str, writer_id: Str) -> Standing {
+  if db.has_earned_ballot(id, writer_id) { return :earned }
+  saved = db.summaries.get((id, writer_id)) else return :unwritten
+  if saved.current.returns.is_empty() { :waiting } else { :returned }
+}
+
+fn wordings(db: State, saved: Summary) -> List<Wording> {
   var shown = List<Wording>()
   for i, wording in saved.earlier + [saved.current] {
-    shown.push(Wording { number: i + 1, text: wording.text, written_at: wording.written_at })
+    shown.push(Wording {
+      number: i + 1,
+      text: wording.text,
+      written_at: wording.written_at,
+      notes: wording.returns.map(it => Note {
+        reviewer: account.name_of(db, it.reviewer_id),
+        text: it.note,
+      }),
+      accepted_by: wording.acceptance.map(it => account.name_of(db, it.reviewer_id)),
+    })
   }
 
   shown

@@ -7,6 +7,7 @@ import ./disputes
 import ./leading
 import ./people
 import ./reset
+import ./reviews
 import ./room
 import ./stances
 import ./state { database }
@@ -26,6 +27,7 @@ pub fn add(edit router: backend.Router) {
   leading.add_routes(edit router)
   people.add_routes(edit router)
   reset.add_routes(edit router)
+  reviews.add_routes(edit router)
   room.add_routes(edit router)
   stances.add_routes(edit router)
   summaries.add_routes(edit router)

@@ -1,7 +1,7 @@
 // How saved data may change. Each method says whether a change kept one rule, and `State.rules`
 // runs them all. The mutations still refuse a call themselves, in words that suit whoever made it.
 import ./roles { Role }
-import ./state { State }
+import ./state { Seat, State }
 
 pub data Change { before: read State, after: read State, user_id: Str, role: Int }
 
@@ -52,5 +52,37 @@ pub fn Change.sides_stay_locked(self) -> Bool {
 pub fn Change.words_are_own(self) -> Bool {
   @after.summaries.all_changes(@before.summaries, (seat, earlier, later) => {
     seat.1 == @user_id or later?.current.text == earlier?.current.text
+  })
+}
+
+// An acceptance is only ever on words that were there before the change, so none survives a
+// rewording. A new one is in the name of the opponent who gave it.
+pub fn Change.opponents_accept(self) -> Bool {
+  @after.summaries.all_changes(@before.summaries, (seat, earlier, later) => {
+    wording = later?.current else return true
+    acceptance = wording.acceptance else return true
+    previous = earlier?.current else return false
+    is_rightly_given = acceptance.reviewer_id == @user_id and @may_review(seat)
+    previous.text == wording.text and (previous.acceptance == acceptance or is_rightly_given)
+  })
+}
+
+pub fn Change.opponents_return(self) -> Bool {
+  @after.summaries.all_changes(@before.summaries, (seat, earlier, later) => {
+    returns = later?.current.returns else return true
+    returns.is_empty() or earlier?.current.returns == returns or @may_review(seat)
+  })
+}
+
+fn Change.may_review(self, seat: Seat) -> Bool {
+  @before.stage(seat.0) is some(:reviewing | :voting)
+    and @before.are_opponents(seat.0, seat.1, @user_id)
+}
+
+// Only a summary's author can cost it its acceptance.
+pub fn Change.acceptances_stand(self) -> Bool {
+  @after.summaries.all_changes(@before.summaries, (seat, earlier, later) => {
+    acceptance = earlier?.current.acceptance else return true
+    seat.1 == @user_id or later?.current.acceptance == acceptance
   })
 }

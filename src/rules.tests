@@ -4,7 +4,7 @@ import server/saved_state
 import ../share/proposal { Side }
 import ../share/stage { Stage }
 import ./studio { companion }
-import ./summary { Summary, Wording }
+import ./summary { Acceptance, Return, Summary, Wording }
 import ./state { Dispute, Stance }
 
 // Lena leads the dispute "d", in which Ania and Adam start on side A, and Bartek on side B.
@@ -95,4 +95,39 @@ test "only its author words a summary" {
   expect allows(sample(), id, db => db.summaries.put(("d", "ania"), worded("Other words.")))
     == (id == "ania")
   expect allows(sample(), id, db => db.summaries.remove(("d", "ania"))) == (id == "ania")
+}
+
+fn accepted(by_id: Str, text: Str = "They like her.") -> Summary {
+  var summary = worded(text)
+  summary.current.acceptance = Acceptance { reviewer_id: by_id, at: Moment.epoch() }
+  summary
+}
+
+test "only an opponent accepts or returns a wording, and only after the lock" {
+  id = each("ania", "adam", "bartek", "ewa", "lena")
+  stage = each(Stage.choosing, Stage.reviewing, Stage.voting, Stage.withdrawn)
+  var returned = worded("They like her.")
+  returned.current.returns.push(Return { reviewer_id: id, note: "No.", at: Moment.epoch() })
+  for review in [accepted(id), returned] {
+    expect allows(sample(stage), id, db => db.summaries.put(("d", "ania"), review))
+      == (id == "bartek" and stage is :reviewing | :voting)
+  }
+}
+
+test "an acceptance isn't forged, carried over to new words or taken back" {
+  var before = sample(:reviewing)
+  expect not allows(before, "ania", db => db.summaries.put(("d", "ania"), accepted("bartek")))
+
+  before.summaries.put(("d", "ania"), accepted("bartek"))
+  expect allows(before, "ania", db => db.summaries.put(("d", "ania"), worded("New.")))
+  expect not allows(
+    before,
+    "ania",
+    db => db.summaries.put(("d", "ania"), accepted("bartek", "New.")),
+  )
+  expect not allows(
+    before,
+    "bartek",
+    db => db.summaries.put(("d", "ania"), worded("They like her.")),
+  )
 }

@@ -74,6 +74,12 @@ pub State is saved_state.Stored {
 
     kept_own_words = tx.keeps_rule("only its author words a summary", change.words_are_own())
     proved require kept_own_words
+    kept_accepting = tx.keeps_rule("only an opponent accepts a wording", change.opponents_accept())
+    proved require kept_accepting
+    kept_returning = tx.keeps_rule("only an opponent returns a wording", change.opponents_return())
+    proved require kept_returning
+    kept_acceptances = tx.keeps_rule("an acceptance isn't taken back", change.acceptances_stand())
+    proved require kept_acceptances
   }
 }
 
@@ -96,4 +102,16 @@ pub fn State.are_opponents(self, dispute_id: Str, one_id: Str, other_id: Str) ->
 
   side = @starting_side(dispute_id, one_id) else return false
   @starting_side(dispute_id, other_id) == side.opposite()
+}
+
+// Whether someone who started on the opposite side has accepted this writer's current summary.
+pub fn State.has_earned_ballot(self, dispute_id: Str, writer_id: Str) -> Bool {
+  claim result
+    == (@summaries.row((dispute_id, writer_id)) is some(saved)
+      and saved.current.acceptance is some(accepted)
+      and @are_opponents(dispute_id, writer_id, accepted.reviewer_id))
+
+  summary = @summaries.get((dispute_id, writer_id)) else return false
+  acceptance = summary.current.acceptance else return false
+  @are_opponents(dispute_id, writer_id, acceptance.reviewer_id)
 }

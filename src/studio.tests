@@ -7,6 +7,7 @@ import ./account { joined }
 import ./disputes
 import ./leading
 import ./people { invited }
+import ./reviews { Reading }
 import ./room { Room, Writer }
 import ./stances
 import ./summaries
@@ -58,10 +59,31 @@ pub fn Actor.open_review(self) {
 
 pub fn Actor.writing(self, text: Str) -> ExportCall<Prose> {
   me = @sees(self)
-  Server.summaries.write(@id, me.side, Edit.of(me.wordings.last()?.text else "", text))
+  Server.summaries.write(
+    @id,
+    me.side,
+    Seen.of(me.standing is :earned),
+    Edit.of(me.wordings.last()?.text else "", text),
+  )
 }
 
 pub fn Actor.write(self, text: Str) { _ = @client.send(@writing(text)) }
+
+// Returns this writer's current wording, as they'd show it to anyone.
+pub fn Actor.reading(self) -> Seen<Reading> {
+  wording = @sees(self).wordings.last() else panic("they have no summary")
+  Seen.of(Reading { number: wording.number, text: wording.text })
+}
+
+pub fn Actor.accepting(self, writer: Actor) -> ExportCall<()> {
+  Server.reviews.accept(@id, @sees(writer).id, writer.reading())
+}
+
+pub fn Actor.accept(self, writer: Actor) { @client.send(@accepting(writer)) }
+
+pub fn Actor.send_back(self, writer: Actor, note: Str) {
+  @client.send(Server.reviews.send_back(@id, @sees(writer).id, writer.reading(), note))
+}
 
 pub data Studio { lena: Actor, ania: Actor, adam: Actor, bartek: Actor, basia: Actor }
 
@@ -75,4 +97,15 @@ pub fn sides_taken() -> Studio {
     basia: lena.recruit("Basia", :b),
     lena,
   }
+}
+
+// The same people, with a summary each and their sides locked.
+pub fn under_review() -> Studio {
+  studio = sides_taken()
+  for writer in [studio.ania, studio.adam, studio.bartek, studio.basia] {
+    writer.write("{writer.name}'s first wording.")
+  }
+
+  studio.lena.open_review()
+  studio
 }

@@ -1,5 +1,5 @@
 // Writing a summary of the other side's case.
-import calls { Edit }
+import calls { Edit, Seen }
 import unicode
 import server/backend { Tx, User }
 import ../share/proposal { Prose, Side }
@@ -9,12 +9,14 @@ import ./state { State }
 import ./summary { Summary, SummaryText, Wording }
 
 // `side` is the writer's own. The change begins from "" if they have no summary yet.
+// `was_accepted` keeps them from giving up an acceptance that they haven't heard about.
 export mutation write(
   user: User,
   edit db: State,
   edit tx: Tx,
   id: Text,
   side: Side,
+  was_accepted: Seen<Bool>,
   change: Edit<Prose>,
 ) -> Prose {
   dispute = access.dispute(db, user, id, :summarize)
@@ -24,6 +26,10 @@ export mutation write(
   text =
     SummaryText.of(Text(unicode.trim(typed))) else fail calls.invalid("Write your summary first.")
   if saved?.current.text == text { return text }
+  was_accepted.check_unchanged(
+    db.has_earned_ballot(id, user.id),
+    message: "Your summary has just been accepted. Send this again if you still want to reword it.",
+  )
 
   // Nobody else has read a draft from before the sides locked, so it isn't kept.
   summary = if saved is some(previous) and dispute.stage is not :choosing {

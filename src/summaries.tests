@@ -47,8 +47,8 @@ test "a summary needs words and a side, and goes when its writer changes sides" 
     Studio { lena, ania, adam, .. } = sides_taken()
     expect ania.write(" \n ") fails e and e.message == "Write your summary first."
     for outsider in [lena.invite("Ewa"), lena] {
-      expect outsider.client.send(Server.summaries.write(lena.id, :a, Edit.of("", "Hm."))) fails e
-        and e.kind is :forbidden
+      writing = Server.summaries.write(lena.id, :a, Seen.of(false), Edit.of("", "Hm."))
+      expect outsider.client.send(writing) fails e and e.kind is :forbidden
     }
 
     begun_on_side_a = ania.writing("Living is harder.")

@@ -4,6 +4,7 @@ import widgets/tabs
 import ../../src/room { Room }
 import ./layout { Shell }
 import ./lead_panel { LeadPanel }
+import ./roster { Roster }
 import ./sides { Sides }
 import ./stages { StageTrack }
 import ./summary_list { SummaryList }
@@ -54,6 +55,7 @@ view DisputeScreen(id: Text) at "/disputes/{id}" in Shell {
       if @dispute.my_part is :lead and not @dispute.allowed.is_empty() {
         <LeadPanel dispute={@dispute}/>
       }
+      <Roster dispute={@dispute}/>
     </aside>
   </div>
 }

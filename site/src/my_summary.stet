@@ -1,4 +1,5 @@
 // Where a writer states the other side's case, and rewords it.
+import calls
 import drafts
 import editing { Draft }
 import ../../share/proposal { Prose, Side }
@@ -6,6 +7,7 @@ import ../../src/room { Room, Writer }
 import ../../src/summaries
 import ./layout { ProseField }
 import ./parts { OptionLabel }
+import ./roster { StandingBadge }
 import ./summary_text { SummaryText }
 import ./writers
 
@@ -15,10 +17,13 @@ pub view MySummary(dispute: Room, me: Writer) {
   live may_write = dispute.allowed.has(:summarize)
 
   <article class="card stack side-card my-summary side-{@their_side.name}">
-    <hgroup>
-      <p>"Your summary of the case for"</p>
-      <h2><OptionLabel proposal={dispute.proposal} side={@their_side}/></h2>
-    </hgroup>
+    <header class="row">
+      <hgroup>
+        <p>"Your summary of the case for"</p>
+        <h2><OptionLabel proposal={dispute.proposal} side={@their_side}/></h2>
+      </hgroup>
+      <span class="end"><StandingBadge standing={me.standing} stage={dispute.stage}/></span>
+    </header>
     <SummaryText writer={me}/>
     if @may_write and (@is_rewording or me.wordings.is_empty()) {
       <TheirWords dispute={dispute} side={@their_side}/>
@@ -53,13 +58,14 @@ view TheirWords(dispute: Room, side: Side) {
 
 view SummaryForm(dispute: Room, me: Writer, on.close) {
   live saved: Prose = me.wordings.last()?.text else ""
+  live acceptance = calls.deciding_on(me.standing is :earned)
   var draft = Draft.of(@saved)
 
   <form
     edits={edit @draft}
     key={me.side}
     on.submit={
-      await Server.summaries.write(dispute.id, me.side, form)
+      await Server.summaries.write(dispute.id, me.side, @acceptance.seen, form)
       on.close()
     }
   >
@@ -69,6 +75,11 @@ view SummaryForm(dispute: Room, me: Writer, on.close) {
       placeholder="Put it so well that they'd wish they had said it that way."
       required
     />
+    if me.standing is :earned {
+      <p class="alert warning">
+        "If you reword this, you have no ballot until an opponent accepts it again."
+      </p>
+    }
     <drafts.Autosave name="summary {me.side.name}"/>
     <footer>
       <button class="primary">

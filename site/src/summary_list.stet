@@ -3,6 +3,8 @@ import avatar { Avatar }
 import ../../share/proposal { Side }
 import ../../src/room { Room, Writer }
 import ./my_summary { MySummary }
+import ./review_buttons { ReviewButtons }
+import ./roster { StandingBadge }
 import ./summary_text { SummaryText }
 import ./writers
 
@@ -31,17 +33,21 @@ view SummariesOf(dispute: Room, side: Side) {
   if not @authors.is_empty() {
     <div class="stack summaries side-{side.name}">
       <h2>"How its opponents put “{dispute.proposal.option(side).name}”"</h2>
-      for author in @authors { <SummaryCard author={author}/> }
+      for author in @authors { <SummaryCard dispute={dispute} author={author}/> }
     </div>
   }
 }
 
-view SummaryCard(author: Writer) {
+view SummaryCard(dispute: Room, author: Writer) {
   <article class="card stack side-card" aria-label="{author.name}'s summary">
     <header class="row">
       <Avatar name={author.name}/>
       <strong>{author.name}</strong>
+      <span class="end"><StandingBadge standing={author.standing} stage={dispute.stage}/></span>
     </header>
     <SummaryText writer={author}/>
+    if author.wordings.last() is some(wording) {
+      <ReviewButtons id={dispute.id} author={author} wording={wording}/>
+    }
   </article>
 }

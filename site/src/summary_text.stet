@@ -1,4 +1,5 @@
-// A summary's current wording, and how it got there.
+// A summary's current wording and its reviews, and how it got there.
+import icons { Icon }
 import extra/diff_view
 import extra/prose_diff
 import widgets/relative_time { RelativeTime }
@@ -8,7 +9,20 @@ pub view SummaryText(writer: Writer) {
   current = writer.wordings.last() else return
 
   <p class="prose summary-text">{current.text}</p>
+  <Reviews wording={current}/>
   if writer.wordings.size > 1 { <History wordings={writer.wordings}/> }
+}
+
+view Reviews(wording: Wording) {
+  for i, note in wording.notes key i {
+    <div class="remark note">
+      <strong>"Returned by {note.reviewer}"</strong>
+      <p class="prose">{note.text}</p>
+    </div>
+  }
+  if wording.accepted_by is some(reviewer) {
+    <p class="accepted success"><Icon name={icons.badge_check}/>"Accepted as fair by {reviewer}"</p>
+  }
 }
 
 // Shows each wording as a change to the one before it, with the newest first.
@@ -33,6 +47,7 @@ view History(wordings: List<Wording>) {
           } else {
             <p class="prose">{wording.text}</p>
           }
+          if i < wordings.size - 1 { <Reviews wording={wording}/> }
         </div>
       }
     </div>
