@@ -13,6 +13,7 @@ h1 { font-size: clamp(1.75rem, 4vw, 2.25rem); line-height: 1.15 }
 h2 { font-size: 1.375rem }
 .brand { font: 700 1.125rem var(--font-heading) }
 .me { display: flex; align-items: center; gap: 0.5rem; color: inherit; text-decoration: none }
+.stack > * { margin-block: 0 }
 .narrow-form { max-width: 28rem }
 .proposal-form { max-width: 56rem }
 

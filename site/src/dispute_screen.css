@@ -1,5 +1,6 @@
 .room { display: grid; gap: 2rem; align-items: start }
 .room > * { min-width: 0 }
+.room :global(form) { max-width: none }
 aside :global(h2) { font-size: 1.125rem }
 
 @media (width >= 60rem) {

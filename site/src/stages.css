@@ -1,4 +1,4 @@
-.track { display: flex; gap: 0.625rem; padding: 0; list-style: none; color: var(--muted-foreground) }
+.track { display: flex; gap: 0.625rem; margin-block: 1.5rem; padding: 0; list-style: none; color: var(--muted-foreground) }
 .track li { display: flex; align-items: center; gap: 0.5rem; margin: 0; white-space: nowrap }
 .track li:not(:last-child) { flex: 1 1 auto }
 .track li:not(:last-child)::after { content: ""; flex: 1; border-top: 1px solid var(--border) }
