@@ -2,6 +2,7 @@
 // test the user themselves.
 import calls
 import server/backend { User }
+import server/private_rows
 import ../share/proposal { Side }
 import ../share/stage { Stage }
 import ./roles { Role }
@@ -34,7 +35,16 @@ pub fn part_in(db: State, user: User, id: Str, dispute: Dispute) -> Part {
   if db.stances.has((id, user.id)) { :writer } else { :onlooker }
 }
 
-pub type Action = take_side | argue | summarize | review | edit_proposal | open_review | withdraw
+pub type Action =
+  | take_side
+  | argue
+  | summarize
+  | review
+  | vote
+  | edit_proposal
+  | open_review
+  | open_vote
+  | withdraw
 
 // Returns the dispute if `user` may do `action` in it now. Otherwise the page shows why not.
 pub fn dispute(db: State, user: User, id: Str, action: Action) -> Dispute {
@@ -56,6 +66,8 @@ fn refusal(db: State, user: User, id: Str, saved: Dispute, action: Action) -> St
       "A writer has taken a side, so the options can't change."
     :open_review if Side.all.any(side => db.headcount(id, side) == 0) =>
       "Each side needs a writer before summaries can be reviewed."
+    :vote if not db.has_earned_ballot(id, user.id) =>
+      "You can vote once an opponent has accepted your current summary."
     else => none
   }
 }
@@ -66,8 +78,9 @@ fn wrong_person(action: Action, part: Part) -> Str? {
   }
 
   match (action, part) {
-    (:edit_proposal | :open_review | :withdraw, :lead) => none
-    (:edit_proposal | :open_review | :withdraw, _) => "Only this dispute's lead can do that."
+    (:edit_proposal | :open_review | :open_vote | :withdraw, :lead) => none
+    (:edit_proposal | :open_review | :open_vote | :withdraw, _) =>
+      "Only this dispute's lead can do that."
     (_, :lead) => "You lead this dispute, so you take no side in it."
     (:take_side, _) | (_, :writer) => none
     else => "You haven't taken a side in this dispute."
@@ -80,7 +93,11 @@ fn wrong_time(action: Action, stage: Stage) -> Str? {
     (_, :tied | :settled) => "The vote has closed."
     (:withdraw | :summarize, _) => none
     (:review, :choosing) => "Reviews start when the lead locks the sides."
-    (:review, _) | (_, :choosing) => none
+    (:review, _) | (:open_vote, :reviewing) | (:vote, :voting) => none
+    (:open_vote, :choosing) => "The sides have to be locked first."
+    (:open_vote, _) => "The vote is already open."
+    (:vote, _) => "The vote hasn't opened yet."
+    (_, :choosing) => none
     else => "Sides are locked, now that summaries are being reviewed."
   }
 }
@@ -122,4 +139,13 @@ pub fn wrong_verdict(user: User, wording: Wording, verdict: Verdict) -> Str? {
   }
 
   none
+}
+
+// ## Ballots
+
+pub fn own_vote(db: State, user: User, id: Str) -> Side? {
+  claim if result is not none { db.ballots.row((id, user.id))?.owner == user.id }
+
+  stored = try db.ballots.get((id, user.id))
+  stored.read(private_rows.read_as(user.id))?.vote
 }

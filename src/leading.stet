@@ -29,6 +29,11 @@ export mutation open_review(user: User, edit db: State, id: Text, writer_ids: Se
   db.disputes.put(id, Dispute { ..dispute, stage: :reviewing })
 }
 
+export mutation open_vote(user: User, edit db: State, id: Text) {
+  dispute = access.dispute(db, user, id, :open_vote)
+  db.disputes.put(id, Dispute { ..dispute, stage: :voting })
+}
+
 export mutation withdraw(user: User, edit db: State, id: Text) {
   dispute = access.dispute(db, user, id, :withdraw)
   db.disputes.put(id, Dispute { ..dispute, stage: :withdrawn })

@@ -27,6 +27,7 @@ pub data Writer {
   side: Side,
   argument: Prose,
   standing: Standing,
+  has_voted: Bool,
   verdicts: List<Verdict>,  // What the person who asks may say of this summary.
   wordings: List<Wording>,  // The current one is last. There are none if the summary is hidden.
 }
@@ -39,6 +40,7 @@ pub data Room {
   stage: Stage,
   writers: List<Writer>,
   my_part: Part,
+  my_vote: Side?,
   allowed: List<Action>,
 }
 
@@ -54,6 +56,7 @@ export query show(user: User, db: State, id: Text) -> Room {
       .under(id)
       .map(row => writer(db, user, dispute, row.key(), row.value())),
     my_part: access.part_in(db, user, id, dispute),
+    my_vote: access.own_vote(db, user, id),
     allowed: access.allowed(db, user, id, dispute),
   }
 }
@@ -68,6 +71,7 @@ fn writer(db: State, user: User, dispute: Dispute, seat: Seat, stance: Stance) -
     side: stance.side,
     argument: stance.argument,
     standing: standing(db, id, writer_id),
+    has_voted: db.ballots.has(seat),
     verdicts: access.verdicts(db, user, id, writer_id),
     wordings: readable.map(it => wordings(db, it)) else [],
   }

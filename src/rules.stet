@@ -86,3 +86,15 @@ pub fn Change.acceptances_stand(self) -> Bool {
     seat.1 == @user_id or later?.current.acceptance == acceptance
   })
 }
+
+// ## The vote
+
+pub fn Change.ballots_are_earned(self) -> Bool {
+  @after.ballots.all_changes(@before.ballots, (seat, _, ballot) => {
+    (id, writer_id) = seat
+    writer_id == @user_id
+      and ballot?.owner == writer_id
+      and @before.stage(id) == :voting
+      and @before.has_earned_ballot(id, writer_id)
+  })
+}

@@ -1,11 +1,12 @@
 // These tests break each rule on purpose. The mutations never do, so nothing else would notice if a
 // rule were weakened or removed.
+import server/private_rows { Private }
 import server/saved_state
 import ../share/proposal { Side }
 import ../share/stage { Stage }
 import ./studio { companion }
 import ./summary { Acceptance, Return, Summary, Wording }
-import ./state { Dispute, Stance }
+import ./state { Ballot, Dispute, Stance }
 
 // Lena leads the dispute "d", in which Ania and Adam start on side A, and Bartek on side B.
 fn sample(stage: Stage = :choosing) -> State {
@@ -130,4 +131,16 @@ test "an acceptance isn't forged, carried over to new words or taken back" {
     "bartek",
     db => db.summaries.put(("d", "ania"), worded("They like her.")),
   )
+}
+
+test "a writer casts only their own ballot, once it's earned and while the vote is open" {
+  (id, stage) = (each("ania", "lena"), each(Stage.reviewing, Stage.voting, Stage.withdrawn))
+  (reviewer, owner) = (each("bartek", "adam"), each("ania", "lena"))
+  var before = sample(stage)
+  ballot = Private(owner, Ballot { vote: :a })
+  expect not allows(before, id, db => db.ballots.put(("d", "ania"), ballot))
+
+  before.summaries.put(("d", "ania"), accepted(reviewer))
+  expect allows(before, id, db => db.ballots.put(("d", "ania"), ballot))
+    == (id == "ania" and owner == "ania" and reviewer == "bartek" and stage is :voting)
 }

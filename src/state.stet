@@ -1,6 +1,7 @@
 // What the server saves. rules.stet says how it may change. Rows are held in memory, and each
 // change is synced to a log on disk before the reply is sent.
 import server/members
+import server/private_rows { Private }
 import server/saved_state
 import server/store
 import ../share/proposal { Proposal, Prose, Side }
@@ -18,6 +19,8 @@ pub data Dispute { proposal: Proposal, lead_id: Text, posted_at: Moment, stage: 
 // The side that a writer starts on, and why. Their opponents' summaries are of these arguments.
 pub data Stance { side: Side, argument: Prose = "" }
 
+pub data Ballot { vote: Side }
+
 // One writer's place in one dispute: the dispute's id, and then the writer's.
 pub type Seat = (Text, Text)
 
@@ -27,6 +30,7 @@ pub type State {
   pub disputes: store.Table<Text, Dispute> = store.Table(),  // by id
   pub stances: store.Table<Seat, Stance> = store.Table(),
   pub summaries: store.Table<Seat, Summary> = store.Table(),
+  pub ballots: store.Table<Seat, Private<Ballot>> = store.Table(),  // each owned by its voter
 }
 
 pub State is store.Tables
@@ -53,7 +57,7 @@ pub State is saved_state.Stored {
   // is saved. `stet prove` shows that no mutation breaks one that has a `proved require`.
   fn rules(before: State, after: State, edit tx: saved_state.Tx) {
     // A new table won't compile until it's listed here, as a reminder to give it rules.
-    State { names: _, disputes: _, stances: _, summaries: _ } = after
+    State { names: _, disputes: _, stances: _, summaries: _, ballots: _ } = after
     user_id = copy tx.user_id
     change = rules.Change { before, after, user_id, role: tx.role }
     tx.guard_rule("only a lead can set someone else's name", change.names_are_own())
@@ -80,6 +84,10 @@ pub State is saved_state.Stored {
     proved require kept_returning
     kept_acceptances = tx.keeps_rule("an acceptance isn't taken back", change.acceptances_stand())
     proved require kept_acceptances
+
+    kept_ballots =
+      tx.keeps_rule("a writer casts only a ballot they earned", change.ballots_are_earned())
+    proved require kept_ballots
   }
 }
 

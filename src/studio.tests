@@ -4,6 +4,7 @@ import test_tabs { BrowserTab }
 import server/scenarios { TestClient }
 import ../share/proposal { PlotOption, Proposal, Prose, Side }
 import ./account { joined }
+import ./ballots
 import ./disputes
 import ./leading
 import ./people { invited }
@@ -85,6 +86,14 @@ pub fn Actor.send_back(self, writer: Actor, note: Str) {
   @client.send(Server.reviews.send_back(@id, @sees(writer).id, writer.reading(), note))
 }
 
+pub fn Actor.open_vote(self) { @client.send(Server.leading.open_vote(@id)) }
+
+pub fn Actor.voting(self, side: Side) -> ExportCall<()> {
+  Server.ballots.cast(@id, Seen.of(@room().my_vote), side)
+}
+
+pub fn Actor.vote(self, side: Side) { @client.send(@voting(side)) }
+
 pub data Studio { lena: Actor, ania: Actor, adam: Actor, bartek: Actor, basia: Actor }
 
 // Lena leads. Ania and Adam start on side A, and Bartek and Basia on side B.
@@ -107,5 +116,14 @@ pub fn under_review() -> Studio {
   }
 
   studio.lena.open_review()
+  studio
+}
+
+// The same people, with a ballot each and the vote open.
+pub fn vote_open() -> Studio {
+  studio = under_review()
+  for writer in [studio.ania, studio.adam] { studio.bartek.accept(writer) }
+  for writer in [studio.bartek, studio.basia] { studio.ania.accept(writer) }
+  studio.lena.open_vote()
   studio
 }

@@ -2,6 +2,7 @@
 import widgets/relative_time { RelativeTime }
 import widgets/tabs
 import ../../src/room { Room }
+import ./ballot { Ballot }
 import ./layout { Shell }
 import ./lead_panel { LeadPanel }
 import ./roster { Roster }
@@ -12,10 +13,15 @@ import ./summary_list { SummaryList }
 table Tab   | title: Str {
   cases     | "The two cases"
   summaries | "Summaries"
+  vote      | "The vote"
 }
 
 fn first_tab(dispute: Room) -> Tab {
-  if dispute.stage is :reviewing { :summaries } else { :cases }
+  match dispute.stage {
+    :choosing | :withdrawn => :cases
+    :reviewing => :summaries
+    :voting | :tied | :settled => :vote
+  }
 }
 
 view DisputeScreen(id: Text) at "/disputes/{id}" in Shell {
@@ -38,7 +44,7 @@ view DisputeScreen(id: Text) at "/disputes/{id}" in Shell {
       <tabs.Tabs
         id="room"
         aria-label="Parts of the dispute"
-        items={Tab.all}
+        items={Tab.all.filter(it => it is not :vote or @dispute.stage is not :withdrawn)}
         selected={@tab}
         on.select={@tab = value}
       >
@@ -48,6 +54,7 @@ view DisputeScreen(id: Text) at "/disputes/{id}" in Shell {
         match @tab {
           :cases => <Sides dispute={@dispute}/>
           :summaries => <SummaryList dispute={@dispute}/>
+          :vote => <Ballot dispute={@dispute}/>
         }
       </tabs.Panel>
     </div>

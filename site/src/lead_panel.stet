@@ -8,6 +8,7 @@ pub view LeadPanel(dispute: Room) {
   <div class="card stack lead-panel">
     <h2>"You lead this dispute"</h2>
     if dispute.stage is :choosing { <LockSides dispute={dispute}/> }
+    if dispute.allowed.has(:open_vote) { <OpenVote id={dispute.id}/> }
     <div class="row">
       if dispute.allowed.has(:edit_proposal) {
         <a class="button ghost small" href="/disputes/{dispute.id}/edit">"Edit"</a>
@@ -42,6 +43,11 @@ view LockSides(dispute: Room) {
   <button class="primary" disabled={not dispute.allowed.has(:open_review)} on.click={await lock()}>
     "Lock sides and start reviews"
   </button>
+}
+
+view OpenVote(id: Text) {
+  <p class="muted">"Reviews go on during the vote, so nobody is shut out when it opens."</p>
+  <button class="primary" on.click={await Server.leading.open_vote(id)}>"Open the vote"</button>
 }
 
 fn withdraw(id: Text) {

@@ -22,7 +22,7 @@ pub view MySummary(dispute: Room, me: Writer) {
         <p>"Your summary of the case for"</p>
         <h2><OptionLabel proposal={dispute.proposal} side={@their_side}/></h2>
       </hgroup>
-      <span class="end"><StandingBadge standing={me.standing} stage={dispute.stage}/></span>
+      <span class="end"><StandingBadge writer={me} stage={dispute.stage}/></span>
     </header>
     <SummaryText writer={me}/>
     if @may_write and (@is_rewording or me.wordings.is_empty()) {

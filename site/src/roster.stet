@@ -1,7 +1,8 @@
-// Who has earned a ballot.
+// Who has earned a ballot, and who has used theirs.
+import icons { Icon }
 import ../../share/proposal { Side }
 import ../../share/stage { Stage }
-import ../../src/room { Room, Standing }
+import ../../src/room { Room, Standing, Writer }
 import ./parts { OptionLabel }
 import ./writers
 
@@ -30,7 +31,7 @@ view Camp(dispute: Room, side: Side) {
         for writer in @camp {
           <li>
             <span class="name">{writer.name}</span>
-            <StandingBadge standing={writer.standing} stage={dispute.stage}/>
+            <StandingBadge writer={writer} stage={dispute.stage}/>
           </li>
         }
       </ul>
@@ -38,17 +39,25 @@ view Camp(dispute: Room, side: Side) {
   }
 }
 
-pub view StandingBadge(standing: Standing, stage: Stage) {
-  <span class="badge" class.success={standing is :earned} class.warning={standing is :returned}>
-    {label(standing, stage)}
+pub view StandingBadge(writer: Writer, stage: Stage) {
+  live is_earned = writer.standing is :earned
+  live needs_attention = writer.standing is :returned or (writer.has_voted and not @is_earned)
+
+  <span class="badge" class.success={@is_earned} class.warning={@needs_attention}>
+    if writer.has_voted and @is_earned { <Icon name={icons.check}/> }
+    {label(writer.standing, writer.has_voted, stage)}
   </span>
 }
 
-table label(standing: Standing, stage: Stage) -> Str {
-  :unwritten | _                     => "No summary"
-  :waiting   | :choosing             => "Drafted"
-  :waiting   | :reviewing or :voting => "Awaiting review"
-  :waiting   | _                     => "Not reviewed"
-  :returned  | _                     => "Returned"
-  :earned    | _                     => "Ballot earned"
+table label(standing: Standing, has_voted: Bool, stage: Stage) -> Str {
+  :earned    | true | _                     => "Voted"
+  :earned    | _    | :tied or :settled     => "Didn't vote"
+  :earned    | _    | _                     => "Ballot earned"
+  _          | true | :voting               => "Vote on hold"
+  _          | true | _                     => "Not counted"
+  :unwritten | _    | _                     => "No summary"
+  :returned  | _    | _                     => "Returned"
+  :waiting   | _    | :choosing             => "Drafted"
+  :waiting   | _    | :reviewing or :voting => "Awaiting review"
+  :waiting   | _    | _                     => "Not reviewed"
 }

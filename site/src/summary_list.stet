@@ -43,7 +43,7 @@ view SummaryCard(dispute: Room, author: Writer) {
     <header class="row">
       <Avatar name={author.name}/>
       <strong>{author.name}</strong>
-      <span class="end"><StandingBadge standing={author.standing} stage={dispute.stage}/></span>
+      <span class="end"><StandingBadge writer={author} stage={dispute.stage}/></span>
     </header>
     <SummaryText writer={author}/>
     if author.wordings.last() is some(wording) {

@@ -1,0 +1,60 @@
+// Where a writer votes, or is told why they can't yet.
+import calls { Seen }
+import icons { Icon }
+import ../../share/proposal { Side }
+import ../../src/ballots
+import ../../src/room { Room }
+import ./parts { OptionLabel }
+import ./writers
+
+pub view Ballot(dispute: Room) {
+  <div class="stack ballot">
+    <hgroup>
+      <h2>"Your ballot"</h2>
+      <p role="status">{status(dispute)}</p>
+    </hgroup>
+    <div class="sides">
+      for side in Side.all key side { <Choice dispute={dispute} side={side}/> }
+    </div>
+    <p class="muted">
+      "Nobody is shown how you voted. The totals appear when the lead closes the vote."
+    </p>
+  </div>
+}
+
+view Choice(dispute: Room, side: Side) {
+  live option = dispute.proposal.option(side)
+  live is_chosen = dispute.my_vote == side
+
+  <button
+    class="plain card choice side-{side.name}"
+    aria-label="Vote for “{@option.name}”"
+    aria-pressed={@is_chosen}
+    disabled={not dispute.allowed.has(:vote)}
+    on.click={
+      // allow(unchecked-edit): only this writer can have changed their vote.
+      await Server.ballots.cast(dispute.id, Seen.of(dispute.my_vote), side)
+    }
+  >
+    <span class="heading">
+      <OptionLabel proposal={dispute.proposal} side={side}/>
+      <Icon name={if @is_chosen { icons.circle_check_big } else { icons.circle }}/>
+    </span>
+    <span class="prose">{@option.pitch}</span>
+    if writers.me(dispute)?.side == side { <small class="muted">"You started here"</small> }
+  </button>
+}
+
+fn status(dispute: Room) -> Text {
+  me = writers.me(dispute) else return "Only the writers who took a side have a ballot."
+  vote = dispute.my_vote.map(side => dispute.proposal.option(side).name)
+  match (me.standing is :earned, vote) {
+    (false, none) => "You earn it when an opponent accepts your summary."
+    (false, some(name)) =>
+      "You voted for “{name}”, but that won't count until your new wording is accepted."
+    (true, some(name)) => "You voted for “{name}”. You can change that until the vote closes."
+    (true, none) if dispute.stage is :voting =>
+      "You've earned it. Vote for whichever you now believe in."
+    (true, none) => "You've earned it, and can use it once the lead opens the vote."
+  }
+}

@@ -1,0 +1,18 @@
+// Casting a ballot.
+import calls { Seen }
+import server/backend { User }
+import server/private_rows { Private }
+import ../share/proposal { Side }
+import ./access
+import ./state { Ballot, State }
+
+// `earlier` is the vote that the writer's screen showed, so a late call can't undo a newer one.
+export mutation cast(user: User, edit db: State, id: Text, earlier: Seen<Side?>, vote: Side) {
+  _ = access.dispute(db, user, id, :vote)
+  earlier.check_unchanged(
+    access.own_vote(db, user, id),
+    message: "Your vote has changed since this screen showed it. Check it, and try again.",
+  )
+
+  db.ballots.put((id, user.id), Private(user.id, Ballot { vote }))
+}

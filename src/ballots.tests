@@ -1,0 +1,93 @@
+import test_tabs { css }
+import server/scenarios { anonymous, wait }
+import server/two_worlds
+import ./account { signed_in }
+import ./main { play }
+import ./studio { Studio, sides_taken, under_review, vote_open }
+
+with scenarios
+
+test "the lead opens the vote, and a writer votes and changes their vote" with test_tabs {
+  play(() => {
+    Studio { lena, ania, bartek, .. } = under_review()
+    bartek.accept(ania)
+    expect ania.vote(:a) fails e and e.message == "The vote hasn't opened yet."
+    lena.open().click("Open the vote")
+
+    tab = ania.open()
+    tab.click("Vote for “She dies”")
+    tab.click("Vote for “She lives”")
+    expect tab.texts(css("[aria-pressed=true] .option-name")) == ["She lives"]
+    expect tab.is_visible("You voted for “She lives”. You can change that until the vote closes.")
+    expect tab.texts(css(".choice.side-a small")) == ["You started here"]
+    expect bartek.open().texts(css(".roster .badge"))
+      == ["Awaiting review", "Voted", "Awaiting review", "Awaiting review"]
+  })
+}
+
+test "the vote opens only once, and only after the sides lock" {
+  play(() => {
+    lena = sides_taken().lena
+    expect lena.open_vote() fails e and e.message == "The sides have to be locked first."
+    lena.open_review()
+    lena.open_vote()
+    expect lena.open_vote() fails e and e.message == "The vote is already open."
+  })
+}
+
+test "nobody votes without a ballot, which can still be earned during the vote" with test_tabs {
+  play(() => {
+    Studio { lena, ania, bartek, .. } = under_review()
+    lena.open_vote()
+    for person in [ania, lena.invite("Ewa"), lena] {
+      expect person.vote(:a) fails e and e.kind is :forbidden
+      tab = person.open()
+      tab.click("The vote")
+      expect tab.is_disabled("Vote for “She dies”")
+    }
+
+    bartek.accept(ania)
+    ania.vote(:a)
+  })
+}
+
+test "a writer who rewords after voting is told that their vote is on hold" with test_tabs {
+  play(() => {
+    Studio { ania, basia, .. } = vote_open()
+    ania.vote(:b)
+    ania.write("Second thoughts.")
+    expect ania.vote(:a) fails e and e.message.contains("accepted your current summary")
+    tab = ania.open()
+    tab.click("The vote")
+    expect tab.has_text(css(".ballot"), "won't count until your new wording is accepted")
+    expect tab.texts(css(".roster .badge"))[1] == "Vote on hold"
+
+    basia.accept(ania)
+    wait(15s)
+    expect tab.texts(css(".roster .badge"))[1] == "Voted"
+  })
+}
+
+test "a vote that arrives late doesn't undo a newer one" {
+  play(() => {
+    ania = vote_open().ania
+    late = ania.voting(:a)
+    ania.vote(:b)
+    expect ania.client.send(late) fails e and e.message.contains("Your vote has changed")
+    expect ania.room().my_vote == :b
+  })
+}
+
+test "nobody can tell how a writer has voted, not even the lead or an admin" {
+  set_time_limit(5m)
+  two_worlds.run(play, worlds => {
+    Studio { lena, ania, bartek, .. } = vote_open()
+    (for_a, for_b) = (ania.voting(:a), ania.voting(:b))
+    _ = worlds.secretly_either(
+      owner: ania.client,
+      outsiders: [lena.client, bartek.client, signed_in("admin"), anonymous()],
+      () => ania.client.post_call(for_a),
+      () => ania.client.post_call(for_b),
+    )
+  })
+}
