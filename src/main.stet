@@ -13,12 +13,13 @@ import server/http
 import server/private_rows
 import server/saved_state
 import ./access
+import ./counting
 import ./people
 import ./routes
 import ./state { database }
 
-// Only its own voter is shown what's on a ballot.
-claim never uses private_rows.read_as except [access.own_vote]
+// A ballot is read only for its own voter, and by the count.
+claim never uses private_rows.read_as except [access.own_vote, counting.tally]
 
 fn main() {
   system.private_file_modes()  // so that this machine's other users can't read what it saves
