@@ -32,7 +32,11 @@ pub data Outcome { tally: Tally, closed_at: Moment, tie_break: TieBreak? = none 
 
 // Returns none while a tie waits for the lead.
 pub fn Outcome.winner(self) -> Side? {
-  claim if @tally.votes(:a) == @tally.votes(:b) { result == @tie_break?.side } else { result is not none }
+  claim if @tally.votes(:a) == @tally.votes(:b) {
+    result == @tie_break?.side
+  } else {
+    result is not none
+  }
 
   // Nothing that the lead says can make an option beat one that had more votes.
   claim if result is some(side) { @tally.votes(side) >= @tally.votes(side.opposite()) }

@@ -44,6 +44,8 @@ pub type Action =
   | edit_proposal
   | open_review
   | open_vote
+  | close_vote
+  | break_tie
   | withdraw
 
 // Returns the dispute if `user` may do `action` in it now. Otherwise the page shows why not.
@@ -59,7 +61,8 @@ pub fn allowed(db: State, user: User, id: Str, saved: Dispute) -> List<Action> {
 }
 
 fn refusal(db: State, user: User, id: Str, saved: Dispute, action: Action) -> Str? {
-  if wrong_person(action, part_in(db, user, id, saved)) is some(reason) { return reason }
+  part = part_in(db, user, id, saved)
+  if wrong_person(part, action, action.is_for_lead()) is some(reason) { return reason }
   if wrong_time(action, saved.stage) is some(reason) { return reason }
   match action {
     :edit_proposal if db.stances.count_under(id) > 0 =>
@@ -72,31 +75,37 @@ fn refusal(db: State, user: User, id: Str, saved: Dispute, action: Action) -> St
   }
 }
 
-fn wrong_person(action: Action, part: Part) -> Str? {
-  if part is :demoted_lead {
-    return "You're no longer a lead, so an admin has to take this dispute over."
-  }
+table Action.is_for_lead(self) -> Bool {
+  :take_side or :argue or :summarize or :review or :vote => false
+  else => true
+}
 
-  match (action, part) {
-    (:edit_proposal | :open_review | :open_vote | :withdraw, :lead) => none
-    (:edit_proposal | :open_review | :open_vote | :withdraw, _) =>
-      "Only this dispute's lead can do that."
-    (_, :lead) => "You lead this dispute, so you take no side in it."
-    (:take_side, _) | (_, :writer) => none
-    else => "You haven't taken a side in this dispute."
-  }
+// The first row that matches wins.
+table wrong_person(part: Part, action: Action, is_for_lead: Bool) -> Str? {
+  :demoted_lead | _          | _    => "You're no longer a lead, so an admin has to take over."
+  :lead         | _          | true => none
+  _             | _          | true => "Only this dispute's lead can do that."
+  :lead         | _          | _    => "You lead this dispute, so you take no side in it."
+  :writer       | _          | _    => none
+  :onlooker     | :take_side | _    => none
+  :onlooker     | _          | _    => "You haven't taken a side in this dispute."
 }
 
 fn wrong_time(action: Action, stage: Stage) -> Str? {
   match (action, stage) {
     (_, :withdrawn) => "This dispute has been withdrawn."
-    (_, :tied | :settled) => "The vote has closed."
+    (_, :settled) => "This dispute has been settled."
+    (:break_tie, :tied) => none
+    (:break_tie, _) => "There's no tie to break."
+    (_, :tied) => "The vote has closed."
     (:withdraw | :summarize, _) => none
     (:review, :choosing) => "Reviews start when the lead locks the sides."
-    (:review, _) | (:open_vote, :reviewing) | (:vote, :voting) => none
+    (:review, _) => none
     (:open_vote, :choosing) => "The sides have to be locked first."
-    (:open_vote, _) => "The vote is already open."
-    (:vote, _) => "The vote hasn't opened yet."
+    (:open_vote, :reviewing) => none
+    (:open_vote, :voting) => "The vote is already open."
+    (:vote | :close_vote, :voting) => none
+    (:vote | :close_vote, _) => "The vote hasn't opened yet."
     (_, :choosing) => none
     else => "Sides are locked, now that summaries are being reviewed."
   }

@@ -1,8 +1,10 @@
 // How a lead moves their dispute from one stage to the next.
 import calls { Seen }
-import server/backend { User }
+import server/backend { Tx, User }
+import ../share/outcome { Outcome, TieBreak }
 import ./access
 import ./account
+import ./counting
 import ./state { database, Dispute, State }
 
 // Returns the names of those who could still take a side, and would be left out if sides locked.
@@ -32,6 +34,39 @@ export mutation open_review(user: User, edit db: State, id: Text, writer_ids: Se
 export mutation open_vote(user: User, edit db: State, id: Text) {
   dispute = access.dispute(db, user, id, :open_vote)
   db.disputes.put(id, Dispute { ..dispute, stage: :voting })
+}
+
+// How many writers have earned a ballot, and how many of those have voted.
+pub data Turnout { earned: Int, voted: Int }
+
+fn turnout(db: State, id: Str) -> Turnout {
+  earned = db.stances.all().under(id).keys().filter(seat => db.has_earned_ballot(id, seat.1))
+  Turnout { earned: earned.size, voted: earned.count(seat => db.ballots.has(seat)) }
+}
+
+// `seen` is the turnout that the lead was shown, so they don't cut off a ballot unawares.
+export mutation close_vote(user: User, edit db: State, edit tx: Tx, id: Text, seen: Seen<Turnout>) {
+  dispute = access.dispute(db, user, id, :close_vote)
+  seen.check_unchanged(
+    turnout(db, id),
+    message: "The turnout has just changed. Check it, and try again.",
+  )
+  tally = counting.tally(db, id)
+  db.disputes.put(id, Dispute {
+    ..dispute,
+    stage: if tally.majority() is none { :tied } else { :settled },
+    outcome: Outcome { tally, closed_at: tx.now },
+  })
+}
+
+export mutation break_tie(user: User, edit db: State, id: Text, tie_break: TieBreak) {
+  dispute = access.dispute(db, user, id, :break_tie)
+  tied = dispute.outcome else panic("a tied dispute has been counted")
+  db.disputes.put(id, Dispute {
+    ..dispute,
+    stage: :settled,
+    outcome: Outcome { ..tied, tie_break },
+  })
 }
 
 export mutation withdraw(user: User, edit db: State, id: Text) {

@@ -117,6 +117,8 @@ test "nobody else runs a lead's dispute, even another lead or an admin" with tes
       expect other.open_review() fails e and e.message == refusal
       expect client.send(Server.leading.withdraw(lena.id)) fails e and e.message == refusal
       expect other.open_vote() fails e and e.message == refusal
+      expect other.close_vote() fails e and e.message == refusal
+      expect other.break_tie(:a) fails e and e.message == refusal
       expect other.open().count(css(".lead-panel")) == 0
     }
   })

@@ -14,12 +14,16 @@ import server/private_rows
 import server/saved_state
 import ./access
 import ./counting
+import ./leading
 import ./people
 import ./routes
 import ./state { database }
 
 // A ballot is read only for its own voter, and by the count.
 claim never uses private_rows.read_as except [access.own_vote, counting.tally]
+
+// No query can show a running count, since ballots are counted only as a vote closes.
+claim never uses counting.tally except [leading.close_vote, state.State.rules]
 
 fn main() {
   system.private_file_modes()  // so that this machine's other users can't read what it saves

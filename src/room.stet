@@ -1,5 +1,6 @@
 // One dispute, as the person who asks may see it.
 import server/backend { User }
+import ../share/outcome { Outcome }
 import ../share/proposal { Proposal, Prose, Side }
 import ../share/stage { Stage }
 import ./access { Action, Part, Verdict }
@@ -38,6 +39,7 @@ pub data Room {
   lead: Text,
   posted_at: Moment,
   stage: Stage,
+  outcome: Outcome?,
   writers: List<Writer>,
   my_part: Part,
   my_vote: Side?,
@@ -52,6 +54,7 @@ export query show(user: User, db: State, id: Text) -> Room {
     lead: account.name_of(db, dispute.lead_id),
     posted_at: dispute.posted_at,
     stage: dispute.stage,
+    outcome: dispute.outcome,
     writers: db.stances.all()
       .under(id)
       .map(row => writer(db, user, dispute, row.key(), row.value())),

@@ -1,5 +1,6 @@
 // How saved data may change. Each method says whether a change kept one rule, and `State.rules`
 // runs them all. The mutations still refuse a call themselves, in words that suit whoever made it.
+import ./counting
 import ./roles { Role }
 import ./state { Seat, State }
 
@@ -87,6 +88,12 @@ pub fn Change.acceptances_stand(self) -> Bool {
   })
 }
 
+pub fn Change.summaries_end_with_vote(self) -> Bool {
+  @after.summaries.all_changes(@before.summaries, (seat, _, _) => {
+    @before.stage(seat.0) is some(:choosing | :reviewing | :voting)
+  })
+}
+
 // ## The vote
 
 pub fn Change.ballots_are_earned(self) -> Bool {
@@ -96,5 +103,36 @@ pub fn Change.ballots_are_earned(self) -> Bool {
       and ballot?.owner == writer_id
       and @before.stage(id) == :voting
       and @before.has_earned_ballot(id, writer_id)
+  })
+}
+
+// A dispute gets its outcome as its vote closes. That's the count of its ballots, and it's settled
+// unless the count is level.
+pub fn Change.result_is_the_count(self) -> Bool {
+  @after.disputes.all_changes(@before.disputes, (id, earlier, later) => {
+    dispute = later else return false
+    is_closing = earlier?.stage == :voting and dispute.stage is :tied | :settled
+    if not is_closing {
+      return earlier?.outcome is not none or dispute.outcome is none
+    }
+
+    dispute.outcome is some(outcome)
+      and outcome.tally == counting.tally(@before, id)
+      and outcome.tie_break is none
+      and (dispute.stage is :tied) == (outcome.tally.majority() is none)
+  })
+}
+
+// After that, all that can change is that a tie gets a winner.
+pub fn Change.results_stand(self) -> Bool {
+  @after.disputes.all_changes(@before.disputes, (_, earlier, later) => {
+    previous = earlier else return true
+    if previous.stage is not (:tied | :settled) { return true }
+    dispute = later else return false
+    if previous.stage is :tied and dispute.stage is :settled {
+      dispute.outcome?.tally == previous.outcome?.tally and dispute.outcome?.winner() is not none
+    } else {
+      dispute.outcome == previous.outcome
+    }
   })
 }

@@ -2,6 +2,7 @@
 // rule were weakened or removed.
 import server/private_rows { Private }
 import server/saved_state
+import ../share/outcome { Camp, Outcome, Tally, TieBreak }
 import ../share/proposal { Side }
 import ../share/stage { Stage }
 import ./studio { companion }
@@ -143,4 +144,48 @@ test "a writer casts only their own ballot, once it's earned and while the vote 
   before.summaries.put(("d", "ania"), accepted(reviewer))
   expect allows(before, id, db => db.ballots.put(("d", "ania"), ballot))
     == (id == "ania" and owner == "ania" and reviewer == "bartek" and stage is :voting)
+}
+
+test "summaries end with the vote" {
+  stage = each(Stage.voting, Stage.tied, Stage.settled, Stage.withdrawn)
+  expect allows(sample(stage), "ania", db => db.summaries.put(("d", "ania"), worded("New.")))
+    == (stage is :voting)
+}
+
+// The sample's dispute, closed with this many votes for side A, from the two who started there.
+fn closed(stage: Stage, for_a: Size, chosen: Side? = none) -> Dispute {
+  tally = Tally {
+    a: Camp { stayed: for_a, switched: 0, uncounted: 2 - for_a },
+    b: Camp { stayed: 0, switched: 0, uncounted: 1 },
+  }
+
+  tie_break = chosen.map(side => TieBreak { side, reason: "" })
+  Dispute { ..at_stage(stage), outcome: Outcome { tally, closed_at: Moment.epoch(), tie_break } }
+}
+
+test "the result is the count" {
+  var before = sample(:voting)
+  before.summaries.put(("d", "ania"), accepted("bartek"))
+  for id in ["ania", "adam"] {
+    before.ballots.put(("d", id), Private(id, Ballot { vote: :a }))
+  }
+
+  expect allows(before, "lena", db => db.disputes.put("d", closed(:settled, 1)))
+  for wrong in [
+    closed(:settled, 2), closed(:tied, 0), closed(:tied, 1), closed(:settled, 1, :b),
+    closed(:voting, 1), at_stage(:settled),
+  ] {
+    expect not allows(before, "lena", db => db.disputes.put("d", wrong))
+  }
+}
+
+test "only a tie's result changes, and only by getting a winner" {
+  var before = sample()
+  before.disputes.put("d", closed(:tied, 0))
+  expect allows(before, "lena", db => db.disputes.put("d", closed(:settled, 0, :b)))
+  expect not allows(before, "marek", db => db.disputes.put("d", closed(:settled, 0, :b)))
+  expect not allows(before, "lena", db => db.disputes.put("d", closed(:settled, each(0, 1))))
+
+  before.disputes.put("d", closed(:settled, 0, :b))
+  expect not allows(before, "lena", db => db.disputes.put("d", closed(:settled, 0, :a)))
 }

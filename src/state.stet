@@ -4,6 +4,7 @@ import server/members
 import server/private_rows { Private }
 import server/saved_state
 import server/store
+import ../share/outcome { Outcome }
 import ../share/proposal { Proposal, Prose, Side }
 import ../share/stage { Stage }
 import ./roles { Role }
@@ -14,7 +15,13 @@ import ./summary { Summary }
 pub type UserName = Text
   where not it.is_blank() and it.char_count() <= 100, "Enter a name of up to 100 characters."
 
-pub data Dispute { proposal: Proposal, lead_id: Text, posted_at: Moment, stage: Stage = :choosing }
+pub data Dispute {
+  proposal: Proposal,
+  lead_id: Text,
+  posted_at: Moment,
+  stage: Stage = :choosing,
+  outcome: Outcome? = none,  // It's there once the vote has closed.
+}
 
 // The side that a writer starts on, and why. Their opponents' summaries are of these arguments.
 pub data Stance { side: Side, argument: Prose = "" }
@@ -84,10 +91,16 @@ pub State is saved_state.Stored {
     proved require kept_returning
     kept_acceptances = tx.keeps_rule("an acceptance isn't taken back", change.acceptances_stand())
     proved require kept_acceptances
+    kept_record = tx.keeps_rule("summaries end with the vote", change.summaries_end_with_vote())
+    proved require kept_record
 
     kept_ballots =
       tx.keeps_rule("a writer casts only a ballot they earned", change.ballots_are_earned())
     proved require kept_ballots
+    kept_count = tx.keeps_rule("the result is the count", change.result_is_the_count())
+    proved require kept_count
+    kept_results = tx.keeps_rule("only a tie's result changes", change.results_stand())
+    proved require kept_results
   }
 }
 

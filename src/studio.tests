@@ -2,11 +2,12 @@
 import calls { Edit, ExportCall, Seen }
 import test_tabs { BrowserTab }
 import server/scenarios { TestClient }
+import ../share/outcome { Outcome, TieBreak }
 import ../share/proposal { PlotOption, Proposal, Prose, Side }
 import ./account { joined }
 import ./ballots
 import ./disputes
-import ./leading
+import ./leading { Turnout }
 import ./people { invited }
 import ./reviews { Reading }
 import ./room { Room, Writer }
@@ -93,6 +94,20 @@ pub fn Actor.voting(self, side: Side) -> ExportCall<()> {
 }
 
 pub fn Actor.vote(self, side: Side) { @client.send(@voting(side)) }
+
+pub fn Actor.closing(self) -> ExportCall<()> {
+  earned = @room().writers.filter(writer => writer.standing is :earned)
+  turnout = Turnout { earned: earned.size, voted: earned.count(writer => writer.has_voted) }
+  Server.leading.close_vote(@id, Seen.of(turnout))
+}
+
+pub fn Actor.close_vote(self) { @client.send(@closing()) }
+
+pub fn Actor.break_tie(self, side: Side) {
+  @client.send(Server.leading.break_tie(@id, TieBreak { side, reason: "" }))
+}
+
+pub fn Actor.outcome(self) -> Outcome { @room().outcome else panic("the vote hasn't closed") }
 
 pub data Studio { lena: Actor, ania: Actor, adam: Actor, bartek: Actor, basia: Actor }
 

@@ -5,6 +5,7 @@ import ../../src/room { Room }
 import ./ballot { Ballot }
 import ./layout { Shell }
 import ./lead_panel { LeadPanel }
+import ./result { Result }
 import ./roster { Roster }
 import ./sides { Sides }
 import ./stages { StageTrack }
@@ -54,12 +55,18 @@ view DisputeScreen(id: Text) at "/disputes/{id}" in Shell {
         match @tab {
           :cases => <Sides dispute={@dispute}/>
           :summaries => <SummaryList dispute={@dispute}/>
-          :vote => <Ballot dispute={@dispute}/>
+          :vote => {
+            if @dispute.outcome is some(outcome) {
+              <Result dispute={@dispute} outcome={outcome}/>
+            } else {
+              <Ballot dispute={@dispute}/>
+            }
+          }
         }
       </tabs.Panel>
     </div>
     <aside class="stack">
-      if @dispute.my_part is :lead and not @dispute.allowed.is_empty() {
+      if @dispute.my_part is :lead and @dispute.allowed.has(:withdraw) {
         <LeadPanel dispute={@dispute}/>
       }
       <Roster dispute={@dispute}/>

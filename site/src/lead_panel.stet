@@ -1,7 +1,7 @@
-// Where a dispute's lead moves it on.
-import calls
+// Where a dispute's lead moves it on, until its vote closes.
+import calls { Seen }
 import widgets/dialog
-import ../../src/leading
+import ../../src/leading { Turnout }
 import ../../src/room { Room }
 
 pub view LeadPanel(dispute: Room) {
@@ -9,34 +9,33 @@ pub view LeadPanel(dispute: Room) {
     <h2>"You lead this dispute"</h2>
     if dispute.stage is :choosing { <LockSides dispute={dispute}/> }
     if dispute.allowed.has(:open_vote) { <OpenVote id={dispute.id}/> }
+    if dispute.allowed.has(:close_vote) { <CloseVote dispute={dispute}/> }
     <div class="row">
       if dispute.allowed.has(:edit_proposal) {
         <a class="button ghost small" href="/disputes/{dispute.id}/edit">"Edit"</a>
       }
-      if dispute.allowed.has(:withdraw) {
-        <button class="ghost small" on.click={await withdraw(dispute.id)}>"Withdraw"</button>
-      }
+      <button class="ghost small" on.click={await withdraw(dispute.id)}>"Withdraw"</button>
     </div>
   </div>
 }
 
 view LockSides(dispute: Room) {
   live undecided = Server.leading.undecided(dispute.id)
-  live decision = calls.deciding_on(dispute.writers.map(writer => writer.id))
-  live names = (@undecided else []).join(", ")
+  live names = @undecided else []
 
   fn lock() {
-    left_out = if @names.is_empty() { "" } else { " This leaves out {@names}." }
+    // allow(unchecked-edit): the question is about who has a side at this moment.
+    seen = Seen.of(dispute.writers.map(writer => writer.id))
     is_sure = await dialog.confirm(
       "Lock the sides?",
-      detail: "Nobody can take, change or leave a side afterward.{left_out}",
+      detail: "Nobody can take, change or leave a side afterward.{leaves_out(@names)}",
       accept: "Lock them",
     )
 
-    if is_sure { await Server.leading.open_review(dispute.id, @decision.seen) }
+    if is_sure { await Server.leading.open_review(dispute.id, seen) }
   }
 
-  if not @names.is_empty() { <p>"No side yet: {@names}."</p> }
+  if not @names.is_empty() { <p>"No side yet: {@names.join(", ")}."</p> }
   if not dispute.allowed.has(:open_review) {
     <p class="muted">"Reviews can start once each side has a writer."</p>
   }
@@ -48,6 +47,32 @@ view LockSides(dispute: Room) {
 view OpenVote(id: Text) {
   <p class="muted">"Reviews go on during the vote, so nobody is shut out when it opens."</p>
   <button class="primary" on.click={await Server.leading.open_vote(id)}>"Open the vote"</button>
+}
+
+view CloseVote(dispute: Room) {
+  live earned = dispute.writers.filter(writer => writer.standing is :earned)
+  live turnout = Turnout { earned: @earned.size, voted: @earned.count(writer => writer.has_voted) }
+  live not_counted =
+    dispute.writers.filter(writer => not (writer.has_voted and writer.standing is :earned))
+
+  fn close() {
+    // allow(unchecked-edit): the question is about the turnout at this moment.
+    seen = Seen.of(@turnout)
+    is_sure = await dialog.confirm(
+      "Close the vote?",
+      detail: "{@turnout.voted.with_noun("ballot", "ballots")} will count.{leaves_out(@not_counted.map(it => it.name))}",
+      accept: "Close and count",
+    )
+
+    if is_sure { await Server.leading.close_vote(dispute.id, seen) }
+  }
+
+  <p>"Ballots cast: {@turnout.voted} of {@turnout.earned} earned."</p>
+  <button class="primary" on.click={await close()}>"Close the vote"</button>
+}
+
+fn leaves_out(names: [Text]) -> Text {
+  if names.is_empty() { "" } else { " This leaves out {names.join(", ")}." }
 }
 
 fn withdraw(id: Text) {

@@ -1,0 +1,1 @@
+.decision h2 { font-size: 1.875rem }
