@@ -27,6 +27,11 @@ test "the lead closes the vote, and everyone sees who won and how many changed t
     expect onlooker.texts(css(".decision .option-name")) == ["She lives"]
     expect onlooker.is_visible("Won the vote, 2 to 1.")
     expect onlooker.texts(css(".stats dd")) == ["1", "3 of 4"]
+    expect onlooker.texts(css(".started strong")) == ["2", "2"]
+    expect onlooker.texts(css(".voted strong")) == ["1", "1", "2"]
+    expect onlooker.texts(css(".moved")) == ["1 writer moved from “She dies” to “She lives”."]
+    expect onlooker.attribute(css("path.switched"), "d")
+      == "M0 37 C50 37 50 186 100 186 V223 C50 223 50 74 0 74 Z"
     expect onlooker.texts(css(".roster .badge")) == ["Voted", "Voted", "Voted", "Didn't vote"]
     onlooker.click("Summaries")
     expect onlooker.count(css(".summary-text")) == 4

@@ -3,6 +3,7 @@ import ../../share/outcome { Outcome }
 import ../../share/proposal { Side }
 import ../../src/leading
 import ../../src/room { Room }
+import ./flow { Flow }
 import ./layout { ProseField }
 import ./parts { OptionLabel }
 
@@ -30,6 +31,7 @@ pub view Result(dispute: Room, outcome: Outcome) {
       <dd>"{@tally.counted()} of {dispute.writers.size}"</dd>
     </div>
   </dl>
+  <Flow proposal={dispute.proposal} tally={@tally}/>
 }
 
 view Decision(dispute: Room, outcome: Outcome, winner: Side) {
