@@ -7,6 +7,7 @@ import ../share/stage { Stage }
 import ./access
 import ./account
 import ./state { Dispute, State }
+import ./to_do { ToDo }
 
 pub data Listed {
   key id: Text,
@@ -15,6 +16,7 @@ pub data Listed {
   posted_at: Moment,
   stage: Stage,
   headcounts: List<(Side, Int)>,
+  to_do: List<ToDo>,
 }
 
 export query list(user: User, db: State) -> List<Listed> {
@@ -25,6 +27,7 @@ export query list(user: User, db: State) -> List<Listed> {
     posted_at: dispute.posted_at,
     stage: dispute.stage,
     headcounts: Side.all.map(side => (side, db.headcount(id, side))),
+    to_do: to_do.list(db, user, id, dispute),
   })
 }
 

@@ -24,7 +24,7 @@ export query undecided(user: User, id: Text) -> List<Text> {
 export mutation open_review(user: User, edit db: State, id: Text, writer_ids: Seen<List<Text>>) {
   dispute = access.dispute(db, user, id, :open_review)
   writer_ids.check_unchanged(
-    db.stances.all().under(id).map(row => row.key().1),
+    db.writer_ids(id),
     message: "Someone has just taken or left a side. Check who is in, and try again.",
   )
 
@@ -40,8 +40,8 @@ export mutation open_vote(user: User, edit db: State, id: Text) {
 pub data Turnout { earned: Int, voted: Int }
 
 fn turnout(db: State, id: Str) -> Turnout {
-  earned = db.stances.all().under(id).keys().filter(seat => db.has_earned_ballot(id, seat.1))
-  Turnout { earned: earned.size, voted: earned.count(seat => db.ballots.has(seat)) }
+  earned = db.writer_ids(id).filter(writer_id => db.has_earned_ballot(id, writer_id))
+  Turnout { earned: earned.size, voted: earned.count(writer_id => db.ballots.has((id, writer_id))) }
 }
 
 // `seen` is the turnout that the lead was shown, so they don't cut off a ballot unawares.

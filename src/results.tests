@@ -66,13 +66,13 @@ test "a tie goes to the lead, once" with test_tabs {
     lena.close_vote()
     writer = ania.open()
     expect writer.is_visible("The vote was 1 to 1, so Lena decides.")
-      and not writer.is_visible("Break the tie")
+      and not writer.is_visible("Settle it")
     expect ania.break_tie(:a) fails e and e.kind is :forbidden
 
     tab = lena.open()
     tab.click(css("input[value=b]"))
     tab.type("Tell the room why (optional)", "Act 3 needs her.")
-    tab.click("Break the tie")
+    tab.click("Settle it")
     expect tab.texts(css(".decision .option-name")) == ["She lives"]
     expect tab.is_visible("Chosen by Lena, after a tie of 1 to 1.")
       and tab.is_visible("Act 3 needs her.")

@@ -7,6 +7,7 @@ import ./access { Action, Part, Verdict }
 import ./account
 import ./state { Dispute, Seat, Stance, State }
 import ./summary { Summary }
+import ./to_do { ToDo }
 
 pub data Note { reviewer: Text, text: Text }
 
@@ -18,8 +19,7 @@ pub data Wording {
   accepted_by: Text?,
 }
 
-// How near a writer is to a ballot.
-pub type Standing = unwritten | waiting | returned | earned
+pub type Standing = state.Standing
 
 pub data Writer {
   key id: Text,
@@ -44,6 +44,7 @@ pub data Room {
   my_part: Part,
   my_vote: Side?,
   allowed: List<Action>,
+  to_do: List<ToDo>,
 }
 
 export query show(user: User, db: State, id: Text) -> Room {
@@ -61,6 +62,7 @@ export query show(user: User, db: State, id: Text) -> Room {
     my_part: access.part_in(db, user, id, dispute),
     my_vote: access.own_vote(db, user, id),
     allowed: access.allowed(db, user, id, dispute),
+    to_do: to_do.list(db, user, id, dispute),
   }
 }
 
@@ -73,17 +75,11 @@ fn writer(db: State, user: User, dispute: Dispute, seat: Seat, stance: Stance) -
     is_me: writer_id == user.id,
     side: stance.side,
     argument: stance.argument,
-    standing: standing(db, id, writer_id),
+    standing: db.standing(id, writer_id),
     has_voted: db.ballots.has(seat),
     verdicts: access.verdicts(db, user, id, writer_id),
     wordings: readable.map(it => wordings(db, it)) else [],
   }
-}
-
-fn standing(db: State, id: Str, writer_id: Str) -> Standing {
-  if db.has_earned_ballot(id, writer_id) { return :earned }
-  saved = db.summaries.get((id, writer_id)) else return :unwritten
-  if saved.current.returns.is_empty() { :waiting } else { :returned }
 }
 
 fn wordings(db: State, saved: Summary) -> List<Wording> {

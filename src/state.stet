@@ -110,6 +110,10 @@ pub fn State.starting_side(self, dispute_id: Str, writer_id: Str) -> Side? {
 
 pub fn State.stage(self, dispute_id: Str) -> Stage? { @disputes.get(dispute_id)?.stage }
 
+pub fn State.writer_ids(self, dispute_id: Str) -> List<Text> {
+  @stances.all().under(dispute_id).map(row => row.key().1)
+}
+
 pub fn State.headcount(self, dispute_id: Str, side: Side) -> Int {
   @stances.all().under(dispute_id).values().count(stance => stance.side == side)
 }
@@ -135,4 +139,15 @@ pub fn State.has_earned_ballot(self, dispute_id: Str, writer_id: Str) -> Bool {
   summary = @summaries.get((dispute_id, writer_id)) else return false
   acceptance = summary.current.acceptance else return false
   @are_opponents(dispute_id, writer_id, acceptance.reviewer_id)
+}
+
+// How near a writer is to a ballot.
+pub type Standing = unwritten | waiting | returned | earned
+
+pub fn State.standing(self, dispute_id: Str, writer_id: Str) -> Standing {
+  claim (result is :earned) == @has_earned_ballot(dispute_id, writer_id)
+
+  if @has_earned_ballot(dispute_id, writer_id) { return :earned }
+  summary = @summaries.get((dispute_id, writer_id)) else return :unwritten
+  if summary.current.returns.is_empty() { :waiting } else { :returned }
 }

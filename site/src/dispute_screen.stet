@@ -2,6 +2,7 @@
 import widgets/relative_time { RelativeTime }
 import widgets/tabs
 import ../../src/room { Room }
+import ../../src/to_do { ToDo }
 import ./ballot { Ballot }
 import ./layout { Shell }
 import ./lead_panel { LeadPanel }
@@ -10,6 +11,7 @@ import ./roster { Roster }
 import ./sides { Sides }
 import ./stages { StageTrack }
 import ./summary_list { SummaryList }
+import ./your_turn { YourTurn }
 
 table Tab   | title: Str {
   cases     | "The two cases"
@@ -17,7 +19,14 @@ table Tab   | title: Str {
   vote      | "The vote"
 }
 
+table tab_for(item: ToDo) -> Tab {
+  :take_side                                       => :cases
+  :write_summary or :reword_summary or :review(_)  => :summaries
+  :vote or :open_vote or :close_vote or :break_tie => :vote
+}
+
 fn first_tab(dispute: Room) -> Tab {
+  if dispute.stage is :voting and dispute.to_do.first() is some(item) { return tab_for(item) }
   match dispute.stage {
     :choosing | :withdrawn => :cases
     :reviewing => :summaries
@@ -42,6 +51,15 @@ view DisputeScreen(id: Text) at "/disputes/{id}" in Shell {
   <StageTrack stage={@dispute.stage}/>
   <div class="room">
     <div class="stack">
+      if not @dispute.to_do.is_empty() {
+        <YourTurn>
+          for i, item in @dispute.to_do key i {
+            <button class="link to-do" on.click={@tab = tab_for(item)}>
+              {your_turn.wording(item)}
+            </button>
+          }
+        </YourTurn>
+      }
       <tabs.Tabs
         id="room"
         aria-label="Parts of the dispute"

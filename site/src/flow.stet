@@ -12,7 +12,12 @@ pub view Flow(proposal: Proposal, tally: Tally) {
     <div class="drawing" style.height="{@layout.height}px">
       <div class="bars started">
         for side in Side.all key side {
-          <Bar proposal={proposal} side={side} writers={tally.camp(side).headcount()} per_writer={@layout.per_writer}/>
+          <Bar
+            proposal={proposal}
+            side={side}
+            writers={tally.camp(side).headcount()}
+            per_writer={@layout.per_writer}
+          />
         }
       </div>
       <svg viewBox="0 0 100 {@layout.height}" preserveAspectRatio="none" aria-hidden="true">
@@ -20,7 +25,12 @@ pub view Flow(proposal: Proposal, tally: Tally) {
       </svg>
       <div class="bars voted">
         for i, to in flow_layout.endings key i {
-          <Bar proposal={proposal} side={to} writers={flow_layout.ending_at(tally, to)} per_writer={@layout.per_writer}/>
+          <Bar
+            proposal={proposal}
+            side={to}
+            writers={flow_layout.ending_at(tally, to)}
+            per_writer={@layout.per_writer}
+          />
         }
       </div>
     </div>
@@ -35,7 +45,12 @@ pub view Flow(proposal: Proposal, tally: Tally) {
 
 // `side` is none for the writers who weren't counted.
 view Bar(proposal: Proposal, side: Side?, writers: Int, per_writer: Int) {
-  <div class="bar" class.side-a={side == :a} class.side-b={side == :b} style.height="{writers * per_writer}px">
+  <div
+    class="bar"
+    class.side-a={side == :a}
+    class.side-b={side == :b}
+    style.height="{writers * per_writer}px"
+  >
     if side is some(option) {
       <strong>{writers}</strong>
       <OptionLabel proposal={proposal} side={option}/>
@@ -49,6 +64,7 @@ view Bar(proposal: Proposal, side: Side?, writers: Int, per_writer: Int) {
 view Ribbon(band: Band) {
   (left, right) = (band.left_top, band.right_top)
   (left_end, right_end) = (left + band.thickness, right + band.thickness)
+
   <path
     class="side-{band.from.name}"
     class.switched={band.to == band.from.opposite()}

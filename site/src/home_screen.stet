@@ -6,6 +6,7 @@ import ../../src/disputes { Listed }
 import ./layout { Shell }
 import ./parts { OptionLabel }
 import ./stages { StageBadge }
+import ./your_turn { YourTurn }
 
 view HomeScreen() at "/" in Shell {
   live listed = await Server.disputes.list()
@@ -46,6 +47,11 @@ view DisputeCard(dispute: Listed) {
         </li>
       }
     </ul>
+    if not dispute.to_do.is_empty() {
+      <YourTurn>
+        <span class="to-do">{dispute.to_do.map(item => your_turn.wording(item)).join(" · ")}</span>
+      </YourTurn>
+    }
     <small class="muted">
       "Led by {dispute.lead} · "
       <RelativeTime at={dispute.posted_at} is_past={true}/>

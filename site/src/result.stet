@@ -70,6 +70,6 @@ view TieBreakForm(dispute: Room) {
       }
     </fieldset>
     <ProseField label="Tell the room why (optional)" name="reason"/>
-    <footer><button class="primary">"Break the tie"</button></footer>
+    <footer><button class="primary">"Settle it"</button></footer>
   </form>
 }
