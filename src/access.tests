@@ -14,6 +14,7 @@ test "each route keeps users apart" with scenarios {
     :shared("/_calls/account/join"),
     :shared("/_calls/reset/*"),
     :shared("/_calls/ballots/*"),
+    :shared("/_calls/canon/*"),
     :shared("/_calls/disputes/*"),
     :shared("/_calls/leading/*"),
     :shared("/_calls/reviews/*"),

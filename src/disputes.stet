@@ -1,4 +1,4 @@
-// Posting a dispute, editing it, and listing them.
+// Posting a dispute, editing it, and listing the open ones.
 import calls { Edit }
 import unicode
 import server/backend { Tx, User }
@@ -20,7 +20,8 @@ pub data Listed {
 }
 
 export query list(user: User, db: State) -> List<Listed> {
-  access.disputes_newest_first(db, user).map(((id, dispute)) => Listed {
+  open = access.disputes_newest_first(db, user).filter(((_, dispute)) => dispute.stage.is_open())
+  open.map(((id, dispute)) => Listed {
     id,
     proposal: dispute.proposal,
     lead: account.name_of(db, dispute.lead_id),

@@ -4,6 +4,7 @@ import server/http
 import ./account
 import ./account_mail
 import ./ballots
+import ./canon
 import ./disputes
 import ./leading
 import ./people
@@ -25,6 +26,7 @@ pub fn config() -> http.Config {
 pub fn add(edit router: backend.Router) {
   account.add_routes(edit router)
   ballots.add_routes(edit router)
+  canon.add_routes(edit router)
   disputes.add_routes(edit router)
   leading.add_routes(edit router)
   people.add_routes(edit router)

@@ -10,7 +10,6 @@ import ./your_turn { YourTurn }
 
 view HomeScreen() at "/" in Shell {
   live listed = await Server.disputes.list()
-  live open = @listed.filter(dispute => dispute.stage.is_open())
   live is_lead = await Server.account.is_lead()
 
   <title>"Open disputes"</title>
@@ -23,7 +22,7 @@ view HomeScreen() at "/" in Shell {
       <a class="button primary" href="/disputes/new"><Icon name={icons.plus}/>"Post a dispute"</a>
     }
   </header>
-  if @open.is_empty() {
+  if @listed.is_empty() {
     <div class="empty">
       <Icon name={icons.feather}/>
       <h2>"No open disputes"</h2>
@@ -31,7 +30,7 @@ view HomeScreen() at "/" in Shell {
     </div>
   }
   <div class="cards">
-    for dispute in @open { <DisputeCard dispute={dispute}/> }
+    for dispute in @listed { <DisputeCard dispute={dispute}/> }
   </div>
 }
 

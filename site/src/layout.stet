@@ -38,6 +38,10 @@ pub view Shell(children: view()) in Layout {
           <Icon name={icons.messages_square}/>
           "Disputes"
         </a>
+        <a href="/canon" aria-current={if @section == "canon" { "page" }}>
+          <Icon name={icons.book_open}/>
+          "Canon"
+        </a>
         if @is_lead {
           <a href="/people" aria-current={if @section == "people" { "page" }}>
             <Icon name={icons.users}/>
