@@ -14,8 +14,9 @@ Each has an answer for now, which the app follows.
 - Only people who were invited can sign in. A visitor sees nothing of the story.
 - A **writer** sees every dispute, who started on which side and why, who has earned a ballot, and who has voted.
 - A **narrative lead** can also post a dispute, and invite and disable writers. They take part as a writer in other leads' disputes.
-- An **admin** is a lead who also gives out roles, and can take over an open dispute in which they have no side.
+- An **admin** is a lead who also gives out roles.
 - Only a dispute's own lead edits it, moves it on, withdraws it or breaks its tie.
+- Another lead can take a dispute over only if they have no side in it, and its own lead has been disabled or made a writer.
 - Nobody takes a side, writes a summary, reviews one or votes in someone else's name.
 - Until sides lock, only its author reads a summary. Then their opponents and the lead do too. The rest read it once the vote is over, so that nobody copies an ally's.
 - Nobody, not even the lead or an admin, is shown how someone else voted, or any count before the vote closes.
@@ -53,4 +54,4 @@ Each has an answer for now, which the app follows.
 - There are no deadlines. The lead moves a dispute on, and is told first who would be left out.
 - The lead can withdraw a dispute until its vote closes. It stays on record, its ballots are never counted, and each summary in it can then be read only by its author.
 - A writer who is disabled keeps their side, their reviews and their ballot.
-- A lead who is made a writer can no longer run their disputes, which wait for an admin to take them over.
+- A lead who is made a writer can't run their disputes, and can't take a side in one until it has been taken over.

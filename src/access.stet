@@ -2,6 +2,7 @@
 // test the user themselves.
 import calls
 import server/backend { User }
+import server/members { Member }
 import server/private_rows
 import ../share/proposal { Side }
 import ../share/stage { Stage }
@@ -82,7 +83,7 @@ table Action.is_for_lead(self) -> Bool {
 
 // The first row that matches wins.
 table wrong_person(part: Part, action: Action, is_for_lead: Bool) -> Str? {
-  :demoted_lead | _          | _    => "You're no longer a lead, so an admin has to take over."
+  :demoted_lead | _          | _    => "You're no longer a lead, so another has to take over."
   :lead         | _          | true => none
   _             | _          | true => "Only this dispute's lead can do that."
   :lead         | _          | _    => "You lead this dispute, so you take no side in it."
@@ -109,6 +110,21 @@ fn wrong_time(action: Action, stage: Stage) -> Str? {
     (_, :choosing) => none
     else => "Sides are locked, now that summaries are being reviewed."
   }
+}
+
+// Returns why `user` may not become this dispute's lead. `lead` is the present one's account.
+pub fn takeover_refusal(db: State, user: User, id: Str, saved: Dispute, lead: Member?) -> Str? {
+  if user.role < Role.lead.rank() { return "Only a narrative lead can take over a dispute." }
+  if not saved.stage.is_open() { return "This dispute is over." }
+  if db.stances.has((id, user.id)) {
+    return "You've taken a side, so you can't lead this dispute."
+  }
+
+  if lead is some(member) and not member.disabled and member.role >= Role.lead.rank() {
+    return "This dispute already has a lead."
+  }
+
+  none
 }
 
 // ## Summaries

@@ -21,6 +21,7 @@ test "each route keeps users apart" with scenarios {
     :shared("/_calls/room/*"),
     :shared("/_calls/stances/*"),
     :shared("/_calls/summaries/*"),
+    :shared("/_calls/takeover/*"),
   ])
 }
 

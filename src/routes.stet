@@ -14,6 +14,7 @@ import ./room
 import ./stances
 import ./state { database }
 import ./summaries
+import ./takeover
 
 // To keep one user from filling the server, add `calls_per_tenant` (`stet doc OVERLOAD`).
 pub fn config() -> http.Config {
@@ -35,6 +36,7 @@ pub fn add(edit router: backend.Router) {
   room.add_routes(edit router)
   stances.add_routes(edit router)
   summaries.add_routes(edit router)
+  takeover.add_routes(edit router)
   backend.add_sign_out(edit router, database)
   router.background(() => account_mail.send_codes(database))
   router.background(() => account_mail.send_links(database))

@@ -2,7 +2,7 @@
 // runs them all. The mutations still refuse a call themselves, in words that suit whoever made it.
 import ./counting
 import ./roles { Role }
-import ./state { Seat, State }
+import ./state { Dispute, Seat, State }
 
 pub data Change { before: read State, after: read State, user_id: Str, role: Int }
 
@@ -12,9 +12,13 @@ pub fn Change.names_are_own(self) -> Bool {
 
 // ## Disputes
 
+// A lead who takes a dispute over changes nothing else in it as they do.
 pub fn Change.is_by_lead(self) -> Bool {
-  @after.disputes.all_changes(@before.disputes, (_, _, dispute) => {
-    dispute?.lead_id == @user_id and @role >= Role.lead.rank()
+  @after.disputes.all_changes(@before.disputes, (_, earlier, later) => {
+    dispute = later else return false
+    if dispute.lead_id != @user_id or @role < Role.lead.rank() { return false }
+    previous = earlier else return true
+    previous.lead_id == @user_id or dispute == Dispute { ..previous, lead_id: @user_id }
   })
 }
 
@@ -39,7 +43,12 @@ pub fn Change.sides_are_own(self) -> Bool {
 }
 
 pub fn Change.lead_has_no_side(self) -> Bool {
-  @after.stances.all_changes(@before.stances, (seat, _, stance) => {
+  new_leads_have_none = @after.disputes.all_changes(@before.disputes, (id, earlier, later) => {
+    (some(previous), some(dispute)) = (earlier, later) else return true
+    dispute.lead_id == previous.lead_id or not @after.stances.has((id, dispute.lead_id))
+  })
+
+  new_leads_have_none and @after.stances.all_changes(@before.stances, (seat, _, stance) => {
     stance is none or (@after.disputes.get(seat.0) is some(dispute) and dispute.lead_id != seat.1)
   })
 }

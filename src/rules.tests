@@ -189,3 +189,15 @@ test "only a tie's result changes, and only by getting a winner" {
   before.disputes.put("d", closed(:settled, 0, :b))
   expect not allows(before, "lena", db => db.disputes.put("d", closed(:settled, 0, :a)))
 }
+
+test "a lead who takes a dispute over has no side in it, and changes nothing else" {
+  var before = sample()
+  expect allows(before, "marek", db => db.disputes.put("d", led_by("marek")))
+  expect not allows(before, "marek", db => db.disputes.put("d", Dispute {
+    ..led_by("marek"),
+    stage: :withdrawn,
+  }))
+
+  before.stances.put(("d", "marek"), Stance { side: :a })
+  expect not allows(before, "marek", db => db.disputes.put("d", led_by("marek")))
+}

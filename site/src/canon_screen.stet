@@ -42,7 +42,11 @@ view Decisions(entries: List<Entry>) {
       match field {
         "question" => <a class="row-link" href="/disputes/{entry.id}">{entry.question}</a>
         "decision" => {
-          if entry.decision is some(name) { <strong>{name}</strong> } else { <span class="badge">"Withdrawn"</span> }
+          if entry.decision is some(name) {
+            <strong>{name}</strong>
+          } else {
+            <span class="badge">"Withdrawn"</span>
+          }
         }
         "vote" => "{score(entry)}"
         "posted_at" => "{locale.local_date(entry.posted_at).map(day => locale.date(day)) else ""}"

@@ -5,7 +5,7 @@ import ../../src/room { Room }
 import ../../src/to_do { ToDo }
 import ./ballot { Ballot }
 import ./layout { Shell }
-import ./lead_panel { LeadPanel }
+import ./lead_panel { LeadPanel, TakeOver }
 import ./result { Result }
 import ./roster { Roster }
 import ./sides { Sides }
@@ -87,6 +87,7 @@ view DisputeScreen(id: Text) at "/disputes/{id}" in Shell {
       if @dispute.my_part is :lead and @dispute.allowed.has(:withdraw) {
         <LeadPanel dispute={@dispute}/>
       }
+      if @dispute.my_part is :onlooker { <TakeOver dispute={@dispute}/> }
       <Roster dispute={@dispute}/>
     </aside>
   </div>

@@ -3,6 +3,7 @@ import calls { Seen }
 import widgets/dialog
 import ../../src/leading { Turnout }
 import ../../src/room { Room }
+import ../../src/takeover
 
 pub view LeadPanel(dispute: Room) {
   <div class="card stack lead-panel">
@@ -17,6 +18,20 @@ pub view LeadPanel(dispute: Room) {
       <button class="ghost small" on.click={await withdraw(dispute.id)}>"Withdraw"</button>
     </div>
   </div>
+}
+
+// Only another lead sees this, and only once the dispute's own has gone.
+pub view TakeOver(dispute: Room) {
+  live is_offered = Server.takeover.is_offered(dispute.id)
+
+  if @is_offered == true {
+    <div class="card stack">
+      <p>"{dispute.lead} can no longer lead this dispute."</p>
+      <button class="primary" on.click={await Server.takeover.take_over(dispute.id)}>
+        "Take it over"
+      </button>
+    </div>
+  }
 }
 
 view LockSides(dispute: Room) {

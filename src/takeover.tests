@@ -1,0 +1,64 @@
+import test_tabs { css }
+import server/scenarios
+import ./account { signed_in }
+import ./main { play }
+import ./people { id_of, invited }
+import ./studio { Actor, Studio, vote_open }
+
+with scenarios
+
+test "another lead takes over a tie once its own lead has been disabled or demoted" with test_tabs {
+  play(() => {
+    Studio { lena, .. } = vote_open()
+    (admin, marek) =
+      (signed_in("admin"), Actor { name: "Marek", client: invited("Marek", :lead).0, id: lena.id })
+    lena.close_vote()
+    tab = marek.open()
+    expect not tab.is_visible("Take it over")
+    expect admin.send(Server.takeover.take_over(lena.id)) fails e
+      and e.message == "This dispute already has a lead."
+
+    lena_id = id_of(admin, "lena")
+    is_demoted = each(true, false)
+    admin.send(
+      if is_demoted {
+        Server.people.set_role(lena_id, :writer)
+      } else {
+        Server.people.set_disabled(lena_id, true)
+      }
+    )
+    expect lena.break_tie(:a) fails e
+      and e.kind == (if is_demoted { :forbidden } else { :signed_out })
+
+    tab.reload()
+    tab.click("Take it over")
+    expect admin.send(Server.takeover.take_over(lena.id)) fails e
+      and e.message == "This dispute already has a lead."
+    tab.click(css("input[value=a]"))
+    tab.click("Settle it")
+    expect tab.is_visible("Chosen by Marek, after a tie of 0 to 0.")
+  })
+}
+
+test "a dispute isn't taken over by a writer, or by a lead who has a side in it" {
+  play(() => {
+    Studio { lena, ania, .. } = vote_open()
+    (admin, ewa) = (signed_in("admin"), lena.invite("Ewa"))
+    admin.send(Server.people.set_role(id_of(admin, "ania"), :lead))
+    admin.send(Server.people.set_disabled(id_of(admin, "lena"), true))
+    for person in [ania, ewa] {
+      expect not person.client.send(Server.takeover.is_offered(lena.id))
+      expect person.client.send(Server.takeover.take_over(lena.id)) fails e and e.kind is :forbidden
+    }
+  })
+}
+
+test "a writer who is disabled keeps their ballot and the ballots that they gave" {
+  play(() => {
+    Studio { lena, ania, bartek, .. } = vote_open()
+    for writer in [ania, bartek] { writer.vote(:b) }
+    lena.client.send(Server.people.set_disabled(lena.sees(bartek).id, true))
+    lena.close_vote()
+    expect lena.outcome().tally.votes(:b) == 2
+  })
+}
