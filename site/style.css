@@ -14,7 +14,7 @@ h2 { font-size: 1.375rem }
 .brand { font: 700 1.125rem var(--font-heading) }
 .me { display: flex; align-items: center; gap: 0.5rem; color: inherit; text-decoration: none }
 .stack > * { margin-block: 0 }
-.narrow-form { max-width: 28rem }
+.narrow-form { max-width: 34rem }
 .proposal-form { max-width: 56rem }
 
 /* What the writers wrote is set like a manuscript, with their own line breaks. */

@@ -14,6 +14,7 @@ test "a newcomer is led from taking a side to stating the other's case" with tes
     tab.click("Does Jagna survive the siege?")
     tab.click("Side with “She dies”")
     tab.click("State their case")
+    expect tab.is_focused(css(".my-summary"))
     tab.type("Their case, in your words", "Living is the harder story.")
     tab.click("Save draft")
     expect not tab.is_visible("Your turn") and lena.room().to_do.is_empty()

@@ -9,7 +9,12 @@ view AccountScreen() at "/account" in Shell {
 
   <title>"Your account"</title>
   <h1>"Your account"</h1>
-  <form class="card narrow-form" edits={edit @draft} key={1} on.submit={await Server.account.rename(form)}>
+  <form
+    class="card narrow-form"
+    edits={edit @draft}
+    key={1}
+    on.submit={await Server.account.rename(form)}
+  >
     <Field label="Your name" value={edit @draft} required autocomplete="name"/>
     <button>"Change name"</button>
   </form>

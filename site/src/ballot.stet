@@ -10,14 +10,16 @@ import ./writers
 pub view Ballot(dispute: Room) {
   <div class="stack ballot">
     <hgroup>
-      <h2>"Your ballot"</h2>
+      <h2>
+        if dispute.my_part is :writer { "Your ballot" } else { "The ballot" }
+      </h2>
       <p role="status">{status(dispute)}</p>
     </hgroup>
     <div class="sides">
       for side in Side.all key side { <Choice dispute={dispute} side={side}/> }
     </div>
     <p class="muted">
-      "Nobody is shown how you voted. The totals appear when the lead closes the vote."
+      "Only totals are shown, once the lead closes the vote. With few ballots, those can still give a vote away."
     </p>
   </div>
 }

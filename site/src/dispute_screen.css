@@ -1,6 +1,7 @@
 .room { display: grid; gap: 2rem; align-items: start }
 .room > * { min-width: 0 }
 .room :global(form) { max-width: none }
+.room :global([tabindex="-1"]) { scroll-margin-top: 5rem }
 aside :global(h2) { font-size: 1.125rem }
 
 @media (width >= 60rem) {

@@ -25,6 +25,14 @@ table tab_for(item: ToDo) -> Tab {
   :vote or :open_vote or :close_vote or :break_tie => :vote
 }
 
+// The id of the element where it's done.
+table place_for(item: ToDo) -> Literal {
+  :write_summary or :reword_summary => "my-summary"
+  :review(_)                        => "others-summaries"
+  :open_vote or :close_vote         => "lead-panel"
+  :take_side or :vote or :break_tie => "room-main"
+}
+
 fn first_tab(dispute: Room) -> Tab {
   if dispute.stage is :voting and dispute.to_do.first() is some(item) { return tab_for(item) }
   match dispute.stage {
@@ -40,6 +48,11 @@ view DisputeScreen(id: Text) at "/disputes/{id}" in Shell {
   // The tab doesn't follow a later change of stage, which would interrupt someone's writing.
   var tab = first_tab(@dispute)
 
+  fn go_to(item: ToDo) {
+    @tab = tab_for(item)
+    Window.focus(place_for(item))
+  }
+
   <title>{@dispute.proposal.question}</title>
   <hgroup>
     <h1>{@dispute.proposal.question}</h1>
@@ -50,13 +63,11 @@ view DisputeScreen(id: Text) at "/disputes/{id}" in Shell {
   </hgroup>
   <StageTrack stage={@dispute.stage}/>
   <div class="room">
-    <div class="stack">
+    <div class="stack" id="room-main" tabindex="-1">
       if not @dispute.to_do.is_empty() {
         <YourTurn>
           for i, item in @dispute.to_do key i {
-            <button class="link to-do" on.click={@tab = tab_for(item)}>
-              {your_turn.wording(item)}
-            </button>
+            <button class="link to-do" on.click={go_to(item)}>{your_turn.wording(item)}</button>
           }
         </YourTurn>
       }

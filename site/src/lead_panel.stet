@@ -6,7 +6,7 @@ import ../../src/room { Room }
 import ../../src/takeover
 
 pub view LeadPanel(dispute: Room) {
-  <div class="card stack lead-panel">
+  <div id="lead-panel" tabindex="-1" class="card stack lead-panel">
     <h2>"You lead this dispute"</h2>
     if dispute.stage is :choosing { <LockSides dispute={dispute}/> }
     if dispute.allowed.has(:open_vote) { <OpenVote id={dispute.id}/> }

@@ -16,7 +16,11 @@ pub view MySummary(dispute: Room, me: Writer) {
   live their_side = me.side.opposite()
   live may_write = dispute.allowed.has(:summarize)
 
-  <article class="card stack side-card my-summary side-{@their_side.name}">
+  <article
+    id="my-summary"
+    tabindex="-1"
+    class="card stack side-card my-summary side-{@their_side.name}"
+  >
     <header class="row">
       <hgroup>
         <p>"Your summary of the case for"</p>

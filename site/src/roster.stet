@@ -26,7 +26,7 @@ view Camp(dispute: Room, side: Side) {
 
   if not @camp.is_empty() {
     <div class="camp">
-      <OptionLabel proposal={dispute.proposal} side={side}/>
+      <p>"Started on" <OptionLabel proposal={dispute.proposal} side={side}/></p>
       <ul>
         for writer in @camp {
           <li>
@@ -41,9 +41,14 @@ view Camp(dispute: Room, side: Side) {
 
 pub view StandingBadge(writer: Writer, stage: Stage) {
   live is_earned = writer.standing is :earned
+  live is_unused = stage is :tied | :settled and not writer.has_voted
   live needs_attention = writer.standing is :returned or (writer.has_voted and not @is_earned)
 
-  <span class="badge" class.success={@is_earned} class.warning={@needs_attention}>
+  <span
+    class="badge"
+    class.success={@is_earned and not @is_unused}
+    class.warning={@needs_attention}
+  >
     if writer.has_voted and @is_earned { <Icon name={icons.check}/> }
     {label(writer.standing, writer.has_voted, stage)}
   </span>

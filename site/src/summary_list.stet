@@ -10,8 +10,10 @@ import ./writers
 
 pub view SummaryList(dispute: Room) {
   if writers.me(dispute) is some(me) { <MySummary dispute={dispute} me={me}/> }
-  for side in Side.all key side { <SummariesOf dispute={dispute} side={side}/> }
-  if who_reads(dispute) is some(hint) { <p class="muted">{hint}</p> }
+  <div id="others-summaries" tabindex="-1" class="stack">
+    for side in Side.all key side { <SummariesOf dispute={dispute} side={side}/> }
+    if who_reads(dispute) is some(hint) { <p class="muted">{hint}</p> }
+  </div>
 }
 
 // Explains why some summaries aren't listed.

@@ -1,0 +1,3 @@
+.stack { --gap: 0.75rem }
+.primary { width: 100% }
+.row { justify-content: center }

@@ -1,0 +1,2 @@
+header { flex-wrap: nowrap; align-items: start }
+.end { flex: none }
