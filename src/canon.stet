@@ -11,6 +11,7 @@ pub data Entry {
   question: Text,
   lead: Text,
   posted_at: Moment,
+  closed_at: Moment? = none,
   decision: Text? = none,
   votes_for: Int? = none,
   votes_against: Int? = none,
@@ -25,6 +26,15 @@ export query list(user: User, db: State) -> List<Entry> {
     .map(((id, dispute)) => entry(db, id, dispute))
 }
 
+// The last few decisions, by when their votes closed.
+export query latest(user: User, db: State) -> List<Entry> {
+  var decided = list(user, db).filter(it => it.decision is not none)
+  decided.sort_by(it => it.closed_at else it.posted_at)
+  decided.reverse()
+  decided.truncate(3)
+  decided
+}
+
 fn entry(db: State, id: Str, dispute: Dispute) -> Entry {
   undecided = Entry {
     id,
@@ -37,6 +47,7 @@ fn entry(db: State, id: Str, dispute: Dispute) -> Entry {
   winner = outcome.winner() else return undecided
   Entry {
     ..undecided,
+    closed_at: outcome.closed_at,
     decision: Text(dispute.proposal.option(winner).name),
     votes_for: outcome.tally.votes(winner),
     votes_against: outcome.tally.votes(winner.opposite()),

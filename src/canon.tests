@@ -4,7 +4,7 @@ import ../share/proposal { Proposal }
 import ./disputes
 import ./leading
 import ./main { play }
-import ./studio { Studio, companion, vote_open }
+import ./studio { Actor, Studio, companion, vote_open }
 
 with scenarios
 
@@ -48,5 +48,29 @@ test "a tie joins the canon once the lead has decided it" with test_tabs {
     lena.break_tie(:a)
     tab = ania.client.open_tab("/canon")
     expect tab.is_visible("She dies") and tab.is_visible("0 to 0, lead's call")
+  })
+}
+
+test "the first screen has the three votes that closed last" with test_tabs {
+  play(() => {
+    Studio { lena, ania, bartek, .. } = vote_open()
+    for number in 1..=3 {
+      id = lena.client.send(Server.disputes.post(Proposal { ..companion(), question: "Q{number}" }))
+      Actor { ..ania, id }.take_side(:a)
+      Actor { ..bartek, id }.take_side(:b)
+      lead = Actor { ..lena, id }
+      lead.open_review()
+      lead.open_vote()
+      lead.close_vote()
+      lead.break_tie(:a)
+    }
+
+    ania.vote(:b)
+    lena.close_vote()
+    tab = ania.client.open_tab("/")
+    expect tab.texts(css(".settled a")) == ["Does Jagna survive the siege?", "Q3", "Q2"]
+    expect tab.texts(css(".settled strong")) == ["She lives", "She dies", "She dies"]
+    expect tab.texts(css(".settled small"))
+      == ["1 mind changed", "0 minds changed", "0 minds changed"]
   })
 }

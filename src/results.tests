@@ -1,7 +1,7 @@
 // Closing a vote, and what it comes to.
 import tasks
 import test_tabs { css }
-import server/scenarios { kill, start }
+import server/scenarios { kill, start, wait }
 import ./leading
 import ./main { play }
 import ./studio { Studio, under_review, vote_open }
@@ -137,5 +137,24 @@ test "a vote is counted once, even if the server crashes or its disk fails" {
     lena.close_vote()
     tally = lena.outcome().tally
     expect (tally.votes(:a), tally.votes(:b), tally.changed_minds()) == (0, 1, 1)
+  })
+}
+
+test "an open screen goes to the result, or leaves the ballot if the vote is withdrawn"
+    with test_tabs {
+  play(() => {
+    Studio { lena, ania, .. } = vote_open()
+    ania.vote(:a)
+    tab = ania.open()
+    if each(true, false) {
+      tab.click("Summaries")
+      lena.close_vote()
+      wait(15s)
+      expect tab.is_visible("Won the vote, 1 to 0.")
+    } else {
+      lena.client.send(Server.leading.withdraw(lena.id))
+      wait(15s)
+      expect tab.count(css(".ballot")) == 0 and ania.room().outcome is none
+    }
   })
 }

@@ -45,8 +45,20 @@ fn first_tab(dispute: Room) -> Tab {
 view DisputeScreen(id: Text) at "/disputes/{id}" in Shell {
   live dispute = await Server.room.show(id)
 
-  // The tab doesn't follow a later change of stage, which would interrupt someone's writing.
+  // The tab follows the dispute only once it's over, so that nobody's writing is interrupted.
   var tab = first_tab(@dispute)
+
+  task show_result {
+    run while @dispute.outcome is not none
+
+    @tab = :vote
+  }
+
+  task leave_withdrawn_vote {
+    run while @dispute.stage is :withdrawn
+
+    @tab = :cases
+  }
 
   fn go_to(item: ToDo) {
     @tab = tab_for(item)

@@ -9,3 +9,5 @@
 /* The question's link covers its whole card. */
 .dispute-card h3 a { color: inherit; text-decoration: none }
 .dispute-card h3 a::after { content: ""; position: absolute; inset: 0 }
+
+.settled a { color: inherit; font: 1.125rem var(--font-heading) }

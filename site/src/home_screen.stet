@@ -1,7 +1,8 @@
-// The first screen, which lists the open disputes.
+// The first screen, which lists the open disputes and the latest results.
 import icons { Icon }
 import widgets/relative_time { RelativeTime }
 import ../../src/account
+import ../../src/canon { Entry }
 import ../../src/disputes { Listed }
 import ./layout { Shell }
 import ./parts { OptionLabel }
@@ -10,6 +11,7 @@ import ./your_turn { YourTurn }
 
 view HomeScreen() at "/" in Shell {
   live listed = await Server.disputes.list()
+  live settled = await Server.canon.latest()
   live is_lead = await Server.account.is_lead()
 
   <title>"Open disputes"</title>
@@ -32,6 +34,24 @@ view HomeScreen() at "/" in Shell {
   <div class="cards">
     for dispute in @listed { <DisputeCard dispute={dispute}/> }
   </div>
+  if not @settled.is_empty() {
+    <section>
+      <header><h2>"Just settled"</h2><a href="/canon">"See the whole canon"</a></header>
+      <ul class="list settled">
+        for entry in @settled { <SettledRow entry={entry}/> }
+      </ul>
+    </section>
+  }
+}
+
+view SettledRow(entry: Entry) {
+  <li>
+    <div>
+      <a href="/disputes/{entry.id}">{entry.question}</a>
+      <small>"{(entry.changed_minds else 0).with_noun("mind", "minds")} changed"</small>
+    </div>
+    <strong>{entry.decision else ""}</strong>
+  </li>
 }
 
 view DisputeCard(dispute: Listed) {
