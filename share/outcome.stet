@@ -22,6 +22,8 @@ pub fn Tally.changed_minds(self) -> Int { @a.switched + @b.switched }
 
 // Returns none for a tie.
 pub fn Tally.majority(self) -> Side? {
+  claim every side: Side { (result == side) == (@votes(side) > @votes(side.opposite())) }
+
   if @votes(:a) == @votes(:b) { return none }
   if @votes(:a) > @votes(:b) { :a } else { :b }
 }

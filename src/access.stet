@@ -62,6 +62,14 @@ pub fn allowed(db: State, user: User, id: Str, saved: Dispute) -> List<Action> {
 }
 
 fn refusal(db: State, user: User, id: Str, saved: Dispute, action: Action) -> Str? {
+  // The rules would all hold if every vote were refused, so this says that an earned one isn't.
+  claim if action is :vote
+      and saved.stage is :voting
+      and saved.lead_id != user.id
+      and db.has_earned_ballot(id, user.id) {
+    result is none
+  }
+
   part = part_in(db, user, id, saved)
   if wrong_person(part, action, action.is_for_lead()) is some(reason) { return reason }
   if wrong_time(action, saved.stage) is some(reason) { return reason }

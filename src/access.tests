@@ -4,6 +4,7 @@ import server/two_worlds
 import ./account { joined, signed_in }
 import ./main { play }
 import ./people { invited }
+import ./studio { try_edits }
 
 // This fails if a user can see or change what's another's, or use what's only for staff. It finds
 // each export by itself, so it covers those that are added later. The whole room shares its
@@ -38,6 +39,8 @@ test "only a lead can tell what a writer's email address is" with scenarios {
       () => admin.post_call(Server.people.invite("Ann", "ann@example.com", :writer)),
       () => admin.post_call(Server.people.invite("Ann", "amy@example.com", :writer)),
     )
+
+    for outsider in [bo, anonymous()] { try_edits(outsider, "missing") }
   })
 }
 

@@ -8,6 +8,8 @@ import ./state { Ballot, State }
 
 // `earlier` is the vote that the writer's screen showed, so a late call can't undo a newer one.
 export mutation cast(user: User, edit db: State, id: Text, earlier: Seen<Side?>, vote: Side) {
+  claim if succeeds { access.own_vote(db, user, id) == vote }
+
   _ = access.dispute(db, user, id, :vote)
   earlier.check_unchanged(
     access.own_vote(db, user, id),

@@ -3,7 +3,7 @@ import server/scenarios { anonymous, wait }
 import server/two_worlds
 import ./account { signed_in }
 import ./main { play }
-import ./studio { Studio, sides_taken, under_review, vote_open }
+import ./studio { Studio, sides_taken, try_edits, under_review, vote_open }
 
 with scenarios
 
@@ -83,11 +83,14 @@ test "nobody can tell how a writer has voted, not even the lead or an admin" {
   two_worlds.run(play, worlds => {
     Studio { lena, ania, bartek, .. } = vote_open()
     (for_a, for_b) = (ania.voting(:a), ania.voting(:b))
+    outsiders = [lena.client, bartek.client, signed_in("admin"), anonymous()]
     _ = worlds.secretly_either(
       owner: ania.client,
-      outsiders: [lena.client, bartek.client, signed_in("admin"), anonymous()],
+      outsiders: outsiders,
       () => ania.client.post_call(for_a),
       () => ania.client.post_call(for_b),
     )
+
+    for outsider in outsiders { try_edits(outsider, lena.id) }
   })
 }

@@ -1,5 +1,6 @@
 import test_tabs { css }
 import server/scenarios { anonymous, kill, start, wait }
+import ../share/proposal { PlotOption }
 import ./account { joined }
 import ./main { play }
 import ./people { invited }
@@ -47,5 +48,22 @@ test "a dispute is posted once, even if it's sent again after the server is kill
     start([])
     expect same_call.send(Server.disputes.post(companion())) == id
     expect lena.send(Server.disputes.list()).size == 1
+  })
+}
+
+test "the longest proposal can be posted and edited, in characters of any width" {
+  play(() => {
+    (lena, _) = invited("lena", :lead)
+    pitch = "🐺".repeat(4_000)
+    longest = Proposal {
+      question: "ż".repeat(200),
+      background: pitch,
+      a: PlotOption { name: "ł".repeat(80), pitch },
+      b: PlotOption { name: "ę".repeat(80), pitch },
+    }
+
+    id = lena.send(Server.disputes.post(longest))
+    edited = Proposal { ..longest, question: "ź".repeat(200) }
+    expect lena.send(Server.disputes.update(id, Edit.of(longest, edited))) == edited
   })
 }

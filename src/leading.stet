@@ -60,6 +60,8 @@ export mutation close_vote(user: User, edit db: State, edit tx: Tx, id: Text, se
 }
 
 export mutation break_tie(user: User, edit db: State, id: Text, tie_break: TieBreak) {
+  claim if succeeds { db.disputes.row(id)?.outcome?.tie_break == tie_break }
+
   dispute = access.dispute(db, user, id, :break_tie)
   tied = dispute.outcome else panic("a tied dispute has been counted")
   db.disputes.put(id, Dispute {

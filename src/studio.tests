@@ -142,3 +142,11 @@ pub fn vote_open() -> Studio {
   studio.lena.open_vote()
   studio
 }
+
+// two_worlds can't make these calls up, so a scene sends them to have their replies compared.
+pub fn try_edits(client: TestClient, id: Str) {
+  _ = client.post_call(Server.stances.argue(id, :b, Edit.of("", "Stakes.")))
+  _ = client.post_call(Server.summaries.write(id, :b, Seen.of(false), Edit.of("", "Words.")))
+  name = client.send(Server.account.my_name()) catch _ { "A visitor" }
+  _ = client.post_call(Server.account.rename(Edit.of(name, name)))
+}

@@ -2,7 +2,7 @@ import test_tabs { css }
 import server/scenarios { TestClient, anonymous, wait }
 import server/two_worlds
 import ./main { play }
-import ./studio { Studio, sides_taken }
+import ./studio { Studio, sides_taken, try_edits }
 
 with scenarios
 
@@ -105,5 +105,7 @@ test "nobody else can tell what a draft says, nor an ally what's under review" {
       () => ania.client.post_call(first),
       () => ania.client.post_call(second),
     )
+
+    for outsider in outsiders { try_edits(outsider, lena.id) }
   })
 }
