@@ -53,5 +53,7 @@ Each has an answer for now, which the app follows.
 - A writer's own argument locks with the sides, so that the case to be summarized holds still.
 - There are no deadlines. The lead moves a dispute on, and is told first who would be left out.
 - The lead can withdraw a dispute until its vote closes. It stays on record, its ballots are never counted, and each summary in it can then be read only by its author.
+- Anyone can change their own name, which then shows on all that they've written. Two people can have the same one.
+- The two options need different names.
 - A writer who is disabled keeps their side, their reviews and their ballot.
 - A lead who is made a writer can't run their disputes, and can't take a side in one until it has been taken over.
