@@ -4,7 +4,7 @@ import test_tabs { css }
 import server/scenarios { kill, start, wait }
 import ./leading
 import ./main { play }
-import ./studio { Studio, under_review, vote_open }
+import ./studio { Studio, posted, under_review, vote_open }
 
 with scenarios
 
@@ -54,6 +54,25 @@ test "a ballot whose summary was reworded counts only if the new wording is acce
     expect tab.is_visible("Won the vote, 1 to 0.")
       and tab.texts(css(".stats dd")) == ["1", "1 of 4"]
     expect tab.texts(css(".roster .badge"))[..2] == ["Voted", "Not counted"]
+  })
+}
+
+test "the drawing tells the sides apart when they began uneven" with test_tabs {
+  play(() => {
+    lena = posted()
+    (ania, _, bartek) =
+      (lena.recruit("Ania", :a), lena.recruit("Adam", :a), lena.recruit("Bartek", :b))
+    bartek.write("The siege has to cost something.")
+    lena.open_review()
+    ania.accept(bartek)
+    lena.open_vote()
+    bartek.vote(:a)
+    lena.close_vote()
+
+    tab = ania.open()
+    expect tab.texts(css(".started strong")) == ["2", "1"]
+    expect tab.texts(css(".voted strong")) == ["1", "2", "0"]
+    expect tab.texts(css(".moved")) == ["1 writer moved from “She lives” to “She dies”."]
   })
 }
 

@@ -48,6 +48,7 @@ test "everyone sees who has earned a ballot" with test_tabs {
     tab = ewa.open()
     expect tab.texts(css(".roster .earned")) == ["1 of 4 earned"]
     expect tab.attribute(css("progress"), "max") == "4"
+    expect tab.attribute(css("progress"), "value") == "1"
     expect tab.texts(css(".roster .name")) == ["Adam", "Ania", "Bartek", "Basia"]
     expect tab.texts(css(".roster .badge"))
       == ["Awaiting review", "Ballot earned", "Returned", "No summary"]

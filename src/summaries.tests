@@ -9,8 +9,11 @@ with scenarios
 test "a writer drafts a summary, and their opponents read it once sides lock" with test_tabs {
   play(() => {
     Studio { lena, ania, adam, bartek, .. } = sides_taken()
+    _ = bartek.client.send(Server.stances.argue(lena.id, :b, Edit.of("", "She wants to die.")))
     tab = ania.open()
     tab.click("Summaries")
+    expect tab.texts(css(".my-summary details p"))
+      == ["She's pulled from the rubble.", "She wants to die."]
     expect tab.texts(css(".my-summary .option-name")) == ["She lives"]
     tab.type("Their case, in your words", "Living is the harder story.")
     tab.click("Save draft")
