@@ -36,7 +36,7 @@ view HomeScreen() at "/" in Shell {
   </div>
   if not @settled.is_empty() {
     <section>
-      <header><h2>"Just settled"</h2><a href="/canon">"See the whole canon"</a></header>
+      <header><h2>"Latest decisions"</h2><a href="/canon">"See the whole canon"</a></header>
       <ul class="list settled">
         for entry in @settled { <SettledRow entry={entry}/> }
       </ul>
