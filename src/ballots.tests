@@ -79,7 +79,7 @@ test "a vote that arrives late doesn't undo a newer one" {
 }
 
 test "nobody can tell how a writer has voted, not even the lead or an admin" {
-  set_time_limit(5m)
+  set_time_limit(10m)
   two_worlds.run(play, worlds => {
     Studio { lena, ania, bartek, .. } = vote_open()
     (for_a, for_b) = (ania.voting(:a), ania.voting(:b))

@@ -129,10 +129,10 @@ test "a vote doesn't close if someone has earned a ballot since the lead looked"
 
 test "a change of vote that races the close is either counted or refused" {
   play(() => {
+    Studio { lena, ania, adam, .. } = vote_open()
+    for writer in [ania, adam] { writer.vote(:a) }
+    (closing, switching) = (lena.closing(), ania.voting(:b))
     simulate(only: [], () => {
-      Studio { lena, ania, adam, .. } = vote_open()
-      for writer in [ania, adam] { writer.vote(:a) }
-      (closing, switching) = (lena.closing(), ania.voting(:b))
       replies = tasks.map_index(3, i => match i {
         0 => lena.client.post_call(closing)
         1 => ania.client.post_call(switching)

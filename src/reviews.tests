@@ -124,9 +124,9 @@ test "only rewording takes an acceptance away, and never by surprise" {
 
 test "of a rewording and two acceptances at the same time, exactly one goes through" {
   play(() => {
+    Studio { ania, bartek, basia, .. } = under_review()
+    (rewording, accepting) = (ania.writing("They're sentimental."), bartek.accepting(ania))
     simulate(only: [], () => {
-      Studio { ania, bartek, basia, .. } = under_review()
-      (rewording, accepting) = (ania.writing("They're sentimental."), bartek.accepting(ania))
       replies = tasks.map_index(3, i => match i {
         0 => ania.client.post_call(rewording)
         1 => bartek.client.post_call(accepting)

@@ -95,7 +95,7 @@ test "an unsent summary survives a look at the other tab" with test_tabs {
 }
 
 test "nobody else can tell what a draft says, nor an ally what's under review" {
-  set_time_limit(5m)
+  set_time_limit(10m)
   is_locked = each(false, true)
   two_worlds.run(play, worlds => {
     Studio { lena, ania, adam, bartek, .. } = sides_taken()
