@@ -77,10 +77,18 @@ pub fn Change.opponents_accept(self) -> Bool {
   })
 }
 
+// New words start with no notes. After that, an opponent can add one in their own name, and nobody
+// can edit or remove one.
 pub fn Change.opponents_return(self) -> Bool {
   @after.summaries.all_changes(@before.summaries, (seat, earlier, later) => {
-    returns = later?.current.returns else return true
-    returns.is_empty() or earlier?.current.returns == returns or @may_review(seat)
+    wording = later?.current else return true
+    previous = earlier?.current else return wording.returns.is_empty()
+    if previous.text != wording.text { return wording.returns.is_empty() }
+    if previous.returns == wording.returns { return true }
+    added = wording.returns.last() else return false
+    wording.returns == previous.returns + [added]
+      and added.reviewer_id == @user_id
+      and @may_review(seat)
   })
 }
 

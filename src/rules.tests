@@ -134,6 +134,55 @@ test "an acceptance isn't forged, carried over to new words or taken back" {
   )
 }
 
+// Ania's summary, with a note from each of these people.
+fn returned_by(ids: [Str], note: Str = "No.") -> Summary {
+  var summary = worded("They like her.")
+  summary.current.returns = ids.map(id => Return { reviewer_id: id, note, at: Moment.epoch() })
+  summary
+}
+
+// Sides are locked, Basia is on side B too, and this is Ania's summary.
+fn reviewing(summary: Summary) -> State {
+  var db = sample(:reviewing)
+  db.stances.put(("d", "basia"), Stance { side: :b })
+  db.summaries.put(("d", "ania"), summary)
+  db
+}
+
+// Returns whether this user may turn one summary of Ania's into the other, once sides are locked.
+fn may_turn(user_id: Str, earlier: Summary, later: Summary) -> Bool {
+  allows(reviewing(earlier), user_id, db => db.summaries.put(("d", "ania"), later))
+}
+
+test "an opponent adds only their own note, after the others" {
+  earlier = returned_by(["basia"])
+  expect may_turn("bartek", earlier, returned_by(["basia", "bartek"]))
+  for signers in [["basia", "basia"], ["basia", "lena"], ["bartek", "basia"]] {
+    expect not may_turn("bartek", earlier, returned_by(signers))
+  }
+
+  expect not may_turn("bartek", earlier, returned_by(["basia", "basia", "bartek"]))
+  expect not may_turn("bartek", earlier, returned_by(["basia", "bartek"], note: "Rewritten."))
+}
+
+test "nobody edits or removes a note, or carries it over to new words" {
+  (id, earlier) = (each("ania", "bartek", "basia", "lena"), returned_by(["basia"]))
+  expect not may_turn(id, earlier, returned_by([]))
+  expect not may_turn(id, earlier, returned_by(["basia"], note: "Rewritten."))
+  expect not may_turn(id, earlier, returned_by(["bartek"]))
+
+  var reworded = earlier.reworded("New.", Moment.epoch())
+  expect may_turn(id, earlier, reworded) == (id == "ania")
+  reworded.current.returns = earlier.current.returns
+  expect not may_turn(id, earlier, reworded)
+}
+
+test "a first wording comes with no reviews" {
+  for summary in [returned_by(["bartek"]), accepted("bartek")] {
+    expect not allows(sample(:reviewing), "adam", db => db.summaries.put(("d", "adam"), summary))
+  }
+}
+
 test "a writer casts only their own ballot, once it's earned and while the vote is open" {
   (id, stage) = (each("ania", "lena"), each(Stage.reviewing, Stage.voting, Stage.withdrawn))
   (reviewer, owner) = (each("bartek", "adam"), each("ania", "lena"))
