@@ -65,6 +65,23 @@ pub fn Change.words_are_own(self) -> Bool {
   })
 }
 
+// Once sides lock, a summary stays, and a rewording files the wording that it replaces, reviews and
+// all, after the earlier ones. So a number that a reviewer was shown never means another wording.
+pub fn Change.wordings_are_kept(self) -> Bool {
+  @after.summaries.all_changes(@before.summaries, (seat, earlier, later) => {
+    is_draft = @before.stage(seat.0) == :choosing
+    summary = later else return is_draft
+    previous = earlier else return summary.earlier.is_empty()
+    if is_draft { return summary.earlier.is_empty() }
+    if summary.current.text == previous.current.text {
+      summary.earlier == previous.earlier
+        and summary.current.written_at == previous.current.written_at
+    } else {
+      summary.earlier == previous.earlier + [previous.current]
+    }
+  })
+}
+
 // An acceptance is only ever on words that were there before the change, so none survives a
 // rewording. A new one is in the name of the opponent who gave it.
 pub fn Change.opponents_accept(self) -> Bool {

@@ -99,8 +99,8 @@ test "only its author words a summary" {
   expect allows(sample(), id, db => db.summaries.remove(("d", "ania"))) == (id == "ania")
 }
 
-fn accepted(by_id: Str, text: Str = "They like her.") -> Summary {
-  var summary = worded(text)
+fn accepted(by_id: Str) -> Summary {
+  var summary = worded("They like her.")
   summary.current.acceptance = Acceptance { reviewer_id: by_id, at: Moment.epoch() }
   summary
 }
@@ -117,21 +117,15 @@ test "only an opponent accepts or returns a wording, and only after the lock" {
 }
 
 test "an acceptance isn't forged, carried over to new words or taken back" {
-  var before = sample(:reviewing)
-  expect not allows(before, "ania", db => db.summaries.put(("d", "ania"), accepted("bartek")))
+  (unreviewed, earlier) = (worded("They like her."), accepted("bartek"))
+  expect not may_turn("ania", unreviewed, earlier)
+  expect not may_turn("basia", unreviewed, earlier)
+  expect not may_turn("bartek", earlier, unreviewed)
 
-  before.summaries.put(("d", "ania"), accepted("bartek"))
-  expect allows(before, "ania", db => db.summaries.put(("d", "ania"), worded("New.")))
-  expect not allows(
-    before,
-    "ania",
-    db => db.summaries.put(("d", "ania"), accepted("bartek", "New.")),
-  )
-  expect not allows(
-    before,
-    "bartek",
-    db => db.summaries.put(("d", "ania"), worded("They like her.")),
-  )
+  var reworded = earlier.reworded("New.", Moment.epoch())
+  expect may_turn("ania", earlier, reworded)
+  reworded.current.acceptance = earlier.current.acceptance
+  expect not may_turn("ania", earlier, reworded)
 }
 
 // Ania's summary, with a note from each of these people.
@@ -183,6 +177,54 @@ test "a first wording comes with no reviews" {
   }
 }
 
+test "a rewording keeps the wording that it replaces, with its reviews" {
+  earlier = returned_by(["basia"]).reworded("Second.", Moment.epoch())
+  third = earlier.reworded("Third.", Moment.epoch())
+  expect may_turn("ania", earlier, third)
+
+  (first, second) = (third.earlier[0], third.earlier[1])
+  without_notes = Wording { ..first, returns: [] }
+  histories: List<List<Wording>> = [
+    [],
+    [first],
+    [second],
+    [second, first],
+    [without_notes, second],
+    [first, second, second],
+  ]
+  for history in histories {
+    expect not may_turn("ania", earlier, Summary { ..third, earlier: history })
+  }
+}
+
+test "nobody edits a summary's past, or removes it once sides are locked" {
+  id = each("ania", "bartek", "lena")
+  earlier = accepted("bartek").reworded("Second.", Moment.epoch())
+  first = earlier.earlier[0]
+  histories: List<List<Wording>> = [
+    [],
+    [first, first],
+    [Wording { ..first, text: "Other words." }],
+    [Wording { ..first, acceptance: none }],
+    [returned_by(["basia"]).current],
+  ]
+  for history in histories {
+    expect not may_turn(id, earlier, Summary { ..earlier, earlier: history })
+  }
+
+  var redated = copy earlier
+  redated.current.written_at = Moment.epoch() + 1h
+  expect not may_turn(id, earlier, redated)
+  expect not allows(reviewing(earlier), id, db => db.summaries.remove(("d", "ania")))
+}
+
+test "a draft has no past, and nor has a first wording" {
+  with_past = worded("They like her.").reworded("New.", Moment.epoch())
+  expect not allows(sample(), "ania", db => db.summaries.put(("d", "ania"), with_past))
+  expect not allows(sample(:reviewing), "adam", db => db.summaries.put(("d", "adam"), with_past))
+  expect allows(sample(:reviewing), "adam", db => db.summaries.put(("d", "adam"), worded("New.")))
+}
+
 test "a writer casts only their own ballot, once it's earned and while the vote is open" {
   (id, stage) = (each("ania", "lena"), each(Stage.reviewing, Stage.voting, Stage.withdrawn))
   (reviewer, owner) = (each("bartek", "adam"), each("ania", "lena"))
@@ -197,7 +239,8 @@ test "a writer casts only their own ballot, once it's earned and while the vote 
 
 test "summaries end with the vote" {
   stage = each(Stage.voting, Stage.tied, Stage.settled, Stage.withdrawn)
-  expect allows(sample(stage), "ania", db => db.summaries.put(("d", "ania"), worded("New.")))
+  reworded = worded("They like her.").reworded("New.", Moment.epoch())
+  expect allows(sample(stage), "ania", db => db.summaries.put(("d", "ania"), reworded))
     == (stage is :voting)
 }
 

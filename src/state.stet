@@ -85,6 +85,8 @@ pub State is saved_state.Stored {
 
     kept_own_words = tx.keeps_rule("only its author words a summary", change.words_are_own())
     proved require kept_own_words
+    kept_wordings = tx.keeps_rule("every wording is kept", change.wordings_are_kept())
+    proved require kept_wordings
     kept_accepting = tx.keeps_rule("only an opponent accepts a wording", change.opponents_accept())
     proved require kept_accepting
     kept_returning = tx.keeps_rule("only an opponent returns a wording", change.opponents_return())
