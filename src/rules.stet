@@ -114,11 +114,15 @@ fn Change.may_review(self, seat: Seat) -> Bool {
     and @before.are_opponents(seat.0, seat.1, @user_id)
 }
 
-// Only a summary's author can cost it its acceptance.
+// A summary loses its acceptance only as its author gives it other words. An author may also
+// discard a draft, but `opponents_accept` lets nobody accept one of those.
 pub fn Change.acceptances_stand(self) -> Bool {
   @after.summaries.all_changes(@before.summaries, (seat, earlier, later) => {
     acceptance = earlier?.current.acceptance else return true
-    seat.1 == @user_id or later?.current.acceptance == acceptance
+    if later?.current.acceptance == acceptance { return true }
+    if seat.1 != @user_id { return false }
+    wording = later?.current else return @before.stage(seat.0) == :choosing
+    earlier?.current.text != wording.text
   })
 }
 

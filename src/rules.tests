@@ -120,7 +120,11 @@ test "an acceptance isn't forged, carried over to new words or taken back" {
   (unreviewed, earlier) = (worded("They like her."), accepted("bartek"))
   expect not may_turn("ania", unreviewed, earlier)
   expect not may_turn("basia", unreviewed, earlier)
-  expect not may_turn("bartek", earlier, unreviewed)
+  for id in ["ania", "bartek", "basia", "lena"] {
+    expect not may_turn(id, earlier, unreviewed)
+    expect not may_turn(id, earlier, accepted("basia"))
+    expect not may_turn(id, earlier, earlier.reworded("They like her.", Moment.epoch()))
+  }
 
   var reworded = earlier.reworded("New.", Moment.epoch())
   expect may_turn("ania", earlier, reworded)
