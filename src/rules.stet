@@ -1,5 +1,7 @@
 // How saved data may change. Each method says whether a change kept one rule, and `State.rules`
 // runs them all. The mutations still refuse a call themselves, in words that suit whoever made it.
+import server/members { Members }
+import ../share/outcome { Outcome }
 import ./counting
 import ./roles { Role }
 import ./state { Dispute, Seat, State }
@@ -19,6 +21,16 @@ pub fn Change.is_by_lead(self) -> Bool {
     if dispute.lead_id != @user_id or @role < Role.lead.rank() { return false }
     previous = earlier else return true
     previous.lead_id == @user_id or dispute == Dispute { ..previous, lead_id: @user_id }
+  })
+}
+
+// A tie goes to the dispute's lead, so nobody takes that place while its holder can still fill it.
+pub fn Change.leads_keep_their_place(self, accounts: Members) -> Bool {
+  @after.disputes.all_changes(@before.disputes, (_, earlier, later) => {
+    previous = earlier else return true
+    if later?.lead_id == previous.lead_id { return true }
+    lead = accounts.get(previous.lead_id) else return true
+    lead.disabled or lead.role < Role.lead.rank()
   })
 }
 
@@ -161,16 +173,22 @@ pub fn Change.result_is_the_count(self) -> Bool {
   })
 }
 
-// After that, all that can change is that a tie gets a winner.
+// After that, a tie can get a new lead, and a winner. Nothing changes in a dispute that's over.
 pub fn Change.results_stand(self) -> Bool {
   @after.disputes.all_changes(@before.disputes, (_, earlier, later) => {
     previous = earlier else return true
-    if previous.stage is not (:tied | :settled) { return true }
     dispute = later else return false
-    if previous.stage is :tied and dispute.stage is :settled {
-      dispute.outcome?.tally == previous.outcome?.tally and dispute.outcome?.winner() is not none
-    } else {
-      dispute.outcome == previous.outcome
+    match previous.stage {
+      :choosing | :reviewing | :voting => true
+      :tied =>
+        dispute == Dispute { ..previous, lead_id: dispute.lead_id } or breaks_tie(previous, dispute)
+      :settled | :withdrawn => dispute == previous
     }
   })
+}
+
+fn breaks_tie(tied: Dispute, later: Dispute) -> Bool {
+  counted = tied.outcome else return false
+  tie_break = later.outcome?.tie_break else return false
+  later == Dispute { ..tied, stage: :settled, outcome: Outcome { ..counted, tie_break } }
 }

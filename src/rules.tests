@@ -1,13 +1,13 @@
 // These tests break each rule on purpose. The mutations never do, so nothing else would notice if a
 // rule were weakened or removed.
 import server/private_rows { Private }
-import server/saved_state
+import server/saved_state { Tx }
 import ../share/outcome { Camp, Outcome, Tally, TieBreak }
 import ../share/proposal { Side }
 import ../share/stage { Stage }
 import ./studio { companion }
 import ./summary { Acceptance, Return, Summary, Wording }
-import ./state { Ballot, Dispute, Stance }
+import ./state { Ballot, Dispute, Stance, database }
 
 // Lena leads the dispute "d", in which Ania and Adam start on side A, and Bartek on side B.
 fn sample(stage: Stage = :choosing) -> State {
@@ -38,8 +38,16 @@ table role_of(user_id: Str) -> Role {
 
 // Returns whether the rules let this user make this edit.
 fn allows(before: State, user_id: Str, make_edit: fn(edit State)) -> Bool {
+  allows_in(tx_of(user_id), before, make_edit)
+}
+
+// The change has no accounts, so to the rules every dispute's lead has gone.
+fn tx_of(user_id: Str) -> Tx {
+  saved_state.fake_tx(user_id, Moment.epoch(), role_of(user_id).rank())
+}
+
+fn allows_in(take tx: Tx, before: State, make_edit: fn(edit State)) -> Bool {
   var after = copy before
-  var tx = saved_state.fake_tx(user_id, Moment.epoch(), role_of(user_id).rank())
   make_edit(edit after)
   saved_state.run_rules(before, after, edit tx)
   tx.broken_rule is none
@@ -296,4 +304,47 @@ test "a lead who takes a dispute over has no side in it, and changes nothing els
 
   before.stances.put(("d", "marek"), Stance { side: :a })
   expect not allows(before, "marek", db => db.disputes.put("d", led_by("marek")))
+}
+
+test "a dispute is taken over only from a lead who has been disabled or made a writer" {
+  (role, is_disabled) = (each(Role.writer, Role.lead, Role.admin), each(false, true))
+  var tx = tx_of("marek")
+  lena = members.add_account(edit tx, "lena@example.com", members.no_password(), database)
+  members.set_role(edit tx, lena.id, role.rank(), members.allowed_by_app(), database)
+  if is_disabled {
+    members.disable(edit tx, lena.id, members.allowed_by_app(), database)
+  }
+
+  dispute = each(at_stage(:choosing), at_stage(:voting), closed(:tied, 0))
+  var before = sample()
+  before.disputes.put("d", Dispute { ..dispute, lead_id: lena.id })
+  expect allows_in(tx, before, db => db.disputes.put("d", Dispute { ..dispute, lead_id: "marek" }))
+    == (is_disabled or role is :writer)
+}
+
+test "nothing changes in a dispute that's over, not even who leads it" {
+  over = each(closed(:settled, 1), closed(:settled, 0, :b), at_stage(:withdrawn))
+  var before = sample()
+  before.disputes.put("d", over)
+  expect not allows(before, "marek", db => db.disputes.put("d", Dispute {
+    ..over,
+    lead_id: "marek",
+  }))
+
+  redated = Dispute { ..over, posted_at: Moment.epoch() + 1h }
+  expect not allows(before, "lena", db => db.disputes.put("d", redated))
+}
+
+test "whoever breaks a tie changes nothing else" {
+  var before = sample()
+  before.disputes.put("d", closed(:tied, 0))
+  (broken, later) = (closed(:settled, 0, :b), Moment.epoch() + 1h)
+  for wrong in [
+    closed(:tied, 0, :b),
+    closed(:settled, 1, :a),
+    Dispute { ..broken, posted_at: later },
+    Dispute { ..broken, outcome: broken.outcome.map(it => Outcome { ..it, closed_at: later }) },
+  ] {
+    expect not allows(before, "lena", db => db.disputes.put("d", wrong))
+  }
 }

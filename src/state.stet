@@ -71,6 +71,9 @@ pub State is saved_state.Stored {
 
     kept_lead = tx.keeps_rule("only its lead changes a dispute", change.is_by_lead())
     proved require kept_lead
+    kept_place =
+      tx.keeps_rule("a lead who is there isn't replaced", change.leads_keep_their_place(tx.members))
+    proved require kept_place
     kept_order = tx.keeps_rule("stages come in order", change.stages_are_in_order())
     proved require kept_order
     kept_options = tx.keeps_rule("options don't change under a writer", change.options_hold_still())
