@@ -69,7 +69,26 @@ pub fn Change.sides_stay_locked(self) -> Bool {
   @after.stances.all_changes(@before.stances, (seat, _, _) => @before.stage(seat.0) == :choosing)
 }
 
+// Otherwise nobody would have an opponent, so nobody could earn a ballot.
+pub fn Change.both_sides_are_taken(self) -> Bool {
+  @after.disputes.all_changes(@before.disputes, (id, earlier, later) => {
+    is_locking = earlier?.stage == :choosing and later?.stage == :reviewing
+    not is_locking or (@before.headcount(id, :a) > 0 and @before.headcount(id, :b) > 0)
+  })
+}
+
 // ## Summaries
+
+// A summary is of the other side's case, so its writer has a side, and it goes if they leave that.
+pub fn Change.summaries_follow_sides(self) -> Bool {
+  writers_have_sides = @after.summaries.all_changes(@before.summaries, (seat, _, summary) => {
+    summary is none or @after.stances.has(seat)
+  })
+
+  writers_have_sides and @after.stances.all_changes(@before.stances, (seat, earlier, later) => {
+    earlier?.side == later?.side or not @after.summaries.has(seat)
+  })
+}
 
 pub fn Change.words_are_own(self) -> Bool {
   @after.summaries.all_changes(@before.summaries, (seat, earlier, later) => {

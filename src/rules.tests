@@ -93,11 +93,30 @@ test "options don't change under a writer" {
 
 test "sides lock when reviews start" {
   stage = each(Stage.choosing, Stage.reviewing, Stage.voting)
-  id = each("ania", "ewa")
+  id = each("adam", "ewa")
   expect allows(sample(stage), id, db => db.stances.put(("d", id), Stance { side: :b }))
     == (stage is :choosing)
-  expect allows(sample(stage), "ania", db => db.stances.remove(("d", "ania")))
+  expect allows(sample(stage), "adam", db => db.stances.remove(("d", "adam")))
     == (stage is :choosing)
+}
+
+test "sides don't lock while one of them has no writer" {
+  var before = sample()
+  for id in each(["ania", "adam"], ["bartek", "bartek"]) { before.stances.remove(("d", id)) }
+  expect not allows(before, "lena", db => db.disputes.put("d", at_stage(:reviewing)))
+  expect allows(before, "lena", db => db.disputes.put("d", at_stage(:withdrawn)))
+}
+
+test "a summary needs a side, and doesn't outlast it" {
+  expect not allows(sample(), "ewa", db => db.summaries.put(("d", "ewa"), worded("Words.")))
+
+  seat: Seat = ("d", "ania")
+  is_discarded = each(true, false)
+  stance: Stance? = each(none, some(Stance { side: :b }))
+  expect is_discarded == allows(sample(), "ania", db => {
+    if stance is some(new) { db.stances.put(seat, new) } else { db.stances.remove(seat) }
+    if is_discarded { db.summaries.remove(seat) }
+  })
 }
 
 test "only its author words a summary" {

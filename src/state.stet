@@ -67,7 +67,8 @@ pub State is saved_state.Stored {
     State { names: _, disputes: _, stances: _, summaries: _, ballots: _ } = after
     user_id = copy tx.user_id
     change = rules.Change { before, after, user_id, role: tx.role }
-    tx.guard_rule("only a lead can set someone else's name", change.names_are_own())
+    kept_names = tx.keeps_rule("only a lead can set someone else's name", change.names_are_own())
+    proved require kept_names
 
     kept_lead = tx.keeps_rule("only its lead changes a dispute", change.is_by_lead())
     proved require kept_lead
@@ -85,7 +86,11 @@ pub State is saved_state.Stored {
     proved require kept_neutral
     kept_lock = tx.keeps_rule("sides lock when reviews start", change.sides_stay_locked())
     proved require kept_lock
+    kept_both_sides = tx.keeps_rule("each side has a writer", change.both_sides_are_taken())
+    proved require kept_both_sides
 
+    kept_subject = tx.keeps_rule("a summary goes with its side", change.summaries_follow_sides())
+    proved require kept_subject
     kept_own_words = tx.keeps_rule("only its author words a summary", change.words_are_own())
     proved require kept_own_words
     kept_wordings = tx.keeps_rule("every wording is kept", change.wordings_are_kept())
@@ -120,7 +125,9 @@ pub fn State.writer_ids(self, dispute_id: Str) -> List<Text> {
 }
 
 pub fn State.headcount(self, dispute_id: Str, side: Side) -> Int {
-  @stances.all().under(dispute_id).values().count(stance => stance.side == side)
+  claim (result > 0) == any writer_id: Text { @stances.row((dispute_id, writer_id))?.side == side }
+
+  @stances.all().under(dispute_id).keys().count(seat => @stances.get(seat)?.side == side)
 }
 
 // Whether both writers have a side in this dispute, and started on opposite ones.
