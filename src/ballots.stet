@@ -8,6 +8,13 @@ import ./state { Ballot, State }
 
 // `earlier` is the vote that the writer's screen showed, so a late call can't undo a newer one.
 export mutation cast(user: User, edit db: State, id: Text, earlier: Seen<Side?>, vote: Side) {
+  // An earned vote is refused only if the writer's screen was out of date.
+  claim succeeds
+    == (old db.disputes.row(id) is some(dispute)
+      and dispute.stage is :voting
+      and dispute.lead_id != user.id
+      and (old db).has_earned_ballot(id, user.id)
+      and earlier.value == access.own_vote(old db, user, id))
   claim if succeeds { access.own_vote(db, user, id) == vote }
 
   _ = access.dispute(db, user, id, :vote)

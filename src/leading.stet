@@ -2,9 +2,11 @@
 import calls { Seen }
 import server/backend { Tx, User }
 import ../share/outcome { Outcome, TieBreak }
+import ../share/stage { Stage }
 import ./access
 import ./account
 import ./counting
+import ./roles { Role }
 import ./state { database, Dispute, State }
 
 // Returns the names of those who could still take a side, and would be left out if sides locked.
@@ -32,6 +34,9 @@ export mutation open_review(user: User, edit db: State, id: Text, writer_ids: Se
 }
 
 export mutation open_vote(user: User, edit db: State, id: Text) {
+  claim succeeds == leads_at(old db, user, id, :reviewing)
+  claim if succeeds { db.stage(id) == :voting }
+
   dispute = access.dispute(db, user, id, :open_vote)
   db.disputes.put(id, Dispute { ..dispute, stage: :voting })
 }
@@ -46,6 +51,9 @@ fn turnout(db: State, id: Str) -> Turnout {
 
 // `seen` is the turnout that the lead was shown, so they don't cut off a ballot unawares.
 export mutation close_vote(user: User, edit db: State, edit tx: Tx, id: Text, seen: Seen<Turnout>) {
+  claim succeeds == (leads_at(old db, user, id, :voting) and seen.value == turnout(old db, id))
+  claim if succeeds { db.stage(id) is some(:tied | :settled) }
+
   dispute = access.dispute(db, user, id, :close_vote)
   seen.check_unchanged(
     turnout(db, id),
@@ -60,6 +68,8 @@ export mutation close_vote(user: User, edit db: State, edit tx: Tx, id: Text, se
 }
 
 export mutation break_tie(user: User, edit db: State, id: Text, tie_break: TieBreak) {
+  claim succeeds == leads_at(old db, user, id, :tied)
+  claim if succeeds { db.stage(id) == :settled }
   claim if succeeds { db.disputes.row(id)?.outcome?.tie_break == tie_break }
 
   dispute = access.dispute(db, user, id, :break_tie)
@@ -74,4 +84,12 @@ export mutation break_tie(user: User, edit db: State, id: Text, tie_break: TieBr
 export mutation withdraw(user: User, edit db: State, id: Text) {
   dispute = access.dispute(db, user, id, :withdraw)
   db.disputes.put(id, Dispute { ..dispute, stage: :withdrawn })
+}
+
+// Whether the dispute is at this stage, and `user` is its lead and still has that role.
+spec fn leads_at(db: State, user: User, id: Str, stage: Stage) -> Bool {
+  db.disputes.row(id) is some(dispute)
+    and dispute.stage == stage
+    and dispute.lead_id == user.id
+    and user.role >= Role.lead.rank()
 }

@@ -16,11 +16,13 @@ export mutation accept(
   writer_id: Text,
   seen: Seen<Reading>,
 ) {
+  // The rules would all hold if every review were refused, so this says just when one is.
+  claim succeeds == is_open_to_review(old db, user.id, id, writer_id, seen.value)
+
   // What's accepted is exactly what the reviewer read, and it earns its writer a ballot.
   claim if succeeds {
     db.summaries.row((id, writer_id)) is some(accepted)
-      and accepted.current.text == seen.value.text
-      and accepted.earlier.size + 1 == seen.value.number
+      and is_as_read(accepted, seen.value)
       and db.has_earned_ballot(id, writer_id)
   }
 
@@ -38,9 +40,44 @@ export mutation send_back(
   seen: Seen<Reading>,
   note: Note,
 ) {
+  spec notes = old db.summaries.row((id, writer_id))?.current.returns
+  spec has_returned = notes is some(earlier) and earlier.any(it => it.reviewer_id == user.id)
+  claim succeeds
+    == (is_open_to_review(old db, user.id, id, writer_id, seen.value) and not has_returned)
+
+  // The note is saved as it was written, on the very wording that the reviewer read.
+  claim if succeeds {
+    db.summaries.row((id, writer_id)) is some(returned)
+      and is_as_read(returned, seen.value)
+      and returned.current.returns.last()?.note == note
+  }
+
   var summary = as_read(db, user, id, writer_id, seen, :send_back)
   summary.current.returns.push(Return { reviewer_id: user.id, note, at: tx.now })
   db.summaries.put((id, writer_id), summary)
+}
+
+// The brief's rule, in terms of the saved rows and none of the code's helpers.
+spec fn is_open_to_review(
+  db: State,
+  reviewer_id: Str,
+  id: Str,
+  writer_id: Str,
+  reading: Reading,
+) -> Bool {
+  db.disputes.row(id) is some(dispute)
+    and dispute.stage is :reviewing | :voting
+    and dispute.lead_id != reviewer_id
+    and db.stances.row((id, writer_id)) is some(writer)
+    and db.stances.row((id, reviewer_id)) is some(reviewer)
+    and reviewer.side != writer.side
+    and db.summaries.row((id, writer_id)) is some(summary)
+    and summary.current.acceptance is none
+    and is_as_read(summary, reading)
+}
+
+spec fn is_as_read(summary: Summary, reading: Reading) -> Bool {
+  summary.current.text == reading.text and summary.earlier.size + 1 == reading.number
 }
 
 // Returns the summary, if it's still as `user` read it and they may give it this verdict.
