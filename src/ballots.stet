@@ -17,6 +17,10 @@ export mutation cast(user: User, edit db: State, id: Text, earlier: Seen<Side?>,
       and earlier.value == access.own_vote(old db, user, id))
   claim if succeeds { access.own_vote(db, user, id) == vote }
 
+  // The vote is saved nowhere else, so it's as private as the ballot is.
+  claim identical(db, State { ..old db, ballots: db.ballots })
+  claim db.ballots.differs_only_at(old db.ballots, (id, user.id))
+
   _ = access.dispute(db, user, id, :vote)
   earlier.check_unchanged(
     access.own_vote(db, user, id),

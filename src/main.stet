@@ -16,6 +16,7 @@ import ./access
 import ./counting
 import ./leading
 import ./people
+import ./privacy
 import ./routes
 import ./state { database }
 

@@ -56,14 +56,18 @@ export query show(user: User, db: State, id: Text) -> Room {
     posted_at: dispute.posted_at,
     stage: dispute.stage,
     outcome: dispute.outcome,
-    writers: db.stances.all()
-      .under(id)
-      .map(row => writer(db, user, dispute, row.key(), row.value())),
+    writers: writers(db, user, id, dispute),
     my_part: access.part_in(db, user, id, dispute),
     my_vote: access.own_vote(db, user, id),
     allowed: access.allowed(db, user, id, dispute),
     to_do: to_do.list(db, user, id, dispute),
   }
+}
+
+// This maps over a list, and not the table, so that the proofs in privacy.stet can follow it.
+pub fn writers(db: State, user: User, id: Str, dispute: Dispute) -> List<Writer> {
+  stances = db.stances.all().under(id).to_list()
+  stances.map(((seat, stance)) => writer(db, user, dispute, seat, stance))
 }
 
 fn writer(db: State, user: User, dispute: Dispute, seat: Seat, stance: Stance) -> Writer {
