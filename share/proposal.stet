@@ -7,6 +7,8 @@ pub table Side.opposite(self) -> Side {
   :b => :a
 }
 
+claim every side: Side { side.opposite() != side }
+
 pub type Question = Text
   where not it.is_blank() and it.char_count() <= 200, "Ask a question of up to 200 characters."
 

@@ -52,21 +52,39 @@ pub type Action =
 // Returns the dispute if `user` may do `action` in it now. Otherwise the page shows why not.
 pub fn dispute(db: State, user: User, id: Str, action: Action) -> Dispute {
   saved = dispute_to_read(db, user, id)
-  if refusal(db, user, id, saved, action) is some(reason) { fail calls.forbidden(reason) }
+  has_ballot = db.has_earned_ballot(id, user.id)
+  if refusal(db, user, id, saved, action, has_ballot) is some(reason) {
+    fail calls.forbidden(reason)
+  }
+
   saved
 }
 
 // The page draws its buttons from this, so it offers only what the server would allow.
 pub fn allowed(db: State, user: User, id: Str, saved: Dispute) -> List<Action> {
-  Action.all.filter(action => refusal(db, user, id, saved, action) is none)
+  unrefused(db, user, id, saved, db.has_earned_ballot(id, user.id))
 }
 
-fn refusal(db: State, user: User, id: Str, saved: Dispute, action: Action) -> Str? {
+// This and `refusal` are told whether `user` has earned a ballot, so they read no summary. The
+// proofs in privacy.stet rely on that.
+fn unrefused(db: State, user: User, id: Str, saved: Dispute, has_ballot: Bool) -> List<Action> {
+  Action.all.filter(action => refusal(db, user, id, saved, action, has_ballot) is none)
+}
+
+fn refusal(
+  db: State,
+  user: User,
+  id: Str,
+  saved: Dispute,
+  action: Action,
+  has_ballot: Bool = false,  // Only a vote needs one.
+) -> Str? {
   // The rules would all hold if every vote were refused, so this says that an earned one isn't.
   claim if action is :vote
       and saved.stage is :voting
       and saved.lead_id != user.id
-      and db.has_earned_ballot(id, user.id) {
+      and db.stances.has((id, user.id))
+      and has_ballot {
     result is none
   }
 
@@ -78,8 +96,7 @@ fn refusal(db: State, user: User, id: Str, saved: Dispute, action: Action) -> St
       "A writer has taken a side, so the options can't change."
     :open_review if Side.all.any(side => db.headcount(id, side) == 0) =>
       "Each side needs a writer before summaries can be reviewed."
-    :vote if not db.has_earned_ballot(id, user.id) =>
-      "You can vote once an opponent has accepted your current summary."
+    :vote if not has_ballot => "You can vote once an opponent has accepted your current summary."
     else => none
   }
 }
@@ -159,10 +176,18 @@ pub fn summary_to_review(db: State, user: User, id: Str, writer_id: Str) -> Summ
 
 pub type Verdict = accept | send_back
 
-// Returns what `user` may now say of this writer's current wording.
-pub fn verdicts(db: State, user: User, id: Str, writer_id: Str) -> List<Verdict> {
-  saved = summary_to_review(db, user, id, writer_id) catch _ { return [] }
-  Verdict.all.filter(verdict => wrong_verdict(user, saved.current, verdict) is none)
+// Returns what `user` may now say of `wording`, which is this writer's current one.
+pub fn verdicts(
+  db: State,
+  user: User,
+  id: Str,
+  saved: Dispute,
+  writer_id: Str,
+  wording: Wording,
+) -> List<Verdict> {
+  may_review = refusal(db, user, id, saved, :review) is none
+  if not may_review or not db.are_opponents(id, writer_id, user.id) { return [] }
+  Verdict.all.filter(verdict => wrong_verdict(user, wording, verdict) is none)
 }
 
 pub fn wrong_verdict(user: User, wording: Wording, verdict: Verdict) -> Str? {

@@ -1,14 +1,17 @@
 // Proves that no reply depends on what's hidden from whoever asks. Each proof swaps one secret for
 // any other, and gets the same answer before and after. Nothing calls this code.
-import server/backend { User }
+import calls { Seen }
+import server/backend { Tx, User }
 import server/private_rows { Private }
 import ../share/proposal { Side }
 import ./access
 import ./account
 import ./canon
 import ./disputes
+import ./reviews { Reading }
 import ./room
 import ./state { Ballot, Seat, State }
+import ./summary { Note, Summary }
 import ./to_do
 
 // ## Votes
@@ -58,6 +61,111 @@ pub fn lists_hide_votes(
   before = answer(() => reply_to(db, user, query))
   db.ballots.put(seat, Private(seat.1, Ballot { vote }))
   are_same(before, answer(() => reply_to(db, user, query)))
+}
+
+// ## Summaries
+
+// Whether the summary in this seat is one that `user` may not read, and `other` could be in its
+// place. Everyone sees whether it's been returned or accepted, so those have to agree.
+fn is_hidden_summary(db: State, user: User, seat: Seat, other: Summary) -> Bool {
+  saved = db.summaries.get(seat) else return false
+  not may_read(db, user, seat)
+    and saved.current.returns.is_empty() == other.current.returns.is_empty()
+    and saved.current.acceptance?.reviewer_id == other.current.acceptance?.reviewer_id
+}
+
+// This uses none of access.stet, or a slip there would change the rule along with the code.
+fn may_read(db: State, user: User, seat: Seat) -> Bool {
+  if seat.1 == user.id { return true }
+  dispute = db.disputes.get(seat.0) else return false
+  if dispute.stage is :tied | :settled { return true }
+  is_opponent = db.stances.get(seat) is some(writer)
+    and db.stances.get((seat.0, user.id)) is some(reader)
+    and reader.side != writer.side
+  dispute.stage is :reviewing | :voting and (is_opponent or dispute.lead_id == user.id)
+}
+
+pub fn room_hides_summaries(
+  edit db: State,
+  user: User,
+  id: Text,
+  seat: Seat,
+  other: Summary,
+) -> ProofOnly<Bool> fails nothing {
+  claim result
+
+  if not is_hidden_summary(db, user, seat, other) { return proof_only(true) }
+  before = copy db
+  db.summaries.put(seat, other)
+  if db.disputes.get(id) is some(saved) {
+    writers = (room.writers(before, user, id, saved), room.writers(db, user, id, saved))
+    prove identical(writers.0, writers.1)
+    allowed = (access.allowed(before, user, id, saved), access.allowed(db, user, id, saved))
+    prove identical(allowed.0, allowed.1)
+    to_dos = (to_do.list(before, user, id, saved), to_do.list(db, user, id, saved))
+    prove identical(to_dos.0, to_dos.1)
+  }
+
+  are_same(answer(() => room.show(user, before, id)), answer(() => room.show(user, db, id)))
+}
+
+pub fn lists_hide_summaries(
+  edit db: State,
+  user: User,
+  query: Query,
+  seat: Seat,
+  other: Summary,
+) -> ProofOnly<Bool> fails nothing {
+  claim result
+
+  if not is_hidden_summary(db, user, seat, other) { return proof_only(true) }
+  before = copy db
+  db.summaries.put(seat, other)
+  prove every id: Text {
+    every writer_id: Text { before.standing(id, writer_id) == db.standing(id, writer_id) }
+  }
+
+  are_same(answer(() => reply_to(before, user, query)), answer(() => reply_to(db, user, query)))
+}
+
+// A review carries the words that its sender read, so its refusal could confirm a guess at them.
+pub fn reviews_hide_summaries(
+  edit db: State,
+  edit tx: Tx,
+  user: User,
+  review: Review,
+  seat: Seat,
+  other: Summary,
+) -> ProofOnly<Bool> fails nothing {
+  claim result
+
+  if not is_hidden_summary(db, user, seat, other) { return proof_only(true) }
+  var before = copy db
+  db.summaries.put(seat, other)
+
+  // allow(lost-edit): only the answer is wanted.
+  first = answer(() => send(edit before, edit tx, user, review))
+  are_same(first, answer(() => send(edit db, edit tx, user, review)))
+}
+
+// It's an acceptance if it has no note.
+pub data Review { id: Text, writer_id: Text, seen: Seen<Reading>, note: Note? }
+
+fn send(edit db: State, edit tx: Tx, user: User, review: Review) {
+  Review { id, writer_id, seen, note } = review
+  match note {
+    some(text) => reviews.send_back(user, edit db, edit tx, id, writer_id, seen, text)
+    none => reviews.accept(user, edit db, edit tx, id, writer_id, seen)
+  }
+}
+
+// The proofs above would all hold if nobody could read anything.
+pub fn readers_get_summaries(db: State, user: User, seat: Seat) -> Bool fails nothing {
+  claim result
+
+  dispute = db.disputes.get(seat.0) else return true
+  not may_read(db, user, seat)
+    or access.summary_to_read(db, user, seat.0, dispute, seat.1) == db.summaries.get(seat)
 }
 
 // ## Replies

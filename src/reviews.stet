@@ -52,6 +52,10 @@ export mutation send_back(
       and returned.current.returns.last()?.note == note
   }
 
+  // It's saved nowhere else, so it's as private as the summary is.
+  claim identical(db, State { ..old db, summaries: db.summaries })
+  claim db.summaries.differs_only_at(old db.summaries, (id, writer_id))
+
   var summary = as_read(db, user, id, writer_id, seen, :send_back)
   summary.current.returns.push(Return { reviewer_id: user.id, note, at: tx.now })
   db.summaries.put((id, writer_id), summary)

@@ -81,7 +81,8 @@ fn writer(db: State, user: User, dispute: Dispute, seat: Seat, stance: Stance) -
     argument: stance.argument,
     standing: db.standing(id, writer_id),
     has_voted: db.ballots.has(seat),
-    verdicts: access.verdicts(db, user, id, writer_id),
+    verdicts: readable.map(it => access.verdicts(db, user, id, dispute, writer_id, it.current))
+      else [],
     wordings: readable.map(it => wordings(db, it)) else [],
   }
 }

@@ -19,6 +19,12 @@ export mutation write(
   was_accepted: Seen<Bool>,
   change: Edit<Prose>,
 ) -> Prose {
+  claim if succeeds { db.summaries.row((id, user.id))?.current.text == result }
+
+  // The words are saved nowhere else, so they're as private as the summary is.
+  claim identical(db, State { ..old db, summaries: db.summaries })
+  claim db.summaries.differs_only_at(old db.summaries, (id, user.id))
+
   dispute = access.dispute(db, user, id, :summarize)
   _ = stances.own_stance(db, user, id, side)
   saved = db.summaries.get((id, user.id))
