@@ -107,6 +107,8 @@ pub fn Actor.break_tie(self, side: Side) {
   @client.send(Server.leading.break_tie(@id, TieBreak { side, reason: "" }))
 }
 
+pub fn Actor.withdraw(self) { @client.send(Server.leading.withdraw(@id)) }
+
 pub fn Actor.outcome(self) -> Outcome { @room().outcome else panic("the vote hasn't closed") }
 
 pub data Studio { lena: Actor, ania: Actor, adam: Actor, bartek: Actor, basia: Actor }

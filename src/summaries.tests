@@ -1,7 +1,9 @@
 import test_tabs { css }
 import server/scenarios { TestClient, anonymous, wait }
 import server/two_worlds
+import ./account { signed_in }
 import ./main { play }
+import ./reviews { Reading }
 import ./studio { Studio, sides_taken, try_edits }
 
 with scenarios
@@ -94,13 +96,19 @@ test "an unsent summary survives a look at the other tab" with test_tabs {
   })
 }
 
-test "nobody else can tell what a draft says, nor an ally what's under review" {
-  set_time_limit(10m)
-  is_locked = each(false, true)
+// Ania writes one of two summaries, after Lena has locked the sides or not, and then Lena withdraws
+// the dispute or doesn't. Nobody who may not read the summary can tell which it was.
+fn keeps_summary_secret(is_locked: Bool, is_withdrawn: Bool) {
   two_worlds.run(play, worlds => {
     Studio { lena, ania, adam, bartek, .. } = sides_taken()
-    var outsiders: List<TestClient> = [adam.client, lena.invite("Ewa").client, anonymous()]
-    if is_locked { lena.open_review() } else { outsiders.push(bartek.client) }
+    var outsiders: List<TestClient> = [
+      adam.client,
+      lena.invite("Ewa").client,
+      signed_in("admin"),
+      anonymous(),
+    ]
+    if is_locked { lena.open_review() }
+    if is_withdrawn or not is_locked { outsiders.extend([bartek.client, lena.client]) }
     (first, second) = (ania.writing("They like her."), ania.writing("They need her."))
     _ = worlds.secretly_either(
       owner: ania.client,
@@ -109,6 +117,28 @@ test "nobody else can tell what a draft says, nor an ally what's under review" {
       () => ania.client.post_call(second),
     )
 
-    for outsider in outsiders { try_edits(outsider, lena.id) }
+    if is_withdrawn { lena.withdraw() }
+    guess = Seen.of(Reading { number: 1, text: "They like her." })
+    ania_id = ania.sees(ania).id
+    for outsider in outsiders {
+      try_edits(outsider, lena.id)
+      _ = outsider.post_call(Server.reviews.accept(lena.id, ania_id, guess))
+      _ = outsider.post_call(Server.reviews.send_back(lena.id, ania_id, guess, "No."))
+    }
   })
+}
+
+test "nobody else can tell what a draft says, not even the lead or an admin" {
+  set_time_limit(10m)
+  keeps_summary_secret(is_locked: false, is_withdrawn: false)
+}
+
+test "an ally, an onlooker or an admin can't tell what's under review" {
+  set_time_limit(10m)
+  keeps_summary_secret(is_locked: true, is_withdrawn: false)
+}
+
+test "nobody else can tell what a summary in a withdrawn dispute says" {
+  set_time_limit(10m)
+  keeps_summary_secret(is_locked: each(false, true), is_withdrawn: true)
 }
