@@ -6,7 +6,7 @@ Each has an answer for now, which the app follows.
 - **Does "a tie goes to the lead" mean that the lead picks?** We take it so. The lead takes no side and has no ballot in their own dispute, and picks an option once the count is level. A count of 0 to 0 is a tie too, so a lead who closes a vote before anyone has voted decides alone, and the result shows that.
 - **What if one side won't accept any summary?** Nobody can overrule them, since the brief lets only an opponent grant a ballot. Each return needs a signed note, which the lead can read.
 - **May a latecomer join once sides are locked?** No. Otherwise a friend could join the other side just to accept a summary.
-- **Is the vote secret?** We take it so, since it's easier to change your mind in private. In a small room the totals can still give a vote away.
+- **Is the vote secret?** We take it so, since it's easier to change your mind in private. But the result can give votes away, as when a side of any size votes as one, and the ballot says so. We still show the score, and the changed minds that the brief asks for. README.md says where the secrecy stops.
 - **Should the app be in Polish?** Its own words are in English, as the brief's are. What people write can be in any language.
 
 ## Rules that must always hold

@@ -42,7 +42,13 @@ The compiler checks that a saved ballot is opened only for its own voter and by 
 - That each side needs a writer before the lock, that a return of outdated wording is refused, and that a dispute is taken over only once its lead has gone.
 - Accounts and roles, out-of-date screens, races, lost replies and crashes.
 
-Votes are private, but not anonymous. Whoever has the server's disk can read them, and with few ballots the totals can give one away.
+## Where a vote's secrecy stops
+Votes are private, but not anonymous. The result says how many from each starting side voted each way, and the roster says whose ballots were counted. So:
+- If a side's counted ballots all went one way, everyone knows each of those votes, however large the side is.
+- Writers know their own votes, and can subtract them. Someone who was alone on their side in voting as they did knows how all their allies voted.
+- The lead sees who has voted, and picks when to close. Closing when a side has cast one ballot gives that ballot away.
+
+Hiding each side's figures wouldn't help, since they follow from the score, the number of changed minds and the roster. Whoever has the server's disk or a backup can read every ballot and summary.
 
 ## Finding your way
 - src/state.stet has the saved data, src/rules.stet how it may change, src/access.stet who may see and do what, and src/counting.stet the count. Most other files in src/ export one feature's calls.

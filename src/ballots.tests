@@ -1,9 +1,10 @@
 import test_tabs { css }
 import server/scenarios { anonymous, wait }
 import server/two_worlds
+import ../share/outcome { Camp }
 import ./account { signed_in }
 import ./main { play }
-import ./studio { Studio, sides_taken, try_edits, under_review, vote_open }
+import ./studio { Studio, posted, sides_taken, try_edits, under_review, vote_open }
 
 with scenarios
 
@@ -92,5 +93,60 @@ test "nobody can tell how a writer has voted, not even the lead or an admin" {
     )
 
     for outsider in outsiders { try_edits(outsider, lena.id) }
+  })
+}
+
+test "a result doesn't tell which of two allies changed their mind" {
+  set_time_limit(10m)
+  two_worlds.run(play, worlds => {
+    // This is the smallest room that will do, since two_worlds can't hold a full one's replies.
+    lena = posted()
+    (ania, adam, bartek) =
+      (lena.recruit("Ania", :a), lena.recruit("Adam", :a), lena.recruit("Bartek", :b))
+    lena.open_review()
+    lena.open_vote()
+    for writer in [ania, adam] {
+      writer.write("Guilt")
+      bartek.accept(writer)
+    }
+
+    outsiders = [lena.client, bartek.client, signed_in("admin")]
+    (for_a, for_b) = (ania.voting(:a), ania.voting(:b))
+    _ = worlds.secretly_either(
+      owner: ania.client,
+      outsiders: outsiders,
+      () => {
+        adam.vote(:b)
+        ania.client.post_call(for_a)
+      },
+      () => {
+        adam.vote(:a)
+        ania.client.post_call(for_b)
+      },
+    )
+
+    lena.close_vote()
+    for outsider in outsiders { try_edits(outsider, lena.id) }
+  })
+}
+
+// This is where the secrecy stops. If a result ever says less, the page and README.md can too.
+test "a side of any size that votes as one is given away, as the ballot warns" with test_tabs {
+  play(() => {
+    lena = posted()
+    (camp, bartek) =
+      (List.filled_by(6, i => lena.recruit("Ania{i}", :a)), lena.recruit("Bartek", :b))
+    lena.open_review()
+    lena.open_vote()
+    for writer in camp {
+      writer.write("A summary.")
+      bartek.accept(writer)
+      writer.vote(:b)
+    }
+
+    expect camp[0].open().has_text(css(".ballot"), "if your side all votes one way, that gives")
+    lena.close_vote()
+    expect bartek.room().writers.count(it => it.side is :a and it.has_voted) == 6
+    expect bartek.outcome().tally.a == Camp { stayed: 0, switched: 6, uncounted: 0 }
   })
 }

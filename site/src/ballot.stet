@@ -19,7 +19,8 @@ pub view Ballot(dispute: Room) {
       for side in Side.all key side { <Choice dispute={dispute} side={side}/> }
     </div>
     <p class="muted">
-      "Only totals are shown, once the lead closes the vote. With few ballots, those can still give a vote away."
+      "Everyone sees who has voted, and once the lead closes the vote, each starting side's totals. "
+      "So if your side all votes one way, that gives your vote away, as it does if only you vote."
     </p>
   </div>
 }
