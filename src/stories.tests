@@ -1,0 +1,137 @@
+// Draws stories: long runs of steps in two disputes at once. Steps that are drawn blindly seldom
+// get as far as a vote, so the model steers these, and lets a share of refused ones through.
+import random { Rng }
+import ../share/proposal { Side }
+import ./plain { Deed, Dispute, Model, Review, Step, Who }
+
+pub fn story(seed: u32) -> List<Step> {
+  var rng = random.new(seed), model = Model {}, steps = List<Step>()
+  for _ in 0..240 {
+    var step = draw_step(edit rng, model)
+    for _ in 0..(if rng.chance(0.3) { 0 } else { 8 }) {
+      if not model.allows(step) { step = draw_step(edit rng, model) }
+    }
+
+    if step.deed is :review(review) and rng.chance(0.2) {
+      step.deed = :review(outdated(edit rng, model.disputes[step.dispute], review))
+    }
+
+    model.play(step)
+    steps.push(step)
+  }
+
+  steps
+}
+
+fn pick<T: Copy>(edit rng: Rng, choices: [T]) -> T { choices[rng.below(choices.size)] }
+
+// With so few texts, a writer often goes back to words that they've used.
+const texts: List<Text> = ["Guilt.", "Hope.", "Stakes."]
+
+fn draw_step(edit rng: Rng, model: Model) -> Step {
+  index = rng.below(2)
+  dispute = model.disputes[index]
+  (side, anyone) = (pick(edit rng, Side.all), pick(edit rng, Who.all))
+  mostly_lead = if rng.chance(0.6) { dispute.lead } else { anyone }
+  mostly_a_lead = if rng.chance(0.8) { pick(edit rng, [Who.lena, Who.marek]) } else { anyone }
+  (who, deed): (Who, Deed) = match rng.below(400) {
+    0..=59 => (anyone, :take_side(side))
+    60..=65 => (anyone, :leave)
+    66..=105 => (anyone, :write(pick(edit rng, texts)))
+    106..=275 => (anyone, :review(draw_review(edit rng, dispute)))
+    276..=345 => (anyone, :vote(side))
+    346..=357 => (mostly_lead, :lock)
+    358..=371 => (mostly_lead, :open_vote)
+    372..=374 => (mostly_lead, :close_vote)
+    375..=384 => (mostly_lead, :break_tie(side))
+    385 => (anyone, :withdraw)
+    386..=398 => (mostly_a_lead, :take_over)
+    else => (anyone, :change_role)
+  }
+
+  Step { who, dispute: index, deed }
+}
+
+fn draw_review(edit rng: Rng, dispute: Dispute) -> Review {
+  writer = pick(edit rng, Who.all)
+  wordings = dispute.writers.get(writer)?.wordings else []
+  text = wordings.last()?.text else "Nothing."
+  Review { writer, number: wordings.size, text, is_fair: rng.chance(0.6) }
+}
+
+// The reviewer read the wording before, or the one before that, or a draft from before the lock.
+fn outdated(edit rng: Rng, dispute: Dispute, review: Review) -> Review {
+  wordings = dispute.writers.get(review.writer)?.wordings else []
+  number = review.number - 1 - rng.below(2)
+  wording = wordings.get(number - 1) else return Review { ..review, number: 1, text: "A draft." }
+  Review { ..review, number, text: wording.text }
+}
+
+// What a story is for. A change to the odds above could lose one of these unnoticed.
+type Turn =
+  | side_changed_with_draft
+  | uneven_sides
+  | second_note
+  | outdated_acceptance
+  | outdated_return
+  | words_came_back
+  | ballot_not_counted
+  | won_by_votes
+  | tie_with_ballots_broken
+  | withdrawn
+  | taken_over
+  | both_voting
+
+fn shows(turn: Turn, model: Model, step: Step) -> Bool {
+  (dispute, is_allowed) = (model.disputes[step.dispute], model.allows(step))
+  match (turn, step.deed) {
+    (:side_changed_with_draft, :take_side(side)) => is_allowed
+      and dispute.writers.get(step.who) is some(writer)
+      and writer.side != side
+      and not writer.wordings.is_empty()
+    (:uneven_sides, :lock) =>
+      is_allowed and dispute.writers.count((_, it) => it.side is :a) * 2 != dispute.writers.size
+    (:second_note, :review(review)) => is_allowed
+      and not review.is_fair
+      and dispute.writers[review.writer].wordings.last()?.returned_by.size == 1
+    (:outdated_acceptance, :review(review)) =>
+      review.is_fair and is_outdated(dispute, step.who, review)
+    (:outdated_return, :review(review)) =>
+      not review.is_fair and is_outdated(dispute, step.who, review)
+    (:words_came_back, :review(review)) => is_outdated(dispute, step.who, review)
+      and dispute.writers[review.writer].wordings.last()?.text == review.text
+    (:ballot_not_counted, :close_vote) =>
+      is_allowed and dispute.writers.any((_, it) => it.vote is not none and not it.has_ballot())
+    (:won_by_votes, :close_vote) =>
+      is_allowed and dispute.winner() is not none and dispute.changed_minds() > 0
+    (:tie_with_ballots_broken, :break_tie(_)) => is_allowed and dispute.votes(:a) > 0
+    (:withdrawn, :withdraw) | (:taken_over, :take_over) => is_allowed
+    (:both_voting, :vote(_)) => is_allowed and model.disputes.all(it => it.stage is :voting)
+    else => false
+  }
+}
+
+// Whether this review is refused only because of the wording that it names.
+fn is_outdated(dispute: Dispute, who: Who, review: Review) -> Bool {
+  wordings = dispute.writers.get(review.writer)?.wordings else return false
+  current = wordings.last() else return false
+  review.number < wordings.size
+    and dispute.takes_review(who, Review { ..review, number: wordings.size, text: current.text })
+}
+
+fn has_turn(steps: [Step], turn: Turn) -> Bool {
+  var model = Model {}
+  for step in steps {
+    if shows(turn, model, step) { return true }
+    model.play(step)
+  }
+
+  false
+}
+
+pub const fixed_seeds = 24
+
+test "the first few stories have every kind of turn" {
+  stories = List.filled_by(fixed_seeds, seed => story(u32(seed)))
+  expect Turn.all.filter(turn => stories.count(steps => has_turn(steps, turn)) < 2) == []
+}
