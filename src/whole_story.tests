@@ -1,0 +1,154 @@
+// Plays each story against the real server and the plain model. They have to agree on which steps
+// are refused, and on what everyone is shown.
+import calls { Edit, Seen }
+import server/scenarios { Reply, TestClient, kill, start }
+import ../share/outcome { TieBreak }
+import ./account { signed_in }
+import ./access { Verdict }
+import ./ballots
+import ./disputes
+import ./leading { Turnout }
+import ./main { play }
+import ./people { invited }
+import ./plain { Dispute, Model, Review, Step, Who }
+import ./reviews { Reading }
+import ./room { Room, Standing }
+import ./stances
+import ./stories { fixed_seeds, story }
+import ./studio { companion }
+import ./summaries
+import ./takeover
+
+with scenarios
+
+test "the stories that have every kind of turn go as the brief says" {
+  set_time_limit(5m)
+  act_out(story(u32(each(0..fixed_seeds))))
+}
+
+test "any other story goes as the brief says" (seed: u32) {
+  set_time_limit(5m)
+  act_out(story(seed))
+}
+
+// `people` has each one's client and account id, in the order of `Who`.
+data Cast { admin: TestClient, people: List<(TestClient, Text)>, dispute_ids: List<Text> }
+
+fn act_out(steps: [Step]) {
+  play(() => {
+    var model = Model {}
+    people =
+      Who.all.map(who => invited(who.name, if model.leads.has(who) { :lead } else { :writer }))
+    cast = Cast {
+      admin: signed_in("admin"),
+      dispute_ids: model.disputes.map(
+        it => people[Int(it.lead)].0.send(Server.disputes.post(companion()))
+      ),
+      people,
+    }
+
+    for i, step in steps {
+      // A 500 isn't a refusal. It would mean that only `State.rules` had stopped the step.
+      status = cast.send(model, step).status()
+      expect (i, step, status / 100) == (i, step, if model.allows(step) { 2 } else { 4 })
+      model.play(step)
+      cast.compare(model, step.dispute, Who.all[i % Who.all.size])
+    }
+
+    kill()
+    start([])
+    for index in 0..model.disputes.size {
+      for who in Who.all { cast.compare(model, index, who) }
+    }
+  })
+}
+
+// Sends a step from a screen that's up to date, apart from what a review says it has read.
+fn Cast.send(self, model: Model, step: Step) -> Reply {
+  ((client, user_id), id) = (@people[Int(step.who)], @dispute_ids[step.dispute])
+  writers = model.disputes[step.dispute].writers
+  me = writers.get(step.who)
+  match step.deed {
+    :take_side(side) => client.post_call(Server.stances.take_side(id, Seen.of(companion()), side))
+    :leave => client.post_call(Server.stances.leave(id))
+    :write(text) => client.post_call(
+      Server.summaries.write(
+        id,
+        me?.side else :a,
+        Seen.of(me?.has_ballot() else false),
+        Edit.of(me?.wordings.last()?.text else "", text),
+      )
+    )
+    :review(Review { writer, number, text, is_fair }) => {
+      (writer_id, seen) = (@people[Int(writer)].1, Seen.of(Reading { number, text }))
+      if is_fair {
+        return client.post_call(Server.reviews.accept(id, writer_id, seen))
+      }
+
+      client.post_call(Server.reviews.send_back(id, writer_id, seen, "From {step.who.name}."))
+    }
+    :vote(side) => client.post_call(Server.ballots.cast(id, Seen.of(me?.vote), side))
+    :lock => {
+      ids = writers.keys().map(who => @people[Int(who)].1).sorted()
+      client.post_call(Server.leading.open_review(id, Seen.of(ids)))
+    }
+    :open_vote => client.post_call(Server.leading.open_vote(id))
+    :close_vote => client.post_call(Server.leading.close_vote(id, Seen.of(Turnout {
+      earned: writers.count((_, it) => it.has_ballot()),
+      voted: writers.count((_, it) => it.has_ballot() and it.vote is not none),
+    })))
+    :break_tie(side) =>
+      client.post_call(Server.leading.break_tie(id, TieBreak { side, reason: "" }))
+    :withdraw => client.post_call(Server.leading.withdraw(id))
+    :take_over => client.post_call(Server.takeover.take_over(id))
+    :change_role => @admin.post_call(
+      Server.people.set_role(user_id, if model.leads.has(step.who) { :writer } else { :lead })
+    )
+  }
+}
+
+// Expects that one person is shown just what the model has for them.
+fn Cast.compare(self, model: Model, index: Int, who: Who) {
+  dispute = model.disputes[index]
+  shown = @people[Int(who)].0.send(Server.room.show(@dispute_ids[index]))
+  expect (shown.stage, shown.lead) == (dispute.stage, Text(dispute.lead.name))
+  expect shown.my_vote == dispute.writers.get(who)?.vote
+  expect shown.writers.size == dispute.writers.size
+  for writer in shown.writers { compare_writer(dispute, who, writer) }
+
+  expect (shown.outcome is not none) == (dispute.stage is :tied | :settled)
+  outcome = shown.outcome else return
+  expect (outcome.tally.votes(:a), outcome.tally.votes(:b))
+    == (dispute.votes(:a), dispute.votes(:b))
+  expect outcome.tally.changed_minds() == dispute.changed_minds()
+  expect outcome.winner() == dispute.winner()
+}
+
+fn compare_writer(dispute: Dispute, who: Who, shown: room.Writer) {
+  author = named(shown.name)
+  writer = dispute.writers[author]
+  expect (shown.side, shown.has_voted) == (writer.side, writer.vote is not none)
+  expect shown.standing == standing(writer)
+
+  wordings = shown.wordings.map(it => plain.Wording {
+    text: it.text,
+    returned_by: it.notes.map(note => named(note.reviewer)),
+    accepted_by: it.accepted_by.map(name => named(name)),
+  })
+
+  expect wordings == if dispute.may_read(who, author) { writer.wordings } else { [] }
+  expect shown.wordings.all(it => it.notes.all(note => note.text == "From {note.reviewer}."))
+
+  (number, text) = (writer.wordings.size, writer.wordings.last()?.text else "")
+  expect shown.verdicts == Verdict.all.filter(verdict => {
+    dispute.takes_review(who, Review { writer: author, number, text, is_fair: verdict is :accept })
+  })
+}
+
+fn named(name: Str) -> Who { Who.from_name(name) else panic("nobody has that name") }
+
+fn standing(writer: plain.Writer) -> Standing {
+  current = writer.wordings.last() else return :unwritten
+  if current.accepted_by is not none { return :earned }
+  if current.returned_by.is_empty() { :waiting } else { :returned }
+}
