@@ -94,8 +94,11 @@ pub fn Model.play(edit self, step: Step) {
     :vote(side) => dispute.writers[who].vote = side
     :lock => dispute.stage = :reviewing
     :open_vote => dispute.stage = :voting
-    :close_vote =>
-      dispute.stage = if dispute.votes(:a) == dispute.votes(:b) { :tied } else { :settled }
+    :close_vote => dispute.stage = if dispute.votes(:a) == dispute.votes(:b) {
+      :tied
+    } else {
+      :settled
+    }
     :break_tie(side) => {
       dispute.stage = :settled
       dispute.pick = side
