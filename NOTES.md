@@ -7,6 +7,7 @@ Each has an answer for now, which the app follows.
 - **What if one side won't accept any summary?** Nobody can overrule them, since the brief lets only an opponent grant a ballot. Each return needs a signed note, which the lead can read.
 - **May a latecomer join once sides are locked?** No. Otherwise a friend could join the other side just to accept a summary.
 - **Is the vote secret?** We take it so, since it's easier to change your mind in private. But the result can give votes away, as when a side of any size votes as one, and the ballot says so. We still show the score, and the changed minds that the brief asks for. README.md says where the secrecy stops.
+- **May an admin replace a lead to get their tie?** Nothing stops it. An admin can disable a lead, and then take over any dispute of theirs in which the admin has no side. The result names whoever broke the tie.
 - **Should the app be in Polish?** Its own words are in English, as the brief's are. What people write can be in any language.
 
 ## Rules that must always hold
@@ -16,7 +17,7 @@ Each has an answer for now, which the app follows.
 - A **narrative lead** can also post a dispute, and invite and disable writers. They take part as a writer in other leads' disputes.
 - An **admin** is a lead who also gives out roles.
 - Only a dispute's own lead edits it, moves it on, withdraws it or breaks its tie.
-- Another lead can take a dispute over only if they have no side in it, and its own lead has been disabled or made a writer.
+- Another lead can take a dispute over only if they have no side in it, it isn't over, and its own lead has been disabled or made a writer.
 - Nobody takes a side, writes a summary, reviews one or votes in someone else's name.
 - Until sides lock, only its author reads a summary. Then their opponents and the lead do too. The rest read it once the vote is over, so that nobody copies an ally's.
 - Nobody, not even the lead or an admin, is shown how someone else voted, or any count before the vote closes.
@@ -32,7 +33,7 @@ Each has an answer for now, which the app follows.
 - Only someone who started on the opposite side accepts or returns a summary.
 - An acceptance or a return of outdated wording is refused.
 - Rewording a summary takes away its acceptance. Nothing else does, so an opponent can't take a ballot back.
-- A summary is returned only with a note.
+- A summary is returned only with a note, which nobody can edit or remove.
 
 ### The vote
 - A writer can vote only while their current summary is accepted.

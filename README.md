@@ -14,7 +14,7 @@ A web app in which a game studio's writers settle story disputes, by a vote that
 
 Open http://127.0.0.1:8081 and sign in. That needs Node 22.15 or later. Nobody can join by themselves, so invite the writers under People. `stet run` prints each invitation's link in place of mailing it.
 
-An admin is also a lead, so one account is enough to run the room. Admins give roles, and can demote or disable each other. Leads are trusted to invite real people, since a second account could accept its owner's summary.
+An admin is also a lead, so one account is enough to run the room. Admins give roles, and can demote or disable each other. Leads are trusted to invite real people, since a second account could accept its owner's summary. Admins are trusted too, since one could disable a lead and then take over their dispute, tie and all.
 
     stet prove               # proves the claims
     stet test --scripts      # runs the tests, and opens the built server's page in Chromium
@@ -22,25 +22,41 @@ An admin is also a lead, so one account is enough to run the room. Admins give r
 
 ## What's proved
 These hold for every mutation, and are also checked as each change is saved:
-- Once reviews start, nobody takes, changes or leaves a side, and a dispute never goes back a stage.
-- Nobody takes a side, words a summary or votes for someone else. The lead has no side, and the options don't change while any writer has one.
-- Only someone who started on the opposite side accepts or returns a summary. No acceptance survives a rewording, and nobody but the summary's author can cost it one.
+- Only a dispute's own lead changes it. Another lead takes it over only if they have no side in it, its lead has been disabled or made a writer, and it isn't over.
+- Reviews start only when each side has a writer. From then on nobody takes, changes or leaves a side, and a dispute never goes back a stage.
+- Nobody takes a side, words a summary, reviews one or votes in someone else's name, and only a lead sets someone else's name. The lead has no side, and the options don't change while any writer has one.
+- A summary's writer has a side, and it's discarded if they change or leave that.
+- Only someone who started on the opposite side accepts or returns a summary. An acceptance goes when its summary is reworded, and at no other time.
+- Once sides lock, every wording is kept in order with its reviews, and nobody edits or removes a note. So a wording's number never comes to mean another.
 - A ballot is cast only while the vote is open and an opponent has accepted its writer's current summary.
-- The saved result is the count at the close. It goes to the lead exactly when that's level, and afterward all that can change is that a tie gets a winner.
+- The saved result is the count at the close. It goes to the lead exactly when that's level, and afterward all that can change is that a tie gets a new lead or a winner.
+
+Those are about changes, so they say nothing of rows that an earlier release saved.
 
 These are proved of the functions that do the job:
 - The count has one vote for each ballot whose writer's current summary an opponent accepted, and no others. Its changed minds are those of them that went against their writer's starting side.
 - The option with more votes wins, whatever the lead says. In a tie, the lead's pick does.
-- Accepting succeeds only for the very wording that the reviewer sent back as read, and it earns the ballot.
-- The permission check lets through every writer who has earned a ballot while the vote is open, and a vote is saved as it was cast.
+- During the reviews and the vote, an opponent's acceptance goes through exactly when it's of the current wording and nobody has accepted that yet, and it earns the ballot. So does a return, without the ballot, unless they've returned that wording before. Either is refused for outdated wording.
+- An earned vote goes through while the vote is open, unless the writer's screen showed an older vote of theirs. It's saved as it was cast.
+- The lead can always open the vote after the lock, break a tie, and close a vote whose turnout is as they were shown. Working out that turnout is only tested. Once a lead has gone, any other who has no side can take over.
 
-The compiler checks that a saved ballot is opened only for its own voter and by the count, and that no query runs the count.
+These are proved about secrets, in src/privacy.stet:
+- What's on someone else's ballot makes no difference to a dispute's page, the list of disputes or the canon, refusals included. That leaves out the saved result, which can give votes away (see below).
+- Nor do the words, notes or earlier wordings of a summary that someone may not read, and those don't change the answer to a review that they send. That covers drafts and withdrawn disputes, and the lead and admins. It doesn't hide whether the summary exists, was returned or was accepted, or by whom it was accepted.
+- The access check gives a summary to everyone who may read it. Showing it to them is only tested.
+- A vote, a wording and a note are each saved in their own row, and nowhere else in the app's tables.
+
+They're about the replies' contents, and not their timing. A new query isn't covered until it's listed in that file. The compiler does check all of the code for two things: a saved ballot is opened only for its own voter and by the count, and no query runs the count.
+
+The proofs are about calls that return, and take the word of Stet's store and sign-in for what those do.
 
 ## What's only tested
-- Everything on the page, including the figures, the drawing and the prompts.
-- Who may read a summary, and that no reply gives away a draft or how someone voted before the close.
-- That each side needs a writer before the lock, that a return of outdated wording is refused, and that a dispute is taken over only once its lead has gone.
-- Accounts and roles, out-of-date screens, races, lost replies and crashes.
+- Everything on the page, including the figures, the drawing, the prompts and which buttons are offered.
+- That the other mutations' replies give no secret away, and nor do the queries that read accounts: who has no side yet, whether a takeover is offered, and People.
+- That a fair call goes through when it posts, edits, locks or withdraws a dispute, takes or leaves a side, or saves an argument or a summary.
+- Accounts and roles, other out-of-date screens, races, lost replies and crashes.
+
+src/whole_story.tests also plays long random stories, in two disputes at once, against both the server and a plain model of the rules.
 
 ## Where a vote's secrecy stops
 Votes are private, but not anonymous. The result says how many from each starting side voted each way, and the roster says whose ballots were counted. So:
@@ -51,9 +67,9 @@ Votes are private, but not anonymous. The result says how many from each startin
 Hiding each side's figures wouldn't help, since they follow from the score, the number of changed minds and the roster. Whoever has the server's disk or a backup can read every ballot and summary.
 
 ## Finding your way
-- src/state.stet has the saved data, src/rules.stet how it may change, src/access.stet who may see and do what, and src/counting.stet the count. Most other files in src/ export one feature's calls.
+- src/state.stet has the saved data, src/rules.stet how it may change, src/access.stet who may see and do what, src/counting.stet the count, and src/privacy.stet the proofs about secrets. Most other files in src/ export one feature's calls.
 - site/src/ is the page, which starts in app.stet. share/ has the types that both sides use.
-- src/studio.tests sets up the people whom the other tests use.
+- src/studio.tests sets up the people whom the other tests use. src/plain.tests is the model, and src/stories.tests draws its steps.
 
 The page uses Stet's look, data table, diff view, tabs, dialog, menus, icons and avatars. It leaves out toasts, since each change shows where it was made. People and the ballot roster are plain lists and not data tables, since they have no columns to sort.
 

@@ -121,6 +121,8 @@ pub fn lists_hide_summaries(
   if not is_hidden_summary(db, user, seat, other) { return proof_only(true) }
   before = copy db
   db.summaries.put(seat, other)
+
+  // All that the list of disputes reads of a summary is its standing.
   prove every id: Text {
     every writer_id: Text { before.standing(id, writer_id) == db.standing(id, writer_id) }
   }
