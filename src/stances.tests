@@ -1,7 +1,7 @@
 import test_tabs { css }
-import server/scenarios
+import server/scenarios { wait }
 import ./main { play }
-import ./studio { companion, posted }
+import ./studio { companion, posted, sides_taken }
 import ./disputes
 import ./room
 
@@ -60,5 +60,19 @@ test "an argument that was begun before a switch isn't saved under the new side"
     ania.take_side(:b)
     expect ania.client.send(Server.stances.argue(ania.id, :a, Edit.of("", "Stakes."))) fails e
       and e.message.contains("You've changed sides")
+  })
+}
+
+test "a switch or a leave that's held up doesn't discard what was written meanwhile"
+    with test_tabs {
+  play(() => {
+    ania = sides_taken().ania
+    phone = ania.open()
+    phone.set_network(:late_request(20s))
+    phone.click(each("Switch to “She lives”", "Leave this side"))
+    ania.write("An hour's work.")
+    wait(40s)
+    expect ania.room().writers.flat_map(it => it.wordings).map(it => it.text) == ["An hour's work."]
+    expect phone.has_text(css("body"), "have changed since this screen showed them")
   })
 }
