@@ -42,7 +42,7 @@ test "once reviews start, nobody takes, changes, leaves or reargues a side" with
     locked = "Sides are locked, now that summaries are being reviewed."
     expect ewa.take_side(:b) fails e and e.message == locked
     expect ania.take_side(:b) fails e and e.message == locked
-    expect ania.client.send(Server.stances.leave(ania.id)) fails e and e.message == locked
+    expect ania.leave() fails e and e.message == locked
     expect ania.client.send(Server.stances.argue(ania.id, :a, Edit.of("", "New."))) fails e
       and e.message == locked
 
@@ -69,7 +69,7 @@ test "sides don't lock if someone has left since the lead looked" {
   play(() => {
     Studio { lena, ania, .. } = sides_taken()
     seen = Seen.of(lena.room().writers.map(writer => writer.id))
-    ania.client.send(Server.stances.leave(ania.id))
+    ania.leave()
     expect lena.client.send(Server.leading.open_review(lena.id, seen)) fails e
       and e.message.contains("just taken or left a side")
   })

@@ -51,8 +51,19 @@ pub fn Actor.sees(self, writer: Actor) -> Writer {
   @room().writers.first_where(it => it.name == writer.name) else panic("they have no side")
 }
 
-pub fn Actor.take_side(self, side: Side) {
-  @client.send(Server.stances.take_side(@id, Seen.of(@room().proposal), side))
+pub fn Actor.taking_side(self, side: Side) -> ExportCall<()> {
+  Server.stances.take_side(@id, Seen.of(@room().proposal), side)
+}
+
+pub fn Actor.take_side(self, side: Side) { @client.send(@taking_side(side)) }
+
+pub fn Actor.leaving(self) -> ExportCall<()> { Server.stances.leave(@id) }
+
+pub fn Actor.leave(self) { @client.send(@leaving()) }
+
+pub fn Actor.arguing(self, text: Str) -> ExportCall<Prose> {
+  me = @sees(self)
+  Server.stances.argue(@id, me.side, Edit.of(me.argument, text))
 }
 
 pub fn Actor.open_review(self) {

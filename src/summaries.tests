@@ -63,7 +63,7 @@ test "a summary needs words and a side, and goes when its writer changes sides" 
     expect ania.client.send(begun_on_side_a) fails e and e.message.contains("You've changed sides")
 
     adam.write("Living is harder.")
-    adam.client.send(Server.stances.leave(adam.id))
+    adam.leave()
     adam.take_side(:b)
     expect adam.sees(adam).wordings.is_empty()
   })
