@@ -49,7 +49,7 @@ Each has an answer for now, which the app follows.
 - A writer can change their vote until the vote closes.
 - If a writer rewords their summary after voting, their ballot is kept, and counts again once the new wording is accepted.
 - Saving a summary with the same words changes nothing.
-- Changing or leaving a side discards the writer's argument and draft summary, which were about the other option.
+- Changing or leaving a side discards the writer's argument and draft summary, which were about the other option. It's refused if their screen hadn't shown all of that.
 - Drafts from before sides lock aren't kept. Every later wording is, with its reviews.
 - A writer's own argument locks with the sides, so that the case to be summarized holds still.
 - There are no deadlines. The lead moves a dispute on, and is told first who would be left out.

@@ -38,6 +38,7 @@ These are proved of the functions that do the job:
 - The option with more votes wins, whatever the lead says. In a tie, the lead's pick does.
 - During the reviews and the vote, an opponent's acceptance goes through exactly when it's of the current wording and nobody has accepted that yet, and it earns the ballot. So does a return, without the ballot, unless they've returned that wording before. Either is refused for outdated wording.
 - An earned vote goes through while the vote is open, unless the writer's screen showed an older vote of theirs. It's saved as it was cast.
+- Changing or leaving a side discards only a side, an argument and a summary that the call says were on the writer's screen.
 - The lead can always open the vote after the lock, break a tie, and close a vote whose turnout is as they were shown. Working out that turnout is only tested. Once a lead has gone, any other who has no side can take over.
 
 These are proved about secrets, in src/privacy.stet:

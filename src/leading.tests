@@ -84,7 +84,7 @@ test "the lead edits the options until a writer takes a side" with test_tabs {
     tab.click("Save")
     expect tab.texts(css(".side-card .option-name")) == ["She falls", "She lives"]
 
-    taking_as_it_was = Server.stances.take_side(lena.id, Seen.of(companion()), :a)
+    taking_as_it_was = Server.stances.take_side(lena.id, Seen.of(companion()), ania.stake(), :a)
     expect ania.client.send(taking_as_it_was) fails e and e.code == "changed_elsewhere"
     ania.take_side(:a)
     undoing = Server.disputes.update(lena.id, Edit.of(lena.room().proposal, companion()))

@@ -11,7 +11,7 @@ import ./leading { Turnout }
 import ./people { invited }
 import ./reviews { Reading }
 import ./room { Room, Writer }
-import ./stances
+import ./stances { Stake }
 import ./summaries
 
 pub fn companion() -> Proposal {
@@ -51,13 +51,22 @@ pub fn Actor.sees(self, writer: Actor) -> Writer {
   @room().writers.first_where(it => it.name == writer.name) else panic("they have no side")
 }
 
+pub fn Actor.stake(self) -> Seen<Stake?> {
+  me = @room().writers.first_where(it => it.is_me)
+  Seen.of(me.map(it => Stake {
+    side: it.side,
+    argument: it.argument,
+    summary: it.wordings.last()?.text,
+  }))
+}
+
 pub fn Actor.taking_side(self, side: Side) -> ExportCall<()> {
-  Server.stances.take_side(@id, Seen.of(@room().proposal), side)
+  Server.stances.take_side(@id, Seen.of(@room().proposal), @stake(), side)
 }
 
 pub fn Actor.take_side(self, side: Side) { @client.send(@taking_side(side)) }
 
-pub fn Actor.leaving(self) -> ExportCall<()> { Server.stances.leave(@id) }
+pub fn Actor.leaving(self) -> ExportCall<()> { Server.stances.leave(@id, @stake()) }
 
 pub fn Actor.leave(self) { @client.send(@leaving()) }
 

@@ -13,7 +13,7 @@ import ./people { invited }
 import ./plain { Dispute, Model, Review, Step, Who }
 import ./reviews { Reading }
 import ./room { Room, Standing }
-import ./stances
+import ./stances { Stake }
 import ./stories { fixed_seeds, story }
 import ./studio { companion }
 import ./summaries
@@ -68,9 +68,12 @@ fn Cast.send(self, model: Model, step: Step) -> Reply {
   ((client, user_id), id) = (@people[Int(step.who)], @dispute_ids[step.dispute])
   writers = model.disputes[step.dispute].writers
   me = writers.get(step.who)
+  stake =
+    Seen.of(me.map(it => Stake { side: it.side, argument: "", summary: it.wordings.last()?.text }))
   match step.deed {
-    :take_side(side) => client.post_call(Server.stances.take_side(id, Seen.of(companion()), side))
-    :leave => client.post_call(Server.stances.leave(id))
+    :take_side(side) =>
+      client.post_call(Server.stances.take_side(id, Seen.of(companion()), stake, side))
+    :leave => client.post_call(Server.stances.leave(id, stake))
     :write(text) => client.post_call(
       Server.summaries.write(
         id,

@@ -1,11 +1,11 @@
 // The two options, with who started on each and why. This is where a writer takes a side.
 import avatar { Avatar }
-import calls
+import calls { Seen }
 import editing { Draft }
 import widgets/dialog
 import ../../share/proposal { Side }
 import ../../src/room { Room, Writer }
-import ../../src/stances
+import ../../src/stances { Stake }
 import ./layout { ProseField }
 import ./parts { OptionLabel }
 import ./writers
@@ -87,7 +87,10 @@ view SideButton(dispute: Room, side: Side) {
   if @me?.side == side {
     <button
       class="ghost"
-      on.click={if await may_discard(@me) { await Server.stances.leave(dispute.id) }}
+      on.click={
+        stake = await agree_to_give_up(@me) else return
+        await Server.stances.leave(dispute.id, stake)
+      }
     >
       "Leave this side"
     </button>
@@ -95,9 +98,8 @@ view SideButton(dispute: Room, side: Side) {
     <button
       class.side-button={@me is none}
       on.click={
-        if await may_discard(@me) {
-          await Server.stances.take_side(dispute.id, @decision.seen, side)
-        }
+        stake = await agree_to_give_up(@me) else return
+        await Server.stances.take_side(dispute.id, @decision.seen, stake, side)
       }
     >
       if @me is none { "Side with “{@name}”" } else { "Switch to “{@name}”" }
@@ -105,14 +107,20 @@ view SideButton(dispute: Room, side: Side) {
   }
 }
 
-// Asks first, if giving up their side would lose something that the writer wrote.
-fn may_discard(me: Writer?) -> Bool {
-  writer = me else return true
-  if writer.argument.is_blank() and writer.wordings.is_empty() { return true }
-  await dialog.confirm(
-    "Give up your side?",
-    detail: "What you've written in this dispute will be discarded.",
-    accept: "Give it up",
-    is_destructive: true,
-  )
+// Returns what the writer is giving up, or none if they'd rather not. It asks first if that has
+// anything that they wrote.
+fn agree_to_give_up(me: Writer?) -> Seen<Stake?>? {
+  stake =
+    me.map(it => Stake { side: it.side, argument: it.argument, summary: it.wordings.last()?.text })
+  has_words = stake is some(it) and (not it.argument.is_blank() or it.summary is not none)
+  is_sure = not has_words
+    or await dialog.confirm(
+      "Give up your side?",
+      detail: "What you've written in this dispute will be discarded.",
+      accept: "Give it up",
+      is_destructive: true,
+    )
+
+  // allow(unchecked-edit): only this writer can have changed their side and their words.
+  if is_sure { Seen.of(stake) } else { none }
 }
