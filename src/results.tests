@@ -177,3 +177,24 @@ test "an open screen goes to the result, or leaves the ballot if the vote is wit
     }
   })
 }
+
+test "a vote doesn't close if the lead was told that someone else would be left out"
+    with test_tabs {
+  play(() => {
+    Studio { lena, ania, adam, bartek, .. } = vote_open()
+    ania.vote(:a)
+    bartek.vote(:b)
+    bartek.write("Second thoughts.")
+    tab = lena.open()
+    tab.click("Close the vote")
+    expect tab.has_text(css("dialog"), "1 ballot will count. This leaves out Adam, Bartek, Basia.")
+
+    // The totals stay as they were, but the one ballot is now Bartek's.
+    ania.write("Second thoughts.")
+    adam.accept(bartek)
+    wait(15s)
+    tab.click("Close and count")
+    expect lena.room().stage is :voting
+    expect tab.has_text(css("body"), "The turnout has just changed")
+  })
+}
