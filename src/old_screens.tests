@@ -1,8 +1,9 @@
 // Sends calls from a screen that has fallen behind. None may do what its sender couldn't foresee.
 import server/scenarios { Call }
 import ../share/proposal { Side }
+import ./disputes
 import ./main { play }
-import ./studio { Actor, posted }
+import ./studio { Actor, companion, posted }
 
 with scenarios
 
@@ -63,6 +64,53 @@ test "a writer's late call undoes nothing that its screen hadn't shown them" {
         expect before.argument == shown.argument or after.argument == before.argument
         expect before.summary == shown.summary or after.summary == before.summary
         expect status / 100 == 2 or (status / 100 == 4 and before != shown)
+      }
+    }
+  })
+}
+
+// ## Whom the lead leaves out
+
+type Ballot = unearned | unused | cast | on_hold
+
+// A vote can't be taken back, so a ballot that has one only goes on hold or comes off it.
+fn Actor.bring_ballot_to(self, wanted: Ballot, opponent: Actor) {
+  @write("Wording {@sees(self).wordings.size + 1}.")
+  if wanted is :unearned { return }
+  opponent.accept(self)
+  if wanted is :cast | :on_hold { @vote(:a) }
+  if wanted is :on_hold { @write("Second thoughts.") }
+}
+
+// Returns each writer's name, whether they've earned a ballot, and whether it would be counted.
+fn Actor.roster(self) -> List<(Text, Bool, Bool)> {
+  @room().writers
+    .map(it => (it.name, it.standing is :earned, it.standing is :earned and it.has_voted))
+}
+
+test "a vote closes exactly when each writer's ballot is as the lead was shown it" {
+  set_time_limit(5m)
+  play(() => {
+    var lena = posted()
+    var ania = lena.invite("Ania"), bartek = lena.invite("Bartek")
+    (anias_first, barteks_first) = (each(Ballot.all), each(Ballot.all))
+    for anias_next in Ballot.all {
+      for barteks_next in Ballot.all {
+        lena.id = lena.client.send(Server.disputes.post(companion()))
+        ania.id = lena.id
+        bartek.id = lena.id
+        ania.take_side(:a)
+        bartek.take_side(:b)
+        lena.open_review()
+        lena.open_vote()
+
+        ania.bring_ballot_to(anias_first, bartek)
+        bartek.bring_ballot_to(barteks_first, ania)
+        (shown, closing) = (lena.roster(), lena.closing())
+        ania.bring_ballot_to(anias_next, bartek)
+        bartek.bring_ballot_to(barteks_next, ania)
+        expect lena.client.post_call(closing).status() / 100
+          == if lena.roster() == shown { 2 } else { 4 }
       }
     }
   })
