@@ -41,12 +41,12 @@ export mutation open_vote(user: User, edit db: State, id: Text) {
   db.disputes.put(id, Dispute { ..dispute, stage: :voting })
 }
 
-// How many writers have earned a ballot, and how many of those have voted.
-pub data Turnout { earned: Int, voted: Int }
+// The ids of the writers who have earned a ballot, and of those of them who have voted.
+pub data Turnout { earned: List<Text>, voted: List<Text> }
 
 fn turnout(db: State, id: Str) -> Turnout {
   earned = db.writer_ids(id).filter(writer_id => db.has_earned_ballot(id, writer_id))
-  Turnout { earned: earned.size, voted: earned.count(writer_id => db.ballots.has((id, writer_id))) }
+  Turnout { voted: earned.filter(writer_id => db.ballots.has((id, writer_id))), earned }
 }
 
 // `seen` is the turnout that the lead was shown, so they don't cut off a ballot unawares.

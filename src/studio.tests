@@ -117,7 +117,11 @@ pub fn Actor.vote(self, side: Side) { @client.send(@voting(side)) }
 
 pub fn Actor.closing(self) -> ExportCall<()> {
   earned = @room().writers.filter(writer => writer.standing is :earned)
-  turnout = Turnout { earned: earned.size, voted: earned.count(writer => writer.has_voted) }
+  turnout = Turnout {
+    earned: earned.map(writer => writer.id),
+    voted: earned.filter(writer => writer.has_voted).map(writer => writer.id),
+  }
+
   Server.leading.close_vote(@id, Seen.of(turnout))
 }
 

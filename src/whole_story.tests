@@ -91,15 +91,14 @@ fn Cast.send(self, model: Model, step: Step) -> Reply {
       client.post_call(Server.reviews.send_back(id, writer_id, seen, "From {step.who.name}."))
     }
     :vote(side) => client.post_call(Server.ballots.cast(id, Seen.of(me?.vote), side))
-    :lock => {
-      ids = writers.keys().map(who => @people[Int(who)].1).sorted()
-      client.post_call(Server.leading.open_review(id, Seen.of(ids)))
-    }
+    :lock => client.post_call(Server.leading.open_review(id, Seen.of(@ids_of(writers.keys()))))
     :open_vote => client.post_call(Server.leading.open_vote(id))
-    :close_vote => client.post_call(Server.leading.close_vote(id, Seen.of(Turnout {
-      earned: writers.count((_, it) => it.has_ballot()),
-      voted: writers.count((_, it) => it.has_ballot() and it.vote is not none),
-    })))
+    :close_vote => {
+      earned = writers.keys().filter(who => writers[who].has_ballot())
+      voted = earned.filter(who => writers[who].vote is not none)
+      turnout = Turnout { earned: @ids_of(earned), voted: @ids_of(voted) }
+      client.post_call(Server.leading.close_vote(id, Seen.of(turnout)))
+    }
     :break_tie(side) =>
       client.post_call(Server.leading.break_tie(id, TieBreak { side, reason: "" }))
     :withdraw => client.post_call(Server.leading.withdraw(id))
@@ -108,6 +107,10 @@ fn Cast.send(self, model: Model, step: Step) -> Reply {
       Server.people.set_role(user_id, if model.leads.has(step.who) { :writer } else { :lead })
     )
   }
+}
+
+fn Cast.ids_of(self, people: [Who]) -> List<Text> {
+  people.map(who => @people[Int(who)].1).sorted()
 }
 
 // Expects that one person is shown just what the model has for them.

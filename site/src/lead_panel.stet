@@ -66,7 +66,10 @@ view OpenVote(id: Text) {
 
 view CloseVote(dispute: Room) {
   live earned = dispute.writers.filter(writer => writer.standing is :earned)
-  live turnout = Turnout { earned: @earned.size, voted: @earned.count(writer => writer.has_voted) }
+  live turnout = Turnout {
+    earned: @earned.map(writer => writer.id),
+    voted: @earned.filter(writer => writer.has_voted).map(writer => writer.id),
+  }
   live not_counted =
     dispute.writers.filter(writer => not (writer.has_voted and writer.standing is :earned))
 
@@ -75,14 +78,14 @@ view CloseVote(dispute: Room) {
     seen = Seen.of(@turnout)
     is_sure = await dialog.confirm(
       "Close the vote?",
-      detail: "{@turnout.voted.with_noun("ballot", "ballots")} will count.{leaves_out(@not_counted.map(it => it.name))}",
+      detail: "{@turnout.voted.size.with_noun("ballot", "ballots")} will count.{leaves_out(@not_counted.map(it => it.name))}",
       accept: "Close and count",
     )
 
     if is_sure { await Server.leading.close_vote(dispute.id, seen) }
   }
 
-  <p>"Ballots cast: {@turnout.voted} of {@turnout.earned} earned."</p>
+  <p>"Ballots cast: {@turnout.voted.size} of {@turnout.earned.size} earned."</p>
   <button class="primary" on.click={await close()}>"Close the vote"</button>
 }
 
