@@ -123,3 +123,26 @@ test "nobody else runs a lead's dispute, even another lead or an admin" with tes
     }
   })
 }
+
+test "sides don't lock on someone whom the lead wasn't told about" with test_tabs {
+  play(() => {
+    lena = sides_taken().lena
+    tab = lena.open()
+    tab.click("Lock sides and start reviews")
+    expect tab.has_text(css("dialog"), "This leaves out Admin.")
+    _ = lena.invite("Ewa")
+    tab.click("Lock them")
+    expect lena.room().stage is :choosing
+  })
+}
+
+test "the lead isn't asked to lock the sides before the page knows who is left out" with test_tabs {
+  play(() => {
+    tab = sides_taken().lena.client.open_tab("/")
+    tab.set_network(:late_request(10s), only: "/_calls/leading/undecided")
+    tab.click("Does Jagna survive the siege?")
+    was_offered = tab.is_enabled("Lock sides and start reviews")
+    wait(15s)
+    expect not was_offered and tab.is_enabled("Lock sides and start reviews")
+  })
+}
