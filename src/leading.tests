@@ -68,9 +68,9 @@ test "a switch that arrives just after the lock is refused, and the writer is to
 test "sides don't lock if someone has left since the lead looked" {
   play(() => {
     Studio { lena, ania, .. } = sides_taken()
-    seen = Seen.of(lena.room().writers.map(writer => writer.id))
+    locking = lena.locking()
     ania.leave()
-    expect lena.client.send(Server.leading.open_review(lena.id, seen)) fails e
+    expect lena.client.send(locking) fails e
       and e.message.contains("just taken or left a side")
   })
 }

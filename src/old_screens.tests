@@ -1,9 +1,11 @@
 // Sends calls from a screen that has fallen behind. None may do what its sender couldn't foresee.
 import server/scenarios { Call }
 import ../share/proposal { Side }
+import ./account { signed_in }
 import ./disputes
 import ./main { play }
-import ./studio { Actor, companion, posted }
+import ./people { id_of, invited }
+import ./studio { Actor, Studio, companion, posted, sides_taken }
 
 with scenarios
 
@@ -70,6 +72,32 @@ test "a writer's late call undoes nothing that its screen hadn't shown them" {
 }
 
 // ## Whom the lead leaves out
+
+type Event = nothing | joins | leaves | switches | is_invited | is_enabled | is_disabled
+
+test "sides lock exactly when those without one are as the lead was shown them" {
+  play(() => {
+    Studio { lena, ania, .. } = sides_taken()
+    (ewa, (_, olek_id)) = (lena.invite("Ewa"), invited("Olek"))
+    (admin, ewa_id) = (signed_in("admin"), id_of(lena.client, "ewa"))
+    admin.send(Server.people.set_disabled(olek_id, true))
+
+    locking = lena.locking()
+    event = each(Event.all)
+    match event {
+      :nothing => {}
+      :joins => ewa.take_side(:a)
+      :leaves => ania.leave()
+      :switches => ania.take_side(:b)
+      :is_invited => admin.send(Server.people.invite("Iga", "iga@example.com", :writer))
+      :is_enabled => admin.send(Server.people.set_disabled(olek_id, false))
+      :is_disabled => admin.send(Server.people.set_disabled(ewa_id, true))
+    }
+
+    status = lena.client.post_call(locking).status()
+    expect status / 100 == if event is :nothing | :switches { 2 } else { 4 }
+  })
+}
 
 type Ballot = unearned | unused | cast | on_hold
 

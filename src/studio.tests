@@ -75,9 +75,11 @@ pub fn Actor.arguing(self, text: Str) -> ExportCall<Prose> {
   Server.stances.argue(@id, me.side, Edit.of(me.argument, text))
 }
 
-pub fn Actor.open_review(self) {
-  @client.send(Server.leading.open_review(@id, Seen.of(@room().writers.map(writer => writer.id))))
+pub fn Actor.locking(self) -> ExportCall<()> {
+  Server.leading.open_review(@id, Seen.of(@room().writers.map(writer => writer.id)))
 }
+
+pub fn Actor.open_review(self) { @client.send(@locking()) }
 
 pub fn Actor.writing(self, text: Str) -> ExportCall<Prose> {
   me = @sees(self)
