@@ -1,6 +1,7 @@
 // How a lead moves their dispute from one stage to the next.
 import calls { Seen }
 import server/backend { Tx, User }
+import server/members { Members }
 import ../share/outcome { Outcome, TieBreak }
 import ../share/stage { Stage }
 import ./access
@@ -9,25 +10,32 @@ import ./counting
 import ./roles { Role }
 import ./state { database, Dispute, State }
 
-// Returns the names of those who could still take a side, and would be left out if sides locked.
-export query undecided(user: User, id: Text) -> List<Text> {
+// Someone who could still take a side, and would be left out if sides locked.
+pub data Undecided { id: Text, name: Text }
+
+export query undecided(user: User, id: Text) -> List<Undecided> {
   db = database.state()
-  lead_id = access.dispute_to_read(db, user, id).lead_id
-  database.members()
-    .list().items
-    .filter(
-      member => not member.disabled and member.id != lead_id and not db.stances.has((id, member.id))
-    )
-    .map(member => account.name_of(db, member.id))
+  without_a_side(db, database.members(), id, access.dispute_to_read(db, user, id))
 }
 
-// Locks the sides. `writer_ids` is who the lead saw taking part, so that nobody who has just
-// stepped out is left out unnoticed.
-export mutation open_review(user: User, edit db: State, id: Text, writer_ids: Seen<List<Text>>) {
+fn without_a_side(db: State, accounts: Members, id: Str, dispute: Dispute) -> List<Undecided> {
+  accounts.list().items
+    .filter(it => not it.disabled and it.id != dispute.lead_id and not db.stances.has((id, it.id)))
+    .map(it => Undecided { id: it.id, name: account.name_of(db, it.id) })
+}
+
+// Locks the sides. `left_out` is whom the lead was told about, so nobody is left out unnoticed.
+export mutation open_review(
+  user: User,
+  edit db: State,
+  edit tx: Tx,
+  id: Text,
+  left_out: Seen<List<Undecided>>,
+) {
   dispute = access.dispute(db, user, id, :open_review)
-  writer_ids.check_unchanged(
-    db.writer_ids(id),
-    message: "Someone has just taken or left a side. Check who is in, and try again.",
+  left_out.check_unchanged(
+    without_a_side(db, tx.members, id, dispute),
+    message: "Someone has just taken or left a side, or joined or left the room. Check who is in.",
   )
 
   db.disputes.put(id, Dispute { ..dispute, stage: :reviewing })

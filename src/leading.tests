@@ -70,8 +70,7 @@ test "sides don't lock if someone has left since the lead looked" {
     Studio { lena, ania, .. } = sides_taken()
     locking = lena.locking()
     ania.leave()
-    expect lena.client.send(locking) fails e
-      and e.message.contains("just taken or left a side")
+    expect lena.client.send(locking) fails e and e.message.contains("just taken or left a side")
   })
 }
 

@@ -76,7 +76,7 @@ pub fn Actor.arguing(self, text: Str) -> ExportCall<Prose> {
 }
 
 pub fn Actor.locking(self) -> ExportCall<()> {
-  Server.leading.open_review(@id, Seen.of(@room().writers.map(writer => writer.id)))
+  Server.leading.open_review(@id, Seen.of(@client.send(Server.leading.undecided(@id))))
 }
 
 pub fn Actor.open_review(self) { @client.send(@locking()) }

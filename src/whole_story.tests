@@ -91,7 +91,13 @@ fn Cast.send(self, model: Model, step: Step) -> Reply {
       client.post_call(Server.reviews.send_back(id, writer_id, seen, "From {step.who.name}."))
     }
     :vote(side) => client.post_call(Server.ballots.cast(id, Seen.of(me?.vote), side))
-    :lock => client.post_call(Server.leading.open_review(id, Seen.of(@ids_of(writers.keys()))))
+    :lock => {
+      left_out = @admin.send(Server.leading.undecided(id))
+      expected =
+        Who.all.filter(who => who != model.disputes[step.dispute].lead and not writers.has(who))
+      expect left_out.map(it => it.name) == ["Admin"] + expected.map(who => Text(who.name))
+      client.post_call(Server.leading.open_review(id, Seen.of(left_out)))
+    }
     :open_vote => client.post_call(Server.leading.open_vote(id))
     :close_vote => {
       earned = writers.keys().filter(who => writers[who].has_ballot())

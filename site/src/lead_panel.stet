@@ -36,11 +36,11 @@ pub view TakeOver(dispute: Room) {
 
 view LockSides(dispute: Room) {
   live undecided = Server.leading.undecided(dispute.id)
-  live names = @undecided else []
+  live names = (@undecided else []).map(person => person.name)
 
   fn lock() {
-    // allow(unchecked-edit): the question is about who has a side at this moment.
-    seen = Seen.of(dispute.writers.map(writer => writer.id))
+    // allow(unchecked-edit): the question is about who has no side at this moment.
+    seen = Seen.of(@undecided else return)
     is_sure = await dialog.confirm(
       "Lock the sides?",
       detail: "Nobody can take, change or leave a side afterward.{leaves_out(@names)}",
@@ -54,7 +54,7 @@ view LockSides(dispute: Room) {
   if not dispute.allowed.has(:open_review) {
     <p class="muted">"Reviews can start once each side has a writer."</p>
   }
-  <button class="primary" disabled={not dispute.allowed.has(:open_review)} on.click={await lock()}>
+  <button class="primary" disabled={@undecided is none or not dispute.allowed.has(:open_review)} on.click={await lock()}>
     "Lock sides and start reviews"
   </button>
 }
