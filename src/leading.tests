@@ -145,3 +145,11 @@ test "the lead isn't asked to lock the sides before the page knows who is left o
     expect not was_offered and tab.is_enabled("Lock sides and start reviews")
   })
 }
+
+test "a writer can't ask who has no side, since that names everyone who has been invited" {
+  play(() => {
+    Studio { lena, ania, .. } = sides_taken()
+    lena.client.send(Server.people.invite("A New Hire", "hire@example.com", :writer))
+    expect ania.client.send(Server.leading.undecided(lena.id)) fails e and e.kind is :forbidden
+  })
+}
