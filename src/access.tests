@@ -4,7 +4,7 @@ import server/two_worlds
 import ./account { joined, signed_in }
 import ./main { play }
 import ./people { invited }
-import ./studio { try_edits }
+import ./studio { posted, try_edits }
 
 // This fails if a user can see or change what's another's, or use what's only for staff. It finds
 // each export by itself, so it covers those that are added later. The whole room shares its
@@ -41,6 +41,32 @@ test "only a lead can tell what a writer's email address is" with scenarios {
     )
 
     for outsider in [bo, anonymous()] { try_edits(outsider, "missing") }
+  })
+}
+
+test "only a lead can tell who has been invited or disabled" with scenarios {
+  set_time_limit(5m)
+  is_about_invitation = each(true, false)
+  two_worlds.run(play, worlds => {
+    lena = posted()
+    (ania, (_, ewa_id)) = (lena.recruit("Ania", :a), invited("Ewa"))
+    (first, second) = if is_about_invitation {
+      (
+        Server.people.invite("Iga", "new@example.com", :writer),
+        Server.people.invite("Ola", "new@example.com", :writer),
+      )
+    } else {
+      (Server.people.set_disabled(ewa_id, true), Server.people.set_disabled(ewa_id, false))
+    }
+
+    _ = worlds.secretly_either(
+      owner: lena.client,
+      outsiders: [ania.client, anonymous()],
+      () => lena.client.post_call(first),
+      () => lena.client.post_call(second),
+    )
+
+    for outsider in [ania.client, anonymous()] { try_edits(outsider, lena.id) }
   })
 }
 
