@@ -14,7 +14,7 @@ Each has an answer for now, which the app follows.
 ### Who may see and do what
 - Only people who were invited can sign in. A visitor sees nothing of the story.
 - A **writer** sees every dispute, who started on which side and why, who has earned a ballot, and who has voted.
-- A **narrative lead** can also post a dispute, and invite and disable writers. They take part as a writer in other leads' disputes.
+- A **narrative lead** can also post a dispute, see who has an account, and invite and disable writers. They take part as a writer in other leads' disputes.
 - An **admin** is a lead who also gives out roles.
 - Only a dispute's own lead edits it, moves it on, withdraws it or breaks its tie.
 - Another lead can take a dispute over only if they have no side in it, it isn't over, and its own lead has been disabled or made a writer.

@@ -25,6 +25,13 @@ pub fn check_may_post(user: User) {
   }
 }
 
+// A writer sees only the people who take part in a dispute, and not who else has an account.
+pub fn check_may_list_people(user: User) {
+  if user.role < Role.lead.rank() {
+    fail calls.forbidden("Only a narrative lead can see who is in the room.")
+  }
+}
+
 // What someone is to one dispute.
 pub type Part = lead | demoted_lead | writer | onlooker
 

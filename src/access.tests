@@ -1,10 +1,12 @@
 import server/access_test { Customer }
 import server/scenarios { anonymous }
 import server/two_worlds
+import ../share/proposal { Side }
 import ./account { joined, signed_in }
+import ./disputes
 import ./main { play }
-import ./people { invited }
-import ./studio { posted, try_edits }
+import ./people { id_of, invited }
+import ./studio { Actor, companion, posted, try_edits }
 
 // This fails if a user can see or change what's another's, or use what's only for staff. It finds
 // each export by itself, so it covers those that are added later. The whole room shares its
@@ -49,7 +51,11 @@ test "only a lead can tell who has been invited or disabled" with scenarios {
   is_about_invitation = each(true, false)
   two_worlds.run(play, worlds => {
     lena = posted()
-    (ania, (_, ewa_id)) = (lena.recruit("Ania", :a), invited("Ewa"))
+    outsiders = [lena.recruit("Ania", :b).client, lena.invite("Adam").client, anonymous()]
+
+    // Ewa has no password yet, or two_worlds would have Ania sign in with it.
+    lena.client.send(Server.people.invite("Ewa", "ewa@example.com", :writer))
+    ewa_id = id_of(lena.client, "ewa")
     (first, second) = if is_about_invitation {
       (
         Server.people.invite("Iga", "new@example.com", :writer),
@@ -61,12 +67,12 @@ test "only a lead can tell who has been invited or disabled" with scenarios {
 
     _ = worlds.secretly_either(
       owner: lena.client,
-      outsiders: [ania.client, anonymous()],
+      outsiders: outsiders,
       () => lena.client.post_call(first),
       () => lena.client.post_call(second),
     )
 
-    for outsider in [ania.client, anonymous()] { try_edits(outsider, lena.id) }
+    for outsider in outsiders { try_edits(outsider, lena.id) }
   })
 }
 
@@ -89,6 +95,15 @@ fn set_up_users(name: Str) -> Customer {
   ((clerk, _), (leaver, leaver_id)) =
     (invited("clerk-{name}", :lead), invited("left-{name}", :lead))
   admin.send(Server.people.set_disabled(leaver_id, true))
+
+  // The test can't make up a call that takes a side, and the writing calls need one.
+  writer = Actor { name, client: user, id: clerk.send(Server.disputes.post(companion())) }
+  for side in Side.all {
+    writer.take_side(side)
+    _ = user.send(writer.arguing("Stakes."))
+    writer.write("Words.")
+  }
+
   Customer {
     people: [user],
     staff: [copy admin, copy clerk],  // They may see every user's data.

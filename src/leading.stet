@@ -14,6 +14,7 @@ import ./state { database, Dispute, State }
 pub data Undecided { id: Text, name: Text }
 
 export query undecided(user: User, id: Text) -> List<Undecided> {
+  access.check_may_list_people(user)
   db = database.state()
   without_a_side(db, database.members(), id, access.dispute_to_read(db, user, id))
 }

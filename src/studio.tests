@@ -76,7 +76,9 @@ pub fn Actor.arguing(self, text: Str) -> ExportCall<Prose> {
 }
 
 pub fn Actor.locking(self) -> ExportCall<()> {
-  Server.leading.open_review(@id, Seen.of(@client.send(Server.leading.undecided(@id))))
+  // A writer isn't told, and sends the call anyway, so that its own refusal is tested.
+  left_out = @client.send(Server.leading.undecided(@id)) catch _ { [] }
+  Server.leading.open_review(@id, Seen.of(left_out))
 }
 
 pub fn Actor.open_review(self) { @client.send(@locking()) }
@@ -175,6 +177,7 @@ pub fn vote_open() -> Studio {
 pub fn try_edits(client: TestClient, id: Str) {
   _ = client.post_call(Server.stances.argue(id, :b, Edit.of("", "Stakes.")))
   _ = client.post_call(Server.summaries.write(id, :b, Seen.of(false), Edit.of("", "Words.")))
+  _ = client.post_call(Server.stances.leave(id, Seen.of(none)))
   name = client.send(Server.account.my_name()) catch _ { "A visitor" }
   _ = client.post_call(Server.account.rename(Edit.of(name, name)))
 }
