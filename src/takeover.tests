@@ -62,3 +62,13 @@ test "a writer who is disabled keeps their ballot and the ballots that they gave
     expect lena.outcome().tally.votes(:b) == 2
   })
 }
+
+test "a lead who is made a writer reads no more of the summaries under review" {
+  play(() => {
+    Studio { lena, ania, .. } = vote_open()
+    admin = signed_in("admin")
+    admin.send(Server.people.set_role(id_of(admin, "lena"), :writer))
+    ania.write("Written after Lena stepped down.")
+    expect lena.sees(ania).wordings.is_empty()
+  })
+}
