@@ -42,7 +42,7 @@ pub data Step { who: Who, dispute: Int, deed: Deed }
 pub fn Model.allows(self, step: Step) -> Bool {
   (who, dispute) = (step.who, @disputes[step.dispute])
   (stage, has_side) = (dispute.stage, dispute.writers.has(who))
-  is_running_it = dispute.lead == who and @leads.has(who)
+  is_running_it = @is_running(dispute, who)
   is_before_close = stage is :choosing | :reviewing | :voting
   match step.deed {
     :take_side(_) | :leave => stage is :choosing and dispute.lead != who
@@ -117,10 +117,15 @@ fn Dispute.are_opponents(self, one: Who, other: Who) -> Bool {
   @writers.has(one) and @writers.has(other) and @writers[one].side != @writers[other].side
 }
 
-pub fn Dispute.may_read(self, who: Who, writer: Who) -> Bool {
+pub fn Model.may_read(self, dispute: Dispute, who: Who, writer: Who) -> Bool {
+  is_under_review = dispute.stage is :reviewing | :voting
   who == writer
-    or @stage is :tied | :settled
-    or (@stage is :reviewing | :voting and (who == @lead or @are_opponents(who, writer)))
+    or dispute.stage is :tied | :settled
+    or (is_under_review and (@is_running(dispute, who) or dispute.are_opponents(who, writer)))
+}
+
+fn Model.is_running(self, dispute: Dispute, who: Who) -> Bool {
+  dispute.lead == who and @leads.has(who)
 }
 
 pub fn Dispute.votes(self, side: Side) -> Int {

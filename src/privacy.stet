@@ -9,6 +9,7 @@ import ./account
 import ./canon
 import ./disputes
 import ./reviews { Reading }
+import ./roles { Role }
 import ./room
 import ./state { Ballot, Seat, State }
 import ./summary { Note, Summary }
@@ -82,7 +83,8 @@ fn may_read(db: State, user: User, seat: Seat) -> Bool {
   is_opponent = db.stances.get(seat) is some(writer)
     and db.stances.get((seat.0, user.id)) is some(reader)
     and reader.side != writer.side
-  dispute.stage is :reviewing | :voting and (is_opponent or dispute.lead_id == user.id)
+  is_lead = dispute.lead_id == user.id and user.role >= Role.lead.rank()
+  dispute.stage is :reviewing | :voting and (is_opponent or is_lead)
 }
 
 pub fn room_hides_summaries(

@@ -126,7 +126,7 @@ fn Cast.compare(self, model: Model, index: Int, who: Who) {
   expect (shown.stage, shown.lead) == (dispute.stage, Text(dispute.lead.name))
   expect shown.my_vote == dispute.writers.get(who)?.vote
   expect shown.writers.size == dispute.writers.size
-  for writer in shown.writers { compare_writer(dispute, who, writer) }
+  for writer in shown.writers { compare_writer(model, dispute, who, writer) }
 
   expect (shown.outcome is not none) == (dispute.stage is :tied | :settled)
   outcome = shown.outcome else return
@@ -136,7 +136,7 @@ fn Cast.compare(self, model: Model, index: Int, who: Who) {
   expect outcome.winner() == dispute.winner()
 }
 
-fn compare_writer(dispute: Dispute, who: Who, shown: room.Writer) {
+fn compare_writer(model: Model, dispute: Dispute, who: Who, shown: room.Writer) {
   author = named(shown.name)
   writer = dispute.writers[author]
   expect (shown.side, shown.has_voted) == (writer.side, writer.vote is not none)
@@ -148,7 +148,7 @@ fn compare_writer(dispute: Dispute, who: Who, shown: room.Writer) {
     accepted_by: it.accepted_by.map(name => named(name)),
   })
 
-  expect wordings == if dispute.may_read(who, author) { writer.wordings } else { [] }
+  expect wordings == if model.may_read(dispute, who, author) { writer.wordings } else { [] }
   expect shown.wordings.all(it => it.notes.all(note => note.text == "From {note.reviewer}."))
 
   (number, text) = (writer.wordings.size, writer.wordings.last()?.text else "")
