@@ -57,4 +57,4 @@ Each has an answer for now, which the app follows.
 - Anyone can change their own name, which then shows on all that they've written. Two people can have the same one.
 - The two options need different names.
 - A writer who is disabled keeps their side, their reviews and their ballot.
-- A lead who is made a writer can't run their disputes, and can't take a side in one until it has been taken over.
+- A lead who is made a writer can't run their disputes or read the summaries that are under review in them, and can't take a side in one until it has been taken over.

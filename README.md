@@ -43,7 +43,7 @@ These are proved of the functions that do the job:
 
 These are proved about secrets, in src/privacy.stet:
 - What's on someone else's ballot makes no difference to a dispute's page, the list of disputes or the canon, refusals included. That leaves out the saved result, which can give votes away (see below).
-- Nor do the words, notes or earlier wordings of a summary that someone may not read, and those don't change the answer to a review that they send. That covers drafts and withdrawn disputes, and the lead and admins. It doesn't hide whether the summary exists, was returned or was accepted, or by whom it was accepted.
+- Nor do the words, notes or earlier wordings of a summary that someone may not read, and those don't change the answer to a review that they send. That covers drafts and withdrawn disputes, and the lead, a demoted lead and admins. It doesn't hide whether the summary exists, was returned or was accepted, or by whom it was accepted.
 - The access check gives a summary to everyone who may read it. Showing it to them is only tested.
 - A vote, a wording and a note are each saved in their own row, and nowhere else in the app's tables.
 
