@@ -1,0 +1,69 @@
+// Nothing that someone has typed in a dispute vanishes when they look at something else.
+import test_tabs { BrowserTab, css }
+import server/scenarios
+import ./main { play }
+import ./studio { Actor, sides_taken, under_review, vote_open }
+
+with scenarios, test_tabs
+
+// Each form of a dispute's screen.
+table Form  | part: Str       | field: Str {
+  argument  | "The two cases" | "Why are you on this side?"
+  summary   | "Summaries"     | "Their case, in your words"
+  rewording | "Summaries"     | "Their case, in your words"
+  note      | "Summaries"     | "What does Ania miss or get wrong?"
+  tie_break | "The vote"      | "Tell the room why (optional)"
+}
+
+fn half_fill(form: Form) -> BrowserTab {
+  (person, button): (Actor, Str?) = match form {
+    :argument => (sides_taken().ania, "Say why")
+    :summary => (sides_taken().ania, none)
+    :rewording => (under_review().ania, "Reword")
+    :note => (under_review().bartek, "Return with a note: Ania's summary")
+    :tie_break => {
+      lena = vote_open().lena
+      lena.close_vote()
+      (lena, none)
+    }
+  }
+
+  tab = person.open()
+  tab.click(form.part)
+  if button is some(label) { tab.click(label) }
+  tab.type(form.field, "Half a thought")
+  tab
+}
+
+test "each form is as it was left, after a look at any other tab" {
+  play(() => {
+    form = each(Form.all)
+    tab = half_fill(form)
+    for part in tab.texts(css("[role=tab]")).filter(it => it != form.part) {
+      tab.click(part)
+      expect not tab.is_visible(form.field)
+      tab.click(form.part)
+      expect tab.value(form.field) == "Half a thought"
+    }
+  })
+}
+
+test "what's typed in each form is back, or quoted, after a reload or a visit elsewhere" {
+  play(() => {
+    form = each(Form.all)
+    tab = half_fill(form)
+    if each(false, true) {
+      tab.click(if form is :argument { "Summaries" } else { "The two cases" })
+    }
+
+    if each(true, false) {
+      tab.reload()
+    } else {
+      tab.click("Canon")
+      tab.back()
+    }
+
+    tab.click(form.part)
+    expect tab.screen().contains("Half a thought") or tab.value(form.field) == "Half a thought"
+  })
+}
