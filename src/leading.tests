@@ -48,7 +48,7 @@ test "once reviews start, nobody takes, changes, leaves or reargues a side" with
 
     tab = ania.open()
     tab.click("The two cases")
-    expect tab.count(css(".side-card")) == 2 and tab.count(css(".side-card button")) == 0
+    expect tab.count(css(".sides .side-card")) == 2 and tab.count(css(".sides button")) == 0
   })
 }
 

@@ -7,12 +7,12 @@ import ./studio { Actor, sides_taken, under_review, vote_open }
 with scenarios, test_tabs
 
 // Each form of a dispute's screen.
-table Form  | part: Str       | field: Str {
-  argument  | "The two cases" | "Why are you on this side?"
-  summary   | "Summaries"     | "Their case, in your words"
-  rewording | "Summaries"     | "Their case, in your words"
-  note      | "Summaries"     | "What does Ania miss or get wrong?"
-  tie_break | "The vote"      | "Tell the room why (optional)"
+table Form  | part: Str       | field: Str                          | send: Str {
+  argument  | "The two cases" | "Why are you on this side?"         | "Save argument"
+  summary   | "Summaries"     | "Their case, in your words"         | "Save draft"
+  rewording | "Summaries"     | "Their case, in your words"         | "Send for review"
+  note      | "Summaries"     | "What does Ania miss or get wrong?" | "Return it"
+  tie_break | "The vote"      | "Tell the room why (optional)"      | "Settle it"
 }
 
 fn half_fill(form: Form) -> BrowserTab {
@@ -65,5 +65,28 @@ test "what's typed in each form is back, or quoted, after a reload or a visit el
 
     tab.click(form.part)
     expect tab.screen().contains("Half a thought") or tab.value(form.field) == "Half a thought"
+  })
+}
+
+test "what has been sent isn't offered again as a draft" {
+  play(() => {
+    form = each(Form.all)
+    tab = half_fill(form)
+    if form is :tie_break { tab.click(css("input[value=a]")) }
+    tab.click(form.send)
+    tab.reload()
+    tab.click(form.part)
+    expect tab.count(css(".prose", text: "Half a thought")) == 1
+    expect tab.screen().split_text("Half a thought").list().size == 2
+  })
+}
+
+test "a summary that's half written isn't carried over to the other side" {
+  play(() => {
+    tab = half_fill(:summary)
+    tab.click("The two cases")
+    tab.click("Switch to “She lives”")
+    tab.click("State their case")
+    expect tab.is_focused(css(".my-summary")) and tab.value(Form.summary.field) == ""
   })
 }

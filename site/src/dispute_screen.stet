@@ -92,18 +92,16 @@ view DisputeScreen(id: Text) at "/disputes/{id}" in Shell {
       >
         view label(item) { {item.title} }
       </tabs.Tabs>
-      <tabs.Panel id="room" class="stack">
-        match @tab {
-          :cases => <Sides dispute={@dispute}/>
-          :summaries => <SummaryList dispute={@dispute}/>
-          :vote => {
-            if @dispute.outcome is some(outcome) {
-              <Result dispute={@dispute} outcome={outcome}/>
-            } else {
-              <Ballot dispute={@dispute}/>
-            }
+      <tabs.Panel id="room">
+        <Part is_chosen={@tab is :cases}><Sides dispute={@dispute}/></Part>
+        <Part is_chosen={@tab is :summaries}><SummaryList dispute={@dispute}/></Part>
+        <Part is_chosen={@tab is :vote}>
+          if @dispute.outcome is some(outcome) {
+            <Result dispute={@dispute} outcome={outcome}/>
+          } else if @dispute.stage is not :withdrawn {
+            <Ballot dispute={@dispute}/>
           }
-        }
+        </Part>
       </tabs.Panel>
     </div>
     <aside class="stack">
@@ -114,4 +112,18 @@ view DisputeScreen(id: Text) at "/disputes/{id}" in Shell {
       <Roster dispute={@dispute}/>
     </aside>
   </div>
+}
+
+// One tab's content. Once it's been seen, it's hidden and not removed, so that it keeps what's typed
+// in it, and still notices a change to what was read there.
+view Part(is_chosen: Bool, children: view()) {
+  var was_seen = false
+
+  task remember {
+    run while is_chosen
+
+    @was_seen = true
+  }
+
+  if is_chosen or @was_seen { <div class="stack" hidden={not is_chosen}>children()</div> }
 }

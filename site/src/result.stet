@@ -1,5 +1,7 @@
 // What the vote came to, and where the lead breaks a tie.
-import ../../share/outcome { Outcome }
+import drafts
+import editing { Draft }
+import ../../share/outcome { Outcome, TieBreak }
 import ../../share/proposal { Side }
 import ../../src/leading
 import ../../src/room { Room }
@@ -59,17 +61,20 @@ view Decision(dispute: Room, outcome: Outcome, winner: Side) {
 }
 
 view TieBreakForm(dispute: Room) {
-  <form key={dispute.id} on.submit={await Server.leading.break_tie(dispute.id, form)}>
+  var draft = Draft<TieBreak>.blank()
+
+  <form edits={edit @draft} key={dispute.id} on.submit={await Server.leading.break_tie(dispute.id, form)}>
     <fieldset>
       <legend>"Which goes into the story? Your choice is final."</legend>
       for side in Side.all key side {
         <label>
-          <input type="radio" name="side" value={side.name} required/>
+          <input type="radio" name="side" checked={edit @draft.side} value={side.name} required/>
           <OptionLabel proposal={dispute.proposal} side={side}/>
         </label>
       }
     </fieldset>
-    <ProseField label="Tell the room why (optional)" name="reason"/>
+    <ProseField label="Tell the room why (optional)" value={edit @draft.reason}/>
+    <drafts.Autosave name="tie-break"/>
     <footer><button class="primary">"Settle it"</button></footer>
   </form>
 }

@@ -1,32 +1,48 @@
 // How an opponent accepts a summary, or returns it with a note.
 import calls
+import drafts
+import editing { Draft }
 import icons { Icon }
 import ../../src/reviews { Reading }
 import ../../src/room { Wording, Writer }
+import ../../src/summary { Note }
 import ./layout { ProseField }
 
 // If the summary is reworded while it's on the screen, the next press is stopped and says so.
 pub view ReviewButtons(id: Text, author: Writer, wording: Wording) {
   live decision = calls.deciding_on(Reading { number: wording.number, text: wording.text })
   var is_returning = false
+  var note = Draft<Note>.blank()
 
   if @is_returning and author.verdicts.has(:send_back) {
     <form
+      edits={edit @note}
       key={author.id}
       on.submit={
         await Server.reviews.send_back(id, author.id, @decision.seen, form)
+        form.reset()
         @is_returning = false
       }
     >
       <ProseField
         label="What does {author.name} miss or get wrong?"
-        name="note"
+        value={edit @note}
         required
         autofocus
       />
+      <drafts.Autosave name="note {author.id}"/>
       <footer>
         <button>"Return it"</button>
-        <button type="button" class="ghost" on.click={@is_returning = false}>"Cancel"</button>
+        <button
+          type="button"
+          class="ghost"
+          on.click={
+            form.reset()
+            @is_returning = false
+          }
+        >
+          "Cancel"
+        </button>
       </footer>
     </form>
   } else if author.verdicts.has(:accept) {

@@ -1,6 +1,7 @@
 // The two options, with who started on each and why. This is where a writer takes a side.
 import avatar { Avatar }
 import calls { Seen }
+import drafts
 import editing { Draft }
 import widgets/dialog
 import ../../share/proposal { Side }
@@ -72,9 +73,19 @@ view ArgumentForm(id: Text, me: Writer, on.close) {
     }
   >
     <ProseField label="Why are you on this side?" value={edit @draft} autofocus/>
+    <drafts.Autosave name="argument {me.side.name}"/>
     <footer>
       <button>"Save argument"</button>
-      <button type="button" class="ghost" on.click={on.close()}>"Cancel"</button>
+      <button
+        type="button"
+        class="ghost"
+        on.click={
+          form.reset()
+          on.close()
+        }
+      >
+        "Cancel"
+      </button>
     </footer>
   </form>
 }
