@@ -4,6 +4,7 @@ import server/two_worlds
 import ./account { signed_in }
 import ./main { play }
 import ./reviews { Reading }
+import ./room
 import ./studio { Studio, sides_taken, try_edits }
 
 with scenarios
@@ -141,4 +142,16 @@ test "an ally, an onlooker or an admin can't tell what's under review" {
 test "nobody else can tell what a summary in a withdrawn dispute says" {
   set_time_limit(10m)
   keeps_summary_secret(is_locked: each(false, true), is_withdrawn: true)
+}
+
+test "a writer who never stops rewording can't swell the dispute for everyone else" {
+  play(() => {
+    Studio { lena, ania, .. } = sides_taken()
+    lena.open_review()
+    for i in 0..150 {
+      _ = ania.client.post_call(ania.writing("{i} {"word ".repeat(790)}"))
+    }
+
+    expect lena.client.post_call(Server.room.show(lena.id)).body.size < 250_000
+  })
 }
