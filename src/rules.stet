@@ -2,6 +2,7 @@
 // runs them all. The mutations still refuse a call themselves, in words that suit whoever made it.
 import server/members { Members }
 import ../share/outcome { Outcome }
+import ../share/wordings { max_wordings }
 import ./counting
 import ./roles { Role }
 import ./state { Dispute, Seat, State }
@@ -110,6 +111,18 @@ pub fn Change.wordings_are_kept(self) -> Bool {
     } else {
       summary.earlier == previous.earlier + [previous.current]
     }
+  })
+}
+
+// A summary is saved and sent whole, so neither of its lists may grow without end. It has only so
+// many wordings, and each of those has at most one note from each reviewer.
+pub fn Change.summaries_stay_small(self) -> Bool {
+  @after.summaries.all_changes(@before.summaries, (_, earlier, later) => {
+    (some(previous), some(summary)) = (earlier, later) else return true
+    adds_wording = summary.earlier.size > previous.earlier.size
+    adds_note = summary.current.returns.size > previous.current.returns.size
+    not (adds_wording and summary.earlier.size + 1 > max_wordings)
+      and not (adds_note and previous.current.returns.any(it => it.reviewer_id == @user_id))
   })
 }
 

@@ -228,6 +228,21 @@ test "a rewording keeps the wording that it replaces, with its reviews" {
   }
 }
 
+test "a summary gets no more than 50 wordings, but one that has more can still be reviewed" {
+  count = each(49, 50, 51)
+  var summary = worded("1")
+  for number in 2..=count { summary = summary.reworded("{number}", Moment.epoch()) }
+  expect may_turn("ania", summary, summary.reworded("New.", Moment.epoch())) == (count < 50)
+
+  var reviewed = copy summary
+  reviewed.current.acceptance = Acceptance { reviewer_id: "bartek", at: Moment.epoch() }
+  expect may_turn("bartek", summary, reviewed)
+}
+
+test "a wording gets only one note from each opponent" {
+  expect not may_turn("basia", returned_by(["basia"]), returned_by(["basia", "basia"]))
+}
+
 test "nobody edits a summary's past, or removes it once sides are locked" {
   id = each("ania", "bartek", "lena")
   earlier = accepted("bartek").reworded("Second.", Moment.epoch())

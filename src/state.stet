@@ -95,6 +95,8 @@ pub State is saved_state.Stored {
     proved require kept_own_words
     kept_wordings = tx.keeps_rule("every wording is kept", change.wordings_are_kept())
     proved require kept_wordings
+    kept_size = tx.keeps_rule("a summary doesn't grow without end", change.summaries_stay_small())
+    proved require kept_size
     kept_accepting = tx.keeps_rule("only an opponent accepts a wording", change.opponents_accept())
     proved require kept_accepting
     kept_returning = tx.keeps_rule("only an opponent returns a wording", change.opponents_return())
