@@ -51,6 +51,7 @@ Each has an answer for now, which the app follows.
 - Saving a summary with the same words changes nothing.
 - Changing or leaving a side discards the writer's argument and draft summary, which were about the other option. It's refused if their screen hadn't shown all of that.
 - Drafts from before sides lock aren't kept. Every later wording is, with its reviews.
+- Once sides lock, a summary can have 50 wordings. The last can't be changed, but can still be returned or accepted.
 - A writer's own argument locks with the sides, so that the case to be summarized holds still.
 - There are no deadlines. The lead moves a dispute on, and is told first who would be left out. If that changes before they confirm, they're asked to look again.
 - The lead can withdraw a dispute until its vote closes. It stays on record, its ballots are never counted, and each summary in it can then be read only by its author.

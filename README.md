@@ -28,6 +28,7 @@ These hold for every mutation, and are also checked as each change is saved:
 - A summary's writer has a side, and it's discarded if they change or leave that.
 - Only someone who started on the opposite side accepts or returns a summary. An acceptance goes when its summary is reworded, and at no other time.
 - Once sides lock, every wording is kept in order with its reviews, and nobody edits or removes a note. So a wording's number never comes to mean another.
+- No summary is given more than 50 wordings, and no wording gets two notes from one reviewer.
 - A ballot is cast only while the vote is open and an opponent has accepted its writer's current summary.
 - The saved result is the count at the close. It goes to the lead exactly when that's level, and afterward all that can change is that a tie gets a new lead or a winner.
 

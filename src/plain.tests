@@ -46,7 +46,7 @@ pub fn Model.allows(self, step: Step) -> Bool {
   is_before_close = stage is :choosing | :reviewing | :voting
   match step.deed {
     :take_side(_) | :leave => stage is :choosing and dispute.lead != who
-    :write(_) => is_before_close and has_side
+    :write(text) => is_before_close and dispute.writers.get(who)?.may_write(text) == true
     :review(review) => dispute.takes_review(who, review)
     :vote(_) => stage is :voting and dispute.writers.get(who)?.has_ballot() == true
     :lock => is_running_it and stage is :choosing and dispute.has(:a) and dispute.has(:b)
@@ -108,6 +108,8 @@ pub fn Model.play(edit self, step: Step) {
     :change_role => if @leads.has(who) { @leads.retain(it => it != who) } else { @leads.push(who) }
   }
 }
+
+fn Writer.may_write(self, text: Str) -> Bool { @wordings.size < 50 or @wordings.last()?.text == text }
 
 pub fn Writer.has_ballot(self) -> Bool { @wordings.last()?.accepted_by is not none }
 

@@ -7,6 +7,7 @@ import server/store
 import ../share/outcome { Outcome }
 import ../share/proposal { Proposal, Prose, Side }
 import ../share/stage { Stage }
+import ../share/wordings { max_wordings }
 import ./roles { Role }
 import ./rules
 import ./summary { Summary }
@@ -153,6 +154,11 @@ pub fn State.has_earned_ballot(self, dispute_id: Str, writer_id: Str) -> Bool {
   summary = @summaries.get((dispute_id, writer_id)) else return false
   acceptance = summary.current.acceptance else return false
   @are_opponents(dispute_id, writer_id, acceptance.reviewer_id)
+}
+
+pub fn State.has_wordings_left(self, dispute_id: Str, writer_id: Str) -> Bool {
+  summary = @summaries.get((dispute_id, writer_id)) else return true
+  summary.current_number() < max_wordings
 }
 
 // How near a writer is to a ballot.

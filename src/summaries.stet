@@ -3,6 +3,7 @@ import calls { Edit, Seen }
 import unicode
 import server/backend { Tx, User }
 import ../share/proposal { Prose, Side }
+import ../share/wordings { max_wordings }
 import ./access
 import ./stances
 import ./state { State }
@@ -32,6 +33,10 @@ export mutation write(
   text =
     SummaryText.of(Text(unicode.trim(typed))) else fail calls.invalid("Write your summary first.")
   if saved?.current.text == text { return text }
+  if not db.has_wordings_left(id, user.id) {
+    fail calls.invalid("A summary can have only {max_wordings} wordings, so this one has to stand.")
+  }
+
   was_accepted.check_unchanged(
     db.has_earned_ballot(id, user.id),
     message: "Your summary has just been accepted. Send this again if you still want to reword it.",

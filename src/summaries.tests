@@ -155,3 +155,30 @@ test "a writer who never stops rewording can't swell the dispute for everyone el
     expect lena.client.post_call(Server.room.show(lena.id)).body.size < 250_000
   })
 }
+
+test "the longest summary, returned at every wording, still earns a ballot that counts"
+    with test_tabs {
+  set_time_limit(5m)
+  play(() => {
+    Studio { lena, ania, bartek, basia, .. } = sides_taken()
+    for i in 0..60 { ania.write("Draft {i}.") }
+    lena.open_review()
+    for number in 2..=50 {
+      expect ania.room().to_do.has(:reword_summary) == (number > 2)
+      ania.write("{number.zero_pad(4)}{"ż".repeat(3_996)}")
+      for opponent in [bartek, basia] { opponent.send_back(ania, "ż".repeat(2_000)) }
+    }
+
+    limit = "A summary can have only 50 wordings, so this one has to stand."
+    expect ania.write("One more.") fails e and e.message == limit
+    tab = ania.open()
+    expect tab.is_visible(limit) and not tab.is_visible("Reword")
+    expect not ania.room().to_do.has(:reword_summary)
+
+    bartek.accept(ania)
+    lena.open_vote()
+    ania.vote(:b)
+    lena.close_vote()
+    expect lena.outcome().winner() == :b
+  })
+}

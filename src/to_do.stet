@@ -18,6 +18,7 @@ pub fn list(db: State, user: User, id: Str, dispute: Dispute) -> List<ToDo> {
   allowed = access.allowed(db, user, id, dispute)
   writer_ids = db.writer_ids(id)
   standing = db.standing(id, user.id)
+  needs_rewording = standing is :returned and db.has_wordings_left(id, user.id)
   to_review = writer_ids.count(
     other => db.are_opponents(id, other, user.id) and db.standing(id, other) is :waiting
   )
@@ -26,7 +27,7 @@ pub fn list(db: State, user: User, id: Str, dispute: Dispute) -> List<ToDo> {
   if allowed.has(:take_side) and not writer_ids.has(user.id) { found.push(:take_side) }
   if allowed.has(:vote) and not db.ballots.has((id, user.id)) { found.push(:vote) }
   if allowed.has(:summarize) and standing is :unwritten { found.push(:write_summary) }
-  if allowed.has(:summarize) and standing is :returned { found.push(:reword_summary) }
+  if allowed.has(:summarize) and needs_rewording { found.push(:reword_summary) }
   if allowed.has(:review) and to_review > 0 { found.push(:review(to_review)) }
 
   // The lead may move on sooner, but is only prompted once nobody would be left behind.

@@ -3,6 +3,7 @@ import calls
 import drafts
 import editing { Draft }
 import ../../share/proposal { Prose, Side }
+import ../../share/wordings { max_wordings }
 import ../../src/room { Room, Writer }
 import ../../src/summaries
 import ./layout { ProseField }
@@ -29,7 +30,9 @@ pub view MySummary(dispute: Room, me: Writer) {
       <span class="end"><StandingBadge writer={me} stage={dispute.stage}/></span>
     </header>
     <SummaryText writer={me}/>
-    if @may_write and (@is_rewording or me.wordings.is_empty()) {
+    if @may_write and me.wordings.size >= max_wordings {
+      <p class="muted">"A summary can have only {max_wordings} wordings, so this one has to stand."</p>
+    } else if @may_write and (@is_rewording or me.wordings.is_empty()) {
       <TheirWords dispute={dispute} side={@their_side}/>
       <SummaryForm dispute={dispute} me={me} on.close={@is_rewording = false}/>
     } else if @may_write {
