@@ -3,11 +3,15 @@
 ## Open questions about the brief
 Each has an answer for now, which the app follows.
 
-- **Does "a tie goes to the lead" mean that the lead picks?** We take it so. The lead takes no side and has no ballot in their own dispute, and picks an option once the count is level. A count of 0 to 0 is a tie too, so a lead who closes a vote before anyone has voted decides alone, and the result shows that.
+- **May a lead shut a writer out of a vote?** Nothing stops it. Any lead can disable any writer at any time, even an opponent in a dispute where that lead has a side, and the roster doesn't say so. A side whose writers are all disabled still counts as taken, so the sides can lock though nobody can then earn a ballot. The alternative is that only an admin disables someone who has a side in an open dispute, and that the roster marks them.
+- **May two people have the same name?** They may, and anyone can change theirs. So a writer can take a colleague's name, and their notes and acceptances then read as that colleague's. Refusing a name that's in use wouldn't stop a lookalike. The alternative is that only a lead changes names.
+- **May a lead who has a side invite people?** Nothing stops it, so they could give themselves a second account, put it on the other side and accept their own summary. The alternative is that only an admin invites.
+- **Does "a tie goes to the lead" mean that the lead picks?** We take it so. The lead takes no side and has no ballot in their own dispute, and picks an option once the count is level. A count of 0 to 0 is a tie too, so a lead who closes a vote before anyone has voted decides alone, and the result shows that. The alternative is that a vote can't close until each side has cast a ballot.
 - **What if one side won't accept any summary?** Nobody can overrule them, since the brief lets only an opponent grant a ballot. Each return needs a signed note, which the lead can read.
 - **May a latecomer join once sides are locked?** No. Otherwise a friend could join the other side just to accept a summary.
 - **Is the vote secret?** We take it so, since it's easier to change your mind in private. But the result can give votes away, as when a side of any size votes as one, and the ballot says so. We still show the score, and the changed minds that the brief asks for. README.md says where the secrecy stops.
-- **May an admin replace a lead to get their tie?** Nothing stops it. An admin can disable a lead, and then take over any dispute of theirs in which the admin has no side. The result names whoever broke the tie.
+- **May an admin replace a lead to get their tie?** Nothing stops it. An admin can disable or demote a lead, take over any dispute of theirs in which the admin has no side, and then restore them. The result names whoever broke the tie, but not whom they replaced. The alternative is that whoever removed a lead can't take their place, which needs a second lead to be at hand.
+- **Are 50 wordings enough for one summary?** The brief gives no limit, but without one a writer could make a dispute too large to open. The number is in share/wordings.stet.
 - **Should the app be in Polish?** Its own words are in English, as the brief's are. What people write can be in any language.
 
 ## Rules that must always hold
@@ -18,7 +22,7 @@ Each has an answer for now, which the app follows.
 - An **admin** is a lead who also gives out roles.
 - Only a dispute's own lead edits it, moves it on, withdraws it or breaks its tie.
 - Another lead can take a dispute over only if they have no side in it, it isn't over, and its own lead has been disabled or made a writer.
-- Nobody takes a side, writes a summary, reviews one or votes in someone else's name.
+- Nobody takes a side, writes a summary, reviews one or votes for someone else's account.
 - Until sides lock, only its author reads a summary. Then their opponents and the lead do too. The rest read it once the vote is over, so that nobody copies an ally's.
 - Nobody, not even the lead or an admin, is shown how someone else voted, or any count before the vote closes.
 
@@ -56,6 +60,7 @@ Each has an answer for now, which the app follows.
 - There are no deadlines. The lead moves a dispute on, and is told first who would be left out. If that changes before they confirm, they're asked to look again.
 - The lead can withdraw a dispute until its vote closes. It stays on record, its ballots are never counted, and each summary in it can then be read only by its author.
 - Anyone can change their own name, which then shows on all that they've written. Two people can have the same one.
+- If a dispute's lead has gone and every other lead has a side in it, it waits until an admin makes another lead or restores its own.
 - The two options need different names.
 - A writer who is disabled keeps their side, their reviews and their ballot.
 - A lead who is made a writer can't run their disputes or read the summaries that are under review in them, and can't take a side in one until it has been taken over.

@@ -14,7 +14,7 @@ A web app in which a game studio's writers settle story disputes, by a vote that
 
 Open http://127.0.0.1:8081 and sign in. That needs Node 22.15 or later. Nobody can join by themselves, so invite the writers under People. `stet run` prints each invitation's link in place of mailing it.
 
-An admin is also a lead, so one account is enough to run the room. Admins give roles, and can demote or disable each other. Leads are trusted to invite real people, since a second account could accept its owner's summary. Admins are trusted too, since one could disable a lead and then take over their dispute, tie and all.
+An admin is also a lead, so one account is enough to run the room. Admins give roles, and can demote or disable each other. Leads are trusted to invite real people, since a second account could accept its owner's summary, and not to disable a writer to keep them from voting. Admins are trusted too, since one could disable a lead and then take over their dispute, tie and all.
 
     stet prove               # proves the claims
     stet test --scripts      # runs the tests, and opens the built server's page in Chromium
@@ -23,8 +23,8 @@ An admin is also a lead, so one account is enough to run the room. Admins give r
 ## What's proved
 These hold for every mutation, and are also checked as each change is saved:
 - Only a dispute's own lead changes it. Another lead takes it over only if they have no side in it, its lead has been disabled or made a writer, and it isn't over.
-- Reviews start only when each side has a writer. From then on nobody takes, changes or leaves a side, and a dispute never goes back a stage.
-- Nobody takes a side, words a summary, reviews one or votes in someone else's name, and only a lead sets someone else's name. The lead has no side, and the options don't change while any writer has one.
+- Reviews start only when each side has a writer, who may have been disabled. From then on nobody takes, changes or leaves a side, and a dispute never goes back a stage.
+- Nobody takes a side, words a summary, reviews one or votes for someone else's account, and only a lead sets someone else's name. That doesn't stop a writer from giving themselves a colleague's name. The lead has no side, and the options don't change while any writer has one.
 - A summary's writer has a side, and it's discarded if they change or leave that.
 - Only someone who started on the opposite side accepts or returns a summary. An acceptance goes when its summary is reworded, and at no other time.
 - Once sides lock, every wording is kept in order with its reviews, and nobody edits or removes a note. So a wording's number never comes to mean another.
@@ -38,9 +38,9 @@ These are proved of the functions that do the job:
 - The count has one vote for each ballot whose writer's current summary an opponent accepted, and no others. Its changed minds are those of them that went against their writer's starting side.
 - The option with more votes wins, whatever the lead says. In a tie, the lead's pick does.
 - During the reviews and the vote, an opponent's acceptance goes through exactly when it's of the current wording and nobody has accepted that yet, and it earns the ballot. So does a return, without the ballot, unless they've returned that wording before. Either is refused for outdated wording.
-- An earned vote goes through while the vote is open, unless the writer's screen showed an older vote of theirs. It's saved as it was cast.
-- Changing or leaving a side discards only a side, an argument and a summary that the call says were on the writer's screen.
-- The lead can always open the vote after the lock, break a tie, and close a vote whose turnout is as they were shown. Working out that turnout is only tested. Once a lead has gone, any other who has no side can take over.
+- An earned vote goes through while the vote is open, unless the writer's screen showed a different vote from the one that's saved. It's saved as it was cast.
+- A call to change or leave a side changes nothing unless the writer's side, argument and summary are as it says their screen showed them.
+- The lead can always open the vote after the lock, break a tie, and close a vote whose turnout is as they were shown. Working out that turnout, which says whose ballots are earned and cast, is only tested. Once a lead has gone, any other who has no side can take over.
 
 These are proved about secrets, in src/privacy.stet:
 - What's on someone else's ballot makes no difference to a dispute's page, the list of disputes or the canon, refusals included. That leaves out the saved result, which can give votes away (see below).
@@ -53,9 +53,11 @@ They're about the replies' contents, and not their timing. A new query isn't cov
 The proofs are about calls that return, and take the word of Stet's store and sign-in for what those do.
 
 ## What's only tested
-- Everything on the page, including the figures, the drawing, the prompts and which buttons are offered.
+- Everything on the page, including the figures, the drawing, the prompts, which buttons are offered, and that typing isn't lost.
 - That the other mutations' replies give no secret away, and nor do the queries that read accounts: who has no side yet, whether a takeover is offered, and People.
 - That a fair call goes through when it posts, edits, locks or withdraws a dispute, takes or leaves a side, or saves an argument or a summary.
+- That the canon names the winner and gives its figures, and that the lead is told rightly who has no side.
+- That only a lead can tell who has an account.
 - Accounts and roles, other out-of-date screens, races, lost replies and crashes.
 
 src/whole_story.tests also plays long random stories, in two disputes at once, against both the server and a plain model of the rules.

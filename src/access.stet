@@ -165,7 +165,8 @@ pub fn takeover_refusal(db: State, user: User, id: Str, saved: Dispute, lead: Me
 pub fn summary_to_read(db: State, user: User, id: Str, saved: Dispute, writer_id: Str) -> Summary? {
   may_read = writer_id == user.id or match saved.stage {
     :choosing | :withdrawn => false  // A withdrawn dispute may have drafts that were never shown.
-    :reviewing | :voting => part_in(db, user, id, saved) is :lead or db.are_opponents(id, writer_id, user.id)
+    :reviewing | :voting =>
+      part_in(db, user, id, saved) is :lead or db.are_opponents(id, writer_id, user.id)
     :tied | :settled => true
   }
 

@@ -6,7 +6,8 @@ import ../share/proposal { Side }
 import ./access
 import ./state { Ballot, State }
 
-// `earlier` is the vote that the writer's screen showed, so a late call can't undo a newer one.
+// `earlier` is the vote that the writer's screen showed, so a late call is refused if that has
+// changed. A vote that has been changed and changed back isn't noticed.
 export mutation cast(user: User, edit db: State, id: Text, earlier: Seen<Side?>, vote: Side) {
   // An earned vote is refused only if the writer's screen was out of date.
   claim succeeds

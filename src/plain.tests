@@ -109,7 +109,9 @@ pub fn Model.play(edit self, step: Step) {
   }
 }
 
-fn Writer.may_write(self, text: Str) -> Bool { @wordings.size < 50 or @wordings.last()?.text == text }
+fn Writer.may_write(self, text: Str) -> Bool {
+  @wordings.size < 50 or @wordings.last()?.text == text
+}
 
 pub fn Writer.has_ballot(self) -> Bool { @wordings.last()?.accepted_by is not none }
 

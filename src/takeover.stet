@@ -13,7 +13,7 @@ export query is_offered(user: User, id: Text) -> Bool {
 }
 
 export mutation take_over(user: User, edit db: State, edit tx: Tx, id: Text) {
-  // No dispute is stuck: once its lead has gone, any lead without a side in it can step in.
+  // Once a dispute's lead has gone, any lead without a side in it can step in.
   claim succeeds
     == (old db.disputes.row(id) is some(saved)
       and saved.stage is not (:settled | :withdrawn)

@@ -114,8 +114,8 @@ view DisputeScreen(id: Text) at "/disputes/{id}" in Shell {
   </div>
 }
 
-// One tab's content. Once it's been seen, it's hidden and not removed, so that it keeps what's typed
-// in it, and still notices a change to what was read there.
+// One tab's content. Once it's been seen, it's hidden and not removed, so that it keeps what's
+// typed in it, and still notices a change to what was read there.
 view Part(is_chosen: Bool, children: view()) {
   var was_seen = false
 

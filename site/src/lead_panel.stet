@@ -54,7 +54,11 @@ view LockSides(dispute: Room) {
   if not dispute.allowed.has(:open_review) {
     <p class="muted">"Reviews can start once each side has a writer."</p>
   }
-  <button class="primary" disabled={@undecided is none or not dispute.allowed.has(:open_review)} on.click={await lock()}>
+  <button
+    class="primary"
+    disabled={@undecided is none or not dispute.allowed.has(:open_review)}
+    on.click={await lock()}
+  >
     "Lock sides and start reviews"
   </button>
 }
@@ -70,6 +74,7 @@ view CloseVote(dispute: Room) {
     earned: @earned.map(writer => writer.id),
     voted: @earned.filter(writer => writer.has_voted).map(writer => writer.id),
   }
+
   live not_counted =
     dispute.writers.filter(writer => not (writer.has_voted and writer.standing is :earned))
 

@@ -31,7 +31,9 @@ pub view MySummary(dispute: Room, me: Writer) {
     </header>
     <SummaryText writer={me}/>
     if @may_write and me.wordings.size >= max_wordings {
-      <p class="muted">"A summary can have only {max_wordings} wordings, so this one has to stand."</p>
+      <p class="muted">
+        "A summary can have only {max_wordings} wordings, so this one has to stand."
+      </p>
     } else if @may_write and (@is_rewording or me.wordings.is_empty()) {
       <TheirWords dispute={dispute} side={@their_side}/>
       <SummaryForm dispute={dispute} me={me} on.close={@is_rewording = false}/>

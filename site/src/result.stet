@@ -63,7 +63,11 @@ view Decision(dispute: Room, outcome: Outcome, winner: Side) {
 view TieBreakForm(dispute: Room) {
   var draft = Draft<TieBreak>.blank()
 
-  <form edits={edit @draft} key={dispute.id} on.submit={await Server.leading.break_tie(dispute.id, form)}>
+  <form
+    edits={edit @draft}
+    key={dispute.id}
+    on.submit={await Server.leading.break_tie(dispute.id, form)}
+  >
     <fieldset>
       <legend>"Which goes into the story? Your choice is final."</legend>
       for side in Side.all key side {
