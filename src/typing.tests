@@ -1,8 +1,8 @@
 // Nothing that someone has typed in a dispute vanishes when they look at something else.
 import test_tabs { BrowserTab, css }
-import server/scenarios
+import server/scenarios { wait }
 import ./main { play }
-import ./studio { Actor, sides_taken, under_review, vote_open }
+import ./studio { Actor, Studio, sides_taken, under_review, vote_open }
 
 with scenarios, test_tabs
 
@@ -88,5 +88,26 @@ test "a summary that's half written isn't carried over to the other side" {
     tab.click("Switch to “She lives”")
     tab.click("State their case")
     expect tab.is_focused(css(".my-summary")) and tab.value(Form.summary.field) == ""
+  })
+}
+
+test "what's typed can still be read after someone else has closed its form" {
+  play(() => {
+    Studio { lena, ania, adam, bartek, basia } = sides_taken()
+    adam.write("Words.")
+    arguing = ania.open()
+    arguing.click("Say why")
+    arguing.type(Form.argument.field, "Half a thought")
+    if each(false, true) { arguing.click("Summaries") }
+    lena.open_review()
+
+    returning = bartek.open()
+    returning.click("Return with a note: Adam's summary")
+    returning.type("What does Adam miss or get wrong?", "Half a thought")
+    if each(false, true) { returning.click("The two cases") }
+    basia.accept(adam)
+    wait(15s)
+    expect arguing.screen().contains("Half a thought")
+    expect returning.screen().contains("Half a thought")
   })
 }
