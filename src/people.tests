@@ -5,6 +5,7 @@ import ./main { play }
 import ./people
 import ./reset
 import ./roles { Role }
+import ./studio { Studio, vote_open }
 
 // Returns someone whom the admin has invited, and their account's id.
 pub fn invited(name: Str, role: Role = :writer) -> (TestClient, Text) {
@@ -58,5 +59,21 @@ test "an admin can disable another, even the first, but not themselves" with sce
     ann.send(Server.people.set_disabled(id_of(ann, "admin"), true))
     expect first.send(Server.people.list()) fails e and e.kind is :signed_out
     expect ann.send(Server.people.set_disabled(ann_id, true)) fails e and e.kind is :forbidden
+  })
+}
+
+test "a lead can't win another's dispute by disabling their opponents" with scenarios {
+  play(() => {
+    Studio { lena, ania, bartek, basia, .. } = vote_open()
+    signed_in("admin").send(Server.people.set_role(lena.sees(ania).id, :lead))
+    ania.vote(:a)
+    for opponent in [bartek, basia] {
+      disabling = Server.people.set_disabled(lena.sees(opponent).id, true)
+      expect ania.client.send(disabling) fails e and e.kind is :forbidden
+      opponent.vote(:b)
+    }
+
+    lena.close_vote()
+    expect lena.outcome().winner() == :b
   })
 }
