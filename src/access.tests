@@ -79,7 +79,6 @@ test "only a lead can tell who has been invited or disabled" with scenarios {
 // List what a lower role may use after `except`, so that a route that's added later is refused too.
 const only_for_admins = """
   /_calls/people/* except /_calls/people/list /_calls/people/invite /_calls/people/withdraw
-  /_calls/people/set_disabled
   """
 
 const needs_an_account = """

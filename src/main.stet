@@ -10,6 +10,7 @@ import server/compression
 import server/config
 import server/earlier_pages
 import server/http
+import server/members
 import server/private_rows
 import server/saved_state
 import ./access
@@ -25,6 +26,10 @@ claim never uses private_rows.read_as except [access.own_vote, counting.tally]
 
 // No query can show a running count, since ballots are counted only as a vote closes.
 claim never uses counting.tally except [leading.close_vote, state.State.rules]
+
+// One call disables and enables people, and it claims that only an admin does.
+claim never uses members.disable except [people.set_disabled]
+claim never uses members.enable except [people.set_disabled]
 
 fn main() {
   system.private_file_modes()  // so that this machine's other users can't read what it saves

@@ -87,6 +87,9 @@ export mutation set_disabled(
   id: Text,
   is_disabled: Bool,
 ) {
+  // A lead may have a side in a dispute, and so something to gain by shutting a writer out.
+  claim if succeeds { staff.role >= Role.admin.rank() }
+
   if is_disabled {
     members.disable(edit tx, id, members.as_staff(staff), database)
   } else {

@@ -77,3 +77,20 @@ test "a lead can't win another's dispute by disabling their opponents" with scen
     expect lena.outcome().winner() == :b
   })
 }
+
+// Returns each account as the admin's list has it.
+fn accounts() -> List<Person> { signed_in("admin").send(Server.people.list()) }
+
+test "an account is disabled or enabled exactly when an admin asks" with scenarios {
+  play(() => {
+    (role, is_disabled) = (each(Role.all), each(true, false))
+    (ann, admin) = (invited("ann", role).0, signed_in("admin"))
+    admin.send(Server.people.invite("cy", "cy@example.com", :writer))
+    for id in [id_of(admin, "cy")] + Role.all.map(other => invited("a-{other.name}", other).1) {
+      admin.send(Server.people.set_disabled(id, not is_disabled))
+      status = ann.post_call(Server.people.set_disabled(id, is_disabled)).status()
+      expect status == if role is :admin { 200 } else { 403 }
+      expect accounts().any(it => it.id == id and it.is_disabled == is_disabled) == (role is :admin)
+    }
+  })
+}
