@@ -3,7 +3,6 @@
 ## Open questions about the brief
 Each has an answer for now, which the app follows.
 
-- **May a lead shut a writer out of a vote?** Nothing stops it. Any lead can disable any writer at any time, even an opponent in a dispute where that lead has a side, and the roster doesn't say so. A side whose writers are all disabled still counts as taken, so the sides can lock though nobody can then earn a ballot. The alternative is that only an admin disables someone who has a side in an open dispute, and that the roster marks them.
 - **May two people have the same name?** They may, and anyone can change theirs. So a writer can take a colleague's name, and their notes and acceptances then read as that colleague's. Refusing a name that's in use wouldn't stop a lookalike. The alternative is that only a lead changes names.
 - **May a lead who has a side invite people?** Nothing stops it, so they could give themselves a second account, put it on the other side and accept their own summary. The alternative is that only an admin invites.
 - **Does "a tie goes to the lead" mean that the lead picks?** We take it so. The lead takes no side and has no ballot in their own dispute, and picks an option once the count is level. A count of 0 to 0 is a tie too, so a lead who closes a vote before anyone has voted decides alone, and the result shows that. The alternative is that a vote can't close until each side has cast a ballot.
@@ -18,8 +17,8 @@ Each has an answer for now, which the app follows.
 ### Who may see and do what
 - Only people who were invited can sign in. A visitor sees nothing of the story.
 - A **writer** sees every dispute, who started on which side and why, who has earned a ballot, and who has voted.
-- A **narrative lead** can also post a dispute, see who has an account, and invite and disable writers. They take part as a writer in other leads' disputes.
-- An **admin** is a lead who also gives out roles.
+- A **narrative lead** can also post a dispute, see who has an account, invite writers and withdraw their invitations. They take part as a writer in other leads' disputes.
+- An **admin** is a lead who also gives out roles. Only an admin disables or enables anyone.
 - Only a dispute's own lead edits it, moves it on, withdraws it or breaks its tie.
 - Another lead can take a dispute over only if they have no side in it, it isn't over, and its own lead has been disabled or made a writer.
 - Nobody takes a side, writes a summary, reviews one or votes for someone else's account.

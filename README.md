@@ -14,7 +14,7 @@ A web app in which a game studio's writers settle story disputes, by a vote that
 
 Open http://127.0.0.1:8081 and sign in. That needs Node 22.15 or later. Nobody can join by themselves, so invite the writers under People. `stet run` prints each invitation's link in place of mailing it.
 
-An admin is also a lead, so one account is enough to run the room. Admins give roles, and can demote or disable each other. Leads are trusted to invite real people, since a second account could accept its owner's summary, and not to disable a writer to keep them from voting. Admins are trusted too, since one could disable a lead and then take over their dispute, tie and all.
+An admin is also a lead, so one account is enough to run the room. Only admins give roles and disable or enable people, and they can demote or disable each other. Leads are trusted to invite real people, since a second account could accept its owner's summary. Admins are trusted too, since one could disable a lead and then take over their dispute, tie and all.
 
     stet prove               # proves the claims
     stet test --scripts      # runs the tests, and opens the built server's page in Chromium
@@ -35,6 +35,7 @@ These hold for every mutation, and are also checked as each change is saved:
 Those are about changes, so they say nothing of rows that an earlier release saved.
 
 These are proved of the functions that do the job:
+- Only an admin disables or enables anyone. The compiler checks that one call alone does either.
 - The count has one vote for each ballot whose writer's current summary an opponent accepted, and no others. Its changed minds are those of them that went against their writer's starting side.
 - The option with more votes wins, whatever the lead says. In a tie, the lead's pick does.
 - During the reviews and the vote, an opponent's acceptance goes through exactly when it's of the current wording and nobody has accepted that yet, and it earns the ballot. So does a return, without the ballot, unless they've returned that wording before. Either is refused for outdated wording.

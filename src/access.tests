@@ -65,11 +65,12 @@ test "only a lead can tell who has been invited or disabled" with scenarios {
       (Server.people.set_disabled(ewa_id, true), Server.people.set_disabled(ewa_id, false))
     }
 
+    admin = signed_in("admin")
     _ = worlds.secretly_either(
-      owner: lena.client,
+      owner: admin,
       outsiders: outsiders,
-      () => lena.client.post_call(first),
-      () => lena.client.post_call(second),
+      () => admin.post_call(first),
+      () => admin.post_call(second),
     )
 
     for outsider in outsiders { try_edits(outsider, lena.id) }

@@ -1,6 +1,5 @@
-// What staff and admins do to other people's accounts. Each can change those of a lower rank, and
-// admins can also demote or disable each other. Nobody can change their own, so an admin is always
-// left.
+// What leads and admins do to people's accounts. A lead invites writers, and the rest is for
+// admins. They can demote or disable each other but not themselves, so an admin is always left.
 //
 // Nothing here sets a password or an address, since whoever can do that can sign in as anyone, and
 // read what's private to them. People choose their own passwords, by a link that's mailed to them.
@@ -90,6 +89,7 @@ export mutation set_disabled(
   // A lead may have a side in a dispute, and so something to gain by shutting a writer out.
   claim if succeeds { staff.role >= Role.admin.rank() }
 
+  roles.check_at_least(staff.role, :admin)
   if is_disabled {
     members.disable(edit tx, id, members.as_staff(staff), database)
   } else {

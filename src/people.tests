@@ -1,11 +1,11 @@
-import test_tabs { open_tab }
+import test_tabs { css, open_tab }
 import server/scenarios { TestClient, anonymous, checkpoint }
 import ./account { mailed_code, signed_in }
 import ./main { play }
 import ./people
 import ./reset
 import ./roles { Role }
-import ./studio { Studio, vote_open }
+import ./studio { Studio, sides_taken, vote_open }
 
 // Returns someone whom the admin has invited, and their account's id.
 pub fn invited(name: Str, role: Role = :writer) -> (TestClient, Text) {
@@ -92,5 +92,32 @@ test "an account is disabled or enabled exactly when an admin asks" with scenari
       expect status == if role is :admin { 200 } else { 403 }
       expect accounts().any(it => it.id == id and it.is_disabled == is_disabled) == (role is :admin)
     }
+  })
+}
+
+test "a lead neither disables nor enables a writer, but still invites one and withdraws that"
+    with scenarios, test_tabs {
+  play(() => {
+    Studio { lena, ania, .. } = sides_taken()
+    for writer in [ania, lena.invite("Ewa")] {
+      disabling = Server.people.set_disabled(id_of(lena.client, writer.name.lower_ascii()), true)
+      expect lena.client.send(disabling) fails e and e.kind is :forbidden
+      expect writer.client.send(Server.account.my_name()) == writer.name
+    }
+
+    bartek_id = id_of(lena.client, "bartek")
+    signed_in("admin").send(Server.people.set_disabled(bartek_id, true))
+    expect lena.client.send(Server.people.set_disabled(bartek_id, false)) fails e
+      and e.kind is :forbidden
+
+    tab = lena.client.open_tab("/people")
+    expect tab.count(css(".list li")) == 7 and tab.count(css(".list button")) == 0
+    tab.type("Their name", "Iga")
+    tab.type("Their email", "iga@example.com")
+    tab.click("Invite")
+    tab.click("Change iga@example.com")
+    expect tab.texts(css("[role=menuitem]")) == ["Withdraw invitation"]
+    tab.click("Withdraw invitation")
+    expect not accounts().any(it => it.name == "Iga")
   })
 }

@@ -57,7 +57,7 @@ test "a writer who is disabled keeps their ballot and the ballots that they gave
   play(() => {
     Studio { lena, ania, bartek, .. } = vote_open()
     for writer in [ania, bartek] { writer.vote(:b) }
-    lena.client.send(Server.people.set_disabled(lena.sees(bartek).id, true))
+    signed_in("admin").send(Server.people.set_disabled(lena.sees(bartek).id, true))
     lena.close_vote()
     expect lena.outcome().tally.votes(:b) == 2
   })

@@ -15,7 +15,7 @@ view PeopleScreen() at "/people" in Shell {
   <hgroup>
     <h1>"People"</h1>
     <p>
-      "Writers take sides and vote. Leads also post disputes and invite writers. Admins also give out roles."
+      "Writers take sides and vote. Leads also post disputes and invite writers. Admins also give out roles and disable accounts."
     </p>
   </hgroup>
   <div class="columns">
@@ -67,7 +67,9 @@ view PersonRow(person: Person, is_admin: Bool) {
         if person.is_disabled { ", disabled" }
       </small>
     </div>
-    if person.may_change { <PersonMenu person={person} is_admin={is_admin}/> }
+    if person.may_change and (is_admin or person.is_invited) {
+      <PersonMenu person={person} is_admin={is_admin}/>
+    }
   </li>
 }
 
@@ -79,9 +81,11 @@ view PersonMenu(person: Person, is_admin: Bool) {
         "Make {role.name}"
       </menus.MenuItem>
     }
-    <menus.MenuItem on.click={await Server.people.set_disabled(person.id, not person.is_disabled)}>
-      if person.is_disabled { "Enable" } else { "Disable" }
-    </menus.MenuItem>
+    if is_admin {
+      <menus.MenuItem on.click={await Server.people.set_disabled(person.id, not person.is_disabled)}>
+        if person.is_disabled { "Enable" } else { "Disable" }
+      </menus.MenuItem>
+    }
     if person.is_invited {
       <menus.MenuItem on.click={await Server.people.withdraw(person.id)}>
         "Withdraw invitation"
