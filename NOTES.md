@@ -17,6 +17,7 @@ Each has an answer for now, which the app follows.
 ### Who may see and do what
 - Only people who were invited can sign in. A visitor sees nothing of the story.
 - A **writer** sees every dispute, who started on which side and why, who has earned a ballot, and who has voted.
+- While a dispute is at taking sides, reviewing or voting, it marks each of its disabled writers "Disabled" for everyone who opens it, and so does the lead's confirmation for closing the vote. Writers learn nothing else about accounts.
 - A **narrative lead** can also post a dispute, see who has an account, invite writers and withdraw their invitations. They take part as a writer in other leads' disputes.
 - An **admin** is a lead who also gives out roles. Only an admin disables or enables anyone.
 - Only a dispute's own lead edits it, moves it on, withdraws it or breaks its tie.

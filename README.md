@@ -36,6 +36,7 @@ Those are about changes, so they say nothing of rows that an earlier release sav
 
 These are proved of the functions that do the job:
 - Only an admin disables or enables anyone. The compiler checks that one call alone does either.
+- The people whom a dispute gives out as disabled are exactly its disabled writers, until its vote closes or it's withdrawn, and then nobody. Drawing the marks is only tested.
 - The count has one vote for each ballot whose writer's current summary an opponent accepted, and no others. Its changed minds are those of them that went against their writer's starting side.
 - The option with more votes wins, whatever the lead says. In a tie, the lead's pick does.
 - During the reviews and the vote, an opponent's acceptance goes through exactly when it's of the current wording and nobody has accepted that yet, and it earns the ballot. So does a return, without the ballot, unless they've returned that wording before. Either is refused for outdated wording.
@@ -58,7 +59,7 @@ The proofs are about calls that return, and take the word of Stet's store and si
 - That the other mutations' replies give no secret away, and nor do the queries that read accounts: who has no side yet, whether a takeover is offered, and People.
 - That a fair call goes through when it posts, edits, locks or withdraws a dispute, takes or leaves a side, or saves an argument or a summary.
 - That the canon names the winner and gives its figures, and that the lead is told rightly who has no side.
-- That only a lead can tell who has an account.
+- That only a lead can tell who has an account, or whether someone with no side is disabled.
 - Accounts and roles, other out-of-date screens, races, lost replies and crashes.
 
 src/whole_story.tests also plays long random stories, in two disputes at once, against both the server and a plain model of the rules.

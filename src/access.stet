@@ -2,7 +2,7 @@
 // test the user themselves.
 import calls
 import server/backend { User }
-import server/members { Member }
+import server/members { Member, Members }
 import server/private_rows
 import ../share/proposal { Side }
 import ../share/stage { Stage }
@@ -30,6 +30,22 @@ pub fn check_may_list_people(user: User) {
   if user.role < Role.lead.rank() {
     fail calls.forbidden("Only a narrative lead can see who is in the room.")
   }
+}
+
+// The ids of the writers whom a dispute marks as disabled. It's all that a writer learns of
+// accounts.
+pub fn disabled_writers(db: State, accounts: Members, user: User, id: Str) -> List<Text> {
+  claim if succeeds {
+    every person_id: Text {
+      result.has(person_id)
+        == (db.disputes.row(id)?.stage is some(:choosing | :reviewing | :voting)
+          and db.stances.row((id, person_id)) is not none
+          and accounts.get(person_id)?.disabled == true)
+    }
+  }
+
+  if dispute_to_read(db, user, id).stage is :tied | :settled | :withdrawn { return [] }
+  db.writer_ids(id).filter(writer_id => accounts.get(writer_id)?.disabled == true)
 }
 
 // What someone is to one dispute.

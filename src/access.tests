@@ -46,7 +46,7 @@ test "only a lead can tell what a writer's email address is" with scenarios {
   })
 }
 
-test "only a lead can tell who has been invited or disabled" with scenarios {
+test "only a lead can tell who has been invited, or disabled without a side" with scenarios {
   set_time_limit(5m)
   is_about_invitation = each(true, false)
   two_worlds.run(play, worlds => {

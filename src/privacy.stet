@@ -2,6 +2,7 @@
 // any other, and gets the same answer before and after. Nothing calls this code.
 import calls { Seen }
 import server/backend { Tx, User }
+import server/members { Members }
 import server/private_rows { Private }
 import ../share/proposal { Side }
 import ./access
@@ -51,6 +52,7 @@ pub fn room_hides_votes(
 
 pub fn lists_hide_votes(
   edit db: State,
+  accounts: Members,
   user: User,
   query: Query,
   seat: Seat,
@@ -59,9 +61,9 @@ pub fn lists_hide_votes(
   claim result
 
   if not is_hidden_ballot(db, user, seat) { return proof_only(true) }
-  before = answer(() => reply_to(db, user, query))
+  before = answer(() => reply_to(db, accounts, user, query))
   db.ballots.put(seat, Private(seat.1, Ballot { vote }))
-  are_same(before, answer(() => reply_to(db, user, query)))
+  are_same(before, answer(() => reply_to(db, accounts, user, query)))
 }
 
 // ## Summaries
@@ -113,6 +115,7 @@ pub fn room_hides_summaries(
 
 pub fn lists_hide_summaries(
   edit db: State,
+  accounts: Members,
   user: User,
   query: Query,
   seat: Seat,
@@ -129,7 +132,10 @@ pub fn lists_hide_summaries(
     every writer_id: Text { before.standing(id, writer_id) == db.standing(id, writer_id) }
   }
 
-  are_same(answer(() => reply_to(before, user, query)), answer(() => reply_to(db, user, query)))
+  are_same(
+    answer(() => reply_to(before, accounts, user, query)),
+    answer(() => reply_to(db, accounts, user, query)),
+  )
 }
 
 // A review carries the words that its sender read, so its refusal could confirm a guess at them.
@@ -174,17 +180,23 @@ pub fn readers_get_summaries(db: State, user: User, seat: Seat) -> Bool fails no
 
 // ## Replies
 
-// Each query that takes `db`, apart from `room.show`. Add a case for each new one.
-pub type Query = open_disputes | canon | latest | my_name
+// Each query that takes `db`, apart from `room.show`, and the one for a dispute's disabled writers.
+// Add a case for each new one.
+pub type Query = open_disputes | canon | latest | my_name | disabled_writers(dispute_id: Text)
 
-type Reply = listed(List<disputes.Listed>) | entries(List<canon.Entry>) | name(Text)
+type Reply =
+  | listed(List<disputes.Listed>)
+  | entries(List<canon.Entry>)
+  | name(Text)
+  | ids(List<Text>)
 
-fn reply_to(db: State, user: User, query: Query) -> Reply {
+fn reply_to(db: State, accounts: Members, user: User, query: Query) -> Reply {
   match query {
     :open_disputes => :listed(disputes.list(user, db))
     :canon => :entries(canon.list(user, db))
     :latest => :entries(canon.latest(user, db))
     :my_name => :name(account.my_name(user, db))
+    :disabled_writers(id) => :ids(access.disabled_writers(db, accounts, user, id))
   }
 }
 

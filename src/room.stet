@@ -5,7 +5,7 @@ import ../share/proposal { Proposal, Prose, Side }
 import ../share/stage { Stage }
 import ./access { Action, Part, Verdict }
 import ./account
-import ./state { Dispute, Seat, Stance, State }
+import ./state { database, Dispute, Seat, Stance, State }
 import ./summary { Summary }
 import ./to_do { ToDo }
 
@@ -62,6 +62,11 @@ export query show(user: User, db: State, id: Text) -> Room {
     allowed: access.allowed(db, user, id, dispute),
     to_do: to_do.list(db, user, id, dispute),
   }
+}
+
+// This isn't part of `show`, since a query that takes `db` can't read accounts.
+export query disabled_writers(user: User, id: Text) -> List<Text> {
+  access.disabled_writers(database.state(), database.members(), user, id)
 }
 
 // This maps over a list, and not the table, so that the proofs in privacy.stet can follow it.

@@ -124,7 +124,11 @@ pub fn State.starting_side(self, dispute_id: Str, writer_id: Str) -> Side? {
 pub fn State.stage(self, dispute_id: Str) -> Stage? { @disputes.get(dispute_id)?.stage }
 
 pub fn State.writer_ids(self, dispute_id: Str) -> List<Text> {
-  @stances.all().under(dispute_id).map(row => row.key().1)
+  claim every writer_id: Text {
+    result.has(writer_id) == (@stances.row((dispute_id, writer_id)) is not none)
+  }
+
+  @stances.all().under(dispute_id).keys().map(seat => seat.1)
 }
 
 pub fn State.headcount(self, dispute_id: Str, side: Side) -> Int {

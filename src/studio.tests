@@ -4,11 +4,11 @@ import test_tabs { BrowserTab }
 import server/scenarios { TestClient }
 import ../share/outcome { Outcome, TieBreak }
 import ../share/proposal { PlotOption, Proposal, Prose, Side }
-import ./account { joined }
+import ./account { joined, signed_in }
 import ./ballots
 import ./disputes
 import ./leading { Turnout }
-import ./people { invited }
+import ./people { id_of, invited }
 import ./reviews { Reading }
 import ./room { Room, Writer }
 import ./stances { Stake }
@@ -40,6 +40,12 @@ pub fn Actor.recruit(self, name: Str, side: Side) -> Actor {
   writer = @invite(name)
   writer.take_side(side)
   writer
+}
+
+// Has the admin disable this person, or enable them. Either way, they're left signed out.
+pub fn Actor.set_disabled(self, is_disabled: Bool) {
+  admin = signed_in("admin")
+  admin.send(Server.people.set_disabled(id_of(admin, @name.lower_ascii()), is_disabled))
 }
 
 pub fn Actor.open(self) -> BrowserTab { @client.open_tab("/disputes/{@id}", browser: @name) }

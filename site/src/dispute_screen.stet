@@ -44,6 +44,7 @@ fn first_tab(dispute: Room) -> Tab {
 
 view DisputeScreen(id: Text) at "/disputes/{id}" in Shell {
   live dispute = await Server.room.show(id)
+  live disabled_ids = await Server.room.disabled_writers(id)
 
   // The tab follows the dispute only once it's over, so that nobody's writing is interrupted.
   var tab = first_tab(@dispute)
@@ -106,10 +107,10 @@ view DisputeScreen(id: Text) at "/disputes/{id}" in Shell {
     </div>
     <aside class="stack">
       if @dispute.my_part is :lead and @dispute.allowed.has(:withdraw) {
-        <LeadPanel dispute={@dispute}/>
+        <LeadPanel dispute={@dispute} disabled_ids={@disabled_ids}/>
       }
       if @dispute.my_part is :onlooker { <TakeOver dispute={@dispute}/> }
-      <Roster dispute={@dispute}/>
+      <Roster dispute={@dispute} disabled_ids={@disabled_ids}/>
     </aside>
   </div>
 }

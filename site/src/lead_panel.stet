@@ -5,12 +5,14 @@ import ../../src/leading { Turnout }
 import ../../src/room { Room }
 import ../../src/takeover
 
-pub view LeadPanel(dispute: Room) {
+pub view LeadPanel(dispute: Room, disabled_ids: List<Text>) {
   <div id="lead-panel" tabindex="-1" class="card stack lead-panel">
     <h2>"You lead this dispute"</h2>
     if dispute.stage is :choosing { <LockSides dispute={dispute}/> }
     if dispute.allowed.has(:open_vote) { <OpenVote id={dispute.id}/> }
-    if dispute.allowed.has(:close_vote) { <CloseVote dispute={dispute}/> }
+    if dispute.allowed.has(:close_vote) {
+      <CloseVote dispute={dispute} disabled_ids={disabled_ids}/>
+    }
     <div class="row">
       if dispute.allowed.has(:edit_proposal) {
         <a class="button ghost small" href="/disputes/{dispute.id}/edit">"Edit"</a>
@@ -68,7 +70,7 @@ view OpenVote(id: Text) {
   <button class="primary" on.click={await Server.leading.open_vote(id)}>"Open the vote"</button>
 }
 
-view CloseVote(dispute: Room) {
+view CloseVote(dispute: Room, disabled_ids: List<Text>) {
   live earned = dispute.writers.filter(writer => writer.standing is :earned)
   live turnout = Turnout {
     earned: @earned.map(writer => writer.id),
@@ -77,13 +79,16 @@ view CloseVote(dispute: Room) {
 
   live not_counted =
     dispute.writers.filter(writer => not (writer.has_voted and writer.standing is :earned))
+  live disabled = dispute.writers.filter(writer => disabled_ids.has(writer.id))
 
   fn close() {
     // allow(unchecked-edit): the question is about the turnout at this moment.
     seen = Seen.of(@turnout)
     is_sure = await dialog.confirm(
       "Close the vote?",
-      detail: "{@turnout.voted.size.with_noun("ballot", "ballots")} will count.{leaves_out(@not_counted.map(it => it.name))}",
+      detail: "{@turnout.voted.size.with_noun("ballot", "ballots")} will count."
+        + leaves_out(@not_counted.map(it => it.name))
+        + marks_disabled(@disabled.map(it => it.name)),
       accept: "Close and count",
     )
 
@@ -96,6 +101,10 @@ view CloseVote(dispute: Room) {
 
 fn leaves_out(names: [Text]) -> Text {
   if names.is_empty() { "" } else { " This leaves out {names.join(", ")}." }
+}
+
+fn marks_disabled(names: [Text]) -> Text {
+  if names.is_empty() { "" } else { " Disabled: {names.join(", ")}." }
 }
 
 fn withdraw(id: Text) {

@@ -6,3 +6,4 @@ ul { display: grid; gap: 0.5rem; margin: 0.5rem 0 0; padding: 0; list-style: non
 li { display: flex; align-items: center; justify-content: space-between; gap: 0.5rem; margin: 0 }
 .name { color: var(--foreground); font-size: 0.9375rem; overflow-wrap: anywhere }
 .badge { flex: none }
+small { display: block; font-weight: 600 }

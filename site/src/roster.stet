@@ -1,4 +1,4 @@
-// Who has earned a ballot, and who has used theirs.
+// Who has earned a ballot, who has used theirs, and who has been disabled.
 import icons { Icon }
 import ../../share/proposal { Side }
 import ../../share/stage { Stage }
@@ -6,7 +6,7 @@ import ../../src/room { Room, Standing, Writer }
 import ./parts { OptionLabel }
 import ./writers
 
-pub view Roster(dispute: Room) {
+pub view Roster(dispute: Room, disabled_ids: List<Text>) {
   live earned = dispute.writers.count(writer => writer.standing is :earned)
 
   <div class="card stack roster">
@@ -17,11 +17,13 @@ pub view Roster(dispute: Room) {
       <p class="earned">"{@earned} of {dispute.writers.size} earned"</p>
       <progress aria-label="Ballots earned" value={@earned} max={dispute.writers.size}></progress>
     }
-    for side in Side.all key side { <Camp dispute={dispute} side={side}/> }
+    for side in Side.all key side {
+      <Camp dispute={dispute} side={side} disabled_ids={disabled_ids}/>
+    }
   </div>
 }
 
-view Camp(dispute: Room, side: Side) {
+view Camp(dispute: Room, side: Side, disabled_ids: List<Text>) {
   live camp = writers.on_side(dispute, side)
 
   if not @camp.is_empty() {
@@ -30,7 +32,10 @@ view Camp(dispute: Room, side: Side) {
       <ul>
         for writer in @camp {
           <li>
-            <span class="name">{writer.name}</span>
+            <div>
+              <span class="name">{writer.name}</span>
+              if disabled_ids.has(writer.id) { <small class="danger">"Disabled"</small> }
+            </div>
             <StandingBadge writer={writer} stage={dispute.stage}/>
           </li>
         }

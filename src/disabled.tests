@@ -1,0 +1,62 @@
+// What a dispute does about a writer whom an admin has disabled.
+import test_tabs { BrowserTab, css }
+import server/scenarios { wait }
+import ../share/stage { Stage }
+import ./main { play }
+import ./studio { Studio, sides_taken, vote_open }
+
+with scenarios, test_tabs
+
+// The names that the roster marks "Disabled".
+fn marked(tab: BrowserTab) -> List<Text> {
+  expect tab.texts(css(".roster li small")).all(mark => mark == "Disabled")
+  tab.texts(css(".roster li:has(small) .name"))
+}
+
+test "everyone sees a disabled writer marked, until the vote closes or the dispute is withdrawn" {
+  play(() => {
+    Studio { lena, ania, bartek, .. } = sides_taken()
+    stage = each(Stage.all)
+    if stage is not :choosing { lena.open_review() }
+    if stage is :voting | :tied | :settled { lena.open_vote() }
+    if stage is :tied | :settled { lena.close_vote() }
+    if stage is :settled { lena.break_tie(:a) }
+    if stage is :withdrawn { lena.withdraw() }
+
+    bartek.set_disabled(true)
+    names: List<Text> = if stage is :choosing | :reviewing | :voting { ["Bartek"] } else { [] }
+    for person in [lena, ania, lena.invite("Ewa")] { expect marked(person.open()) == names }
+  })
+}
+
+test "an open screen follows who is disabled" {
+  play(() => {
+    Studio { ania, bartek, .. } = vote_open()
+    tab = ania.open()
+    bartek.set_disabled(true)
+    wait(5s)
+    expect marked(tab) == ["Bartek"]
+    bartek.set_disabled(false)
+    wait(5s)
+    expect marked(tab).is_empty()
+  })
+}
+
+test "the lead is told who is disabled as they close the vote, and a ballot of theirs counts" {
+  play(() => {
+    Studio { lena, ania, bartek, basia, .. } = vote_open()
+    bartek.vote(:b)
+    for person in [bartek, basia, lena.invite("Ewa")] { person.set_disabled(true) }
+    writers = ania.open()
+    expect marked(writers) == ["Bartek", "Basia"] and not writers.screen().contains("Ewa")
+
+    tab = lena.open()
+    tab.click("Close the vote")
+    expect tab.is_visible(
+      "1 ballot will count. This leaves out Ania, Adam, Basia. Disabled: Bartek, Basia."
+    )
+    tab.click("Close and count")
+    expect tab.texts(css(".decision .option-name")) == ["She lives"]
+    expect tab.is_visible("Won the vote, 1 to 0.") and marked(tab).is_empty()
+  })
+}
