@@ -3,7 +3,7 @@ import test_tabs { BrowserTab, css }
 import server/scenarios { wait }
 import ../share/stage { Stage }
 import ./main { play }
-import ./studio { Studio, sides_taken, vote_open }
+import ./studio { Studio, posted, sides_taken, vote_open }
 
 with scenarios, test_tabs
 
@@ -58,5 +58,23 @@ test "the lead is told who is disabled as they close the vote, and a ballot of t
     tab.click("Close and count")
     expect tab.texts(css(".decision .option-name")) == ["She lives"]
     expect tab.is_visible("Won the vote, 1 to 0.") and marked(tab).is_empty()
+  })
+}
+
+test "sides don't lock while one has only a disabled writer, and the lead is told which" {
+  play(() => {
+    lena = posted()
+    (_, bartek) = (lena.recruit("Ania", :a), lena.recruit("Bartek", :b))
+    bartek.set_disabled(true)
+    refusal = "Each side needs a writer who isn't disabled, and “She lives” has none."
+    expect lena.open_review() fails e and e.message == refusal
+    tab = lena.open()
+    expect tab.is_visible(refusal) and tab.is_disabled("Lock sides and start reviews")
+
+    if each(true, false) { bartek.set_disabled(false) } else { _ = lena.recruit("Basia", :b) }
+    wait(5s)
+    tab.click("Lock sides and start reviews")
+    tab.click("Lock them")
+    expect lena.room().stage is :reviewing
   })
 }
