@@ -17,6 +17,7 @@ pub data Dispute {
 
 pub data Model {
   leads: List<Who> = [:lena, :marek],
+  disabled: List<Who> = [],
   disputes: List<Dispute> = [Dispute { lead: :lena }, Dispute { lead: :marek }],
 }
 
@@ -35,13 +36,17 @@ pub type Deed =
   | break_tie(Side)
   | withdraw
   | take_over
-  | change_role  // An admin makes this writer a lead, or this lead a writer.
+  | change_role    // An admin makes this writer a lead, or this lead a writer.
+  | change_access  // An admin disables this person, or enables them.
+  | try_to_disable(Who)
 
 pub data Step { who: Who, dispute: Int, deed: Deed }
 
 pub fn Model.allows(self, step: Step) -> Bool {
   (who, dispute) = (step.who, @disputes[step.dispute])
   (stage, has_side) = (dispute.stage, dispute.writers.has(who))
+  is_by_admin = step.deed is :change_role | :change_access
+  if @disabled.has(who) and not is_by_admin { return false }
   is_running_it = @is_running(dispute, who)
   is_before_close = stage is :choosing | :reviewing | :voting
   match step.deed {
@@ -49,16 +54,18 @@ pub fn Model.allows(self, step: Step) -> Bool {
     :write(text) => is_before_close and dispute.writers.get(who)?.may_write(text) == true
     :review(review) => dispute.takes_review(who, review)
     :vote(_) => stage is :voting and dispute.writers.get(who)?.has_ballot() == true
-    :lock => is_running_it and stage is :choosing and dispute.has(:a) and dispute.has(:b)
+    :lock =>
+      is_running_it and stage is :choosing and @has_writer(dispute, :a) and @has_writer(dispute, :b)
     :open_vote => is_running_it and stage is :reviewing
     :close_vote => is_running_it and stage is :voting
     :break_tie(_) => is_running_it and stage is :tied
     :withdraw => is_running_it and is_before_close
     :take_over => (is_before_close or stage is :tied)
       and @leads.has(who)
-      and not @leads.has(dispute.lead)
+      and (not @leads.has(dispute.lead) or @disabled.has(dispute.lead))
       and not has_side
-    :change_role => true
+    :change_role | :change_access => true
+    :try_to_disable(_) => false
   }
 }
 
@@ -106,6 +113,12 @@ pub fn Model.play(edit self, step: Step) {
     :withdraw => dispute.stage = :withdrawn
     :take_over => dispute.lead = who
     :change_role => if @leads.has(who) { @leads.retain(it => it != who) } else { @leads.push(who) }
+    :change_access => if @disabled.has(who) {
+      @disabled.retain(it => it != who)
+    } else {
+      @disabled.push(who)
+    }
+    :try_to_disable(_) => {}
   }
 }
 
@@ -115,7 +128,14 @@ fn Writer.may_write(self, text: Str) -> Bool {
 
 pub fn Writer.has_ballot(self) -> Bool { @wordings.last()?.accepted_by is not none }
 
-fn Dispute.has(self, side: Side) -> Bool { @writers.any((_, writer) => writer.side == side) }
+fn Model.has_writer(self, dispute: Dispute, side: Side) -> Bool {
+  dispute.writers.any((who, writer) => writer.side == side and not @disabled.has(who))
+}
+
+pub fn Model.marked(self, dispute: Dispute) -> List<Who> {
+  if dispute.stage is not (:choosing | :reviewing | :voting) { return [] }
+  @disabled.filter(who => dispute.writers.has(who))
+}
 
 fn Dispute.are_opponents(self, one: Who, other: Who) -> Bool {
   @writers.has(one) and @writers.has(other) and @writers[one].side != @writers[other].side

@@ -107,6 +107,18 @@ test "sides don't lock while one of them has no writer" {
   expect allows(before, "lena", db => db.disputes.put("d", at_stage(:withdrawn)))
 }
 
+test "sides don't lock while one of them has only disabled writers" {
+  (side, has_ally) = (each(Side.all), each(false, true))
+  var tx = tx_of("lena"), before = State {}
+  ewa = members.add_account(edit tx, "ewa@example.com", members.no_password(), database)
+  members.disable(edit tx, ewa.id, members.allowed_by_app(), database)
+  before.disputes.put("d", led_by("lena"))
+  before.stances.put(("d", ewa.id), Stance { side })
+  before.stances.put(("d", "bartek"), Stance { side: side.opposite() })
+  if has_ally { before.stances.put(("d", "ania"), Stance { side }) }
+  expect allows_in(tx, before, db => db.disputes.put("d", at_stage(:reviewing))) == has_ally
+}
+
 test "a summary needs a side, and doesn't outlast it" {
   expect not allows(sample(), "ewa", db => db.summaries.put(("d", "ewa"), worded("Words.")))
 

@@ -87,7 +87,10 @@ pub State is saved_state.Stored {
     proved require kept_neutral
     kept_lock = tx.keeps_rule("sides lock when reviews start", change.sides_stay_locked())
     proved require kept_lock
-    kept_both_sides = tx.keeps_rule("each side has a writer", change.both_sides_are_taken())
+    kept_both_sides = tx.keeps_rule(
+      "each side has a writer who isn't disabled",
+      change.both_sides_are_taken(tx.members),
+    )
     proved require kept_both_sides
 
     kept_subject = tx.keeps_rule("a summary goes with its side", change.summaries_follow_sides())

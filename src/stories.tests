@@ -6,6 +6,7 @@ import ./plain { Deed, Dispute, Model, Review, Step, Who }
 
 pub fn story(seed: u32) -> List<Step> {
   var rng = random.new(seed), model = Model {}, steps = List<Step>()
+  var absences = random.new(~seed)
   for _ in 0..240 {
     var step = draw_step(edit rng, model)
     for _ in 0..(if rng.chance(0.3) { 0 } else { 8 }) {
@@ -16,11 +17,32 @@ pub fn story(seed: u32) -> List<Step> {
       step.deed = :review(outdated(edit rng, model.disputes[step.dispute], review))
     }
 
-    model.play(step)
-    steps.push(step)
+    for next in with_absence(edit absences, model, step) {
+      model.play(next)
+      steps.push(next)
+    }
   }
 
   steps
+}
+
+// Now and then, the step is first tried while one person or one whole side is disabled. They're
+// soon back, or few stories would reach a vote.
+fn with_absence(edit rng: Rng, model: Model, step: Step) -> List<Step> {
+  if not rng.chance(if step.deed is :lock | :close_vote | :take_over { 0.3 } else { 0.02 }) {
+    return [step]
+  }
+
+  (writers, side, anyone) =
+    (model.disputes[step.dispute].writers, pick(edit rng, Side.all), pick(edit rng, Who.all))
+  absent: List<Who> = if rng.chance(0.5) {
+    [anyone]
+  } else {
+    writers.keys().filter(who => writers[who].side == side)
+  }
+
+  changes = absent.map(who => Step { ..step, who, deed: :change_access })
+  [Step { ..step, deed: :try_to_disable(anyone) }] + changes + [step] + changes + [step]
 }
 
 fn pick<T: Copy>(edit rng: Rng, choices: [T]) -> T { choices[rng.below(choices.size)] }
@@ -81,6 +103,8 @@ type Turn =
   | withdrawn
   | taken_over
   | both_voting
+  | lock_with_a_side_disabled
+  | disabled_ballot_counted
 
 fn shows(turn: Turn, model: Model, step: Step) -> Bool {
   (dispute, is_allowed) = (model.disputes[step.dispute], model.allows(step))
@@ -106,6 +130,13 @@ fn shows(turn: Turn, model: Model, step: Step) -> Bool {
       is_allowed and dispute.winner() is not none and dispute.changed_minds() > 0
     (:tie_with_ballots_broken, :break_tie(_)) => is_allowed and dispute.votes(:a) > 0
     (:withdrawn, :withdraw) | (:taken_over, :take_over) => is_allowed
+    (:lock_with_a_side_disabled, :lock) => not is_allowed
+      and not model.disabled.has(step.who)
+      and Model { ..model, disabled: [] }.allows(step)
+    (:disabled_ballot_counted, :close_vote) => is_allowed
+      and dispute.writers.any(
+        (who, it) => model.disabled.has(who) and it.has_ballot() and it.vote is not none
+      )
     (:both_voting, :vote(_)) => is_allowed and model.disputes.all(it => it.stage is :voting)
     else => false
   }

@@ -39,7 +39,7 @@ fn act_out(steps: [Step]) {
     var model = Model {}
     people =
       Who.all.map(who => invited(who.name, if model.leads.has(who) { :lead } else { :writer }))
-    cast = Cast {
+    var cast = Cast {
       admin: signed_in("admin"),
       dispute_ids: model.disputes.map(
         it => people[Int(it.lead)].0.send(Server.disputes.post(companion()))
@@ -52,6 +52,10 @@ fn act_out(steps: [Step]) {
       status = cast.send(model, step).status()
       expect (i, step, status / 100) == (i, step, if model.allows(step) { 2 } else { 4 })
       model.play(step)
+      if step.deed is :change_access and not model.disabled.has(step.who) {
+        cast.people[Int(step.who)].0 = signed_in(step.who.name)
+      }
+
       cast.compare(model, step.dispute, Who.all[i % Who.all.size])
     }
 
@@ -93,8 +97,9 @@ fn Cast.send(self, model: Model, step: Step) -> Reply {
     :vote(side) => client.post_call(Server.ballots.cast(id, Seen.of(me?.vote), side))
     :lock => {
       left_out = @admin.send(Server.leading.undecided(id))
-      expected =
-        Who.all.filter(who => who != model.disputes[step.dispute].lead and not writers.has(who))
+      expected = Who.all
+        .filter(who => who != model.disputes[step.dispute].lead and not writers.has(who))
+        .filter(who => not model.disabled.has(who))
       expect left_out.map(it => it.name) == ["Admin"] + expected.map(who => Text(who.name))
       client.post_call(Server.leading.open_review(id, Seen.of(left_out)))
     }
@@ -112,6 +117,10 @@ fn Cast.send(self, model: Model, step: Step) -> Reply {
     :change_role => @admin.post_call(
       Server.people.set_role(user_id, if model.leads.has(step.who) { :writer } else { :lead })
     )
+    :change_access =>
+      @admin.post_call(Server.people.set_disabled(user_id, not model.disabled.has(step.who)))
+    :try_to_disable(other) =>
+      client.post_call(Server.people.set_disabled(@people[Int(other)].1, true))
   }
 }
 
@@ -121,8 +130,14 @@ fn Cast.ids_of(self, people: [Who]) -> List<Text> {
 
 // Expects that one person is shown just what the model has for them.
 fn Cast.compare(self, model: Model, index: Int, who: Who) {
-  dispute = model.disputes[index]
-  shown = @people[Int(who)].0.send(Server.room.show(@dispute_ids[index]))
+  (dispute, client, id) = (model.disputes[index], @people[Int(who)].0, @dispute_ids[index])
+  if model.disabled.has(who) {
+    expect client.send(Server.room.show(id)) fails e and e.kind is :signed_out
+    return
+  }
+
+  expect client.send(Server.room.disabled_writers(id)) == @ids_of(model.marked(dispute))
+  shown = client.send(Server.room.show(id))
   expect (shown.stage, shown.lead) == (dispute.stage, Text(dispute.lead.name))
   expect shown.my_vote == dispute.writers.get(who)?.vote
   expect shown.writers.size == dispute.writers.size
