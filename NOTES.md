@@ -30,7 +30,7 @@ Each has an answer for now, which the app follows.
 - A dispute goes from taking sides, to reviewing summaries, to voting, to its result, and never back.
 - The question and its options don't change under a writer who has taken a side.
 - Once summaries are being reviewed, nobody takes, changes or leaves a side.
-- Reviews don't start until each side has a writer.
+- Reviews don't start until each side has a writer who isn't disabled, and the lead is told which side lacks one. Disabling someone after the lock undoes nothing.
 - The lead has no side in their own dispute.
 
 ### Summaries

@@ -23,7 +23,7 @@ An admin is also a lead, so one account is enough to run the room. Only admins g
 ## What's proved
 These hold for every mutation, and are also checked as each change is saved:
 - Only a dispute's own lead changes it. Another lead takes it over only if they have no side in it, its lead has been disabled or made a writer, and it isn't over.
-- Reviews start only when each side has a writer, who may have been disabled. From then on nobody takes, changes or leaves a side, and a dispute never goes back a stage.
+- Reviews start only when each side has a writer who isn't disabled. From then on nobody takes, changes or leaves a side, and a dispute never goes back a stage.
 - Nobody takes a side, words a summary, reviews one or votes for someone else's account, and only a lead sets someone else's name. That doesn't stop a writer from giving themselves a colleague's name. The lead has no side, and the options don't change while any writer has one.
 - A summary's writer has a side, and it's discarded if they change or leave that.
 - Only someone who started on the opposite side accepts or returns a summary. An acceptance goes when its summary is reworded, and at no other time.

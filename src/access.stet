@@ -83,7 +83,8 @@ pub fn dispute(db: State, user: User, id: Str, action: Action) -> Dispute {
   saved
 }
 
-// The page draws its buttons from this, so it offers only what the server would allow.
+// The page draws its buttons from this, so it offers only what the server would allow. Locking the
+// sides also depends on accounts, so both ask share/locking.stet about that.
 pub fn allowed(db: State, user: User, id: Str, saved: Dispute) -> List<Action> {
   unrefused(db, user, id, saved, db.has_earned_ballot(id, user.id))
 }
@@ -117,8 +118,6 @@ fn refusal(
   match action {
     :edit_proposal if db.stances.count_under(id) > 0 =>
       "A writer has taken a side, so the options can't change."
-    :open_review if Side.all.any(side => db.headcount(id, side) == 0) =>
-      "Each side needs a writer before summaries can be reviewed."
     :vote if not has_ballot => "You can vote once an opponent has accepted your current summary."
     else => none
   }

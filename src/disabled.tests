@@ -78,3 +78,29 @@ test "sides don't lock while one has only a disabled writer, and the lead is tol
     expect lena.room().stage is :reviewing
   })
 }
+
+test "the refusal names just the sides that lack a writer" {
+  play(() => {
+    lena = posted()
+    expect lena.open_review() fails e
+      and e.message.ends_with("“She dies” and “She lives” have none.")
+    (ania, _) = (lena.recruit("Ania", :a), lena.recruit("Bartek", :b))
+    ania.set_disabled(true)
+    expect lena.open_review() fails e and e.message.ends_with(", and “She dies” has none.")
+  })
+}
+
+test "disabling a side's writers stops a lock that's on its way, but undoes none that's done" {
+  play(() => {
+    Studio { lena, bartek, basia, .. } = sides_taken()
+    (locking, is_done) = (lena.locking(), each(true, false))
+    if is_done { lena.client.send(locking) }
+    for writer in [bartek, basia] { writer.set_disabled(true) }
+    if is_done {
+      lena.open_vote()
+      expect lena.room().writers.size == 4
+    } else {
+      expect lena.client.send(locking) fails e and e.message.contains("“She lives” has none")
+    }
+  })
+}

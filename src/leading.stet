@@ -2,6 +2,7 @@
 import calls { Seen }
 import server/backend { Tx, User }
 import server/members { Members }
+import ../share/locking
 import ../share/outcome { Outcome, TieBreak }
 import ../share/stage { Stage }
 import ./access
@@ -34,6 +35,8 @@ export mutation open_review(
   left_out: Seen<List<Undecided>>,
 ) {
   dispute = access.dispute(db, user, id, :open_review)
+  refusal = locking.refusal(dispute.proposal, side => db.has_enabled_writer(tx.members, id, side))
+  if refusal is some(reason) { fail calls.forbidden(reason) }
   left_out.check_unchanged(
     without_a_side(db, tx.members, id, dispute),
     message: "Someone has just taken or left a side, or joined or left the room. Check who is in.",

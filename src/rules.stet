@@ -2,7 +2,6 @@
 // runs them all. The mutations still refuse a call themselves, in words that suit whoever made it.
 import server/members { Members }
 import ../share/outcome { Outcome }
-import ../share/proposal { Side }
 import ../share/wordings { max_wordings }
 import ./counting
 import ./roles { Role }
@@ -75,13 +74,9 @@ pub fn Change.sides_stay_locked(self) -> Bool {
 pub fn Change.both_sides_are_taken(self, accounts: Members) -> Bool {
   @after.disputes.all_changes(@before.disputes, (id, earlier, later) => {
     is_locking = earlier?.stage == :choosing and later?.stage == :reviewing
-    not is_locking or (@has_writer(accounts, id, :a) and @has_writer(accounts, id, :b))
-  })
-}
-
-fn Change.has_writer(self, accounts: Members, id: Str, side: Side) -> Bool {
-  @before.stances.all().under(id).keys().any(seat => {
-    @before.stances.get(seat)?.side == side and accounts.get(seat.1)?.disabled != true
+    not is_locking
+      or (@before.has_enabled_writer(accounts, id, :a)
+        and @before.has_enabled_writer(accounts, id, :b))
   })
 }
 

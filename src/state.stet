@@ -1,6 +1,6 @@
 // What the server saves. rules.stet says how it may change. Rows are held in memory, and each
 // change is synced to a log on disk before the reply is sent.
-import server/members
+import server/members { Members }
 import server/private_rows { Private }
 import server/saved_state
 import server/store
@@ -138,6 +138,16 @@ pub fn State.headcount(self, dispute_id: Str, side: Side) -> Int {
   claim (result > 0) == any writer_id: Text { @stances.row((dispute_id, writer_id))?.side == side }
 
   @stances.all().under(dispute_id).keys().count(seat => @stances.get(seat)?.side == side)
+}
+
+pub fn State.has_enabled_writer(self, accounts: Members, dispute_id: Str, side: Side) -> Bool {
+  claim result == any writer_id: Text {
+    @stances.row((dispute_id, writer_id))?.side == side and accounts.get(writer_id)?.disabled != true
+  }
+
+  @writer_ids(dispute_id).any(writer_id => {
+    @starting_side(dispute_id, writer_id) == side and accounts.get(writer_id)?.disabled != true
+  })
 }
 
 // Whether both writers have a side in this dispute, and started on opposite ones.

@@ -1,6 +1,7 @@
 // Where a dispute's lead moves it on, until its vote closes.
 import calls { Seen }
 import widgets/dialog
+import ../../share/locking
 import ../../src/leading { Turnout }
 import ../../src/room { Room }
 import ../../src/takeover
@@ -8,7 +9,7 @@ import ../../src/takeover
 pub view LeadPanel(dispute: Room, disabled_ids: List<Text>) {
   <div id="lead-panel" tabindex="-1" class="card stack lead-panel">
     <h2>"You lead this dispute"</h2>
-    if dispute.stage is :choosing { <LockSides dispute={dispute}/> }
+    if dispute.stage is :choosing { <LockSides dispute={dispute} disabled_ids={disabled_ids}/> }
     if dispute.allowed.has(:open_vote) { <OpenVote id={dispute.id}/> }
     if dispute.allowed.has(:close_vote) {
       <CloseVote dispute={dispute} disabled_ids={disabled_ids}/>
@@ -36,9 +37,11 @@ pub view TakeOver(dispute: Room) {
   }
 }
 
-view LockSides(dispute: Room) {
+view LockSides(dispute: Room, disabled_ids: List<Text>) {
   live undecided = Server.leading.undecided(dispute.id)
   live names = (@undecided else []).map(person => person.name)
+  live enabled = dispute.writers.filter(writer => not disabled_ids.has(writer.id))
+  live refusal = locking.refusal(dispute.proposal, side => @enabled.any(writer => writer.side == side))
 
   fn lock() {
     // allow(unchecked-edit): the question is about who has no side at this moment.
@@ -53,12 +56,10 @@ view LockSides(dispute: Room) {
   }
 
   if not @names.is_empty() { <p>"No side yet: {@names.join(", ")}."</p> }
-  if not dispute.allowed.has(:open_review) {
-    <p class="muted">"Reviews can start once each side has a writer."</p>
-  }
+  if @refusal is some(reason) { <p class="muted">{reason}</p> }
   <button
     class="primary"
-    disabled={@undecided is none or not dispute.allowed.has(:open_review)}
+    disabled={@undecided is none or @refusal is not none}
     on.click={await lock()}
   >
     "Lock sides and start reviews"
