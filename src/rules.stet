@@ -9,8 +9,14 @@ import ./state { Dispute, Seat, State }
 
 pub data Change { before: read State, after: read State, user_id: Str, role: Int }
 
-pub fn Change.names_are_own(self) -> Bool {
-  @role >= Role.lead.rank() or @after.names.all_changes(@before.names, (id, _, _) => id == @user_id)
+// A name signs all that its owner has written, so once they've joined, only an admin changes it.
+// Until then it's up to the leads, who invite people and withdraw invitations.
+pub fn Change.names_are_protected(self, accounts: Members) -> Bool {
+  @role >= Role.admin.rank() or @after.names.all_changes(@before.names, (id, earlier, _) => {
+    is_joining = earlier is none and id == @user_id
+    has_joined = accounts.get(id)?.invited == false
+    is_joining or (@role >= Role.lead.rank() and not has_joined)
+  })
 }
 
 // ## Disputes

@@ -1,5 +1,6 @@
 // These tests break each rule on purpose. The mutations never do, so nothing else would notice if a
 // rule were weakened or removed.
+import system
 import server/private_rows { Private }
 import server/saved_state { Tx }
 import ../share/outcome { Camp, Outcome, Tally, TieBreak }
@@ -33,6 +34,7 @@ fn led_by(lead_id: Str) -> Dispute {
 
 table role_of(user_id: Str) -> Role {
   "lena" or "marek" => :lead
+  "admin"           => :admin
   else              => :writer
 }
 
@@ -53,9 +55,34 @@ fn allows_in(take tx: Tx, before: State, make_edit: fn(edit State)) -> Bool {
   tx.broken_rule is none
 }
 
-test "only a lead can set someone else's name" {
+test "a first name comes from its owner or a lead" {
   expect allows(sample(), each("ania", "lena"), db => db.names.put("ania", "Ania"))
   expect not allows(sample(), "bartek", db => db.names.put("ania", "Ania"))
+}
+
+// Hashing takes its settings from an open store.
+fn hashed_password() -> members.PasswordHash {
+  with Fs, Disk, FileInfo, FileControl = system.FakeDisk.new() {
+    with saved_state.Store = database.open(state.store_options) {
+      members.hash_password("a-password", database)
+    }
+  }
+}
+
+test "once someone has joined, only an admin changes or removes their name, even their own" {
+  (id, has_joined) = (each("ania", "lena", "admin"), each(false, true))
+  password = if has_joined { hashed_password() } else { members.no_password() }
+
+  var tx = tx_of(id), before = sample()
+  ewa = members.add_account(edit tx, "ewa@example.com", password, database)
+  before.names.put(ewa.id, "Ewa")
+  if each(false, true) { saved_state.act_as(edit tx, ewa.id) }
+  is_removed = each(false, true)
+  is_allowed = allows_in(tx, before, db => {
+    if is_removed { db.names.remove(ewa.id) } else { db.names.put(ewa.id, "Basia") }
+  })
+
+  expect is_allowed == (id == "admin" or (id == "lena" and not has_joined))
 }
 
 test "only a lead posts a dispute, in their own name, and nobody removes one" {

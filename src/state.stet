@@ -68,7 +68,10 @@ pub State is saved_state.Stored {
     State { names: _, disputes: _, stances: _, summaries: _, ballots: _ } = after
     user_id = copy tx.user_id
     change = rules.Change { before, after, user_id, role: tx.role }
-    kept_names = tx.keeps_rule("only a lead can set someone else's name", change.names_are_own())
+    kept_names = tx.keeps_rule(
+      "only an admin renames someone who has joined",
+      change.names_are_protected(tx.members),
+    )
     proved require kept_names
 
     kept_lead = tx.keeps_rule("only its lead changes a dispute", change.is_by_lead())
@@ -142,7 +145,8 @@ pub fn State.headcount(self, dispute_id: Str, side: Side) -> Int {
 
 pub fn State.has_enabled_writer(self, accounts: Members, dispute_id: Str, side: Side) -> Bool {
   claim result == any writer_id: Text {
-    @stances.row((dispute_id, writer_id))?.side == side and accounts.get(writer_id)?.disabled != true
+    @stances.row((dispute_id, writer_id))?.side == side
+      and accounts.get(writer_id)?.disabled != true
   }
 
   @writer_ids(dispute_id).any(writer_id => {

@@ -9,7 +9,9 @@ import ../../src/takeover
 pub view LeadPanel(dispute: Room, disabled_ids: List<Text>) {
   <div id="lead-panel" tabindex="-1" class="card stack lead-panel">
     <h2>"You lead this dispute"</h2>
-    if dispute.stage is :choosing { <LockSides dispute={dispute} disabled_ids={disabled_ids}/> }
+    if dispute.stage is :choosing {
+      <LockSides dispute={dispute} disabled_ids={disabled_ids}/>
+    }
     if dispute.allowed.has(:open_vote) { <OpenVote id={dispute.id}/> }
     if dispute.allowed.has(:close_vote) {
       <CloseVote dispute={dispute} disabled_ids={disabled_ids}/>
@@ -41,7 +43,8 @@ view LockSides(dispute: Room, disabled_ids: List<Text>) {
   live undecided = Server.leading.undecided(dispute.id)
   live names = (@undecided else []).map(person => person.name)
   live enabled = dispute.writers.filter(writer => not disabled_ids.has(writer.id))
-  live refusal = locking.refusal(dispute.proposal, side => @enabled.any(writer => writer.side == side))
+  live refusal =
+    locking.refusal(dispute.proposal, side => @enabled.any(writer => writer.side == side))
 
   fn lock() {
     // allow(unchecked-edit): the question is about who has no side at this moment.
