@@ -3,7 +3,6 @@
 ## Open questions about the brief
 Each has an answer for now, which the app follows.
 
-- **May two people have the same name?** They may, and anyone can change theirs. So a writer can take a colleague's name, and their notes and acceptances then read as that colleague's. Refusing a name that's in use wouldn't stop a lookalike. The alternative is that only a lead changes names.
 - **May a lead who has a side invite people?** Nothing stops it, so they could give themselves a second account, put it on the other side and accept their own summary. The alternative is that only an admin invites.
 - **Does "a tie goes to the lead" mean that the lead picks?** We take it so. The lead takes no side and has no ballot in their own dispute, and picks an option once the count is level. A count of 0 to 0 is a tie too, so a lead who closes a vote before anyone has voted decides alone, and the result shows that. The alternative is that a vote can't close until each side has cast a ballot.
 - **What if one side won't accept any summary?** Nobody can overrule them, since the brief lets only an opponent grant a ballot. Each return needs a signed note, which the lead can read.
@@ -20,6 +19,7 @@ Each has an answer for now, which the app follows.
 - While a dispute is at taking sides, reviewing or voting, it marks each of its disabled writers "Disabled" for everyone who opens it, and so does the lead's confirmation for closing the vote. Writers learn nothing else about accounts.
 - A **narrative lead** can also post a dispute, see who has an account, invite writers and withdraw their invitations. They take part as a writer in other leads' disputes.
 - An **admin** is a lead who also gives out roles. Only an admin disables or enables anyone.
+- Only an admin changes the name of someone who has joined: anyone's, including their own, under People.
 - Only a dispute's own lead edits it, moves it on, withdraws it or breaks its tie.
 - Another lead can take a dispute over only if they have no side in it, it isn't over, and its own lead has been disabled or made a writer.
 - Nobody takes a side, writes a summary, reviews one or votes for someone else's account.
@@ -59,7 +59,9 @@ Each has an answer for now, which the app follows.
 - A writer's own argument locks with the sides, so that the case to be summarized holds still.
 - There are no deadlines. The lead moves a dispute on, and is told first who would be left out. If that changes before they confirm, they're asked to look again.
 - The lead can withdraw a dispute until its vote closes. It stays on record, its ballots are never counted, and each summary in it can then be read only by its author.
-- Anyone can change their own name, which then shows on all that they've written. Two people can have the same one.
+- A new name shows on all that its owner has written. Two people can have the same one.
+- Everyone sees their name on their account page, and is told that an admin can change it.
+- A lead names the person whom they invite, and can correct that by inviting them again before they join.
 - If a dispute's lead has gone and every other lead has a side in it, it waits until an admin makes another lead or restores its own.
 - The two options need different names.
 - A writer who is disabled keeps their side, their reviews and their ballot.

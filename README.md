@@ -14,7 +14,7 @@ A web app in which a game studio's writers settle story disputes, by a vote that
 
 Open http://127.0.0.1:8081 and sign in. That needs Node 22.15 or later. Nobody can join by themselves, so invite the writers under People. `stet run` prints each invitation's link in place of mailing it.
 
-An admin is also a lead, so one account is enough to run the room. Only admins give roles and disable or enable people, and they can demote or disable each other. Leads are trusted to invite real people, since a second account could accept its owner's summary. Admins are trusted too, since one could disable a lead and then take over their dispute, tie and all.
+An admin is also a lead, so one account is enough to run the room. Only admins give roles, change names and disable or enable people, and they can demote or disable each other. Leads are trusted to invite real people, since a second account could accept its owner's summary. Admins are trusted too, since one could disable a lead and then take over their dispute, tie and all.
 
     stet prove               # proves the claims
     stet test --scripts      # runs the tests, and opens the built server's page in Chromium
@@ -24,7 +24,8 @@ An admin is also a lead, so one account is enough to run the room. Only admins g
 These hold for every mutation, and are also checked as each change is saved:
 - Only a dispute's own lead changes it. Another lead takes it over only if they have no side in it, its lead has been disabled or made a writer, and it isn't over.
 - Reviews start only when each side has a writer who isn't disabled. From then on nobody takes, changes or leaves a side, and a dispute never goes back a stage.
-- Nobody takes a side, words a summary, reviews one or votes for someone else's account, and only a lead sets someone else's name. That doesn't stop a writer from giving themselves a colleague's name. The lead has no side, and the options don't change while any writer has one.
+- Nobody takes a side, words a summary, reviews one or votes for someone else's account. The lead has no side, and the options don't change while any writer has one.
+- Only an admin changes or removes the name of someone who has joined. That an invitation or its withdrawal is about someone who hasn't is checked on every call.
 - A summary's writer has a side, and it's discarded if they change or leave that.
 - Only someone who started on the opposite side accepts or returns a summary. An acceptance goes when its summary is reworded, and at no other time.
 - Once sides lock, every wording is kept in order with its reviews, and nobody edits or removes a note. So a wording's number never comes to mean another.

@@ -1,5 +1,5 @@
 // Joining, signing in, and a user's own account.
-import calls { Edit }
+import calls
 import server/backend { Password, Session, User }
 import ../share/joining { anyone_may_join }
 import ./account_mail
@@ -12,13 +12,6 @@ pub fn name_of(db: State, user_id: Str) -> Text { db.names.get(user_id) else "" 
 
 export query my_name(user: User, db: State) -> UserName {
   db.names.get(user.id) else panic("every account is given a name")
-}
-
-// The first admin starts out as "Admin", and is often the narrative lead.
-export mutation rename(user: User, edit db: State, change: Edit<UserName>) -> UserName {
-  name = change.over(my_name(user, db))
-  db.names.put(user.id, name)
-  name
 }
 
 export query is_lead(user: User) -> Bool { user.role >= Role.lead.rank() }

@@ -84,7 +84,12 @@ test "nobody joins without the code that was mailed to their address" with scena
 test "the first admin changes the name that the room sees" with scenarios, test_tabs {
   play(() => {
     tab = signed_in("admin").open_tab("/account")
-    tab.type("Your name", "Małgorzata Żak")
+    expect tab.is_visible("As an admin, you can change it under People.")
+    tab.click("People")
+    tab.click("Change admin@example.com")
+    expect tab.texts(css("[role=menuitem]")) == ["Rename"]
+    tab.click("Rename")
+    tab.type("New name", "Małgorzata Żak")
     tab.click("Change name")
     expect tab.has_text(css(".me"), "Małgorzata Żak")
   })

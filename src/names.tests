@@ -2,8 +2,10 @@
 import calls { Edit }
 import test_tabs { css }
 import server/scenarios
-import ./account
+import ./account { signed_in }
 import ./main { play }
+import ./people { invited }
+import ./roles { Role }
 import ./studio { Studio, under_review }
 
 with scenarios
@@ -12,7 +14,80 @@ test "a writer can't sign a note with a colleague's name" with test_tabs {
   play(() => {
     Studio { ania, bartek, .. } = under_review()
     bartek.send_back(ania, "You left out her guilt.")
-    _ = bartek.client.post_call(Server.account.rename(Edit.of("Bartek", "Basia")))
+    _ = bartek.client.post_call(
+      Server.people.rename(ania.sees(bartek).id, Edit.of("Bartek", "Basia"))
+    )
     expect ania.open().texts(css(".note strong")) == ["Returned by Bartek"]
+  })
+}
+
+test "anyone but an admin sees their name, and changes neither that nor a colleague's"
+    with test_tabs {
+  play(() => {
+    ((ann, ann_id), (bo, bo_id)) = (invited("Ann", each(Role.writer, Role.lead)), invited("Bo"))
+    for (id, name) in [(ann_id, "Ann"), (bo_id, "Bo")] {
+      expect ann.send(Server.people.rename(id, Edit.of(name, "Basia"))) fails e
+        and e.kind is :forbidden
+    }
+
+    expect ann.send(Server.people.invite("Basia", "bo@example.com", :writer)) fails _
+    expect bo.send(Server.account.my_name()) == "Bo"
+    tab = ann.open_tab("/account")
+    expect tab.texts(css(".own-name")) == ["Ann"] and tab.is_visible("Only an admin can change it.")
+    expect tab.count(css("input:not([type=password])")) == 0
+  })
+}
+
+test "an admin renames a writer, within the limits, and their earlier note follows" with test_tabs {
+  play(() => {
+    Studio { ania, basia, .. } = under_review()
+    basia.send_back(ania, "You left out her guilt.")
+    tab = signed_in("admin").open_tab("/people")
+    tab.click("Change basia@example.com")
+    tab.click("Rename")
+    expect tab.value("New name") == "Basia"
+    for name in ["  ", "ż".repeat(101)] {
+      tab.type("New name", name)
+      tab.click("Change name")
+      expect tab.is_visible("Enter a name of up to 100 characters.")
+      expect basia.client.send(Server.account.my_name()) == "Basia"
+    }
+
+    tab.type("New name", "Barbara")
+    tab.click("Change name")
+    expect tab.count(css("dialog")) == 0 and tab.has_text(css(".list"), "Barbara")
+    expect ania.open().texts(css(".note strong")) == ["Returned by Barbara"]
+  })
+}
+
+test "the server keeps a name to its limits, whatever the page sends" {
+  play(() => {
+    (admin, (_, id)) = (signed_in("admin"), invited("Ann", :admin))
+    for (name, status) in [("", 400), (" ", 400), ("ż".repeat(101), 400), ("ż".repeat(100), 200)] {
+      body = `{"id":"` + id + `","change":{"was":"Ann","now":"` + name + `"}}`
+      expect admin.post("/_calls/people/rename", body).status() == status
+    }
+  })
+}
+
+test "a rename doesn't undo another admin's, or name someone who isn't there" {
+  play(() => {
+    (admin, (ann, _), (bo, bo_id)) = (signed_in("admin"), invited("Ann", :admin), invited("Bo"))
+    _ = ann.send(Server.people.rename(bo_id, Edit.of("Bo", "Bogdan")))
+    expect admin.send(Server.people.rename(bo_id, Edit.of("Bo", "Borys"))) fails e
+      and e.code == "changed_elsewhere"
+    expect bo.send(Server.account.my_name()) == "Bogdan"
+    expect admin.send(Server.people.rename("missing", Edit.of("Bo", "Borys"))) fails e
+      and e.kind is :not_found
+  })
+}
+
+test "a lead names the person whom they invite, and can correct that until they join" {
+  play(() => {
+    (lena, _) = invited("Lena", :lead)
+    for name in ["Ewq", "Ewa"] {
+      lena.send(Server.people.invite(name, "ewa@example.com", :writer))
+      expect lena.send(Server.people.list()).last()?.name == name
+    }
   })
 }

@@ -3,6 +3,7 @@
 //
 // Nothing here sets a password or an address, since whoever can do that can sign in as anyone, and
 // read what's private to them. People choose their own passwords, by a link that's mailed to them.
+import calls { Edit }
 import server/backend { After, Staff, Tx }
 import server/members
 import server/password_reset
@@ -63,6 +64,7 @@ Invitation is backend.Change {
     if @role is not :writer { roles.check_at_least(staff.role, :admin) }
     member = password_reset.invite(edit tx, @email, members.as_staff(staff), database)
     members.set_role(edit tx, member.id, @role.rank(), members.as_staff(staff), database)
+    assert_not_joined(tx, member.id)
     db.names.put(member.id, @name)
   }
 }
@@ -70,7 +72,22 @@ Invitation is backend.Change {
 // Removes someone who hasn't accepted, which ends their link and frees their address.
 export mutation withdraw(staff: Staff, edit db: State, edit tx: Tx, id: Text) {
   members.withdraw_invitation(edit tx, id, members.as_staff(staff), database)
+  assert_not_joined(tx, id)
   db.names.remove(id)
+}
+
+// The library refuses to invite or withdraw someone who has joined, but the proof of the rule about
+// names can't see that.
+fn assert_not_joined(tx: Tx, id: Str) {
+  if tx.members.get(id)?.invited == false { panic("they're only an invitee") }
+}
+
+// An admin may rename anyone, themselves included, since the first starts out as "Admin".
+export mutation rename(staff: Staff, edit db: State, id: Text, change: Edit<UserName>) -> UserName {
+  roles.check_at_least(staff.role, :admin)
+  name = change.over(db.names.get(id) else fail calls.not_found("There's no such person."))
+  db.names.put(id, name)
+  name
 }
 
 export mutation set_role(staff: Staff, edit _db: State, edit tx: Tx, id: Text, role: Role) {

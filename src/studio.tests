@@ -184,6 +184,5 @@ pub fn try_edits(client: TestClient, id: Str) {
   _ = client.post_call(Server.stances.argue(id, :b, Edit.of("", "Stakes.")))
   _ = client.post_call(Server.summaries.write(id, :b, Seen.of(false), Edit.of("", "Words.")))
   _ = client.post_call(Server.stances.leave(id, Seen.of(none)))
-  name = client.send(Server.account.my_name()) catch _ { "A visitor" }
-  _ = client.post_call(Server.account.rename(Edit.of(name, name)))
+  _ = client.post_call(Server.people.rename("missing", Edit.of("Ewa", "Iga")))
 }

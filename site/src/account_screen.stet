@@ -1,23 +1,23 @@
 // A user's own account.
-import editing { Draft }
 import ../../src/account
 import ./layout { Field, Shell }
 
 view AccountScreen() at "/account" in Shell {
   live name = await Server.account.my_name()
-  var draft = Draft.of(@name)
+  live is_admin = await Server.account.is_admin()
 
   <title>"Your account"</title>
   <h1>"Your account"</h1>
-  <form
-    class="card narrow-form"
-    edits={edit @draft}
-    key={1}
-    on.submit={await Server.account.rename(form)}
-  >
-    <Field label="Your name" value={edit @draft} required autocomplete="name"/>
-    <button>"Change name"</button>
-  </form>
+  <div class="card stack narrow-form">
+    <p>"Your name is " <strong class="own-name">{@name}</strong> "."</p>
+    <p class="muted">
+      if @is_admin {
+        "As an admin, you can change it under People."
+      } else {
+        "Only an admin can change it."
+      }
+    </p>
+  </div>
   <PasswordForm/>
 }
 

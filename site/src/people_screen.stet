@@ -1,8 +1,10 @@
 // The leads' list of accounts. For anyone else the query is refused, and they get the error page.
 import avatar { Avatar }
+import editing { Draft }
 import icons { Icon }
+import widgets/dialog
 import widgets/menus
-import ../../src/account
+import ../../src/account { UserName }
 import ../../src/people { Person }
 import ../../src/roles { Role }
 import ./layout { Field, Shell }
@@ -15,7 +17,7 @@ view PeopleScreen() at "/people" in Shell {
   <hgroup>
     <h1>"People"</h1>
     <p>
-      "Writers take sides and vote. Leads also post disputes and invite writers. Admins also give out roles and disable accounts."
+      "Writers take sides and vote. Leads also post disputes and invite writers. Admins also give out roles, change names and disable accounts."
     </p>
   </hgroup>
   <div class="columns">
@@ -57,6 +59,8 @@ view InviteForm(is_admin: Bool) {
 }
 
 view PersonRow(person: Person, is_admin: Bool) {
+  var is_renaming = false
+
   <li tabindex="-1">
     <Avatar name={person.name}/>
     <div>
@@ -67,21 +71,23 @@ view PersonRow(person: Person, is_admin: Bool) {
         if person.is_disabled { ", disabled" }
       </small>
     </div>
-    if person.may_change and (is_admin or person.is_invited) {
-      <PersonMenu person={person} is_admin={is_admin}/>
+    if is_admin or (person.may_change and person.is_invited) {
+      <PersonMenu person={person} is_admin={is_admin} on.rename={@is_renaming = true}/>
     }
+    if @is_renaming { <RenameDialog person={person} on.close={@is_renaming = false}/> }
   </li>
 }
 
-view PersonMenu(person: Person, is_admin: Bool) {
+view PersonMenu(person: Person, is_admin: Bool, on.rename) {
   <menus.Menu class="ghost icon" aria-label="Change {person.email}">
     view label() { <Icon name={icons.ellipsis}/> }
-    for role in Role.all.filter(it => is_admin and it != person.role) key role {
-      <menus.MenuItem on.click={await Server.people.set_role(person.id, role)}>
-        "Make {role.name}"
-      </menus.MenuItem>
-    }
-    if is_admin {
+    if is_admin { <menus.MenuItem on.click={on.rename()}>"Rename"</menus.MenuItem> }
+    if is_admin and person.may_change {
+      for role in Role.all.filter(it => it != person.role) key role {
+        <menus.MenuItem on.click={await Server.people.set_role(person.id, role)}>
+          "Make {role.name}"
+        </menus.MenuItem>
+      }
       <menus.MenuItem
         on.click={await Server.people.set_disabled(person.id, not person.is_disabled)}
       >
@@ -94,4 +100,30 @@ view PersonMenu(person: Person, is_admin: Bool) {
       </menus.MenuItem>
     }
   </menus.Menu>
+}
+
+view RenameDialog(person: Person, on.close) {
+  var draft = Draft<UserName>.of(person.name)
+
+  <dialog.Dialog aria-label="Rename {person.email}" on.close={on.close()}>
+    <h2>"Rename {person.email}"</h2>
+    <p class="muted">"The new name will show on all that they've written."</p>
+    <form
+      edits={edit @draft}
+      key={person.id}
+      on.submit={
+        await Server.people.rename(person.id, form)
+        on.close()
+      }
+    >
+      <Field label="New name" value={edit @draft} required autofocus autocomplete="off"/>
+      <footer>
+        <button class="primary">"Change name"</button>
+        <button type="button" class="ghost" on.click={
+          form.reset()
+          on.close()
+        }>"Cancel"</button>
+      </footer>
+    </form>
+  </dialog.Dialog>
 }

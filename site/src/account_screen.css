@@ -1,0 +1,1 @@
+.own-name { overflow-wrap: anywhere }
