@@ -150,3 +150,38 @@ test "a side of any size that votes as one is given away, as the ballot warns" w
     expect bartek.outcome().tally.a == Camp { stayed: 0, switched: 6, uncounted: 0 }
   })
 }
+
+test "a press that was held up doesn't undo a vote that was changed and changed back"
+    with test_tabs {
+  play(() => {
+    ania = vote_open().ania
+    ania.vote(:a)
+    (first, second) = (ania.open(), ania.client.open_tab("/disputes/{ania.id}", browser: "phone"))
+    for tab in [first, second] { tab.click("The vote") }
+    first.set_network(:late_request(10s))
+    first.click("Vote for “She lives”")
+    second.click("Vote for “She lives”")
+    expect ania.room().my_vote == :b
+    second.click("Vote for “She dies”")
+    wait(20s)
+    expect ania.room().my_vote == :a
+    expect first.has_text(
+      css("body"),
+      "Your vote has changed since this screen showed it. Check it, and try again.",
+    )
+  })
+}
+
+test "a second press that's made before the first is answered becomes the vote" with test_tabs {
+  play(() => {
+    ania = vote_open().ania
+    tab = ania.open()
+    tab.set_network(:late_request(10s))
+    tab.click("Vote for “She dies”")
+    tab.click("Vote for “She lives”")
+    wait(20s)
+    expect ania.room().my_vote == :b
+    expect not tab.screen().contains("Your vote has changed")
+    expect tab.is_visible("You voted for “She lives”. You can change that until the vote closes.")
+  })
+}
