@@ -1,0 +1,91 @@
+// A vote is its writer's last choice, whatever the network does to their presses.
+import calls { Seen }
+import random
+import test_server { NetworkMode }
+import test_tabs { css }
+import server/scenarios { Call, wait }
+import ../share/proposal { Side }
+import ./ballots
+import ./main { play }
+import ./room { Room }
+import ./studio { vote_open }
+
+with scenarios
+
+// ## Several screens
+
+type Screen = laptop | phone
+
+// What a screen shows, and how many of the presses that were accepted it has heard of.
+data Shown { room: Room, heard: Int }
+data Pressed { screen: Screen, at: Int, side: Side, heard: Int, call: Call }
+
+// At each step, one of the writer's screens is refreshed or pressed, or any press arrives.
+test "a press is accepted exactly when its screen knew of each that was accepted before it" (
+  seed: u32,
+) {
+  set_time_limit(5m)
+  play(() => {
+    ania = vote_open().ania
+    var rng = random.new(seed), on_the_way = List<Pressed>(), accepted = List<Pressed>()
+    var shown = Screen.all.map(_ => Shown { room: ania.room(), heard: 0 })
+    for at in 0..200 {
+      screen = Screen.all[rng.below(2)]
+      match rng.below(3) {
+        0 => shown[Int(screen)] = Shown { room: ania.room(), heard: accepted.size }
+        1 if on_the_way.size < 4 => {
+          (Shown { room, heard }, side) = (shown[Int(screen)], Side.all[rng.below(2)])
+          call = ania.client.new_call(Server.ballots.cast(ania.id, Seen.of(room.my_vote), side))
+          on_the_way.push(Pressed { screen, at, side, heard, call })
+        }
+        else => if not on_the_way.is_empty() {
+          press = on_the_way.remove(rng.below(on_the_way.size))
+          unheard = accepted[press.heard..]
+          is_informed = unheard.all(it => it.screen == press.screen and it.at < press.at)
+          reply = press.call.send()
+          expect (at, reply.status() == 200) == (at, is_informed)
+          expect is_informed or reply.contains("Your vote has changed since this screen showed it.")
+          if is_informed { accepted.push(press) }
+          expect ania.room().my_vote == accepted.last()?.side
+        }
+      }
+    }
+  })
+}
+
+// ## One screen
+
+test "presses in a row on one screen leave the last as the vote, and show no error" with test_tabs {
+  set_time_limit(5m)
+  play(() => {
+    ania = vote_open().ania
+    tab = ania.open()
+    troubles: List<NetworkMode> = [
+      :late_request(10s),
+      :late_reply(10s),
+      :lost_request(3),
+      :lost_reply(3),
+      :repeat(10s),
+    ]
+    (trouble, pause) = (troubles[each(0..5)], each(0ms, 100ms, 1500ms))
+    runs: List<List<Side>> = [
+      [:a, :b],
+      [:a, :b, :a],
+      [:b, :b, :a],
+      [:b, :a, :a, :b],
+      [:b, :a, :b, :a],
+    ]
+    for run in runs {
+      tab.set_network(trouble)
+      for side in run {
+        tab.click(if side is :a { "Vote for “She dies”" } else { "Vote for “She lives”" })
+        wait(pause)
+      }
+
+      wait(1m)
+      expect (run, ania.room().my_vote) == (run, run.last())
+      expect tab.count(css(".choice.side-{run[run.size - 1].name}[aria-pressed=true]")) == 1
+      expect tab.texts(css("[role=alert]")).all(it => it.is_blank())
+    }
+  })
+}
