@@ -24,7 +24,7 @@ Each has an answer for now, which the app follows.
 - Another lead can take a dispute over only if they have no side in it, it isn't over, and its own lead has been disabled or made a writer.
 - Nobody takes a side, writes a summary, reviews one or votes for someone else's account.
 - Until sides lock, only its author reads a summary. Then their opponents and the lead do too. The rest read it once the vote is over, so that nobody copies an ally's.
-- Nobody, not even the lead or an admin, is shown how someone else voted, or any count before the vote closes.
+- Nobody, not even the lead or an admin, is shown how someone else voted, whether or how often they changed their vote, or any count before the vote closes.
 
 ### Sides
 - A dispute goes from taking sides, to reviewing summaries, to voting, to its result, and never back.
@@ -41,6 +41,8 @@ Each has an answer for now, which the app follows.
 
 ### The vote
 - A writer can vote only while their current summary is accepted.
+- A late press never undoes a newer vote. It's refused if the vote has been changed from elsewhere since its screen showed it, even if it was changed back.
+- Presses in a row on one screen leave the last as the vote, however slow the network.
 - A ballot counts only if, when the vote closes, someone who started on the opposite side has accepted that writer's current summary. Each such ballot counts once.
 - The option with more counted ballots wins. The lead decides a tie, and only a tie.
 - A writer changed their mind if their counted ballot is for the option that they didn't start on.
@@ -50,7 +52,8 @@ Each has an answer for now, which the app follows.
 - One opponent's acceptance is enough, even if another has returned the same wording. An accepted wording takes no more reviews.
 - An opponent returns each wording at most once, and can still accept it afterward.
 - Summaries can still be written and reviewed during the vote, so a latecomer to the review can earn a ballot.
-- A writer can change their vote until the vote closes.
+- A writer can change their vote until the vote closes. Pressing the same option again counts as a newer vote.
+- If a press can't reach the server at all for 30 seconds, the page says that it wasn't saved.
 - If a writer rewords their summary after voting, their ballot is kept, and counts again once the new wording is accepted.
 - Saving a summary with the same words changes nothing.
 - Changing or leaving a side discards the writer's argument and draft summary, which were about the other option. It's refused if their screen hadn't shown all of that.

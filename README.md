@@ -41,12 +41,12 @@ These are proved of the functions that do the job:
 - The count has one vote for each ballot whose writer's current summary an opponent accepted, and no others. Its changed minds are those of them that went against their writer's starting side.
 - The option with more votes wins, whatever the lead says. In a tie, the lead's pick does.
 - During the reviews and the vote, an opponent's acceptance goes through exactly when it's of the current wording and nobody has accepted that yet, and it earns the ballot. So does a return, without the ballot, unless they've returned that wording before. Either is refused for outdated wording.
-- An earned vote goes through while the vote is open, unless the writer's screen showed a different vote from the one that's saved. It's saved as it was cast.
+- While the vote is open, an earned vote goes through exactly when the saved one is from the very press that its screen showed, or from an earlier press on that screen. So a late press can't undo a newer vote. It's saved as it was cast, and the compiler checks that no other call makes a ballot. That the page tells its presses apart, and sends each with what it showed, is only tested.
 - A call to change or leave a side changes nothing unless the writer's side, argument and summary are as it says their screen showed them.
 - The lead can always open the vote after the lock, break a tie, and close a vote whose turnout is as they were shown. Working out that turnout, which says whose ballots are earned and cast, is only tested. Once a lead has gone, any other who has no side can take over.
 
 These are proved about secrets, in src/privacy.stet:
-- What's on someone else's ballot makes no difference to a dispute's page, the list of disputes or the canon, refusals included. That leaves out the saved result, which can give votes away (see below).
+- What's on someone else's ballot, including the record of which press cast it, makes no difference to a dispute's page, the list of disputes or the canon, refusals included. That leaves out the saved result, which can give votes away (see below).
 - Nor do the words, notes or earlier wordings of a summary that someone may not read, and those don't change the answer to a review that they send. That covers drafts and withdrawn disputes, and the lead, a demoted lead and admins. It doesn't hide whether the summary exists, was returned or was accepted, or by whom it was accepted.
 - The access check gives a summary to everyone who may read it. Showing it to them is only tested.
 - A vote, a wording and a note are each saved in their own row, and nowhere else in the app's tables.
@@ -57,13 +57,14 @@ The proofs are about calls that return, and take the word of Stet's store and si
 
 ## What's only tested
 - Everything on the page, including the figures, the drawing, the prompts, which buttons are offered, and that typing isn't lost.
+- That nobody else can tell a vote that was changed from one that wasn't, by any route.
 - That the other mutations' replies give no secret away, and nor do the queries that read accounts: who has no side yet, whether a takeover is offered, and People.
 - That a fair call goes through when it posts, edits, locks or withdraws a dispute, takes or leaves a side, or saves an argument or a summary.
 - That the canon names the winner and gives its figures, and that the lead is told rightly who has no side.
 - That only a lead can tell who has an account, or whether someone with no side is disabled.
 - Accounts and roles, other out-of-date screens, races, lost replies and crashes.
 
-src/whole_story.tests also plays long random stories, in two disputes at once, against both the server and a plain model of the rules.
+src/whole_story.tests also plays long random stories, in two disputes at once, against both the server and a plain model of the rules. src/late_votes.tests delivers two screens' presses in random orders.
 
 ## Where a vote's secrecy stops
 Votes are private, but not anonymous. The result says how many from each starting side voted each way, and the roster says whose ballots were counted. So:

@@ -4,10 +4,9 @@ import calls
 import server/backend { User }
 import server/members { Member, Members }
 import server/private_rows
-import ../share/proposal { Side }
 import ../share/stage { Stage }
 import ./roles { Role }
-import ./state { Dispute, State }
+import ./state { Ballot, Dispute, State }
 import ./summary { Summary, Wording }
 
 // Everyone who has an account was invited to the writers' room, so each may see every dispute.
@@ -224,9 +223,9 @@ pub fn wrong_verdict(user: User, wording: Wording, verdict: Verdict) -> Str? {
 
 // ## Ballots
 
-pub fn own_vote(db: State, user: User, id: Str) -> Side? {
+pub fn own_ballot(db: State, user: User, id: Str) -> Ballot? {
   claim if result is not none { db.ballots.row((id, user.id))?.owner == user.id }
 
   stored = try db.ballots.get((id, user.id))
-  stored.read(private_rows.read_as(user.id))?.vote
+  stored.read(private_rows.read_as(user.id))
 }

@@ -2,9 +2,11 @@ import test_tabs { css }
 import server/scenarios { anonymous, wait }
 import server/two_worlds
 import ../share/outcome { Camp }
+import ../share/proposal { Side }
 import ./account { signed_in }
+import ./disputes
 import ./main { play }
-import ./studio { Studio, posted, sides_taken, try_edits, under_review, vote_open }
+import ./studio { Studio, companion, posted, sides_taken, try_edits, under_review, vote_open }
 
 with scenarios
 
@@ -96,6 +98,27 @@ test "nobody can tell how a writer has voted, not even the lead or an admin" {
   })
 }
 
+test "nobody can tell whether a vote was changed, or how often" {
+  set_time_limit(10m)
+  two_worlds.run(play, worlds => {
+    Studio { lena, ania, bartek, .. } = vote_open()
+    outsiders = [lena.client, bartek.client, signed_in("admin")]
+    _ = worlds.secretly_either(
+      owner: ania.client,
+      outsiders: outsiders,
+      () => ania.client.post_call(ania.voting(:a)),
+      () => {
+        for side in [Side.a, Side.b] { ania.vote(side) }
+        ania.client.post_call(ania.voting(:a))
+      },
+    )
+
+    // An id has a counter in it, which the changes mustn't have moved.
+    _ = lena.client.send(Server.disputes.post(companion()))
+    for outsider in outsiders { try_edits(outsider, lena.id) }
+  })
+}
+
 test "a result doesn't tell which of two allies changed their mind" {
   set_time_limit(10m)
   two_worlds.run(play, worlds => {
@@ -166,7 +189,7 @@ test "a press that was held up doesn't undo a vote that was changed and changed 
     wait(20s)
     expect ania.room().my_vote == :a
     expect first.has_text(
-      css("body"),
+      css("[role=alert]"),
       "Your vote has changed since this screen showed it. Check it, and try again.",
     )
   })

@@ -4,6 +4,7 @@ import random
 import test_server { NetworkMode }
 import test_tabs { css }
 import server/scenarios { Call, wait }
+import ../share/press { Press }
 import ../share/proposal { Side }
 import ./ballots
 import ./main { play }
@@ -35,7 +36,9 @@ test "a press is accepted exactly when its screen knew of each that was accepted
         0 => shown[Int(screen)] = Shown { room: ania.room(), heard: accepted.size }
         1 if on_the_way.size < 4 => {
           (Shown { room, heard }, side) = (shown[Int(screen)], Side.all[rng.below(2)])
-          call = ania.client.new_call(Server.ballots.cast(ania.id, Seen.of(room.my_vote), side))
+          press = Press { screen: Int(screen), number: at + 1 }
+          call =
+            ania.client.new_call(Server.ballots.cast(ania.id, Seen.of(room.my_press), press, side))
           on_the_way.push(Pressed { screen, at, side, heard, call })
         }
         else => if not on_the_way.is_empty() {
@@ -85,7 +88,37 @@ test "presses in a row on one screen leave the last as the vote, and show no err
       wait(1m)
       expect (run, ania.room().my_vote) == (run, run.last())
       expect tab.count(css(".choice.side-{run[run.size - 1].name}[aria-pressed=true]")) == 1
-      expect tab.texts(css("[role=alert]")).all(it => it.is_blank())
+      expect tab.count(css("[role=alert]")) == 0 and tab.count(css(".choice .spinner")) == 0
     }
+  })
+}
+
+test "the last press is still sent after the page has given up waiting for the one before"
+    with test_tabs {
+  play(() => {
+    ania = vote_open().ania
+    tab = ania.open()
+    tab.set_network(:lost_reply(test_server.every_time))
+    tab.click("Vote for “She dies”")
+    tab.click("Vote for “She lives”")
+    expect tab.texts(css(".choice:has(.spinner) .option-name")) == ["She lives"]
+    wait(5m)
+    tab.set_network(:ok)
+    wait(1m)
+    expect ania.room().my_vote == :b
+  })
+}
+
+test "a press that's waiting its turn doesn't undo a vote that was cast elsewhere meanwhile"
+    with test_tabs {
+  play(() => {
+    ania = vote_open().ania
+    tab = ania.open()
+    tab.set_network(:late_reply(10s))
+    tab.click("Vote for “She dies”")
+    tab.click("Vote for “She lives”")
+    ania.vote(:a)
+    wait(1m)
+    expect ania.room().my_vote == :a and tab.has_text(css("[role=alert]"), "Your vote has changed")
   })
 }

@@ -14,6 +14,7 @@ import server/members
 import server/private_rows
 import server/saved_state
 import ./access
+import ./ballots
 import ./counting
 import ./leading
 import ./people
@@ -22,7 +23,10 @@ import ./routes
 import ./state { database }
 
 // A ballot is read only for its own voter, and by the count.
-claim never uses private_rows.read_as except [access.own_vote, counting.tally]
+claim never uses private_rows.read_as except [access.own_ballot, counting.tally]
+
+// Only one call makes a ballot, and it claims that a late press can't undo a newer vote.
+claim never uses private_rows.Private.new except [ballots.cast]
 
 // No query can show a running count, since ballots are counted only as a vote closes.
 claim never uses counting.tally except [leading.close_vote, state.State.rules]

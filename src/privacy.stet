@@ -4,7 +4,6 @@ import calls { Seen }
 import server/backend { Tx, User }
 import server/members { Members }
 import server/private_rows { Private }
-import ../share/proposal { Side }
 import ./access
 import ./account
 import ./canon
@@ -19,7 +18,8 @@ import ./to_do
 // ## Votes
 // The result that's saved at the close isn't swapped, so these don't cover what that gives away.
 
-// Everyone sees who has voted, but what's on a ballot is its voter's secret.
+// Everyone sees who has voted, but what's on a ballot is its voter's secret. That includes its
+// press, which tells of changes to the vote.
 fn is_hidden_ballot(db: State, user: User, seat: Seat) -> Bool {
   seat.1 != user.id and db.ballots.has(seat)
 }
@@ -29,13 +29,13 @@ pub fn room_hides_votes(
   user: User,
   id: Text,
   seat: Seat,
-  vote: Side,
+  other: Ballot,
 ) -> ProofOnly<Bool> fails nothing {
   claim result
 
   if not is_hidden_ballot(db, user, seat) { return proof_only(true) }
   before = copy db
-  db.ballots.put(seat, Private(seat.1, Ballot { vote }))
+  db.ballots.put(seat, Private(seat.1, other))
 
   // A whole room is too much to compare in one step, so its larger parts go first.
   if db.disputes.get(id) is some(saved) {
@@ -56,13 +56,13 @@ pub fn lists_hide_votes(
   user: User,
   query: Query,
   seat: Seat,
-  vote: Side,
+  other: Ballot,
 ) -> ProofOnly<Bool> fails nothing {
   claim result
 
   if not is_hidden_ballot(db, user, seat) { return proof_only(true) }
   before = answer(() => reply_to(db, accounts, user, query))
-  db.ballots.put(seat, Private(seat.1, Ballot { vote }))
+  db.ballots.put(seat, Private(seat.1, other))
   are_same(before, answer(() => reply_to(db, accounts, user, query)))
 }
 

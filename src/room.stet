@@ -1,6 +1,7 @@
 // One dispute, as the person who asks may see it.
 import server/backend { User }
 import ../share/outcome { Outcome }
+import ../share/press { Press }
 import ../share/proposal { Proposal, Prose, Side }
 import ../share/stage { Stage }
 import ./access { Action, Part, Verdict }
@@ -43,12 +44,14 @@ pub data Room {
   writers: List<Writer>,
   my_part: Part,
   my_vote: Side?,
+  my_press: Press?,  // The one that cast `my_vote`.
   allowed: List<Action>,
   to_do: List<ToDo>,
 }
 
 export query show(user: User, db: State, id: Text) -> Room {
   dispute = access.dispute_to_read(db, user, id)
+  ballot = access.own_ballot(db, user, id)
   Room {
     id,
     proposal: dispute.proposal,
@@ -58,7 +61,8 @@ export query show(user: User, db: State, id: Text) -> Room {
     outcome: dispute.outcome,
     writers: writers(db, user, id, dispute),
     my_part: access.part_in(db, user, id, dispute),
-    my_vote: access.own_vote(db, user, id),
+    my_vote: ballot?.vote,
+    my_press: ballot?.press,
     allowed: access.allowed(db, user, id, dispute),
     to_do: to_do.list(db, user, id, dispute),
   }

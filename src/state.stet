@@ -5,6 +5,7 @@ import server/private_rows { Private }
 import server/saved_state
 import server/store
 import ../share/outcome { Outcome }
+import ../share/press { Press }
 import ../share/proposal { Proposal, Prose, Side }
 import ../share/stage { Stage }
 import ../share/wordings { max_wordings }
@@ -27,7 +28,9 @@ pub data Dispute {
 // The side that a writer starts on, and why. Their opponents' summaries are of these arguments.
 pub data Stance { side: Side, argument: Prose = "" }
 
-pub data Ballot { vote: Side }
+// `press` is the one that cast this vote. The default is for a ballot from before presses were
+// saved.
+pub data Ballot { vote: Side, press: Press = Press { screen: 0, number: 0 } }
 
 // One writer's place in one dispute: the dispute's id, and then the writer's.
 pub type Seat = (Text, Text)

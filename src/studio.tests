@@ -3,6 +3,7 @@ import calls { Edit, ExportCall, Seen }
 import test_tabs { BrowserTab }
 import server/scenarios { TestClient }
 import ../share/outcome { Outcome, TieBreak }
+import ../share/press { Press }
 import ../share/proposal { PlotOption, Proposal, Prose, Side }
 import ./account { joined, signed_in }
 import ./ballots
@@ -119,9 +120,13 @@ pub fn Actor.send_back(self, writer: Actor, note: Str) {
 
 pub fn Actor.open_vote(self) { @client.send(Server.leading.open_vote(@id)) }
 
-pub fn Actor.voting(self, side: Side) -> ExportCall<()> {
-  Server.ballots.cast(@id, Seen.of(@room().my_vote), side)
+// The first press on a screen that has just been opened, and shows the vote that `shown` cast.
+pub fn first_press(id: Str, shown: Press?, side: Side) -> ExportCall<()> {
+  press = Press { screen: (shown?.screen else 0) + 1, number: 1 }
+  Server.ballots.cast(id, Seen.of(shown), press, side)
 }
+
+pub fn Actor.voting(self, side: Side) -> ExportCall<()> { first_press(@id, @room().my_press, side) }
 
 pub fn Actor.vote(self, side: Side) { @client.send(@voting(side)) }
 

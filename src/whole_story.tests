@@ -5,7 +5,6 @@ import server/scenarios { Reply, TestClient, kill, start }
 import ../share/outcome { TieBreak }
 import ./account { signed_in }
 import ./access { Verdict }
-import ./ballots
 import ./disputes
 import ./leading { Turnout }
 import ./main { play }
@@ -15,7 +14,7 @@ import ./reviews { Reading }
 import ./room { Room, Standing }
 import ./stances { Stake }
 import ./stories { fixed_seeds, story }
-import ./studio { companion }
+import ./studio { companion, first_press }
 import ./summaries
 import ./takeover
 
@@ -94,7 +93,11 @@ fn Cast.send(self, model: Model, step: Step) -> Reply {
 
       client.post_call(Server.reviews.send_back(id, writer_id, seen, "From {step.who.name}."))
     }
-    :vote(side) => client.post_call(Server.ballots.cast(id, Seen.of(me?.vote), side))
+    :vote(side) => {
+      // Someone who is disabled isn't shown anything, and presses anyway.
+      shown = client.send(Server.room.show(id)).my_press catch _ { none }
+      client.post_call(first_press(id, shown, side))
+    }
     :lock => {
       left_out = @admin.send(Server.leading.undecided(id))
       expected = Who.all

@@ -16,4 +16,4 @@
 .choice[aria-pressed=true] { background: color-mix(in oklab, var(--side) 10%, var(--card)) }
 .choice small { margin-top: auto }
 .heading { display: flex; align-items: center; justify-content: space-between; gap: 1rem; font: 700 1.25rem var(--font-heading) }
-.heading :global(svg) { flex: none; width: 1.5rem; height: 1.5rem; color: var(--side) }
+.heading :global(svg), .spinner { flex: none; width: 1.5rem; height: 1.5rem; color: var(--side) }

@@ -1,11 +1,15 @@
 // Where a writer votes, or is told why they can't yet.
 import calls { Seen }
 import icons { Icon }
+import ../../share/press { Press }
 import ../../share/proposal { Side }
 import ../../src/ballots
 import ../../src/room { Room }
 import ./parts { OptionLabel }
 import ./writers
+
+var last_press: Press? = none
+var last_choice: (Text, Side)? = none  // with its dispute's id
 
 pub view Ballot(dispute: Room) {
   <div class="stack ballot">
@@ -28,6 +32,7 @@ pub view Ballot(dispute: Room) {
 view Choice(dispute: Room, side: Side) {
   live option = dispute.proposal.option(side)
   live is_chosen = dispute.my_vote == side
+  live is_on_its_way = cast.running and @last_choice == (dispute.id, side)
 
   <button
     class="plain card choice side-{side.name}"
@@ -35,17 +40,34 @@ view Choice(dispute: Room, side: Side) {
     aria-pressed={@is_chosen}
     disabled={not dispute.allowed.has(:vote)}
     on.click={
-      // allow(unchecked-edit): only this writer can have changed their vote.
-      await Server.ballots.cast(dispute.id, Seen.of(dispute.my_vote), side)
+      @last_choice = (dispute.id, side)
+      cast(dispute.id, dispute.my_press, side)
     }
   >
     <span class="heading">
       <OptionLabel proposal={dispute.proposal} side={side}/>
-      <Icon name={if @is_chosen { icons.circle_check_big } else { icons.circle }}/>
+      if @is_on_its_way {
+        <span class="spinner"></span>
+      } else {
+        <Icon name={if @is_chosen { icons.circle_check_big } else { icons.circle }}/>
+      }
     </span>
     <span class="prose">{@option.pitch}</span>
     if writers.me(dispute)?.side == side { <small class="muted">"You started here"</small> }
   </button>
+}
+
+// Each press waits its turn here, for as long as that takes. A button that awaited the call itself
+// would drop a press while its last was on the way.
+action cast(id: Text, shown: Press?, side: Side) {
+  queue if running
+
+  previous = @last_press else Press { screen: Random.below(1 << 50), number: 0 }
+  press = Press { ..previous, number: previous.number + 1 }
+  @last_press = press
+
+  // allow(unchecked-edit): only this writer can have changed their vote.
+  await Server.ballots.cast(id, Seen.of(shown), press, side)
 }
 
 fn status(dispute: Room) -> Text {
