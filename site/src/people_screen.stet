@@ -74,14 +74,18 @@ view PersonRow(person: Person, is_admin: Bool) {
     if is_admin or (person.may_change and person.is_invited) {
       <PersonMenu person={person} is_admin={is_admin} on.rename={@is_renaming = true}/>
     }
-    if @is_renaming { <RenameDialog person={person} on.close={@is_renaming = false}/> }
+    if @is_renaming {
+      <RenameDialog person={person} on.close={@is_renaming = false}/>
+    }
   </li>
 }
 
 view PersonMenu(person: Person, is_admin: Bool, on.rename) {
   <menus.Menu class="ghost icon" aria-label="Change {person.email}">
     view label() { <Icon name={icons.ellipsis}/> }
-    if is_admin { <menus.MenuItem on.click={on.rename()}>"Rename"</menus.MenuItem> }
+    if is_admin {
+      <menus.MenuItem on.click={on.rename()}>"Rename"</menus.MenuItem>
+    }
     if is_admin and person.may_change {
       for role in Role.all.filter(it => it != person.role) key role {
         <menus.MenuItem on.click={await Server.people.set_role(person.id, role)}>
@@ -107,7 +111,6 @@ view RenameDialog(person: Person, on.close) {
 
   <dialog.Dialog aria-label="Rename {person.email}" on.close={on.close()}>
     <h2>"Rename {person.email}"</h2>
-    <p class="muted">"The new name will show on all that they've written."</p>
     <form
       edits={edit @draft}
       key={person.id}
@@ -117,12 +120,19 @@ view RenameDialog(person: Person, on.close) {
       }
     >
       <Field label="New name" value={edit @draft} required autofocus autocomplete="off"/>
+      <p class="muted">"It will show on all that they've written."</p>
       <footer>
         <button class="primary">"Change name"</button>
-        <button type="button" class="ghost" on.click={
-          form.reset()
-          on.close()
-        }>"Cancel"</button>
+        <button
+          type="button"
+          class="ghost"
+          on.click={
+            form.reset()
+            on.close()
+          }
+        >
+          "Cancel"
+        </button>
       </footer>
     </form>
   </dialog.Dialog>
