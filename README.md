@@ -7,14 +7,14 @@ A web app in which a game studio's writers settle story disputes, by a vote that
 3. An accepted summary earns a ballot, which can be cast for either option.
 4. The lead closes the vote, and decides it if it's tied. Everyone sees the result and how many changed their minds, and it joins the searchable canon.
 
-[NOTES.md](NOTES.md) has the rules in full, and the open questions.
+[NOTES.md](NOTES.md) has the rules in full, and any open question.
 
 ## Starting it
     ADMIN_EMAIL=you@example.com ADMIN_PASSWORD=a-long-password stet run --watch
 
 Open http://127.0.0.1:8081 and sign in. That needs Node 22.15 or later. Nobody can join by themselves, so invite the writers under People. `stet run` prints each invitation's link in place of mailing it.
 
-An admin is also a lead, so one account is enough to run the room. Only admins give roles, change names and disable or enable people, and they can demote or disable each other. Leads are trusted to invite real people, since a second account could accept its owner's summary. Admins are trusted too, since one could disable a lead and then take over their dispute, tie and all.
+An admin is also a lead, so one account is enough to run the room. Only admins give roles, change names and disable or enable people, and they can demote or disable each other.
 
     stet prove               # proves the claims
     stet test --scripts      # runs the tests, and opens the built server's page in Chromium
@@ -65,6 +65,15 @@ The proofs are about calls that return, and take the word of Stet's store and si
 - Accounts and roles, other out-of-date screens, races, lost replies and crashes.
 
 src/whole_story.tests also plays long random stories, in two disputes at once, against both the server and a plain model of the rules. src/late_votes.tests delivers two screens' presses in random orders.
+
+## Limits that the owner has accepted
+- Leads are trusted to invite real people. A second account could accept its owner's summary, but everyone would see its name on the roster.
+- Admins are trusted fully. One could rename anyone, disable a writer during a vote, or disable a lead and then take over their dispute, tie and all.
+- The lead may close a vote early, and picks in a tie, even at 0 to 0. So a lead can decide alone, and the result shows that.
+- A dispute whose lead has gone waits for an admin if every other lead has a side in it.
+- Nobody overrules a side that accepts no summary, and nobody joins after the lock.
+- A summary has at most 50 wordings, two people may share a name, and the app's own words are in English.
+- Votes are private, though the result can give some away, as follows.
 
 ## Where a vote's secrecy stops
 Votes are private, but not anonymous. The result says how many from each starting side voted each way, and the roster says whose ballots were counted. So:
