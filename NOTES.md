@@ -45,7 +45,7 @@
 - An opponent returns each wording at most once, and can still accept it afterward.
 - Summaries can still be written and reviewed during the vote, so a latecomer to the review can earn a ballot.
 - A writer can change their vote until the vote closes. Pressing the same option again counts as a newer vote.
-- If a press can't reach the server at all for 30 seconds, the page says that it wasn't saved.
+- If a press can't reach the server at all for 30 seconds, the page says that it wasn't saved, or may not have been. The next press is still sent.
 - If a writer rewords their summary after voting, their ballot is kept, and counts again once the new wording is accepted.
 - Saving a summary with the same words changes nothing.
 - Changing or leaving a side discards the writer's argument and draft summary, which were about the other option. It's refused if their screen hadn't shown all of that.
