@@ -121,3 +121,19 @@ test "a lead neither disables nor enables a writer, but still invites one and wi
     expect not accounts().any(it => it.name == "Iga")
   })
 }
+
+test "a lead can't use an invitation to shut out, enable or rename someone" with scenarios {
+  play(() => {
+    ((lena, _), (ann, ann_id)) = (invited("lena", :lead), invited("ann"))
+    expect lena.post_call(Server.people.withdraw(ann_id)).status() / 100 == 4
+    expect ann.send(Server.account.my_name()) == "ann"
+
+    lena.send(Server.people.invite("cy", "cy@example.com", :writer))
+    for name in ["ann", "cy"] {
+      signed_in("admin").send(Server.people.set_disabled(id_of(lena, name), true))
+      inviting = Server.people.invite("Basia", "{name}@example.com", :writer)
+      expect lena.post_call(inviting).status() / 100 == 4
+      expect accounts().any(it => it.name == name and it.is_disabled)
+    }
+  })
+}
