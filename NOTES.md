@@ -1,7 +1,7 @@
 # Notes
 
 ## Open questions about the brief
-- **Should a late change of side be refused as a late vote is?** A held-up Switch or Leave is refused only if the writer's side or words differ from what its screen showed. So it goes through if they were changed and changed back elsewhere, and a quick second press is refused on a slow network. The owner asked only about votes, and a side can be seen and put right until the lock, so this is unchanged. Refusing it would mean keeping a record for each writer who has left a side.
+None.
 
 ## Rules that must always hold
 ### Who may see and do what
@@ -11,7 +11,7 @@
 - A **narrative lead** can also post a dispute, see who has an account, invite writers and withdraw their invitations. They take part as a writer in other leads' disputes.
 - An **admin** is a lead who also gives out roles. Only an admin disables or enables anyone.
 - Only an admin changes the name of someone who has joined: anyone's, including their own, under People.
-- Only a dispute's own lead edits it, moves it on, withdraws it or breaks its tie.
+- Only a dispute's own lead edits it, sets its deadlines, withdraws it or breaks its tie. Only that lead, or a deadline that has come, moves it on.
 - Another lead can take a dispute over only if they have no side in it, it isn't over, and its own lead has been disabled or made a writer.
 - Nobody takes a side, writes a summary, reviews one or votes for someone else's account.
 - Until sides lock, only its author reads a summary. Then their opponents and the lead do too. The rest read it once the vote is over, so that nobody copies an ally's.
@@ -39,6 +39,19 @@
 - A writer changed their mind if their counted ballot is for the option that they didn't start on.
 - A result never changes.
 
+### Deadlines
+- Unless the dispute is held, nothing that arrives at or after the deadline for sides changes a side, and nothing at or after the vote's changes the count, even if the server was down.
+- A new or moved deadline is at least an hour away, and each is later than those of earlier stages. One can be moved or cleared only until it comes or its stage ends.
+- When one comes, the sides lock, the vote opens or the vote closes, as if the lead had done it at that moment. A tie still waits for the lead.
+- The dispute is held instead if it hasn't reached that deadline's stage, or sides would lock while one has no writer who isn't disabled. So it is if the vote would close with no ballot that counts, or while someone's current wording, saved at least 24 hours before the deadline, has been neither accepted nor returned.
+- A held dispute carries on at its stage, and loses its remaining deadlines. The hold ends only when the lead moves on, withdraws or sets a new deadline.
+- Later deadlines outlast an early move, a lead's leaving and a takeover. All end with a withdrawal.
+
+### Mail about disputes
+- A mail gives the question, the person's prompts, the next deadline and a link. It gives nothing else of the story: no summary, note, vote, option or result.
+- None goes to someone who is disabled, hasn't joined, or has turned it off. Invitations and password resets always go.
+- Mail that can't be sent holds nothing up.
+
 ## Other rules that a user would notice
 - Nobody overrules a side that accepts no summary.
 - One opponent's acceptance is enough, even if another has returned the same wording. An accepted wording takes no more reviews.
@@ -52,7 +65,7 @@
 - Drafts from before sides lock aren't kept. Every later wording is, with its reviews.
 - Once sides lock, a summary can have 50 wordings. The last can't be changed, but can still be returned or accepted.
 - A writer's own argument locks with the sides, so that the case to be summarized holds still.
-- There are no deadlines. The lead moves a dispute on, even to close a vote early, and is told first who would be left out. If that changes before they confirm, they're asked to look again.
+- The lead can move a dispute on at any time, even to close a vote early, and is told first who would be left out. If that changes before they confirm, they're asked to look again.
 - The lead can withdraw a dispute until its vote closes. It stays on record, its ballots are never counted, and each summary in it can then be read only by its author.
 - A new name shows on all that its owner has written. Two people can have the same one.
 - Everyone sees their name on their account page, and is told that an admin can change it.
@@ -62,3 +75,19 @@
 - The app's own words are in English. What people write can be in any language.
 - A writer who is disabled keeps their side, their reviews and their ballot.
 - A lead who is made a writer can't run their disputes or read the summaries that are under review in them, and can't take a side in one until it has been taken over.
+
+### Deadlines
+- Taking sides, reviewing and voting can each have one, given when posting or later. All are optional.
+- They're entered and shown to the minute in Polish time, labeled so. A time that the clocks skip is refused, and one that they repeat means the first.
+- A dispute shows everyone the deadlines that are still to come, and the list shows the next. One whose stage has ended is gone, so later ones needn't come after it.
+- Everyone sees "Held" and every reason, with any side that lacked a writer or owed reviews. The reasons are as they were at the deadline, even once they've been put right. The lead gets a "Your turn" prompt.
+- A vote that closes by its deadline is dated at the deadline, even if the server was down then.
+- Between a deadline's coming and the server's acting on it, normally a moment, changes to that dispute are put off, and the page sends them again. So is disabling or enabling one of its writers.
+
+### Mail about disputes
+- Once a "Your turn" prompt has stood for ten minutes, its person is mailed within five more, once each time it appears. Prompts that appear together in a dispute share a mail. A changed number of summaries to review isn't a new prompt.
+- Someone's prompts appear when they join or are enabled again, but not when they turn mail back on. A prompt from before mail was added counts as appearing at the next change to its dispute or to anyone's account.
+- 24 hours before a deadline, everyone with a prompt in that dispute gets one reminder. A deadline that's set or moved closer than that has none.
+- When a dispute is settled or withdrawn, its writers and its lead are told so.
+- Mail starts on, and each person turns it off or on for themselves, on their account page.
+- Mail that can't be sent is tried again for three days, even after a restart, unless it's no longer true. That's when its prompt has gone, or for a reminder, when its deadline or all of the person's prompts have. It's written as it's sent, so it's up to date. A crash may repeat one.

@@ -72,6 +72,7 @@ src/whole_story.tests also plays long random stories, in two disputes at once, a
 - The lead may close a vote early, and picks in a tie, even at 0 to 0. So a lead can decide alone, and the result shows that.
 - A dispute whose lead has gone waits for an admin if every other lead has a side in it.
 - Nobody overrules a side that accepts no summary, and nobody joins after the lock.
+- A late change of side isn't refused as a late vote is. A held-up Switch or Leave goes through if the writer's side and words are again as its screen showed them, and a quick second press may be refused on a slow network. A side can be seen and put right until the lock.
 - A summary has at most 50 wordings, two people may share a name, and the app's own words are in English.
 - Votes are private, though the result can give some away, as follows.
 
