@@ -65,6 +65,7 @@ pub type Action =
   | review
   | vote
   | edit_proposal
+  | set_deadlines
   | open_review
   | open_vote
   | close_vote
@@ -145,7 +146,7 @@ fn wrong_time(action: Action, stage: Stage) -> Str? {
     (:break_tie, :tied) => none
     (:break_tie, _) => "There's no tie to break."
     (_, :tied) => "The vote has closed."
-    (:withdraw | :summarize, _) => none
+    (:withdraw | :set_deadlines | :summarize, _) => none
     (:review, :choosing) => "Reviews start when the lead locks the sides."
     (:review, _) => none
     (:open_vote, :choosing) => "The sides have to be locked first."

@@ -3,9 +3,11 @@ import calls { Edit }
 import unicode
 import server/backend { Tx, User }
 import ../share/proposal { Proposal, Side }
+import ../share/schedule { Schedule }
 import ../share/stage { Stage }
 import ./access
 import ./account
+import ./deadlines { Deadlines }
 import ./state { Dispute, State }
 import ./to_do { ToDo }
 
@@ -15,6 +17,7 @@ pub data Listed {
   lead: Text,
   posted_at: Moment,
   stage: Stage,
+  schedule: Schedule,
   headcounts: List<(Side, Int)>,
   to_do: List<ToDo>,
 }
@@ -27,17 +30,25 @@ export query list(user: User, db: State) -> List<Listed> {
     lead: account.name_of(db, dispute.lead_id),
     posted_at: dispute.posted_at,
     stage: dispute.stage,
+    schedule: dispute.deadlines.schedule(),
     headcounts: Side.all.map(side => (side, db.headcount(id, side))),
     to_do: to_do.list(db, user, id, dispute),
   })
 }
 
 // Returns the new dispute's id.
-export mutation post(user: User, edit db: State, edit tx: Tx, proposal: Proposal) -> Text {
+export mutation post(
+  user: User,
+  edit db: State,
+  edit tx: Tx,
+  proposal: Proposal,
+  schedule: Schedule = Schedule {},
+) -> Text {
   access.check_may_post(user)
   check_options_differ(proposal)
+  deadlines = Deadlines {}.changed_to(schedule, :choosing, tx.now)
   id = tx.new_id()
-  db.disputes.insert(id, Dispute { proposal, lead_id: user.id, posted_at: tx.now })
+  db.disputes.insert(id, Dispute { proposal, lead_id: user.id, posted_at: tx.now, deadlines })
   id
 }
 

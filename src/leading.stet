@@ -1,9 +1,10 @@
 // How a lead moves their dispute from one stage to the next.
-import calls { Seen }
+import calls { Edit, Seen }
 import server/backend { Tx, User }
 import server/members { Members }
 import ../share/locking
 import ../share/outcome { Outcome, TieBreak }
+import ../share/schedule { Schedule }
 import ../share/stage { Stage }
 import ./access
 import ./account
@@ -42,7 +43,7 @@ export mutation open_review(
     message: "Someone has just taken or left a side, or joined or left the room. Check who is in.",
   )
 
-  db.disputes.put(id, Dispute { ..dispute, stage: :reviewing })
+  db.disputes.put(id, dispute.moved_to(:reviewing))
 }
 
 export mutation open_vote(user: User, edit db: State, id: Text) {
@@ -50,7 +51,7 @@ export mutation open_vote(user: User, edit db: State, id: Text) {
   claim if succeeds { db.stage(id) == :voting }
 
   dispute = access.dispute(db, user, id, :open_vote)
-  db.disputes.put(id, Dispute { ..dispute, stage: :voting })
+  db.disputes.put(id, dispute.moved_to(:voting))
 }
 
 // The ids of the writers who have earned a ballot, and of those of them who have voted.
@@ -73,8 +74,7 @@ export mutation close_vote(user: User, edit db: State, edit tx: Tx, id: Text, se
   )
   tally = counting.tally(db, id)
   db.disputes.put(id, Dispute {
-    ..dispute,
-    stage: if tally.majority() is none { :tied } else { :settled },
+    ..dispute.moved_to(if tally.majority() is none { :tied } else { :settled }),
     outcome: Outcome { tally, closed_at: tx.now },
   })
 }
@@ -93,9 +93,23 @@ export mutation break_tie(user: User, edit db: State, id: Text, tie_break: TieBr
   })
 }
 
+export mutation set_deadlines(
+  user: User,
+  edit db: State,
+  edit tx: Tx,
+  id: Text,
+  change: Edit<Schedule>,
+) -> Schedule {
+  dispute = access.dispute(db, user, id, :set_deadlines)
+  entered = change.over(dispute.deadlines.schedule())
+  deadlines = dispute.deadlines.changed_to(entered, dispute.stage, tx.now)
+  db.disputes.put(id, Dispute { ..dispute, deadlines })
+  deadlines.schedule()
+}
+
 export mutation withdraw(user: User, edit db: State, id: Text) {
   dispute = access.dispute(db, user, id, :withdraw)
-  db.disputes.put(id, Dispute { ..dispute, stage: :withdrawn })
+  db.disputes.put(id, dispute.moved_to(:withdrawn))
 }
 
 // Whether the dispute is at this stage, and `user` is its lead and still has that role.

@@ -3,6 +3,7 @@ import server/backend { User }
 import ../share/outcome { Outcome }
 import ../share/press { Press }
 import ../share/proposal { Proposal, Prose, Side }
+import ../share/schedule { Schedule }
 import ../share/stage { Stage }
 import ./access { Action, Part, Verdict }
 import ./account
@@ -40,6 +41,7 @@ pub data Room {
   lead: Text,
   posted_at: Moment,
   stage: Stage,
+  schedule: Schedule,
   outcome: Outcome?,
   writers: List<Writer>,
   my_part: Part,
@@ -58,6 +60,7 @@ export query show(user: User, db: State, id: Text) -> Room {
     lead: account.name_of(db, dispute.lead_id),
     posted_at: dispute.posted_at,
     stage: dispute.stage,
+    schedule: dispute.deadlines.schedule(),
     outcome: dispute.outcome,
     writers: writers(db, user, id, dispute),
     my_part: access.part_in(db, user, id, dispute),

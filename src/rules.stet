@@ -2,12 +2,14 @@
 // runs them all. The mutations still refuse a call themselves, in words that suit whoever made it.
 import server/members { Members }
 import ../share/outcome { Outcome }
+import ../share/schedule { Timed }
 import ../share/wordings { max_wordings }
 import ./counting
+import ./deadlines { Deadlines }
 import ./roles { Role }
 import ./state { Dispute, Seat, State }
 
-pub data Change { before: read State, after: read State, user_id: Str, role: Int }
+pub data Change { before: read State, after: read State, user_id: Str, role: Int, now: Moment }
 
 // A name signs all that its owner has written, so once they've joined, only an admin changes it.
 // Until then it's up to the leads, who invite people and withdraw invitations.
@@ -52,6 +54,43 @@ pub fn Change.stages_are_in_order(self) -> Bool {
 pub fn Change.options_hold_still(self) -> Bool {
   @after.disputes.all_changes(@before.disputes, (id, earlier, later) => {
     earlier is none or later?.proposal == earlier?.proposal or @before.stances.count_under(id) == 0
+  })
+}
+
+// ## Deadlines
+
+// Nobody is given less than an hour's notice, or a deadline that can't be met in its turn.
+pub fn Change.deadlines_are_fair(self) -> Bool {
+  @after.disputes.all_changes(@before.disputes, (_, earlier, later) => {
+    dispute = later else return false
+    Timed.all.all(timed => {
+      at = dispute.deadlines.of(timed) else return true
+      if earlier?.deadlines.of(timed) == at { return true }
+      at >= @now + 1h and not timed.has_ended(dispute.stage) and is_in_order(dispute.deadlines)
+    })
+  })
+}
+
+fn is_in_order(deadlines: Deadlines) -> Bool {
+  Deadlines { sides, reviewing, voting } = deadlines
+  is_before(sides, reviewing) and is_before(reviewing, voting) and is_before(sides, voting)
+}
+
+fn is_before(one: Moment?, other: Moment?) -> Bool {
+  (some(first), some(second)) = (one, other) else return true
+  first < second
+}
+
+// A move takes away the deadlines of the stages that it ends, and no others.
+pub fn Change.deadlines_end_with_stages(self) -> Bool {
+  @after.disputes.all_changes(@before.disputes, (_, earlier, later) => {
+    (some(previous), some(dispute)) = (earlier, later) else return true
+    if previous.stage is :tied or dispute.stage == previous.stage { return true }
+    dispute.deadlines == match dispute.stage {
+      :choosing | :reviewing => Deadlines { ..previous.deadlines, sides: none }
+      :voting => Deadlines { voting: previous.deadlines.voting }
+      :tied | :settled | :withdrawn => Deadlines {}
+    }
   })
 }
 

@@ -421,3 +421,42 @@ test "whoever breaks a tie changes nothing else" {
     expect not allows(before, "lena", db => db.disputes.put("d", wrong))
   }
 }
+
+// The rules' tests all run at hour 0.
+fn hour(number: Int) -> Moment { Moment.epoch() + 1h * number }
+
+fn timed(stage: Stage, deadlines: Deadlines) -> Dispute { Dispute { ..at_stage(stage), deadlines } }
+
+// Returns whether this user may turn one dispute into the other.
+fn may_change(user_id: Str, earlier: Dispute, later: Dispute) -> Bool {
+  var before = sample()
+  before.disputes.put("d", earlier)
+  allows(before, user_id, db => db.disputes.put("d", later))
+}
+
+test "only its lead sets a deadline, an hour or more away, in order, and before its stage ends" {
+  fair = Deadlines { sides: hour(1), voting: hour(2) }
+  id = each("lena", "marek", "admin", "ania", "")
+  expect may_change(id, at_stage(:choosing), timed(:choosing, fair)) == (id == "lena")
+  expect not may_change(id, at_stage(:reviewing), timed(:reviewing, fair))
+  for unfair in [
+    Deadlines { sides: hour(1) - 1ms },
+    Deadlines { ..fair, reviewing: hour(1) },
+    Deadlines { ..fair, reviewing: hour(2) },
+    Deadlines { ..fair, sides: hour(3) },
+  ] {
+    expect not may_change(id, timed(:choosing, fair), timed(:choosing, unfair))
+    expect not allows(sample(), id, db => db.disputes.put("new", timed(:choosing, unfair)))
+  }
+}
+
+test "a move ends only the deadlines of the stages that it ends" {
+  all = Deadlines { sides: hour(1), reviewing: hour(2), voting: hour(3) }
+  later = Deadlines { ..all, sides: none }
+  left = each(all, later, Deadlines { voting: hour(3) }, Deadlines {})
+  expect may_change("lena", timed(:choosing, all), timed(:reviewing, left)) == (left == later)
+  expect may_change("lena", timed(:reviewing, later), timed(:voting, left))
+    == (left == Deadlines { voting: hour(3) })
+  expect may_change("lena", timed(:choosing, all), timed(:withdrawn, left))
+    == (left == Deadlines {})
+}

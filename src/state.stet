@@ -9,6 +9,7 @@ import ../share/press { Press }
 import ../share/proposal { Proposal, Prose, Side }
 import ../share/stage { Stage }
 import ../share/wordings { max_wordings }
+import ./deadlines { Deadlines }
 import ./roles { Role }
 import ./rules
 import ./summary { Summary }
@@ -22,7 +23,12 @@ pub data Dispute {
   lead_id: Text,
   posted_at: Moment,
   stage: Stage = :choosing,
-  outcome: Outcome? = none,  // It's there once the vote has closed.
+  outcome: Outcome? = none,             // It's there once the vote has closed.
+  deadlines: Deadlines = Deadlines {},  // Each goes when its stage ends.
+}
+
+pub fn Dispute.moved_to(self, stage: Stage) -> Dispute {
+  Dispute { ..self, stage, deadlines: @deadlines.left_at(stage) }
 }
 
 // The side that a writer starts on, and why. Their opponents' summaries are of these arguments.
@@ -70,7 +76,7 @@ pub State is saved_state.Stored {
     // A new table won't compile until it's listed here, as a reminder to give it rules.
     State { names: _, disputes: _, stances: _, summaries: _, ballots: _ } = after
     user_id = copy tx.user_id
-    change = rules.Change { before, after, user_id, role: tx.role }
+    change = rules.Change { before, after, user_id, role: tx.role, now: tx.now }
     kept_names = tx.keeps_rule(
       "only an admin renames someone who has joined",
       change.names_are_protected(tx.members),
@@ -86,6 +92,12 @@ pub State is saved_state.Stored {
     proved require kept_order
     kept_options = tx.keeps_rule("options don't change under a writer", change.options_hold_still())
     proved require kept_options
+
+    kept_notice = tx.keeps_rule("deadlines are fair", change.deadlines_are_fair())
+    proved require kept_notice
+    kept_deadlines =
+      tx.keeps_rule("a deadline ends with its stage", change.deadlines_end_with_stages())
+    proved require kept_deadlines
 
     kept_own_sides = tx.keeps_rule("nobody takes a side for another", change.sides_are_own())
     proved require kept_own_sides

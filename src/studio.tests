@@ -1,10 +1,13 @@
 // The people and the dispute that the scenes share.
 import calls { Edit, ExportCall, Seen }
 import test_tabs { BrowserTab }
+import time
+import zone { LocalTime }
 import server/scenarios { TestClient }
 import ../share/outcome { Outcome, TieBreak }
 import ../share/press { Press }
 import ../share/proposal { PlotOption, Proposal, Prose, Side }
+import ../share/schedule { Schedule }
 import ./account { joined, signed_in }
 import ./ballots
 import ./disputes
@@ -28,9 +31,9 @@ pub fn companion() -> Proposal {
 pub data Actor { name: Text, client: TestClient, id: Text }
 
 // Returns Lena, who has just posted the dispute.
-pub fn posted() -> Actor {
+pub fn posted(schedule: Schedule = Schedule {}) -> Actor {
   (client, _) = invited("Lena", :lead)
-  Actor { name: "Lena", id: client.send(Server.disputes.post(companion())), client }
+  Actor { name: "Lena", id: client.send(Server.disputes.post(companion(), schedule)), client }
 }
 
 // Returns a new writer who has no side.
@@ -148,6 +151,22 @@ pub fn Actor.break_tie(self, side: Side) {
 
 pub fn Actor.withdraw(self) { @client.send(Server.leading.withdraw(@id)) }
 
+pub fn Actor.scheduling(self, schedule: Schedule) -> ExportCall<Schedule> {
+  Server.leading.set_deadlines(@id, Edit.of(@room().schedule, schedule))
+}
+
+pub fn Actor.schedule(self, schedule: Schedule) { _ = @client.send(@scheduling(schedule)) }
+
+// A Polish time in 2027. A scene starts just after 10:00 on 1 March.
+pub fn march(day: Int, clock: Str) -> LocalTime { in_2027(3, day, clock) }
+
+pub fn in_2027(month: Int, day: Int, clock: Str) -> LocalTime {
+  LocalTime {
+    date: time.Date.of(2027, month, day) else panic("there's no such day"),
+    time: time.TimeOfDay.parse(clock) else panic("there's no such time"),
+  }
+}
+
 pub fn Actor.outcome(self) -> Outcome { @room().outcome else panic("the vote hasn't closed") }
 
 pub data Studio { lena: Actor, ania: Actor, adam: Actor, bartek: Actor, basia: Actor }
@@ -189,5 +208,6 @@ pub fn try_edits(client: TestClient, id: Str) {
   _ = client.post_call(Server.stances.argue(id, :b, Edit.of("", "Stakes.")))
   _ = client.post_call(Server.summaries.write(id, :b, Seen.of(false), Edit.of("", "Words.")))
   _ = client.post_call(Server.stances.leave(id, Seen.of(none)))
+  _ = client.post_call(Server.leading.set_deadlines(id, Edit.of(Schedule {}, Schedule {})))
   _ = client.post_call(Server.people.rename("missing", Edit.of("Ewa", "Iga")))
 }
