@@ -1,6 +1,7 @@
 // Who may see and do what. Queries and mutations get their rows from these functions, and don't
 // test the user themselves.
 import calls
+import error
 import server/backend { User }
 import server/members { Member, Members }
 import server/private_rows
@@ -73,7 +74,8 @@ pub type Action =
   | withdraw
 
 // Returns the dispute if `user` may do `action` in it now. Otherwise the page shows why not.
-pub fn dispute(db: State, user: User, id: Str, action: Action) -> Dispute {
+pub fn dispute(db: State, user: User, id: Str, action: Action, now: Moment) -> Dispute {
+  check_not_overdue(db, id, now)
   saved = dispute_to_read(db, user, id)
   has_ballot = db.has_earned_ballot(id, user.id)
   if refusal(db, user, id, saved, action, has_ballot) is some(reason) {
@@ -81,6 +83,14 @@ pub fn dispute(db: State, user: User, id: Str, action: Action) -> Dispute {
   }
 
   saved
+}
+
+// What a call may do after a deadline depends on what that deadline does, so it has to come second.
+// The page sends it again by itself after this error, as it wouldn't after `calls.unreachable`.
+pub fn check_not_overdue(db: State, id: Str, now: Moment) {
+  if db.is_overdue(id, now) {
+    fail error.with_retry_after(error.unavailable("a deadline has just come"), 1s)
+  }
 }
 
 // The page draws its buttons from this, so it offers only what the server would allow. Locking the
@@ -188,8 +198,8 @@ pub fn summary_to_read(db: State, user: User, id: Str, saved: Dispute, writer_id
   if may_read { db.summaries.get((id, writer_id)) } else { none }
 }
 
-pub fn summary_to_review(db: State, user: User, id: Str, writer_id: Str) -> Summary {
-  _ = dispute(db, user, id, :review)
+pub fn summary_to_review(db: State, user: User, id: Str, writer_id: Str, now: Moment) -> Summary {
+  _ = dispute(db, user, id, :review, now)
   if not db.are_opponents(id, writer_id, user.id) {
     fail calls.forbidden("Only someone who started on the opposite side can review this summary.")
   }

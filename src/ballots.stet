@@ -1,6 +1,6 @@
 // Casting a ballot.
 import calls { Seen }
-import server/backend { User }
+import server/backend { Tx, User }
 import server/private_rows { Private }
 import ../share/press { Press }
 import ../share/proposal { Side }
@@ -12,6 +12,7 @@ import ./state { Ballot, State }
 export mutation cast(
   user: User,
   edit db: State,
+  edit tx: Tx,
   id: Text,
   shown: Seen<Press?>,
   press: Press,
@@ -26,6 +27,7 @@ export mutation cast(
   claim succeeds
     == (old db.disputes.row(id) is some(dispute)
       and dispute.stage is :voting
+      and not dispute.deadlines.are_overdue(tx.now)
       and dispute.lead_id != user.id
       and (old db).has_earned_ballot(id, user.id)
       and is_informed)
@@ -35,7 +37,7 @@ export mutation cast(
   claim identical(db, State { ..old db, ballots: db.ballots })
   claim db.ballots.differs_only_at(old db.ballots, (id, user.id))
 
-  _ = access.dispute(db, user, id, :vote)
+  _ = access.dispute(db, user, id, :vote, tx.now)
   latest = access.own_ballot(db, user, id)?.press
 
   // A screen knows of its own earlier presses, even before they've been answered.

@@ -18,6 +18,19 @@ pub fn Deadlines.of(self, timed: Timed) -> Moment? {
   }
 }
 
+pub fn Deadlines.next(self) -> (Timed, Moment)? {
+  if @sides is some(at) { return (:sides, at) }
+  if @reviewing is some(at) { return (:reviewing, at) }
+  (:voting, try @voting)
+}
+
+// Whether one of these has come. It then goes as soon as timekeeper.stet has acted on it.
+pub fn Deadlines.are_overdue(self, now: Moment) -> Bool {
+  (@sides is some(lock) and lock <= now)
+    or (@reviewing is some(opening) and opening <= now)
+    or (@voting is some(close) and close <= now)
+}
+
 // Those that still stand once a dispute is at this stage.
 pub fn Deadlines.left_at(self, stage: Stage) -> Deadlines {
   Deadlines {

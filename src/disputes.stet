@@ -52,8 +52,14 @@ export mutation post(
   id
 }
 
-export mutation update(user: User, edit db: State, id: Text, change: Edit<Proposal>) -> Proposal {
-  dispute = access.dispute(db, user, id, :edit_proposal)
+export mutation update(
+  user: User,
+  edit db: State,
+  edit tx: Tx,
+  id: Text,
+  change: Edit<Proposal>,
+) -> Proposal {
+  dispute = access.dispute(db, user, id, :edit_proposal, tx.now)
   proposal = change.over(dispute.proposal)
   check_options_differ(proposal)
   db.disputes.put(id, Dispute { ..dispute, proposal })

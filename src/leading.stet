@@ -35,7 +35,7 @@ export mutation open_review(
   id: Text,
   left_out: Seen<List<Undecided>>,
 ) {
-  dispute = access.dispute(db, user, id, :open_review)
+  dispute = access.dispute(db, user, id, :open_review, tx.now)
   refusal = locking.refusal(dispute.proposal, side => db.has_enabled_writer(tx.members, id, side))
   if refusal is some(reason) { fail calls.forbidden(reason) }
   left_out.check_unchanged(
@@ -46,11 +46,11 @@ export mutation open_review(
   db.disputes.put(id, dispute.moved_to(:reviewing))
 }
 
-export mutation open_vote(user: User, edit db: State, id: Text) {
-  claim succeeds == leads_at(old db, user, id, :reviewing)
+export mutation open_vote(user: User, edit db: State, edit tx: Tx, id: Text) {
+  claim succeeds == leads_at(old db, user, id, :reviewing, tx.now)
   claim if succeeds { db.stage(id) == :voting }
 
-  dispute = access.dispute(db, user, id, :open_vote)
+  dispute = access.dispute(db, user, id, :open_vote, tx.now)
   db.disputes.put(id, dispute.moved_to(:voting))
 }
 
@@ -64,27 +64,24 @@ fn turnout(db: State, id: Str) -> Turnout {
 
 // `seen` is the turnout that the lead was shown, so they don't cut off a ballot unawares.
 export mutation close_vote(user: User, edit db: State, edit tx: Tx, id: Text, seen: Seen<Turnout>) {
-  claim succeeds == (leads_at(old db, user, id, :voting) and seen.value == turnout(old db, id))
+  claim succeeds
+    == (leads_at(old db, user, id, :voting, tx.now) and seen.value == turnout(old db, id))
   claim if succeeds { db.stage(id) is some(:tied | :settled) }
 
-  dispute = access.dispute(db, user, id, :close_vote)
+  dispute = access.dispute(db, user, id, :close_vote, tx.now)
   seen.check_unchanged(
     turnout(db, id),
     message: "The turnout has just changed. Check it, and try again.",
   )
-  tally = counting.tally(db, id)
-  db.disputes.put(id, Dispute {
-    ..dispute.moved_to(if tally.majority() is none { :tied } else { :settled }),
-    outcome: Outcome { tally, closed_at: tx.now },
-  })
+  db.disputes.put(id, dispute.closed(counting.tally(db, id), tx.now))
 }
 
-export mutation break_tie(user: User, edit db: State, id: Text, tie_break: TieBreak) {
-  claim succeeds == leads_at(old db, user, id, :tied)
+export mutation break_tie(user: User, edit db: State, edit tx: Tx, id: Text, tie_break: TieBreak) {
+  claim succeeds == leads_at(old db, user, id, :tied, tx.now)
   claim if succeeds { db.stage(id) == :settled }
   claim if succeeds { db.disputes.row(id)?.outcome?.tie_break == tie_break }
 
-  dispute = access.dispute(db, user, id, :break_tie)
+  dispute = access.dispute(db, user, id, :break_tie, tx.now)
   tied = dispute.outcome else panic("a tied dispute has been counted")
   db.disputes.put(id, Dispute {
     ..dispute,
@@ -93,6 +90,7 @@ export mutation break_tie(user: User, edit db: State, id: Text, tie_break: TieBr
   })
 }
 
+// A held dispute has no deadlines, so any that it's given is new, and ends the hold.
 export mutation set_deadlines(
   user: User,
   edit db: State,
@@ -100,22 +98,25 @@ export mutation set_deadlines(
   id: Text,
   change: Edit<Schedule>,
 ) -> Schedule {
-  dispute = access.dispute(db, user, id, :set_deadlines)
+  dispute = access.dispute(db, user, id, :set_deadlines, tx.now)
   entered = change.over(dispute.deadlines.schedule())
   deadlines = dispute.deadlines.changed_to(entered, dispute.stage, tx.now)
-  db.disputes.put(id, Dispute { ..dispute, deadlines })
+  hold = if deadlines.next() is none { dispute.hold } else { none }
+  db.disputes.put(id, Dispute { ..dispute, deadlines, hold })
   deadlines.schedule()
 }
 
-export mutation withdraw(user: User, edit db: State, id: Text) {
-  dispute = access.dispute(db, user, id, :withdraw)
+export mutation withdraw(user: User, edit db: State, edit tx: Tx, id: Text) {
+  dispute = access.dispute(db, user, id, :withdraw, tx.now)
   db.disputes.put(id, dispute.moved_to(:withdrawn))
 }
 
-// Whether the dispute is at this stage, and `user` is its lead and still has that role.
-spec fn leads_at(db: State, user: User, id: Str, stage: Stage) -> Bool {
+// Whether the dispute is at this stage with no deadline to act on first, and `user` is its lead and
+// still has that role.
+spec fn leads_at(db: State, user: User, id: Str, stage: Stage, now: Moment) -> Bool {
   db.disputes.row(id) is some(dispute)
     and dispute.stage == stage
+    and not dispute.deadlines.are_overdue(now)
     and dispute.lead_id == user.id
     and user.role >= Role.lead.rank()
 }

@@ -21,6 +21,7 @@ import ./people
 import ./privacy
 import ./routes
 import ./state { database }
+import ./timekeeper
 
 // A ballot is read only for its own voter, and by the count.
 claim never uses private_rows.read_as except [access.own_ballot, counting.tally]
@@ -29,7 +30,7 @@ claim never uses private_rows.read_as except [access.own_ballot, counting.tally]
 claim never uses private_rows.Private.new except [ballots.cast]
 
 // No query can show a running count, since ballots are counted only as a vote closes.
-claim never uses counting.tally except [leading.close_vote, state.State.rules]
+claim never uses counting.tally except [leading.close_vote, timekeeper.act, state.State.rules]
 
 // One call disables and enables people, and it claims that only an admin does.
 claim never uses members.disable except [people.set_disabled]

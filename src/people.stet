@@ -7,6 +7,7 @@ import calls { Edit }
 import server/backend { After, Staff, Tx }
 import server/members
 import server/password_reset
+import ./access
 import ./account
 import ./account { UserName }
 import ./account_mail
@@ -98,7 +99,7 @@ export mutation set_role(staff: Staff, edit _db: State, edit tx: Tx, id: Text, r
 // For someone who has left. They're signed out and can't sign in, and their rows stay.
 export mutation set_disabled(
   staff: Staff,
-  edit _db: State,
+  edit db: State,
   edit tx: Tx,
   id: Text,
   is_disabled: Bool,
@@ -107,6 +108,12 @@ export mutation set_disabled(
   claim if succeeds { staff.role >= Role.admin.rank() }
 
   roles.check_at_least(staff.role, :admin)
+
+  // Whether sides lock depends on who was disabled at their deadline.
+  for dispute_id in db.disputes.all_by(it => it.next_deadline.index).through(tx.now).keys() {
+    if db.stances.has((dispute_id, id)) { access.check_not_overdue(db, dispute_id, tx.now) }
+  }
+
   if is_disabled {
     members.disable(edit tx, id, members.as_staff(staff), database)
   } else {

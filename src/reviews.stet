@@ -17,7 +17,7 @@ export mutation accept(
   seen: Seen<Reading>,
 ) {
   // The rules would all hold if every review were refused, so this says just when one is.
-  claim succeeds == is_open_to_review(old db, user.id, id, writer_id, seen.value)
+  claim succeeds == is_open_to_review(old db, user.id, id, writer_id, seen.value, tx.now)
 
   // What's accepted is exactly what the reviewer read, and it earns its writer a ballot.
   claim if succeeds {
@@ -26,7 +26,7 @@ export mutation accept(
       and db.has_earned_ballot(id, writer_id)
   }
 
-  var summary = as_read(db, user, id, writer_id, seen, :accept)
+  var summary = as_read(db, user, id, writer_id, seen, :accept, tx.now)
   summary.current.acceptance = Acceptance { reviewer_id: user.id, at: tx.now }
   db.summaries.put((id, writer_id), summary)
 }
@@ -43,7 +43,7 @@ export mutation send_back(
   spec notes = old db.summaries.row((id, writer_id))?.current.returns
   spec has_returned = notes is some(earlier) and earlier.any(it => it.reviewer_id == user.id)
   claim succeeds
-    == (is_open_to_review(old db, user.id, id, writer_id, seen.value) and not has_returned)
+    == (is_open_to_review(old db, user.id, id, writer_id, seen.value, tx.now) and not has_returned)
 
   // The note is saved as it was written, on the very wording that the reviewer read.
   claim if succeeds {
@@ -56,7 +56,7 @@ export mutation send_back(
   claim identical(db, State { ..old db, summaries: db.summaries })
   claim db.summaries.differs_only_at(old db.summaries, (id, writer_id))
 
-  var summary = as_read(db, user, id, writer_id, seen, :send_back)
+  var summary = as_read(db, user, id, writer_id, seen, :send_back, tx.now)
   summary.current.returns.push(Return { reviewer_id: user.id, note, at: tx.now })
   db.summaries.put((id, writer_id), summary)
 }
@@ -68,9 +68,11 @@ spec fn is_open_to_review(
   id: Str,
   writer_id: Str,
   reading: Reading,
+  now: Moment,
 ) -> Bool {
   db.disputes.row(id) is some(dispute)
     and dispute.stage is :reviewing | :voting
+    and not dispute.deadlines.are_overdue(now)
     and dispute.lead_id != reviewer_id
     and db.stances.row((id, writer_id)) is some(writer)
     and db.stances.row((id, reviewer_id)) is some(reviewer)
@@ -92,8 +94,9 @@ fn as_read(
   writer_id: Str,
   seen: Seen<Reading>,
   verdict: Verdict,
+  now: Moment,
 ) -> Summary {
-  saved = access.summary_to_review(db, user, id, writer_id)
+  saved = access.summary_to_review(db, user, id, writer_id, now)
   seen.check_unchanged(
     Reading { number: saved.current_number(), text: saved.current.text },
     message: "This summary has been reworded since you read it. Read the new wording first.",

@@ -1,5 +1,6 @@
 // One dispute, as the person who asks may see it.
 import server/backend { User }
+import ../share/hold { Hold }
 import ../share/outcome { Outcome }
 import ../share/press { Press }
 import ../share/proposal { Proposal, Prose, Side }
@@ -42,6 +43,7 @@ pub data Room {
   posted_at: Moment,
   stage: Stage,
   schedule: Schedule,
+  hold: Hold?,
   outcome: Outcome?,
   writers: List<Writer>,
   my_part: Part,
@@ -61,6 +63,7 @@ export query show(user: User, db: State, id: Text) -> Room {
     posted_at: dispute.posted_at,
     stage: dispute.stage,
     schedule: dispute.deadlines.schedule(),
+    hold: dispute.hold,
     outcome: dispute.outcome,
     writers: writers(db, user, id, dispute),
     my_part: access.part_in(db, user, id, dispute),

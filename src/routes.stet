@@ -15,6 +15,7 @@ import ./stances
 import ./state { database }
 import ./summaries
 import ./takeover
+import ./timekeeper
 
 // To keep one user from filling the server, add `calls_per_tenant` (`stet doc OVERLOAD`).
 pub fn config() -> http.Config {
@@ -38,6 +39,7 @@ pub fn add(edit router: backend.Router) {
   summaries.add_routes(edit router)
   takeover.add_routes(edit router)
   backend.add_sign_out(edit router, database)
+  router.background(() => timekeeper.run())
   router.background(() => account_mail.send_codes(database))
   router.background(() => account_mail.send_links(database))
 }

@@ -23,10 +23,15 @@ pub fn Change.names_are_protected(self, accounts: Members) -> Bool {
 
 // ## Disputes
 
-// A lead who takes a dispute over changes nothing else in it as they do.
-pub fn Change.is_by_lead(self) -> Bool {
+// Once a deadline has come, the next change is that deadline's. Any other is the lead's, and one
+// who takes a dispute over changes nothing else in it as they do.
+pub fn Change.is_by_lead_or_deadline(self) -> Bool {
   @after.disputes.all_changes(@before.disputes, (_, earlier, later) => {
     dispute = later else return false
+    if earlier is some(overdue) and @has_come(overdue.deadlines) {
+      return @is_by_deadline(overdue, dispute)
+    }
+
     if dispute.lead_id != @user_id or @role < Role.lead.rank() { return false }
     previous = earlier else return true
     previous.lead_id == @user_id or dispute == Dispute { ..previous, lead_id: @user_id }
@@ -79,6 +84,55 @@ fn is_in_order(deadlines: Deadlines) -> Bool {
 fn is_before(one: Moment?, other: Moment?) -> Bool {
   (some(first), some(second)) = (one, other) else return true
   first < second
+}
+
+fn Change.has_come(self, deadlines: Deadlines) -> Bool {
+  @is_past(deadlines.sides) or @is_past(deadlines.reviewing) or @is_past(deadlines.voting)
+}
+
+fn Change.is_past(self, deadline: Moment?) -> Bool { deadline is some(at) and at <= @now }
+
+// A deadline holds its dispute, or else ends its own stage, and a vote then closes as of that time.
+fn Change.is_by_deadline(self, overdue: Dispute, later: Dispute) -> Bool {
+  if later.hold is some(hold) {
+    return @is_past(overdue.deadlines.of(hold.deadline))
+      and later == Dispute { ..overdue, deadlines: Deadlines {}, hold }
+  }
+
+  Dispute { stage, deadlines, outcome, .. } = later
+  later == Dispute { ..overdue, stage, deadlines, outcome, hold: none }
+    and match (overdue.stage, stage) {
+      (:choosing, :reviewing) => @is_past(overdue.deadlines.sides)
+      (:reviewing, :voting) => @is_past(overdue.deadlines.reviewing)
+      (:voting, :tied | :settled) =>
+        @is_past(overdue.deadlines.voting) and outcome?.closed_at == overdue.deadlines.voting
+      else => false
+    }
+}
+
+// Sides, summaries and ballots are all that a lock or a count goes by, so they hold still from the
+// moment that a deadline comes until it has been acted on, however long that takes.
+pub fn Change.nothing_is_late(self) -> Bool {
+  @after.stances.all_changes(@before.stances, (seat, _, _) => @is_in_time(seat.0))
+    and @after.summaries.all_changes(@before.summaries, (seat, _, _) => @is_in_time(seat.0))
+    and @after.ballots.all_changes(@before.ballots, (seat, _, _) => @is_in_time(seat.0))
+}
+
+fn Change.is_in_time(self, id: Str) -> Bool {
+  dispute = @before.disputes.get(id) else return true
+  not @has_come(dispute.deadlines)
+}
+
+// Only a deadline begins a hold. It ends just when the dispute is moved, or given a new deadline.
+pub fn Change.holds_last(self) -> Bool {
+  @after.disputes.all_changes(@before.disputes, (_, earlier, later) => {
+    dispute = later else return false
+    previous = earlier else return dispute.hold is none
+    if previous.stage is :tied or @has_come(previous.deadlines) { return true }
+    is_moved = dispute.stage != previous.stage
+    has_new_deadline = dispute.deadlines != previous.deadlines and dispute.deadlines != Deadlines {}
+    dispute.hold == if is_moved or has_new_deadline { none } else { previous.hold }
+  })
 }
 
 // A move takes away the deadlines of the stages that it ends, and no others.

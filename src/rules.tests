@@ -3,6 +3,7 @@
 import system
 import server/private_rows { Private }
 import server/saved_state { Tx }
+import ../share/hold { Hold }
 import ../share/outcome { Camp, Outcome, Tally, TieBreak }
 import ../share/proposal { Side }
 import ../share/stage { Stage }
@@ -459,4 +460,73 @@ test "a move ends only the deadlines of the stages that it ends" {
     == (left == Deadlines { voting: hour(3) })
   expect may_change("lena", timed(:choosing, all), timed(:withdrawn, left))
     == (left == Deadlines {})
+}
+
+fn held(stage: Stage, deadline: Timed) -> Dispute {
+  Dispute { ..at_stage(stage), hold: Hold { deadline, reasons: [:stage_not_reached] } }
+}
+
+test "with no lead, a dispute is moved on or held only by a deadline that has come" {
+  at = hour(0) + each(0ms, 1ms)
+  earlier = timed(:choosing, Deadlines { sides: at, voting: hour(5) })
+  locked = timed(:reviewing, Deadlines { voting: hour(5) })
+  for later in [locked, held(:choosing, :sides)] {
+    expect may_change("", earlier, later) == (at == hour(0))
+  }
+
+  expect not may_change("", earlier, held(:choosing, :voting))
+  expect not may_change("", timed(:choosing, Deadlines { reviewing: at }), at_stage(:reviewing))
+  expect not may_change("", timed(:reviewing, Deadlines { voting: at }), at_stage(:voting))
+}
+
+test "once a deadline has come, not even the lead does anything else first" {
+  earlier = timed(:choosing, Deadlines { sides: hour(0), voting: hour(5) })
+  for later in [
+    at_stage(:choosing),
+    at_stage(:withdrawn),
+    timed(:choosing, Deadlines { sides: hour(2), voting: hour(5) }),
+    Dispute { ..earlier, lead_id: "marek" },
+    Dispute { ..held(:choosing, :sides), deadlines: Deadlines { voting: hour(5) } },
+    Dispute { ..timed(:reviewing, Deadlines { voting: hour(5) }), posted_at: hour(1) },
+  ] {
+    expect not may_change(each("lena", "marek", ""), earlier, later)
+  }
+}
+
+test "a vote that closes by its deadline is dated at that" {
+  at = each(hour(0), hour(-1))
+  expect may_change("", timed(:voting, Deadlines { voting: at }), closed(:tied, 0))
+    == (at == hour(0))
+}
+
+test "no side, summary or ballot changes at or after a deadline" {
+  at = hour(0) + each(-1h, 0ms, 1ms)
+  var choosing = sample(), voting = sample(), unreviewed = sample()
+  choosing.disputes.put("d", timed(:choosing, Deadlines { sides: at }))
+  unreviewed.disputes.put("d", timed(:voting, Deadlines { voting: at }))
+  voting.disputes.put("d", timed(:voting, Deadlines { voting: at }))
+  voting.summaries.put(("d", "ania"), accepted("bartek"))
+  expect [
+    allows(choosing, "ewa", db => db.stances.put(("d", "ewa"), Stance { side: :b })),
+    allows(unreviewed, "bartek", db => db.summaries.put(("d", "ania"), accepted("bartek"))),
+    allows(voting, "ania", db => db.ballots.put(("d", "ania"), Private("ania", Ballot {
+      vote: :a,
+    }))),
+  ].all(is_allowed => is_allowed == (at > hour(0)))
+}
+
+test "only a deadline begins a hold, and only a move or a new deadline ends it" {
+  earlier = held(:choosing, :sides)
+  expect not may_change("lena", at_stage(:choosing), earlier)
+  expect not allows(sample(), "lena", db => db.disputes.put("new", earlier))
+  expect not may_change("lena", earlier, at_stage(:choosing))
+  expect not may_change("lena", earlier, held(:choosing, :voting))
+  for later in [
+    at_stage(:reviewing),
+    at_stage(:withdrawn),
+    timed(:choosing, Deadlines { voting: hour(1) }),
+  ] {
+    expect may_change("lena", earlier, later)
+    expect not may_change("lena", earlier, Dispute { ..later, hold: earlier.hold })
+  }
 }

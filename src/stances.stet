@@ -1,6 +1,6 @@
 // Taking a side, arguing for it, and leaving it.
 import calls { Edit, Seen }
-import server/backend { User }
+import server/backend { Tx, User }
 import ../share/proposal { Proposal, Prose, Side }
 import ./access
 import ./state { Seat, Stance, State }
@@ -13,6 +13,7 @@ pub data Stake { side: Side, argument: Text, summary: Text? }
 export mutation take_side(
   user: User,
   edit db: State,
+  edit tx: Tx,
   id: Text,
   seen: Seen<Proposal>,
   stake: Seen<Stake?>,
@@ -20,17 +21,17 @@ export mutation take_side(
 ) {
   claim is_as_shown(old db, (id, user.id), stake.value) or identical(db, old db)
 
-  dispute = access.dispute(db, user, id, :take_side)
+  dispute = access.dispute(db, user, id, :take_side, tx.now)
   seen.check_unchanged(dispute.proposal)
   if db.starting_side(id, user.id) == side { return }
   give_up(edit db, (id, user.id), stake)
   db.stances.put((id, user.id), Stance { side })
 }
 
-export mutation leave(user: User, edit db: State, id: Text, stake: Seen<Stake?>) {
+export mutation leave(user: User, edit db: State, edit tx: Tx, id: Text, stake: Seen<Stake?>) {
   claim is_as_shown(old db, (id, user.id), stake.value) or identical(db, old db)
 
-  _ = access.dispute(db, user, id, :take_side)
+  _ = access.dispute(db, user, id, :take_side, tx.now)
   give_up(edit db, (id, user.id), stake)
 }
 
@@ -58,11 +59,12 @@ spec fn is_as_shown(db: State, seat: Seat, shown: Stake?) -> Bool {
 export mutation argue(
   user: User,
   edit db: State,
+  edit tx: Tx,
   id: Text,
   side: Side,
   change: Edit<Prose>,
 ) -> Prose {
-  _ = access.dispute(db, user, id, :argue)
+  _ = access.dispute(db, user, id, :argue, tx.now)
   argument = change.over(own_stance(db, user, id, side).argument)
   db.stances.put((id, user.id), Stance { side, argument })
   argument

@@ -4,7 +4,8 @@ import server/members { Members }
 import server/private_rows { Private }
 import server/saved_state
 import server/store
-import ../share/outcome { Outcome }
+import ../share/hold { Hold }
+import ../share/outcome { Outcome, Tally }
 import ../share/press { Press }
 import ../share/proposal { Proposal, Prose, Side }
 import ../share/stage { Stage }
@@ -25,10 +26,24 @@ pub data Dispute {
   stage: Stage = :choosing,
   outcome: Outcome? = none,             // It's there once the vote has closed.
   deadlines: Deadlines = Deadlines {},  // Each goes when its stage ends.
+  hold: Hold? = none,
 }
 
 pub fn Dispute.moved_to(self, stage: Stage) -> Dispute {
-  Dispute { ..self, stage, deadlines: @deadlines.left_at(stage) }
+  Dispute { ..self, stage, deadlines: @deadlines.left_at(stage), hold: none }
+}
+
+pub fn Dispute.closed(self, tally: Tally, closed_at: Moment) -> Dispute {
+  stage: Stage = if tally.majority() is none { :tied } else { :settled }
+  Dispute { ..@moved_to(stage), outcome: Outcome { tally, closed_at } }
+}
+
+pub data DisputeIndexes { next_deadline: store.Due }
+
+pub DisputeIndexes is store.Indexes<Text, Dispute> {
+  fn add_keys(edit self, _id: Text, dispute: Dispute) {
+    if dispute.deadlines.next() is some((_, at)) { @next_deadline.add(at) }
+  }
 }
 
 // The side that a writer starts on, and why. Their opponents' summaries are of these arguments.
@@ -44,7 +59,8 @@ pub type Seat = (Text, Text)
 pub type State {
   // By user id. Show these to others, and not email addresses.
   pub names: store.Table<Text, UserName> = store.Table(),
-  pub disputes: store.Table<Text, Dispute> = store.Table(),  // by id
+  // by id
+  pub disputes: store.Table<Text, Dispute, store.InMemory, DisputeIndexes> = store.Table(),
   pub stances: store.Table<Seat, Stance> = store.Table(),
   pub summaries: store.Table<Seat, Summary> = store.Table(),
   pub ballots: store.Table<Seat, Private<Ballot>> = store.Table(),  // each owned by its voter
@@ -83,7 +99,10 @@ pub State is saved_state.Stored {
     )
     proved require kept_names
 
-    kept_lead = tx.keeps_rule("only its lead changes a dispute", change.is_by_lead())
+    kept_lead = tx.keeps_rule(
+      "only its lead or a deadline changes a dispute",
+      change.is_by_lead_or_deadline(),
+    )
     proved require kept_lead
     kept_place =
       tx.keeps_rule("a lead who is there isn't replaced", change.leads_keep_their_place(tx.members))
@@ -98,6 +117,10 @@ pub State is saved_state.Stored {
     kept_deadlines =
       tx.keeps_rule("a deadline ends with its stage", change.deadlines_end_with_stages())
     proved require kept_deadlines
+    kept_time = tx.keeps_rule("nothing gets in after a deadline", change.nothing_is_late())
+    proved require kept_time
+    kept_holds = tx.keeps_rule("a hold lasts until the lead acts", change.holds_last())
+    proved require kept_holds
 
     kept_own_sides = tx.keeps_rule("nobody takes a side for another", change.sides_are_own())
     proved require kept_own_sides
@@ -143,6 +166,10 @@ pub fn State.starting_side(self, dispute_id: Str, writer_id: Str) -> Side? {
 }
 
 pub fn State.stage(self, dispute_id: Str) -> Stage? { @disputes.get(dispute_id)?.stage }
+
+pub fn State.is_overdue(self, dispute_id: Str, now: Moment) -> Bool {
+  @disputes.get(dispute_id) is some(dispute) and dispute.deadlines.are_overdue(now)
+}
 
 pub fn State.writer_ids(self, dispute_id: Str) -> List<Text> {
   claim every writer_id: Text {

@@ -3,7 +3,7 @@ import calls { Edit, ExportCall, Seen }
 import test_tabs { BrowserTab }
 import time
 import zone { LocalTime }
-import server/scenarios { TestClient }
+import server/scenarios { TestClient, checkpoint, wait }
 import ../share/outcome { Outcome, TieBreak }
 import ../share/press { Press }
 import ../share/proposal { PlotOption, Proposal, Prose, Side }
@@ -166,6 +166,18 @@ pub fn in_2027(month: Int, day: Int, clock: Str) -> LocalTime {
     time: time.TimeOfDay.parse(clock) else panic("there's no such time"),
   }
 }
+
+pub fn instant(wall: LocalTime) -> Moment {
+  // Summer time begins on 28 March, which is after every scene's end.
+  wall.date.at(wall.time) - 1h
+}
+
+pub fn server_time() -> Moment { Moment.from_ms(checkpoint().at) }
+
+pub fn wait_until(wall: LocalTime) { wait(instant(wall) - server_time()) }
+
+// Waits until the server has had a moment to do what's due at this time.
+pub fn wait_past(wall: LocalTime) { wait(instant(wall) + 1s - server_time()) }
 
 pub fn Actor.outcome(self) -> Outcome { @room().outcome else panic("the vote hasn't closed") }
 

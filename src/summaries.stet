@@ -26,7 +26,7 @@ export mutation write(
   claim identical(db, State { ..old db, summaries: db.summaries })
   claim db.summaries.differs_only_at(old db.summaries, (id, user.id))
 
-  dispute = access.dispute(db, user, id, :summarize)
+  dispute = access.dispute(db, user, id, :summarize, tx.now)
   _ = stances.own_stance(db, user, id, side)
   saved = db.summaries.get((id, user.id))
   typed = change.over(saved?.current.text else "")

@@ -17,11 +17,13 @@ export mutation take_over(user: User, edit db: State, edit tx: Tx, id: Text) {
   claim succeeds
     == (old db.disputes.row(id) is some(saved)
       and saved.stage is not (:settled | :withdrawn)
+      and not saved.deadlines.are_overdue(tx.now)
       and user.role >= Role.lead.rank()
       and old db.stances.row((id, user.id)) is none
       and has_gone(old tx.members.get(saved.lead_id)))
   claim if succeeds { db.disputes.row(id)?.lead_id == user.id }
 
+  access.check_not_overdue(db, id, tx.now)
   dispute = access.dispute_to_read(db, user, id)
   lead = tx.members.get(dispute.lead_id)
   if access.takeover_refusal(db, user, id, dispute, lead) is some(reason) {

@@ -1,0 +1,249 @@
+import test_tabs
+import server/scenarios { kill, move_clock, start, wait }
+import ../share/schedule { Schedule }
+import ./account { signed_in }
+import ./deadlines { first_week }
+import ./main { play }
+import ./people { id_of, invited }
+import ./studio {
+  Actor, Studio, instant, march, posted, server_time, sides_taken, under_review, vote_open,
+  wait_past, wait_until,
+}
+import ./disputes
+import ./leading
+import ./takeover
+
+with scenarios
+
+fn closing_on_the_8th() -> Schedule { Schedule { voting: march(8, "17:00") } }
+
+test "a dispute runs to its deadlines with no press from its lead" {
+  play(() => {
+    lena = posted(first_week())
+    (ania, adam) = (lena.recruit("Ania", :a), lena.recruit("Adam", :a))
+    (bartek, basia, ewa) = (lena.recruit("Bartek", :b), lena.invite("Basia"), lena.invite("Ewa"))
+    wait_until(march(3, "16:59"))
+    basia.take_side(:b)
+    too_late = ewa.taking_side(:a)
+    wait_until(march(3, "17:00"))
+    expect ewa.client.send(too_late) fails _
+    wait(1s)
+    expect (lena.room().stage, lena.room().writers.size) == (:reviewing, 4)
+
+    for (writer, reviewer) in [(ania, bartek), (adam, bartek), (bartek, ania), (basia, ania)] {
+      writer.write("Their case.")
+      reviewer.accept(writer)
+    }
+
+    wait_until(march(5, "16:59"))
+    expect ania.vote(:a) fails _
+    wait_past(march(5, "17:00"))
+    for writer in [ania, adam, bartek] { writer.vote(:a) }
+    basia.vote(:b)
+    wait_past(march(8, "17:00"))
+    outcome = ewa.outcome()
+    expect (outcome.winner(), outcome.tally.votes(:a), outcome.tally.votes(:b)) == (some(:a), 3, 1)
+    expect (outcome.tally.changed_minds(), outcome.closed_at) == (1, instant(march(8, "17:00")))
+  })
+}
+
+test "a side whose only writer is disabled holds the dispute, until the lead sets a new deadline" {
+  play(() => {
+    lena = posted(first_week())
+    (ania, ewa) = (lena.recruit("Ania", :a), lena.invite("Ewa"))
+    lena.recruit("Bartek", :b).set_disabled(true)
+    wait_past(march(3, "17:00"))
+    hold = Hold { deadline: :sides, reasons: [:no_writer(:b)] }
+    expect (ania.room().hold, ania.room().schedule) == (some(hold), Schedule {})
+
+    ewa.take_side(:b)
+    lena.schedule(Schedule {})
+    expect (ania.room().stage, ania.room().hold) == (:choosing, some(hold))
+    lena.schedule(Schedule { sides: march(3, "19:00") })
+    expect (ania.room().stage, ania.room().hold) == (:choosing, none)
+    wait_past(march(3, "19:00"))
+    expect ania.room().stage is :reviewing
+  })
+}
+
+// B's two writers have voted. Nobody reviews A's two summaries, which are saved at this time.
+pub fn unreviewed_since(saved_at: Moment) -> Studio {
+  studio = sides_taken()
+  Studio { lena, ania, adam, bartek, basia } = studio
+  lena.schedule(closing_on_the_8th())
+  lena.open_review()
+  lena.open_vote()
+  for writer in [bartek, basia] {
+    writer.write("Their case.")
+    ania.accept(writer)
+    writer.vote(:b)
+  }
+
+  wait(saved_at - server_time())
+  for writer in [ania, adam] { writer.write("Their case.") }
+  wait_past(march(8, "17:00"))
+  studio
+}
+
+test "a side can't win by never reviewing" {
+  play(() => {
+    Studio { lena, ania, bartek, .. } =
+      unreviewed_since(instant(each(march(6, "17:00"), march(7, "16:59"))))
+    expect ania.room().hold == Hold { deadline: :voting, reasons: [:owes_reviews(:b)] }
+    expect (lena.room().stage, lena.room().outcome) == (:voting, none)
+    bartek.accept(ania)
+    ania.vote(:a)
+    expect ania.room().hold is not none
+    lena.close_vote()
+    expect lena.outcome().tally.counted() == 3 and lena.room().hold is none
+  })
+}
+
+test "a summary from the last 24 hours doesn't hold up the close" {
+  play(() => {
+    lena = unreviewed_since(instant(each(march(7, "18:00"), march(7, "17:01")))).lena
+    expect lena.outcome().tally.counted() == 2 and lena.room().stage is :settled
+  })
+}
+
+test "a hold gives every reason" {
+  play(() => {
+    lena = under_review().lena
+    lena.schedule(closing_on_the_8th())
+    lena.open_vote()
+    empty = Actor {
+      ..lena,
+      id: lena.client.send(Server.disputes.post(studio.companion(), first_week())),
+    }
+
+    wait_past(march(8, "17:00"))
+    expect lena.room().hold?.reasons == [:no_ballot, :owes_reviews(:a), :owes_reviews(:b)]
+    expect empty.room().hold?.reasons == [:no_writer(:a), :no_writer(:b)]
+  })
+}
+
+test "a returned summary isn't owed a review, and a ballot that's been given up doesn't count" {
+  play(() => {
+    Studio { lena, ania, bartek, .. } = vote_open()
+    lena.schedule(closing_on_the_8th())
+    ania.vote(:a)
+    ania.write("Other words.")
+    bartek.send_back(ania, "Too thin.")
+    wait_past(march(8, "17:00"))
+    expect lena.room().hold?.reasons == [:no_ballot]
+  })
+}
+
+test "a vote that arrives after its deadline isn't counted, even if the server was down" {
+  play(() => {
+    Studio { lena, ania, adam, bartek, .. } = vote_open()
+    lena.schedule(closing_on_the_8th())
+    ania.vote(:a)
+    bartek.vote(:b)
+    late = adam.voting(:a)
+    wait_until(march(8, "16:50"))
+    kill()
+    wait_until(march(8, "18:00"))
+    start([])
+    expect adam.client.send(late) fails e and e.message == "The vote has closed."
+    outcome = lena.outcome()
+    expect (outcome.tally.votes(:a), outcome.tally.votes(:b)) == (1, 1)
+    expect outcome.closed_at == instant(march(8, "17:00"))
+    expect (lena.room().stage, lena.room().to_do) == (:tied, [:break_tie])
+  })
+}
+
+test "deadlines that came while the server was down are taken in order" {
+  play(() => {
+    lena = sides_taken().lena
+    lena.schedule(first_week())
+    kill()
+    wait_until(march(9, "09:00"))
+    start([])
+    wait(1s)
+    expect (lena.room().stage, lena.room().hold?.reasons) == (:voting, some([:no_ballot]))
+  })
+}
+
+// After `move_clock`, the timekeeper takes a second or two to notice.
+test "nothing gets in between a deadline and what it does" {
+  play(() => {
+    lena = posted(first_week())
+    (ania, bartek, ewa) = (lena.recruit("Ania", :a), lena.recruit("Bartek", :b), lena.invite("Ewa"))
+    admin = signed_in("admin")
+    late = [
+      ewa.client.new_call(ewa.taking_side(:a)),
+      bartek.client.new_call(bartek.leaving()),
+      ania.client.new_call(ania.writing("Their case.")),
+      lena.client.new_call(lena.scheduling(Schedule {})),
+      lena.client.new_call(Server.leading.withdraw(lena.id)),
+      admin.new_call(Server.people.set_disabled(id_of(admin, "bartek"), true)),
+    ]
+
+    move_clock(instant(march(3, "17:00")) - server_time())
+    expect late.map(call => call.send().status()) == List.filled(late.size, 503)
+    wait(3s)
+    expect (lena.room().stage, lena.room().writers.size) == (:reviewing, 2)
+  })
+}
+
+test "a press that's put off by a deadline goes through if the dispute is held" with test_tabs {
+  play(() => {
+    lena = posted(first_week())
+    tab = lena.invite("Ewa").open()
+    move_clock(instant(march(3, "17:00")) - server_time())
+    tab.click("Side with “She lives”")
+    wait(10s)
+    expect lena.room().hold?.reasons == [:no_writer(:a), :no_writer(:b)]
+    expect lena.room().writers.map(it => it.name) == ["Ewa"]
+  })
+}
+
+test "a deadline outlasts an early move, its lead's leaving and a takeover" {
+  play(() => {
+    Studio { lena, ania, adam, bartek, basia } = under_review()
+    lena.schedule(Schedule { ..first_week(), sides: none })
+    wait_until(march(4, "17:00"))
+    lena.open_vote()
+    lena.set_disabled(true)
+    if each(false, true) {
+      invited("Marek", :lead).0.send(Server.takeover.take_over(lena.id))
+    }
+
+    for (writer, reviewer) in [(ania, bartek), (adam, bartek), (bartek, ania), (basia, ania)] {
+      reviewer.accept(writer)
+      writer.vote(:b)
+    }
+
+    wait_until(march(8, "16:59"))
+    expect (ania.room().stage, ania.room().hold) == (:voting, none)
+    wait_past(march(8, "17:00"))
+    expect ania.outcome().tally.votes(:b) == 4
+  })
+}
+
+test "a dispute that hasn't reached a deadline's stage is held, and a takeover doesn't end that" {
+  play(() => {
+    Studio { lena, ania, .. } = under_review()
+    lena.schedule(closing_on_the_8th())
+    wait_past(march(8, "17:00"))
+    lena.set_disabled(true)
+    marek = Actor { ..lena, client: invited("Marek", :lead).0 }
+    marek.client.send(Server.takeover.take_over(lena.id))
+    expect ania.room().hold == Hold { deadline: :voting, reasons: [:stage_not_reached] }
+    expect ania.room().stage is :reviewing
+    if each(true, false) { marek.open_vote() } else { marek.withdraw() }
+    expect ania.room().hold is none
+  })
+}
+
+test "a dispute that's withdrawn during the vote is never counted" {
+  play(() => {
+    Studio { lena, ania, .. } = vote_open()
+    lena.schedule(closing_on_the_8th())
+    ania.vote(:a)
+    lena.withdraw()
+    wait_past(march(8, "17:00"))
+    expect (ania.room().stage, ania.room().outcome, ania.room().hold) == (:withdrawn, none, none)
+  })
+}
