@@ -30,3 +30,16 @@ pub fn Schedule.of(self, timed: Timed) -> LocalTime? {
     :voting => @voting
   }
 }
+
+// Says when the next deadline is, and what it's for.
+pub fn Schedule.next_in_words(self) -> Text? {
+  for timed in Timed.all {
+    if @of(timed) is some(at) { return "Deadline for {timed.activity}: {in_words(at)}" }
+  }
+
+  none
+}
+
+pub fn in_words(at: LocalTime) -> Text {
+  "{zone.format("%a %-d %b %Y, %H:%M", at.date.at(at.time))} Polish time"
+}

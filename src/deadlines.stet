@@ -51,9 +51,9 @@ pub fn Deadlines.schedule(self) -> Schedule {
 // Returns the deadlines that a lead has entered in place of these, or refuses them.
 pub fn Deadlines.changed_to(self, entered: Schedule, stage: Stage, now: Moment) -> Deadlines {
   changed = Deadlines {
-    sides: instant(entered, :sides),
-    reviewing: instant(entered, :reviewing),
-    voting: instant(entered, :voting),
+    sides: moment_for(entered, :sides),
+    reviewing: moment_for(entered, :reviewing),
+    voting: moment_for(entered, :voting),
   }
 
   for timed in Timed.all {
@@ -73,7 +73,7 @@ pub fn Deadlines.changed_to(self, entered: Schedule, stage: Stage, now: Moment) 
   changed
 }
 
-fn instant(entered: Schedule, timed: Timed) -> Moment? {
+fn moment_for(entered: Schedule, timed: Timed) -> Moment? {
   wall = try entered.of(timed)
   if wall.time.second != 0 or wall.time.ms != 0 { refuse(timed, "has to be a whole minute") }
   match poland.to_moment(wall) {

@@ -1,9 +1,14 @@
 import calls { Edit }
+import test_tabs { css }
 import time
 import server/scenarios { wait }
-import ./account { signed_in }
+import ./account { joined, signed_in }
+import ./people { invited }
+import ./timekeeper { unreviewed_since }
 import ./main { play }
-import ./studio { Actor, companion, in_2027, march, posted, sides_taken, vote_open }
+import ./studio {
+  Actor, companion, in_2027, instant, march, posted, sides_taken, vote_open, wait_past,
+}
 import ./disputes
 
 with scenarios
@@ -122,5 +127,106 @@ test "an old screen's save doesn't undo newer deadlines" {
     lena.schedule(first_week())
     expect lena.client.send(late) fails _
     expect lena.room().schedule == first_week()
+  })
+}
+
+test "a lead posts with deadlines, which everyone sees, and the list has the next" with test_tabs {
+  play(() => {
+    tab = invited("Lena", :lead).0.open_tab("/disputes/new")
+    for (field, text) in [
+      ("Question", "Does Jagna survive?"),
+      ("Option A", "No"),
+      ("Option B", "Yes"),
+      ("For reviewing", "2027-03-28T02:30"),
+      ("For voting", "2027-03-29T17:00"),
+    ] {
+      tab.type(field, text)
+    }
+
+    tab.click("Post")
+    expect tab.texts(css(".field-error"))
+      == ["The deadline for reviewing is a time that the clocks skip in Poland."]
+    tab.type("For reviewing", "2027-03-05T09:05")
+    tab.click("Post")
+    expect tab.value("For voting") == "2027-03-29T17:00"
+
+    home = joined("Ania").open_tab("/")
+    expect home.texts(css(".next-deadline"))
+      == ["Deadline for reviewing: Fri 5 Mar 2027, 09:05 Polish time"]
+    home.click("Does Jagna survive?")
+    expect home.texts(css(".deadlines dt")) == ["Deadline for reviewing", "Deadline for voting"]
+    expect home.texts(css(".deadlines dd"))
+      == ["Fri 5 Mar 2027, 09:05 Polish time", "Mon 29 Mar 2027, 17:00 Polish time"]
+    expect not home.is_visible("Save deadlines")
+  })
+}
+
+test "a lead moves one deadline and clears another" with test_tabs {
+  play(() => {
+    lena = posted(first_week())
+    tab = lena.open()
+    tab.click("Clear the deadline for reviewing")
+    tab.type("For taking sides", "2027-03-01T10:30")
+    tab.click("Save deadlines")
+    expect tab.texts(css(".field-error"))
+      == ["The deadline for taking sides has to be at least an hour away."]
+    tab.type("For taking sides", "2027-03-06T12:00")
+    tab.click("Save deadlines")
+    expect lena.room().schedule == Schedule { sides: march(6, "12:00"), voting: march(8, "17:00") }
+    expect tab.texts(css(".deadlines dd"))
+      == ["Sat 6 Mar 2027, 12:00 Polish time", "Mon 8 Mar 2027, 17:00 Polish time"]
+  })
+}
+
+test "what was typed for a stage that ends doesn't stop the rest being saved" with test_tabs {
+  play(() => {
+    lena = sides_taken().lena
+    if each(false, true) { lena.schedule(first_week()) }
+    tab = lena.open()
+    tab.type("For taking sides", "2027-03-02T12:00")
+    tab.type("For voting", "2027-03-09T12:00")
+    lena.open_review()
+    wait(15s)
+    expect not tab.is_visible("For taking sides")
+
+    // The first press may be stopped, to show what has changed.
+    for _ in 0..2 { tab.click("Save deadlines") }
+    expect (lena.room().schedule.sides, lena.room().schedule.voting)
+      == (none, some(march(9, "12:00")))
+  })
+}
+
+test "everyone sees a hold and its reasons, and its lead is led to end it" with test_tabs {
+  play(() => {
+    lena = posted(first_week())
+    ania = lena.recruit("Ania", :a)
+    wait_past(march(3, "16:59"))
+    tab = lena.open()
+    wait(75s)
+    home = ania.client.open_tab("/")
+    expect home.texts(css(".badge")) == ["Taking sides", "Held"]
+    home.click("Does Jagna survive the siege?")
+    for shown in [home, tab] {
+      expect shown.has_text(css(".hold"), "Held. The deadline for taking sides came, but:")
+      expect shown.texts(css(".hold li")) == ["“She lives” had no writer who isn't disabled."]
+      expect shown.count(css(".deadlines")) == 0
+    }
+
+    expect ania.room().to_do == [:write_summary]
+    tab.click("It's held, so move it on or set a new deadline")
+    expect tab.is_focused(css(".lead-panel")) and tab.value("For voting") == ""
+    tab.type("For taking sides", "2027-03-03T19:00")
+    tab.click("Save deadlines")
+    expect tab.count(css(".hold")) == 0 and not tab.is_visible("Your turn")
+  })
+}
+
+test "a held vote names the side that owes reviews, and shows no count" with test_tabs {
+  play(() => {
+    tab = unreviewed_since(instant(march(6, "17:00"))).ania.open()
+    expect tab.texts(css(".hold li"))
+      == ["“She lives” owed reviews, of summaries that had waited 24 hours or more."]
+    tab.click("The vote")
+    expect not tab.is_visible("Ballots counted")
   })
 }

@@ -18,6 +18,7 @@ pub data Listed {
   posted_at: Moment,
   stage: Stage,
   schedule: Schedule,
+  is_held: Bool,
   headcounts: List<(Side, Int)>,
   to_do: List<ToDo>,
 }
@@ -31,6 +32,7 @@ export query list(user: User, db: State) -> List<Listed> {
     posted_at: dispute.posted_at,
     stage: dispute.stage,
     schedule: dispute.deadlines.schedule(),
+    is_held: dispute.hold is not none,
     headcounts: Side.all.map(side => (side, db.headcount(id, side))),
     to_do: to_do.list(db, user, id, dispute),
   })

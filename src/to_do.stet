@@ -12,6 +12,7 @@ pub type ToDo =
   | open_vote
   | close_vote
   | break_tie
+  | end_hold
 
 // The most pressing comes first.
 pub fn list(db: State, user: User, id: Str, dispute: Dispute) -> List<ToDo> {
@@ -24,6 +25,7 @@ pub fn list(db: State, user: User, id: Str, dispute: Dispute) -> List<ToDo> {
   )
 
   var found = List<ToDo>()
+  if allowed.has(:set_deadlines) and dispute.hold is not none { found.push(:end_hold) }
   if allowed.has(:take_side) and not writer_ids.has(user.id) { found.push(:take_side) }
   if allowed.has(:vote) and not db.ballots.has((id, user.id)) { found.push(:vote) }
   if allowed.has(:summarize) and standing is :unwritten { found.push(:write_summary) }

@@ -111,3 +111,20 @@ test "what's typed can still be read after someone else has closed its form" {
     expect returning.screen().contains("Half a thought")
   })
 }
+
+// This form is beside the tabs, and takes times and not words.
+test "a deadline that's typed is back after a look at another tab, a reload or a visit elsewhere" {
+  play(() => {
+    tab = sides_taken().lena.open()
+    tab.type("For voting", "2027-03-08T17:00")
+    tab.click("Summaries")
+    if each(true, false) {
+      tab.reload()
+    } else {
+      tab.click("Canon")
+      tab.back()
+    }
+
+    expect tab.value("For voting") == "2027-03-08T17:00"
+  })
+}

@@ -23,7 +23,7 @@ pub view Ballot(dispute: Room) {
       for side in Side.all key side { <Choice dispute={dispute} side={side}/> }
     </div>
     <p class="muted">
-      "Everyone sees who has voted, and once the lead closes the vote, each starting side's totals. "
+      "Everyone sees who has voted, and once the vote closes, each starting side's totals. "
       "So if your side all votes one way, that gives your vote away, as it does if only you vote."
     </p>
   </div>
@@ -80,6 +80,6 @@ fn status(dispute: Room) -> Text {
     (true, some(name)) => "You voted for “{name}”. You can change that until the vote closes."
     (true, none) if dispute.stage is :voting =>
       "You've earned it. Vote for whichever you now believe in."
-    (true, none) => "You've earned it, and can use it once the lead opens the vote."
+    (true, none) => "You've earned it, and can use it once the vote opens."
   }
 }

@@ -4,6 +4,7 @@ import widgets/tabs
 import ../../src/room { Room }
 import ../../src/to_do { ToDo }
 import ./ballot { Ballot }
+import ./deadlines { DeadlineList, HoldNotice }
 import ./layout { Shell }
 import ./lead_panel { LeadPanel, TakeOver }
 import ./result { Result }
@@ -19,7 +20,9 @@ table Tab   | title: Str {
   vote      | "The vote"
 }
 
-table tab_for(item: ToDo) -> Tab {
+// The lead's panel, where a hold is ended, is beside every tab.
+table tab_for(item: ToDo) -> Tab? {
+  :end_hold                                        => none
   :take_side                                       => :cases
   :write_summary or :reword_summary or :review(_)  => :summaries
   :vote or :open_vote or :close_vote or :break_tie => :vote
@@ -27,14 +30,17 @@ table tab_for(item: ToDo) -> Tab {
 
 // The id of the element where it's done.
 table place_for(item: ToDo) -> Literal {
-  :write_summary or :reword_summary => "my-summary"
-  :review(_)                        => "others-summaries"
-  :open_vote or :close_vote         => "lead-panel"
-  :take_side or :vote or :break_tie => "room-main"
+  :write_summary or :reword_summary      => "my-summary"
+  :review(_)                             => "others-summaries"
+  :open_vote or :close_vote or :end_hold => "lead-panel"
+  :take_side or :vote or :break_tie      => "room-main"
 }
 
 fn first_tab(dispute: Room) -> Tab {
-  if dispute.stage is :voting and dispute.to_do.first() is some(item) { return tab_for(item) }
+  if dispute.stage is :voting and dispute.to_do.first() is some(item) {
+    return tab_for(item) else :vote
+  }
+
   match dispute.stage {
     :choosing | :withdrawn => :cases
     :reviewing => :summaries
@@ -62,7 +68,7 @@ view DisputeScreen(id: Text) at "/disputes/{id}" in Shell {
   }
 
   fn go_to(item: ToDo) {
-    @tab = tab_for(item)
+    @tab = tab_for(item) else @tab
     Window.focus(place_for(item))
   }
 
@@ -75,6 +81,8 @@ view DisputeScreen(id: Text) at "/disputes/{id}" in Shell {
     </p>
   </hgroup>
   <StageTrack stage={@dispute.stage}/>
+  <DeadlineList schedule={@dispute.schedule}/>
+  if @dispute.hold is some(hold) { <HoldNotice proposal={@dispute.proposal} hold={hold}/> }
   <div class="room">
     <div class="stack" id="room-main" tabindex="-1">
       if not @dispute.to_do.is_empty() {

@@ -56,7 +56,10 @@ view SettledRow(entry: Entry) {
 
 view DisputeCard(dispute: Listed) {
   <article class="card dispute-card">
-    <div><StageBadge stage={dispute.stage}/></div>
+    <div class="row">
+      <StageBadge stage={dispute.stage}/>
+      if dispute.is_held { <span class="badge warning">"Held"</span> }
+    </div>
     <h3><a href="/disputes/{dispute.id}">{dispute.proposal.question}</a></h3>
     <ul>
       for (side, headcount) in dispute.headcounts key side {
@@ -66,6 +69,9 @@ view DisputeCard(dispute: Listed) {
         </li>
       }
     </ul>
+    if dispute.schedule.next_in_words() is some(next) {
+      <small class="next-deadline">{next}</small>
+    }
     if not dispute.to_do.is_empty() {
       <YourTurn>
         <span class="to-do">{dispute.to_do.map(item => your_turn.wording(item)).join(" · ")}</span>

@@ -5,6 +5,7 @@ import ../../share/locking
 import ../../src/leading { Turnout }
 import ../../src/room { Room }
 import ../../src/takeover
+import ./deadlines { DeadlineForm }
 
 pub view LeadPanel(dispute: Room, disabled_ids: List<Text>) {
   <div id="lead-panel" tabindex="-1" class="card stack lead-panel">
@@ -16,6 +17,7 @@ pub view LeadPanel(dispute: Room, disabled_ids: List<Text>) {
     if dispute.allowed.has(:close_vote) {
       <CloseVote dispute={dispute} disabled_ids={disabled_ids}/>
     }
+    <DeadlineForm dispute={dispute}/>
     <div class="row">
       if dispute.allowed.has(:edit_proposal) {
         <a class="button ghost small" href="/disputes/{dispute.id}/edit">"Edit"</a>

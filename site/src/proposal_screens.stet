@@ -4,6 +4,7 @@ import router
 import ../../share/proposal { PlotOption, Proposal, Side }
 import ../../src/disputes
 import ../../src/room
+import ./deadlines { NewDeadlineFields }
 import ./layout { Field, ProseField, Shell }
 import ./parts { letter }
 
@@ -26,6 +27,7 @@ view NewDisputeScreen() at "/disputes/new" in Shell {
     }
   >
     <ProposalFields draft={edit @draft}/>
+    <NewDeadlineFields/>
     <footer>
       <button class="primary">"Post"</button>
       <button type="button" on.click={router.push("/")}>"Cancel"</button>

@@ -12,6 +12,7 @@ pub fn wording(item: ToDo) -> Text {
     :open_vote => "Everyone is ready to vote"
     :close_vote => "Everyone has voted"
     :break_tie => "Break the tie"
+    :end_hold => "It's held, so move it on or set a new deadline"
   }
 }
 
