@@ -14,6 +14,13 @@ export query my_name(user: User, db: State) -> UserName {
   db.names.get(user.id) else panic("every account is given a name")
 }
 
+// This is about the mail for disputes. Invitations and password resets always go.
+export query wants_mail(user: User, db: State) -> Bool { db.wants_mail(user.id) }
+
+export mutation set_wants_mail(user: User, edit db: State, is_wanted: Bool) {
+  db.mail_choices.put(user.id, is_wanted)
+}
+
 export query is_lead(user: User) -> Bool { user.role >= Role.lead.rank() }
 export query is_admin(user: User) -> Bool { user.role >= Role.admin.rank() }
 

@@ -182,12 +182,13 @@ pub fn readers_get_summaries(db: State, user: User, seat: Seat) -> Bool fails no
 
 // Each query that takes `db`, apart from `room.show`, and the one for a dispute's disabled writers.
 // Add a case for each new one.
-pub type Query = open_disputes | canon | latest | my_name | disabled_writers(dispute_id: Text)
+pub type Query = open_disputes | canon | latest | my_name | wants_mail | disabled_writers(dispute_id: Text)
 
 type Reply =
   | listed(List<disputes.Listed>)
   | entries(List<canon.Entry>)
   | name(Text)
+  | choice(Bool)
   | ids(List<Text>)
 
 fn reply_to(db: State, accounts: Members, user: User, query: Query) -> Reply {
@@ -196,6 +197,7 @@ fn reply_to(db: State, accounts: Members, user: User, query: Query) -> Reply {
     :canon => :entries(canon.list(user, db))
     :latest => :entries(canon.latest(user, db))
     :my_name => :name(account.my_name(user, db))
+    :wants_mail => :choice(account.wants_mail(user, db))
     :disabled_writers(id) => :ids(access.disabled_writers(db, accounts, user, id))
   }
 }

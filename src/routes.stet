@@ -8,6 +8,7 @@ import ./canon
 import ./disputes
 import ./leading
 import ./people
+import ./postman
 import ./reset
 import ./reviews
 import ./room
@@ -39,6 +40,7 @@ pub fn add(edit router: backend.Router) {
   summaries.add_routes(edit router)
   takeover.add_routes(edit router)
   backend.add_sign_out(edit router, database)
+  postman.add_work(edit router)
   router.background(() => timekeeper.run())
   router.background(() => account_mail.send_codes(database))
   router.background(() => account_mail.send_links(database))

@@ -21,6 +21,10 @@ pub fn Change.names_are_protected(self, accounts: Members) -> Bool {
   })
 }
 
+pub fn Change.mail_choices_are_own(self) -> Bool {
+  @after.mail_choices.all_changes(@before.mail_choices, (id, _, _) => id == @user_id)
+}
+
 // ## Disputes
 
 // Once a deadline has come, the next change is that deadline's. Any other is the lead's, and one

@@ -530,3 +530,8 @@ test "only a deadline begins a hold, and only a move or a new deadline ends it" 
     expect not may_change("lena", earlier, Dispute { ..later, hold: earlier.hold })
   }
 }
+
+test "nobody turns someone else's mail off" {
+  id = each("ania", "lena", "admin", "")
+  expect allows(sample(), id, db => db.mail_choices.put("ania", false)) == (id == "ania")
+}

@@ -1,5 +1,6 @@
 // What the server saves. rules.stet says how it may change. Rows are held in memory, and each
 // change is synced to a log on disk before the reply is sent.
+import json { Json }
 import server/members { Members }
 import server/private_rows { Private }
 import server/saved_state
@@ -11,6 +12,7 @@ import ../share/proposal { Proposal, Prose, Side }
 import ../share/stage { Stage }
 import ../share/wordings { max_wordings }
 import ./deadlines { Deadlines }
+import ./notices
 import ./roles { Role }
 import ./rules
 import ./summary { Summary }
@@ -56,6 +58,17 @@ pub data Ballot { vote: Side, press: Press = Press { screen: 0, number: 0 } }
 // One writer's place in one dispute: the dispute's id, and then the writer's.
 pub type Seat = (Text, Text)
 
+// Why a mail about a dispute is sent.
+pub type Occasion = ending
+
+pub Occasion is Json
+
+pub data AnnouncementIndexes { due: store.Due }
+
+pub AnnouncementIndexes is store.Indexes<(Text, Moment), Occasion> {
+  fn add_keys(edit self, key: (Text, Moment), _occasion: Occasion) { @due.add(key.1) }
+}
+
 pub type State {
   // By user id. Show these to others, and not email addresses.
   pub names: store.Table<Text, UserName> = store.Table(),
@@ -64,6 +77,11 @@ pub type State {
   pub stances: store.Table<Seat, Stance> = store.Table(),
   pub summaries: store.Table<Seat, Summary> = store.Table(),
   pub ballots: store.Table<Seat, Private<Ballot>> = store.Table(),  // each owned by its voter
+  pub mail_choices: store.Table<Text, Bool> = store.Table(),  // by user id, for those who've chosen
+
+  // Mail that's to go to several people, by its dispute's id and when it's due.
+  pub announcements: store.Table<(Text, Moment), Occasion, store.InMemory, AnnouncementIndexes> =
+    store.Table(),
 }
 
 pub State is store.Tables
@@ -86,11 +104,15 @@ pub State is saved_state.Stored {
   keeps_jobs = true
   staff_role = Role.lead.rank()  // The lowest rank for an export that takes `Staff`.
 
+  fn add_to_change(before: State, edit after: State, edit tx: saved_state.Tx) {
+    notices.follow_change(before, edit after, tx.now)
+  }
+
   // This runs after every change, whichever mutation or job made it. If a rule is broken, nothing
   // is saved. `stet prove` shows that no mutation breaks one that has a `proved require`.
   fn rules(before: State, after: State, edit tx: saved_state.Tx) {
     // A new table won't compile until it's listed here, as a reminder to give it rules.
-    State { names: _, disputes: _, stances: _, summaries: _, ballots: _ } = after
+    State { names: _, disputes: _, stances: _, summaries: _, ballots: _, mail_choices: _, announcements: _ } = after
     user_id = copy tx.user_id
     change = rules.Change { before, after, user_id, role: tx.role, now: tx.now }
     kept_names = tx.keeps_rule(
@@ -98,6 +120,8 @@ pub State is saved_state.Stored {
       change.names_are_protected(tx.members),
     )
     proved require kept_names
+    kept_choices = tx.keeps_rule("nobody turns another's mail off or on", change.mail_choices_are_own())
+    proved require kept_choices
 
     kept_lead = tx.keeps_rule(
       "only its lead or a deadline changes a dispute",
@@ -160,6 +184,8 @@ pub State is saved_state.Stored {
     proved require kept_results
   }
 }
+
+pub fn State.wants_mail(self, user_id: Str) -> Bool { @mail_choices.get(user_id) != false }
 
 pub fn State.starting_side(self, dispute_id: Str, writer_id: Str) -> Side? {
   @stances.get((dispute_id, writer_id))?.side

@@ -3,7 +3,7 @@ import calls { Edit, ExportCall, Seen }
 import test_tabs { BrowserTab }
 import time
 import zone { LocalTime }
-import server/scenarios { TestClient, checkpoint, wait }
+import server/scenarios { Checkpoint, OutgoingCall, TestClient, checkpoint, wait }
 import ../share/outcome { Outcome, TieBreak }
 import ../share/press { Press }
 import ../share/proposal { PlotOption, Proposal, Prose, Side }
@@ -178,6 +178,15 @@ pub fn wait_until(wall: LocalTime) { wait(instant(wall) - server_time()) }
 
 // Waits until the server has had a moment to do what's due at this time.
 pub fn wait_past(wall: LocalTime) { wait(instant(wall) + 1s - server_time()) }
+
+// The mail that has reached this person.
+pub fn Actor.mail(self, since: Checkpoint) -> List<OutgoingCall> {
+  since.outgoing_calls("MAIL {@name.lower_ascii()}@example.com")
+}
+
+pub fn Actor.subjects(self, since: Checkpoint) -> List<Text> {
+  @mail(since).map(it => it.header("subject"))
+}
 
 pub fn Actor.outcome(self) -> Outcome { @room().outcome else panic("the vote hasn't closed") }
 

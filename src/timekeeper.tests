@@ -1,5 +1,5 @@
 import test_tabs
-import server/scenarios { kill, move_clock, start, wait }
+import server/scenarios { checkpoint, kill, move_clock, start, wait }
 import ../share/schedule { Schedule }
 import ./account { signed_in }
 import ./deadlines { first_week }
@@ -40,7 +40,15 @@ test "a dispute runs to its deadlines with no press from its lead" {
     wait_past(march(5, "17:00"))
     for writer in [ania, adam, bartek] { writer.vote(:a) }
     basia.vote(:b)
+    wait_until(march(8, "16:59"))
+    since = checkpoint()
     wait_past(march(8, "17:00"))
+    for person in [ania, adam, bartek, basia, lena] {
+      expect person.subjects(since) == ["Settled: Does Jagna survive the siege?"]
+    }
+
+    expect since.outgoing_calls("MAIL").size == 5
+    for option in ["She dies", "She lives"] { expect since.places_reached(option) == [] }
     outcome = ewa.outcome()
     expect (outcome.winner(), outcome.tally.votes(:a), outcome.tally.votes(:b)) == (some(:a), 3, 1)
     expect (outcome.tally.changed_minds(), outcome.closed_at) == (1, instant(march(8, "17:00")))

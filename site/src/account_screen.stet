@@ -5,6 +5,7 @@ import ./layout { Field, Shell }
 view AccountScreen() at "/account" in Shell {
   live name = await Server.account.my_name()
   live is_admin = await Server.account.is_admin()
+  live wants_mail = await Server.account.wants_mail()
 
   <title>"Your account"</title>
   <h1>"Your account"</h1>
@@ -18,7 +19,28 @@ view AccountScreen() at "/account" in Shell {
       }
     </p>
   </div>
+  <MailSwitch is_saved_on={@wants_mail}/>
   <PasswordForm/>
+}
+
+view MailSwitch(is_saved_on: Bool) {
+  live is_on = Server.account.set_wants_mail.pending.last()?.args.is_wanted else is_saved_on
+
+  <div class="card stack narrow-form">
+    <label>
+      <input
+        type="checkbox"
+        role="switch"
+        checked={@is_on}
+        on.change={Server.account.set_wants_mail(checked)}
+      />
+      "Email me about disputes"
+    </label>
+    <p class="muted">
+      "That's when it's your turn, when a deadline is near, and when one of yours is over. "
+      "A link to reset your password is always sent."
+    </p>
+  </div>
 }
 
 view PasswordForm() {

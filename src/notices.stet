@@ -1,0 +1,47 @@
+// Who is to be mailed about a dispute, and when. letters.stet says what, and postman.stet sends it.
+import json { Json }
+import server/backend { Tx }
+import server/jobs
+import ./state { Occasion, State }
+
+// A mail that's waiting to go. It holds nothing of the story, since it's written as it's sent.
+pub data Notice { dispute_id: Text, person_id: Text, occasion: Occasion }
+
+pub Notice is Json { is_saved = true }
+
+pub data Outbox {}
+
+pub Outbox is jobs.Queue {
+  name = "dispute mail"
+  Value = Notice
+}
+
+// This runs at the end of every change, so no mutation has to remember its mail.
+pub fn follow_change(before: State, edit db: State, now: Moment) {
+  for id in changed_disputes(before, db) {
+    if before.stage(id)?.is_open() == true and db.stage(id)?.is_open() == false {
+      db.announcements.put((id, now), :ending)
+    }
+  }
+}
+
+fn changed_disputes(before: State, after: State) -> Set<Text> {
+  var ids = Set<Text>()
+  _ = after.disputes.all_changes(before.disputes, (id, _, _) => {
+    ids.add(id)
+    true
+  })
+
+  ids
+}
+
+// Queues a mail for each person whom an announcement is for, now that its time has come.
+pub fn announce(edit db: State, edit tx: Tx, key: (Text, Moment)) {
+  dispute_id = key.0
+  occasion = db.announcements.get(key) else panic("a row that's due is there")
+  dispute = db.disputes.get(dispute_id) else panic("a dispute is never removed")
+  db.announcements.remove(key)
+  for person_id in db.writer_ids(dispute_id) + [dispute.lead_id] {
+    Outbox {}.add(edit tx, person_id, Notice { dispute_id, person_id, occasion })
+  }
+}

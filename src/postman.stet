@@ -1,0 +1,39 @@
+// Sends the mail about disputes.
+import error
+import smtp
+import server/backend
+import server/jobs { Queue }
+import server/mail
+import ./letters
+import ./mail_settings
+import ./notices { Notice, Outbox }
+import ./state { database }
+
+pub fn add_work(edit router: backend.Router) {
+  router.background(
+    () => jobs.when_due(database, db => db.announcements.times(it => it.due), notices.announce)
+  )
+
+  // With `:exact`, an address that keeps failing slows nobody else's mail.
+  options = jobs.Options { give_up: :after(72h), max_concurrent: 8 }
+  router.background(() => Outbox {}.run_calls(database, :exact, send, options: options))
+}
+
+// If this fails, it's called again later.
+fn send(job: jobs.Job<Notice>) {
+  letter = letters.letter(database.state(), database.members(), job.value) else return
+  address = smtp.Address.parse_international(letter.address)
+    else fail jobs.give_up(error.other("that address can't be mailed"))
+  mailer = mail_settings.mailer()
+  message = smtp.Mail {
+    sender: smtp.Mailbox { name: "", address: mailer.sender },
+    to: [smtp.Mailbox { name: "", address }],
+    subject: letter.subject(),
+    text: letter.text(mail_settings.site_url()),
+  }
+
+  // A full mailbox or a sending limit can sound final, so even a refusal is tried again.
+  verdict = mail.try_send_smtp(mailer.relay, "", message)
+  if verdict is :give_up(refusal, _) { fail refusal }
+  jobs.require_sent(verdict)
+}
