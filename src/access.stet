@@ -51,12 +51,13 @@ pub fn disabled_writers(db: State, accounts: Members, user: User, id: Str) -> Li
 // What someone is to one dispute.
 pub type Part = lead | demoted_lead | writer | onlooker
 
-pub fn part_in(db: State, user: User, id: Str, dispute: Dispute) -> Part {
-  if dispute.lead_id == user.id {
-    return if user.role >= Role.lead.rank() { :lead } else { :demoted_lead }
+// This and `allowed` take no `User`, since mail asks them about people who aren't calling.
+pub fn part_in(db: State, user_id: Str, role: Int, id: Str, dispute: Dispute) -> Part {
+  if dispute.lead_id == user_id {
+    return if role >= Role.lead.rank() { :lead } else { :demoted_lead }
   }
 
-  if db.stances.has((id, user.id)) { :writer } else { :onlooker }
+  if db.stances.has((id, user_id)) { :writer } else { :onlooker }
 }
 
 pub type Action =
@@ -78,7 +79,7 @@ pub fn dispute(db: State, user: User, id: Str, action: Action, now: Moment) -> D
   check_not_overdue(db, id, now)
   saved = dispute_to_read(db, user, id)
   has_ballot = db.has_earned_ballot(id, user.id)
-  if refusal(db, user, id, saved, action, has_ballot) is some(reason) {
+  if refusal(db, user.id, user.role, id, saved, action, has_ballot) is some(reason) {
     fail calls.forbidden(reason)
   }
 
@@ -95,19 +96,19 @@ pub fn check_not_overdue(db: State, id: Str, now: Moment) {
 
 // The page draws its buttons from this, so it offers only what the server would allow. Locking the
 // sides also depends on accounts, so both ask share/locking.stet about that.
-pub fn allowed(db: State, user: User, id: Str, saved: Dispute) -> List<Action> {
-  unrefused(db, user, id, saved, db.has_earned_ballot(id, user.id))
+pub fn allowed(db: State, user_id: Str, role: Int, id: Str, saved: Dispute) -> List<Action> {
+  unrefused(db, user_id, role, id, saved, db.has_earned_ballot(id, user_id))
 }
 
-// This and `refusal` are told whether `user` has earned a ballot, so they read no summary. The
+// This and `refusal` are told whether the user has earned a ballot, so they read no summary. The
 // proofs in privacy.stet rely on that.
-fn unrefused(db: State, user: User, id: Str, saved: Dispute, has_ballot: Bool) -> List<Action> {
-  Action.all.filter(action => refusal(db, user, id, saved, action, has_ballot) is none)
+fn unrefused(db: State, user_id: Str, role: Int, id: Str, saved: Dispute, has_ballot: Bool) -> List<Action> {
+  Action.all.filter(action => refusal(db, user_id, role, id, saved, action, has_ballot) is none)
 }
 
 fn refusal(
   db: State,
-  user: User,
+  user_id: Str, role: Int,
   id: Str,
   saved: Dispute,
   action: Action,
@@ -116,13 +117,13 @@ fn refusal(
   // The rules would all hold if every vote were refused, so this says that an earned one isn't.
   claim if action is :vote
       and saved.stage is :voting
-      and saved.lead_id != user.id
-      and db.stances.has((id, user.id))
+      and saved.lead_id != user_id
+      and db.stances.has((id, user_id))
       and has_ballot {
     result is none
   }
 
-  part = part_in(db, user, id, saved)
+  part = part_in(db, user_id, role, id, saved)
   if wrong_person(part, action, action.is_for_lead()) is some(reason) { return reason }
   if wrong_time(action, saved.stage) is some(reason) { return reason }
   match action {
@@ -191,7 +192,7 @@ pub fn summary_to_read(db: State, user: User, id: Str, saved: Dispute, writer_id
   may_read = writer_id == user.id or match saved.stage {
     :choosing | :withdrawn => false  // A withdrawn dispute may have drafts that were never shown.
     :reviewing | :voting =>
-      part_in(db, user, id, saved) is :lead or db.are_opponents(id, writer_id, user.id)
+      part_in(db, user.id, user.role, id, saved) is :lead or db.are_opponents(id, writer_id, user.id)
     :tied | :settled => true
   }
 
@@ -218,7 +219,7 @@ pub fn verdicts(
   writer_id: Str,
   wording: Wording,
 ) -> List<Verdict> {
-  may_review = refusal(db, user, id, saved, :review) is none
+  may_review = refusal(db, user.id, user.role, id, saved, :review) is none
   if not may_review or not db.are_opponents(id, writer_id, user.id) { return [] }
   Verdict.all.filter(verdict => wrong_verdict(user, wording, verdict) is none)
 }

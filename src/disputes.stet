@@ -2,6 +2,7 @@
 import calls { Edit }
 import unicode
 import server/backend { Tx, User }
+import ../share/prompt { ToDo }
 import ../share/proposal { Proposal, Side }
 import ../share/schedule { Schedule }
 import ../share/stage { Stage }
@@ -9,7 +10,7 @@ import ./access
 import ./account
 import ./deadlines { Deadlines }
 import ./state { Dispute, State }
-import ./to_do { ToDo }
+import ./to_do
 
 pub data Listed {
   key id: Text,

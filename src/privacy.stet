@@ -41,7 +41,7 @@ pub fn room_hides_votes(
   if db.disputes.get(id) is some(saved) {
     writers = (room.writers(before, user, id, saved), room.writers(db, user, id, saved))
     prove identical(writers.0, writers.1)
-    allowed = (access.allowed(before, user, id, saved), access.allowed(db, user, id, saved))
+    allowed = (access.allowed(before, user.id, user.role, id, saved), access.allowed(db, user.id, user.role, id, saved))
     prove identical(allowed.0, allowed.1)
     to_dos = (to_do.list(before, user, id, saved), to_do.list(db, user, id, saved))
     prove identical(to_dos.0, to_dos.1)
@@ -104,7 +104,7 @@ pub fn room_hides_summaries(
   if db.disputes.get(id) is some(saved) {
     writers = (room.writers(before, user, id, saved), room.writers(db, user, id, saved))
     prove identical(writers.0, writers.1)
-    allowed = (access.allowed(before, user, id, saved), access.allowed(db, user, id, saved))
+    allowed = (access.allowed(before, user.id, user.role, id, saved), access.allowed(db, user.id, user.role, id, saved))
     prove identical(allowed.0, allowed.1)
     to_dos = (to_do.list(before, user, id, saved), to_do.list(db, user, id, saved))
     prove identical(to_dos.0, to_dos.1)

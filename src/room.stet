@@ -3,6 +3,7 @@ import server/backend { User }
 import ../share/hold { Hold }
 import ../share/outcome { Outcome }
 import ../share/press { Press }
+import ../share/prompt { ToDo }
 import ../share/proposal { Proposal, Prose, Side }
 import ../share/schedule { Schedule }
 import ../share/stage { Stage }
@@ -10,7 +11,7 @@ import ./access { Action, Part, Verdict }
 import ./account
 import ./state { database, Dispute, Seat, Stance, State }
 import ./summary { Summary }
-import ./to_do { ToDo }
+import ./to_do
 
 pub data Note { reviewer: Text, text: Text }
 
@@ -66,10 +67,10 @@ export query show(user: User, db: State, id: Text) -> Room {
     hold: dispute.hold,
     outcome: dispute.outcome,
     writers: writers(db, user, id, dispute),
-    my_part: access.part_in(db, user, id, dispute),
+    my_part: access.part_in(db, user.id, user.role, id, dispute),
     my_vote: ballot?.vote,
     my_press: ballot?.press,
-    allowed: access.allowed(db, user, id, dispute),
+    allowed: access.allowed(db, user.id, user.role, id, dispute),
     to_do: to_do.list(db, user, id, dispute),
   }
 }

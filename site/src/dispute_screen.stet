@@ -1,8 +1,8 @@
 // One dispute, from its question to its result.
 import widgets/relative_time { RelativeTime }
 import widgets/tabs
+import ../../share/prompt { ToDo }
 import ../../src/room { Room }
-import ../../src/to_do { ToDo }
 import ./ballot { Ballot }
 import ./deadlines { DeadlineList, HoldNotice }
 import ./layout { Shell }
@@ -88,7 +88,7 @@ view DisputeScreen(id: Text) at "/disputes/{id}" in Shell {
       if not @dispute.to_do.is_empty() {
         <YourTurn>
           for i, item in @dispute.to_do key i {
-            <button class="link to-do" on.click={go_to(item)}>{your_turn.wording(item)}</button>
+            <button class="link to-do" on.click={go_to(item)}>{item.wording()}</button>
           }
         </YourTurn>
       }

@@ -74,7 +74,7 @@ view DisputeCard(dispute: Listed) {
     }
     if not dispute.to_do.is_empty() {
       <YourTurn>
-        <span class="to-do">{dispute.to_do.map(item => your_turn.wording(item)).join(" · ")}</span>
+        <span class="to-do">{dispute.to_do.map(item => item.wording()).join(" · ")}</span>
       </YourTurn>
     }
     <small class="muted">
