@@ -85,8 +85,8 @@ None.
 - Between a deadline's coming and the server's acting on it, normally a moment, changes to that dispute are put off, and the page sends them again. So is disabling or enabling one of its writers.
 
 ### Mail about disputes
-- Once a "Your turn" prompt has stood for ten minutes, its person is mailed within five more, once each time it appears. Prompts that appear together in a dispute share a mail. A changed number of summaries to review isn't a new prompt.
-- Someone's prompts appear when they join or are enabled again, but not when they turn mail back on. A prompt from before mail was added counts as appearing at the next change to its dispute or to anyone's account.
+- Once a "Your turn" prompt has stood for ten minutes, its person is mailed within five more, once each time it appears. Prompts that appear together in a dispute, or within two minutes, share a mail. Each mail lists all of their prompts in it. A changed number of summaries to review isn't a new prompt.
+- Someone's prompts appear when they join or are enabled again, but not when they turn mail back on. A prompt from before mail was added counts as appearing at the next change to its dispute or its person's account.
 - 24 hours before a deadline, everyone with a prompt in that dispute gets one reminder. A deadline that's set or moved closer than that has none.
 - When a dispute is settled or withdrawn, its writers and its lead are told so.
 - Mail starts on, and each person turns it off or on for themselves, on their account page.

@@ -3,6 +3,7 @@ import calls
 import server/backend { Password, Session, User }
 import ../share/joining { anyone_may_join }
 import ./account_mail
+import ./prompts
 import ./roles { Role }
 import ./state { database, State }
 
@@ -41,6 +42,7 @@ export mutation join(
   account_mail.check_can_send()
   backend.sign_up_with_code(edit session, email, password, code, database, (draft, user) => {
     draft.state.names.insert(user.id, name)
+    prompts.follow_account(edit draft.state, draft.tx, user.id)
   })
 }
 

@@ -1,27 +1,42 @@
 // What a mail about a dispute says, and whether it should still go.
 import server/members { Members }
+import ../share/prompt { ToDo }
+import ../share/schedule { Schedule }
 import ./notices { Notice }
 import ./state { State }
+import ./to_do
 
-pub type Heading = settled | withdrawn
+pub type Heading = your_turn | settled | withdrawn
 
 // All that a mail is written from.
-pub data Letter { address: Text, heading: Heading, dispute_id: Text, question: Text }
+pub data Letter { address: Text, heading: Heading, dispute_id: Text, question: Text, to_do: List<ToDo> = [], schedule: Schedule = Schedule {} }
 
-// Returns none if this person gets no mail.
+// Returns none if this person gets no mail, or if this one is no longer true.
 pub fn letter(db: State, accounts: Members, notice: Notice) -> Letter? {
   Notice { dispute_id, person_id, occasion } = notice
   member = try accounts.get(person_id)
   if member.disabled or member.invited or not db.wants_mail(person_id) { return none }
   dispute = try db.disputes.get(dispute_id)
+  standing = db.prompts.get((dispute_id, person_id)) else []
   heading: Heading = match occasion {
+    :turn(queued_at) if standing.any(it => it.queued_at == queued_at) => :your_turn
+    :turn(_) => return none
     :ending => if dispute.stage is :withdrawn { :withdrawn } else { :settled }
   }
 
-  Letter { address: member.name, heading, dispute_id, question: dispute.proposal.question }
+  progress = to_do.progress(db, dispute_id)
+  Letter {
+    address: member.name,
+    heading,
+    dispute_id,
+    question: dispute.proposal.question,
+    to_do: to_do.list_for(db, person_id, member.role, dispute_id, dispute, progress),
+    schedule: dispute.deadlines.schedule(),
+  }
 }
 
 table Heading.wording(self) -> (Str, Str) {
+  :your_turn => ("Your turn", "This dispute is waiting for you:")
   :settled   => ("Settled", "This dispute has been settled:")
   :withdrawn => ("Withdrawn", "This dispute has been withdrawn:")
 }
@@ -31,6 +46,8 @@ pub fn Letter.subject(self) -> Text { "{@heading.wording().0}: {one_line(@questi
 pub fn Letter.text(self, site_url: Href) -> Text {
   link: Href = "{site_url}/disputes/{@dispute_id}"
   var parts: List<Text> = ["{@heading.wording().1}\n{one_line(@question)}"]
+  if not @to_do.is_empty() { parts.push(@to_do.map(it => "- {it.wording()}").join("\n")) }
+  if @schedule.next_in_words() is some(deadline) { parts.push(deadline) }
   parts.push("{link}")
   parts.push("You can turn these emails off on your account page.\n")
   parts.join("\n\n")

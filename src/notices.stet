@@ -2,6 +2,8 @@
 import json { Json }
 import server/backend { Tx }
 import server/jobs
+import server/members { Members }
+import ./prompts
 import ./state { Occasion, State }
 
 // A mail that's waiting to go. It holds nothing of the story, since it's written as it's sent.
@@ -17,8 +19,9 @@ pub Outbox is jobs.Queue {
 }
 
 // This runs at the end of every change, so no mutation has to remember its mail.
-pub fn follow_change(before: State, edit db: State, now: Moment) {
+pub fn follow_change(before: State, edit db: State, accounts: Members, now: Moment) {
   for id in changed_disputes(before, db) {
+    prompts.follow_dispute(edit db, accounts, id, now)
     if before.stage(id)?.is_open() == true and db.stage(id)?.is_open() == false {
       db.announcements.put((id, now), :ending)
     }
@@ -27,12 +30,17 @@ pub fn follow_change(before: State, edit db: State, now: Moment) {
 
 fn changed_disputes(before: State, after: State) -> Set<Text> {
   var ids = Set<Text>()
-  _ = after.disputes.all_changes(before.disputes, (id, _, _) => {
-    ids.add(id)
-    true
-  })
-
+  _ = after.disputes.all_changes(before.disputes, (id, _, _) => note(edit ids, id))
+  _ = after.stances.all_changes(before.stances, (seat, _, _) => note(edit ids, seat.0))
+  _ = after.summaries.all_changes(before.summaries, (seat, _, _) => note(edit ids, seat.0))
+  _ = after.ballots.all_changes(before.ballots, (seat, _, _) => note(edit ids, seat.0))
   ids
+}
+
+// Returns true, so that `all_changes` goes on.
+fn note(edit ids: Set<Text>, id: Str) -> Bool {
+  ids.add(id)
+  true
 }
 
 // Queues a mail for each person whom an announcement is for, now that its time has come.

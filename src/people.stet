@@ -11,6 +11,7 @@ import ./access
 import ./account
 import ./account { UserName }
 import ./account_mail
+import ./prompts
 import ./roles
 import ./roles { Role }
 import ./state { database, State }
@@ -23,7 +24,10 @@ pub fn add_first_admin() {
     "ADMIN_PASSWORD",
     database,
     Role.admin.rank(),
-    (draft, admin) => { draft.state.names.insert(admin.id, "Admin") },
+    (draft, admin) => {
+      draft.state.names.insert(admin.id, "Admin")
+      prompts.follow_account(edit draft.state, draft.tx, admin.id)
+    },
   )
 }
 
@@ -91,9 +95,10 @@ export mutation rename(staff: Staff, edit db: State, id: Text, change: Edit<User
   name
 }
 
-export mutation set_role(staff: Staff, edit _db: State, edit tx: Tx, id: Text, role: Role) {
+export mutation set_role(staff: Staff, edit db: State, edit tx: Tx, id: Text, role: Role) {
   roles.check_at_least(staff.role, :admin)
   members.set_role(edit tx, id, role.rank(), members.as_staff(staff), database)
+  prompts.follow_account(edit db, tx, id)
 }
 
 // For someone who has left. They're signed out and can't sign in, and their rows stay.
@@ -119,4 +124,6 @@ export mutation set_disabled(
   } else {
     members.enable(edit tx, id, members.as_staff(staff), database)
   }
+
+  prompts.follow_account(edit db, tx, id)
 }

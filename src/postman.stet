@@ -7,11 +7,15 @@ import server/mail
 import ./letters
 import ./mail_settings
 import ./notices { Notice, Outbox }
+import ./prompts
 import ./state { database }
 
 pub fn add_work(edit router: backend.Router) {
   router.background(
     () => jobs.when_due(database, db => db.announcements.times(it => it.due), notices.announce)
+  )
+  router.background(
+    () => jobs.when_due(database, db => db.prompts.times(it => it.mail_due), prompts.queue_mail)
   )
 
   // With `:exact`, an address that keeps failing slows nobody else's mail.
@@ -21,6 +25,8 @@ pub fn add_work(edit router: backend.Router) {
 
 // If this fails, it's called again later.
 fn send(job: jobs.Job<Notice>) {
+  // A deadline that has just come may be about to make this untrue.
+  if database.state().is_overdue(job.value.dispute_id, Clock.now()) { fail jobs.again_in(1s) }
   letter = letters.letter(database.state(), database.members(), job.value) else return
   address = smtp.Address.parse_international(letter.address)
     else fail jobs.give_up(error.other("that address can't be mailed"))

@@ -13,6 +13,7 @@ import ../share/stage { Stage }
 import ../share/wordings { max_wordings }
 import ./deadlines { Deadlines }
 import ./notices
+import ./prompts { Prompt }
 import ./roles { Role }
 import ./rules
 import ./summary { Summary }
@@ -59,7 +60,7 @@ pub data Ballot { vote: Side, press: Press = Press { screen: 0, number: 0 } }
 pub type Seat = (Text, Text)
 
 // Why a mail about a dispute is sent.
-pub type Occasion = ending
+pub type Occasion = ending | turn(queued_at: Moment)
 
 pub Occasion is Json
 
@@ -67,6 +68,14 @@ pub data AnnouncementIndexes { due: store.Due }
 
 pub AnnouncementIndexes is store.Indexes<(Text, Moment), Occasion> {
   fn add_keys(edit self, key: (Text, Moment), _occasion: Occasion) { @due.add(key.1) }
+}
+
+pub data PromptIndexes { mail_due: store.Due }
+
+pub PromptIndexes is store.Indexes<Seat, List<Prompt>> {
+  fn add_keys(edit self, _seat: Seat, standing: List<Prompt>) {
+    @mail_due.add(standing.filter_map(it => it.mail_due()).min())
+  }
 }
 
 pub type State {
@@ -78,6 +87,7 @@ pub type State {
   pub summaries: store.Table<Seat, Summary> = store.Table(),
   pub ballots: store.Table<Seat, Private<Ballot>> = store.Table(),  // each owned by its voter
   pub mail_choices: store.Table<Text, Bool> = store.Table(),  // by user id, for those who've chosen
+  pub prompts: store.Table<Seat, List<Prompt>, store.InMemory, PromptIndexes> = store.Table(),
 
   // Mail that's to go to several people, by its dispute's id and when it's due.
   pub announcements: store.Table<(Text, Moment), Occasion, store.InMemory, AnnouncementIndexes> =
@@ -105,14 +115,14 @@ pub State is saved_state.Stored {
   staff_role = Role.lead.rank()  // The lowest rank for an export that takes `Staff`.
 
   fn add_to_change(before: State, edit after: State, edit tx: saved_state.Tx) {
-    notices.follow_change(before, edit after, tx.now)
+    notices.follow_change(before, edit after, tx.members, tx.now)
   }
 
   // This runs after every change, whichever mutation or job made it. If a rule is broken, nothing
   // is saved. `stet prove` shows that no mutation breaks one that has a `proved require`.
   fn rules(before: State, after: State, edit tx: saved_state.Tx) {
     // A new table won't compile until it's listed here, as a reminder to give it rules.
-    State { names: _, disputes: _, stances: _, summaries: _, ballots: _, mail_choices: _, announcements: _ } = after
+    State { names: _, disputes: _, stances: _, summaries: _, ballots: _, mail_choices: _, prompts: _, announcements: _ } = after
     user_id = copy tx.user_id
     change = rules.Change { before, after, user_id, role: tx.role, now: tx.now }
     kept_names = tx.keeps_rule(

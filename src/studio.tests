@@ -184,6 +184,11 @@ pub fn Actor.mail(self, since: Checkpoint) -> List<OutgoingCall> {
   since.outgoing_calls("MAIL {@name.lower_ascii()}@example.com")
 }
 
+// The prompts that each of those lists.
+pub fn Actor.mailed_prompts(self, since: Checkpoint) -> List<Text> {
+  @mail(since).map(it => it.body.lines().filter_map(line => line.strip_prefix("- ")).join(" · "))
+}
+
 pub fn Actor.subjects(self, since: Checkpoint) -> List<Text> {
   @mail(since).map(it => it.header("subject"))
 }

@@ -61,15 +61,20 @@ test "a side whose only writer is disabled holds the dispute, until the lead set
     (ania, ewa) = (lena.recruit("Ania", :a), lena.invite("Ewa"))
     lena.recruit("Bartek", :b).set_disabled(true)
     wait_past(march(3, "17:00"))
+    since = checkpoint()
+    wait(15m)
+    expect lena.room().to_do == [:end_hold]
+    expect lena.mailed_prompts(since) == ["It's held, so move it on or set a new deadline"]
+    expect since.places_reached("She lives") == []
     hold = Hold { deadline: :sides, reasons: [:no_writer(:b)] }
     expect (ania.room().hold, ania.room().schedule) == (some(hold), Schedule {})
 
     ewa.take_side(:b)
     lena.schedule(Schedule {})
     expect (ania.room().stage, ania.room().hold) == (:choosing, some(hold))
-    lena.schedule(Schedule { sides: march(3, "19:00") })
+    lena.schedule(Schedule { sides: march(3, "19:15") })
     expect (ania.room().stage, ania.room().hold) == (:choosing, none)
-    wait_past(march(3, "19:00"))
+    wait_past(march(3, "19:15"))
     expect ania.room().stage is :reviewing
   })
 }
