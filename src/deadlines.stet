@@ -24,6 +24,8 @@ pub fn Deadlines.next(self) -> (Timed, Moment)? {
   (:voting, try @voting)
 }
 
+pub fn Deadlines.times(self) -> List<Moment> { Timed.all.filter_map(timed => @of(timed)) }
+
 // Whether one of these has come. It then goes as soon as timekeeper.stet has acted on it.
 pub fn Deadlines.are_overdue(self, now: Moment) -> Bool {
   (@sides is some(lock) and lock <= now)

@@ -6,22 +6,25 @@ import ./notices { Notice }
 import ./state { State }
 import ./to_do
 
-pub type Heading = your_turn | settled | withdrawn
+pub type Heading = your_turn | reminder | settled | withdrawn
 
 // All that a mail is written from.
 pub data Letter { address: Text, heading: Heading, dispute_id: Text, question: Text, to_do: List<ToDo> = [], schedule: Schedule = Schedule {} }
 
-// Returns none if this person gets no mail, or if this one is no longer true.
+// Returns none if this mail isn't for this person, or is no longer true.
 pub fn letter(db: State, accounts: Members, notice: Notice) -> Letter? {
   Notice { dispute_id, person_id, occasion } = notice
   member = try accounts.get(person_id)
   if member.disabled or member.invited or not db.wants_mail(person_id) { return none }
   dispute = try db.disputes.get(dispute_id)
   standing = db.prompts.get((dispute_id, person_id)) else []
+  takes_part = dispute.lead_id == person_id or db.stances.has((dispute_id, person_id))
   heading: Heading = match occasion {
     :turn(queued_at) if standing.any(it => it.queued_at == queued_at) => :your_turn
-    :turn(_) => return none
-    :ending => if dispute.stage is :withdrawn { :withdrawn } else { :settled }
+    :reminder(at) if dispute.deadlines.times().has(at) and not standing.is_empty() => :reminder
+    :ending if takes_part and dispute.stage is :settled => :settled
+    :ending if takes_part and dispute.stage is :withdrawn => :withdrawn
+    else => return none
   }
 
   progress = to_do.progress(db, dispute_id)
@@ -37,6 +40,7 @@ pub fn letter(db: State, accounts: Members, notice: Notice) -> Letter? {
 
 table Heading.wording(self) -> (Str, Str) {
   :your_turn => ("Your turn", "This dispute is waiting for you:")
+  :reminder  => ("Reminder", "A deadline is near, and this dispute is waiting for you:")
   :settled   => ("Settled", "This dispute has been settled:")
   :withdrawn => ("Withdrawn", "This dispute has been withdrawn:")
 }

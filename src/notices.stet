@@ -6,6 +6,8 @@ import server/members { Members }
 import ./prompts
 import ./state { Occasion, State }
 
+const reminder_notice = 24h
+
 // A mail that's waiting to go. It holds nothing of the story, since it's written as it's sent.
 pub data Notice { dispute_id: Text, person_id: Text, occasion: Occasion }
 
@@ -22,9 +24,25 @@ pub Outbox is jobs.Queue {
 pub fn follow_change(before: State, edit db: State, accounts: Members, now: Moment) {
   for id in changed_disputes(before, db) {
     prompts.follow_dispute(edit db, accounts, id, now)
-    if before.stage(id)?.is_open() == true and db.stage(id)?.is_open() == false {
-      db.announcements.put((id, now), :ending)
+    plan_announcements(before, edit db, id, now)
+  }
+}
+
+fn plan_announcements(before: State, edit db: State, id: Str, now: Moment) {
+  earlier = before.disputes.get(id)?.deadlines.times() else []
+  later = db.disputes.get(id)?.deadlines.times() else []
+  for at in earlier {
+    if not later.has(at) { db.announcements.remove((id, at - reminder_notice)) }
+  }
+
+  for at in later {
+    if not earlier.has(at) and at - reminder_notice >= now {
+      db.announcements.put((id, at - reminder_notice), :reminder(at))
     }
+  }
+
+  if before.stage(id)?.is_open() == true and db.stage(id)?.is_open() == false {
+    db.announcements.put((id, now), :ending)
   }
 }
 
@@ -43,13 +61,13 @@ fn note(edit ids: Set<Text>, id: Str) -> Bool {
   true
 }
 
-// Queues a mail for each person whom an announcement is for, now that its time has come.
+// Queues an announcement for everyone. `letters.letter` says whom it's for, since after a restart
+// that may depend on a deadline that's still to be acted on.
 pub fn announce(edit db: State, edit tx: Tx, key: (Text, Moment)) {
   dispute_id = key.0
   occasion = db.announcements.get(key) else panic("a row that's due is there")
-  dispute = db.disputes.get(dispute_id) else panic("a dispute is never removed")
   db.announcements.remove(key)
-  for person_id in db.writer_ids(dispute_id) + [dispute.lead_id] {
+  for person_id in tx.members.list().items.map(it => it.id) {
     Outbox {}.add(edit tx, person_id, Notice { dispute_id, person_id, occasion })
   }
 }

@@ -60,7 +60,7 @@ pub data Ballot { vote: Side, press: Press = Press { screen: 0, number: 0 } }
 pub type Seat = (Text, Text)
 
 // Why a mail about a dispute is sent.
-pub type Occasion = ending | turn(queued_at: Moment)
+pub type Occasion = ending | turn(queued_at: Moment) | reminder(deadline: Moment)
 
 pub Occasion is Json
 

@@ -250,13 +250,16 @@ test "a dispute that hasn't reached a deadline's stage is held, and a takeover d
   })
 }
 
-test "a dispute that's withdrawn during the vote is never counted" {
+test "a dispute that's withdrawn during the vote is never counted or reminded of" {
   play(() => {
     Studio { lena, ania, .. } = vote_open()
     lena.schedule(closing_on_the_8th())
     ania.vote(:a)
     lena.withdraw()
+    wait(1m)
+    since = checkpoint()
     wait_past(march(8, "17:00"))
+    expect since.outgoing_calls("MAIL").is_empty()
     expect (ania.room().stage, ania.room().outcome, ania.room().hold) == (:withdrawn, none, none)
   })
 }
