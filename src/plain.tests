@@ -1,23 +1,39 @@
 // SPEC.md and NOTES.md, written out plainly as a model. It shares only types with the server.
+import ../share/hold { Hold, Reason }
+import ../share/prompt { ToDo }
 import ../share/proposal { Side }
+import ../share/schedule { Timed }
 import ../share/stage { Stage }
 
 // The first two start out as leads, and each has posted a dispute.
 pub type Who = lena | marek | ania | adam | bartek | basia
 
+// Deadlines are on the hour, and people act at half past.
+pub type Hour = Int
+
+// A deadline for each stage, in the order of `Timed`.
+pub type Plan = [Hour?; 3]
+
 pub data Wording { text: Text, returned_by: List<Who> = [], accepted_by: Who? = none }
-pub data Writer { side: Side, wordings: List<Wording> = [], vote: Side? = none }
+pub data Writer { side: Side, wordings: List<Wording> = [], written_in: Hour = 0, vote: Side? = none }
 
 pub data Dispute {
   lead: Who,
   stage: Stage = :choosing,
   writers: Map<Who, Writer> = Map(),
   pick: Side? = none,  // How its lead broke a tie.
+  plan: Plan = [none, none, none],
+  set_in: [Hour; 3] = [0, 0, 0],  // When each deadline was last set.
+  hold: Hold? = none,
+  mailed: List<(Who, ToDo)> = [],  // The prompts that have stood ever since they were mailed.
+  mail: List<(Who, Text)> = [],  // Each mail that's been sent, by its subject's first words.
 }
 
 pub data Model {
   leads: List<Who> = [:lena, :marek],
   disabled: List<Who> = [],
+  muted: List<Who> = [],
+  now: Hour = 0,
   disputes: List<Dispute> = [Dispute { lead: :lena }, Dispute { lead: :marek }],
 }
 
@@ -39,14 +55,17 @@ pub type Deed =
   | change_role    // An admin makes this writer a lead, or this lead a writer.
   | change_access  // An admin disables this person, or enables them.
   | try_to_disable(Who)
+  | set_deadlines(Plan)
+  | switch_mail
+  | let_pass(hours: Int)
 
 pub data Step { who: Who, dispute: Int, deed: Deed }
 
 pub fn Model.allows(self, step: Step) -> Bool {
   (who, dispute) = (step.who, @disputes[step.dispute])
   (stage, has_side) = (dispute.stage, dispute.writers.has(who))
-  is_by_admin = step.deed is :change_role | :change_access
-  if @disabled.has(who) and not is_by_admin { return false }
+  is_by_another = step.deed is :change_role | :change_access | :let_pass(_)
+  if @disabled.has(who) and not is_by_another { return false }
   is_running_it = @is_running(dispute, who)
   is_before_close = stage is :choosing | :reviewing | :voting
   match step.deed {
@@ -64,9 +83,22 @@ pub fn Model.allows(self, step: Step) -> Bool {
       and @leads.has(who)
       and (not @leads.has(dispute.lead) or @disabled.has(dispute.lead))
       and not has_side
-    :change_role | :change_access => true
+    :change_role | :change_access | :switch_mail | :let_pass(_) => true
     :try_to_disable(_) => false
+    :set_deadlines(plan) => is_running_it and is_before_close and @is_fair(dispute, plan)
   }
+}
+
+fn Model.is_fair(self, dispute: Dispute, plan: Plan) -> Bool {
+  var latest = -1
+  for i, deadline in plan {
+    hour = deadline else continue
+    is_too_soon = hour != dispute.plan[i] and hour < @now + 2
+    if is_too_soon or hour <= latest or i < Int(dispute.stage) { return false }
+    latest = hour
+  }
+
+  true
 }
 
 pub fn Dispute.takes_review(self, who: Who, review: Review) -> Bool {
@@ -81,6 +113,17 @@ pub fn Dispute.takes_review(self, who: Who, review: Review) -> Bool {
 // Takes a step if it's allowed. One that isn't changes nothing.
 pub fn Model.play(edit self, step: Step) {
   if not @allows(step) { return }
+  if step.deed is :let_pass(hours) {
+    for _ in 0..hours { @let_an_hour_pass() }
+    return
+  }
+
+  stage = @disputes[step.dispute].stage
+  @carry_out(step)
+  @follow_up(step.dispute, stage)
+}
+
+fn Model.carry_out(edit self, step: Step) {
   who = step.who
   edit dispute = @disputes[step.dispute]
   match step.deed {
@@ -93,6 +136,7 @@ pub fn Model.play(edit self, step: Step) {
       if wordings.last()?.text == text { return }
       if dispute.stage is :choosing { wordings.clear() }
       wordings.push(Wording { text })
+      dispute.writers[who].written_in = @now
     }
     :review(review) => {
       edit wording = dispute.writers[review.writer].wordings[review.number - 1]
@@ -118,8 +162,127 @@ pub fn Model.play(edit self, step: Step) {
     } else {
       @disabled.push(who)
     }
-    :try_to_disable(_) => {}
+    :try_to_disable(_) | :let_pass(_) => {}
+    :set_deadlines(plan) => {
+      for i in 0..3 {
+        if plan[i] != dispute.plan[i] { dispute.set_in[i] = @now }
+      }
+
+      dispute.plan = plan
+      if plan.any(it => it is not none) { dispute.hold = none }
+    }
+    :switch_mail => if @muted.has(who) { @muted.retain(it => it != who) } else { @muted.push(who) }
   }
+}
+
+// What comes of any change to a dispute that was at this stage.
+fn Model.follow_up(edit self, index: Int, was: Stage) {
+  stage = @disputes[index].stage
+  if stage != was {
+    @disputes[index].hold = none
+    for i in 0..min(Int(stage), 3) { @disputes[index].plan[i] = none }
+    for who in Who.all {
+      takes_part = @disputes[index].lead == who or @disputes[index].writers.has(who)
+      if takes_part and stage is :settled { @send(index, who, "Settled") }
+      if takes_part and stage is :withdrawn { @send(index, who, "Withdrawn") }
+    }
+  }
+
+  for i in 0..@disputes.size {
+    dispute = @disputes[i]
+    standing = dispute.mailed.filter(((who, item)) => @kinds(dispute, who).has(item))
+    @disputes[i].mailed = standing
+  }
+}
+
+fn Model.send(edit self, index: Int, who: Who, heading: Str) {
+  if not @disabled.has(who) and not @muted.has(who) { @disputes[index].mail.push((who, heading)) }
+}
+
+fn Model.let_an_hour_pass(edit self) {
+  @now += 1
+  for index in 0..@disputes.size {
+    @mail_new_prompts(index)
+    if @disputes[index].plan.find(@now) is some(i) { @meet_deadline(index, Timed.all[i]) }
+    for i in 0..3 {
+      dispute = copy @disputes[index]
+      if dispute.plan[i] != @now + 24 or dispute.set_in[i] >= @now { continue }
+      for who in Who.all {
+        if not @prompts(dispute, who).is_empty() { @send(index, who, "Reminder") }
+      }
+    }
+
+    @mail_new_prompts(index)
+  }
+}
+
+fn Model.mail_new_prompts(edit self, index: Int) {
+  for who in Who.all {
+    dispute = copy @disputes[index]
+    fresh = @kinds(dispute, who).map(item => (who, item)).filter(it => not dispute.mailed.has(it))
+    if not fresh.is_empty() { @send(index, who, "Your turn") }
+    @disputes[index].mailed.extend(fresh)
+  }
+}
+
+fn Model.meet_deadline(edit self, index: Int, deadline: Timed) {
+  dispute = copy @disputes[index]
+  reasons = @reasons_to_hold(dispute, deadline)
+  if reasons.is_empty() {
+    deeds: List<Deed> = [:lock, :open_vote, :close_vote]
+    @carry_out(Step { who: dispute.lead, dispute: index, deed: deeds[Int(deadline)] })
+  } else {
+    @disputes[index].plan = [none, none, none]
+    @disputes[index].hold = Hold { deadline, reasons }
+  }
+
+  @follow_up(index, dispute.stage)
+}
+
+fn Model.reasons_to_hold(self, dispute: Dispute, deadline: Timed) -> List<Reason> {
+  if Int(dispute.stage) < Int(deadline) { return [:stage_not_reached] }
+  lacking = Side.all.filter(side => not @has_writer(dispute, side))
+  owing = Side.all.filter(side => {
+    dispute.writers.any((_, it) => it.side != side and it.is_waiting() and it.written_in < @now - 24)
+  })
+
+  empty: List<Reason> = if dispute.votes(:a) + dispute.votes(:b) == 0 { [:no_ballot] } else { [] }
+  match deadline {
+    :sides => lacking.map(side => Reason.no_writer(side))
+    :reviewing => []
+    :voting => empty + owing.map(side => Reason.owes_reviews(side))
+  }
+}
+
+fn Writer.is_waiting(self) -> Bool {
+  @wordings.last() is some(last) and last.accepted_by is none and last.returned_by.is_empty()
+}
+
+pub fn Model.prompts(self, dispute: Dispute, who: Who) -> List<ToDo> {
+  if @disabled.has(who) { return [] }
+  (stage, is_running_it) = (dispute.stage, @is_running(dispute, who))
+  is_before_close = stage is :choosing | :reviewing | :voting
+  me = if is_before_close { dispute.writers.get(who) } else { none }
+  waiting = dispute.writers.count((other, it) => dispute.are_opponents(who, other) and it.is_waiting())
+  all_earned = dispute.writers.all((_, it) => it.has_ballot())
+  all_voted = dispute.writers.all((_, it) => it.vote is not none)
+  choices: List<(ToDo, Bool)> = [
+    (:end_hold, is_running_it and dispute.hold is not none),
+    (:take_side, stage is :choosing and me is none and dispute.lead != who),
+    (:vote, stage is :voting and me is some(it) and it.has_ballot() and it.vote is none),
+    (:write_summary, me?.wordings.size == 0),
+    (:reword_summary, me is some(it) and 0 < it.wordings.size < 50 and not it.has_ballot() and not it.is_waiting()),
+    (:review(waiting), stage is :reviewing | :voting and waiting > 0),
+    (:open_vote, is_running_it and stage is :reviewing and all_earned),
+    (:close_vote, is_running_it and stage is :voting and all_earned and all_voted),
+    (:break_tie, is_running_it and stage is :tied),
+  ]
+
+  choices.filter(it => it.1).map(it => it.0)
+}
+
+fn Model.kinds(self, dispute: Dispute, who: Who) -> List<ToDo> {
+  @prompts(dispute, who).map(item => if item is :review(_) { ToDo.review(1) } else { item })
 }
 
 fn Writer.may_write(self, text: Str) -> Bool {

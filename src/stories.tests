@@ -4,7 +4,7 @@ import random { Rng }
 import ../share/proposal { Side }
 import ./plain { Deed, Dispute, Model, Review, Step, Who }
 
-pub fn story(seed: u32) -> List<Step> {
+pub fn story(seed: u32, has_clock: Bool = false) -> List<Step> {
   var rng = random.new(seed), model = Model {}, steps = List<Step>()
   var absences = random.new(~seed)
   for _ in 0..240 {
@@ -17,6 +17,7 @@ pub fn story(seed: u32) -> List<Step> {
       step.deed = :review(outdated(edit rng, model.disputes[step.dispute], review))
     }
 
+    if has_clock { step = with_clock(edit rng, model, step) }
     for next in with_absence(edit absences, model, step) {
       model.play(next)
       steps.push(next)
@@ -43,6 +44,38 @@ fn with_absence(edit rng: Rng, model: Model, step: Step) -> List<Step> {
 
   changes = absent.map(who => Step { ..step, who, deed: :change_access })
   [Step { ..step, deed: :try_to_disable(anyone) }] + changes + [step] + changes + [step]
+}
+
+// Time passes, and leads leave most of their moves to deadlines.
+fn with_clock(edit rng: Rng, model: Model, step: Step) -> Step {
+  if not rng.chance(if step.deed is :lock | :open_vote | :close_vote { 0.7 } else { 0.1 }) {
+    return step
+  }
+
+  if rng.chance(0.05) { return Step { ..step, deed: :switch_mail } }
+  dispute = model.disputes[step.dispute]
+  has_plan = dispute.plan.any(it => it is not none)
+
+  // A story ends before the clocks change, and before its people's sessions run out.
+  if model.now < 550 and rng.chance(if has_plan { 0.8 } else { 0.2 }) {
+    return Step { ..step, deed: :let_pass(pick(edit rng, [1, 5, 13, 26])) }
+  }
+
+  var plan = copy dispute.plan, hour = model.now
+  for i in 0..3 {
+    hour += pick(edit rng, [0, 1, 2, 24, 25, 30, 40, 50])
+    if rng.chance(if i < Int(dispute.stage) { 0.03 } else { 0.8 }) {
+      plan[i] = hour
+    } else if rng.chance(0.5) {
+      plan[i] = none
+    }
+  }
+
+  Step {
+    ..step,
+    who: if rng.chance(0.9) { dispute.lead } else { step.who },
+    deed: :set_deadlines(plan),
+  }
 }
 
 fn pick<T: Copy>(edit rng: Rng, choices: [T]) -> T { choices[rng.below(choices.size)] }
@@ -165,4 +198,42 @@ pub const fixed_seeds = 24
 test "the first few stories have every kind of turn" {
   stories = List.filled_by(fixed_seeds, seed => story(u32(seed)))
   expect Turn.all.filter(turn => stories.count(steps => has_turn(steps, turn)) < 2) == []
+}
+
+// What the passing of time, or the end of a hold, has done in a story.
+fn timed_turns(steps: [Step]) -> Set<Text> {
+  var model = Model {}, turns = Set<Text>()
+  for step in steps {
+    before = copy model.disputes
+    model.play(step)
+    for i, after in model.disputes { add_turns(edit turns, step.deed, before[i], after) }
+  }
+
+  turns
+}
+
+fn add_turns(edit turns: Set<Text>, deed: Deed, before: Dispute, after: Dispute) {
+  if deed is :let_pass(_) and after.stage != before.stage { turns.add(after.stage.name) }
+  if before.hold is not none and after.hold is none {
+    turns.add(if deed is :set_deadlines(_) { "new deadline" } else { "moved on" })
+  }
+
+  for (_, heading) in after.mail { turns.add(heading) }
+  for reason in after.hold?.reasons else [] {
+    turns.add(match reason {
+      :stage_not_reached => "not reached"
+      :no_writer(_) => "no writer"
+      :no_ballot => "no ballot"
+      :owes_reviews(_) => "owes reviews"
+    })
+  }
+}
+
+test "the first few stories with a clock have every kind of move, hold and mail" {
+  stories = List.filled_by(fixed_seeds, seed => timed_turns(story(u32(seed), has_clock: true)))
+  wanted: List<Text> = [
+    "reviewing", "voting", "tied", "settled", "not reached", "no writer", "no ballot",
+    "owes reviews", "new deadline", "moved on", "Your turn", "Reminder", "Settled", "Withdrawn",
+  ]
+  expect wanted.filter(turn => stories.count(it => it.has(turn)) < 2) == []
 }

@@ -1,7 +1,9 @@
 // Plays each story against the real server and the plain model. They have to agree on which steps
 // are refused, and on what everyone is shown.
 import calls { Edit, Seen }
-import server/scenarios { Reply, TestClient, kill, start }
+import zone { LocalTime }
+import server/scenarios { Checkpoint, Reply, TestClient, checkpoint, kill, start, wait }
+import ../share/schedule { Schedule }
 import ../share/outcome { TieBreak }
 import ./account { signed_in }
 import ./access { Verdict }
@@ -9,12 +11,12 @@ import ./disputes
 import ./leading { Turnout }
 import ./main { play }
 import ./people { invited }
-import ./plain { Dispute, Model, Review, Step, Who }
+import ./plain { Dispute, Model, Plan, Review, Step, Who }
 import ./reviews { Reading }
 import ./room { Room, Standing }
 import ./stances { Stake }
 import ./stories { fixed_seeds, story }
-import ./studio { companion, first_press }
+import ./studio { companion, first_press, march, wait_until }
 import ./summaries
 import ./takeover
 
@@ -30,6 +32,24 @@ test "any other story goes as the brief says" (seed: u32) {
   act_out(story(seed))
 }
 
+test "any other story with a clock goes as the notes say" (seed: u32) {
+  set_time_limit(5m)
+  act_out(story(seed, has_clock: true))
+}
+
+test "the stories that have every kind of deadline and mail go as the notes say" {
+  set_time_limit(5m)
+  act_out(story(u32(each(0..fixed_seeds)), has_clock: true))
+}
+
+// The model's hour 0 is 10:00 on 1 March.
+fn clock_at(hour: Int) -> LocalTime { march(1, "10:00").plus(1h * hour) else panic("it's in 2027") }
+
+fn schedule_for(plan: Plan) -> Schedule {
+  times = plan.map(deadline => deadline.map(hour => clock_at(hour)))
+  Schedule { sides: times[0], reviewing: times[1], voting: times[2] }
+}
+
 // `people` has each one's client and account id, in the order of `Who`.
 data Cast { admin: TestClient, people: List<(TestClient, Text)>, dispute_ids: List<Text> }
 
@@ -38,6 +58,8 @@ fn act_out(steps: [Step]) {
     var model = Model {}
     people =
       Who.all.map(who => invited(who.name, if model.leads.has(who) { :lead } else { :writer }))
+    wait_until(march(1, "10:30"))
+    since = checkpoint()
     var cast = Cast {
       admin: signed_in("admin"),
       dispute_ids: model.disputes.map(
@@ -47,10 +69,20 @@ fn act_out(steps: [Step]) {
     }
 
     for i, step in steps {
+      if step.deed is :let_pass(hours) {
+        wait(1h * hours)
+        model.play(step)
+        cast.compare_mail(model, since)
+        continue
+      }
+
       // A 500 isn't a refusal. It would mean that only `State.rules` had stopped the step.
       status = cast.send(model, step).status()
       expect (i, step, status / 100) == (i, step, if model.allows(step) { 2 } else { 4 })
       model.play(step)
+
+      // The mail for an ending has to go before the next step can disable someone.
+      if step.deed is :close_vote | :break_tie(_) | :withdraw { wait(200ms) }
       if step.deed is :change_access and not model.disabled.has(step.who) {
         cast.people[Int(step.who)].0 = signed_in(step.who.name)
       }
@@ -124,11 +156,29 @@ fn Cast.send(self, model: Model, step: Step) -> Reply {
       @admin.post_call(Server.people.set_disabled(user_id, not model.disabled.has(step.who)))
     :try_to_disable(other) =>
       client.post_call(Server.people.set_disabled(@people[Int(other)].1, true))
+    :set_deadlines(plan) => {
+      shown = schedule_for(model.disputes[step.dispute].plan)
+      client.post_call(Server.leading.set_deadlines(id, Edit.of(shown, schedule_for(plan))))
+    }
+    :switch_mail => client.post_call(Server.account.set_wants_mail(model.muted.has(step.who)))
+    :let_pass(_) => panic("that isn't a call")
   }
 }
 
 fn Cast.ids_of(self, people: [Who]) -> List<Text> {
   people.map(who => @people[Int(who)].1).sorted()
+}
+
+// Expects that everyone has had just the mail that the model has sent them.
+fn Cast.compare_mail(self, model: Model, since: Checkpoint) {
+  for who in Who.all {
+    mail = since.outgoing_calls("MAIL {who.name}@example.com")
+    for index, dispute in model.disputes {
+      subjects = mail.filter(it => it.contains(@dispute_ids[index])).map(it => it.header("subject"))
+      expected = dispute.mail.filter(it => it.0 == who).map(it => "{it.1}: {companion().question}")
+      expect (who, index, subjects) == (who, index, expected)
+    }
+  }
 }
 
 // Expects that one person is shown just what the model has for them.
@@ -142,6 +192,8 @@ fn Cast.compare(self, model: Model, index: Int, who: Who) {
   expect client.send(Server.room.disabled_writers(id)) == @ids_of(model.marked(dispute))
   shown = client.send(Server.room.show(id))
   expect (shown.stage, shown.lead) == (dispute.stage, Text(dispute.lead.name))
+  expect (shown.schedule, shown.hold) == (schedule_for(dispute.plan), dispute.hold)
+  expect shown.to_do == model.prompts(dispute, who)
   expect shown.my_vote == dispute.writers.get(who)?.vote
   expect shown.writers.size == dispute.writers.size
   for writer in shown.writers { compare_writer(model, dispute, who, writer) }
