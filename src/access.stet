@@ -102,13 +102,21 @@ pub fn allowed(db: State, user_id: Str, role: Int, id: Str, saved: Dispute) -> L
 
 // This and `refusal` are told whether the user has earned a ballot, so they read no summary. The
 // proofs in privacy.stet rely on that.
-fn unrefused(db: State, user_id: Str, role: Int, id: Str, saved: Dispute, has_ballot: Bool) -> List<Action> {
+fn unrefused(
+  db: State,
+  user_id: Str,
+  role: Int,
+  id: Str,
+  saved: Dispute,
+  has_ballot: Bool,
+) -> List<Action> {
   Action.all.filter(action => refusal(db, user_id, role, id, saved, action, has_ballot) is none)
 }
 
 fn refusal(
   db: State,
-  user_id: Str, role: Int,
+  user_id: Str,
+  role: Int,
   id: Str,
   saved: Dispute,
   action: Action,
@@ -191,8 +199,8 @@ pub fn takeover_refusal(db: State, user: User, id: Str, saved: Dispute, lead: Me
 pub fn summary_to_read(db: State, user: User, id: Str, saved: Dispute, writer_id: Str) -> Summary? {
   may_read = writer_id == user.id or match saved.stage {
     :choosing | :withdrawn => false  // A withdrawn dispute may have drafts that were never shown.
-    :reviewing | :voting =>
-      part_in(db, user.id, user.role, id, saved) is :lead or db.are_opponents(id, writer_id, user.id)
+    :reviewing | :voting => part_in(db, user.id, user.role, id, saved) is :lead
+      or db.are_opponents(id, writer_id, user.id)
     :tied | :settled => true
   }
 

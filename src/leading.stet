@@ -101,8 +101,11 @@ export mutation set_deadlines(
   dispute = access.dispute(db, user, id, :set_deadlines, tx.now)
   entered = change.over(dispute.deadlines.schedule())
   deadlines = dispute.deadlines.changed_to(entered, dispute.stage, tx.now)
-  hold = if deadlines.next() is none { dispute.hold } else { none }
-  db.disputes.put(id, Dispute { ..dispute, deadlines, hold })
+  if deadlines != dispute.deadlines {
+    hold = if deadlines.next() is none { dispute.hold } else { none }
+    db.disputes.put(id, Dispute { ..dispute, deadlines, hold })
+  }
+
   deadlines.schedule()
 }
 

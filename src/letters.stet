@@ -9,10 +9,26 @@ import ./to_do
 pub type Heading = your_turn | reminder | settled | withdrawn
 
 // All that a mail is written from.
-pub data Letter { address: Text, heading: Heading, dispute_id: Text, question: Text, to_do: List<ToDo> = [], schedule: Schedule = Schedule {} }
+pub data Letter {
+  address: Text,
+  heading: Heading,
+  dispute_id: Text,
+  question: Text,
+  to_do: List<ToDo> = [],
+  schedule: Schedule = Schedule {},
+}
 
 // Returns none if this mail isn't for this person, or is no longer true.
 pub fn letter(db: State, accounts: Members, notice: Notice) -> Letter? {
+  // It goes to that person's own address, and only if they've joined, can sign in and want it.
+  claim if result is some(written) {
+    accounts.get(notice.person_id) is some(account)
+      and written.address == account.name
+      and not account.disabled
+      and not account.invited
+      and db.mail_choices.row(notice.person_id) != false
+  }
+
   Notice { dispute_id, person_id, occasion } = notice
   member = try accounts.get(person_id)
   if member.disabled or member.invited or not db.wants_mail(person_id) { return none }
@@ -60,6 +76,9 @@ pub fn Letter.text(self, site_url: Href) -> Text {
 // A question may have any character in it, and a mail's subject may not.
 fn one_line(text: Str) -> Text {
   var line = ""
-  for char in text.chars { line.push_char(if char < ' ' or char == '\u{7f}' { ' ' } else { char }) }
+  for char in text.chars {
+    line.push_char(if char < ' ' or char == '\u{7f}' { ' ' } else { char })
+  }
+
   line
 }

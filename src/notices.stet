@@ -22,6 +22,8 @@ pub Outbox is jobs.Queue {
 
 // This runs at the end of every change, so no mutation has to remember its mail.
 pub fn follow_change(before: State, edit db: State, accounts: Members, now: Moment) {
+  claim identical(db, State { ..old db, prompts: db.prompts, announcements: db.announcements })
+
   for id in changed_disputes(before, db) {
     prompts.follow_dispute(edit db, accounts, id, now)
     plan_announcements(before, edit db, id, now)

@@ -15,7 +15,13 @@ pub type Hour = Int
 pub type Plan = [Hour?; 3]
 
 pub data Wording { text: Text, returned_by: List<Who> = [], accepted_by: Who? = none }
-pub data Writer { side: Side, wordings: List<Wording> = [], written_in: Hour = 0, vote: Side? = none }
+
+pub data Writer {
+  side: Side,
+  wordings: List<Wording> = [],
+  written_in: Hour = 0,
+  vote: Side? = none,
+}
 
 pub data Dispute {
   lead: Who,
@@ -26,7 +32,7 @@ pub data Dispute {
   set_in: [Hour; 3] = [0, 0, 0],  // When each deadline was last set.
   hold: Hold? = none,
   mailed: List<(Who, ToDo)> = [],  // The prompts that have stood ever since they were mailed.
-  mail: List<(Who, Text)> = [],  // Each mail that's been sent, by its subject's first words.
+  mail: List<(Who, Text)> = [],    // Each mail that's been sent, by its subject's first words.
 }
 
 pub data Model {
@@ -243,7 +249,9 @@ fn Model.reasons_to_hold(self, dispute: Dispute, deadline: Timed) -> List<Reason
   if Int(dispute.stage) < Int(deadline) { return [:stage_not_reached] }
   lacking = Side.all.filter(side => not @has_writer(dispute, side))
   owing = Side.all.filter(side => {
-    dispute.writers.any((_, it) => it.side != side and it.is_waiting() and it.written_in < @now - 24)
+    dispute.writers.any(
+      (_, it) => it.side != side and it.is_waiting() and it.written_in < @now - 24
+    )
   })
 
   empty: List<Reason> = if dispute.votes(:a) + dispute.votes(:b) == 0 { [:no_ballot] } else { [] }
@@ -263,7 +271,8 @@ pub fn Model.prompts(self, dispute: Dispute, who: Who) -> List<ToDo> {
   (stage, is_running_it) = (dispute.stage, @is_running(dispute, who))
   is_before_close = stage is :choosing | :reviewing | :voting
   me = if is_before_close { dispute.writers.get(who) } else { none }
-  waiting = dispute.writers.count((other, it) => dispute.are_opponents(who, other) and it.is_waiting())
+  waiting =
+    dispute.writers.count((other, it) => dispute.are_opponents(who, other) and it.is_waiting())
   all_earned = dispute.writers.all((_, it) => it.has_ballot())
   all_voted = dispute.writers.all((_, it) => it.vote is not none)
   choices: List<(ToDo, Bool)> = [
@@ -271,7 +280,10 @@ pub fn Model.prompts(self, dispute: Dispute, who: Who) -> List<ToDo> {
     (:take_side, stage is :choosing and me is none and dispute.lead != who),
     (:vote, stage is :voting and me is some(it) and it.has_ballot() and it.vote is none),
     (:write_summary, me?.wordings.size == 0),
-    (:reword_summary, me is some(it) and 0 < it.wordings.size < 50 and not it.has_ballot() and not it.is_waiting()),
+    (
+      :reword_summary,
+      me is some(it) and 0 < it.wordings.size < 50 and not it.has_ballot() and not it.is_waiting(),
+    ),
     (:review(waiting), stage is :reviewing | :voting and waiting > 0),
     (:open_vote, is_running_it and stage is :reviewing and all_earned),
     (:close_vote, is_running_it and stage is :voting and all_earned and all_voted),

@@ -4,14 +4,17 @@ import calls { Seen }
 import server/backend { Tx, User }
 import server/members { Members }
 import server/private_rows { Private }
+import ../share/proposal { Proposal }
 import ./access
 import ./account
 import ./canon
 import ./disputes
+import ./letters
+import ./notices { Notice }
 import ./reviews { Reading }
 import ./roles { Role }
 import ./room
-import ./state { Ballot, Seat, State }
+import ./state { Ballot, Dispute, Seat, State }
 import ./summary { Note, Summary }
 import ./to_do
 
@@ -41,7 +44,10 @@ pub fn room_hides_votes(
   if db.disputes.get(id) is some(saved) {
     writers = (room.writers(before, user, id, saved), room.writers(db, user, id, saved))
     prove identical(writers.0, writers.1)
-    allowed = (access.allowed(before, user.id, user.role, id, saved), access.allowed(db, user.id, user.role, id, saved))
+    allowed = (
+      access.allowed(before, user.id, user.role, id, saved),
+      access.allowed(db, user.id, user.role, id, saved),
+    )
     prove identical(allowed.0, allowed.1)
     to_dos = (to_do.list(before, user, id, saved), to_do.list(db, user, id, saved))
     prove identical(to_dos.0, to_dos.1)
@@ -61,9 +67,16 @@ pub fn lists_hide_votes(
   claim result
 
   if not is_hidden_ballot(db, user, seat) { return proof_only(true) }
-  before = answer(() => reply_to(db, accounts, user, query))
+  before = copy db
   db.ballots.put(seat, Private(seat.1, other))
-  are_same(before, answer(() => reply_to(db, accounts, user, query)))
+  prove every id: Text {
+    identical(to_do.progress(before, id), to_do.progress(db, id))
+  }
+
+  are_same(
+    answer(() => reply_to(before, accounts, user, query)),
+    answer(() => reply_to(db, accounts, user, query)),
+  )
 }
 
 // ## Summaries
@@ -72,8 +85,11 @@ pub fn lists_hide_votes(
 // place. Everyone sees whether it's been returned or accepted, so those have to agree.
 fn is_hidden_summary(db: State, user: User, seat: Seat, other: Summary) -> Bool {
   saved = db.summaries.get(seat) else return false
-  not may_read(db, user, seat)
-    and saved.current.returns.is_empty() == other.current.returns.is_empty()
+  not may_read(db, user, seat) and stand_alike(saved, other)
+}
+
+fn stand_alike(saved: Summary, other: Summary) -> Bool {
+  saved.current.returns.is_empty() == other.current.returns.is_empty()
     and saved.current.acceptance?.reviewer_id == other.current.acceptance?.reviewer_id
 }
 
@@ -104,7 +120,10 @@ pub fn room_hides_summaries(
   if db.disputes.get(id) is some(saved) {
     writers = (room.writers(before, user, id, saved), room.writers(db, user, id, saved))
     prove identical(writers.0, writers.1)
-    allowed = (access.allowed(before, user.id, user.role, id, saved), access.allowed(db, user.id, user.role, id, saved))
+    allowed = (
+      access.allowed(before, user.id, user.role, id, saved),
+      access.allowed(db, user.id, user.role, id, saved),
+    )
     prove identical(allowed.0, allowed.1)
     to_dos = (to_do.list(before, user, id, saved), to_do.list(db, user, id, saved))
     prove identical(to_dos.0, to_dos.1)
@@ -130,6 +149,10 @@ pub fn lists_hide_summaries(
   // All that the list of disputes reads of a summary is its standing.
   prove every id: Text {
     every writer_id: Text { before.standing(id, writer_id) == db.standing(id, writer_id) }
+  }
+
+  prove every id: Text {
+    identical(to_do.progress(before, id), to_do.progress(db, id))
   }
 
   are_same(
@@ -178,11 +201,81 @@ pub fn readers_get_summaries(db: State, user: User, seat: Seat) -> Bool fails no
     or access.summary_to_read(db, user, seat.0, dispute, seat.1) == db.summaries.get(seat)
 }
 
+// ## Mail
+// A mail is written from its `Letter` alone. These swap any ballot or summary, even the reader's
+// own, and get the same letter or the same lack of one.
+
+pub fn mail_hides_votes(
+  edit db: State,
+  accounts: Members,
+  notice: Notice,
+  seat: Seat,
+  other: Ballot,
+) -> ProofOnly<Bool> fails nothing {
+  claim result
+
+  if not db.ballots.has(seat) { return proof_only(true) }
+  before = copy db
+  db.ballots.put(seat, Private(seat.1, other))
+  are_same(letters.letter(before, accounts, notice), letters.letter(db, accounts, notice))
+}
+
+// A writer isn't prompted to reword their last wording, so the number of those has to agree.
+pub fn mail_hides_summaries(
+  edit db: State,
+  accounts: Members,
+  notice: Notice,
+  seat: Seat,
+  other: Summary,
+) -> ProofOnly<Bool> fails nothing {
+  claim result
+
+  saved = db.summaries.get(seat) else return proof_only(true)
+  if not stand_alike(saved, other) or saved.earlier.size != other.earlier.size {
+    return proof_only(true)
+  }
+
+  before = copy db
+  db.summaries.put(seat, other)
+  id = notice.dispute_id
+  prove every writer_id: Text { before.standing(id, writer_id) == db.standing(id, writer_id) }
+  prove identical(to_do.progress(before, id), to_do.progress(db, id))
+  are_same(letters.letter(before, accounts, notice), letters.letter(db, accounts, notice))
+}
+
+// `other` gives the dispute another background, options, result and reasons for any hold.
+pub fn mail_hides_the_story(
+  edit db: State,
+  accounts: Members,
+  notice: Notice,
+  other: Dispute,
+) -> ProofOnly<Bool> fails nothing {
+  claim result
+
+  saved = db.disputes.get(notice.dispute_id) else return proof_only(true)
+  if (saved.hold is none) != (other.hold is none) { return proof_only(true) }
+  before = copy db
+  db.disputes.put(notice.dispute_id, Dispute {
+    ..saved,
+    proposal: Proposal { ..other.proposal, question: saved.proposal.question },
+    outcome: other.outcome,
+    hold: other.hold,
+  })
+
+  are_same(letters.letter(before, accounts, notice), letters.letter(db, accounts, notice))
+}
+
 // ## Replies
 
 // Each query that takes `db`, apart from `room.show`, and the one for a dispute's disabled writers.
 // Add a case for each new one.
-pub type Query = open_disputes | canon | latest | my_name | wants_mail | disabled_writers(dispute_id: Text)
+pub type Query =
+  | open_disputes
+  | canon
+  | latest
+  | my_name
+  | wants_mail
+  | disabled_writers(dispute_id: Text)
 
 type Reply =
   | listed(List<disputes.Listed>)

@@ -122,7 +122,17 @@ pub State is saved_state.Stored {
   // is saved. `stet prove` shows that no mutation breaks one that has a `proved require`.
   fn rules(before: State, after: State, edit tx: saved_state.Tx) {
     // A new table won't compile until it's listed here, as a reminder to give it rules.
-    State { names: _, disputes: _, stances: _, summaries: _, ballots: _, mail_choices: _, prompts: _, announcements: _ } = after
+    State {
+      names: _,
+      disputes: _,
+      stances: _,
+      summaries: _,
+      ballots: _,
+      mail_choices: _,
+      prompts: _,
+      announcements: _,
+    } = after
+
     user_id = copy tx.user_id
     change = rules.Change { before, after, user_id, role: tx.role, now: tx.now }
     kept_names = tx.keeps_rule(
@@ -130,7 +140,8 @@ pub State is saved_state.Stored {
       change.names_are_protected(tx.members),
     )
     proved require kept_names
-    kept_choices = tx.keeps_rule("nobody turns another's mail off or on", change.mail_choices_are_own())
+    kept_choices =
+      tx.keeps_rule("nobody turns another's mail off or on", change.mail_choices_are_own())
     proved require kept_choices
 
     kept_lead = tx.keeps_rule(

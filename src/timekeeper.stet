@@ -6,6 +6,7 @@ import server/members { Members }
 import ../share/hold { Hold, Reason }
 import ../share/proposal { Side }
 import ../share/schedule { Timed }
+import ../share/stage { Stage }
 import ./counting
 import ./deadlines { Deadlines }
 import ./state { database, Dispute, State }
@@ -19,6 +20,33 @@ pub fn run() {
 }
 
 pub fn act(edit db: State, edit tx: Tx, id: Str) {
+  // The first deadline that has come either holds the dispute, for just the reasons that apply, or
+  // moves it on. `State.rules` says what else holds of each.
+  claim if old db.disputes.row(id) is some(earlier)
+      and earlier.deadlines.next() is some((deadline, time))
+      and time <= tx.now {
+    db.disputes.row(id) is some(acted_on)
+      and (acted_on.hold is none) == (acted_on.stage != earlier.stage)
+      and acted_on.hold?.reasons.size != 0
+      and every reason: Reason {
+        (acted_on.hold?.reasons.has(reason) == true)
+          == applies(old db, tx.members, id, earlier.stage, deadline, time, reason)
+      }
+  }
+
+  // No side wins by never reviewing: the clock doesn't close a vote on a day-old summary.
+  claim if old db.disputes.row(id) is some(earlier)
+      and earlier.stage is :voting
+      and db.disputes.row(id)?.stage != earlier.stage {
+    db.disputes.row(id)?.outcome is some(outcome) and every writer_id: Text {
+      if db.stances.row((id, writer_id)) is not none
+          and db.summaries.row((id, writer_id)) is some(summary)
+          and summary.current.written_at <= outcome.closed_at - 24h {
+        summary.current.acceptance is not none or summary.current.returns.size > 0
+      }
+    }
+  }
+
   dispute = db.disputes.get(id) else panic("a row that's due is there")
   (timed, at) = dispute.deadlines.next() else panic("a row that's due has a deadline")
   if timed.has_ended(dispute.stage) { panic("a deadline goes when its stage ends") }
@@ -37,6 +65,38 @@ pub fn act(edit db: State, edit tx: Tx, id: Str) {
   }
 
   db.disputes.put(id, later)
+}
+
+// The ticket's four reasons, in terms of the saved rows.
+spec fn applies(
+  db: State,
+  accounts: Members,
+  id: Str,
+  stage: Stage,
+  deadline: Timed,
+  time: Moment,
+  reason: Reason,
+) -> Bool {
+  is_locking = deadline is :sides and stage is :choosing
+  is_closing = deadline is :voting and stage is :voting
+  match reason {
+    :stage_not_reached =>
+      not (is_locking or is_closing or (deadline is :reviewing and stage is :reviewing))
+    :no_writer(side) => is_locking and not any writer_id: Text {
+      db.stances.row((id, writer_id))?.side == side and accounts.get(writer_id)?.disabled != true
+    }
+    :no_ballot => is_closing and not any writer_id: Text {
+      db.has_earned_ballot(id, writer_id) and db.ballots.row((id, writer_id)) is not none
+    }
+    :owes_reviews(side) => is_closing and any writer_id: Text {
+      db.stances.row((id, writer_id)) is some(writer)
+        and writer.side != side
+        and db.summaries.row((id, writer_id)) is some(summary)
+        and summary.current.written_at <= time - 24h
+        and not db.has_earned_ballot(id, writer_id)
+        and summary.current.returns.size == 0
+    }
+  }
 }
 
 fn reasons_to_hold(
