@@ -261,14 +261,17 @@ pub fn State.has_earned_ballot(self, dispute_id: Str, writer_id: Str) -> Bool {
       and saved.current.acceptance is some(accepted)
       and @are_opponents(dispute_id, writer_id, accepted.reviewer_id))
 
-  summary = @summaries.get((dispute_id, writer_id)) else return false
-  acceptance = summary.current.acceptance else return false
+  // `read` doesn't copy the summary's wordings, and every change asks this of each writer.
+  some(some(acceptance)) =
+    @summaries.read((dispute_id, writer_id), it => copy it.current.acceptance) else return false
   @are_opponents(dispute_id, writer_id, acceptance.reviewer_id)
 }
 
 pub fn State.has_wordings_left(self, dispute_id: Str, writer_id: Str) -> Bool {
-  summary = @summaries.get((dispute_id, writer_id)) else return true
-  summary.current_number() < max_wordings
+  claim result
+    == ((@summaries.row((dispute_id, writer_id))?.earlier.size else 0) + 1 < max_wordings)
+
+  @summaries.read((dispute_id, writer_id), it => it.current_number() < max_wordings) else true
 }
 
 // How near a writer is to a ballot.
@@ -278,6 +281,7 @@ pub fn State.standing(self, dispute_id: Str, writer_id: Str) -> Standing {
   claim (result is :earned) == @has_earned_ballot(dispute_id, writer_id)
 
   if @has_earned_ballot(dispute_id, writer_id) { return :earned }
-  summary = @summaries.get((dispute_id, writer_id)) else return :unwritten
-  if summary.current.returns.is_empty() { :waiting } else { :returned }
+  is_waiting = @summaries.read((dispute_id, writer_id), it => it.current.returns.is_empty())
+    else return :unwritten
+  if is_waiting { :waiting } else { :returned }
 }
