@@ -2,7 +2,7 @@ import calls { Edit }
 import test_tabs { css }
 import time
 import server/scenarios { wait }
-import ./account { joined, signed_in }
+import ./account { joined, sign_in_by_form, signed_in }
 import ./people { invited }
 import ./timekeeper { unreviewed_since }
 import ./main { play }
@@ -161,10 +161,13 @@ test "a lead posts with deadlines, which everyone sees, and the list has the nex
   })
 }
 
-test "a lead moves one deadline and clears another" with test_tabs {
+test "a lead who is abroad moves one deadline and clears another" with test_tabs {
   play(() => {
     lena = posted(first_week())
-    tab = lena.open()
+    tab = test_tabs.open_blank_tab()
+    tab.set_time_zone("America/Los_Angeles")
+    tab.visit("/disputes/{lena.id}")
+    sign_in_by_form(tab, "lena", "a-password")
     tab.click("Clear the deadline for reviewing")
     tab.type("For taking sides", "2027-03-01T10:30")
     tab.click("Save deadlines")

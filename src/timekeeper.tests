@@ -1,3 +1,4 @@
+import tasks
 import test_tabs
 import server/scenarios { checkpoint, kill, move_clock, start, wait }
 import ../share/schedule { Schedule }
@@ -261,5 +262,46 @@ test "a dispute that's withdrawn during the vote is never counted or reminded of
     wait_past(march(8, "17:00"))
     expect since.outgoing_calls("MAIL").is_empty()
     expect (ania.room().stage, ania.room().outcome, ania.room().hold) == (:withdrawn, none, none)
+  })
+}
+
+test "votes that race their deadline are either counted or refused" {
+  play(() => {
+    Studio { lena, ania, adam, bartek, basia } = vote_open()
+    lena.schedule(Schedule { voting: march(1, "12:00") })
+    basia.vote(:b)
+    votes = [ania, adam, bartek].map(it => it.client.new_call(it.voting(:a)))
+    deadline = instant(march(1, "12:00"))
+    wait(deadline - 10s - server_time())
+    wait(deadline - 100ms - server_time())
+    simulate(only: [], () => {
+      statuses = tasks.map_index(3, i => {
+        wait(100ms * i - 1ms * (i % 2))
+        votes[i].send().status()
+      })
+
+      wait(1s)
+      tally = lena.outcome().tally
+      expect (tally.votes(:a), tally.votes(:b)) == (statuses.count(it => it == 200), 1)
+      expect statuses[2] is 403 | 503
+    })
+  })
+}
+
+test "a deadline closes the vote and everyone is told, even if the server crashes meanwhile" {
+  play(() => {
+    Studio { lena, ania, .. } = vote_open()
+    lena.schedule(Schedule { voting: march(1, "12:00") })
+    ania.vote(:b)
+    wait(instant(march(1, "12:00")) - 1s - server_time())
+    since = checkpoint()
+    simulate(() => wait(3s))
+    wait(1h)
+    outcome = lena.outcome()
+    expect (outcome.winner(), outcome.closed_at) == (some(:b), instant(march(1, "12:00")))
+    for person in [lena, ania] {
+      expect Set.of(person.subjects(since))
+        == Set.of([Text("Settled: Does Jagna survive the siege?")])
+    }
   })
 }
