@@ -37,7 +37,7 @@ view MailSwitch(is_saved_on: Bool) {
       "Email me about disputes"
     </label>
     <p class="muted">
-      "That's when it's your turn, when a deadline is near, and when one of yours is over. "
+      "That's when it's your turn, when a deadline is near, and when a dispute that you're in is over. "
       "A link to reset your password is always sent."
     </p>
   </div>

@@ -89,14 +89,20 @@ pub view DeadlineForm(dispute: Room) {
 }
 
 view DeadlineField(timed: Timed, edit draft: Draft<LocalTime?>) {
+  // A half-filled field already counts as blank, so only drawing it afresh empties it.
+  var clearings = 0
+
   <div class="deadline-field">
-    <Field label="For {timed.activity}" type="datetime-local" value={edit @draft}/>
+    <Field key={@clearings} label="For {timed.activity}" type="datetime-local" value={edit @draft}/>
     <button
       type="button"
       class="ghost icon"
       aria-label="Clear the deadline for {timed.activity}"
       title="Clear"
-      on.click={@draft.set(none)}
+      on.click={
+        @draft.set(none)
+        @clearings += 1
+      }
     >
       <Icon name={icons.x}/>
     </button>
