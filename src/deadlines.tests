@@ -189,6 +189,7 @@ test "what was typed for a stage that ends doesn't stop the rest being saved" wi
     tab.type("For taking sides", "2027-03-02T12:00")
     tab.type("For voting", "2027-03-09T12:00")
     lena.open_review()
+    if each(false, true) { tab.reload() }
     wait(15s)
     expect not tab.is_visible("For taking sides")
 

@@ -59,9 +59,10 @@ pub view NewDeadlineFields() {
 pub view DeadlineForm(dispute: Room) {
   var draft = Draft.of(dispute.schedule)
 
-  // What was typed for a stage that has since ended would have the whole form refused.
+  // What was typed for a stage that has since ended would have the whole form refused. A reload can
+  // bring it back, so this follows the draft too.
   task forget_ended_stages {
-    restart on dispute.stage
+    restart on (dispute.stage, @draft.sides.text(), @draft.reviewing.text())
 
     if Timed.sides.has_ended(dispute.stage) { @draft.sides.set(none) }
     if Timed.reviewing.has_ended(dispute.stage) { @draft.reviewing.set(none) }
