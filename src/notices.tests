@@ -2,7 +2,7 @@ import server/scenarios { Checkpoint, checkpoint, kill, set_peer, start, wait }
 import ../share/schedule { Schedule }
 import ./deadlines { first_week }
 import ./main { play }
-import ./studio { Actor, Studio, march, posted, sides_taken, vote_open, wait_past, wait_until }
+import ./studio { Actor, Studio, march, posted, sides_taken, three_ballots, wait_past, wait_until }
 
 with scenarios
 
@@ -50,9 +50,8 @@ test "a reminder follows its deadline, and one that's set less than 24 hours awa
 
 test "a reminder that had to wait goes only to someone who still has a prompt" {
   play(() => {
-    Studio { lena, ania, adam, bartek, basia } = vote_open()
-    lena.schedule(Schedule { voting: march(8, "17:00") })
-    for writer in [ania, basia] { writer.vote(:a) }
+    (_, ania, adam, bartek) = three_ballots()
+    ania.vote(:a)
     wait_until(march(7, "16:00"))
     set_peer("smtp", :down)
     wait_until(march(7, "18:00"))

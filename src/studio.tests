@@ -229,6 +229,22 @@ pub fn vote_open() -> Studio {
   studio
 }
 
+// Lena, and three writers who have earned ballots in a vote that closes at 17:00 on 8 March. The
+// first two started on side A.
+pub fn three_ballots() -> (Actor, Actor, Actor, Actor) {
+  lena = posted(Schedule { voting: march(8, "17:00") })
+  (ania, adam) = (lena.recruit("Ania", :a), lena.recruit("Adam", :a))
+  bartek = lena.recruit("Bartek", :b)
+  lena.open_review()
+  for (writer, reviewer) in [(ania, bartek), (adam, bartek), (bartek, ania)] {
+    writer.write("Their case.")
+    reviewer.accept(writer)
+  }
+
+  lena.open_vote()
+  (lena, ania, adam, bartek)
+}
+
 // two_worlds can't make these calls up, so a scene sends them to have their replies compared.
 pub fn try_edits(client: TestClient, id: Str) {
   _ = client.post_call(Server.stances.argue(id, :b, Edit.of("", "Stakes.")))

@@ -7,8 +7,8 @@ import ./deadlines { first_week }
 import ./main { play }
 import ./people { id_of, invited }
 import ./studio {
-  Actor, Studio, instant, march, posted, server_time, sides_taken, under_review, vote_open,
-  wait_past, wait_until,
+  Actor, Studio, instant, march, posted, server_time, sides_taken, three_ballots, under_review,
+  vote_open, wait_past, wait_until,
 }
 import ./disputes
 import ./leading
@@ -150,8 +150,7 @@ test "a returned summary isn't owed a review, and a ballot that's been given up 
 
 test "a vote that arrives after its deadline isn't counted, even if the server was down" {
   play(() => {
-    Studio { lena, ania, adam, bartek, .. } = vote_open()
-    lena.schedule(closing_on_the_8th())
+    (lena, ania, adam, bartek) = three_ballots()
     ania.vote(:a)
     bartek.vote(:b)
     late = adam.voting(:a)
