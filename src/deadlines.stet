@@ -19,6 +19,11 @@ pub fn Deadlines.of(self, timed: Timed) -> Moment? {
 }
 
 pub fn Deadlines.next(self) -> (Timed, Moment)? {
+  claim (result is none) == (self == Deadlines {})
+  claim if result is some((first, time)) {
+    @of(first) == time and every other: Timed { Int(other) >= Int(first) or @of(other) is none }
+  }
+
   if @sides is some(at) { return (:sides, at) }
   if @reviewing is some(at) { return (:reviewing, at) }
   (:voting, try @voting)
@@ -28,6 +33,8 @@ pub fn Deadlines.times(self) -> List<Moment> { Timed.all.filter_map(timed => @of
 
 // Whether one of these has come. It then goes as soon as timekeeper.stet has acted on it.
 pub fn Deadlines.are_overdue(self, now: Moment) -> Bool {
+  claim result == any timed: Timed { @of(timed) is some(at) and at <= now }
+
   (@sides is some(lock) and lock <= now)
     or (@reviewing is some(opening) and opening <= now)
     or (@voting is some(close) and close <= now)
