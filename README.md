@@ -7,12 +7,14 @@ A web app in which a game studio's writers settle story disputes, by a vote that
 3. An accepted summary earns a ballot, which can be cast for either option.
 4. The lead closes the vote, and decides it if it's tied. Everyone sees the result and how many changed their minds, and it joins the searchable canon.
 
+The lead can give each of the first three stages a deadline. The dispute then moves on by itself, or is held if that would be unfair. People are mailed when it's their turn, a day before a deadline, and when a dispute is over.
+
 [NOTES.md](NOTES.md) has the rules in full, and any open question.
 
 ## Starting it
     ADMIN_EMAIL=you@example.com ADMIN_PASSWORD=a-long-password stet run --watch
 
-Open http://127.0.0.1:8081 and sign in. That needs Node 22.15 or later. Nobody can join by themselves, so invite the writers under People. `stet run` prints each invitation's link in place of mailing it.
+Open http://127.0.0.1:8081 and sign in. That needs Node 22.15 or later. Nobody can join by themselves, so invite the writers under People. `stet run` prints each mail, such as an invitation with its link, in place of sending it.
 
 An admin is also a lead, so one account is enough to run the room. Only admins give roles, change names and disable or enable people, and they can demote or disable each other.
 
@@ -21,8 +23,12 @@ An admin is also a lead, so one account is enough to run the room. Only admins g
     stet accept              # records the saved types, after they change
 
 ## What's proved
-These hold for every mutation, and are also checked as each change is saved:
-- Only a dispute's own lead changes it. Another lead takes it over only if they have no side in it, its lead has been disabled or made a writer, and it isn't over.
+These hold for every mutation and every timed change, and are also checked as each change is saved:
+- Only a dispute's own lead changes it or sets its deadlines, apart from what a deadline that has come does. Another lead takes it over only if they have no side in it, its lead has been disabled or made a writer, and it isn't over.
+- A new or moved deadline is at least an hour away, in order with the others, and for a stage that hasn't ended. A move takes away only the deadlines of the stages that it ends.
+- From the moment that a deadline comes, no side, summary or ballot in its dispute changes until it has been acted on, however late that is. All that it can do is end its own stage, or hold the dispute and take away its deadlines. A vote that it closes is dated at the deadline.
+- Only a deadline begins a hold, which ends just when the dispute is moved on, withdrawn or given a new deadline.
+- Nobody turns someone else's mail off or on.
 - Reviews start only when each side has a writer who isn't disabled. From then on nobody takes, changes or leaves a side, and a dispute never goes back a stage.
 - Nobody takes a side, words a summary, reviews one or votes for someone else's account. The lead has no side, and the options don't change while any writer has one.
 - Only an admin changes or removes the name of someone who has joined. That an invitation or its withdrawal is about someone who hasn't is checked on every call.
@@ -37,6 +43,8 @@ Those are about changes, so they say nothing of rows that an earlier release sav
 
 These are proved of the functions that do the job:
 - Only an admin disables or enables anyone. The compiler checks that one call alone does either.
+- A deadline that's acted on holds its dispute exactly when one of the four reasons applies, gives all that do, and otherwise moves it on. It never closes a vote while a wording from 24 hours before has no review.
+- A mail about a dispute is written only for the address of the person whom it's for, and only if they've joined, aren't disabled and haven't turned it off.
 - The people whom a dispute gives out as disabled are exactly its disabled writers, until its vote closes or it's withdrawn, and then nobody. Drawing the marks is only tested.
 - The count has one vote for each ballot whose writer's current summary an opponent accepted, and no others. Its changed minds are those of them that went against their writer's starting side.
 - The option with more votes wins, whatever the lead says. In a tie, the lead's pick does.
@@ -45,11 +53,14 @@ These are proved of the functions that do the job:
 - A call to change or leave a side changes nothing unless the writer's side, argument and summary are as it says their screen showed them.
 - The lead can always open the vote after the lock, break a tie, and close a vote whose turnout is as they were shown. Working out that turnout, which says whose ballots are earned and cast, is only tested. Once a lead has gone, any other who has no side can take over.
 
+Where those say that a call goes through, they leave out the moment between a deadline's coming and its being acted on.
+
 These are proved about secrets, in src/privacy.stet:
 - What's on someone else's ballot, including the record of which press cast it, makes no difference to a dispute's page, the list of disputes or the canon, refusals included. That leaves out the saved result, which can give votes away (see below).
-- Nor do the words, notes or earlier wordings of a summary that someone may not read, and those don't change the answer to a review that they send. That covers drafts and withdrawn disputes, and the lead, a demoted lead and admins. It doesn't hide whether the summary exists, was returned or was accepted, or by whom it was accepted.
+- Nor do the words, notes or earlier wordings of a summary that someone may not read, and those don't change the answer to a review that they send. That covers drafts and withdrawn disputes, and the lead, a demoted lead and admins. It doesn't hide whether the summary exists, was returned or was accepted, or by whom it was accepted. A saved hold also shows that a side had left one unreviewed for 24 hours.
+- What a mail says doesn't depend on what's on any ballot, or on any summary's words or notes, even the reader's own. Nor does it on the dispute's background, its options, its result or the reasons for a hold. The lead's prompts do tell them of a tie or a hold.
 - The access check gives a summary to everyone who may read it. Showing it to them is only tested.
-- A vote, a wording and a note are each saved in their own row, and nowhere else in the app's tables.
+- A vote, a wording and a note are each saved in their own row, and nowhere else in the app's tables. Each change also updates the tables for mail, whose types have room only for ids, times and kinds of prompt.
 
 They're about the replies' contents, and not their timing. A new query isn't covered until it's listed in that file. The compiler does check all of the code for two things: a saved ballot is opened only for its own voter and by the count, and no query runs the count.
 
@@ -59,12 +70,14 @@ The proofs are about calls that return, and take the word of Stet's store and si
 - Everything on the page, including the figures, the drawing, the prompts, which buttons are offered, and that typing isn't lost.
 - That nobody else can tell a vote that was changed from one that wasn't, by any route.
 - That the other mutations' replies give no secret away, and nor do the queries that read accounts: who has no side yet, whether a takeover is offered, and People.
-- That a fair call goes through when it posts, edits, locks or withdraws a dispute, takes or leaves a side, or saves an argument or a summary.
+- That a deadline is acted on promptly, and after a restart. That Polish time is converted rightly, and that disabling someone just after a deadline doesn't change what it does.
+- Which mail is queued and when, that it's sent once, and that it's tried again or dropped.
+- That a fair call goes through when it posts, edits, locks or withdraws a dispute, sets its deadlines, takes or leaves a side, or saves an argument or a summary.
 - That the canon names the winner and gives its figures, and that the lead is told rightly who has no side.
 - That only a lead can tell who has an account, or whether someone with no side is disabled.
 - Accounts and roles, other out-of-date screens, races, lost replies and crashes.
 
-src/whole_story.tests also plays long random stories, in two disputes at once, against both the server and a plain model of the rules. src/late_votes.tests delivers two screens' presses in random orders.
+src/whole_story.tests also plays long random stories, in two disputes at once, against both the server and a plain model of the rules. Half of them have deadlines, and compare everyone's mail too. src/late_votes.tests delivers two screens' presses in random orders.
 
 ## Limits that the owner has accepted
 - Leads are trusted to invite real people. A second account could accept its owner's summary, but everyone would see its name on the roster.
@@ -80,16 +93,17 @@ src/whole_story.tests also plays long random stories, in two disputes at once, a
 Votes are private, but not anonymous. The result says how many from each starting side voted each way, and the roster says whose ballots were counted. So:
 - If a side's counted ballots all went one way, everyone knows each of those votes, however large the side is.
 - Writers know their own votes, and can subtract them. Someone who was alone on their side in voting as they did knows how all their allies voted.
-- The lead sees who has voted, and picks when to close. Closing when a side has cast one ballot gives that ballot away.
+- The lead sees who has voted, and picks when to close. Closing when a side has cast one ballot gives that ballot away. A deadline can close a vote at such a point too.
 
-Hiding each side's figures wouldn't help, since they follow from the score, the number of changed minds and the roster. Whoever has the server's disk or a backup can read every ballot and summary.
+Hiding each side's figures wouldn't help, since they follow from the score, the number of changed minds and the roster. Whoever has the server's disk or a backup can read every ballot and summary. A dispute's question goes out by mail, so the relay and each mailbox have that.
 
 ## Finding your way
 - src/state.stet has the saved data, src/rules.stet how it may change, src/access.stet who may see and do what, src/counting.stet the count, and src/privacy.stet the proofs about secrets. Most other files in src/ export one feature's calls.
+- src/deadlines.stet checks a lead's deadlines, and src/timekeeper.stet acts on them. For mail, src/prompts.stet and src/notices.stet say when, src/letters.stet says what, and src/postman.stet sends it.
 - site/src/ is the page, which starts in app.stet. share/ has the types that both sides use.
 - src/studio.tests sets up the people whom the other tests use. src/plain.tests is the model, and src/stories.tests draws its steps.
 
-The page uses Stet's look, data table, diff view, tabs, dialog, menus, icons and avatars. It leaves out toasts, since each change shows where it was made. People and the ballot roster are plain lists and not data tables, since they have no columns to sort.
+The page uses Stet's look, data table, diff view, tabs, dialog, menus, icons and avatars. Deadlines use the browser's own date and time field. It leaves out toasts, since each change shows where it was made. People and the ballot roster are plain lists and not data tables, since they have no columns to sort.
 
 ## Putting it online
 For a hosting service, run `stet release --verify --target x86_64-linux-gnu` and then `stet deploy docker`, which adds a Dockerfile and out/backup. Ship everything in out/, and give it these settings. `stet doc DEPLOY BACKUPS` has the rest.
@@ -98,3 +112,4 @@ For a hosting service, run `stet release --verify --target x86_64-linux-gnu` and
 - DATA is the folder that it saves in, which has to be on a disk that lasts. After the first start, set DATA_THERE=1, so that it won't start empty if that disk is missing. Back it up with `out/backup --from FOLDER --to NEW_FOLDER`, and never with cp.
 - ADMIN_EMAIL and ADMIN_PASSWORD add an admin. Use an address that's yours, since its mail can reset the password. If no admin can sign in, a new address adds another.
 - SMTP is the mail relay's HOST:PORT, and SMTP_LOGIN is user:password@HOST if it needs a login. MAIL_FROM is the sender's address, and SITE_URL is where a mail's links lead.
+- Polish time comes from a copy of the tz database in the build, so rebuild with a newer one if Poland changes its clocks' rules.
