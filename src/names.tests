@@ -34,7 +34,8 @@ test "anyone but an admin sees their name, and changes neither that nor a collea
     expect bo.send(Server.account.my_name()) == "Bo"
     tab = ann.open_tab("/account")
     expect tab.texts(css(".own-name")) == ["Ann"] and tab.is_visible("Only an admin can change it.")
-    expect tab.count(css("input:not([type=password])")) == 0
+    expect tab.name_of(css("input:not([type=password])")) == "Email me about disputes"
+    expect tab.count(css("input:not([type=password])")) == 1
   })
 }
 
