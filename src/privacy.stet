@@ -49,6 +49,7 @@ pub fn room_hides_votes(
       access.allowed(db, user.id, user.role, id, saved),
     )
     prove identical(allowed.0, allowed.1)
+    prove identical(to_do.progress(before, id), to_do.progress(db, id))
     to_dos = (to_do.list(before, user, id, saved), to_do.list(db, user, id, saved))
     prove identical(to_dos.0, to_dos.1)
   }
@@ -125,6 +126,7 @@ pub fn room_hides_summaries(
       access.allowed(db, user.id, user.role, id, saved),
     )
     prove identical(allowed.0, allowed.1)
+    prove identical(to_do.progress(before, id), to_do.progress(db, id))
     to_dos = (to_do.list(before, user, id, saved), to_do.list(db, user, id, saved))
     prove identical(to_dos.0, to_dos.1)
   }
@@ -217,6 +219,8 @@ pub fn mail_hides_votes(
   if not db.ballots.has(seat) { return proof_only(true) }
   before = copy db
   db.ballots.put(seat, Private(seat.1, other))
+  id = notice.dispute_id
+  prove identical(to_do.progress(before, id), to_do.progress(db, id))
   are_same(letters.letter(before, accounts, notice), letters.letter(db, accounts, notice))
 }
 
