@@ -1,7 +1,8 @@
 # Notes
 
 ## Open questions about the brief
-None.
+- **Should a download have summaries that its reader can't see on the page?** The ticket gives everyone a download with every summary, at any stage. But drafts, summaries under review and those in a withdrawn dispute are private (see below), and that rule was kept. So for a meeting, the lead's download is the one that has them all, once sides lock.
+- **Should it name who accepted a summary that it leaves out?** The page doesn't, so for now it says just "Accepted".
 
 ## Rules that must always hold
 ### Who may see and do what
@@ -52,6 +53,12 @@ None.
 - None goes to someone who is disabled, hasn't joined, or has turned it off. Invitations and password resets always go.
 - Mail that can't be sent holds nothing up.
 
+### Downloads
+- Downloading changes nothing, and mails nobody.
+- A download has only the summaries that its reader may read on the page.
+- Whatever it gives of people's words is exactly as they saved it, and never cut short.
+- Its result is the same as the page's.
+
 ## Other rules that a user would notice
 - Nobody overrules a side that accepts no summary.
 - One opponent's acceptance is enough, even if another has returned the same wording. An accepted wording takes no more reviews.
@@ -91,3 +98,12 @@ None.
 - When a dispute is settled or withdrawn, its writers and its lead are told so.
 - Mail starts on, and each person turns it off or on for themselves, on their account page.
 - Mail that can't be sent is tried again for three days, even after a restart, unless it's no longer true. That's when its prompt has gone, or for a reminder, when its deadline or all of the person's prompts have. It's written as it's sent, so it's up to date. A crash may repeat one.
+
+### Downloads
+- Everyone who can open a dispute can download it at any stage, as UTF-8 text that's named for the day it was posted, as in dispute-2027-03-01.txt. All its days are in that form, in Polish time.
+- It begins with the question, the lead, that day, the stage and the background.
+- Then come each option's name and pitch, A first, with the writers who started on it in the page's order, or "No writers". Each has their name, their argument, and their current summary under the name of the option that it's about, or "No summary".
+- After a summary comes "Accepted by" and the reviewer's name, or else "Returned" or "Not reviewed". One that the reader may not read is marked as private, and is followed by "Accepted", "Returned" or "Not reviewed".
+- Last is any result: the day that the vote closed, each option's votes, the changed minds and the winner. An undecided tie says "Waiting for the lead", and a decided one "Lead's call", with any reason.
+- Earlier wordings, notes, deadlines and holds are left out. So is a background, pitch, argument or reason that's empty or only white space, along with its heading.
+- Each press asks the server for the dispute again, so nothing is downloaded while it can't be reached.
