@@ -1,3 +1,4 @@
+header { margin-block-end: 1rem }
 .room { display: grid; gap: 2rem; align-items: start }
 .room > * { min-width: 0 }
 .room :global(form) { max-width: none }

@@ -5,6 +5,7 @@ import ../../share/prompt { ToDo }
 import ../../src/room { Room }
 import ./ballot { Ballot }
 import ./deadlines { DeadlineList, HoldNotice }
+import ./download { DownloadButton }
 import ./layout { Shell }
 import ./lead_panel { LeadPanel, TakeOver }
 import ./result { Result }
@@ -73,13 +74,16 @@ view DisputeScreen(id: Text) at "/disputes/{id}" in Shell {
   }
 
   <title>{@dispute.proposal.question}</title>
-  <hgroup>
-    <h1>{@dispute.proposal.question}</h1>
-    <p>
-      "Led by {@dispute.lead} · posted "
-      <RelativeTime at={@dispute.posted_at} is_past={true}/>
-    </p>
-  </hgroup>
+  <header>
+    <hgroup>
+      <h1>{@dispute.proposal.question}</h1>
+      <p>
+        "Led by {@dispute.lead} · posted "
+        <RelativeTime at={@dispute.posted_at} is_past={true}/>
+      </p>
+    </hgroup>
+    <DownloadButton id={id}/>
+  </header>
   <StageTrack stage={@dispute.stage}/>
   <DeadlineList schedule={@dispute.schedule}/>
   if @dispute.hold is some(hold) { <HoldNotice proposal={@dispute.proposal} hold={hold}/> }

@@ -2,7 +2,7 @@
 import icons { Icon }
 import ../../share/stage { Stage }
 
-table label(stage: Stage) -> Str {
+pub table label(stage: Stage) -> Str {
   :choosing  => "Taking sides"
   :reviewing => "Reviewing summaries"
   :voting    => "Voting"

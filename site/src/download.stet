@@ -1,0 +1,79 @@
+// Saves a dispute as plain text, for the story bible or a meeting. It's written from the `Room`
+// that the page draws, so it can't give away anything that the page is denied.
+import icons { Icon }
+import locale
+import time
+import ../../share/proposal { Proposal, Side }
+import ../../src/room { Room, Standing, Writer }
+import ./parts { letter }
+import ./stages
+import ./writers
+
+pub view DownloadButton(id: Text) {
+  // This asks again, since a screen that has lost its connection may be out of date.
+  <button on.click={save(await Server.room.show(id))}>
+    <Icon name={icons.download}/>
+    "Download"
+  </button>
+}
+
+fn save(dispute: Room) {
+  name = "dispute-{polish_day(dispute.posted_at)}.txt"
+  text = paragraphs(dispute).join("\n\n") + "\n"
+  Files.download(Files.from_bytes(name, "text/plain;charset=utf-8", text.bytes))
+}
+
+fn polish_day(at: Moment) -> time.Date {
+  locale.local_date(at, zone: "Europe/Warsaw") else panic("every browser knows Warsaw's time")
+}
+
+fn paragraphs(dispute: Room) -> List<Text> {
+  proposal = dispute.proposal
+  facts = """
+    Lead: {dispute.lead}
+    Posted: {polish_day(dispute.posted_at)}
+    Stage: {stages.label(dispute.stage)}
+    """
+
+  var found: List<Text> = [proposal.question, facts]
+  found.append(passage("Background", proposal.background))
+  for side in Side.all { found.append(option(proposal, side, writers.on_side(dispute, side))) }
+  found
+}
+
+fn option(proposal: Proposal, side: Side, camp: [Writer]) -> List<Text> {
+  var found: List<Text> = ["=== Option {letter(side)}: {proposal.option(side).name} ==="]
+  found.append(passage("Pitch", proposal.option(side).pitch))
+  if camp.is_empty() { found.push("No writers") }
+  found + camp.flat_map(writer => contribution(proposal, writer))
+}
+
+fn contribution(proposal: Proposal, writer: Writer) -> List<Text> {
+  var found: List<Text> = ["--- {writer.name} ---"]
+  found.append(passage("Argument", writer.argument))
+  current = writer.wordings.last()
+  if writer.standing is not :unwritten {
+    subject = proposal.option(writer.side.opposite()).name
+    words = current?.text else "(Private, so it's left out of this copy)"
+    found.append(passage("Summary of “{subject}”", words))
+  }
+
+  found.push(match current?.accepted_by {
+    some(reviewer) => "Accepted by {reviewer}"
+    none => status(writer.standing)
+  })
+
+  found
+}
+
+table status(standing: Standing) -> Str {
+  :unwritten => "No summary"
+  :waiting   => "Not reviewed"
+  :returned  => "Returned"
+  :earned    => "Accepted"
+}
+
+// People's words aren't indented or wrapped, so that they can be pasted just as they were saved.
+fn passage(heading: Str, words: Str) -> List<Text> {
+  if words.is_blank() { [] } else { ["{heading}:\n{words}"] }
+}
