@@ -1,12 +1,16 @@
 // Downloading a dispute as text.
 import test_tabs { BrowserTab, TestFile, css }
 import server/scenarios { StoredRow, checkpoint, stored_rows, wait }
+import ../share/outcome { TieBreak }
 import ../share/proposal { PlotOption, Proposal }
 import ./account { sign_in_by_form, signed_in }
 import ./disputes
+import ./leading
 import ./main { play }
 import ./people { invited }
-import ./studio { Actor, Studio, companion, march, sides_taken, under_review, wait_until }
+import ./studio {
+  Actor, Studio, companion, march, sides_taken, under_review, vote_open, wait_until,
+}
 
 with scenarios, test_tabs
 
@@ -17,11 +21,202 @@ fn press_download(tab: BrowserTab) -> TestFile {
   tab.downloads()[earlier]
 }
 
-fn download(reader: Actor) -> Text { press_download(reader.open()).text() }
+fn download(reader: Actor) -> Text {
+  tab = reader.open()
+  file = press_download(tab)
+  tab.close()
+  file.text()
+}
 
 // Whose summaries a download has, out of those that `under_review` writes.
 fn authors_in(text: Str) -> Text {
   text.lines().filter_map(line => line.strip_suffix("'s first wording.")).join(" ")
+}
+
+fn result_in(text: Str) -> Text? { text.cut_text("\n\n=== Result ===\n\n").1 }
+
+test "a settled dispute's download has every argument and summary, and the result" {
+  play(() => {
+    Studio { lena, ania, adam, bartek, basia } = sides_taken()
+    for writer in [ania, adam, bartek, basia] {
+      _ = writer.client.send(writer.arguing("{writer.name}'s argument."))
+      writer.write("{writer.name}'s summary.")
+    }
+
+    lena.open_review()
+    for writer in [ania, adam] { bartek.accept(writer) }
+    for writer in [bartek, basia] { ania.accept(writer) }
+    lena.open_vote()
+    adam.vote(:a)
+    for writer in [ania, bartek, basia] { writer.vote(:b) }
+    wait_until(march(8, "00:30"))  // It's still 7 March on the device.
+    lena.close_vote()
+
+    file = press_download(lena.invite("Ewa").open())
+    expect file.name == "dispute-2027-03-01.txt"
+    expect file.text() == """
+      Does Jagna survive the siege?
+
+      Lead: Lena
+      Posted: 2027-03-01
+      Stage: Settled
+
+      Background:
+      Act 3 opens the morning after the gate falls.
+
+      === Option A: She dies ===
+
+      Pitch:
+      She holds the gate alone.
+
+      --- Adam ---
+
+      Argument:
+      Adam's argument.
+
+      Summary of “She lives”:
+      Adam's summary.
+
+      Accepted by Bartek
+
+      --- Ania ---
+
+      Argument:
+      Ania's argument.
+
+      Summary of “She lives”:
+      Ania's summary.
+
+      Accepted by Bartek
+
+      === Option B: She lives ===
+
+      Pitch:
+      She's pulled from the rubble.
+
+      --- Bartek ---
+
+      Argument:
+      Bartek's argument.
+
+      Summary of “She dies”:
+      Bartek's summary.
+
+      Accepted by Ania
+
+      --- Basia ---
+
+      Argument:
+      Basia's argument.
+
+      Summary of “She dies”:
+      Basia's summary.
+
+      Accepted by Ania
+
+      === Result ===
+
+      Vote closed: 2027-03-08
+      She dies: 1 vote
+      She lives: 3 votes
+      Changed minds: 1
+
+      Winner: She lives
+
+      """
+  })
+}
+
+test "a download has each current wording and how it stands, and no notes" {
+  play(() => {
+    Studio { lena, ania, adam, bartek, basia } = sides_taken()
+    for writer in [ania, adam, basia] { writer.write("{writer.name}'s first wording.") }
+    lena.open_review()
+    basia.send_back(ania, "You left out the cost.")
+    ania.write("Ania's second wording.")
+    bartek.accept(ania)
+    bartek.send_back(adam, "That's a straw man.")
+    lena.open_vote()
+    ania.vote(:a)
+    lena.close_vote()
+    expect download(adam).cut_text("She holds the gate alone.\n\n").1 == """
+      --- Adam ---
+
+      Summary of “She lives”:
+      Adam's first wording.
+
+      Returned
+
+      --- Ania ---
+
+      Summary of “She lives”:
+      Ania's second wording.
+
+      Accepted by Bartek
+
+      === Option B: She lives ===
+
+      Pitch:
+      She's pulled from the rubble.
+
+      --- Bartek ---
+
+      No summary
+
+      --- Basia ---
+
+      Summary of “She dies”:
+      Basia's first wording.
+
+      Not reviewed
+
+      === Result ===
+
+      Vote closed: 2027-03-01
+      She dies: 1 vote
+      She lives: 0 votes
+      Changed minds: 0
+
+      Winner: She dies
+
+      """
+  })
+}
+
+test "a tie's download waits for the lead, and then gives their call" {
+  play(() => {
+    Studio { lena, ania, adam, bartek, basia } = vote_open()
+    for writer in [ania, adam] { writer.vote(:a) }
+    for writer in [bartek, basia] { writer.vote(:b) }
+    expect result_in(download(lena)) is none
+    lena.close_vote()
+    figures = "Vote closed: 2027-03-01\nShe dies: 2 votes\nShe lives: 2 votes\nChanged minds: 0"
+    expect result_in(download(ania)) == "{figures}\n\nWaiting for the lead\n"
+
+    wait(24h)
+    (reason, ending) =
+      each(("We need her in Act 4.", "\nReason:\nWe need her in Act 4.\n"), ("", ""))
+    lena.client.send(Server.leading.break_tie(lena.id, TieBreak { side: :b, reason }))
+    expect result_in(download(ania)) == "{figures}\n\nWinner: She lives\n\nLead's call\n{ending}"
+  })
+}
+
+test "people's words are downloaded character for character" {
+  play(() => {
+    Studio { lena, ania, bartek, .. } = sides_taken()
+    argument =
+      each("Zażółć <b>gęślą</b> & jaźń\n\n# Koniec", " \t\u{feff}z\u{307}\r\n\n\n😀\u{0} \n")
+    summary = "ż".repeat(4_000)
+    _ = ania.client.send(ania.arguing(argument))
+    ania.write(summary)
+    lena.open_review()
+    bartek.accept(ania)
+    lena.open_vote()
+    ania.vote(:a)
+    lena.close_vote()
+    expect download(bartek)
+      .contains("\nArgument:\n{argument}\n\nSummary of “She lives”:\n{summary}\n\n")
+  })
 }
 
 test "the lead's download for a meeting has every summary, and no result" {

@@ -3,6 +3,7 @@
 import icons { Icon }
 import locale
 import time
+import ../../share/outcome { Outcome }
 import ../../share/proposal { Proposal, Side }
 import ../../src/room { Room, Standing, Writer }
 import ./parts { letter }
@@ -38,6 +39,7 @@ fn paragraphs(dispute: Room) -> List<Text> {
   var found: List<Text> = [proposal.question, facts]
   found.append(passage("Background", proposal.background))
   for side in Side.all { found.append(option(proposal, side, writers.on_side(dispute, side))) }
+  if dispute.outcome is some(outcome) { found.append(count(proposal, outcome) + decision(proposal, outcome)) }
   found
 }
 
@@ -71,6 +73,29 @@ table status(standing: Standing) -> Str {
   :waiting   => "Not reviewed"
   :returned  => "Returned"
   :earned    => "Accepted"
+}
+
+fn count(proposal: Proposal, outcome: Outcome) -> List<Text> {
+  tally = outcome.tally
+  figures = """
+    Vote closed: {polish_day(outcome.closed_at)}
+    {proposal.a.name}: {tally.votes(:a).with_noun("vote", "votes")}
+    {proposal.b.name}: {tally.votes(:b).with_noun("vote", "votes")}
+    Changed minds: {tally.changed_minds()}
+    """
+
+  ["=== Result ===", figures]
+}
+
+fn decision(proposal: Proposal, outcome: Outcome) -> List<Text> {
+  winner = outcome.winner() else return ["Waiting for the lead"]
+  var found: List<Text> = ["Winner: {proposal.option(winner).name}"]
+  if outcome.tie_break is some(tie_break) {
+    found.push("Lead's call")
+    found.append(passage("Reason", tie_break.reason))
+  }
+
+  found
 }
 
 // People's words aren't indented or wrapped, so that they can be pasted just as they were saved.
