@@ -14,7 +14,7 @@ import ./studio {
 
 with scenarios, test_tabs
 
-fn press_download(tab: BrowserTab) -> TestFile {
+pub fn press_download(tab: BrowserTab) -> TestFile {
   earlier = tab.downloads().size
   tab.click("Download")
   expect test_tabs.becomes_true(5s, () => tab.downloads().size == earlier + 1)

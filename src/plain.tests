@@ -28,6 +28,7 @@ pub data Dispute {
   stage: Stage = :choosing,
   writers: Map<Who, Writer> = Map(),
   pick: Side? = none,  // How its lead broke a tie.
+  closed_in: Hour = 0,
   plan: Plan = [none, none, none],
   set_in: [Hour; 3] = [0, 0, 0],  // When each deadline was last set.
   hold: Hold? = none,
@@ -185,6 +186,7 @@ fn Model.carry_out(edit self, step: Step) {
 fn Model.follow_up(edit self, index: Int, was: Stage) {
   stage = @disputes[index].stage
   if stage != was {
+    if was is :voting { @disputes[index].closed_in = @now }
     @disputes[index].hold = none
     for i in 0..min(Int(stage), 3) { @disputes[index].plan[i] = none }
     for who in Who.all {
@@ -337,4 +339,53 @@ pub fn Dispute.changed_minds(self) -> Int {
 
 pub fn Dispute.winner(self) -> Side? {
   if @votes(:a) == @votes(:b) { @pick } else if @votes(:a) > @votes(:b) { :a } else { :b }
+}
+
+// The lines of someone's download, from its first option on, apart from blank ones and pitches.
+pub fn Model.download(self, dispute: Dispute, who: Who) -> List<Text> {
+  var lines = List<Text>()
+  for side in Side.all {
+    lines.push("=== Option {side.name.upper_ascii()}: {option_name(side)} ===")
+    camp =
+      Who.all.filter(it => dispute.writers.get(it)?.side == side).sorted_by(it => Text(it.name))
+    if camp.is_empty() { lines.push("No writers") }
+    for author in camp {
+      lines.push("--- {author.name} ---")
+      lines.append(dispute.writers[author].summary_lines(@may_read(dispute, who, author)))
+    }
+  }
+
+  if dispute.stage is :tied | :settled { lines + dispute.result_lines() } else { lines }
+}
+
+fn Writer.summary_lines(self, is_readable: Bool) -> List<Text> {
+  current = @wordings.last() else return ["No summary"]
+  [
+    "Summary of “{option_name(if @side is :a { :b } else { :a })}”:",
+    if is_readable { current.text } else { "(Private, so it's left out of this copy)" },
+    match current.accepted_by {
+      some(reviewer) => if is_readable { "Accepted by {reviewer.name}" } else { "Accepted" }
+      none => if current.returned_by.is_empty() { "Not reviewed" } else { "Returned" }
+    },
+  ]
+}
+
+fn Dispute.result_lines(self) -> List<Text> {
+  day = 1 + (10 + @closed_in) / 24  // Hour 0 is 10:00 on 1 March.
+  var lines: List<Text> = ["=== Result ===", "Vote closed: 2027-03-{day.zero_pad(2)}"]
+  for side in Side.all {
+    lines.push("{option_name(side)}: {@votes(side).with_noun("vote", "votes")}")
+  }
+
+  lines.push("Changed minds: {@changed_minds()}")
+  lines.push(
+    if @winner() is some(side) { "Winner: {option_name(side)}" } else { "Waiting for the lead" }
+  )
+  if @pick is not none { lines.push("Lead's call") }
+  lines
+}
+
+table option_name(side: Side) -> Str {
+  :a => "She dies"
+  :b => "She lives"
 }

@@ -1,6 +1,7 @@
 // Plays each story against the real server and the plain model. They have to agree on which steps
 // are refused, and on what everyone is shown.
 import calls { Edit, Seen }
+import test_tabs
 import zone { LocalTime }
 import server/scenarios { Checkpoint, Reply, TestClient, checkpoint, kill, start, wait }
 import ../share/schedule { Schedule }
@@ -8,6 +9,7 @@ import ../share/outcome { TieBreak }
 import ./account { signed_in }
 import ./access { Verdict }
 import ./disputes
+import ./download { press_download }
 import ./leading { Turnout }
 import ./main { play }
 import ./people { invited }
@@ -42,6 +44,16 @@ test "the stories that have every kind of deadline and mail go as the notes say"
   act_out(story(u32(each(0..fixed_seeds)), has_clock: true))
 }
 
+test "each download along those stories has what the notes say" with test_tabs {
+  set_time_limit(5m)
+  steps = story(u32(each(0..fixed_seeds)), has_clock: each(false, true))
+  act_out_and(steps, (cast, model, i) => {
+    if i % 11 == 0 {
+      cast.compare_download(model, i % 2, Who.all[i / 22 % Who.all.size])
+    }
+  })
+}
+
 // The model's hour 0 is 10:00 on 1 March.
 fn clock_at(hour: Int) -> LocalTime { march(1, "10:00").plus(1h * hour) else panic("it's in 2027") }
 
@@ -54,6 +66,11 @@ fn schedule_for(plan: Plan) -> Schedule {
 data Cast { admin: TestClient, people: List<(TestClient, Text)>, dispute_ids: List<Text> }
 
 fn act_out(steps: [Step]) {
+  act_out_and(steps, (_cast, _model, _i) => {})
+}
+
+// `after_call` is given the position of each step that's a call.
+fn act_out_and(steps: [Step], after_call: fn(Cast, Model, Int)) {
   play(() => {
     var model = Model {}
     people =
@@ -88,6 +105,7 @@ fn act_out(steps: [Step]) {
       }
 
       cast.compare(model, step.dispute, Who.all[i % Who.all.size])
+      after_call(cast, model, i)
     }
 
     kill()
@@ -204,6 +222,17 @@ fn Cast.compare(self, model: Model, index: Int, who: Who) {
     == (dispute.votes(:a), dispute.votes(:b))
   expect outcome.tally.changed_minds() == dispute.changed_minds()
   expect outcome.winner() == dispute.winner()
+}
+
+fn Cast.compare_download(self, model: Model, index: Int, who: Who) {
+  if model.disabled.has(who) { return }
+  tab = @people[Int(who)].0.open_tab("/disputes/{@dispute_ids[index]}", browser: who.name)
+  lines = press_download(tab).text().lines().map(line => Text(line))
+  tab.close()
+  skipped: List<Text> = ["", "Pitch:", companion().a.pitch, companion().b.pitch]
+  first = lines.find("=== Option A: She dies ===") else panic("it has no options")
+  expect lines[first..].filter(line => not skipped.has(line))
+    == model.download(model.disputes[index], who)
 }
 
 fn compare_writer(model: Model, dispute: Dispute, who: Who, shown: room.Writer) {
