@@ -5,7 +5,7 @@ import locale
 import time
 import ../../share/outcome { Outcome }
 import ../../share/proposal { Proposal, Side }
-import ../../src/room { Room, Standing, Writer }
+import ../../src/room { Room, Standing, Wording, Writer }
 import ./parts { letter }
 import ./stages
 import ./writers
@@ -29,6 +29,13 @@ fn polish_day(at: Moment) -> time.Date {
 }
 
 fn paragraphs(dispute: Room) -> List<Text> {
+  // Nobody's words are changed, cut short or left out.
+  claim result.first() == dispute.proposal.question
+  claim quotes(result, dispute.proposal.background)
+  claim every side: Side { quotes(result, dispute.proposal.option(side).pitch) }
+  claim every writer in dispute.writers { quotes_all(result, writer) }
+  claim if dispute.outcome?.tie_break is some(call) { quotes(result, call.reason) }
+
   proposal = dispute.proposal
   facts = """
     Lead: {dispute.lead}
@@ -38,12 +45,21 @@ fn paragraphs(dispute: Room) -> List<Text> {
 
   var found: List<Text> = [proposal.question, facts]
   found.append(passage("Background", proposal.background))
-  for side in Side.all { found.append(option(proposal, side, writers.on_side(dispute, side))) }
-  if dispute.outcome is some(outcome) { found.append(count(proposal, outcome) + decision(proposal, outcome)) }
+  for side in Side.all {
+    found.append(option(proposal, side, writers.on_side(dispute, side)))
+  }
+
+  if dispute.outcome is some(outcome) {
+    found.append(count(proposal, outcome) + decision(proposal, outcome))
+  }
+
   found
 }
 
 fn option(proposal: Proposal, side: Side, camp: [Writer]) -> List<Text> {
+  claim quotes(result, proposal.option(side).pitch)
+  claim every writer in camp { quotes_all(result, writer) }
+
   var found: List<Text> = ["=== Option {letter(side)}: {proposal.option(side).name} ==="]
   found.append(passage("Pitch", proposal.option(side).pitch))
   if camp.is_empty() { found.push("No writers") }
@@ -51,10 +67,12 @@ fn option(proposal: Proposal, side: Side, camp: [Writer]) -> List<Text> {
 }
 
 fn contribution(proposal: Proposal, writer: Writer) -> List<Text> {
+  claim quotes_all(result, writer)
+
   var found: List<Text> = ["--- {writer.name} ---"]
   found.append(passage("Argument", writer.argument))
-  current = writer.wordings.last()
-  if writer.standing is not :unwritten {
+  current: read Wording? = writer.wordings.last()
+  if current is not none or writer.standing is not :unwritten {
     subject = proposal.option(writer.side.opposite()).name
     words = current?.text else "(Private, so it's left out of this copy)"
     found.append(passage("Summary of “{subject}”", words))
@@ -88,6 +106,23 @@ fn count(proposal: Proposal, outcome: Outcome) -> List<Text> {
 }
 
 fn decision(proposal: Proposal, outcome: Outcome) -> List<Text> {
+  // An option with more votes is always the one that's named, and a tie has only the lead's pick.
+  claim every side: Side {
+    if outcome.tally.votes(side) > outcome.tally.votes(side.opposite()) {
+      result.first() == "Winner: {proposal.option(side).name}"
+    }
+  }
+
+  claim if outcome.tally.votes(:a) == outcome.tally.votes(:b) {
+    match outcome.tie_break {
+      some(call) =>
+        result.first() == "Winner: {proposal.option(call.side).name}" and result.has("Lead's call")
+      none => result == ["Waiting for the lead"]
+    }
+  }
+
+  claim if outcome.tie_break is some(call) { quotes(result, call.reason) }
+
   winner = outcome.winner() else return ["Waiting for the lead"]
   var found: List<Text> = ["Winner: {proposal.option(winner).name}"]
   if outcome.tie_break is some(tie_break) {
@@ -101,4 +136,13 @@ fn decision(proposal: Proposal, outcome: Outcome) -> List<Text> {
 // People's words aren't indented or wrapped, so that they can be pasted just as they were saved.
 fn passage(heading: Str, words: Str) -> List<Text> {
   if words.is_blank() { [] } else { ["{heading}:\n{words}"] }
+}
+
+// Whether some paragraph ends with these words, whole and unchanged.
+spec fn quotes(found: [Text], words: Str) -> Bool {
+  words.is_blank() or any paragraph in found { paragraph.ends_with(words) }
+}
+
+spec fn quotes_all(found: [Text], writer: Writer) -> Bool {
+  quotes(found, writer.argument) and quotes(found, writer.wordings.last()?.text else "")
 }
