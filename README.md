@@ -9,6 +9,8 @@ A web app in which a game studio's writers settle story disputes, by a vote that
 
 The lead can give each of the first three stages a deadline. The dispute then moves on by itself, or is held if that would be unfair. People are mailed when it's their turn, a day before a deadline, and when a dispute is over.
 
+Everyone who can open a dispute can download it as plain text, at any stage, for the story bible or a meeting. Their copy has only the summaries that they may read on the page. So from the lock until the vote closes, it's the lead's that has them all.
+
 [NOTES.md](NOTES.md) has the rules in full, and any open question.
 
 ## Starting it
@@ -52,6 +54,8 @@ These are proved of the functions that do the job:
 - While the vote is open, an earned vote goes through exactly when the saved one is from the very press that its screen showed, or from an earlier press on that screen. So a late press can't undo a newer vote. It's saved as it was cast, and the compiler checks that no other call makes a ballot. That the page tells its presses apart, and sends each with what it showed, is only tested.
 - A call to change or leave a side changes nothing unless the writer's side, argument and summary are as it says their screen showed them.
 - The lead can always open the vote after the lock, break a tie, and close a vote whose turnout is as they were shown. Working out that turnout, which says whose ballots are earned and cast, is only tested. Once a lead has gone, any other who has no side can take over.
+- The paragraphs of a download have the question, and each background, pitch, argument, current summary and lead's reason that the page was sent, whole and unchanged unless it's blank. Their order and labels, people's and options' names, and joining them into a file are only tested.
+- The winner that's written for a download is the option with more votes. In a tie it's the lead's pick, marked as their call, or else "Waiting for the lead". The figures, and that the file has that result, are only tested.
 
 Where those say that a call goes through, they leave out the moment between a deadline's coming and its being acted on.
 
@@ -62,12 +66,15 @@ These are proved about secrets, in src/privacy.stet:
 - The access check gives a summary to everyone who may read it. Showing it to them is only tested.
 - A vote, a wording and a note are each saved in their own row, and nowhere else in the app's tables. Each change also updates the tables for mail, whose types have room only for ids, times and kinds of prompt.
 
-They're about the replies' contents, and not their timing. A new query isn't covered until it's listed in that file. The compiler does check all of the code for two things: a saved ballot is opened only for its own voter and by the count, and no query runs the count.
+A download is written in the browser from the reply for a dispute's page, so it has no secret that the page doesn't.
+
+Those proofs are about the replies' contents, and not their timing. A new query isn't covered until it's listed in that file. The compiler does check all of the code for two things: a saved ballot is opened only for its own voter and by the count, and no query runs the count.
 
 The proofs are about calls that return, and take the word of Stet's store and sign-in for what those do.
 
 ## What's only tested
 - Everything on the page, including the figures, the drawing, the prompts, which buttons are offered, and that typing isn't lost.
+- That downloading changes nothing and mails nobody, and that its days are in Polish time. Like any request, it does count as use of the session.
 - That nobody else can tell a vote that was changed from one that wasn't, by any route.
 - That the other mutations' replies give no secret away, and nor do the queries that read accounts: who has no side yet, whether a takeover is offered, and People.
 - That a deadline is acted on promptly, and after a restart. That Polish time is converted rightly, and that disabling someone just after a deadline doesn't change what it does.
@@ -77,7 +84,7 @@ The proofs are about calls that return, and take the word of Stet's store and si
 - That only a lead can tell who has an account, or whether someone with no side is disabled.
 - Accounts and roles, other out-of-date screens, races, lost replies and crashes.
 
-src/whole_story.tests also plays long random stories, in two disputes at once, against both the server and a plain model of the rules. Half of them have deadlines, and compare everyone's mail too. src/late_votes.tests delivers two screens' presses in random orders.
+src/whole_story.tests also plays long random stories, in two disputes at once, against both the server and a plain model of the rules. Half of them have deadlines, and compare everyone's mail too. Downloads are compared along the way. src/late_votes.tests delivers two screens' presses in random orders.
 
 ## Limits that the owner has accepted
 - Leads are trusted to invite real people. A second account could accept its owner's summary, but everyone would see its name on the roster.
@@ -95,12 +102,12 @@ Votes are private, but not anonymous. The result says how many from each startin
 - Writers know their own votes, and can subtract them. Someone who was alone on their side in voting as they did knows how all their allies voted.
 - The lead sees who has voted, and picks when to close. Closing when a side has cast one ballot gives that ballot away. A deadline can close a vote at such a point too.
 
-Hiding each side's figures wouldn't help, since they follow from the score, the number of changed minds and the roster. Whoever has the server's disk or a backup can read every ballot and summary. A dispute's question goes out by mail, so the relay and each mailbox have that.
+Hiding each side's figures wouldn't help, since they follow from the score, the number of changed minds and the roster. Whoever has the server's disk or a backup can read every ballot and summary. A dispute's question goes out by mail, so the relay and each mailbox have that. Whoever is handed a download can read all that its maker could.
 
 ## Finding your way
 - src/state.stet has the saved data, src/rules.stet how it may change, src/access.stet who may see and do what, src/counting.stet the count, and src/privacy.stet the proofs about secrets. Most other files in src/ export one feature's calls.
 - src/deadlines.stet checks a lead's deadlines, and src/timekeeper.stet acts on them. For mail, src/prompts.stet and src/notices.stet say when, src/letters.stet says what, and src/postman.stet sends it.
-- site/src/ is the page, which starts in app.stet. share/ has the types that both sides use.
+- site/src/ is the page, which starts in app.stet, and writes downloads in download.stet. share/ has the types that both sides use.
 - src/studio.tests sets up the people whom the other tests use. src/plain.tests is the model, and src/stories.tests draws its steps.
 
 The page uses Stet's look, data table, diff view, tabs, dialog, menus, icons and avatars. Deadlines use the browser's own date and time field. It leaves out toasts, since each change shows where it was made. People and the ballot roster are plain lists and not data tables, since they have no columns to sort.
@@ -112,4 +119,4 @@ For a hosting service, run `stet release --verify --target x86_64-linux-gnu` and
 - DATA is the folder that it saves in, which has to be on a disk that lasts. After the first start, set DATA_THERE=1, so that it won't start empty if that disk is missing. Back it up with `out/backup --from FOLDER --to NEW_FOLDER`, and never with cp.
 - ADMIN_EMAIL and ADMIN_PASSWORD add an admin. Use an address that's yours, since its mail can reset the password. If no admin can sign in, a new address adds another.
 - SMTP is the mail relay's HOST:PORT, and SMTP_LOGIN is user:password@HOST if it needs a login. MAIL_FROM is the sender's address, and SITE_URL is where a mail's links lead.
-- Polish time comes from a copy of the tz database in the build, so rebuild with a newer one if Poland changes its clocks' rules.
+- Polish time comes from a copy of the tz database in the build, so rebuild with a newer one if Poland changes its clocks' rules. A download's days use the browser's own copy.
