@@ -25,52 +25,61 @@ An admin is also a lead, so one account is enough to run the room. Only admins g
     stet accept              # records the saved types, after they change
 
 ## What's proved
-These hold for every mutation and every timed change, and are also checked as each change is saved:
-- Only a dispute's own lead changes it or sets its deadlines, apart from what a deadline that has come does. Another lead takes it over only if they have no side in it, its lead has been disabled or made a writer, and it isn't over.
-- A new or moved deadline is at least an hour away, in order with the others, and for a stage that hasn't ended. A move takes away only the deadlines of the stages that it ends.
-- From the moment that a deadline comes, no side, summary or ballot in its dispute changes until it has been acted on, however late that is. All that it can do is end its own stage, or hold the dispute and take away its deadlines. A vote that it closes is dated at the deadline.
-- Only a deadline begins a hold, which ends just when the dispute is moved on, withdrawn or given a new deadline.
-- Nobody turns someone else's mail off or on.
-- Reviews start only when each side has a writer who isn't disabled. From then on nobody takes, changes or leaves a side, and a dispute never goes back a stage.
+The proofs take the word of Stet's store and sign-in, and are about calls that return. What the page shows, and who is given which role, are only tested.
+
+### What no change can do
+These hold for everything that a person or a deadline does, and are also checked as each change is saved. They say nothing of data that an earlier release saved.
+- Only a dispute's own lead edits it or sets its deadlines. Only that lead, or a deadline that has come, moves it on.
+- Another lead takes a dispute over only if they have no side in it, its lead has been disabled or made a writer, and it isn't over.
+- Reviews start only when each side has a writer who isn't disabled. From then on nobody takes, changes or leaves a side. A dispute never goes back a stage.
 - Nobody takes a side, words a summary, reviews one or votes for someone else's account. The lead has no side, and the options don't change while any writer has one.
-- Only an admin changes or removes the name of someone who has joined. That an invitation or its withdrawal is about someone who hasn't is checked on every call.
-- A summary's writer has a side, and it's discarded if they change or leave that.
+- A summary's writer has a side, and the summary is discarded if they change or leave that side.
 - Only someone who started on the opposite side accepts or returns a summary. An acceptance goes when its summary is reworded, and at no other time.
-- Once sides lock, every wording is kept in order with its reviews, and nobody edits or removes a note. So a wording's number never comes to mean another.
+- Once sides lock, every wording is kept in order with its reviews, and nobody edits or removes a note.
 - No summary is given more than 50 wordings, and no wording gets two notes from one reviewer.
 - A ballot is cast only while the vote is open and an opponent has accepted its writer's current summary.
-- The saved result is the count at the close. It goes to the lead exactly when that's level, and afterward all that can change is that a tie gets a new lead or a winner.
+- The saved result is the count at the close, and it goes to the lead exactly when that's a tie. Afterward, all that can change is that a tie gets a new lead or a winner.
+- A new or moved deadline is at least an hour away, in order with the others, and for a stage that hasn't ended. Moving a dispute on takes away only the deadlines of the stages that have then ended.
+- Once a deadline has come, no side, summary or ballot in its dispute changes until the server has acted on it, however late that is.
+- A deadline can only end its own stage, or else hold the dispute and take away its deadlines. A vote that it closes is dated at the deadline.
+- Only a deadline begins a hold, which ends exactly when the dispute is moved on, withdrawn or given a new deadline.
+- Only an admin changes or removes the name of someone who has joined. For invitations, that rests on a check at every call that the person hasn't joined.
+- Nobody turns someone else's mail off or on.
 
-Those are about changes, so they say nothing of rows that an earlier release saved.
-
-These are proved of the functions that do the job:
-- Only an admin disables or enables anyone. The compiler checks that one call alone does either.
-- A deadline that's acted on holds its dispute exactly when one of the four reasons applies, gives all that do, and otherwise moves it on. It never closes a vote while a wording from 24 hours before has no review.
-- A mail about a dispute is written only for the address of the person whom it's for, and only if they've joined, aren't disabled and haven't turned it off.
-- The people whom a dispute gives out as disabled are exactly its disabled writers, until its vote closes or it's withdrawn, and then nobody. Drawing the marks is only tested.
+### What each action does
+Where these say that something goes through, they leave out the moment between a deadline's coming and the server's acting on it.
+- During the reviews and the vote, an opponent's acceptance goes through exactly when it's of the current wording and nobody has accepted that yet. It then earns the ballot. A return goes through on the same terms, unless they've already returned that wording.
+- While the vote is open, an earned vote is saved as it was cast, unless it would replace one that its screen didn't know of. So a late press can't undo a newer vote. That the page reports rightly what it showed, and which press came first, is only tested.
 - The count has one vote for each ballot whose writer's current summary an opponent accepted, and no others. Its changed minds are those of them that went against their writer's starting side.
 - The option with more votes wins, whatever the lead says. In a tie, the lead's pick does.
-- During the reviews and the vote, an opponent's acceptance goes through exactly when it's of the current wording and nobody has accepted that yet, and it earns the ballot. So does a return, without the ballot, unless they've returned that wording before. Either is refused for outdated wording.
-- While the vote is open, an earned vote goes through exactly when the saved one is from the very press that its screen showed, or from an earlier press on that screen. So a late press can't undo a newer vote. It's saved as it was cast, and the compiler checks that no other call makes a ballot. That the page tells its presses apart, and sends each with what it showed, is only tested.
-- A call to change or leave a side changes nothing unless the writer's side, argument and summary are as it says their screen showed them.
-- The lead can always open the vote after the lock, break a tie, and close a vote whose turnout is as they were shown. Working out that turnout, which says whose ballots are earned and cast, is only tested. Once a lead has gone, any other who has no side can take over.
-- The paragraphs of a download have the question, and each background, pitch, argument, current summary and lead's reason that the page was sent, whole and unchanged unless it's blank. Their order and labels, people's and options' names, and joining them into a file are only tested.
-- The winner that's written for a download is the option with more votes. In a tie it's the lead's pick, marked as their call, or else "Waiting for the lead". The figures, and that the file has that result, are only tested.
+- Changing or leaving a side does nothing unless the writer's side, argument and summary are still as their screen reports showing them.
+- The lead can always open the vote after the lock, and break a tie. They can close the vote if the turnout is as they were shown. Working out that turnout, which says whose ballots are earned and cast, is only tested.
+- Once an open dispute's lead has gone, any other lead who has no side in it can take over.
+- A deadline moves its dispute on unless one of these applies, and then holds it and gives each that does:
+  - The dispute hasn't reached that stage.
+  - Sides would lock while one has no writer who isn't disabled.
+  - The vote would close with no ballot that counts.
+  - The vote would close while someone's current wording, saved at least 24 hours before, has no review.
+- Only an admin can use Disable or Enable. That doesn't cover invitations: if a disabled writer hasn't joined yet, a lead can withdraw their invitation and invite them afresh, which lets them in (see [REVIEWS.md](REVIEWS.md)).
+- A dispute marks exactly its disabled writers until its vote closes or it's withdrawn, and then nobody.
+- A mail about a dispute is addressed only to the person whom it's for, and only if they've joined, aren't disabled and haven't turned it off.
+- A download's text has the question, and each background, pitch, argument, current summary and lead's reason that the server sent its reader, whole and unchanged unless it's blank.
+- A download's winner is the option with more votes. In a tie it's the lead's pick, marked as their call, or else "Waiting for the lead".
 
-Where those say that a call goes through, they leave out the moment between a deadline's coming and its being acted on.
+The rest of a download is only tested: that the server sends the right words, whose name they're under, their order and labels, the figures, and that all of it, winner included, reaches the file.
 
-These are proved about secrets, in src/privacy.stet:
-- What's on someone else's ballot, including the record of which press cast it, makes no difference to a dispute's page, the list of disputes or the canon, refusals included. That leaves out the saved result, which can give votes away (see below).
-- Nor do the words, notes or earlier wordings of a summary that someone may not read, and those don't change the answer to a review that they send. That covers drafts and withdrawn disputes, and the lead, a demoted lead and admins. It doesn't hide whether the summary exists, was returned or was accepted, or by whom it was accepted. A saved hold also shows that a side had left one unreviewed for 24 hours.
-- What a mail says doesn't depend on what's on any ballot, or on any summary's words or notes, even the reader's own. Nor does it on the dispute's background, its options, its result or the reasons for a hold. The lead's prompts do tell them of a tie or a hold.
-- The access check gives a summary to everyone who may read it. Showing it to them is only tested.
-- A vote, a wording and a note are each saved in their own row, and nowhere else in the app's tables. Each change also updates the tables for mail, whose types have room only for ids, times and kinds of prompt.
+### What stays secret
+- How someone else voted, and whether they changed their vote, makes no difference to what the server sends for a dispute's page, the list of disputes or the canon, even in a refusal. The result is the exception, and can give votes away (see below).
+- Nor do the words, notes or earlier wordings of a summary that someone may not read, and sending a review can't confirm a guess at them. That covers drafts and withdrawn disputes, and the lead, a demoted lead and admins.
+- That proof doesn't hide whether a summary exists, was returned or was accepted, or who accepted it. A hold also shows that a side had left one unreviewed.
+- Everyone who may read a summary is given access to it.
+- What a mail says doesn't depend on how anyone voted, or on any summary's words or notes, even the reader's own. Nor does it depend on the dispute's background, options or result, or the reasons for a hold. The lead's prompts do tell them of a tie or a hold.
+- The app saves a vote, a wording or a note in just one place. Its tables for mail have room only for ids, times and kinds of prompt.
+- The compiler checks that only voting makes a ballot, that a ballot is opened only for its own voter and by the count, and that the count is run only as a vote closes.
 
-A download is written in the browser from the reply for a dispute's page, so it has no secret that the page doesn't.
+A download is written in the browser from what the server sends for the dispute's page, so it has no secret that the page doesn't.
 
-Those proofs are about the replies' contents, and not their timing. A new query isn't covered until it's listed in that file. The compiler does check all of the code for two things: a saved ballot is opened only for its own voter and by the count, and no query runs the count.
-
-The proofs are about calls that return, and take the word of Stet's store and sign-in for what those do.
+These proofs are about what a reply says, and not how long it takes. A new query isn't covered until it's listed in src/privacy.stet.
 
 ## What's only tested
 - Everything on the page, including the figures, the drawing, the prompts, which buttons are offered, and that typing isn't lost.
