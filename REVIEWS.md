@@ -36,3 +36,27 @@ These are already among the limits that README.md calls accepted, and are as it 
 - A lead with a side in someone else's dispute invited a second account, which accepted her summary.
 - A lead closed a vote at 0 to 0. An admin then disabled her, took the dispute over and picked the winner.
 - A stale "Leave this side" removed a writer who had left and come back.
+
+## 2027-01-09, of 84b778a
+
+I found no new bug. I looked where the review above didn't. No code has changed since, so its two bugs are still open.
+
+### What I tried
+This was on the built server, with Chromium and a local mail relay, or in scenes where hours had to pass.
+- **Upgrades:** data from each of the four earlier releases, with a settled dispute, a vote under way, an unused invitation and a tab left open with a half-typed summary. All of it came through. A vote from a tab of the two oldest was refused with "Please reload", and the ballots that they had saved could still be changed.
+- **Stored data:** a log cut in half or emptied, and a second server on the same folder. Each time, the server said why it wouldn't serve.
+- **Accounts:** two admins demoting each other at once, 40 times, and restarts with ADMIN_EMAIL naming a disabled admin, a writer or an invitee. Also addresses in another case or with Polish letters, an expired invitation, and being demoted or disabled with a page open.
+- **Posting and editing:** a reload, a closed tab, an ended session, a late reply and a stopped server, with the form filled in. The words came back or were quoted, and nothing was posted twice.
+- **The page:** Back after signing out or with a confirmation open, and a deadline that comes during a confirmation or an offline vote. Also a summary's history, sorting the canon, nine tabs at once, and the screens at 360 pixels wide with long Polish names.
+- **Mail:** one full mailbox and one address that hangs, among good ones. The others weren't held up, and all arrived once in the end. Invitations outlasted a relay that was down for 70 hours.
+- **Size:** 120 writers in one dispute, with full summaries. The count and the changed minds matched my own, and 121 people were each told once.
+
+I couldn't try a backup, since this copy of Stet lacks the tool behind `stet deploy docker`, or any browser but Chromium.
+
+### For the owner to decide
+I saw each of these. None breaks a rule in NOTES.md, but each could hurt someone.
+1. **An invitation that the relay refuses is dropped, and the lead isn't told.** The relay answered "550 mailbox full" to Cy's. It was never tried again, and People showed "writer, invited" as usual. Only the server's log said so. Mail about disputes was refused in the same way, and arrived once the mailbox had room. Inviting again is the way out, if someone notices before sides lock.
+2. **A late Enable undoes a newer Disable.** One admin's Enable for Ania was held up on the network for 20 seconds. Meanwhile another admin enabled her and disabled her again. She ended up enabled.
+3. **Nothing points other leads to a dispute whose lead has gone.** With Lena made a writer, another lead's list still showed her disputes as "Voting" and "Led by Lena", with no mark or prompt. A takeover is offered only inside each one, so they could wait unnoticed.
+4. **The canon's search misses some things that people would look for.** "Withdrawn" and "lead's call" found nothing, though the table had a row for each. Nor did the name of an option that had lost, so someone asking "didn't we turn that down?" is shown no match.
+5. **With no proxy, six windows in view stall the app.** At a plain http address on a local network, with six of its pages visible at once in one browser, "Accept as fair" took over 20 seconds to arrive. Five were fine, and so were nine tabs with one in view.
