@@ -1,5 +1,5 @@
-import test_tabs { css, open_tab }
-import server/scenarios { TestClient, anonymous, checkpoint }
+import test_tabs { BrowserTab, css, open_tab }
+import server/scenarios { TestClient, anonymous, checkpoint, wait }
 import ./account { mailed_code, signed_in }
 import ./main { play }
 import ./people
@@ -7,12 +7,12 @@ import ./reset
 import ./roles { Role }
 import ./studio { Studio, sides_taken, vote_open }
 
-// Returns someone whom the admin has invited, and their account's id.
-pub fn invited(name: Str, role: Role = :writer) -> (TestClient, Text) {
-  (admin, since) = (signed_in("admin"), checkpoint())
-  admin.send(Server.people.invite(name, "{name.lower_ascii()}@example.com", role))
+// Returns someone whom the admin has invited, unless `by` says who, and their account's id.
+pub fn invited(name: Str, role: Role = :writer, by: TestClient? = none) -> (TestClient, Text) {
+  (staff, since) = (by else signed_in("admin"), checkpoint())
+  staff.send(Server.people.invite(name, "{name.lower_ascii()}@example.com", role))
   anonymous().send(Server.reset.set_password(mailed_code(name, since), "a-password"))
-  (signed_in(name), id_of(admin, name.lower_ascii()))
+  (signed_in(name), id_of(staff, name.lower_ascii()))
 }
 
 pub fn id_of(staff: TestClient, name: Str) -> Text {
@@ -135,5 +135,57 @@ test "a lead can't use an invitation to shut out, enable or rename someone" with
       expect lena.post_call(inviting).status() / 100 == 4
       expect accounts().any(it => it.name == name and it.is_disabled)
     }
+  })
+}
+
+// Returns what People says under this person's name.
+pub fn status_on(tab: BrowserTab, name: Str) -> Text {
+  line = tab.texts(css(".list small")).first_where(it => it.starts_with("{name}@example.com"))
+  Text((line else panic("not listed")).cut_text(" · ").1 else "")
+}
+
+test "a lead can't let a disabled invitee in by withdrawing the invitation and sending another"
+    with scenarios, test_tabs {
+  play(() => {
+    ((lena, _), admin, since) = (invited("lena", :lead), signed_in("admin"), checkpoint())
+    inviting = Server.people.invite("Cy", "cy@example.com", :writer)
+    lena.send(inviting)
+    (cy_id, old_code) = (id_of(lena, "cy"), mailed_code("cy", since))
+    tab = lena.open_tab("/people")
+    tab.click("Change cy@example.com")
+
+    // Her press is still on its way when he's disabled.
+    tab.set_network(:late_request(5s))
+    tab.click("Withdraw invitation")
+    admin.send(Server.people.set_disabled(cy_id, true))
+    wait(6s)
+    tab.set_network(:ok)
+    expect status_on(admin.open_tab("/people", browser: "admin"), "cy")
+      == "writer, invited, disabled"
+    expect tab.screen().contains("Only an admin can withdraw the invitation")
+    expect tab.count(css(".list button")) == 0
+    expect lena.send(Server.people.withdraw(cy_id)) fails e and e.kind is :forbidden
+    expect lena.post_call(inviting).status() == 409
+    expect anonymous().send(Server.reset.set_password(old_code, "a-password")) fails _
+
+    admin.send(Server.people.set_disabled(cy_id, false))
+    wait(5s)
+    tab.click("Change cy@example.com")
+    tab.click("Withdraw invitation")
+    expect invited("cy", by: lena).0.send(Server.account.my_name()) == "cy"
+  })
+}
+
+test "an admin's withdrawal frees a disabled invitee's address" with scenarios, test_tabs {
+  play(() => {
+    ((lena, _), admin) = (invited("lena", :lead), signed_in("admin"))
+    lena.send(Server.people.invite("Cy", "cy@example.com", :writer))
+    office = admin.open_tab("/people")
+    for choice in ["Disable", "Withdraw invitation"] {
+      office.click("Change cy@example.com")
+      office.click(choice)
+    }
+
+    expect invited("cy", by: lena).0.send(Server.account.my_name()) == "cy"
   })
 }
