@@ -36,6 +36,11 @@ claim never uses counting.tally except [leading.close_vote, timekeeper.act, stat
 claim never uses members.disable except [people.set_disabled]
 claim never uses members.enable except [people.set_disabled]
 
+// One call frees an address, and it claims that only an admin frees that of someone who is disabled.
+claim never uses members.withdraw_invitation except [people.withdraw]
+claim never uses members.remove_account
+claim never uses members.set_name
+
 fn main() {
   system.private_file_modes()  // so that this machine's other users can't read what it saves
   host = settings.host("HOST") else "127.0.0.1"

@@ -76,6 +76,11 @@ Invitation is backend.Change {
 
 // Removes someone who hasn't accepted, which ends their link and frees their address.
 export mutation withdraw(staff: Staff, edit db: State, edit tx: Tx, id: Text) {
+  // An account is all that keeps its address out, so only an admin removes one that's disabled.
+  claim if succeeds and (old tx).members.get(id)?.disabled == true {
+    staff.role >= Role.admin.rank()
+  }
+
   members.withdraw_invitation(edit tx, id, members.as_staff(staff), database)
   assert_not_joined(tx, id)
   db.names.remove(id)

@@ -1,5 +1,6 @@
+import calls { Edit }
 import test_tabs { BrowserTab, css, open_tab }
-import server/scenarios { TestClient, anonymous, checkpoint, wait }
+import server/scenarios { TestClient, anonymous, checkpoint, kill, start, wait }
 import ./account { mailed_code, signed_in }
 import ./main { play }
 import ./people
@@ -188,4 +189,64 @@ test "an admin's withdrawal frees a disabled invitee's address" with scenarios, 
 
     expect invited("cy", by: lena).0.send(Server.account.my_name()) == "cy"
   })
+}
+
+// What anyone but an admin can try, to get Cy in.
+type Attempt =
+  | invite(is_in_capitals: Bool)
+  | withdraw
+  | enable
+  | change_role
+  | rename
+  | join
+  | ask_for_link
+  | outwait_links
+  | restart
+
+type Attempts = List<Attempt> where it.size <= 8
+
+test "someone who is disabled stays out at that address, whatever anyone but an admin does" (
+  has_joined: Bool,
+  attempts: Attempts,
+) with scenarios {
+  play(() => {
+    ((lena, _), since) = (invited("lena", :lead), checkpoint())
+    lena.send(Server.people.invite("Cy", "cy@example.com", :writer))
+    first_code = mailed_code("cy", since)
+    if has_joined {
+      anonymous().send(Server.reset.set_password(first_code, "a-password"))
+    }
+
+    id = id_of(lena, "cy")
+    signed_in("admin").send(Server.people.set_disabled(id, true))
+    for attempt in attempts {
+      make_attempt(lena, id, attempt)
+      wait(1s)
+      _ = anonymous().post_call(Server.reset.set_password(mailed_code("cy", since), "a-password"))
+      expect anonymous().send(Server.account.sign_in("cy@example.com", "a-password")) fails _
+      at_address = accounts().filter(it => it.email.lower_ascii() == "cy@example.com")
+      expect at_address.map(it => it.is_disabled) == [true]
+    }
+  })
+}
+
+fn make_attempt(lead: TestClient, id: Str, attempt: Attempt) {
+  match attempt {
+    :invite(is_in_capitals) => {
+      email = if is_in_capitals { "CY@Example.com" } else { "cy@example.com" }
+      _ = lead.post_call(Server.people.invite("Cy", email, :writer))
+    }
+    :withdraw => _ = lead.post_call(Server.people.withdraw(id))
+    :enable => _ = lead.post_call(Server.people.set_disabled(id, false))
+    :change_role => _ = lead.post_call(Server.people.set_role(id, :lead))
+    :rename => _ = lead.post_call(Server.people.rename(id, Edit.of("Cy", "Cyryl")))
+    :join =>
+      _ = anonymous().post_call(Server.account.join("Cy", "cy@example.com", "a-password", none))
+    :ask_for_link => _ = anonymous().post_call(Server.reset.send_link("cy@example.com"))
+    :outwait_links => wait(8 * 24h)
+    :restart => {
+      kill()
+      start([])
+    }
+  }
 }
