@@ -11,6 +11,7 @@
 - While a dispute is at taking sides, reviewing or voting, it marks each of its disabled writers "Disabled" for everyone who opens it, and so does the lead's confirmation for closing the vote. Writers learn nothing else about accounts.
 - A **narrative lead** can also post a dispute, see who has an account, invite writers and withdraw their invitations. They take part as a writer in other leads' disputes.
 - An **admin** is a lead who also gives out roles. Only an admin disables or enables anyone.
+- Someone whom an admin has disabled stays out, at that address, until an admin acts, whatever anyone else does. So while an invitee is disabled, only an admin is offered or allowed the withdrawal that frees their address.
 - Only an admin changes the name of someone who has joined: anyone's, including their own, under People.
 - Only a dispute's own lead edits it, sets its deadlines, withdraws it or breaks its tie. Only that lead, or a deadline that has come, moves it on.
 - Another lead can take a dispute over only if they have no side in it, it isn't over, and its own lead has been disabled or made a writer.

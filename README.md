@@ -60,7 +60,7 @@ Where these say that something goes through, they leave out the moment between a
   - Sides would lock while one has no writer who isn't disabled.
   - The vote would close with no ballot that counts.
   - The vote would close while someone's current wording, saved at least 24 hours before, has no review.
-- Only an admin can use Disable or Enable. That doesn't cover invitations: if a disabled writer hasn't joined yet, a lead can withdraw their invitation and invite them afresh, which lets them in (see [REVIEWS.md](REVIEWS.md)).
+- Only an admin can use Disable or Enable. Only an admin can withdraw the invitation of someone who is disabled, and no other call removes an account or changes its address. That a disabled person's address can't be invited again, and that their link doesn't work, are only tested.
 - A dispute marks exactly its disabled writers until its vote closes or it's withdrawn, and then nobody.
 - A mail about a dispute is addressed only to the person whom it's for, and only if they've joined, aren't disabled and haven't turned it off.
 - A download's text has the question, and each background, pitch, argument, current summary and lead's reason that the server sent its reader, whole and unchanged unless it's blank.

@@ -32,6 +32,11 @@ pub fn check_may_list_people(user: User) {
   }
 }
 
+// Withdrawing an invitation frees its address, which would undo an admin's Disable.
+pub fn may_free_address(role: Int, invitee: Member) -> Bool {
+  not invitee.disabled or role >= Role.admin.rank()
+}
+
 // The ids of the writers whom a dispute marks as disabled. It's all that a writer learns of
 // accounts.
 pub fn disabled_writers(db: State, accounts: Members, user: User, id: Str) -> List<Text> {

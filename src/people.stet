@@ -39,18 +39,23 @@ pub data Person {
   is_invited: Bool,
   is_disabled: Bool,
   may_change: Bool,
+  may_withdraw: Bool,
 }
 
 export query list(staff: Staff) -> List<Person> {
-  database.members().list().items.map(member => Person {
-    id: member.id,
-    name: account.name_of(database.state(), member.id),
-    email: member.name,
-    role: roles.with_rank(member.role),
-    is_invited: member.invited,
-    is_disabled: member.disabled,
-    may_change: member.role < staff.role
-      or (member.role == staff.role and staff.role >= Role.admin.rank() and member.id != staff.id),
+  database.members().list().items.map(member => {
+    may_change = member.role < staff.role
+      or (member.role == staff.role and staff.role >= Role.admin.rank() and member.id != staff.id)
+    Person {
+      id: member.id,
+      name: account.name_of(database.state(), member.id),
+      email: member.name,
+      role: roles.with_rank(member.role),
+      is_invited: member.invited,
+      is_disabled: member.disabled,
+      may_change,
+      may_withdraw: may_change and member.invited and access.may_free_address(staff.role, member),
+    }
   })
 }
 
@@ -79,6 +84,10 @@ export mutation withdraw(staff: Staff, edit db: State, edit tx: Tx, id: Text) {
   // An account is all that keeps its address out, so only an admin removes one that's disabled.
   claim if succeeds and (old tx).members.get(id)?.disabled == true {
     staff.role >= Role.admin.rank()
+  }
+
+  if tx.members.get(id) is some(member) and not access.may_free_address(staff.role, member) {
+    fail calls.forbidden("Only an admin can withdraw the invitation of someone who is disabled.")
   }
 
   members.withdraw_invitation(edit tx, id, members.as_staff(staff), database)

@@ -71,7 +71,7 @@ view PersonRow(person: Person, is_admin: Bool) {
         if person.is_disabled { ", disabled" }
       </small>
     </div>
-    if is_admin or (person.may_change and person.is_invited) {
+    if is_admin or person.may_withdraw {
       <PersonMenu person={person} is_admin={is_admin} on.rename={@is_renaming = true}/>
     }
     if @is_renaming {
@@ -98,7 +98,7 @@ view PersonMenu(person: Person, is_admin: Bool, on.rename) {
         if person.is_disabled { "Enable" } else { "Disable" }
       </menus.MenuItem>
     }
-    if person.is_invited {
+    if person.may_withdraw {
       <menus.MenuItem on.click={await Server.people.withdraw(person.id)}>
         "Withdraw invitation"
       </menus.MenuItem>
