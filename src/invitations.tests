@@ -1,5 +1,7 @@
 import test_tabs { css }
-import server/scenarios { TestClient, anonymous, checkpoint, kill, set_peer, start, wait }
+import server/scenarios {
+  PeerResponse, TestClient, anonymous, checkpoint, kill, set_peer, start, wait,
+}
 import ./account { signed_in }
 import ./main { play }
 import ./people { id_of, invited, status_on }
@@ -70,5 +72,83 @@ test "an invitation that waits four days for the relay is marked" {
     invite(lena, "cy")
     wait(4 * 24h)
     expect marked_for("lena") == ["cy"]
+  })
+}
+
+// What can happen between Cy's invitation and his joining.
+type Event =
+  | invite_again
+  | relay(Relay)
+  | disable
+  | enable
+  | ask_for_link
+  | pass(Span)
+  | stop_server_for(Span)
+
+type Events = List<Event> where it.size <= 8
+
+table Relay | response: PeerResponse {
+  working   | :ok
+  down      | :down
+  refusing  | :status(550)
+  deferring | :status(451)
+}
+
+// The app tries for three days, a link lasts a week, and the queue keeps a failure for 30 days.
+table Span | length: Duration {
+  second   | 1s
+  hour     | 1h
+  two_days | 48h
+  week     | 8 * 24h
+  month    | 32 * 24h
+}
+
+test "an invitee is marked just when their latest invitation will never reach them" (
+  relay: Relay,
+  events: Events,
+) {
+  set_time_limit(2m)
+  play(() => {
+    admin = signed_in("admin")
+    set_peer("smtp", relay.response, optional: true)
+    var since = checkpoint(), has_asked_for_link = false
+    invite(admin, "cy")
+    id = id_of(admin, "cy")
+    wait(1s)
+    for event in events {
+      match event {
+        :invite_again => {
+          before = checkpoint()
+          inviting = Server.people.invite("cy", "cy@example.com", :writer)
+          if signed_in("admin").send(inviting) succeeds {
+            (since, has_asked_for_link) = (before, false)
+          }
+        }
+        :relay(next) => set_peer("smtp", next.response, optional: true)
+        :disable => signed_in("admin").send(Server.people.set_disabled(id, true))
+        :enable => signed_in("admin").send(Server.people.set_disabled(id, false))
+        :ask_for_link => {
+          anonymous().send(Server.reset.send_link("cy@example.com"))
+          has_asked_for_link = true
+        }
+        :pass(span) => wait(span.length)
+        :stop_server_for(span) => {
+          kill()
+          wait(span.length)
+          start([])
+        }
+      }
+
+      wait(1s)
+    }
+
+    // Any mail that's still being tried then goes.
+    set_peer("smtp", :ok, optional: true)
+    wait(2h)
+    is_marked = marked_for("admin") == ["cy"]
+    has_mail = not since.outgoing_calls("MAIL cy@example.com").is_empty()
+
+    // A link that he asks for is a second mail, and either of the two may have been lost.
+    expect is_marked != has_mail or (has_asked_for_link and is_marked)
   })
 }
