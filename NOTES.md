@@ -54,6 +54,9 @@
 - None goes to someone who is disabled, hasn't joined, or has turned it off. Invitations and password resets always go.
 - Mail that can't be sent holds nothing up.
 
+### Invitations
+- An invitation that the app has given up on never looks like one that was sent. Within a minute, People says "invitation not delivered" beside its invitee, until they're invited again, join or are withdrawn.
+
 ### Downloads
 - Downloading changes nothing, and mails nobody.
 - A download has only the summaries that its reader may read on the page.
@@ -78,6 +81,8 @@
 - A new name shows on all that its owner has written. Two people can have the same one.
 - Everyone sees their name on their account page, and is told that an admin can change it.
 - A lead names the person whom they invite, and can correct that by inviting them again before they join.
+- The app gives up on an invitation when the relay refuses it, or after trying for three days. It also does if the invitee is disabled, or the link expires, while the mail is waiting.
+- A link that an invitee asks for under "Forgot your password?" takes the place of their first. If it's refused they're marked too, and if it goes, a mark that they had stays until they join.
 - If a dispute's lead has gone and every other lead has a side in it, it waits until an admin makes another lead or restores its own.
 - The two options need different names.
 - The app's own words are in English. What people write can be in any language.

@@ -18,6 +18,8 @@ Everyone who can open a dispute can download it as plain text, at any stage, for
 
 Open http://127.0.0.1:8081 and sign in. That needs Node 22.15 or later. Nobody can join by themselves, so invite the writers under People. `stet run` prints each mail, such as an invitation with its link, in place of sending it.
 
+If the app gives up on mailing an invitation, People says "invitation not delivered", and inviting that person again sends another. A bounce that comes after the relay has taken the mail can't be seen, so that invitation looks sent.
+
 An admin is also a lead, so one account is enough to run the room. Only admins give roles, change names and disable or enable people, and they can demote or disable each other.
 
     stet prove               # proves the claims
@@ -88,6 +90,7 @@ These proofs are about what a reply says, and not how long it takes. A new query
 - That the other mutations' replies give no secret away, and nor do the queries that read accounts: who has no side yet, whether a takeover is offered, and People.
 - That a deadline is acted on promptly, and after a restart. That Polish time is converted rightly, and that disabling someone just after a deadline doesn't change what it does.
 - Which mail is queued and when, that it's sent once, and that it's tried again or dropped.
+- That People marks just the invitations that the app has given up on.
 - That a fair call goes through when it posts, edits, locks or withdraws a dispute, sets its deadlines, takes or leaves a side, or saves an argument or a summary.
 - That the canon names the winner and gives its figures, and that the lead is told rightly who has no side.
 - That only a lead can tell who has an account, or whether someone with no side is disabled.
@@ -115,7 +118,7 @@ Hiding each side's figures wouldn't help, since they follow from the score, the 
 
 ## Finding your way
 - src/state.stet has the saved data, src/rules.stet how it may change, src/access.stet who may see and do what, src/counting.stet the count, and src/privacy.stet the proofs about secrets. Most other files in src/ export one feature's calls.
-- src/deadlines.stet checks a lead's deadlines, and src/timekeeper.stet acts on them. For mail, src/prompts.stet and src/notices.stet say when, src/letters.stet says what, and src/postman.stet sends it.
+- src/deadlines.stet checks a lead's deadlines, and src/timekeeper.stet acts on them. For mail, src/prompts.stet and src/notices.stet say when, src/letters.stet says what, and src/postman.stet sends it. src/invitations.stet keeps track of whether an invitation went.
 - site/src/ is the page, which starts in app.stet, and writes downloads in download.stet. share/ has the types that both sides use.
 - src/studio.tests sets up the people whom the other tests use. src/plain.tests is the model, and src/stories.tests draws its steps.
 

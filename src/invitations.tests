@@ -1,6 +1,6 @@
 import test_tabs { css }
 import server/scenarios {
-  PeerResponse, TestClient, anonymous, checkpoint, kill, set_peer, start, wait,
+  PeerResponse, TestClient, anonymous, checkpoint, kill, set_peer, start, stored_rows, wait,
 }
 import ./account { signed_in }
 import ./main { play }
@@ -71,6 +71,57 @@ test "an invitation that waits four days for the relay is marked" {
     set_peer("smtp", :down)
     invite(lena, "cy")
     wait(4 * 24h)
+    expect marked_for("lena") == ["cy"]
+  })
+}
+
+test "the mark goes when its invitee joins or is withdrawn" {
+  play(() => {
+    (lena, _) = invited("lena", :lead)
+    set_peer("smtp", :status(550))
+    for name in ["cy", "ewa"] { invite(lena, name) }
+    wait(1m)
+    set_peer("smtp", :ok)
+    lena.send(Server.people.withdraw(id_of(lena, "ewa")))
+    since = checkpoint()
+    anonymous().send(Server.reset.send_link("cy@example.com"))
+    code = account.mailed_code("cy", since)
+    wait(1m)
+    expect marked_for("lena") == ["cy"]
+    anonymous().send(Server.reset.set_password(code, "a-password"))
+    wait(1m)
+    expect marked_for("lena").is_empty() and stored_rows("unsent_invitations").is_empty()
+  })
+}
+
+test "a refused link marks an invitee, whose first it has ended, but not someone who has joined" {
+  play(() => {
+    (lena, since) = (invited("lena", :lead).0, checkpoint())
+    invite(lena, "cy")
+    first_code = account.mailed_code("cy", since)
+    wait(20m)
+    set_peer("smtp", :status(550))
+    for name in ["lena", "cy"] {
+      anonymous().send(Server.reset.send_link("{name}@example.com"))
+    }
+
+    wait(1m)
+    expect anonymous().send(Server.reset.set_password(first_code, "a-password")) fails _
+    expect marked_for("lena") == ["cy"]
+  })
+}
+
+test "a slow relay's taking one invitation doesn't pass for its taking the next" {
+  play(() => {
+    (lena, admin) = (invited("lena", :lead).0, signed_in("admin"))
+    set_peer("smtp", :slow(20s))
+    invite(lena, "cy")
+    wait(1s)
+    set_peer("smtp", :status(451))
+    invite(admin, "cy")
+    wait(1m)
+    admin.send(Server.people.set_disabled(id_of(admin, "cy"), true))
+    wait(2h)
     expect marked_for("lena") == ["cy"]
   })
 }

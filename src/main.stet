@@ -36,7 +36,8 @@ claim never uses counting.tally except [leading.close_vote, timekeeper.act, stat
 claim never uses members.disable except [people.set_disabled]
 claim never uses members.enable except [people.set_disabled]
 
-// One call frees an address, and it claims that only an admin frees that of someone who is disabled.
+// One call frees an address, and it claims that only an admin frees that of someone who is
+// disabled.
 claim never uses members.withdraw_invitation except [people.withdraw]
 claim never uses members.remove_account
 claim never uses members.set_name

@@ -11,6 +11,7 @@ import ./access
 import ./account
 import ./account { UserName }
 import ./account_mail
+import ./invitations
 import ./prompts
 import ./roles
 import ./roles { Role }
@@ -38,6 +39,7 @@ pub data Person {
   role: Role,
   is_invited: Bool,
   is_disabled: Bool,
+  is_undelivered: Bool,
   may_change: Bool,
   may_withdraw: Bool,
 }
@@ -53,6 +55,7 @@ export query list(staff: Staff) -> List<Person> {
       role: roles.with_rank(member.role),
       is_invited: member.invited,
       is_disabled: member.disabled,
+      is_undelivered: invitations.is_undelivered(database.state(), member),
       may_change,
       may_withdraw: may_change and member.invited and access.may_free_address(staff.role, member),
     }
@@ -76,6 +79,7 @@ Invitation is backend.Change {
     members.set_role(edit tx, member.id, @role.rank(), members.as_staff(staff), database)
     assert_not_joined(tx, member.id)
     db.names.put(member.id, @name)
+    db.unsent_invitations.put(member.id, :queued(tx.now))
   }
 }
 
@@ -93,6 +97,7 @@ export mutation withdraw(staff: Staff, edit db: State, edit tx: Tx, id: Text) {
   members.withdraw_invitation(edit tx, id, members.as_staff(staff), database)
   assert_not_joined(tx, id)
   db.names.remove(id)
+  db.unsent_invitations.remove(id)
 }
 
 // The library refuses to invite or withdraw someone who has joined, but the proof of the rule about

@@ -14,6 +14,7 @@ export mutation send_link(edit session: Session, email: Text) by anyone {
 // A link works once. This signs the member out everywhere, and doesn't sign them in.
 export mutation set_password(edit session: Session, code: Text, password: Password) by anyone {
   backend_password_reset.finish(session, code, password, database, (draft, member) => {
+    draft.state.unsent_invitations.remove(member.id)
     prompts.follow_account(edit draft.state, draft.tx, member.id)
   })
 }

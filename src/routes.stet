@@ -6,6 +6,7 @@ import ./account_mail
 import ./ballots
 import ./canon
 import ./disputes
+import ./invitations
 import ./leading
 import ./people
 import ./postman
@@ -44,6 +45,7 @@ pub fn add(edit router: backend.Router) {
   router.background(() => timekeeper.run())
   router.background(() => account_mail.send_codes(database))
   router.background(() => account_mail.send_links(database))
+  router.background(() => invitations.watch())
 }
 
 // Says who sent each request.

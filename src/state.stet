@@ -78,6 +78,9 @@ pub PromptIndexes is store.Indexes<Seat, List<Prompt>> {
   }
 }
 
+// What has become of an invitation that the relay hasn't taken.
+pub type Unsent = queued(at: Moment) | given_up
+
 pub type State {
   // By user id. Show these to others, and not email addresses.
   pub names: store.Table<Text, UserName> = store.Table(),
@@ -92,6 +95,8 @@ pub type State {
   // Mail that's to go to several people, by its dispute's id and when it's due.
   pub announcements: store.Table<(Text, Moment), Occasion, store.InMemory, AnnouncementIndexes> =
     store.Table(),
+
+  pub unsent_invitations: store.Table<Text, Unsent> = store.Table(),  // by the invitee's id
 }
 
 pub State is store.Tables
@@ -131,6 +136,7 @@ pub State is saved_state.Stored {
       mail_choices: _,
       prompts: _,
       announcements: _,
+      unsent_invitations: _,
     } = after
 
     user_id = copy tx.user_id

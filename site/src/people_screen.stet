@@ -69,6 +69,10 @@ view PersonRow(person: Person, is_admin: Bool) {
         "{person.email} · {person.role.name}"
         if person.is_invited { ", invited" }
         if person.is_disabled { ", disabled" }
+        if person.is_undelivered {
+          ", "
+          <strong class="danger">"invitation not delivered"</strong>
+        }
       </small>
     </div>
     if is_admin or person.may_withdraw {
