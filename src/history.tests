@@ -6,10 +6,12 @@ import ./studio { Actor, Studio, sides_taken }
 
 with scenarios, test_tabs
 
+fn letter(edit rng: random.Rng) -> Text { "{Char(u8(97 + rng.below(26)))}" }
+
 // The most paragraphs that fit, with their letters drawn afresh for each seed.
 fn one_letter_paragraphs(seed: Int) -> Text {
   var rng = random.new(u64(seed))
-  List.filled_by(1_333, _ => "{Char(u8(97 + rng.below(26)))}").join("\n\n")
+  List.filled_by(1_333, _ => letter(edit rng)).join("\n\n")
 }
 
 fn element_count(reader: Actor) -> Int { reader.open().count(css("*")) }
@@ -30,5 +32,62 @@ test "four writers' 50 wordings of one-letter paragraphs add nothing to their re
     }
 
     expect [bartek, lena].map(reader => element_count(reader)) == at_first
+  })
+}
+
+// What a wording is made of, up to its limit.
+table Piece | text: Str {
+  word      | "x "
+  line      | "x\n"
+  paragraph | "x\n\n"
+  blank     | "\n"
+  sentence  | "Then x holds the gate alone, as x knew she would.\n"
+}
+
+data Shape { piece: Piece, is_full: Bool, is_returned: Bool }
+
+type Shapes = List<Shape> where 2 <= it.size <= 12
+
+// It begins and ends with its number, so that a test can find it.
+fn wording_like(shape: Shape, number: Int) -> Text {
+  var rng = random.new(u64(number))
+  count = if shape.is_full { 3_980 / shape.piece.text.size } else { 3 }
+  pieces = List.filled_by(count, _ => shape.piece.text.replace("x", letter(edit rng)))
+  "Begin{number}z {pieces.join("")}End{number}z"
+}
+
+// Chromium draws about 15,000 elements a second.
+const most_elements = 10_000
+
+test "whatever a history holds, none of it comes unasked, and all of it comes in small parts" (
+  shapes: Shapes,
+) {
+  set_time_limit(2m)
+  play(() => {
+    Studio { lena, ania, bartek, basia, .. } = sides_taken()
+    lena.open_review()
+    var earlier = List<Text>()
+    for i, shape in shapes {
+      ania.write(wording_like(shape, i + 1))
+      if shape.is_returned { basia.send_back(ania, "Note{i + 1}z") }
+      if i == shapes.size - 1 { break }
+      earlier.extend(["Begin{i + 1}z", "End{i + 1}z"])
+      if shape.is_returned { earlier.push("Note{i + 1}z") }
+    }
+
+    tab = bartek.open()
+    received = tab.received_text()
+    expect earlier.filter(it => received.contains(it)) == []
+
+    tab.click("What changed over {shapes.size} wordings")
+    loop {
+      expect tab.count(css("*")) <= most_elements
+      shown = tab.texts(css(".wording")).join(" ")
+      earlier.retain(it => not shown.contains(it))
+      if not tab.is_visible("Next") or tab.is_disabled("Next") { break }
+      tab.click("Next")
+    }
+
+    expect earlier == []
   })
 }
