@@ -74,6 +74,8 @@
 - Saving a summary with the same words changes nothing.
 - Changing or leaving a side discards the writer's argument and draft summary, which were about the other option. It's refused if their screen hadn't shown all of that.
 - Drafts from before sides lock aren't kept. Every later wording is, with its reviews.
+- Earlier wordings don't slow a page until its reader asks for a summary's history. That then comes three wordings at a time, with the newest first, each whole and with its reviews.
+- A history marks what changed paragraph by paragraph. If either of two wordings has over 60 lines, they're compared as one paragraph each.
 - Once sides lock, a summary can have 50 wordings. The last can't be changed, but can still be returned or accepted.
 - A writer's own argument locks with the sides, so that the case to be summarized holds still.
 - The lead can move a dispute on at any time, even to close a vote early, and is told first who would be left out. If that changes before they confirm, they're asked to look again.

@@ -71,7 +71,7 @@ Where these say that something goes through, they leave out the moment between a
 The rest of a download is only tested: that the server sends the right words, whose name they're under, their order and labels, the figures, and that all of it, winner included, reaches the file.
 
 ### What stays secret
-- How someone else voted, and whether they changed their vote, makes no difference to what the server sends for a dispute's page, the list of disputes or the canon, even in a refusal. The result is the exception, and can give votes away (see below).
+- How someone else voted, and whether they changed their vote, makes no difference to what the server sends for a dispute's page, a summary's history, the list of disputes or the canon, even in a refusal. The result is the exception, and can give votes away (see below).
 - Nor do the words, notes or earlier wordings of a summary that someone may not read, and sending a review can't confirm a guess at them. That covers drafts and withdrawn disputes, and the lead, a demoted lead and admins.
 - That proof doesn't hide whether a summary exists, was returned or was accepted, or who accepted it. A hold also shows that a side had left one unreviewed.
 - Everyone who may read a summary is given access to it.
@@ -85,6 +85,7 @@ These proofs are about what a reply says, and not how long it takes. A new query
 
 ## What's only tested
 - Everything on the page, including the figures, the drawing, the prompts, which buttons are offered, and that typing isn't lost.
+- That a page is sent no earlier wording unasked, and that a history has every wording and draws only so much at once. The tests count elements. How long those take in a real browser was measured by hand.
 - That downloading changes nothing and mails nobody, and that its days are in Polish time. Like any request, it does count as use of the session.
 - That nobody else can tell a vote that was changed from one that wasn't, by any route.
 - That the other mutations' replies give no secret away, and nor do the queries that read accounts: who has no side yet, whether a takeover is offered, and People.
@@ -122,7 +123,7 @@ Hiding each side's figures wouldn't help, since they follow from the score, the 
 - site/src/ is the page, which starts in app.stet, and writes downloads in download.stet. share/ has the types that both sides use.
 - src/studio.tests sets up the people whom the other tests use. src/plain.tests is the model, and src/stories.tests draws its steps.
 
-The page uses Stet's look, data table, diff view, tabs, dialog, menus, icons and avatars. Deadlines use the browser's own date and time field. It leaves out toasts, since each change shows where it was made. People and the ballot roster are plain lists and not data tables, since they have no columns to sort.
+The page uses Stet's look, data table, pagination, diff view, tabs, dialog, menus, icons and avatars. Deadlines use the browser's own date and time field. It leaves out toasts, since each change shows where it was made. People and the ballot roster are plain lists and not data tables, since they have no columns to sort.
 
 ## Putting it online
 For a hosting service, run `stet release --verify --target x86_64-linux-gnu` and then `stet deploy docker`, which adds a Dockerfile and out/backup. Ship everything in out/, and give it these settings. `stet doc DEPLOY BACKUPS` has the rest.

@@ -1,8 +1,9 @@
 import random
-import test_tabs { css }
-import server/scenarios
+import test_tabs { BrowserTab, css }
+import server/scenarios { wait }
 import ./main { play }
-import ./studio { Actor, Studio, sides_taken }
+import ./studio { Actor, Studio, sides_taken, under_review }
+import ./room
 
 with scenarios, test_tabs
 
@@ -32,6 +33,57 @@ test "four writers' 50 wordings of one-letter paragraphs add nothing to their re
     }
 
     expect [bartek, lena].map(reader => element_count(reader)) == at_first
+  })
+}
+
+test "a reviewer pages back to the first of 50 wordings, and then accepts the last" {
+  play(() => {
+    Studio { lena, ania, bartek, basia, .. } = sides_taken()
+    lena.open_review()
+    for number in 1..=50 {
+      ania.write(one_letter_paragraphs(number))
+      if number is 1 | 50 { basia.send_back(ania, "Not number {number}.") }
+    }
+
+    tab = bartek.open()
+    tab.click("What changed over 50 wordings")
+    expect numbers_shown(tab) == [50, 49, 48]
+    expect tab.texts(css(".note .prose")) == ["Not number 50."]
+    tab.click("Next page")
+    expect numbers_shown(tab) == [47, 46, 45]
+    tab.click(css(".history button", text: "17"))
+    expect numbers_shown(tab) == [2, 1]
+    expect tab.texts(css(".wording > .prose")) == [one_letter_paragraphs(1).replace("\n\n", " ")]
+    expect tab.texts(css(".history .note .prose")) == ["Not number 1."]
+    tab.click("Accept as fair: Ania's summary")
+    expect bartek.sees(ania).standing is :earned
+  })
+}
+
+fn numbers_shown(tab: BrowserTab) -> List<Int> {
+  tab.texts(css(".wording > small")).filter_map(it => it.split(' ').list()[1].to_int())
+}
+
+test "an open history follows a rewording, and marks the changed word among many paragraphs" {
+  play(() => {
+    Studio { lena, ania, bartek, .. } = sides_taken()
+    lena.open_review()
+    filler = "And so on.\n".repeat(each(1, 300))
+    for verb in ["like", "need"] { ania.write("{filler}They {verb} her.") }
+    tab = bartek.open()
+    tab.click("What changed over 2 wordings")
+    ania.write("{filler}They fear her.")
+    wait(5s)
+    expect numbers_shown(tab) == [3, 2, 1]
+    expect tab.texts(css("del")) == ["need", "like"] and tab.texts(css("ins")) == ["fear", "need"]
+  })
+}
+
+test "a history has no page before its first or after its last" {
+  play(() => {
+    Studio { lena, ania, bartek, .. } = under_review()
+    asking = Server.room.history(lena.id, bartek.sees(ania).id, each(0, 2, u32.max_value()))
+    expect bartek.client.send(asking).is_empty()
   })
 }
 
@@ -84,8 +136,8 @@ test "whatever a history holds, none of it comes unasked, and all of it comes in
       expect tab.count(css("*")) <= most_elements
       shown = tab.texts(css(".wording")).join(" ")
       earlier.retain(it => not shown.contains(it))
-      if not tab.is_visible("Next") or tab.is_disabled("Next") { break }
-      tab.click("Next")
+      if not tab.is_visible("Next page") or tab.is_disabled("Next page") { break }
+      tab.click("Next page")
     }
 
     expect earlier == []

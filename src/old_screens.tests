@@ -36,11 +36,7 @@ data Work { side: Side?, argument: Text, summary: Text }
 
 fn Actor.work(self) -> Work {
   me = @room().writers.first_where(it => it.is_me)
-  Work {
-    side: me?.side,
-    argument: me?.argument else "",
-    summary: me?.wordings.last()?.text else "",
-  }
+  Work { side: me?.side, argument: me?.argument else "", summary: me?.current?.text else "" }
 }
 
 test "a writer's late call undoes nothing that its screen hadn't shown them" {
@@ -103,7 +99,7 @@ type Ballot = unearned | unused | cast | on_hold
 
 // A vote can't be taken back, so a ballot that has one only goes on hold or comes off it.
 fn Actor.bring_ballot_to(self, wanted: Ballot, opponent: Actor) {
-  @write("Wording {@sees(self).wordings.size + 1}.")
+  @write("Wording {(@sees(self).current?.number else 0) + 1}.")
   if wanted is :unearned { return }
   opponent.accept(self)
   if wanted is :cast | :on_hold { @vote(:a) }

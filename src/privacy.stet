@@ -280,6 +280,7 @@ pub type Query =
   | my_name
   | wants_mail
   | disabled_writers(dispute_id: Text)
+  | history(dispute_id: Text, writer_id: Text, page: u32)
 
 type Reply =
   | listed(List<disputes.Listed>)
@@ -287,6 +288,7 @@ type Reply =
   | name(Text)
   | choice(Bool)
   | ids(List<Text>)
+  | revisions(List<room.Revision>)
 
 fn reply_to(db: State, accounts: Members, user: User, query: Query) -> Reply {
   match query {
@@ -296,6 +298,7 @@ fn reply_to(db: State, accounts: Members, user: User, query: Query) -> Reply {
     :my_name => :name(account.my_name(user, db))
     :wants_mail => :choice(account.wants_mail(user, db))
     :disabled_writers(id) => :ids(access.disabled_writers(db, accounts, user, id))
+    :history(id, writer_id, page) => :revisions(room.history(user, db, id, writer_id, page))
   }
 }
 

@@ -7,10 +7,11 @@ import ../share/prompt { ToDo }
 import ../share/proposal { Proposal, Prose, Side }
 import ../share/schedule { Schedule }
 import ../share/stage { Stage }
+import ../share/wordings { wordings_per_page }
 import ./access { Action, Part, Verdict }
 import ./account
 import ./state { database, Dispute, Seat, Stance, State }
-import ./summary { Summary }
+import ./summary
 import ./to_do
 
 pub data Note { reviewer: Text, text: Text }
@@ -34,7 +35,7 @@ pub data Writer {
   standing: Standing,
   has_voted: Bool,
   verdicts: List<Verdict>,  // What the person who asks may say of this summary.
-  wordings: List<Wording>,  // The current one is last. There are none if the summary is hidden.
+  current: Wording?,  // It's none if the summary is hidden. `history` has the earlier ones.
 }
 
 pub data Room {
@@ -99,24 +100,40 @@ fn writer(db: State, user: User, dispute: Dispute, seat: Seat, stance: Stance) -
     has_voted: db.ballots.has(seat),
     verdicts: readable.map(it => access.verdicts(db, user, id, dispute, writer_id, it.current))
       else [],
-    wordings: readable.map(it => wordings(db, it)) else [],
+    current: readable.map(it => wording(db, it.current_number(), it.current)),
   }
 }
 
-fn wordings(db: State, saved: Summary) -> List<Wording> {
-  var shown = List<Wording>()
-  for i, wording in saved.earlier + [saved.current] {
-    shown.push(Wording {
-      number: i + 1,
-      text: wording.text,
-      written_at: wording.written_at,
-      notes: wording.returns.map(it => Note {
-        reviewer: account.name_of(db, it.reviewer_id),
-        text: it.note,
-      }),
-      accepted_by: wording.acceptance.map(it => account.name_of(db, it.reviewer_id)),
-    })
+// A wording, and the text that it replaced.
+pub data Revision { wording: Wording, previous: Text? }
+
+// One page of a summary's wordings, with the newest first. The first page is 1, and every page of a
+// hidden summary is empty.
+export query history(user: User, db: State, id: Text, writer_id: Text, page: u32) -> List<Revision> {
+  dispute = access.dispute_to_read(db, user, id)
+  saved = access.summary_to_read(db, user, id, dispute, writer_id) else return []
+  revisions(db, saved.earlier + [saved.current], page)
+}
+
+fn revisions(db: State, wordings: [summary.Wording], page: Int) -> List<Revision> {
+  var found = List<Revision>()
+  for i, saved in reverse wordings {
+    if (wordings.size - 1 - i) / wordings_per_page + 1 != page { continue }
+    found.push(Revision { wording: wording(db, i + 1, saved), previous: wordings.get(i - 1)?.text })
   }
 
-  shown
+  found
+}
+
+fn wording(db: State, number: Int, saved: summary.Wording) -> Wording {
+  Wording {
+    number,
+    text: saved.text,
+    written_at: saved.written_at,
+    notes: saved.returns.map(it => Note {
+      reviewer: account.name_of(db, it.reviewer_id),
+      text: it.note,
+    }),
+    accepted_by: saved.acceptance.map(it => account.name_of(db, it.reviewer_id)),
+  }
 }

@@ -72,7 +72,7 @@ test "a switch or a leave that's held up doesn't discard what was written meanwh
     phone.click(each("Switch to “She lives”", "Leave this side"))
     ania.write("An hour's work.")
     wait(40s)
-    expect ania.room().writers.flat_map(it => it.wordings).map(it => it.text) == ["An hour's work."]
+    expect ania.room().writers.filter_map(it => it.current?.text) == ["An hour's work."]
     expect phone.has_text(css("body"), "have changed since this screen showed them")
   })
 }

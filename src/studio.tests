@@ -14,7 +14,7 @@ import ./disputes
 import ./leading { Turnout }
 import ./people { id_of, invited }
 import ./reviews { Reading }
-import ./room { Room, Writer }
+import ./room { Room, Wording, Writer }
 import ./stances { Stake }
 import ./summaries
 
@@ -61,12 +61,30 @@ pub fn Actor.sees(self, writer: Actor) -> Writer {
   @room().writers.first_where(it => it.name == writer.name) else panic("they have no side")
 }
 
+// Returns every wording of a writer's that this person can get, with the oldest first.
+pub fn Actor.wordings_of(self, writer: Actor) -> List<Wording> {
+  whole_history(@client, @id, @sees(writer))
+}
+
+pub fn whole_history(client: TestClient, id: Str, writer: Writer) -> List<Wording> {
+  var found = List<Wording>(), page: u32 = 1
+  loop {
+    revisions = client.send(Server.room.history(id, writer.id, page))
+    found.append(revisions.map(it => it.wording))
+    if revisions.last()?.previous is none { break }
+    page += 1
+  }
+
+  expect found.first() == writer.current
+  found.reversed()
+}
+
 pub fn Actor.stake(self) -> Seen<Stake?> {
   me = @room().writers.first_where(it => it.is_me)
   Seen.of(me.map(it => Stake {
     side: it.side,
     argument: it.argument,
-    summary: it.wordings.last()?.text,
+    summary: it.current?.text,
   }))
 }
 
@@ -99,7 +117,7 @@ pub fn Actor.writing(self, text: Str) -> ExportCall<Prose> {
     @id,
     me.side,
     Seen.of(me.standing is :earned),
-    Edit.of(me.wordings.last()?.text else "", text),
+    Edit.of(me.current?.text else "", text),
   )
 }
 
@@ -107,7 +125,7 @@ pub fn Actor.write(self, text: Str) { _ = @client.send(@writing(text)) }
 
 // Returns this writer's current wording, as they'd show it to anyone.
 pub fn Actor.reading(self) -> Seen<Reading> {
-  wording = @sees(self).wordings.last() else panic("they have no summary")
+  wording = @sees(self).current else panic("they have no summary")
   Seen.of(Reading { number: wording.number, text: wording.text })
 }
 

@@ -21,7 +21,7 @@ test "a writer drafts a summary, and their opponents read it once sides lock" wi
     tab.type("Their case, in your words", "Living is the harder story.")
     tab.click("Save draft")
     expect tab.texts(css(".summary-text")) == ["Living is the harder story."]
-    expect bartek.sees(ania).wordings.is_empty()
+    expect bartek.wordings_of(ania).is_empty()
 
     lena.open_review()
     opponent = bartek.open()
@@ -40,7 +40,7 @@ test "only the wordings since the lock are kept, and the page shows what changed
     lena.open_review()
     ania.write("They need her.")
     ania.write("  They need her.\n")
-    expect bartek.sees(ania).wordings.map(it => it.text) == ["They like her.", "They need her."]
+    expect bartek.wordings_of(ania).map(it => it.text) == ["They like her.", "They need her."]
 
     tab = bartek.open()
     tab.click("What changed over 2 wordings")
@@ -60,13 +60,13 @@ test "a summary needs words and a side, and goes when its writer changes sides" 
     begun_on_side_a = ania.writing("Living is harder.")
     ania.write("Living is harder.")
     ania.take_side(:b)
-    expect ania.sees(ania).wordings.is_empty()
+    expect ania.wordings_of(ania).is_empty()
     expect ania.client.send(begun_on_side_a) fails e and e.message.contains("You've changed sides")
 
     adam.write("Living is harder.")
     adam.leave()
     adam.take_side(:b)
-    expect adam.sees(adam).wordings.is_empty()
+    expect adam.wordings_of(adam).is_empty()
   })
 }
 
@@ -81,7 +81,7 @@ test "a rewording is saved once, whatever the network does" with test_tabs {
     tab.set_network(each(:lost_request(1), :lost_reply(1), :repeat(5s)))
     tab.click("Send for review")
     wait(45s)
-    expect ania.sees(ania).wordings.size == 2 and tab.is_visible("Reword")
+    expect ania.wordings_of(ania).size == 2 and tab.is_visible("Reword")
   })
 }
 
@@ -123,6 +123,7 @@ fn keeps_summary_secret(is_locked: Bool, is_withdrawn: Bool) {
     ania_id = ania.sees(ania).id
     for outsider in outsiders {
       try_edits(outsider, lena.id)
+      _ = outsider.post_call(Server.room.history(lena.id, ania_id, 1))
       _ = outsider.post_call(Server.reviews.accept(lena.id, ania_id, guess))
       _ = outsider.post_call(Server.reviews.send_back(lena.id, ania_id, guess, "No."))
     }

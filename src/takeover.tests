@@ -69,6 +69,6 @@ test "a lead who is made a writer reads no more of the summaries under review" {
     admin = signed_in("admin")
     admin.send(Server.people.set_role(id_of(admin, "lena"), :writer))
     ania.write("Written after Lena stepped down.")
-    expect lena.sees(ania).wordings.is_empty()
+    expect lena.wordings_of(ania).is_empty()
   })
 }

@@ -18,7 +18,7 @@ import ./reviews { Reading }
 import ./room { Room, Standing }
 import ./stances { Stake }
 import ./stories { fixed_seeds, story }
-import ./studio { companion, first_press, march, wait_until }
+import ./studio { companion, first_press, march, wait_until, whole_history }
 import ./summaries
 import ./takeover
 
@@ -214,7 +214,16 @@ fn Cast.compare(self, model: Model, index: Int, who: Who) {
   expect shown.to_do == model.prompts(dispute, who)
   expect shown.my_vote == dispute.writers.get(who)?.vote
   expect shown.writers.size == dispute.writers.size
-  for writer in shown.writers { compare_writer(model, dispute, who, writer) }
+  for writer in shown.writers {
+    has_history = dispute.writers[named(writer.name)].wordings.size > 1
+    history = if has_history {
+      whole_history(client, id, writer)
+    } else {
+      [writer.current].filter_map(it => it)
+    }
+
+    compare_writer(model, dispute, who, writer, history)
+  }
 
   expect (shown.outcome is not none) == (dispute.stage is :tied | :settled)
   outcome = shown.outcome else return
@@ -235,20 +244,27 @@ fn Cast.compare_download(self, model: Model, index: Int, who: Who) {
     == model.download(model.disputes[index], who)
 }
 
-fn compare_writer(model: Model, dispute: Dispute, who: Who, shown: room.Writer) {
+fn compare_writer(
+  model: Model,
+  dispute: Dispute,
+  who: Who,
+  shown: room.Writer,
+  history: [room.Wording],
+) {
   author = named(shown.name)
   writer = dispute.writers[author]
   expect (shown.side, shown.has_voted) == (writer.side, writer.vote is not none)
   expect shown.standing == standing(writer)
 
-  wordings = shown.wordings.map(it => plain.Wording {
+  wordings = history.map(it => plain.Wording {
     text: it.text,
     returned_by: it.notes.map(note => named(note.reviewer)),
     accepted_by: it.accepted_by.map(name => named(name)),
   })
 
   expect wordings == if model.may_read(dispute, who, author) { writer.wordings } else { [] }
-  expect shown.wordings.all(it => it.notes.all(note => note.text == "From {note.reviewer}."))
+  expect (shown.current?.number else 0) == history.size
+  expect history.all(it => it.notes.all(note => note.text == "From {note.reviewer}."))
 
   (number, text) = (writer.wordings.size, writer.wordings.last()?.text else "")
   expect shown.verdicts == Verdict.all.filter(verdict => {

@@ -71,7 +71,7 @@ fn contribution(proposal: Proposal, writer: Writer) -> List<Text> {
 
   var found: List<Text> = ["--- {writer.name} ---"]
   found.append(passage("Argument", writer.argument))
-  current: read Wording? = writer.wordings.last()
+  current = writer.current
   if current is not none or writer.standing is not :unwritten {
     subject = proposal.option(writer.side.opposite()).name
     words = current?.text else "(Private, so it's left out of this copy)"
@@ -144,5 +144,5 @@ spec fn quotes(found: [Text], words: Str) -> Bool {
 }
 
 spec fn quotes_all(found: [Text], writer: Writer) -> Bool {
-  quotes(found, writer.argument) and quotes(found, writer.wordings.last()?.text else "")
+  quotes(found, writer.argument) and quotes(found, writer.current?.text else "")
 }

@@ -29,17 +29,17 @@ pub view MySummary(dispute: Room, me: Writer) {
       </hgroup>
       <span class="end"><StandingBadge writer={me} stage={dispute.stage}/></span>
     </header>
-    <SummaryText writer={me}/>
-    if @may_write and me.wordings.size >= max_wordings {
+    <SummaryText id={dispute.id} writer={me}/>
+    if @may_write and (me.current?.number else 0) >= max_wordings {
       <p class="muted">
         "A summary can have only {max_wordings} wordings, so this one has to stand."
       </p>
-    } else if @may_write and (@is_rewording or me.wordings.is_empty()) {
+    } else if @may_write and (@is_rewording or me.current is none) {
       <TheirWords dispute={dispute} side={@their_side}/>
       <SummaryForm dispute={dispute} me={me} on.close={@is_rewording = false}/>
     } else if @may_write {
       <div><button on.click={@is_rewording = true}>"Reword"</button></div>
-    } else if me.wordings.is_empty() {
+    } else if me.current is none {
       <p class="muted">"You didn't write one."</p>
     }
   </article>
@@ -66,7 +66,7 @@ view TheirWords(dispute: Room, side: Side) {
 }
 
 view SummaryForm(dispute: Room, me: Writer, on.close) {
-  live saved: Prose = me.wordings.last()?.text else ""
+  live saved: Prose = me.current?.text else ""
   live acceptance = calls.deciding_on(me.standing is :earned)
   var draft = Draft.of(@saved)
 
@@ -94,7 +94,7 @@ view SummaryForm(dispute: Room, me: Writer, on.close) {
       <button class="primary">
         if dispute.stage is :choosing { "Save draft" } else { "Send for review" }
       </button>
-      if not me.wordings.is_empty() {
+      if me.current is not none {
         <button
           type="button"
           class="ghost"

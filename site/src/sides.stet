@@ -122,7 +122,7 @@ view SideButton(dispute: Room, side: Side) {
 // anything that they wrote.
 fn agree_to_give_up(me: Writer?) -> Seen<Stake?>? {
   stake =
-    me.map(it => Stake { side: it.side, argument: it.argument, summary: it.wordings.last()?.text })
+    me.map(it => Stake { side: it.side, argument: it.argument, summary: it.current?.text })
   has_words = stake is some(it) and (not it.argument.is_blank() or it.summary is not none)
   is_sure = not has_words
     or await dialog.confirm(

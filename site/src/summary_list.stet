@@ -30,7 +30,7 @@ fn who_reads(dispute: Room) -> Str? {
 // The summaries of one side's case, which are by the writers on the other.
 view SummariesOf(dispute: Room, side: Side) {
   live authors = writers.on_side(dispute, side.opposite())
-    .filter(writer => not writer.is_me and not writer.wordings.is_empty())
+    .filter(writer => not writer.is_me and writer.current is not none)
 
   if not @authors.is_empty() {
     <div class="stack summaries side-{side.name}">
@@ -47,8 +47,8 @@ view SummaryCard(dispute: Room, author: Writer) {
       <strong>{author.name}</strong>
       <span class="end"><StandingBadge writer={author} stage={dispute.stage}/></span>
     </header>
-    <SummaryText writer={author}/>
-    if author.wordings.last() is some(wording) {
+    <SummaryText id={dispute.id} writer={author}/>
+    if author.current is some(wording) {
       <ReviewButtons id={dispute.id} author={author} wording={wording}/>
     }
   </article>
