@@ -1,10 +1,12 @@
 // The deadline form reports a clash just when there is one.
 import test_tabs { BrowserTab, css }
+import zone { LocalTime }
 import server/scenarios { wait }
-import ../share/schedule { Schedule }
+import ../share/proposal { Side }
+import ../share/schedule { Schedule, Timed }
 import ./deadlines { first_week }
 import ./main { play }
-import ./studio { march, sides_taken, wait_until }
+import ./studio { instant, march, posted, sides_taken, wait_past, wait_until }
 
 with scenarios, test_tabs
 
@@ -49,3 +51,98 @@ test "the first press saves after a lock and after the vote opens, but not after
     expect lena.room().schedule.voting == march(12, "12:00") and shows_clash(tab)
   })
 }
+
+// What can happen while the lead's page is open.
+type Event = move_on | deadline_comes | save_elsewhere | enter(Timed) | clear(Timed) | save | reload
+
+type Events = List<Event> where it.size <= 8
+
+// What the lead has entered and not saved, and whether the deadlines have changed since she began.
+// `rival` is a deadline for voting that another screen saved after she had entered hers.
+data Typing {
+  fields: Map<Timed, LocalTime?> = Map(),
+  is_overtaken: Bool = false,
+  rival: LocalTime? = none,
+}
+
+test "a fair change of deadlines is saved at the first press, unless they've changed since" (
+  are_set: (Bool, Bool, Bool),
+  events: Events,
+) {
+  set_time_limit(2m)
+  play(() => {
+    lena = posted(Schedule {
+      sides: if are_set.0 { march(1, "11:05") } else { none },
+      reviewing: if are_set.1 { march(1, "11:06") } else { none },
+      voting: if are_set.2 { march(1, "11:07") } else { none },
+    })
+
+    for (name, side) in [("Ania", Side.a), ("Bartek", Side.b)] { _ = lena.recruit(name, side) }
+    wait_past(march(1, "11:04"))
+    tab = lena.open()
+    var typing = Typing {}
+    for i, event in events + [:enter(:voting), :save] {
+      before = lena.room()
+      match event {
+        :move_on => match before.stage {
+          :choosing => lena.open_review()
+          :reviewing => lena.open_vote()
+          else => {}
+        }
+        :deadline_comes => wait(1m)
+        :save_elsewhere => {
+          voting = march(20 + i, "09:00")
+          lena.schedule(Schedule { ..before.schedule, voting })
+          if typing.fields.has(:voting) { typing.rival = voting }
+        }
+        :enter(timed) | :clear(timed) => {
+          if timed.has_ended(before.stage) { continue }
+          entered: LocalTime? = if event is :enter(_) {
+            march(5 + Int(timed), "12:{i.zero_pad(2)}")
+          } else {
+            none
+          }
+
+          tab.type("For {timed.activity}", entered.map(it => field_text(it)) else "")
+          typing.fields[timed] = entered
+        }
+        :reload => tab.reload()
+        :save => {
+          tab.click("Save deadlines")
+          wanted = typing.over(before.schedule)
+          saved = lena.room().schedule
+          if typing.rival is not none and typing.rival == before.schedule.voting {
+            expect saved == before.schedule and shows_clash(tab)
+          }
+
+          if typing.is_overtaken { return }
+          expect saved == if is_in_order(wanted) { wanted } else { before.schedule }
+          expect not shows_clash(tab)
+          if is_in_order(wanted) { typing = Typing {} }
+          continue
+        }
+      }
+
+      wait(1s)
+      after = lena.room()
+      typing.fields.retain((timed, entered) => {
+        not timed.has_ended(after.stage) and entered != before.schedule.of(timed)
+      })
+
+      if after.schedule != before.schedule { typing.is_overtaken = true }
+      if typing.fields.is_empty() { typing = Typing {} }
+    }
+  })
+}
+
+fn Typing.over(self, saved: Schedule) -> Schedule {
+  times = Timed.all.map(timed => @fields.get(timed) else saved.of(timed))
+  Schedule { sides: times[0], reviewing: times[1], voting: times[2] }
+}
+
+fn is_in_order(schedule: Schedule) -> Bool {
+  times = Timed.all.filter_map(timed => schedule.of(timed)).map(it => instant(it))
+  times == times.sorted()
+}
+
+fn field_text(at: LocalTime) -> Text { zone.format("%Y-%m-%dT%H:%M", at.date.at(at.time)) }
