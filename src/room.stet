@@ -35,7 +35,7 @@ pub data Writer {
   standing: Standing,
   has_voted: Bool,
   verdicts: List<Verdict>,  // What the person who asks may say of this summary.
-  current: Wording?,  // It's none if the summary is hidden. `history` has the earlier ones.
+  current: Wording?,        // It's none if the summary is hidden. `history` has the earlier ones.
 }
 
 pub data Room {
@@ -109,7 +109,13 @@ pub data Revision { wording: Wording, previous: Text? }
 
 // One page of a summary's wordings, with the newest first. The first page is 1, and every page of a
 // hidden summary is empty.
-export query history(user: User, db: State, id: Text, writer_id: Text, page: u32) -> List<Revision> {
+export query history(
+  user: User,
+  db: State,
+  id: Text,
+  writer_id: Text,
+  page: u32,
+) -> List<Revision> {
   dispute = access.dispute_to_read(db, user, id)
   saved = access.summary_to_read(db, user, id, dispute, writer_id) else return []
   revisions(db, saved.earlier + [saved.current], page)

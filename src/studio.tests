@@ -81,11 +81,7 @@ pub fn whole_history(client: TestClient, id: Str, writer: Writer) -> List<Wordin
 
 pub fn Actor.stake(self) -> Seen<Stake?> {
   me = @room().writers.first_where(it => it.is_me)
-  Seen.of(me.map(it => Stake {
-    side: it.side,
-    argument: it.argument,
-    summary: it.current?.text,
-  }))
+  Seen.of(me.map(it => Stake { side: it.side, argument: it.argument, summary: it.current?.text }))
 }
 
 pub fn Actor.taking_side(self, side: Side) -> ExportCall<()> {

@@ -121,8 +121,7 @@ view SideButton(dispute: Room, side: Side) {
 // Returns what the writer is giving up, or none if they'd rather not. It asks first if that has
 // anything that they wrote.
 fn agree_to_give_up(me: Writer?) -> Seen<Stake?>? {
-  stake =
-    me.map(it => Stake { side: it.side, argument: it.argument, summary: it.current?.text })
+  stake = me.map(it => Stake { side: it.side, argument: it.argument, summary: it.current?.text })
   has_words = stake is some(it) and (not it.argument.is_blank() or it.summary is not none)
   is_sure = not has_words
     or await dialog.confirm(

@@ -11,12 +11,15 @@ pub view SummaryText(id: Text, writer: Writer) {
   var wants_history = false
 
   current = writer.current else return
+
   <p class="prose summary-text">{current.text}</p>
   <Reviews wording={current}/>
   if current.number > 1 {
     <details class="history" on.toggle={@wants_history = true}>
       <summary>"What changed over {current.number} wordings"</summary>
-      if @wants_history { <History id={id} writer={writer} count={current.number}/> }
+      if @wants_history {
+        <History id={id} writer={writer} count={current.number}/>
+      }
     </details>
   }
 }
@@ -56,6 +59,7 @@ view History(id: Text, writer: Writer, count: Int) {
 
 view Changes(revision: Revision, is_current: Bool) {
   wording = revision.wording
+
   <div class="stack wording">
     <small class="muted">
       "Wording {wording.number} · "
