@@ -44,6 +44,7 @@
 ### Deadlines
 - Unless the dispute is held, nothing that arrives at or after the deadline for sides changes a side, and nothing at or after the vote's changes the count, even if the server was down.
 - A new or moved deadline is at least an hour away, and each is later than those of earlier stages. One can be moved or cleared only until it comes or its stage ends.
+- A fair change of deadlines, begun on an up-to-date screen, is saved at the first press unless they've changed since. A clash with another screen's save is shown, and overwrites nothing.
 - When one comes, the sides lock, the vote opens or the vote closes, as if the lead had done it at that moment. A tie still waits for the lead.
 - The dispute is held instead if it hasn't reached that deadline's stage, or sides would lock while one has no writer who isn't disabled. So it is if the vote would close with no ballot that counts, or while someone's current wording, saved at least 24 hours before the deadline, has been neither accepted nor returned.
 - A held dispute carries on at its stage, and loses its remaining deadlines. The hold ends only when the lead moves on, withdraws or sets a new deadline.
@@ -96,6 +97,7 @@
 - They're entered and shown to the minute in Polish time, labeled so. A time that the clocks skip is refused, and one that they repeat means the first.
 - A dispute shows everyone the deadlines that are still to come, and the list shows the next. One whose stage has ended is gone, so later ones needn't come after it.
 - Everyone sees "Held" and every reason, with any side that lacked a writer or owed reviews. The reasons are as they were at the deadline, even once they've been put right. The lead gets a "Your turn" prompt.
+- If a lock, a move or a hold takes a deadline away while the lead has an unsaved change, their next press is stopped to show that. What they had typed for a stage that has ended is dropped.
 - A vote that closes by its deadline is dated at the deadline, even if the server was down then.
 - Between a deadline's coming and the server's acting on it, normally a moment, changes to that dispute are put off, and the page sends them again. So is disabling or enabling one of its writers.
 

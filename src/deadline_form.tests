@@ -18,12 +18,23 @@ test "a lead who watched her dispute lock and be held sets a deadline at the fir
     lena.schedule(Schedule { sides: march(1, "12:00"), voting: march(1, "12:04") })
     wait_until(march(1, "11:59"))
     tab = lena.open()
+
+    // She touches nothing, or makes an edit of which nothing is left by the time of the hold.
+    match each(0..4) {
+      1 => tab.click("Clear the deadline for taking sides")
+      2 => tab.type("For taking sides", "2027-03-02T12:00")
+      3 => for at in ["2027-03-02T12:00", "2027-03-01T12:04"] { tab.type("For voting", at) }
+      else => {}
+    }
+
     wait(6m)
     expect tab.count(css(".hold")) == 1
     tab.type("For voting", "2027-03-09T12:00")
     tab.click("Save deadlines")
     expect lena.room().schedule == Schedule { voting: march(9, "12:00") }
     expect tab.count(css(".hold")) == 0 and not shows_clash(tab)
+    wait(1s)
+    expect tab.is_focused("Save deadlines")
   })
 }
 
@@ -44,11 +55,30 @@ test "the first press saves after a lock and after the vote opens, but not after
     expect lena.room().schedule.voting == march(10, "12:00") and not shows_clash(tab)
 
     tab.type("For voting", "2027-03-11T12:00")
-    if each(false, true) { tab.set_network(:hold_streams) }
+
+    // The other save reaches this screen before her press, or overtakes her press on its way.
+    is_overtaken = each(false, true)
+    if is_overtaken {
+      tab.set_network(:late_request(5s))
+      tab.click("Save deadlines")
+    }
+
     lena.schedule(Schedule { voting: march(12, "12:00") })
-    wait(1s)
-    tab.click("Save deadlines")
+    wait(10s)
+    if not is_overtaken { tab.click("Save deadlines") }
     expect lena.room().schedule.voting == march(12, "12:00") and shows_clash(tab)
+  })
+}
+
+test "a lock doesn't take the lead out of a field that she hasn't filled yet" {
+  play(() => {
+    lena = sides_taken().lena
+    lena.schedule(first_week())
+    tab = lena.open()
+    tab.focus("For voting")
+    lena.open_review()
+    wait(5s)
+    expect tab.is_focused("For voting") and not tab.is_visible("For taking sides")
   })
 }
 
@@ -129,8 +159,8 @@ test "a fair change of deadlines is saved at the first press, unless they've cha
         not timed.has_ended(after.stage) and entered != before.schedule.of(timed)
       })
 
-      if after.schedule != before.schedule { typing.is_overtaken = true }
-      if typing.fields.is_empty() { typing = Typing {} }
+      if after.schedule != before.schedule { typing.is_overtaken = not typing.fields.is_empty() }
+      if typing.fields.is_empty() { typing.rival = none }
     }
   })
 }

@@ -184,7 +184,8 @@ test "a lead who is abroad moves one deadline and clears another" with test_tabs
 test "what was typed for a stage that ends doesn't stop the rest being saved" with test_tabs {
   play(() => {
     lena = sides_taken().lena
-    if each(false, true) { lena.schedule(first_week()) }
+    had_deadlines = each(false, true)
+    if had_deadlines { lena.schedule(first_week()) }
     tab = lena.open()
     tab.type("For taking sides", "2027-03-02T12:00")
     tab.type("For voting", "2027-03-09T12:00")
@@ -193,8 +194,8 @@ test "what was typed for a stage that ends doesn't stop the rest being saved" wi
     wait(15s)
     expect not tab.is_visible("For taking sides")
 
-    // The first press may be stopped, to show what has changed.
-    for _ in 0..2 { tab.click("Save deadlines") }
+    // If the lock took a deadline away, the first press may be stopped, to show that.
+    for _ in 0..if had_deadlines { 2 } else { 1 } { tab.click("Save deadlines") }
     expect (lena.room().schedule.sides, lena.room().schedule.voting)
       == (none, some(march(9, "12:00")))
   })
