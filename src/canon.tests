@@ -1,6 +1,6 @@
-import test_tabs { css }
+import test_tabs { BrowserTab, css }
 import server/scenarios { wait }
-import ../share/proposal { Proposal }
+import ../share/proposal { PlotOption, Proposal, Side }
 import ./disputes
 import ./leading
 import ./main { play }
@@ -72,5 +72,71 @@ test "the first screen has the three votes that closed last" with test_tabs {
     expect tab.texts(css(".settled strong")) == ["She lives", "She dies", "She dies"]
     expect tab.texts(css(".settled small"))
       == ["1 mind changed", "0 minds changed", "0 minds changed"]
+  })
+}
+
+fn proposal_of(question: Str, a: Str, b: Str) -> Proposal {
+  Proposal { question, a: PlotOption { name: a }, b: PlotOption { name: b } }
+}
+
+// Has Lena post another dispute, which ends with these votes by Ania and Bartek. She picks B in a
+// tie.
+fn decide(studio: Studio, proposal: Proposal, votes: [Side]) {
+  id = studio.lena.client.send(Server.disputes.post(proposal))
+  (lead, ania, bartek) =
+    (Actor { ..studio.lena, id }, Actor { ..studio.ania, id }, Actor { ..studio.bartek, id })
+  ania.take_side(:a)
+  bartek.take_side(:b)
+  lead.open_review()
+  lead.open_vote()
+  for i, (writer, reviewer) in [(ania, bartek), (bartek, ania)] {
+    writer.write("A wording.")
+    reviewer.accept(writer)
+    writer.vote(votes[i])
+  }
+
+  lead.close_vote()
+  if votes[0] != votes[1] { lead.break_tie(:b) }
+}
+
+fn withdraw(studio: Studio, proposal: Proposal) {
+  Actor { ..studio.lena, id: studio.lena.client.send(Server.disputes.post(proposal)) }.withdraw()
+}
+
+// Returns the questions that a search finds.
+fn search(tab: BrowserTab, words: Str) -> List<Text> {
+  tab.type(css("input[type=search]"), words)
+  wait(1s)
+  tab.texts(css(".row-link"))
+}
+
+const siege = "Does Jagna survive the siege?"
+const mill = "Who burned the mill?"
+const king = "Is the king a fraud?"
+
+// The canon once the first of those has been won, the second tied and the third withdrawn.
+fn three_endings() -> BrowserTab {
+  studio = vote_open()
+  for writer in [studio.ania, studio.bartek, studio.basia] { writer.vote(:b) }
+  studio.adam.vote(:a)
+  studio.lena.close_vote()
+  decide(studio, proposal_of(mill, "The miller", "The abbot"), [:a, :b])
+  withdraw(studio, proposal_of(king, "Impostor", "True heir"))
+  studio.ania.client.open_tab("/canon")
+}
+
+test "a search finds a row by either option or by how it ended, but not by a pitch" with test_tabs {
+  play(() => {
+    tab = three_endings()
+    for (question, searches) in [
+      (siege, ["She dies", "She lives", "Jagna"]),
+      (mill, ["miller", "lead's call", "abbot"]),
+      (king, ["Withdrawn", "Impostor", "true heir"]),
+    ] {
+      for words in searches { expect (words, search(tab, words)) == (words, [question]) }
+    }
+
+    for words in ["rubble", "morning", "wording"] { expect search(tab, words).is_empty() }
+    for words in ["Lena", "Mar 1, 2027"] { expect search(tab, words).size == 3 }
   })
 }
