@@ -4,7 +4,7 @@ import ../share/proposal { PlotOption, Proposal, Side }
 import ./disputes
 import ./leading
 import ./main { play }
-import ./studio { Actor, Studio, companion, vote_open }
+import ./studio { Actor, Studio, companion, sides_taken, vote_open }
 
 with scenarios
 
@@ -138,5 +138,48 @@ test "a search finds a row by either option or by how it ended, but not by a pit
 
     for words in ["rubble", "morning", "wording"] { expect search(tab, words).is_empty() }
     for words in ["Lena", "Mar 1, 2027"] { expect search(tab, words).size == 3 }
+  })
+}
+
+type Ending = won_by(Side) | tied | withdrawn
+
+// No name is part of another, or of anything else in a row.
+const names: List<Text> = ["Żmija", "The Hollow Crown", "d'Arc (again)", "Gołąb & syn", "1410"]
+
+test "however a dispute ends, its row names both options, and any name or word in it finds it" (
+  ending: Ending,
+  picks: (u8, u8),
+) with test_tabs {
+  play(() => {
+    first = Int(picks.0) % names.size
+    (a, b) = (names[first], names[(first + 1 + Int(picks.1) % (names.size - 1)) % names.size])
+    (studio, proposal) = (sides_taken(), proposal_of(mill, a, b))
+    match ending {
+      :won_by(side) => decide(studio, proposal, [side, side])
+      :tied => decide(studio, proposal, [:a, :b])
+      :withdrawn => withdraw(studio, proposal)
+    }
+
+    tab = studio.ania.client.open_tab("/canon")
+    row = tab.texts(css("tbody td")).join(" ")
+    expect row.contains(a) and row.contains(b)
+    expect tab.texts(css("tbody strong")) == match ending {
+      :won_by(:a) => [a]
+      :won_by(:b) | :tied => [b]
+      :withdrawn => []
+    }
+
+    // The score isn't searched, and nor are the words that only join two names.
+    shown = row.replace(",", "")
+      .split(' ')
+      .list()
+      .filter(it => it.size > 1 and it is not "to" | "or" | "over")
+      .map(it => Text(it))
+    for words in [a, b] + shown { expect (words, search(tab, words)) == (words, [mill]) }
+
+    // What it doesn't show doesn't find it.
+    for words in names + ["Withdrawn", "lead's call"] {
+      expect (words, search(tab, words).is_empty()) == (words, not row.contains(words))
+    }
   })
 }
