@@ -87,6 +87,7 @@
 - The app gives up on an invitation when the relay refuses it, or after trying for three days. It also does if the invitee is disabled, or the link expires, while the mail is waiting.
 - A link that an invitee asks for under "Forgot your password?" takes the place of their first. If it's refused they're marked too, and if it goes, a mark that they had stays until they join.
 - If a dispute's lead has gone and every other lead has a side in it, it waits until an admin makes another lead or restores its own.
+- A row of the canon names both options, with any winner first and in bold. Its search finds a row by its question, either option's name, "Withdrawn", "lead's call", its changed minds, its lead or the day it was posted. It doesn't read backgrounds, pitches or writers' words.
 - The two options need different names.
 - The app's own words are in English. What people write can be in any language.
 - A writer who is disabled keeps their side, their reviews and their ballot.

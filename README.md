@@ -93,7 +93,7 @@ These proofs are about what a reply says, and not how long it takes. A new query
 - Which mail is queued and when, that it's sent once, and that it's tried again or dropped.
 - That People marks just the invitations that the app has given up on.
 - That a fair call goes through when it posts, edits, locks or withdraws a dispute, sets its deadlines, takes or leaves a side, or saves an argument or a summary.
-- That the canon names the winner and gives its figures, and that the lead is told rightly who has no side.
+- That the canon names both options and the winner, gives its figures and finds what it should, and that the lead is told rightly who has no side.
 - That only a lead can tell who has an account, or whether someone with no side is disabled.
 - Accounts and roles, other out-of-date screens, races, lost replies and crashes.
 

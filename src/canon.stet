@@ -5,12 +5,16 @@ import ./access
 import ./account
 import ./state { Dispute, State }
 
-// A withdrawn dispute has no decision, and so none of the figures.
+// A withdrawn dispute has no decision, and so none of the figures. The search reads only these
+// fields, so any words that a row is to be found by belong here.
 pub data Entry {
   key id: Text,
   question: Text,
+  option_a: Text,
+  option_b: Text,
   lead: Text,
   posted_at: Moment,
+  remark: Text? = none,  // How it ended, unless that was by a majority.
   closed_at: Moment? = none,
   decision: Text? = none,
   votes_for: Int? = none,
@@ -39,8 +43,11 @@ fn entry(db: State, id: Str, dispute: Dispute) -> Entry {
   undecided = Entry {
     id,
     question: dispute.proposal.question,
+    option_a: dispute.proposal.a.name,
+    option_b: dispute.proposal.b.name,
     lead: account.name_of(db, dispute.lead_id),
     posted_at: dispute.posted_at,
+    remark: remark(dispute),
   }
 
   outcome = dispute.outcome else return undecided
@@ -53,4 +60,9 @@ fn entry(db: State, id: Str, dispute: Dispute) -> Entry {
     votes_against: outcome.tally.votes(winner.opposite()),
     changed_minds: outcome.tally.changed_minds(),
   }
+}
+
+fn remark(dispute: Dispute) -> Text? {
+  if dispute.stage is :withdrawn { return "Withdrawn" }
+  if dispute.outcome?.tie_break is not none { "lead's call" } else { none }
 }

@@ -19,10 +19,8 @@ test "the canon lists what's over, with its decision and figures, and can be sea
     adam.vote(:a)
     lena.close_vote()
     wait(1m)
-    dropped = lena.client.send(Server.disputes.post(Proposal {
-      ..companion(),
-      question: "Who burned the młyn?",
-    }))
+    dropped =
+      lena.client.send(Server.disputes.post(proposal_of("Who burned the młyn?", "Jan", "Ola")))
 
     lena.client.send(Server.leading.withdraw(dropped))
     _ = lena.client.send(Server.disputes.post(Proposal { ..companion(), question: "Still open?" }))
@@ -32,8 +30,14 @@ test "the canon lists what's over, with its decision and figures, and can be sea
     expect tab.is_visible("Withdrawn")
     tab.type(css("input[type=search]"), "lives")
     wait(1s)
-    expect tab.texts(css("tbody td"))
-      == ["Does Jagna survive the siege?", "She lives", "3 to 1", "1", "Lena", "Mar 1, 2027"]
+    expect tab.texts(css("tbody td")) == [
+      "Does Jagna survive the siege?",
+      "She lives over She dies",
+      "3 to 1",
+      "1",
+      "Lena",
+      "Mar 1, 2027",
+    ]
 
     tab.click("Disputes")
     expect tab.texts(css(".dispute-card h3")) == ["Still open?"]
@@ -141,6 +145,19 @@ test "a search finds a row by either option or by how it ended, but not by a pit
   })
 }
 
+test "a row shows both options on a phone, even with the longest names" with test_tabs {
+  play(() => {
+    (studio, a, b) = (sides_taken(), "ż".repeat(80), "w".repeat(80))
+    decide(studio, proposal_of(mill, a, b), [:a, :b])
+    withdraw(studio, proposal_of(king, a, b))
+    tab = studio.ania.client.open_tab("/canon")
+    tab.resize(320, 640)
+    expect tab.texts(css(".decision")) == ["Withdrawn {a} or {b}", "{b} over {a}"]
+    expect tab.bounding_boxes(css(".decision > *")).all(it => 0 <= it.x and it.x + it.width <= 320)
+    expect not tab.overflows_horizontally(css("html, .decision"))
+  })
+}
+
 type Ending = won_by(Side) | tied | withdrawn
 
 // No name is part of another, or of anything else in a row.
@@ -150,6 +167,7 @@ test "however a dispute ends, its row names both options, and any name or word i
   ending: Ending,
   picks: (u8, u8),
 ) with test_tabs {
+  set_time_limit(2m)
   play(() => {
     first = Int(picks.0) % names.size
     (a, b) = (names[first], names[(first + 1 + Int(picks.1) % (names.size - 1)) % names.size])

@@ -27,7 +27,9 @@ view CanonScreen() at "/canon" in Shell {
 view Decisions(entries: List<Entry>) {
   live columns = [
     data_table.column("question", "Question", cell_class: "wrap"),
-    data_table.column("decision", "Decision", cell_class: "wrap"),
+    data_table.column("decision", "Decision", cell_class: "wrap", also_shows: [
+      "option_a", "option_b", "remark",
+    ]),
     data_table.column("vote", "Vote", has_data: false),
     data_table.column("changed_minds", "Changed minds"),
     data_table.column("lead", "Lead"),
@@ -41,13 +43,7 @@ view Decisions(entries: List<Entry>) {
     view cell(entry, field) {
       match field {
         "question" => <a class="row-link" href="/disputes/{entry.id}">{entry.question}</a>
-        "decision" => {
-          if entry.decision is some(name) {
-            <strong>{name}</strong>
-          } else {
-            <span class="badge">"Withdrawn"</span>
-          }
-        }
+        "decision" => <Decision entry={entry}/>
         "vote" => "{score(entry)}"
         "posted_at" => "{locale.local_date(entry.posted_at).map(day => locale.date(day)) else ""}"
         else => "{@table.cell_text(entry, field)}"
@@ -57,7 +53,20 @@ view Decisions(entries: List<Entry>) {
   <data_table.Footer table={@table}/>
 }
 
+view Decision(entry: Entry) {
+  <div class="decision">
+    if entry.decision is some(winner) {
+      loser = if winner == entry.option_a { entry.option_b } else { entry.option_a }
+      <strong>{winner}</strong>
+      <span class="muted">"over {loser}"</span>
+    } else {
+      <span class="badge">{entry.remark else ""}</span>
+      <span class="muted">"{entry.option_a} or {entry.option_b}"</span>
+    }
+  </div>
+}
+
 fn score(entry: Entry) -> Text {
   (some(won), some(lost)) = (entry.votes_for, entry.votes_against) else return ""
-  if won == lost { "{won} to {lost}, lead's call" } else { "{won} to {lost}" }
+  if entry.remark is some(remark) { "{won} to {lost}, {remark}" } else { "{won} to {lost}" }
 }

@@ -57,8 +57,8 @@ pub view NewDeadlineFields() {
   </fieldset>
 }
 
-// Once its draft has been edited, even by code, a form takes any later change to the deadlines for a
-// clash. So this one edits the draft only to drop what was typed, and starts afresh if nothing is
+// Once its draft has been edited, even by code, a form takes any later change to the deadlines for
+// a clash. So this one edits the draft only to drop what was typed, and starts afresh if nothing is
 // left of the lead's edits.
 pub view DeadlineForm(dispute: Room) {
   var draft = Draft.of(dispute.schedule)

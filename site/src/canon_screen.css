@@ -1,0 +1,1 @@
+.decision { display: grid; justify-items: start; gap: 0.125rem; overflow-wrap: anywhere }
