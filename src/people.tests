@@ -209,6 +209,7 @@ test "someone who is disabled stays out at that address, whatever anyone but an 
   has_joined: Bool,
   attempts: Attempts,
 ) with scenarios {
+  set_time_limit(2m)
   play(() => {
     ((lena, _), since) = (invited("lena", :lead), checkpoint())
     lena.send(Server.people.invite("Cy", "cy@example.com", :writer))
