@@ -1,8 +1,7 @@
 # Notes
 
 ## Open questions about the brief
-- **Should a download have summaries that its reader can't see on the page?** The ticket gives everyone a download with every summary, at any stage. But drafts, summaries under review and those in a withdrawn dispute are private (see below), and that rule was kept. So for a meeting, the lead's download is the one that has them all, once sides lock.
-- **Should it name who accepted a summary that it leaves out?** The page doesn't, so for now it says just "Accepted".
+None.
 
 ## Rules that must always hold
 ### Who may see and do what
@@ -114,7 +113,7 @@
 - Everyone who can open a dispute can download it at any stage, as UTF-8 text that's named for the day it was posted, as in dispute-2027-03-01.txt. All its days are in that form, in Polish time.
 - It begins with the question, the lead, that day, the stage and the background.
 - Then come each option's name and pitch, A first, with the writers who started on it in the page's order, or "No writers". Each has their name, their argument, and their current summary under the name of the option that it's about, or "No summary".
-- After a summary comes "Accepted by" and the reviewer's name, or else "Returned" or "Not reviewed". One that the reader may not read is marked as private, and is followed by "Accepted", "Returned" or "Not reviewed".
+- After a summary comes "Accepted by" and the reviewer's name, or else "Returned" or "Not reviewed". One that the reader may not read is marked as private, and is followed by just "Accepted", "Returned" or "Not reviewed", with no name.
 - Last is any result: the day that the vote closed, each option's votes, the changed minds and the winner. An undecided tie says "Waiting for the lead", and a decided one "Lead's call", with any reason.
 - Earlier wordings, notes, deadlines and holds are left out. So is a background, pitch, argument or reason that's empty or only white space, along with its heading.
 - Each press asks the server for the dispute again, so nothing is downloaded while it can't be reached.

@@ -91,6 +91,7 @@ These proofs are about what a reply says, and not how long it takes. A new query
 - That the other mutations' replies give no secret away, and nor do the queries that read accounts: who has no side yet, whether a takeover is offered, and People.
 - That a deadline is acted on promptly, and after a restart. That Polish time is converted rightly, and that disabling someone just after a deadline doesn't change what it does.
 - Which mail is queued and when, that it's sent once, and that it's tried again or dropped.
+- That the deadline form saves at the first press, and shows a clash only when there is one.
 - That People marks just the invitations that the app has given up on.
 - That a fair call goes through when it posts, edits, locks or withdraws a dispute, sets its deadlines, takes or leaves a side, or saves an argument or a summary.
 - That the canon names both options and the winner, gives its figures and finds what it should, and that the lead is told rightly who has no side.
@@ -107,6 +108,12 @@ src/whole_story.tests also plays long random stories, in two disputes at once, a
 - Nobody overrules a side that accepts no summary, and nobody joins after the lock.
 - A late change of side isn't refused as a late vote is. A held-up Switch or Leave goes through if the writer's side and words are again as its screen showed them, and a quick second press may be refused on a slow network. A side can be seen and put right until the lock.
 - A summary has at most 50 wordings, two people may share a name, and the app's own words are in English.
+- A download has only the summaries that its reader may read, and an accepted one that's left out says just "Accepted".
+- People's words can imitate a download's own lines.
+- The 24 hours behind a hold run from when a wording was saved, even as a draft.
+- A held-up Enable can undo a newer Disable.
+- That a dispute can be taken over shows only inside it.
+- Over plain http, six windows in view can delay a save.
 - Votes are private, though the result can give some away, as follows.
 
 ## Where a vote's secrecy stops
