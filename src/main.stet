@@ -40,7 +40,9 @@ claim never uses members.enable except [people.set_disabled]
 // disabled.
 claim never uses members.withdraw_invitation except [people.withdraw]
 claim never uses members.remove_account
+claim never uses members.delete_account
 claim never uses members.set_name
+claim never uses members.change_name
 
 fn main() {
   system.private_file_modes()  // so that this machine's other users can't read what it saves
