@@ -92,7 +92,7 @@ These proofs are about what a reply says, and not how long it takes. A new query
 - That a deadline is acted on promptly, and after a restart. That Polish time is converted rightly, and that disabling someone just after a deadline doesn't change what it does.
 - Which mail is queued and when, that it's sent once, and that it's tried again or dropped.
 - That the deadline form saves at the first press, and shows a clash only when there is one.
-- That People marks just the invitations that the app has given up on.
+- That People marks just the invitations that the app has given up on. To know that, the app sends password links itself, and it's only tested that each reaches its own mailbox and nowhere else.
 - That a fair call goes through when it posts, edits, locks or withdraws a dispute, sets its deadlines, takes or leaves a side, or saves an argument or a summary.
 - That the canon names both options and the winner, gives its figures and finds what it should, and that the lead is told rightly who has no side.
 - That only a lead can tell who has an account, or whether someone with no side is disabled.
