@@ -6,7 +6,9 @@ import ../share/proposal { Side }
 import ./account { signed_in }
 import ./disputes
 import ./main { play }
-import ./studio { Studio, companion, posted, sides_taken, try_edits, under_review, vote_open }
+import ./studio {
+  Studio, companion, posted, sides_taken, try_edits, try_history, under_review, vote_open,
+}
 
 with scenarios
 
@@ -94,7 +96,10 @@ test "nobody can tell how a writer has voted, not even the lead or an admin" {
       () => ania.client.post_call(for_b),
     )
 
-    for outsider in outsiders { try_edits(outsider, lena.id) }
+    for outsider in outsiders {
+      try_edits(outsider, lena.id)
+      try_history(outsider, ania)
+    }
   })
 }
 
@@ -115,7 +120,10 @@ test "nobody can tell whether a vote was changed, or how often" {
 
     // An id has a counter in it, which the changes mustn't have moved.
     _ = lena.client.send(Server.disputes.post(companion()))
-    for outsider in outsiders { try_edits(outsider, lena.id) }
+    for outsider in outsiders {
+      try_edits(outsider, lena.id)
+      try_history(outsider, ania)
+    }
   })
 }
 
@@ -149,7 +157,10 @@ test "a result doesn't tell which of two allies changed their mind" {
     )
 
     lena.close_vote()
-    for outsider in outsiders { try_edits(outsider, lena.id) }
+    for outsider in outsiders {
+      try_edits(outsider, lena.id)
+      try_history(outsider, ania)
+    }
   })
 }
 

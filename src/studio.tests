@@ -267,3 +267,8 @@ pub fn try_edits(client: TestClient, id: Str) {
   _ = client.post_call(Server.leading.set_deadlines(id, Edit.of(Schedule {}, Schedule {})))
   _ = client.post_call(Server.people.rename("missing", Edit.of("Ewa", "Iga")))
 }
+
+// Nor can it try every mix of a history's arguments, so a scene asks for the one that could tell.
+pub fn try_history(client: TestClient, writer: Actor) {
+  _ = client.post_call(Server.room.history(writer.id, writer.sees(writer).id, 1))
+}

@@ -5,7 +5,7 @@ import ./account { signed_in }
 import ./main { play }
 import ./reviews { Reading }
 import ./room
-import ./studio { Studio, sides_taken, try_edits }
+import ./studio { Studio, sides_taken, try_edits, try_history }
 
 with scenarios
 
@@ -123,7 +123,7 @@ fn keeps_summary_secret(is_locked: Bool, is_withdrawn: Bool) {
     ania_id = ania.sees(ania).id
     for outsider in outsiders {
       try_edits(outsider, lena.id)
-      _ = outsider.post_call(Server.room.history(lena.id, ania_id, 1))
+      try_history(outsider, ania)
       _ = outsider.post_call(Server.reviews.accept(lena.id, ania_id, guess))
       _ = outsider.post_call(Server.reviews.send_back(lena.id, ania_id, guess, "No."))
     }
