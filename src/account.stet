@@ -1,9 +1,6 @@
-// Joining, signing in, and a user's own account.
+// Signing in, and a user's own account.
 import calls
 import server/backend { Password, Session, User }
-import ../share/joining { anyone_may_join }
-import ./account_mail
-import ./prompts
 import ./roles { Role }
 import ./state { database, State }
 
@@ -25,10 +22,9 @@ export mutation set_wants_mail(user: User, edit db: State, is_wanted: Bool) {
 export query is_lead(user: User) -> Bool { user.role >= Role.lead.rank() }
 export query is_admin(user: User) -> Bool { user.role >= Role.admin.rank() }
 
-// The page calls this twice: the first call mails a code, and the second brings it. Without that, a
-// stranger could take someone's address, and be given their records by staff who go by it. The
-// function that's passed last runs in the transaction that adds the user. It can refuse them or
-// save rows.
+// People get in only by `people.invite`, since the plot is confidential, and a writer with a second
+// account could accept their own summary. The page never calls this, and it only tells a caller so.
+// allow(unread): with other parameters, a call would be refused as malformed, and not told why.
 export mutation join(
   edit session: Session,
   name: UserName,
@@ -38,12 +34,9 @@ export mutation join(
 ) by anyone {
   safe to repeat
 
-  if not anyone_may_join { fail calls.forbidden("You need an invitation to join.") }
-  account_mail.check_can_send()
-  backend.sign_up_with_code(edit session, email, password, code, database, (draft, user) => {
-    draft.state.names.insert(user.id, name)
-    prompts.follow_account(edit draft.state, draft.tx, user.id)
-  })
+  claim fails
+
+  fail calls.forbidden("You need an invitation to join.")
 }
 
 export mutation sign_in(edit session: Session, email: Text, password: Password) by anyone {

@@ -1,10 +1,8 @@
-// The mail that shows that an address is someone's: a code to join, and a link to choose a
-// password.
+// The mail with a link to choose a password, for an invitee or someone who has forgotten theirs.
 import calls
 import error
 import logging
 import smtp
-import server/email_codes
 import server/jobs
 import server/mail
 import server/members
@@ -18,17 +16,6 @@ pub fn check_can_send() {
 }
 
 fn read_settings() -> (Mailer, Href) { (mail_settings.mailer(), mail_settings.site_url()) }
-
-// Sends the codes to join until the server stops. `send_links` logs what's wrong with the settings.
-pub fn send_codes<D: email_codes.Database>(database: D) {
-  (mailer, _) = read_settings() catch _ { return }
-  email_codes.send_codes(database, (address, code) => send_code(mailer, address, code))
-}
-
-// If this fails, it's called again later.
-fn send_code(mailer: Mailer, address: smtp.Address, code: Str) {
-  send(mailer, address, "Your code to join", "{code}\n\nEnter that code within an hour. {closing}")
-}
 
 fn send(mailer: Mailer, address: smtp.Address, subject: Str, text: Str) {
   message = smtp.Mail {
@@ -71,7 +58,6 @@ fn send_link(mailer: Mailer, site_url: Href, member: members.Member, code: Str) 
 // A browser doesn't send what follows the # to any server, so the code stays out of access logs.
 fn link_text(site_url: Href, code: Str, limit: Str) -> Text {
   link: Href = "{site_url}/reset#{code}"
-  "{link}\n\nTo choose a password, open that link within {limit}. {closing}"
+  "{link}\n\nTo choose a password, open that link within {limit}. "
+    + "If you didn't expect this email, ignore it.\n"
 }
-
-const closing = "If you didn't expect this email, ignore it.\n"
