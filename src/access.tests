@@ -2,11 +2,11 @@ import server/access_test { Customer }
 import server/scenarios { anonymous }
 import server/two_worlds
 import ../share/proposal { Side }
-import ./account { joined, signed_in }
 import ./disputes
+import ./helpers/actor { Actor, id_of, invited, joined, signed_in, try_edits }
+import ./helpers/studio { companion, posted }
 import ./main { play }
-import ./people { id_of, invited }
-import ./studio { Actor, companion, posted, try_edits }
+import ./people
 
 // This fails if a user can see or change what's another's, or use what's only for staff. It finds
 // each export by itself, so it covers those that are added later. The whole room shares its

@@ -3,12 +3,10 @@ import server/scenarios { anonymous, wait }
 import server/two_worlds
 import ../share/outcome { Camp }
 import ../share/proposal { Side }
-import ./account { signed_in }
 import ./disputes
+import ./helpers/actor { signed_in, try_edits, try_history }
+import ./helpers/studio { Studio, companion, posted, sides_taken, under_review, vote_open }
 import ./main { play }
-import ./studio {
-  Studio, companion, posted, sides_taken, try_edits, try_history, under_review, vote_open,
-}
 
 with scenarios
 

@@ -2,9 +2,10 @@ import test_tabs { BrowserTab, css }
 import server/scenarios { wait }
 import ../share/proposal { PlotOption, Proposal, Side }
 import ./disputes
+import ./helpers/actor { Actor }
+import ./helpers/studio { Studio, companion, sides_taken, vote_open }
 import ./leading
 import ./main { play }
-import ./studio { Actor, Studio, companion, sides_taken, vote_open }
 
 with scenarios
 

@@ -4,9 +4,9 @@ import zone { LocalTime }
 import server/scenarios { wait }
 import ../share/proposal { Side }
 import ../share/schedule { Schedule, Timed }
-import ./deadlines { first_week }
+import ./helpers/calendar { first_week, instant, march, wait_past, wait_until }
+import ./helpers/studio { posted, sides_taken }
 import ./main { play }
-import ./studio { instant, march, posted, sides_taken, wait_past, wait_until }
 
 with scenarios, test_tabs
 

@@ -2,21 +2,14 @@ import calls { Edit }
 import test_tabs { css }
 import time
 import server/scenarios { wait }
-import ./account { joined, sign_in_by_form, signed_in }
-import ./people { invited }
-import ./timekeeper { unreviewed_since }
-import ./main { play }
-import ./studio {
-  Actor, companion, in_2027, instant, march, posted, sides_taken, vote_open, wait_past,
-}
 import ./disputes
+import ./helpers/actor { Actor, invited, joined, signed_in }
+import ./helpers/calendar { first_week, in_2027, instant, march, wait_past }
+import ./helpers/pages { sign_in_by_form }
+import ./helpers/studio { companion, posted, sides_taken, unreviewed_since, vote_open }
+import ./main { play }
 
 with scenarios
-
-// 17:00 on 3, 5 and 8 March.
-pub fn first_week() -> Schedule {
-  Schedule { sides: march(3, "17:00"), reviewing: march(5, "17:00"), voting: march(8, "17:00") }
-}
 
 fn utc(text: Str) -> Moment {
   time.parse("2027-{text}:00Z") else panic("that isn't a time")

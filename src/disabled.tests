@@ -2,8 +2,8 @@
 import test_tabs { BrowserTab, css }
 import server/scenarios { wait }
 import ../share/stage { Stage }
+import ./helpers/studio { Studio, posted, sides_taken, vote_open }
 import ./main { play }
-import ./studio { Studio, posted, sides_taken, vote_open }
 
 with scenarios, test_tabs
 

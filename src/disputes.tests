@@ -1,10 +1,9 @@
 import test_tabs { css }
 import server/scenarios { anonymous, kill, start, wait }
 import ../share/proposal { PlotOption }
-import ./account { joined }
+import ./helpers/actor { invited, joined }
+import ./helpers/studio { companion }
 import ./main { play }
-import ./people { invited }
-import ./studio { companion }
 
 with scenarios
 

@@ -3,23 +3,15 @@ import test_tabs { BrowserTab, TestFile, css }
 import server/scenarios { StoredRow, checkpoint, stored_rows, wait }
 import ../share/outcome { TieBreak }
 import ../share/proposal { PlotOption, Proposal }
-import ./account { sign_in_by_form, signed_in }
 import ./disputes
+import ./helpers/actor { Actor, invited, signed_in }
+import ./helpers/calendar { march, wait_until }
+import ./helpers/pages { press_download, sign_in_by_form }
+import ./helpers/studio { Studio, companion, posted, sides_taken, under_review, vote_open }
 import ./leading
 import ./main { play }
-import ./people { invited }
-import ./studio {
-  Actor, Studio, companion, march, sides_taken, under_review, vote_open, wait_until,
-}
 
 with scenarios, test_tabs
-
-pub fn press_download(tab: BrowserTab) -> TestFile {
-  earlier = tab.downloads().size
-  tab.click("Download")
-  expect test_tabs.becomes_true(5s, () => tab.downloads().size == earlier + 1)
-  tab.downloads()[earlier]
-}
 
 fn download(reader: Actor) -> Text {
   tab = reader.open()
@@ -382,7 +374,7 @@ test "a summary that's left out is called private, and not missing" {
 
 test "writers come in the page's order" {
   play(() => {
-    lena = studio.posted()
+    lena = posted()
     for name in ["Zofia", "ola", "Marek"] { _ = lena.recruit(name, :a) }
     tab = lena.open()
     names = press_download(tab)

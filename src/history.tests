@@ -1,8 +1,9 @@
 import random
 import test_tabs { BrowserTab, css }
 import server/scenarios { wait }
+import ./helpers/actor { Actor }
+import ./helpers/studio { Studio, sides_taken, under_review }
 import ./main { play }
-import ./studio { Actor, Studio, sides_taken, under_review }
 import ./room
 
 with scenarios, test_tabs

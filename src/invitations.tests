@@ -2,9 +2,11 @@ import test_tabs { css }
 import server/scenarios {
   PeerResponse, TestClient, anonymous, checkpoint, kill, set_peer, start, stored_rows, wait,
 }
-import ./account { signed_in }
+import ./account
+import ./helpers/actor { id_of, invited, mailed_code, signed_in }
+import ./helpers/pages { status_on }
 import ./main { play }
-import ./people { id_of, invited, status_on }
+import ./people
 import ./reset
 
 with scenarios, test_tabs
@@ -43,7 +45,7 @@ test "a refused invitation is marked within a minute, until that person is invit
     since = checkpoint()
     invite(lena, "cy")
     expect marked_for("lena").is_empty()
-    anonymous().send(Server.reset.set_password(account.mailed_code("cy", since), "a-password"))
+    anonymous().send(Server.reset.set_password(mailed_code("cy", since), "a-password"))
     wait(1m)
     expect signed_in("cy").send(Server.account.my_name()) == "cy" and marked_for("lena").is_empty()
   })
@@ -85,7 +87,7 @@ test "the mark goes when its invitee joins or is withdrawn" {
     lena.send(Server.people.withdraw(id_of(lena, "ewa")))
     since = checkpoint()
     anonymous().send(Server.reset.send_link("cy@example.com"))
-    code = account.mailed_code("cy", since)
+    code = mailed_code("cy", since)
     wait(1m)
     expect marked_for("lena") == ["cy"]
     anonymous().send(Server.reset.set_password(code, "a-password"))
@@ -98,7 +100,7 @@ test "a refused link marks an invitee, whose first it has ended, but not someone
   play(() => {
     (lena, since) = (invited("lena", :lead).0, checkpoint())
     invite(lena, "cy")
-    first_code = account.mailed_code("cy", since)
+    first_code = mailed_code("cy", since)
     wait(20m)
     set_peer("smtp", :status(550))
     for name in ["lena", "cy"] {

@@ -7,9 +7,9 @@ import server/scenarios { Call, wait }
 import ../share/press { Press }
 import ../share/proposal { Side }
 import ./ballots
+import ./helpers/studio { vote_open }
 import ./main { play }
 import ./room { Room }
-import ./studio { vote_open }
 
 with scenarios
 

@@ -1,12 +1,12 @@
 import calls { Edit }
 import test_tabs { css }
 import server/scenarios { wait }
-import ./account { signed_in }
 import ./disputes
+import ./helpers/actor { Actor, invited, signed_in }
+import ./helpers/studio { Studio, companion, posted, sides_taken }
 import ./main { play }
-import ./people { invited }
+import ./people
 import ./stances
-import ./studio { Actor, Studio, companion, posted, sides_taken }
 
 with scenarios
 

@@ -1,8 +1,8 @@
 // Plays random votes against the real server, and against the brief's rules written out plainly.
 import server/scenarios
 import ../share/proposal { Side }
+import ./helpers/studio { Studio, under_review }
 import ./main { play }
-import ./studio { Studio, under_review }
 
 // Writers 0 and 1 start on side A, and 2 and 3 on side B.
 type Who = Int where 0 <= it <= 3

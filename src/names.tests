@@ -2,11 +2,12 @@
 import calls { Edit }
 import test_tabs { css }
 import server/scenarios
-import ./account { signed_in }
+import ./account
+import ./helpers/actor { invited, signed_in }
+import ./helpers/studio { Studio, under_review }
 import ./main { play }
-import ./people { invited }
+import ./people
 import ./roles { Role }
-import ./studio { Studio, under_review }
 
 with scenarios
 

@@ -1,8 +1,9 @@
 import server/scenarios { Checkpoint, checkpoint, kill, set_peer, start, wait }
 import ../share/schedule { Schedule }
-import ./deadlines { first_week }
+import ./helpers/actor { Actor }
+import ./helpers/calendar { first_week, march, wait_past, wait_until }
+import ./helpers/studio { Studio, posted, sides_taken, three_ballots }
 import ./main { play }
-import ./studio { Actor, Studio, march, posted, sides_taken, three_ballots, wait_past, wait_until }
 
 with scenarios
 

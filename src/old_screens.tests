@@ -1,11 +1,11 @@
 // Sends calls from a screen that has fallen behind. None may do what its sender couldn't foresee.
 import server/scenarios { Call }
 import ../share/proposal { Side }
-import ./account { signed_in }
 import ./disputes
+import ./helpers/actor { Actor, id_of, invited, signed_in }
+import ./helpers/studio { Studio, companion, posted, sides_taken }
 import ./main { play }
-import ./people { id_of, invited }
-import ./studio { Actor, Studio, companion, posted, sides_taken }
+import ./people
 
 with scenarios
 

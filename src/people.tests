@@ -1,25 +1,13 @@
 import calls { Edit }
 import test_tabs { BrowserTab, css, open_tab }
 import server/scenarios { TestClient, anonymous, checkpoint, kill, start, wait }
-import ./account { mailed_code, signed_in }
+import ./helpers/actor { id_of, invited, mailed_code, signed_in }
+import ./helpers/pages { status_on }
+import ./helpers/studio { Studio, sides_taken, vote_open }
 import ./main { play }
 import ./people
 import ./reset
 import ./roles { Role }
-import ./studio { Studio, sides_taken, vote_open }
-
-// Returns someone whom the admin has invited, unless `by` says who, and their account's id.
-pub fn invited(name: Str, role: Role = :writer, by: TestClient? = none) -> (TestClient, Text) {
-  (staff, since) = (by else signed_in("admin"), checkpoint())
-  staff.send(Server.people.invite(name, "{name.lower_ascii()}@example.com", role))
-  anonymous().send(Server.reset.set_password(mailed_code(name, since), "a-password"))
-  (signed_in(name), id_of(staff, name.lower_ascii()))
-}
-
-pub fn id_of(staff: TestClient, name: Str) -> Text {
-  everyone = staff.send(Server.people.list())
-  copy (everyone.first_where(it => it.email == "{name}@example.com") else panic("not listed")).id
-}
 
 test "an admin invites someone as a lead, demotes them, and disables them"
     with scenarios, test_tabs {
@@ -137,12 +125,6 @@ test "a lead can't use an invitation to shut out, enable or rename someone" with
       expect accounts().any(it => it.name == name and it.is_disabled)
     }
   })
-}
-
-// Returns what People says under this person's name.
-pub fn status_on(tab: BrowserTab, name: Str) -> Text {
-  line = tab.texts(css(".list small")).first_where(it => it.starts_with("{name}@example.com"))
-  Text((line else panic("not listed")).cut_text(" · ").1 else "")
 }
 
 test "a lead can't let a disabled invitee in by withdrawing the invitation and sending another"

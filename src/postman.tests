@@ -2,9 +2,9 @@ import test_tabs
 import server/scenarios { checkpoint, kill, set_peer, start, wait }
 import ../share/proposal { Question }
 import ./account
+import ./helpers/studio { Studio, sides_taken, vote_open }
 import ./letters { Letter }
 import ./main { play }
-import ./studio { Studio, sides_taken, vote_open }
 
 with scenarios
 

@@ -1,14 +1,13 @@
 import server/scenarios { anonymous, checkpoint, kill, set_peer, start, wait }
 import ../share/schedule { Schedule }
-import ./account { mailed_code, signed_in }
-import ./deadlines { first_week }
+import ./account
 import ./disputes
+import ./helpers/actor { Actor, id_of, mailed_code, signed_in }
+import ./helpers/calendar { first_week, march, wait_until }
+import ./helpers/studio { Studio, companion, posted, sides_taken, under_review, vote_open }
 import ./main { play }
-import ./people { id_of }
+import ./people
 import ./reset
-import ./studio {
-  Actor, Studio, companion, march, posted, sides_taken, under_review, vote_open, wait_until,
-}
 
 with scenarios
 

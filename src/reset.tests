@@ -1,6 +1,8 @@
 import test_tabs { open_tab }
 import server/scenarios { anonymous, checkpoint, count_writes_containing, wait }
-import ./account { joined, mailed_code, sign_in_by_form, signed_in }
+import ./account
+import ./helpers/actor { joined, mailed_code, signed_in }
+import ./helpers/pages { sign_in_by_form }
 import ./main { play }
 import ./people
 

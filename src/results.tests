@@ -2,9 +2,9 @@
 import tasks
 import test_tabs { css }
 import server/scenarios { kill, start, wait }
+import ./helpers/studio { Studio, posted, under_review, vote_open }
 import ./leading
 import ./main { play }
-import ./studio { Studio, posted, under_review, vote_open }
 
 with scenarios
 

@@ -1,8 +1,8 @@
 import tasks
 import test_tabs { css }
 import server/scenarios { wait }
+import ./helpers/studio { Studio, sides_taken, under_review }
 import ./main { play }
-import ./studio { Studio, sides_taken, under_review }
 
 with scenarios
 

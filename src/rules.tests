@@ -7,9 +7,9 @@ import ../share/hold { Hold }
 import ../share/outcome { Camp, Outcome, Tally, TieBreak }
 import ../share/proposal { Side }
 import ../share/stage { Stage }
-import ./studio { companion }
-import ./summary { Acceptance, Return, Summary, Wording }
+import ./helpers/studio { companion }
 import ./state { Ballot, Dispute, Stance, database }
+import ./summary { Acceptance, Return, Summary, Wording }
 
 // Lena leads the dispute "d", in which Ania and Adam start on side A, and Bartek on side B.
 fn sample(stage: Stage = :choosing) -> State {

@@ -1,8 +1,8 @@
 import test_tabs { css }
 import server/scenarios { wait }
-import ./main { play }
-import ./studio { companion, posted, sides_taken }
 import ./disputes
+import ./helpers/studio { companion, posted, sides_taken }
+import ./main { play }
 import ./room
 
 with scenarios

@@ -1,11 +1,11 @@
 import test_tabs { css }
 import server/scenarios { TestClient, anonymous, wait }
 import server/two_worlds
-import ./account { signed_in }
+import ./helpers/actor { signed_in, try_edits, try_history }
+import ./helpers/studio { Studio, sides_taken }
 import ./main { play }
 import ./reviews { Reading }
 import ./room
-import ./studio { Studio, sides_taken, try_edits, try_history }
 
 with scenarios
 

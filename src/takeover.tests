@@ -1,9 +1,9 @@
 import test_tabs { css }
 import server/scenarios
-import ./account { signed_in }
+import ./helpers/actor { Actor, id_of, invited, signed_in }
+import ./helpers/studio { Studio, vote_open }
 import ./main { play }
-import ./people { id_of, invited }
-import ./studio { Actor, Studio, vote_open }
+import ./people
 
 with scenarios
 

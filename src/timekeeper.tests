@@ -2,21 +2,20 @@ import tasks
 import test_tabs
 import server/scenarios { checkpoint, kill, move_clock, start, wait }
 import ../share/schedule { Schedule }
-import ./account { signed_in }
-import ./deadlines { first_week }
-import ./main { play }
-import ./people { id_of, invited }
-import ./studio {
-  Actor, Studio, instant, march, posted, server_time, sides_taken, three_ballots, under_review,
-  vote_open, wait_past, wait_until,
-}
 import ./disputes
+import ./helpers/actor { Actor, id_of, invited, signed_in }
+import ./helpers/calendar {
+  closing_on_the_8th, first_week, instant, march, server_time, wait_past, wait_until,
+}
+import ./helpers/studio {
+  Studio, companion, posted, sides_taken, three_ballots, under_review, unreviewed_since, vote_open,
+}
 import ./leading
+import ./main { play }
+import ./people
 import ./takeover
 
 with scenarios
-
-fn closing_on_the_8th() -> Schedule { Schedule { voting: march(8, "17:00") } }
 
 test "a dispute runs to its deadlines with no press from its lead" {
   play(() => {
@@ -80,25 +79,6 @@ test "a side whose only writer is disabled holds the dispute, until the lead set
   })
 }
 
-// B's two writers have voted. Nobody reviews A's two summaries, which are saved at this time.
-pub fn unreviewed_since(saved_at: Moment) -> Studio {
-  studio = sides_taken()
-  Studio { lena, ania, adam, bartek, basia } = studio
-  lena.schedule(closing_on_the_8th())
-  lena.open_review()
-  lena.open_vote()
-  for writer in [bartek, basia] {
-    writer.write("Their case.")
-    ania.accept(writer)
-    writer.vote(:b)
-  }
-
-  wait(saved_at - server_time())
-  for writer in [ania, adam] { writer.write("Their case.") }
-  wait_past(march(8, "17:00"))
-  studio
-}
-
 test "a side can't win by never reviewing" {
   play(() => {
     Studio { lena, ania, bartek, .. } =
@@ -125,10 +105,7 @@ test "a hold gives every reason" {
     lena = under_review().lena
     lena.schedule(closing_on_the_8th())
     lena.open_vote()
-    empty = Actor {
-      ..lena,
-      id: lena.client.send(Server.disputes.post(studio.companion(), first_week())),
-    }
+    empty = Actor { ..lena, id: lena.client.send(Server.disputes.post(companion(), first_week())) }
 
     wait_past(march(8, "17:00"))
     expect lena.room().hold?.reasons == [:no_ballot, :owes_reviews(:a), :owes_reviews(:b)]

@@ -1,8 +1,8 @@
 import test_tabs { css }
 import server/scenarios
 import ../share/proposal { Side }
+import ./helpers/studio { Studio, posted, under_review }
 import ./main { play }
-import ./studio { Studio, posted, under_review }
 
 with scenarios
 

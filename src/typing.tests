@@ -1,8 +1,9 @@
 // Nothing that someone has typed in a dispute vanishes when they look at something else.
 import test_tabs { BrowserTab, css }
 import server/scenarios { wait }
+import ./helpers/actor { Actor }
+import ./helpers/studio { Studio, sides_taken, under_review, vote_open }
 import ./main { play }
-import ./studio { Actor, Studio, sides_taken, under_review, vote_open }
 
 with scenarios, test_tabs
 

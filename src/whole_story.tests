@@ -4,21 +4,23 @@ import calls { Edit, Seen }
 import test_tabs
 import zone { LocalTime }
 import server/scenarios { Checkpoint, Reply, TestClient, checkpoint, kill, start, wait }
-import ../share/schedule { Schedule }
 import ../share/outcome { TieBreak }
-import ./account { signed_in }
+import ../share/schedule { Schedule }
 import ./access { Verdict }
+import ./account
 import ./disputes
-import ./download { press_download }
+import ./helpers/actor { first_press, invited, signed_in, whole_history }
+import ./helpers/calendar { march, wait_until }
+import ./helpers/pages { press_download }
+import ./helpers/studio { companion }
 import ./leading { Turnout }
 import ./main { play }
-import ./people { invited }
+import ./people
 import ./plain { Dispute, Model, Plan, Review, Step, Who }
 import ./reviews { Reading }
 import ./room { Room, Standing }
 import ./stances { Stake }
 import ./stories { fixed_seeds, story }
-import ./studio { companion, first_press, march, wait_until, whole_history }
 import ./summaries
 import ./takeover
 

@@ -1,40 +1,57 @@
-// The people and the dispute that the scenes share.
+// The people in a scene, and the calls that they make.
 import calls { Edit, ExportCall, Seen }
 import test_tabs { BrowserTab }
-import time
-import zone { LocalTime }
-import server/scenarios { Checkpoint, OutgoingCall, TestClient, checkpoint, wait }
-import ../share/outcome { Outcome, TieBreak }
-import ../share/press { Press }
-import ../share/proposal { PlotOption, Proposal, Prose, Side }
-import ../share/schedule { Schedule }
-import ./account { joined, signed_in }
-import ./ballots
-import ./disputes
-import ./leading { Turnout }
-import ./people { id_of, invited }
-import ./reviews { Reading }
-import ./room { Room, Wording, Writer }
-import ./stances { Stake }
-import ./summaries
+import server/scenarios {
+  Checkpoint, OutgoingCall, TestClient, anonymous, as_user, becomes_true, checkpoint, last_as_reply,
+}
+import ../../share/outcome { Outcome, TieBreak }
+import ../../share/press { Press }
+import ../../share/proposal { PlotOption, Proposal, Prose, Side }
+import ../../share/schedule { Schedule }
+import ../account
+import ../ballots
+import ../leading { Turnout }
+import ../people
+import ../reset
+import ../reviews { Reading }
+import ../roles { Role }
+import ../room { Room, Wording, Writer }
+import ../stances { Stake }
+import ../summaries
 
-pub fn companion() -> Proposal {
-  Proposal {
-    question: "Does Jagna survive the siege?",
-    background: "Act 3 opens the morning after the gate falls.",
-    a: PlotOption { name: "She dies", pitch: "She holds the gate alone." },
-    b: PlotOption { name: "She lives", pitch: "She's pulled from the rubble." },
-  }
+// `Server.FILE.NAME(…)` makes the call that the page would. A client's `send` sends it and returns
+// the result, or fails as it would on the page. `post_call` returns the whole reply.
+pub fn joined(name: Str) -> TestClient { invited(name).0 }
+
+// Returns the code that ends the link in the newest mail to them.
+pub fn mailed_code(name: Str, since: Checkpoint) -> Text {
+  to_them: Text = "MAIL {name.lower_ascii()}@example.com"
+  expect becomes_true(20s, () => not since.outgoing_calls(to_them).is_empty())
+  line = copy last_as_reply(since.outgoing_calls(to_them)).body.lines()[0]
+  Text(line.cut('#').1 else panic("that mail has no link"))
+}
+
+// The settings in `play` add an admin, who is `signed_in("admin")`.
+pub fn signed_in(name: Str) -> TestClient {
+  signing_in = Server.account.sign_in("{name}@example.com", "a-password")
+  as_user(name).with_login(anonymous().post_call(signing_in))
+}
+
+// Returns someone whom the admin has invited, unless `by` says who, and their account's id.
+pub fn invited(name: Str, role: Role = :writer, by: TestClient? = none) -> (TestClient, Text) {
+  (staff, since) = (by else signed_in("admin"), checkpoint())
+  staff.send(Server.people.invite(name, "{name.lower_ascii()}@example.com", role))
+  anonymous().send(Server.reset.set_password(mailed_code(name, since), "a-password"))
+  (signed_in(name), id_of(staff, name.lower_ascii()))
+}
+
+pub fn id_of(staff: TestClient, name: Str) -> Text {
+  everyone = staff.send(Server.people.list())
+  copy (everyone.first_where(it => it.email == "{name}@example.com") else panic("not listed")).id
 }
 
 // Someone who is signed in, and the id of the dispute that their calls are about.
 pub data Actor { name: Text, client: TestClient, id: Text }
-
-// Returns Lena, who has just posted the dispute.
-pub fn posted(schedule: Schedule = Schedule {}) -> Actor {
-  (client, _) = invited("Lena", :lead)
-  Actor { name: "Lena", id: client.send(Server.disputes.post(companion(), schedule)), client }
-}
 
 // Returns a new writer who has no side.
 pub fn Actor.invite(self, name: Str) -> Actor { Actor { name, client: joined(name), id: @id } }
@@ -171,28 +188,6 @@ pub fn Actor.scheduling(self, schedule: Schedule) -> ExportCall<Schedule> {
 
 pub fn Actor.schedule(self, schedule: Schedule) { _ = @client.send(@scheduling(schedule)) }
 
-// A Polish time in 2027. A scene starts just after 10:00 on 1 March.
-pub fn march(day: Int, clock: Str) -> LocalTime { in_2027(3, day, clock) }
-
-pub fn in_2027(month: Int, day: Int, clock: Str) -> LocalTime {
-  LocalTime {
-    date: time.Date.of(2027, month, day) else panic("there's no such day"),
-    time: time.TimeOfDay.parse(clock) else panic("there's no such time"),
-  }
-}
-
-pub fn instant(wall: LocalTime) -> Moment {
-  // Summer time begins on 28 March, which is after every scene's end.
-  wall.date.at(wall.time) - 1h
-}
-
-pub fn server_time() -> Moment { Moment.from_ms(checkpoint().at) }
-
-pub fn wait_until(wall: LocalTime) { wait(instant(wall) - server_time()) }
-
-// Waits until the server has had a moment to do what's due at this time.
-pub fn wait_past(wall: LocalTime) { wait(instant(wall) + 1s - server_time()) }
-
 // The mail that has reached this person.
 pub fn Actor.mail(self, since: Checkpoint) -> List<OutgoingCall> {
   since.outgoing_calls("MAIL {@name.lower_ascii()}@example.com")
@@ -208,56 +203,6 @@ pub fn Actor.subjects(self, since: Checkpoint) -> List<Text> {
 }
 
 pub fn Actor.outcome(self) -> Outcome { @room().outcome else panic("the vote hasn't closed") }
-
-pub data Studio { lena: Actor, ania: Actor, adam: Actor, bartek: Actor, basia: Actor }
-
-// Lena leads. Ania and Adam start on side A, and Bartek and Basia on side B.
-pub fn sides_taken() -> Studio {
-  lena = posted()
-  Studio {
-    ania: lena.recruit("Ania", :a),
-    adam: lena.recruit("Adam", :a),
-    bartek: lena.recruit("Bartek", :b),
-    basia: lena.recruit("Basia", :b),
-    lena,
-  }
-}
-
-// The same people, with a summary each and their sides locked.
-pub fn under_review() -> Studio {
-  studio = sides_taken()
-  for writer in [studio.ania, studio.adam, studio.bartek, studio.basia] {
-    writer.write("{writer.name}'s first wording.")
-  }
-
-  studio.lena.open_review()
-  studio
-}
-
-// The same people, with a ballot each and the vote open.
-pub fn vote_open() -> Studio {
-  studio = under_review()
-  for writer in [studio.ania, studio.adam] { studio.bartek.accept(writer) }
-  for writer in [studio.bartek, studio.basia] { studio.ania.accept(writer) }
-  studio.lena.open_vote()
-  studio
-}
-
-// Lena, and three writers who have earned ballots in a vote that closes at 17:00 on 8 March. The
-// first two started on side A.
-pub fn three_ballots() -> (Actor, Actor, Actor, Actor) {
-  lena = posted(Schedule { voting: march(8, "17:00") })
-  (ania, adam) = (lena.recruit("Ania", :a), lena.recruit("Adam", :a))
-  bartek = lena.recruit("Bartek", :b)
-  lena.open_review()
-  for (writer, reviewer) in [(ania, bartek), (adam, bartek), (bartek, ania)] {
-    writer.write("Their case.")
-    reviewer.accept(writer)
-  }
-
-  lena.open_vote()
-  (lena, ania, adam, bartek)
-}
 
 // two_worlds can't make these calls up, so a scene sends them to have their replies compared.
 pub fn try_edits(client: TestClient, id: Str) {
