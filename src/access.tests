@@ -51,10 +51,10 @@ test "only a lead can tell who has been invited, or disabled without a side" wit
   is_about_invitation = each(true, false)
   two_worlds.run(play, worlds => {
     lena = posted()
-    outsiders = [lena.recruit("Ania", :b).client, lena.invite("Adam").client, anonymous()]
+    outsiders = [lena.recruit("Ania", :b).client, lena.newcomer("Adam").client, anonymous()]
 
     // Ewa has no password yet, or two_worlds would have Ania sign in with it.
-    lena.client.send(Server.people.invite("Ewa", "ewa@example.com", :writer))
+    lena.send(Server.people.invite("Ewa", "ewa@example.com", :writer))
     ewa_id = id_of(lena.client, "ewa")
     (first, second) = if is_about_invitation {
       (
@@ -73,7 +73,7 @@ test "only a lead can tell who has been invited, or disabled without a side" wit
       () => admin.post_call(second),
     )
 
-    for outsider in outsiders { try_edits(outsider, lena.id) }
+    for outsider in outsiders { try_edits(outsider, lena.dispute_id) }
   })
 }
 
@@ -97,7 +97,7 @@ fn set_up_users(name: Str) -> Customer {
   admin.send(Server.people.set_disabled(leaver_id, true))
 
   // The test can't make up a call that takes a side, and the writing calls need one.
-  writer = Actor { name, client: user, id: clerk.send(Server.disputes.post(companion())) }
+  writer = Actor { name, client: user, dispute_id: clerk.send(Server.disputes.post(companion())) }
   for side in Side.all {
     writer.take_side(side)
     _ = user.send(writer.arguing("Stakes."))

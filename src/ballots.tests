@@ -42,7 +42,7 @@ test "nobody votes without a ballot, which can still be earned during the vote" 
   play(() => {
     Studio { lena, ania, bartek, .. } = under_review()
     lena.open_vote()
-    for person in [ania, lena.invite("Ewa"), lena] {
+    for person in [ania, lena.newcomer("Ewa"), lena] {
       expect person.vote(:a) fails e and e.kind is :forbidden
       tab = person.open()
       tab.click("The vote")
@@ -76,7 +76,7 @@ test "a vote that arrives late doesn't undo a newer one" {
     ania = vote_open().ania
     late = ania.voting(:a)
     ania.vote(:b)
-    expect ania.client.send(late) fails e and e.message.contains("Your vote has changed")
+    expect ania.send(late) fails e and e.message.contains("Your vote has changed")
     expect ania.room().my_vote == :b
   })
 }
@@ -90,12 +90,12 @@ test "nobody can tell how a writer has voted, not even the lead or an admin" {
     _ = worlds.secretly_either(
       owner: ania.client,
       outsiders: outsiders,
-      () => ania.client.post_call(for_a),
-      () => ania.client.post_call(for_b),
+      () => ania.post_call(for_a),
+      () => ania.post_call(for_b),
     )
 
     for outsider in outsiders {
-      try_edits(outsider, lena.id)
+      try_edits(outsider, lena.dispute_id)
       try_history(outsider, ania)
     }
   })
@@ -109,17 +109,17 @@ test "nobody can tell whether a vote was changed, or how often" {
     _ = worlds.secretly_either(
       owner: ania.client,
       outsiders: outsiders,
-      () => ania.client.post_call(ania.voting(:a)),
+      () => ania.post_call(ania.voting(:a)),
       () => {
         for side in [Side.a, Side.b] { ania.vote(side) }
-        ania.client.post_call(ania.voting(:a))
+        ania.post_call(ania.voting(:a))
       },
     )
 
     // An id has a counter in it, which the changes mustn't have moved.
-    _ = lena.client.send(Server.disputes.post(companion()))
+    _ = lena.send(Server.disputes.post(companion()))
     for outsider in outsiders {
-      try_edits(outsider, lena.id)
+      try_edits(outsider, lena.dispute_id)
       try_history(outsider, ania)
     }
   })
@@ -146,17 +146,17 @@ test "a result doesn't tell which of two allies changed their mind" {
       outsiders: outsiders,
       () => {
         adam.vote(:b)
-        ania.client.post_call(for_a)
+        ania.post_call(for_a)
       },
       () => {
         adam.vote(:a)
-        ania.client.post_call(for_b)
+        ania.post_call(for_b)
       },
     )
 
     lena.close_vote()
     for outsider in outsiders {
-      try_edits(outsider, lena.id)
+      try_edits(outsider, lena.dispute_id)
       try_history(outsider, ania)
     }
   })
@@ -188,7 +188,8 @@ test "a press that was held up doesn't undo a vote that was changed and changed 
   play(() => {
     ania = vote_open().ania
     ania.vote(:a)
-    (first, second) = (ania.open(), ania.client.open_tab("/disputes/{ania.id}", browser: "phone"))
+    (first, second) =
+      (ania.open(), ania.client.open_tab("/disputes/{ania.dispute_id}", browser: "phone"))
     for tab in [first, second] { tab.click("The vote") }
     first.set_network(:late_request(10s))
     first.click("Vote for “She lives”")

@@ -13,18 +13,17 @@ test "the canon lists what's over, with its decision and figures, and can be sea
     with test_tabs {
   play(() => {
     Studio { lena, ania, adam, bartek, basia } = vote_open()
-    tab = ania.client.open_tab("/canon")
+    tab = ania.open_tab("/canon")
     expect tab.is_visible("Nothing is settled yet")
 
     for writer in [ania, bartek, basia] { writer.vote(:b) }
     adam.vote(:a)
     lena.close_vote()
     wait(1m)
-    dropped =
-      lena.client.send(Server.disputes.post(proposal_of("Who burned the młyn?", "Jan", "Ola")))
+    dropped = lena.send(Server.disputes.post(proposal_of("Who burned the młyn?", "Jan", "Ola")))
 
-    lena.client.send(Server.leading.withdraw(dropped))
-    _ = lena.client.send(Server.disputes.post(Proposal { ..companion(), question: "Still open?" }))
+    lena.send(Server.leading.withdraw(dropped))
+    _ = lena.send(Server.disputes.post(Proposal { ..companion(), question: "Still open?" }))
 
     tab.reload()
     expect tab.texts(css(".row-link")) == ["Who burned the młyn?", "Does Jagna survive the siege?"]
@@ -49,9 +48,9 @@ test "a tie joins the canon once the lead has decided it" with test_tabs {
   play(() => {
     Studio { lena, ania, .. } = vote_open()
     lena.close_vote()
-    expect ania.client.send(Server.canon.list()).is_empty()
+    expect ania.send(Server.canon.list()).is_empty()
     lena.break_tie(:a)
-    tab = ania.client.open_tab("/canon")
+    tab = ania.open_tab("/canon")
     expect tab.is_visible("She dies") and tab.is_visible("0 to 0, lead's call")
   })
 }
@@ -60,10 +59,10 @@ test "the first screen has the three votes that closed last" with test_tabs {
   play(() => {
     Studio { lena, ania, bartek, .. } = vote_open()
     for number in 1..=3 {
-      id = lena.client.send(Server.disputes.post(Proposal { ..companion(), question: "Q{number}" }))
-      Actor { ..ania, id }.take_side(:a)
-      Actor { ..bartek, id }.take_side(:b)
-      lead = Actor { ..lena, id }
+      id = lena.send(Server.disputes.post(Proposal { ..companion(), question: "Q{number}" }))
+      Actor { ..ania, dispute_id: id }.take_side(:a)
+      Actor { ..bartek, dispute_id: id }.take_side(:b)
+      lead = Actor { ..lena, dispute_id: id }
       lead.open_review()
       lead.open_vote()
       lead.close_vote()
@@ -72,7 +71,7 @@ test "the first screen has the three votes that closed last" with test_tabs {
 
     ania.vote(:b)
     lena.close_vote()
-    tab = ania.client.open_tab("/")
+    tab = ania.open_tab("/")
     expect tab.texts(css(".settled a")) == ["Does Jagna survive the siege?", "Q3", "Q2"]
     expect tab.texts(css(".settled strong")) == ["She lives", "She dies", "She dies"]
     expect tab.texts(css(".settled small"))
@@ -87,9 +86,12 @@ fn proposal_of(question: Str, a: Str, b: Str) -> Proposal {
 // Has Lena post another dispute, which ends with these votes by Ania and Bartek. She picks B in a
 // tie.
 fn decide(studio: Studio, proposal: Proposal, votes: [Side]) {
-  id = studio.lena.client.send(Server.disputes.post(proposal))
-  (lead, ania, bartek) =
-    (Actor { ..studio.lena, id }, Actor { ..studio.ania, id }, Actor { ..studio.bartek, id })
+  id = studio.lena.send(Server.disputes.post(proposal))
+  (lead, ania, bartek) = (
+    Actor { ..studio.lena, dispute_id: id },
+    Actor { ..studio.ania, dispute_id: id },
+    Actor { ..studio.bartek, dispute_id: id },
+  )
   ania.take_side(:a)
   bartek.take_side(:b)
   lead.open_review()
@@ -105,7 +107,7 @@ fn decide(studio: Studio, proposal: Proposal, votes: [Side]) {
 }
 
 fn withdraw(studio: Studio, proposal: Proposal) {
-  Actor { ..studio.lena, id: studio.lena.client.send(Server.disputes.post(proposal)) }.withdraw()
+  Actor { ..studio.lena, dispute_id: studio.lena.send(Server.disputes.post(proposal)) }.withdraw()
 }
 
 // Returns the questions that a search finds.
@@ -127,7 +129,7 @@ fn three_endings() -> BrowserTab {
   studio.lena.close_vote()
   decide(studio, proposal_of(mill, "The miller", "The abbot"), [:a, :b])
   withdraw(studio, proposal_of(king, "Impostor", "True heir"))
-  studio.ania.client.open_tab("/canon")
+  studio.ania.open_tab("/canon")
 }
 
 test "a search finds a row by either option or by how it ended, but not by a pitch" with test_tabs {
@@ -151,7 +153,7 @@ test "a row shows both options on a phone, even with the longest names" with tes
     (studio, a, b) = (sides_taken(), "ż".repeat(80), "w".repeat(80))
     decide(studio, proposal_of(mill, a, b), [:a, :b])
     withdraw(studio, proposal_of(king, a, b))
-    tab = studio.ania.client.open_tab("/canon")
+    tab = studio.ania.open_tab("/canon")
     tab.resize(320, 640)
     expect tab.texts(css(".decision")) == ["Withdrawn {a} or {b}", "{b} over {a}"]
     expect tab.bounding_boxes(css(".decision > *")).all(it => 0 <= it.x and it.x + it.width <= 320)
@@ -179,7 +181,7 @@ test "however a dispute ends, its row names both options, and any name or word i
       :withdrawn => withdraw(studio, proposal)
     }
 
-    tab = studio.ania.client.open_tab("/canon")
+    tab = studio.ania.open_tab("/canon")
     row = tab.texts(css("tbody td")).join(" ")
     expect row.contains(a) and row.contains(b)
     expect tab.texts(css("tbody strong")) == match ending {

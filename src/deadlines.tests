@@ -57,11 +57,10 @@ test "a deadline that's too soon, out of order or not on the clock changes nothi
     ] {
       message: Text = "The deadline for {problem}."
       expect lena.schedule(schedule) fails e and e.message == message
-      expect lena.client.send(Server.disputes.post(companion(), schedule)) fails e
-        and e.message == message
+      expect lena.send(Server.disputes.post(companion(), schedule)) fails e and e.message == message
     }
 
-    expect lena.client.send(Server.disputes.list()).map(it => it.schedule) == [first_week()]
+    expect lena.send(Server.disputes.list()).map(it => it.schedule) == [first_week()]
   })
 }
 
@@ -69,7 +68,7 @@ test "neither a writer nor an admin sets a deadline in someone else's dispute" {
   play(() => {
     lena = posted()
     admin = Actor { ..lena, client: signed_in("admin") }
-    for other in [lena.recruit("Ania", :a), lena.invite("Ewa"), admin] {
+    for other in [lena.recruit("Ania", :a), lena.newcomer("Ewa"), admin] {
       expect other.schedule(first_week()) fails e and e.kind is :forbidden
     }
 
@@ -118,7 +117,7 @@ test "an old screen's save doesn't undo newer deadlines" {
     lena = posted()
     late = lena.scheduling(Schedule { sides: march(2, "12:00") })
     lena.schedule(first_week())
-    expect lena.client.send(late) fails _
+    expect lena.send(late) fails _
     expect lena.room().schedule == first_week()
   })
 }
@@ -159,7 +158,7 @@ test "a lead who is abroad moves one deadline and clears another" with test_tabs
     lena = posted(first_week())
     tab = test_tabs.open_blank_tab()
     tab.set_time_zone("America/Los_Angeles")
-    tab.visit("/disputes/{lena.id}")
+    tab.visit("/disputes/{lena.dispute_id}")
     sign_in_by_form(tab, "lena", "a-password")
     tab.click("Clear the deadline for reviewing")
     tab.type("For taking sides", "2027-03-01T10:30")
@@ -201,7 +200,7 @@ test "everyone sees a hold and its reasons, and its lead is led to end it" with 
     wait_past(march(3, "16:59"))
     tab = lena.open()
     wait(75s)
-    home = ania.client.open_tab("/")
+    home = ania.open_tab("/")
     expect home.texts(css(".badge")) == ["Taking sides", "Held"]
     home.click("Does Jagna survive the siege?")
     for shown in [home, tab] {

@@ -25,7 +25,7 @@ test "everyone sees a disabled writer marked, until the vote closes or the dispu
 
     bartek.set_disabled(true)
     names: List<Text> = if stage is :choosing | :reviewing | :voting { ["Bartek"] } else { [] }
-    for person in [lena, ania, lena.invite("Ewa")] { expect marked(person.open()) == names }
+    for person in [lena, ania, lena.newcomer("Ewa")] { expect marked(person.open()) == names }
   })
 }
 
@@ -46,7 +46,7 @@ test "the lead is told who is disabled as they close the vote, and a ballot of t
   play(() => {
     Studio { lena, ania, bartek, basia, .. } = vote_open()
     bartek.vote(:b)
-    for person in [bartek, basia, lena.invite("Ewa")] { person.set_disabled(true) }
+    for person in [bartek, basia, lena.newcomer("Ewa")] { person.set_disabled(true) }
     writers = ania.open()
     expect marked(writers) == ["Bartek", "Basia"] and not writers.screen().contains("Ewa")
 
@@ -94,13 +94,13 @@ test "disabling a side's writers stops a lock that's on its way, but undoes none
   play(() => {
     Studio { lena, bartek, basia, .. } = sides_taken()
     (locking, is_done) = (lena.locking(), each(true, false))
-    if is_done { lena.client.send(locking) }
+    if is_done { lena.send(locking) }
     for writer in [bartek, basia] { writer.set_disabled(true) }
     if is_done {
       lena.open_vote()
       expect lena.room().writers.size == 4
     } else {
-      expect lena.client.send(locking) fails e and e.message.contains("“She lives” has none")
+      expect lena.send(locking) fails e and e.message.contains("“She lives” has none")
     }
   })
 }

@@ -31,7 +31,7 @@ test "a settled dispute's download has every argument and summary, and the resul
   play(() => {
     Studio { lena, ania, adam, bartek, basia } = sides_taken()
     for writer in [ania, adam, bartek, basia] {
-      _ = writer.client.send(writer.arguing("{writer.name}'s argument."))
+      _ = writer.send(writer.arguing("{writer.name}'s argument."))
       writer.write("{writer.name}'s summary.")
     }
 
@@ -44,7 +44,7 @@ test "a settled dispute's download has every argument and summary, and the resul
     wait_until(march(8, "00:30"))  // It's still 7 March on the device.
     lena.close_vote()
 
-    file = press_download(lena.invite("Ewa").open())
+    file = press_download(lena.newcomer("Ewa").open())
     expect file.name == "dispute-2027-03-01.txt"
     expect file.text() == """
       Does Jagna survive the siege?
@@ -188,7 +188,7 @@ test "a tie's download waits for the lead, and then gives their call" {
     wait(24h)
     (reason, ending) =
       each(("We need her in Act 4.", "\nReason:\nWe need her in Act 4.\n"), ("", ""))
-    lena.client.send(Server.leading.break_tie(lena.id, TieBreak { side: :b, reason }))
+    lena.send(Server.leading.break_tie(lena.dispute_id, TieBreak { side: :b, reason }))
     expect result_in(download(ania)) == "{figures}\n\nWinner: She lives\n\nLead's call\n{ending}"
   })
 }
@@ -199,7 +199,7 @@ test "people's words are downloaded character for character" {
     argument =
       each("Zażółć <b>gęślą</b> & jaźń\n\n# Koniec", " \t\u{feff}z\u{307}\r\n\n\n😀\u{0} \n")
     summary = "ż".repeat(4_000)
-    _ = ania.client.send(ania.arguing(argument))
+    _ = ania.send(ania.arguing(argument))
     ania.write(summary)
     lena.open_review()
     bartek.accept(ania)
@@ -301,7 +301,7 @@ test "a bare dispute is named for its day in Poland, and has no empty heading" {
       """
 
     expect press_download(tab) == TestFile { name: "dispute-2027-03-02.txt", body: expected.bytes }
-    Actor { name: "Lena", client, id }.withdraw()
+    Actor { name: "Lena", client, dispute_id: id }.withdraw()
     expect press_download(tab).text() == expected.replace("Taking sides", "Withdrawn")
   })
 }
@@ -310,8 +310,8 @@ test "a download has only the summaries that its reader may read" {
   play(() => {
     Studio { lena, ania, adam, bartek, basia } = sides_taken()
     for writer in [ania, adam, bartek, basia] { writer.write("{writer.name}'s first wording.") }
-    admin = Actor { name: "Admin", client: signed_in("admin"), id: lena.id }
-    tabs = [lena, ania, bartek, lena.invite("Ewa"), admin].map(reader => reader.open())
+    admin = Actor { name: "Admin", client: signed_in("admin"), dispute_id: lena.dispute_id }
+    tabs = [lena, ania, bartek, lena.newcomer("Ewa"), admin].map(reader => reader.open())
     only_their_own: List<Text> = ["", "Ania", "Bartek", "", ""]
     expect tabs.map(tab => authors_in(press_download(tab).text())) == only_their_own
 
@@ -339,7 +339,7 @@ test "a summary that's left out is called private, and not missing" {
     lena.open_review()
     bartek.accept(ania)
     bartek.send_back(adam, "Too short.")
-    expect download(lena.invite("Ewa")).cut_text("--- Adam ---\n\n").1 == """
+    expect download(lena.newcomer("Ewa")).cut_text("--- Adam ---\n\n").1 == """
       Summary of “She lives”:
       (Private, so it's left out of this copy)
 
@@ -394,7 +394,7 @@ fn saved_rows() -> List<StoredRow> {
 test "downloading changes nothing, and mails nobody" {
   play(() => {
     Studio { lena, ania, .. } = under_review()
-    readers = [lena, ania, lena.invite("Ewa")]
+    readers = [lena, ania, lena.newcomer("Ewa")]
     wait(20m)  // for the prompts' own mail to go
     tabs = readers.map(reader => reader.open())
     (rows, since) = (saved_rows(), checkpoint())
@@ -427,7 +427,7 @@ test "the button fits on a phone, beside the longest question" {
   play(() => {
     (client, _) = invited("Lena", :lead)
     id = client.send(Server.disputes.post(Proposal { ..companion(), question: "ż".repeat(200) }))
-    tab = Actor { name: "Lena", client, id }.open()
+    tab = Actor { name: "Lena", client, dispute_id: id }.open()
     tab.resize(320, 640)
     button = tab.bounding_box("Download")
     expect 0 <= button.x and button.x + button.width <= 320

@@ -38,7 +38,7 @@ test "a press is accepted exactly when its screen knew of each that was accepted
           (Shown { room, heard }, side) = (shown[Int(screen)], Side.all[rng.below(2)])
           press = Press { screen: Int(screen), number: at + 1 }
           call =
-            ania.client.new_call(Server.ballots.cast(ania.id, Seen.of(room.my_press), press, side))
+            ania.new_call(Server.ballots.cast(ania.dispute_id, Seen.of(room.my_press), press, side))
           on_the_way.push(Pressed { screen, at, side, heard, call })
         }
         else => if not on_the_way.is_empty() {

@@ -19,7 +19,7 @@ test "the lead locks the sides once both have a writer, and is told who is left 
     expect tab.is_disabled("Lock sides and start reviews")
     expect lena.open_review() fails e and e.message.contains("Each side needs a writer")
 
-    _ = (lena.recruit("Bartek", :b), lena.recruit("Basia", :b), lena.invite("Ewa"))
+    _ = (lena.recruit("Bartek", :b), lena.recruit("Basia", :b), lena.newcomer("Ewa"))
     signed_in("admin").send(Server.people.set_disabled(invited("Gone").1, true))
     tab.reload()
     expect tab.is_visible("No side yet: Admin, Ewa.")
@@ -37,13 +37,13 @@ test "the lead locks the sides once both have a writer, and is told who is left 
 test "once reviews start, nobody takes, changes, leaves or reargues a side" with test_tabs {
   play(() => {
     Studio { lena, ania, .. } = sides_taken()
-    ewa = lena.invite("Ewa")
+    ewa = lena.newcomer("Ewa")
     lena.open_review()
     locked = "Sides are locked, now that summaries are being reviewed."
     expect ewa.take_side(:b) fails e and e.message == locked
     expect ania.take_side(:b) fails e and e.message == locked
     expect ania.leave() fails e and e.message == locked
-    expect ania.client.send(Server.stances.argue(ania.id, :a, Edit.of("", "New."))) fails e
+    expect ania.send(Server.stances.argue(ania.dispute_id, :a, Edit.of("", "New."))) fails e
       and e.message == locked
 
     tab = ania.open()
@@ -70,24 +70,25 @@ test "sides don't lock if someone has left since the lead looked" {
     Studio { lena, ania, .. } = sides_taken()
     locking = lena.locking()
     ania.leave()
-    expect lena.client.send(locking) fails e and e.message.contains("just taken or left a side")
+    expect lena.send(locking) fails e and e.message.contains("just taken or left a side")
   })
 }
 
 test "the lead edits the options until a writer takes a side" with test_tabs {
   play(() => {
     lena = posted()
-    (ania, tab) = (lena.invite("Ania"), lena.open())
+    (ania, tab) = (lena.newcomer("Ania"), lena.open())
     tab.click("Edit")
     tab.type("Option A", "She falls")
     tab.click("Save")
     expect tab.texts(css(".side-card .option-name")) == ["She falls", "She lives"]
 
-    taking_as_it_was = Server.stances.take_side(lena.id, Seen.of(companion()), ania.stake(), :a)
-    expect ania.client.send(taking_as_it_was) fails e and e.code == "changed_elsewhere"
+    taking_as_it_was =
+      Server.stances.take_side(lena.dispute_id, Seen.of(companion()), ania.stake(), :a)
+    expect ania.send(taking_as_it_was) fails e and e.code == "changed_elsewhere"
     ania.take_side(:a)
-    undoing = Server.disputes.update(lena.id, Edit.of(lena.room().proposal, companion()))
-    expect lena.client.send(undoing) fails e and e.message.contains("the options can't change")
+    undoing = Server.disputes.update(lena.dispute_id, Edit.of(lena.room().proposal, companion()))
+    expect lena.send(undoing) fails e and e.message.contains("the options can't change")
   })
 }
 
@@ -109,12 +110,12 @@ test "nobody else runs a lead's dispute, even another lead or an admin" with tes
   play(() => {
     Studio { lena, ania, .. } = sides_taken()
     for client in [ania.client, invited("Marek", :lead).0, signed_in("admin")] {
-      other = Actor { name: "other", client, id: lena.id }
+      other = Actor { name: "other", client, dispute_id: lena.dispute_id }
       refusal = "Only this dispute's lead can do that."
-      editing = Server.disputes.update(lena.id, Edit.of(companion(), companion()))
+      editing = Server.disputes.update(lena.dispute_id, Edit.of(companion(), companion()))
       expect client.send(editing) fails e and e.message == refusal
       expect other.open_review() fails e and e.message == refusal
-      expect client.send(Server.leading.withdraw(lena.id)) fails e and e.message == refusal
+      expect client.send(Server.leading.withdraw(lena.dispute_id)) fails e and e.message == refusal
       expect other.open_vote() fails e and e.message == refusal
       expect other.close_vote() fails e and e.message == refusal
       expect other.break_tie(:a) fails e and e.message == refusal
@@ -129,7 +130,7 @@ test "sides don't lock on someone whom the lead wasn't told about" with test_tab
     tab = lena.open()
     tab.click("Lock sides and start reviews")
     expect tab.has_text(css("dialog"), "This leaves out Admin.")
-    _ = lena.invite("Ewa")
+    _ = lena.newcomer("Ewa")
     tab.click("Lock them")
     expect lena.room().stage is :choosing
   })
@@ -137,7 +138,7 @@ test "sides don't lock on someone whom the lead wasn't told about" with test_tab
 
 test "the lead isn't asked to lock the sides before the page knows who is left out" with test_tabs {
   play(() => {
-    tab = sides_taken().lena.client.open_tab("/")
+    tab = sides_taken().lena.open_tab("/")
     tab.set_network(:late_request(10s), only: "/_calls/leading/undecided")
     tab.click("Does Jagna survive the siege?")
     was_offered = tab.is_enabled("Lock sides and start reviews")
@@ -149,7 +150,7 @@ test "the lead isn't asked to lock the sides before the page knows who is left o
 test "a writer can't ask who has no side, since that names everyone who has been invited" {
   play(() => {
     Studio { lena, ania, .. } = sides_taken()
-    lena.client.send(Server.people.invite("A New Hire", "hire@example.com", :writer))
-    expect ania.client.send(Server.leading.undecided(lena.id)) fails e and e.kind is :forbidden
+    lena.send(Server.people.invite("A New Hire", "hire@example.com", :writer))
+    expect ania.send(Server.leading.undecided(lena.dispute_id)) fails e and e.kind is :forbidden
   })
 }

@@ -15,9 +15,7 @@ test "a writer can't sign a note with a colleague's name" with test_tabs {
   play(() => {
     Studio { ania, bartek, .. } = under_review()
     bartek.send_back(ania, "You left out her guilt.")
-    _ = bartek.client.post_call(
-      Server.people.rename(ania.sees(bartek).id, Edit.of("Bartek", "Basia"))
-    )
+    _ = bartek.post_call(Server.people.rename(ania.sees(bartek).id, Edit.of("Bartek", "Basia")))
     expect ania.open().texts(css(".note strong")) == ["Returned by Bartek"]
   })
 }
@@ -52,7 +50,7 @@ test "an admin renames a writer, within the limits, and their earlier note follo
       tab.type("New name", name)
       tab.click("Change name")
       expect tab.is_visible("Enter a name of up to 100 characters.")
-      expect basia.client.send(Server.account.my_name()) == "Basia"
+      expect basia.send(Server.account.my_name()) == "Basia"
     }
 
     tab.type("New name", "Barbara")

@@ -14,7 +14,7 @@ fn reminders(person: Actor, since: Checkpoint) -> Int {
 test "everyone with a prompt is reminded once, 24 hours before each deadline" {
   play(() => {
     Studio { lena, ania, adam, .. } = sides_taken()
-    (ewa, since) = (lena.invite("Ewa"), checkpoint())
+    (ewa, since) = (lena.newcomer("Ewa"), checkpoint())
     ania.write("Their case.")
     lena.schedule(first_week())
     wait_until(march(2, "16:59"))
@@ -33,7 +33,7 @@ test "everyone with a prompt is reminded once, 24 hours before each deadline" {
 test "a reminder follows its deadline, and one that's set less than 24 hours away has none" {
   play(() => {
     lena = posted(Schedule { sides: march(3, "17:00") })
-    (ania, since) = (lena.invite("Ania"), checkpoint())
+    (ania, since) = (lena.newcomer("Ania"), checkpoint())
     (sides, expected) = each(
       (some(march(2, "10:00")), 0),
       (some(march(2, "10:01")), 1),
@@ -68,7 +68,7 @@ test "a reminder that had to wait goes only to someone who still has a prompt" {
 test "a reminder that had to wait doesn't go once its deadline has been moved, or has come" {
   play(() => {
     lena = posted(Schedule { sides: march(3, "17:00") })
-    ania = lena.invite("Ania")
+    ania = lena.newcomer("Ania")
     wait_until(march(2, "16:00"))
     set_peer("smtp", :down)
     wait_until(march(2, "18:00"))
@@ -88,7 +88,7 @@ test "a reminder that had to wait doesn't go once its deadline has been moved, o
 test "after a stop, a reminder goes to those who have prompts at the stage that's been reached" {
   play(() => {
     Studio { lena, ania, bartek, .. } = sides_taken()
-    ewa = lena.invite("Ewa")
+    ewa = lena.newcomer("Ewa")
     for writer in [ania, bartek] { writer.write("Their case.") }
     lena.schedule(first_week())
     wait(1h)

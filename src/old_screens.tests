@@ -17,12 +17,12 @@ type Move = take_a | take_b | leave | argue | summarize
 fn Actor.prepare(self, move: Move, text: Str) -> Call? {
   has_side = @room().my_part is :writer
   match move {
-    :take_a => @client.new_call(@taking_side(:a))
-    :take_b => @client.new_call(@taking_side(:b))
+    :take_a => @new_call(@taking_side(:a))
+    :take_b => @new_call(@taking_side(:b))
     _ if not has_side => none
-    :leave => @client.new_call(@leaving())
-    :argue => @client.new_call(@arguing(text))
-    :summarize => @client.new_call(@writing(text))
+    :leave => @new_call(@leaving())
+    :argue => @new_call(@arguing(text))
+    :summarize => @new_call(@writing(text))
   }
 }
 
@@ -43,7 +43,7 @@ test "a writer's late call undoes nothing that its screen hadn't shown them" {
   set_time_limit(5m)
   play(() => {
     lena = posted()
-    ania = lena.invite("Ania")
+    ania = lena.newcomer("Ania")
     beginnings: List<List<Move>> = [[], [:take_a], [:take_a, :argue, :summarize]]
     beginning = beginnings[each(0..3)]
     late_move = each(Move.all)
@@ -74,7 +74,7 @@ type Event = nothing | joins | leaves | switches | is_invited | is_enabled | is_
 test "sides lock exactly when those without one are as the lead was shown them" {
   play(() => {
     Studio { lena, ania, .. } = sides_taken()
-    (ewa, (_, olek_id)) = (lena.invite("Ewa"), invited("Olek"))
+    (ewa, (_, olek_id)) = (lena.newcomer("Ewa"), invited("Olek"))
     (admin, ewa_id) = (signed_in("admin"), id_of(lena.client, "ewa"))
     admin.send(Server.people.set_disabled(olek_id, true))
 
@@ -90,7 +90,7 @@ test "sides lock exactly when those without one are as the lead was shown them" 
       :is_disabled => admin.send(Server.people.set_disabled(ewa_id, true))
     }
 
-    status = lena.client.post_call(locking).status()
+    status = lena.post_call(locking).status()
     expect status / 100 == if event is :nothing | :switches { 2 } else { 4 }
   })
 }
@@ -116,13 +116,13 @@ test "a vote closes exactly when each writer's ballot is as the lead was shown i
   set_time_limit(5m)
   play(() => {
     var lena = posted()
-    var ania = lena.invite("Ania"), bartek = lena.invite("Bartek")
+    var ania = lena.newcomer("Ania"), bartek = lena.newcomer("Bartek")
     (anias_first, barteks_first) = (each(Ballot.all), each(Ballot.all))
     for anias_next in Ballot.all {
       for barteks_next in Ballot.all {
-        lena.id = lena.client.send(Server.disputes.post(companion()))
-        ania.id = lena.id
-        bartek.id = lena.id
+        lena.dispute_id = lena.send(Server.disputes.post(companion()))
+        ania.dispute_id = lena.dispute_id
+        bartek.dispute_id = lena.dispute_id
         ania.take_side(:a)
         bartek.take_side(:b)
         lena.open_review()
@@ -133,8 +133,7 @@ test "a vote closes exactly when each writer's ballot is as the lead was shown i
         (shown, closing) = (lena.roster(), lena.closing())
         ania.bring_ballot_to(anias_next, bartek)
         bartek.bring_ballot_to(barteks_next, ania)
-        expect lena.client.post_call(closing).status() / 100
-          == if lena.roster() == shown { 2 } else { 4 }
+        expect lena.post_call(closing).status() / 100 == if lena.roster() == shown { 2 } else { 4 }
       }
     }
   })

@@ -58,7 +58,7 @@ test "a lead can't win another's dispute by disabling their opponents" with scen
     ania.vote(:a)
     for opponent in [bartek, basia] {
       disabling = Server.people.set_disabled(lena.sees(opponent).id, true)
-      expect ania.client.send(disabling) fails e and e.kind is :forbidden
+      expect ania.send(disabling) fails e and e.kind is :forbidden
       opponent.vote(:b)
     }
 
@@ -88,18 +88,17 @@ test "a lead neither disables nor enables a writer, but still invites one and wi
     with scenarios, test_tabs {
   play(() => {
     Studio { lena, ania, .. } = sides_taken()
-    for writer in [ania, lena.invite("Ewa")] {
+    for writer in [ania, lena.newcomer("Ewa")] {
       disabling = Server.people.set_disabled(id_of(lena.client, writer.name.lower_ascii()), true)
-      expect lena.client.send(disabling) fails e and e.kind is :forbidden
-      expect writer.client.send(Server.account.my_name()) == writer.name
+      expect lena.send(disabling) fails e and e.kind is :forbidden
+      expect writer.send(Server.account.my_name()) == writer.name
     }
 
     bartek_id = id_of(lena.client, "bartek")
     signed_in("admin").send(Server.people.set_disabled(bartek_id, true))
-    expect lena.client.send(Server.people.set_disabled(bartek_id, false)) fails e
-      and e.kind is :forbidden
+    expect lena.send(Server.people.set_disabled(bartek_id, false)) fails e and e.kind is :forbidden
 
-    tab = lena.client.open_tab("/people")
+    tab = lena.open_tab("/people")
     expect tab.count(css(".list li")) == 7 and tab.count(css(".list button")) == 0
     tab.type("Their name", "Iga")
     tab.type("Their email", "iga@example.com")

@@ -11,7 +11,7 @@ with scenarios
 test "a dispute's writers and lead are told that it's withdrawn, and nobody else is" {
   play(() => {
     Studio { lena, ania, adam, bartek, basia } = sides_taken()
-    _ = lena.invite("Ewa")
+    _ = lena.newcomer("Ewa")
     since = checkpoint()
     lena.withdraw()
     wait(1h)
@@ -24,7 +24,7 @@ test "a dispute's writers and lead are told that it's withdrawn, and nobody else
       "This dispute has been withdrawn:",
       "Does Jagna survive the siege?",
       "",
-      "https://app.example/disputes/{lena.id}",
+      "https://app.example/disputes/{lena.dispute_id}",
       "",
       "You can turn these emails off on your account page.",
     ]
@@ -49,7 +49,7 @@ test "a tie is announced only once it's broken, and not to someone who is disabl
 test "mail starts on, and is turned off and on again on the account page" with test_tabs {
   play(() => {
     Studio { lena, ania, adam, .. } = sides_taken()
-    (tab, presses) = (ania.client.open_tab("/account"), each(1, 2))
+    (tab, presses) = (ania.open_tab("/account"), each(1, 2))
     expect tab.is_checked("Email me about disputes")
     for _ in 0..presses { tab.click("Email me about disputes") }
     tab.reload()
@@ -69,7 +69,7 @@ test "mail that can't be sent is tried for three days, even after a restart" {
     lena.withdraw()
     expect ania.room().stage is :withdrawn
     wait(1h)
-    adam.client.send(Server.account.set_wants_mail(false))
+    adam.send(Server.account.set_wants_mail(false))
     kill()
     start([])
 

@@ -31,7 +31,7 @@ test "a prompt is mailed once, after ten minutes, unless it has gone by then" {
 
 test "a mail has the question, the prompts, the next deadline and a link" {
   play(() => {
-    ania = posted(first_week()).invite("Ania")
+    ania = posted(first_week()).newcomer("Ania")
     since = checkpoint()
     wait(15m)
     expect ania.subjects(since) == ["Your turn: Does Jagna survive the siege?"]
@@ -43,7 +43,7 @@ test "a mail has the question, the prompts, the next deadline and a link" {
       "",
       "Deadline for taking sides: Wed 3 Mar 2027, 17:00 Polish time",
       "",
-      "https://app.example/disputes/{ania.id}",
+      "https://app.example/disputes/{ania.dispute_id}",
       "",
       "You can turn these emails off on your account page.",
     ]
@@ -54,11 +54,11 @@ test "nothing goes to someone who is disabled, hasn't joined or has turned mail 
   play(() => {
     Studio { lena, ania, adam, bartek, .. } = sides_taken()
     ania.set_disabled(true)
-    adam.client.send(Server.account.set_wants_mail(false))
-    lena.client.send(Server.people.invite("Ewa", "ewa@example.com", :writer))
+    adam.send(Server.account.set_wants_mail(false))
+    lena.send(Server.people.invite("Ewa", "ewa@example.com", :writer))
     wait(1h)
     since = checkpoint()
-    _ = lena.client.send(Server.disputes.post(companion()))
+    _ = lena.send(Server.disputes.post(companion()))
     wait(1h)
     for person in [ania, adam, Actor { ..lena, name: "Ewa" }, lena] {
       expect person.mail(since).is_empty()
@@ -121,7 +121,7 @@ test "a prompt that goes and comes straight back is a new one" {
 
 test "a restart neither loses a prompt's mail nor repeats it" {
   play(() => {
-    ania = posted().invite("Ania")
+    ania = posted().newcomer("Ania")
     since = checkpoint()
     for downtime in [each(1m, 1h), 1m] {
       kill()

@@ -23,7 +23,7 @@ test "the lead closes the vote, and everyone sees who won and how many changed t
 
     kill()
     start([])
-    onlooker = lena.invite("Ewa").open()
+    onlooker = lena.newcomer("Ewa").open()
     expect onlooker.texts(css(".decision .option-name")) == ["She lives"]
     expect onlooker.is_visible("Won the vote, 2 to 1.")
     expect onlooker.texts(css(".stats dd")) == ["1", "3 of 4"]
@@ -113,7 +113,7 @@ test "a vote with no ballots is a tie, and nothing can be added to it once it ha
     expect ania.vote(:a) fails e and e.message == closed
     expect ania.write("Too late.") fails e and e.message == closed
     expect bartek.accept(adam) fails e and e.message == closed
-    expect lena.client.send(Server.leading.withdraw(lena.id)) fails e and e.message == closed
+    expect lena.send(Server.leading.withdraw(lena.dispute_id)) fails e and e.message == closed
   })
 }
 
@@ -123,7 +123,7 @@ test "a vote doesn't close if someone has earned a ballot since the lead looked"
     lena.open_vote()
     closing = lena.closing()
     bartek.accept(ania)
-    expect lena.client.send(closing) fails e and e.message.contains("The turnout has just changed")
+    expect lena.send(closing) fails e and e.message.contains("The turnout has just changed")
   })
 }
 
@@ -134,9 +134,9 @@ test "a change of vote that races the close is either counted or refused" {
     (closing, switching) = (lena.closing(), ania.voting(:b))
     simulate(only: [], () => {
       replies = tasks.map_index(3, i => match i {
-        0 => lena.client.post_call(closing)
-        1 => ania.client.post_call(switching)
-        else => adam.client.post_call(switching)
+        0 => lena.post_call(closing)
+        1 => ania.post_call(switching)
+        else => adam.post_call(switching)
       })
 
       expect replies[0].status() == 200
@@ -171,7 +171,7 @@ test "an open screen goes to the result, or leaves the ballot if the vote is wit
       wait(15s)
       expect tab.is_visible("Won the vote, 1 to 0.")
     } else {
-      lena.client.send(Server.leading.withdraw(lena.id))
+      lena.send(Server.leading.withdraw(lena.dispute_id))
       wait(15s)
       expect tab.count(css(".ballot")) == 0 and ania.room().outcome is none
     }

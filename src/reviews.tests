@@ -40,7 +40,7 @@ test "everyone sees who has earned a ballot" with test_tabs {
   play(() => {
     Studio { lena, ania, adam, bartek, .. } = sides_taken()
     for writer in [ania, adam, bartek] { writer.write("A summary.") }
-    ewa = lena.invite("Ewa")
+    ewa = lena.newcomer("Ewa")
     lena.open_review()
     bartek.accept(ania)
     ania.send_back(bartek, "Too thin.")
@@ -63,7 +63,7 @@ test "only an opponent reviews, and only once sides are locked" with test_tabs {
       and e.message == "Reviews start when the lead locks the sides."
 
     lena.open_review()
-    for other in [ania, adam, lena.invite("Ewa"), lena] {
+    for other in [ania, adam, lena.newcomer("Ewa"), lena] {
       expect other.accept(ania) fails e and e.kind is :forbidden
       expect other.send_back(ania, "No.") fails e and e.kind is :forbidden
       expect not other.open().is_visible("Accept as fair: Ania's summary")
@@ -77,11 +77,12 @@ test "a review of outdated wording is refused, even if the words have come back"
   play(() => {
     Studio { ania, bartek, .. } = under_review()
     accepting = bartek.accepting(ania)
-    returning = Server.reviews.send_back(ania.id, bartek.sees(ania).id, ania.reading(), "No.")
+    returning =
+      Server.reviews.send_back(ania.dispute_id, bartek.sees(ania).id, ania.reading(), "No.")
     for text in ["They're sentimental.", "Ania's first wording."] {
       ania.write(text)
-      expect bartek.client.send(accepting) fails e and e.message == reworded
-      expect bartek.client.send(returning) fails e and e.message == reworded
+      expect bartek.send(accepting) fails e and e.message == reworded
+      expect bartek.send(returning) fails e and e.message == reworded
     }
 
     expect bartek.sees(ania).standing is :waiting
@@ -112,7 +113,7 @@ test "only rewording takes an acceptance away, and never by surprise" {
     basia.accept(ania)
     expect basia.send_back(ania, "Wait.") fails e
       and e.message == "This summary has already been accepted."
-    expect ania.client.send(begun_before_acceptance) fails e
+    expect ania.send(begun_before_acceptance) fails e
       and e.message.contains("has just been accepted")
     ania.write("Ania's first wording. ")
     expect ania.sees(ania).standing is :earned
@@ -128,9 +129,9 @@ test "of a rewording and two acceptances at the same time, exactly one goes thro
     (rewording, accepting) = (ania.writing("They're sentimental."), bartek.accepting(ania))
     simulate(only: [], () => {
       replies = tasks.map_index(3, i => match i {
-        0 => ania.client.post_call(rewording)
-        1 => bartek.client.post_call(accepting)
-        else => basia.client.post_call(accepting)
+        0 => ania.post_call(rewording)
+        1 => bartek.post_call(accepting)
+        else => basia.post_call(accepting)
       })
 
       expect replies.count(reply => reply.status() == 200) == 1

@@ -11,7 +11,7 @@ test "a writer takes a side, says why, switches and leaves" with test_tabs {
   play(() => {
     lena = posted()
     _ = (lena.recruit("Zofia", :a), lena.recruit("Bartek", :b))
-    tab = lena.invite("Ania").open()
+    tab = lena.newcomer("Ania").open()
     tab.click("Side with “She dies”")
     tab.click("Say why")
     tab.type("Why are you on this side?", "The siege has to cost something.")
@@ -42,15 +42,15 @@ test "taking the same side again keeps the argument, and a side is only in its o
   play(() => {
     lena = posted()
     ania = lena.recruit("Ania", :a)
-    _ = ania.client.send(Server.stances.argue(lena.id, :a, Edit.of("", "Stakes.")))
+    _ = ania.send(Server.stances.argue(lena.dispute_id, :a, Edit.of("", "Stakes.")))
     ania.take_side(:a)
     expect lena.sees(ania).argument == "Stakes."
 
-    other = lena.client.send(Server.disputes.post(companion()))
-    expect ania.client.send(Server.room.show(other)).writers.is_empty()
-    expect ania.client.send(Server.stances.argue(other, :a, Edit.of("", "Stakes."))) fails e
+    other = lena.send(Server.disputes.post(companion()))
+    expect ania.send(Server.room.show(other)).writers.is_empty()
+    expect ania.send(Server.stances.argue(other, :a, Edit.of("", "Stakes."))) fails e
       and e.message == "You haven't taken a side in this dispute."
-    expect ania.client.send(Server.room.show("missing")) fails e and e.kind is :not_found
+    expect ania.send(Server.room.show("missing")) fails e and e.kind is :not_found
   })
 }
 
@@ -58,7 +58,7 @@ test "an argument that was begun before a switch isn't saved under the new side"
   play(() => {
     ania = posted().recruit("Ania", :a)
     ania.take_side(:b)
-    expect ania.client.send(Server.stances.argue(ania.id, :a, Edit.of("", "Stakes."))) fails e
+    expect ania.send(Server.stances.argue(ania.dispute_id, :a, Edit.of("", "Stakes."))) fails e
       and e.message.contains("You've changed sides")
   })
 }

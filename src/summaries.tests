@@ -12,7 +12,7 @@ with scenarios
 test "a writer drafts a summary, and their opponents read it once sides lock" with test_tabs {
   play(() => {
     Studio { lena, ania, adam, bartek, .. } = sides_taken()
-    _ = bartek.client.send(Server.stances.argue(lena.id, :b, Edit.of("", "She wants to die.")))
+    _ = bartek.send(Server.stances.argue(lena.dispute_id, :b, Edit.of("", "She wants to die.")))
     tab = ania.open()
     tab.click("Summaries")
     expect tab.texts(css(".my-summary details p"))
@@ -52,16 +52,16 @@ test "a summary needs words and a side, and goes when its writer changes sides" 
   play(() => {
     Studio { lena, ania, adam, .. } = sides_taken()
     expect ania.write(" \n ") fails e and e.message == "Write your summary first."
-    for outsider in [lena.invite("Ewa"), lena] {
-      writing = Server.summaries.write(lena.id, :a, Seen.of(false), Edit.of("", "Hm."))
-      expect outsider.client.send(writing) fails e and e.kind is :forbidden
+    for outsider in [lena.newcomer("Ewa"), lena] {
+      writing = Server.summaries.write(lena.dispute_id, :a, Seen.of(false), Edit.of("", "Hm."))
+      expect outsider.send(writing) fails e and e.kind is :forbidden
     }
 
     begun_on_side_a = ania.writing("Living is harder.")
     ania.write("Living is harder.")
     ania.take_side(:b)
     expect ania.wordings_of(ania).is_empty()
-    expect ania.client.send(begun_on_side_a) fails e and e.message.contains("You've changed sides")
+    expect ania.send(begun_on_side_a) fails e and e.message.contains("You've changed sides")
 
     adam.write("Living is harder.")
     adam.leave()
@@ -104,7 +104,7 @@ fn keeps_summary_secret(is_locked: Bool, is_withdrawn: Bool) {
     Studio { lena, ania, adam, bartek, .. } = sides_taken()
     var outsiders: List<TestClient> = [
       adam.client,
-      lena.invite("Ewa").client,
+      lena.newcomer("Ewa").client,
       signed_in("admin"),
       anonymous(),
     ]
@@ -114,18 +114,18 @@ fn keeps_summary_secret(is_locked: Bool, is_withdrawn: Bool) {
     _ = worlds.secretly_either(
       owner: ania.client,
       outsiders: outsiders,
-      () => ania.client.post_call(first),
-      () => ania.client.post_call(second),
+      () => ania.post_call(first),
+      () => ania.post_call(second),
     )
 
     if is_withdrawn { lena.withdraw() }
     guess = Seen.of(Reading { number: 1, text: "They like her." })
     ania_id = ania.sees(ania).id
     for outsider in outsiders {
-      try_edits(outsider, lena.id)
+      try_edits(outsider, lena.dispute_id)
       try_history(outsider, ania)
-      _ = outsider.post_call(Server.reviews.accept(lena.id, ania_id, guess))
-      _ = outsider.post_call(Server.reviews.send_back(lena.id, ania_id, guess, "No."))
+      _ = outsider.post_call(Server.reviews.accept(lena.dispute_id, ania_id, guess))
+      _ = outsider.post_call(Server.reviews.send_back(lena.dispute_id, ania_id, guess, "No."))
     }
   })
 }
@@ -150,10 +150,10 @@ test "a writer who never stops rewording can't swell the dispute for everyone el
     Studio { lena, ania, .. } = sides_taken()
     lena.open_review()
     for i in 0..150 {
-      _ = ania.client.post_call(ania.writing("{i} {"word ".repeat(790)}"))
+      _ = ania.post_call(ania.writing("{i} {"word ".repeat(790)}"))
     }
 
-    expect lena.client.post_call(Server.room.show(lena.id)).body.size < 250_000
+    expect lena.post_call(Server.room.show(lena.dispute_id)).body.size < 250_000
   })
 }
 

@@ -10,12 +10,14 @@ with scenarios
 test "another lead takes over a tie once its own lead has been disabled or demoted" with test_tabs {
   play(() => {
     Studio { lena, .. } = vote_open()
-    (admin, marek) =
-      (signed_in("admin"), Actor { name: "Marek", client: invited("Marek", :lead).0, id: lena.id })
+    (admin, marek) = (
+      signed_in("admin"),
+      Actor { name: "Marek", client: invited("Marek", :lead).0, dispute_id: lena.dispute_id },
+    )
     lena.close_vote()
     tab = marek.open()
     expect not tab.is_visible("Take it over")
-    expect admin.send(Server.takeover.take_over(lena.id)) fails e
+    expect admin.send(Server.takeover.take_over(lena.dispute_id)) fails e
       and e.message == "This dispute already has a lead."
 
     lena_id = id_of(admin, "lena")
@@ -32,7 +34,7 @@ test "another lead takes over a tie once its own lead has been disabled or demot
 
     tab.reload()
     tab.click("Take it over")
-    expect admin.send(Server.takeover.take_over(lena.id)) fails e
+    expect admin.send(Server.takeover.take_over(lena.dispute_id)) fails e
       and e.message == "This dispute already has a lead."
     tab.click(css("input[value=a]"))
     tab.click("Settle it")
@@ -43,12 +45,13 @@ test "another lead takes over a tie once its own lead has been disabled or demot
 test "a dispute isn't taken over by a writer, or by a lead who has a side in it" {
   play(() => {
     Studio { lena, ania, .. } = vote_open()
-    (admin, ewa) = (signed_in("admin"), lena.invite("Ewa"))
+    (admin, ewa) = (signed_in("admin"), lena.newcomer("Ewa"))
     admin.send(Server.people.set_role(id_of(admin, "ania"), :lead))
     admin.send(Server.people.set_disabled(id_of(admin, "lena"), true))
     for person in [ania, ewa] {
-      expect not person.client.send(Server.takeover.is_offered(lena.id))
-      expect person.client.send(Server.takeover.take_over(lena.id)) fails e and e.kind is :forbidden
+      expect not person.send(Server.takeover.is_offered(lena.dispute_id))
+      expect person.send(Server.takeover.take_over(lena.dispute_id)) fails e
+        and e.kind is :forbidden
     }
   })
 }

@@ -21,12 +21,13 @@ test "a dispute runs to its deadlines with no press from its lead" {
   play(() => {
     lena = posted(first_week())
     (ania, adam) = (lena.recruit("Ania", :a), lena.recruit("Adam", :a))
-    (bartek, basia, ewa) = (lena.recruit("Bartek", :b), lena.invite("Basia"), lena.invite("Ewa"))
+    (bartek, basia, ewa) =
+      (lena.recruit("Bartek", :b), lena.newcomer("Basia"), lena.newcomer("Ewa"))
     wait_until(march(3, "16:59"))
     basia.take_side(:b)
     too_late = ewa.taking_side(:a)
     wait_until(march(3, "17:00"))
-    expect ewa.client.send(too_late) fails _
+    expect ewa.send(too_late) fails _
     wait(1s)
     expect (lena.room().stage, lena.room().writers.size) == (:reviewing, 4)
 
@@ -58,7 +59,7 @@ test "a dispute runs to its deadlines with no press from its lead" {
 test "a side whose only writer is disabled holds the dispute, until the lead sets a new deadline" {
   play(() => {
     lena = posted(first_week())
-    (ania, ewa) = (lena.recruit("Ania", :a), lena.invite("Ewa"))
+    (ania, ewa) = (lena.recruit("Ania", :a), lena.newcomer("Ewa"))
     lena.recruit("Bartek", :b).set_disabled(true)
     wait_past(march(3, "17:00"))
     since = checkpoint()
@@ -105,7 +106,7 @@ test "a hold gives every reason" {
     lena = under_review().lena
     lena.schedule(closing_on_the_8th())
     lena.open_vote()
-    empty = Actor { ..lena, id: lena.client.send(Server.disputes.post(companion(), first_week())) }
+    empty = Actor { ..lena, dispute_id: lena.send(Server.disputes.post(companion(), first_week())) }
 
     wait_past(march(8, "17:00"))
     expect lena.room().hold?.reasons == [:no_ballot, :owes_reviews(:a), :owes_reviews(:b)]
@@ -135,7 +136,7 @@ test "a vote that arrives after its deadline isn't counted, even if the server w
     kill()
     wait_until(march(8, "18:00"))
     start([])
-    expect adam.client.send(late) fails e and e.message == "The vote has closed."
+    expect adam.send(late) fails e and e.message == "The vote has closed."
     outcome = lena.outcome()
     expect (outcome.tally.votes(:a), outcome.tally.votes(:b)) == (1, 1)
     expect outcome.closed_at == instant(march(8, "17:00"))
@@ -159,14 +160,15 @@ test "deadlines that came while the server was down are taken in order" {
 test "nothing gets in between a deadline and what it does" {
   play(() => {
     lena = posted(first_week())
-    (ania, bartek, ewa) = (lena.recruit("Ania", :a), lena.recruit("Bartek", :b), lena.invite("Ewa"))
+    (ania, bartek, ewa) =
+      (lena.recruit("Ania", :a), lena.recruit("Bartek", :b), lena.newcomer("Ewa"))
     admin = signed_in("admin")
     late = [
-      ewa.client.new_call(ewa.taking_side(:a)),
-      bartek.client.new_call(bartek.leaving()),
-      ania.client.new_call(ania.writing("Their case.")),
-      lena.client.new_call(lena.scheduling(Schedule {})),
-      lena.client.new_call(Server.leading.withdraw(lena.id)),
+      ewa.new_call(ewa.taking_side(:a)),
+      bartek.new_call(bartek.leaving()),
+      ania.new_call(ania.writing("Their case.")),
+      lena.new_call(lena.scheduling(Schedule {})),
+      lena.new_call(Server.leading.withdraw(lena.dispute_id)),
       admin.new_call(Server.people.set_disabled(id_of(admin, "bartek"), true)),
     ]
 
@@ -180,7 +182,7 @@ test "nothing gets in between a deadline and what it does" {
 test "a press that's put off by a deadline goes through if the dispute is held" with test_tabs {
   play(() => {
     lena = posted(first_week())
-    tab = lena.invite("Ewa").open()
+    tab = lena.newcomer("Ewa").open()
     move_clock(instant(march(3, "17:00")) - server_time())
     tab.click("Side with “She lives”")
     wait(10s)
@@ -197,7 +199,7 @@ test "a deadline outlasts an early move, its lead's leaving and a takeover" {
     lena.open_vote()
     lena.set_disabled(true)
     if each(false, true) {
-      invited("Marek", :lead).0.send(Server.takeover.take_over(lena.id))
+      invited("Marek", :lead).0.send(Server.takeover.take_over(lena.dispute_id))
     }
 
     for (writer, reviewer) in [(ania, bartek), (adam, bartek), (bartek, ania), (basia, ania)] {
@@ -219,7 +221,7 @@ test "a dispute that hasn't reached a deadline's stage is held, and a takeover d
     wait_past(march(8, "17:00"))
     lena.set_disabled(true)
     marek = Actor { ..lena, client: invited("Marek", :lead).0 }
-    marek.client.send(Server.takeover.take_over(lena.id))
+    marek.send(Server.takeover.take_over(lena.dispute_id))
     expect ania.room().hold == Hold { deadline: :voting, reasons: [:stage_not_reached] }
     expect ania.room().stage is :reviewing
     if each(true, false) { marek.open_vote() } else { marek.withdraw() }
@@ -246,7 +248,7 @@ test "votes that race their deadline are either counted or refused" {
     Studio { lena, ania, adam, bartek, basia } = vote_open()
     lena.schedule(Schedule { voting: march(1, "12:00") })
     basia.vote(:b)
-    votes = [ania, adam, bartek].map(it => it.client.new_call(it.voting(:a)))
+    votes = [ania, adam, bartek].map(it => it.new_call(it.voting(:a)))
     deadline = instant(march(1, "12:00"))
     wait(deadline - 10s - server_time())
     wait(deadline - 100ms - server_time())

@@ -9,7 +9,7 @@ with scenarios
 test "a newcomer is led from taking a side to stating the other's case" with test_tabs {
   play(() => {
     lena = posted()
-    tab = lena.invite("Ania").client.open_tab("/")
+    tab = lena.newcomer("Ania").open_tab("/")
     expect tab.texts(css(".to-do")) == ["Take a side"]
     tab.click("Does Jagna survive the siege?")
     tab.click("Side with “She dies”")
@@ -27,8 +27,7 @@ test "a writer is asked to review only the opponents' summaries that nobody has"
     expect ania.room().to_do == [:review(2)]
     adam.send_back(bartek, "Too thin.")
     basia.send_back(ania, "Too thin.")
-    expect ania.client.open_tab("/").texts(css(".to-do"))
-      == ["Reword your summary · Review 1 summary"]
+    expect ania.open_tab("/").texts(css(".to-do")) == ["Reword your summary · Review 1 summary"]
 
     lena.open_vote()
     adam.accept(basia)

@@ -2,7 +2,8 @@
 import calls { Edit, ExportCall, Seen }
 import test_tabs { BrowserTab }
 import server/scenarios {
-  Checkpoint, OutgoingCall, TestClient, anonymous, as_user, becomes_true, checkpoint, last_as_reply,
+  Call, Checkpoint, OutgoingCall, Reply, TestClient, anonymous, as_user, becomes_true, checkpoint,
+  last_as_reply,
 }
 import ../../share/outcome { Outcome, TieBreak }
 import ../../share/press { Press }
@@ -51,14 +52,25 @@ pub fn id_of(staff: TestClient, name: Str) -> Text {
 }
 
 // Someone who is signed in, and the id of the dispute that their calls are about.
-pub data Actor { name: Text, client: TestClient, id: Text }
+pub data Actor { name: Text, client: TestClient, dispute_id: Text }
+
+pub fn Actor.send<T: Owned>(self, call: ExportCall<T>) -> T { @client.send(call) }
+
+pub fn Actor.post_call<T: Owned>(self, call: ExportCall<T>) -> Reply { @client.post_call(call) }
+
+pub fn Actor.new_call<T: Owned>(self, call: ExportCall<T>) -> Call { @client.new_call(call) }
+
+// Each person has a browser of their own.
+pub fn Actor.open_tab(self, path: Str) -> BrowserTab { @client.open_tab(path, browser: @name) }
 
 // Returns a new writer who has no side.
-pub fn Actor.invite(self, name: Str) -> Actor { Actor { name, client: joined(name), id: @id } }
+pub fn Actor.newcomer(self, name: Str) -> Actor {
+  Actor { name, client: joined(name), dispute_id: @dispute_id }
+}
 
 // Returns a new writer who has taken this side.
 pub fn Actor.recruit(self, name: Str, side: Side) -> Actor {
-  writer = @invite(name)
+  writer = @newcomer(name)
   writer.take_side(side)
   writer
 }
@@ -69,9 +81,9 @@ pub fn Actor.set_disabled(self, is_disabled: Bool) {
   admin.send(Server.people.set_disabled(id_of(admin, @name.lower_ascii()), is_disabled))
 }
 
-pub fn Actor.open(self) -> BrowserTab { @client.open_tab("/disputes/{@id}", browser: @name) }
+pub fn Actor.open(self) -> BrowserTab { @open_tab("/disputes/{@dispute_id}") }
 
-pub fn Actor.room(self) -> Room { @client.send(Server.room.show(@id)) }
+pub fn Actor.room(self) -> Room { @send(Server.room.show(@dispute_id)) }
 
 // Returns what this person is shown of a writer.
 pub fn Actor.sees(self, writer: Actor) -> Writer {
@@ -80,7 +92,7 @@ pub fn Actor.sees(self, writer: Actor) -> Writer {
 
 // Returns every wording of a writer's that this person can get, with the oldest first.
 pub fn Actor.wordings_of(self, writer: Actor) -> List<Wording> {
-  whole_history(@client, @id, @sees(writer))
+  whole_history(@client, @dispute_id, @sees(writer))
 }
 
 pub fn whole_history(client: TestClient, id: Str, writer: Writer) -> List<Wording> {
@@ -102,39 +114,39 @@ pub fn Actor.stake(self) -> Seen<Stake?> {
 }
 
 pub fn Actor.taking_side(self, side: Side) -> ExportCall<()> {
-  Server.stances.take_side(@id, Seen.of(@room().proposal), @stake(), side)
+  Server.stances.take_side(@dispute_id, Seen.of(@room().proposal), @stake(), side)
 }
 
-pub fn Actor.take_side(self, side: Side) { @client.send(@taking_side(side)) }
+pub fn Actor.take_side(self, side: Side) { @send(@taking_side(side)) }
 
-pub fn Actor.leaving(self) -> ExportCall<()> { Server.stances.leave(@id, @stake()) }
+pub fn Actor.leaving(self) -> ExportCall<()> { Server.stances.leave(@dispute_id, @stake()) }
 
-pub fn Actor.leave(self) { @client.send(@leaving()) }
+pub fn Actor.leave(self) { @send(@leaving()) }
 
 pub fn Actor.arguing(self, text: Str) -> ExportCall<Prose> {
   me = @sees(self)
-  Server.stances.argue(@id, me.side, Edit.of(me.argument, text))
+  Server.stances.argue(@dispute_id, me.side, Edit.of(me.argument, text))
 }
 
 pub fn Actor.locking(self) -> ExportCall<()> {
   // A writer isn't told, and sends the call anyway, so that its own refusal is tested.
-  left_out = @client.send(Server.leading.undecided(@id)) catch _ { [] }
-  Server.leading.open_review(@id, Seen.of(left_out))
+  left_out = @send(Server.leading.undecided(@dispute_id)) catch _ { [] }
+  Server.leading.open_review(@dispute_id, Seen.of(left_out))
 }
 
-pub fn Actor.open_review(self) { @client.send(@locking()) }
+pub fn Actor.open_review(self) { @send(@locking()) }
 
 pub fn Actor.writing(self, text: Str) -> ExportCall<Prose> {
   me = @sees(self)
   Server.summaries.write(
-    @id,
+    @dispute_id,
     me.side,
     Seen.of(me.standing is :earned),
     Edit.of(me.current?.text else "", text),
   )
 }
 
-pub fn Actor.write(self, text: Str) { _ = @client.send(@writing(text)) }
+pub fn Actor.write(self, text: Str) { _ = @send(@writing(text)) }
 
 // Returns this writer's current wording, as they'd show it to anyone.
 pub fn Actor.reading(self) -> Seen<Reading> {
@@ -143,16 +155,16 @@ pub fn Actor.reading(self) -> Seen<Reading> {
 }
 
 pub fn Actor.accepting(self, writer: Actor) -> ExportCall<()> {
-  Server.reviews.accept(@id, @sees(writer).id, writer.reading())
+  Server.reviews.accept(@dispute_id, @sees(writer).id, writer.reading())
 }
 
-pub fn Actor.accept(self, writer: Actor) { @client.send(@accepting(writer)) }
+pub fn Actor.accept(self, writer: Actor) { @send(@accepting(writer)) }
 
 pub fn Actor.send_back(self, writer: Actor, note: Str) {
-  @client.send(Server.reviews.send_back(@id, @sees(writer).id, writer.reading(), note))
+  @send(Server.reviews.send_back(@dispute_id, @sees(writer).id, writer.reading(), note))
 }
 
-pub fn Actor.open_vote(self) { @client.send(Server.leading.open_vote(@id)) }
+pub fn Actor.open_vote(self) { @send(Server.leading.open_vote(@dispute_id)) }
 
 // The first press on a screen that has just been opened, and shows the vote that `shown` cast.
 pub fn first_press(id: Str, shown: Press?, side: Side) -> ExportCall<()> {
@@ -160,9 +172,11 @@ pub fn first_press(id: Str, shown: Press?, side: Side) -> ExportCall<()> {
   Server.ballots.cast(id, Seen.of(shown), press, side)
 }
 
-pub fn Actor.voting(self, side: Side) -> ExportCall<()> { first_press(@id, @room().my_press, side) }
+pub fn Actor.voting(self, side: Side) -> ExportCall<()> {
+  first_press(@dispute_id, @room().my_press, side)
+}
 
-pub fn Actor.vote(self, side: Side) { @client.send(@voting(side)) }
+pub fn Actor.vote(self, side: Side) { @send(@voting(side)) }
 
 pub fn Actor.closing(self) -> ExportCall<()> {
   earned = @room().writers.filter(writer => writer.standing is :earned)
@@ -171,22 +185,22 @@ pub fn Actor.closing(self) -> ExportCall<()> {
     voted: earned.filter(writer => writer.has_voted).map(writer => writer.id),
   }
 
-  Server.leading.close_vote(@id, Seen.of(turnout))
+  Server.leading.close_vote(@dispute_id, Seen.of(turnout))
 }
 
-pub fn Actor.close_vote(self) { @client.send(@closing()) }
+pub fn Actor.close_vote(self) { @send(@closing()) }
 
 pub fn Actor.break_tie(self, side: Side) {
-  @client.send(Server.leading.break_tie(@id, TieBreak { side, reason: "" }))
+  @send(Server.leading.break_tie(@dispute_id, TieBreak { side, reason: "" }))
 }
 
-pub fn Actor.withdraw(self) { @client.send(Server.leading.withdraw(@id)) }
+pub fn Actor.withdraw(self) { @send(Server.leading.withdraw(@dispute_id)) }
 
 pub fn Actor.scheduling(self, schedule: Schedule) -> ExportCall<Schedule> {
-  Server.leading.set_deadlines(@id, Edit.of(@room().schedule, schedule))
+  Server.leading.set_deadlines(@dispute_id, Edit.of(@room().schedule, schedule))
 }
 
-pub fn Actor.schedule(self, schedule: Schedule) { _ = @client.send(@scheduling(schedule)) }
+pub fn Actor.schedule(self, schedule: Schedule) { _ = @send(@scheduling(schedule)) }
 
 // The mail that has reached this person.
 pub fn Actor.mail(self, since: Checkpoint) -> List<OutgoingCall> {
@@ -215,5 +229,5 @@ pub fn try_edits(client: TestClient, id: Str) {
 
 // Nor can it try every mix of a history's arguments, so a scene asks for the one that could tell.
 pub fn try_history(client: TestClient, writer: Actor) {
-  _ = client.post_call(Server.room.history(writer.id, writer.sees(writer).id, 1))
+  _ = client.post_call(Server.room.history(writer.dispute_id, writer.sees(writer).id, 1))
 }

@@ -18,7 +18,11 @@ pub fn companion() -> Proposal {
 // Returns Lena, who has just posted the dispute.
 pub fn posted(schedule: Schedule = Schedule {}) -> Actor {
   (client, _) = invited("Lena", :lead)
-  Actor { name: "Lena", id: client.send(Server.disputes.post(companion(), schedule)), client }
+  Actor {
+    name: "Lena",
+    dispute_id: client.send(Server.disputes.post(companion(), schedule)),
+    client,
+  }
 }
 
 pub data Studio { lena: Actor, ania: Actor, adam: Actor, bartek: Actor, basia: Actor }
