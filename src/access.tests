@@ -1,9 +1,9 @@
 import server/access_test { Customer }
-import server/scenarios { anonymous }
+import server/scenarios
 import server/two_worlds
 import ../share/proposal { Side }
 import ./disputes
-import ./helpers/actor { Actor, id_of, invited, joined, signed_in, try_edits }
+import ./helpers/actor { Actor, clients_of, joined, the_admin, visitor }
 import ./helpers/studio { companion, posted }
 import ./main { play }
 import ./people
@@ -34,15 +34,15 @@ test "each route keeps users apart" with scenarios {
 test "only a lead can tell what a writer's email address is" with scenarios {
   set_time_limit(5m)
   two_worlds.run(play, worlds => {
-    (admin, (bo, _)) = (signed_in("admin"), invited("bo"))
+    (admin, outsiders) = (the_admin(), [joined("bo"), visitor()])
     _ = worlds.secretly_either(
-      owner: admin,
-      outsiders: [bo, anonymous()],
+      owner: admin.client,
+      outsiders: clients_of(outsiders),
       () => admin.post_call(Server.people.invite("Ann", "ann@example.com", :writer)),
       () => admin.post_call(Server.people.invite("Ann", "amy@example.com", :writer)),
     )
 
-    for outsider in [bo, anonymous()] { try_edits(outsider, "missing") }
+    for outsider in outsiders { outsider.try_edits("missing") }
   })
 }
 
@@ -51,11 +51,10 @@ test "only a lead can tell who has been invited, or disabled without a side" wit
   is_about_invitation = each(true, false)
   two_worlds.run(play, worlds => {
     lena = posted()
-    outsiders = [lena.recruit("Ania", :b).client, lena.newcomer("Adam").client, anonymous()]
+    outsiders = [lena.recruit("Ania", :b), lena.newcomer("Adam"), visitor()]
 
     // Ewa has no password yet, or two_worlds would have Ania sign in with it.
-    lena.send(Server.people.invite("Ewa", "ewa@example.com", :writer))
-    ewa_id = id_of(lena.client, "ewa")
+    ewa_id = lena.invite("Ewa").user_id
     (first, second) = if is_about_invitation {
       (
         Server.people.invite("Iga", "new@example.com", :writer),
@@ -65,15 +64,15 @@ test "only a lead can tell who has been invited, or disabled without a side" wit
       (Server.people.set_disabled(ewa_id, true), Server.people.set_disabled(ewa_id, false))
     }
 
-    admin = signed_in("admin")
+    admin = the_admin()
     _ = worlds.secretly_either(
-      owner: admin,
-      outsiders: outsiders,
+      owner: admin.client,
+      outsiders: clients_of(outsiders),
       () => admin.post_call(first),
       () => admin.post_call(second),
     )
 
-    for outsider in outsiders { try_edits(outsider, lena.dispute_id) }
+    for outsider in outsiders { outsider.try_edits(lena.dispute_id) }
   })
 }
 
@@ -90,14 +89,13 @@ const needs_an_account = """
 // This is called for each of two users, on one server. If the test can't make an export work, it
 // prints a line to add here, and a release waits for that.
 fn set_up_users(name: Str) -> Customer {
-  (user, signed_out, admin) = (joined(name), joined("old-{name}"), signed_in("admin"))
-  expect signed_out.post("/_calls/sign_out", "").status() == 204
-  ((clerk, _), (leaver, leaver_id)) =
-    (invited("clerk-{name}", :lead), invited("left-{name}", :lead))
-  admin.send(Server.people.set_disabled(leaver_id, true))
+  (user, signed_out, admin) = (joined(name), joined("old-{name}"), the_admin())
+  expect signed_out.client.post("/_calls/sign_out", "").status() == 204
+  (clerk, leaver) = (joined("clerk-{name}", :lead), joined("left-{name}", :lead))
+  admin.disable(leaver)
 
   // The test can't make up a call that takes a side, and the writing calls need one.
-  writer = Actor { name, client: user, dispute_id: clerk.send(Server.disputes.post(companion())) }
+  writer = Actor { ..user, dispute_id: clerk.send(Server.disputes.post(companion())) }
   for side in Side.all {
     writer.take_side(side)
     _ = user.send(writer.arguing("Stakes."))
@@ -105,13 +103,13 @@ fn set_up_users(name: Str) -> Customer {
   }
 
   Customer {
-    people: [user],
-    staff: [copy admin, copy clerk],  // They may see every user's data.
+    people: [user.client],
+    staff: [admin.client, clerk.client],  // They may see every user's data.
     staff_only: ["/_calls/people/*"],
     refused: [
-      (signed_out, "/_calls/account/my_name"),
-      (clerk, only_for_admins),
-      (leaver, needs_an_account),
+      (signed_out.client, "/_calls/account/my_name"),
+      (clerk.client, only_for_admins),
+      (leaver.client, needs_an_account),
     ],
   }
 }

@@ -1,15 +1,15 @@
 import test_tabs { BrowserTab, css, open_tab }
-import server/scenarios { anonymous, checkpoint, wait }
-import ./helpers/actor { joined, signed_in }
+import server/scenarios { checkpoint, wait }
+import ./helpers/actor { joined, the_admin, visitor }
 import ./helpers/pages { sign_in_by_form }
 import ./main { play }
 
 test "signing in takes the right password, which its owner can change" with scenarios, test_tabs {
   play(() => {
-    (_, tab) = (joined("ann"), open_tab("/"))
-    sign_in_by_form(tab, "ann", "a-wrong-one")
+    (ann, tab) = (joined("ann"), open_tab("/"))
+    sign_in_by_form(tab, ann, "a-wrong-one")
     expect tab.is_visible("Those details don't match an account.")
-    sign_in_by_form(tab, "ann", "a-password")
+    sign_in_by_form(tab, ann)
     tab.visit("/account")
     tab.type("Current password", "a-password")
     tab.type("New password", "another-password")
@@ -23,18 +23,18 @@ test "a call to join is refused, and adds no account and sends no mail" with sce
     since = checkpoint()
     code: Text? = each(none, some(""), some("1234"))
     joining = Server.account.join("Bo", "bo@example.com", "a-password", code)
-    expect anonymous().send(joining) fails e
+    expect visitor().send(joining) fails e
       and e.kind is :forbidden
       and e.message == "You need an invitation to join."
     wait(1m)
     expect since.outgoing_calls("MAIL").is_empty()
-    expect anonymous().send(Server.account.sign_in("bo@example.com", "a-password")) fails _
+    expect visitor().send(Server.account.sign_in("bo@example.com", "a-password")) fails _
   })
 }
 
 test "the first admin changes the name that the room sees" with scenarios, test_tabs {
   play(() => {
-    tab = signed_in("admin").open_tab("/account")
+    tab = the_admin().open_tab("/account")
     expect tab.is_visible("As an admin, you can change it under People.")
     tab.click("People")
     tab.click("Change admin@example.com")

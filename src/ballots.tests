@@ -1,10 +1,10 @@
 import test_tabs { css }
-import server/scenarios { anonymous, wait }
+import server/scenarios { wait }
 import server/two_worlds
 import ../share/outcome { Camp }
 import ../share/proposal { Side }
 import ./disputes
-import ./helpers/actor { signed_in, try_edits, try_history }
+import ./helpers/actor { clients_of, the_admin, visitor }
 import ./helpers/studio { Studio, companion, posted, sides_taken, under_review, vote_open }
 import ./main { play }
 
@@ -86,17 +86,17 @@ test "nobody can tell how a writer has voted, not even the lead or an admin" {
   two_worlds.run(play, worlds => {
     Studio { lena, ania, bartek, .. } = vote_open()
     (for_a, for_b) = (ania.voting(:a), ania.voting(:b))
-    outsiders = [lena.client, bartek.client, signed_in("admin"), anonymous()]
+    outsiders = [lena, bartek, the_admin(), visitor()]
     _ = worlds.secretly_either(
       owner: ania.client,
-      outsiders: outsiders,
+      outsiders: clients_of(outsiders),
       () => ania.post_call(for_a),
       () => ania.post_call(for_b),
     )
 
     for outsider in outsiders {
-      try_edits(outsider, lena.dispute_id)
-      try_history(outsider, ania)
+      outsider.try_edits(lena.dispute_id)
+      outsider.try_history(ania)
     }
   })
 }
@@ -105,10 +105,10 @@ test "nobody can tell whether a vote was changed, or how often" {
   set_time_limit(10m)
   two_worlds.run(play, worlds => {
     Studio { lena, ania, bartek, .. } = vote_open()
-    outsiders = [lena.client, bartek.client, signed_in("admin")]
+    outsiders = [lena, bartek, the_admin()]
     _ = worlds.secretly_either(
       owner: ania.client,
-      outsiders: outsiders,
+      outsiders: clients_of(outsiders),
       () => ania.post_call(ania.voting(:a)),
       () => {
         for side in [Side.a, Side.b] { ania.vote(side) }
@@ -119,8 +119,8 @@ test "nobody can tell whether a vote was changed, or how often" {
     // An id has a counter in it, which the changes mustn't have moved.
     _ = lena.send(Server.disputes.post(companion()))
     for outsider in outsiders {
-      try_edits(outsider, lena.dispute_id)
-      try_history(outsider, ania)
+      outsider.try_edits(lena.dispute_id)
+      outsider.try_history(ania)
     }
   })
 }
@@ -139,11 +139,11 @@ test "a result doesn't tell which of two allies changed their mind" {
       bartek.accept(writer)
     }
 
-    outsiders = [lena.client, bartek.client, signed_in("admin")]
+    outsiders = [lena, bartek, the_admin()]
     (for_a, for_b) = (ania.voting(:a), ania.voting(:b))
     _ = worlds.secretly_either(
       owner: ania.client,
-      outsiders: outsiders,
+      outsiders: clients_of(outsiders),
       () => {
         adam.vote(:b)
         ania.post_call(for_a)
@@ -156,8 +156,8 @@ test "a result doesn't tell which of two allies changed their mind" {
 
     lena.close_vote()
     for outsider in outsiders {
-      try_edits(outsider, lena.dispute_id)
-      try_history(outsider, ania)
+      outsider.try_edits(lena.dispute_id)
+      outsider.try_history(ania)
     }
   })
 }

@@ -3,7 +3,7 @@ import test_tabs { css }
 import time
 import server/scenarios { wait }
 import ./disputes
-import ./helpers/actor { Actor, invited, joined, signed_in }
+import ./helpers/actor { joined, the_admin }
 import ./helpers/calendar { first_week, in_2027, instant, march, wait_past }
 import ./helpers/pages { sign_in_by_form }
 import ./helpers/studio { companion, posted, sides_taken, unreviewed_since, vote_open }
@@ -67,7 +67,7 @@ test "a deadline that's too soon, out of order or not on the clock changes nothi
 test "neither a writer nor an admin sets a deadline in someone else's dispute" {
   play(() => {
     lena = posted()
-    admin = Actor { ..lena, client: signed_in("admin") }
+    admin = the_admin().in_dispute_of(lena)
     for other in [lena.recruit("Ania", :a), lena.newcomer("Ewa"), admin] {
       expect other.schedule(first_week()) fails e and e.kind is :forbidden
     }
@@ -124,7 +124,7 @@ test "an old screen's save doesn't undo newer deadlines" {
 
 test "a lead posts with deadlines, which everyone sees, and the list has the next" with test_tabs {
   play(() => {
-    tab = invited("Lena", :lead).0.open_tab("/disputes/new")
+    tab = joined("Lena", :lead).open_tab("/disputes/new")
     for (field, text) in [
       ("Question", "Does Jagna survive?"),
       ("Option A", "No"),
@@ -159,7 +159,7 @@ test "a lead who is abroad moves one deadline and clears another" with test_tabs
     tab = test_tabs.open_blank_tab()
     tab.set_time_zone("America/Los_Angeles")
     tab.visit("/disputes/{lena.dispute_id}")
-    sign_in_by_form(tab, "lena", "a-password")
+    sign_in_by_form(tab, lena)
     tab.click("Clear the deadline for reviewing")
     tab.type("For taking sides", "2027-03-01T10:30")
     tab.click("Save deadlines")

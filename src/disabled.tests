@@ -2,6 +2,7 @@
 import test_tabs { BrowserTab, css }
 import server/scenarios { wait }
 import ../share/stage { Stage }
+import ./helpers/actor { the_admin }
 import ./helpers/studio { Studio, posted, sides_taken, vote_open }
 import ./main { play }
 
@@ -23,7 +24,7 @@ test "everyone sees a disabled writer marked, until the vote closes or the dispu
     if stage is :settled { lena.break_tie(:a) }
     if stage is :withdrawn { lena.withdraw() }
 
-    bartek.set_disabled(true)
+    the_admin().disable(bartek)
     names: List<Text> = if stage is :choosing | :reviewing | :voting { ["Bartek"] } else { [] }
     for person in [lena, ania, lena.newcomer("Ewa")] { expect marked(person.open()) == names }
   })
@@ -33,10 +34,10 @@ test "an open screen follows who is disabled" {
   play(() => {
     Studio { ania, bartek, .. } = vote_open()
     tab = ania.open()
-    bartek.set_disabled(true)
+    the_admin().disable(bartek)
     wait(5s)
     expect marked(tab) == ["Bartek"]
-    bartek.set_disabled(false)
+    the_admin().enable(bartek)
     wait(5s)
     expect marked(tab).is_empty()
   })
@@ -46,7 +47,7 @@ test "the lead is told who is disabled as they close the vote, and a ballot of t
   play(() => {
     Studio { lena, ania, bartek, basia, .. } = vote_open()
     bartek.vote(:b)
-    for person in [bartek, basia, lena.newcomer("Ewa")] { person.set_disabled(true) }
+    for person in [bartek, basia, lena.newcomer("Ewa")] { the_admin().disable(person) }
     writers = ania.open()
     expect marked(writers) == ["Bartek", "Basia"] and not writers.screen().contains("Ewa")
 
@@ -65,13 +66,13 @@ test "sides don't lock while one has only a disabled writer, and the lead is tol
   play(() => {
     lena = posted()
     (_, bartek) = (lena.recruit("Ania", :a), lena.recruit("Bartek", :b))
-    bartek.set_disabled(true)
+    the_admin().disable(bartek)
     refusal = "Each side needs a writer who isn't disabled, and “She lives” has none."
     expect lena.open_review() fails e and e.message == refusal
     tab = lena.open()
     expect tab.is_visible(refusal) and tab.is_disabled("Lock sides and start reviews")
 
-    if each(true, false) { bartek.set_disabled(false) } else { _ = lena.recruit("Basia", :b) }
+    if each(true, false) { the_admin().enable(bartek) } else { _ = lena.recruit("Basia", :b) }
     wait(5s)
     tab.click("Lock sides and start reviews")
     tab.click("Lock them")
@@ -85,7 +86,7 @@ test "the refusal names just the sides that lack a writer" {
     expect lena.open_review() fails e
       and e.message.ends_with("“She dies” and “She lives” have none.")
     (ania, _) = (lena.recruit("Ania", :a), lena.recruit("Bartek", :b))
-    ania.set_disabled(true)
+    the_admin().disable(ania)
     expect lena.open_review() fails e and e.message.ends_with(", and “She dies” has none.")
   })
 }
@@ -95,7 +96,7 @@ test "disabling a side's writers stops a lock that's on its way, but undoes none
     Studio { lena, bartek, basia, .. } = sides_taken()
     (locking, is_done) = (lena.locking(), each(true, false))
     if is_done { lena.send(locking) }
-    for writer in [bartek, basia] { writer.set_disabled(true) }
+    for writer in [bartek, basia] { the_admin().disable(writer) }
     if is_done {
       lena.open_vote()
       expect lena.room().writers.size == 4

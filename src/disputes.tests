@@ -1,7 +1,7 @@
 import test_tabs { css }
-import server/scenarios { anonymous, kill, start, wait }
+import server/scenarios { kill, start, wait }
 import ../share/proposal { PlotOption }
-import ./helpers/actor { invited, joined }
+import ./helpers/actor { joined, visitor }
 import ./helpers/studio { companion }
 import ./main { play }
 
@@ -9,12 +9,12 @@ with scenarios
 
 test "a lead posts a dispute, and writers see the newest first" with test_tabs {
   play(() => {
-    (lena, _) = invited("lena", :lead)
+    lena = joined("lena", :lead)
     writer = joined("ania").open_tab("/")
     expect writer.is_visible("No open disputes") and not writer.is_visible("Post a dispute")
     _ = lena.send(Server.disputes.post(companion()))
 
-    tab = lena.open_tab("/", browser: "lena")
+    tab = lena.open_tab("/")
     tab.click("Post a dispute")
     tab.type("Question", "Who burned the mill?")
     tab.type("Option A", "The miller")
@@ -34,14 +34,14 @@ test "a lead posts a dispute, and writers see the newest first" with test_tabs {
 test "a writer can't post a dispute, and a visitor sees none" {
   play(() => {
     expect joined("ania").send(Server.disputes.post(companion())) fails e and e.kind is :forbidden
-    expect anonymous().send(Server.disputes.list()) fails e and e.kind is :signed_out
+    expect visitor().send(Server.disputes.list()) fails e and e.kind is :signed_out
   })
 }
 
 test "a dispute is posted once, even if it's sent again after the server is killed" {
   play(() => {
-    (lena, _) = invited("lena", :lead)
-    same_call = lena.with_header("idempotency-key", "k1")
+    lena = joined("lena", :lead)
+    same_call = lena.client.with_header("idempotency-key", "k1")
     id = same_call.send(Server.disputes.post(companion()))
     kill()
     start([])
@@ -52,7 +52,7 @@ test "a dispute is posted once, even if it's sent again after the server is kill
 
 test "the longest proposal can be posted and edited, in characters of any width" {
   play(() => {
-    (lena, _) = invited("lena", :lead)
+    lena = joined("lena", :lead)
     pitch = "🐺".repeat(4_000)
     longest = Proposal {
       question: "ż".repeat(200),

@@ -4,7 +4,7 @@ import server/scenarios { StoredRow, checkpoint, stored_rows, wait }
 import ../share/outcome { TieBreak }
 import ../share/proposal { PlotOption, Proposal }
 import ./disputes
-import ./helpers/actor { Actor, invited, signed_in }
+import ./helpers/actor { Actor, joined, the_admin }
 import ./helpers/calendar { march, wait_until }
 import ./helpers/pages { press_download, sign_in_by_form }
 import ./helpers/studio { Studio, companion, posted, sides_taken, under_review, vote_open }
@@ -269,10 +269,10 @@ test "the lead's download for a meeting has every summary, and no result" {
 
 test "a bare dispute is named for its day in Poland, and has no empty heading" {
   play(() => {
-    (client, _) = invited("Lena", :lead)
+    lena = joined("Lena", :lead)
     wait_until(march(2, "00:30"))
     empty = each("", " \n")
-    id = client.send(Server.disputes.post(Proposal {
+    id = lena.send(Server.disputes.post(Proposal {
       question: companion().question,
       background: empty,
       a: PlotOption { name: "She dies", pitch: empty },
@@ -282,7 +282,7 @@ test "a bare dispute is named for its day in Poland, and has no empty heading" {
     tab = test_tabs.open_blank_tab()
     tab.set_time_zone("Europe/London")
     tab.visit("/disputes/{id}")
-    sign_in_by_form(tab, "lena", "a-password")
+    sign_in_by_form(tab, lena)
     expected = """
       Does Jagna survive the siege?
 
@@ -301,7 +301,7 @@ test "a bare dispute is named for its day in Poland, and has no empty heading" {
       """
 
     expect press_download(tab) == TestFile { name: "dispute-2027-03-02.txt", body: expected.bytes }
-    Actor { name: "Lena", client, dispute_id: id }.withdraw()
+    Actor { ..lena, dispute_id: id }.withdraw()
     expect press_download(tab).text() == expected.replace("Taking sides", "Withdrawn")
   })
 }
@@ -310,7 +310,7 @@ test "a download has only the summaries that its reader may read" {
   play(() => {
     Studio { lena, ania, adam, bartek, basia } = sides_taken()
     for writer in [ania, adam, bartek, basia] { writer.write("{writer.name}'s first wording.") }
-    admin = Actor { name: "Admin", client: signed_in("admin"), dispute_id: lena.dispute_id }
+    admin = the_admin().in_dispute_of(lena)
     tabs = [lena, ania, bartek, lena.newcomer("Ewa"), admin].map(reader => reader.open())
     only_their_own: List<Text> = ["", "Ania", "Bartek", "", ""]
     expect tabs.map(tab => authors_in(press_download(tab).text())) == only_their_own
@@ -425,9 +425,9 @@ test "a screen that has lost its connection doesn't save an old copy" {
 
 test "the button fits on a phone, beside the longest question" {
   play(() => {
-    (client, _) = invited("Lena", :lead)
-    id = client.send(Server.disputes.post(Proposal { ..companion(), question: "ż".repeat(200) }))
-    tab = Actor { name: "Lena", client, dispute_id: id }.open()
+    lena = joined("Lena", :lead)
+    id = lena.send(Server.disputes.post(Proposal { ..companion(), question: "ż".repeat(200) }))
+    tab = Actor { ..lena, dispute_id: id }.open()
     tab.resize(320, 640)
     button = tab.bounding_box("Download")
     expect 0 <= button.x and button.x + button.width <= 320

@@ -83,7 +83,7 @@ test "an open history follows a rewording, and marks the changed word among many
 test "a history has no page before its first or after its last" {
   play(() => {
     Studio { lena, ania, bartek, .. } = under_review()
-    asking = Server.room.history(lena.dispute_id, bartek.sees(ania).id, each(0, 2, u32.max_value()))
+    asking = Server.room.history(lena.dispute_id, ania.user_id, each(0, 2, u32.max_value()))
     expect bartek.send(asking).is_empty()
   })
 }

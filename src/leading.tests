@@ -2,10 +2,9 @@ import calls { Edit }
 import test_tabs { css }
 import server/scenarios { wait }
 import ./disputes
-import ./helpers/actor { Actor, invited, signed_in }
+import ./helpers/actor { joined, the_admin }
 import ./helpers/studio { Studio, companion, posted, sides_taken }
 import ./main { play }
-import ./people
 import ./stances
 
 with scenarios
@@ -20,7 +19,7 @@ test "the lead locks the sides once both have a writer, and is told who is left 
     expect lena.open_review() fails e and e.message.contains("Each side needs a writer")
 
     _ = (lena.recruit("Bartek", :b), lena.recruit("Basia", :b), lena.newcomer("Ewa"))
-    signed_in("admin").send(Server.people.set_disabled(invited("Gone").1, true))
+    the_admin().disable(joined("Gone"))
     tab.reload()
     expect tab.is_visible("No side yet: Admin, Ewa.")
     tab.click("Lock sides and start reviews")
@@ -109,13 +108,12 @@ test "a withdrawn dispute leaves the open list, and takes no more changes" with 
 test "nobody else runs a lead's dispute, even another lead or an admin" with test_tabs {
   play(() => {
     Studio { lena, ania, .. } = sides_taken()
-    for client in [ania.client, invited("Marek", :lead).0, signed_in("admin")] {
-      other = Actor { name: "other", client, dispute_id: lena.dispute_id }
+    for other in [ania, lena.newcomer("Marek", :lead), the_admin().in_dispute_of(lena)] {
       refusal = "Only this dispute's lead can do that."
       editing = Server.disputes.update(lena.dispute_id, Edit.of(companion(), companion()))
-      expect client.send(editing) fails e and e.message == refusal
+      expect other.send(editing) fails e and e.message == refusal
       expect other.open_review() fails e and e.message == refusal
-      expect client.send(Server.leading.withdraw(lena.dispute_id)) fails e and e.message == refusal
+      expect other.withdraw() fails e and e.message == refusal
       expect other.open_vote() fails e and e.message == refusal
       expect other.close_vote() fails e and e.message == refusal
       expect other.break_tie(:a) fails e and e.message == refusal
@@ -150,7 +148,7 @@ test "the lead isn't asked to lock the sides before the page knows who is left o
 test "a writer can't ask who has no side, since that names everyone who has been invited" {
   play(() => {
     Studio { lena, ania, .. } = sides_taken()
-    lena.send(Server.people.invite("A New Hire", "hire@example.com", :writer))
+    _ = lena.invite("Iga")
     expect ania.send(Server.leading.undecided(lena.dispute_id)) fails e and e.kind is :forbidden
   })
 }

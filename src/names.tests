@@ -3,7 +3,7 @@ import calls { Edit }
 import test_tabs { css }
 import server/scenarios
 import ./account
-import ./helpers/actor { invited, signed_in }
+import ./helpers/actor { joined, the_admin }
 import ./helpers/studio { Studio, under_review }
 import ./main { play }
 import ./people
@@ -15,7 +15,7 @@ test "a writer can't sign a note with a colleague's name" with test_tabs {
   play(() => {
     Studio { ania, bartek, .. } = under_review()
     bartek.send_back(ania, "You left out her guilt.")
-    _ = bartek.post_call(Server.people.rename(ania.sees(bartek).id, Edit.of("Bartek", "Basia")))
+    _ = bartek.post_call(Server.people.rename(bartek.user_id, Edit.of("Bartek", "Basia")))
     expect ania.open().texts(css(".note strong")) == ["Returned by Bartek"]
   })
 }
@@ -23,9 +23,9 @@ test "a writer can't sign a note with a colleague's name" with test_tabs {
 test "anyone but an admin sees their name, and changes neither that nor a colleague's"
     with test_tabs {
   play(() => {
-    ((ann, ann_id), (bo, bo_id)) = (invited("Ann", each(Role.writer, Role.lead)), invited("Bo"))
-    for (id, name) in [(ann_id, "Ann"), (bo_id, "Bo")] {
-      expect ann.send(Server.people.rename(id, Edit.of(name, "Basia"))) fails e
+    (ann, bo) = (joined("Ann", each(Role.writer, Role.lead)), joined("Bo"))
+    for person in [ann, bo] {
+      expect ann.send(Server.people.rename(person.user_id, Edit.of(person.name, "Basia"))) fails e
         and e.kind is :forbidden
     }
 
@@ -42,7 +42,7 @@ test "an admin renames a writer, within the limits, and their earlier note follo
   play(() => {
     Studio { ania, basia, .. } = under_review()
     basia.send_back(ania, "You left out her guilt.")
-    tab = signed_in("admin").open_tab("/people")
+    tab = the_admin().open_tab("/people")
     tab.click("Change basia@example.com")
     tab.click("Rename")
     expect tab.value("New name") == "Basia"
@@ -62,19 +62,19 @@ test "an admin renames a writer, within the limits, and their earlier note follo
 
 test "the server keeps a name to its limits, whatever the page sends" {
   play(() => {
-    (admin, (_, id)) = (signed_in("admin"), invited("Ann", :admin))
+    (admin, id) = (the_admin(), joined("Ann", :admin).user_id)
     for (name, status) in [("", 400), (" ", 400), ("ż".repeat(101), 400), ("ż".repeat(100), 200)] {
       body = `{"id":"` + id + `","change":{"was":"Ann","now":"` + name + `"}}`
-      expect admin.post("/_calls/people/rename", body).status() == status
+      expect admin.client.post("/_calls/people/rename", body).status() == status
     }
   })
 }
 
 test "a rename doesn't undo another admin's, or name someone who isn't there" {
   play(() => {
-    (admin, (ann, _), (bo, bo_id)) = (signed_in("admin"), invited("Ann", :admin), invited("Bo"))
-    _ = ann.send(Server.people.rename(bo_id, Edit.of("Bo", "Bogdan")))
-    expect admin.send(Server.people.rename(bo_id, Edit.of("Bo", "Borys"))) fails e
+    (admin, ann, bo) = (the_admin(), joined("Ann", :admin), joined("Bo"))
+    _ = ann.send(Server.people.rename(bo.user_id, Edit.of("Bo", "Bogdan")))
+    expect admin.send(Server.people.rename(bo.user_id, Edit.of("Bo", "Borys"))) fails e
       and e.code == "changed_elsewhere"
     expect bo.send(Server.account.my_name()) == "Bogdan"
     expect admin.send(Server.people.rename("missing", Edit.of("Bo", "Borys"))) fails e
@@ -84,7 +84,7 @@ test "a rename doesn't undo another admin's, or name someone who isn't there" {
 
 test "a lead names the person whom they invite, and can correct that until they join" {
   play(() => {
-    (lena, _) = invited("Lena", :lead)
+    lena = joined("Lena", :lead)
     for name in ["Ewq", "Ewa"] {
       lena.send(Server.people.invite(name, "ewa@example.com", :writer))
       expect lena.send(Server.people.list()).last()?.name == name

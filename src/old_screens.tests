@@ -2,10 +2,9 @@
 import server/scenarios { Call }
 import ../share/proposal { Side }
 import ./disputes
-import ./helpers/actor { Actor, id_of, invited, signed_in }
+import ./helpers/actor { Actor, joined, the_admin }
 import ./helpers/studio { Studio, companion, posted, sides_taken }
 import ./main { play }
-import ./people
 
 with scenarios
 
@@ -74,9 +73,8 @@ type Event = nothing | joins | leaves | switches | is_invited | is_enabled | is_
 test "sides lock exactly when those without one are as the lead was shown them" {
   play(() => {
     Studio { lena, ania, .. } = sides_taken()
-    (ewa, (_, olek_id)) = (lena.newcomer("Ewa"), invited("Olek"))
-    (admin, ewa_id) = (signed_in("admin"), id_of(lena.client, "ewa"))
-    admin.send(Server.people.set_disabled(olek_id, true))
+    (ewa, olek, admin) = (lena.newcomer("Ewa"), joined("Olek"), the_admin())
+    admin.disable(olek)
 
     locking = lena.locking()
     event = each(Event.all)
@@ -85,9 +83,9 @@ test "sides lock exactly when those without one are as the lead was shown them" 
       :joins => ewa.take_side(:a)
       :leaves => ania.leave()
       :switches => ania.take_side(:b)
-      :is_invited => admin.send(Server.people.invite("Iga", "iga@example.com", :writer))
-      :is_enabled => admin.send(Server.people.set_disabled(olek_id, false))
-      :is_disabled => admin.send(Server.people.set_disabled(ewa_id, true))
+      :is_invited => _ = admin.invite("Iga")
+      :is_enabled => admin.enable(olek)
+      :is_disabled => admin.disable(ewa)
     }
 
     status = lena.post_call(locking).status()

@@ -1,7 +1,7 @@
 import calls { Edit }
 import test_tabs { BrowserTab, css, open_tab }
-import server/scenarios { TestClient, anonymous, checkpoint, kill, start, wait }
-import ./helpers/actor { id_of, invited, mailed_code, signed_in }
+import server/scenarios { checkpoint, kill, start, wait }
+import ./helpers/actor { Actor, inviting, joined, the_admin }
 import ./helpers/pages { status_on }
 import ./helpers/studio { Studio, sides_taken, vote_open }
 import ./main { play }
@@ -12,15 +12,14 @@ import ./roles { Role }
 test "an admin invites someone as a lead, demotes them, and disables them"
     with scenarios, test_tabs {
   play(() => {
-    (office, since) = (signed_in("admin").open_tab("/account"), checkpoint())
+    (admin, since) = (the_admin(), checkpoint())
+    office = admin.open_tab("/account")
     office.click("People")
     office.type("Their name", "ann")
     office.type("Their email", "ann@example.com")
     office.type("Their role", "lead")
     office.click("Invite")
-    anonymous().send(Server.reset.set_password(mailed_code("ann", since), "a-password"))
-
-    ann = signed_in("ann")
+    ann = admin.welcome("ann", since)
     expect ann.send(Server.people.list()).size == 2
     office.click("Change ann@example.com")
     office.click("Make writer")
@@ -33,9 +32,8 @@ test "an admin invites someone as a lead, demotes them, and disables them"
 
 test "a lead can't give a role, or change their equals or an admin" with scenarios {
   play(() => {
-    ((ann, _), _) = (invited("ann", :lead), invited("bo", :lead))
-    inviting = Server.people.invite("cy", "cy@example.com", :lead)
-    expect ann.send(inviting) fails e and e.kind is :forbidden
+    (ann, _) = (joined("ann", :lead), joined("bo", :lead))
+    expect ann.invite("cy", :lead) fails e and e.kind is :forbidden
     for person in ann.send(Server.people.list()) {
       expect ann.send(Server.people.set_disabled(person.id, true)) fails e and e.kind is :forbidden
     }
@@ -44,21 +42,20 @@ test "a lead can't give a role, or change their equals or an admin" with scenari
 
 test "an admin can disable another, even the first, but not themselves" with scenarios {
   play(() => {
-    ((ann, ann_id), first) = (invited("ann", :admin), signed_in("admin"))
-    ann.send(Server.people.set_disabled(id_of(ann, "admin"), true))
+    (ann, first) = (joined("ann", :admin), the_admin())
+    ann.disable(first)
     expect first.send(Server.people.list()) fails e and e.kind is :signed_out
-    expect ann.send(Server.people.set_disabled(ann_id, true)) fails e and e.kind is :forbidden
+    expect ann.disable(ann) fails e and e.kind is :forbidden
   })
 }
 
 test "a lead can't win another's dispute by disabling their opponents" with scenarios {
   play(() => {
     Studio { lena, ania, bartek, basia, .. } = vote_open()
-    signed_in("admin").send(Server.people.set_role(lena.sees(ania).id, :lead))
+    the_admin().set_role(ania, :lead)
     ania.vote(:a)
     for opponent in [bartek, basia] {
-      disabling = Server.people.set_disabled(lena.sees(opponent).id, true)
-      expect ania.send(disabling) fails e and e.kind is :forbidden
+      expect ania.disable(opponent) fails e and e.kind is :forbidden
       opponent.vote(:b)
     }
 
@@ -68,14 +65,14 @@ test "a lead can't win another's dispute by disabling their opponents" with scen
 }
 
 // Returns each account as the admin's list has it.
-fn accounts() -> List<Person> { signed_in("admin").send(Server.people.list()) }
+fn accounts() -> List<Person> { the_admin().send(Server.people.list()) }
 
 test "an account is disabled or enabled exactly when an admin asks" with scenarios {
   play(() => {
     (role, is_disabled) = (each(Role.all), each(true, false))
-    (ann, admin) = (invited("ann", role).0, signed_in("admin"))
-    admin.send(Server.people.invite("cy", "cy@example.com", :writer))
-    for id in [id_of(admin, "cy")] + Role.all.map(other => invited("a-{other.name}", other).1) {
+    (ann, admin) = (joined("ann", role), the_admin())
+    others = [admin.invite("cy")] + Role.all.map(other => joined("a-{other.name}", other))
+    for id in others.map(it => it.user_id) {
       admin.send(Server.people.set_disabled(id, not is_disabled))
       status = ann.post_call(Server.people.set_disabled(id, is_disabled)).status()
       expect status == if role is :admin { 200 } else { 403 }
@@ -87,16 +84,14 @@ test "an account is disabled or enabled exactly when an admin asks" with scenari
 test "a lead neither disables nor enables a writer, but still invites one and withdraws that"
     with scenarios, test_tabs {
   play(() => {
-    Studio { lena, ania, .. } = sides_taken()
+    Studio { lena, ania, bartek, .. } = sides_taken()
     for writer in [ania, lena.newcomer("Ewa")] {
-      disabling = Server.people.set_disabled(id_of(lena.client, writer.name.lower_ascii()), true)
-      expect lena.send(disabling) fails e and e.kind is :forbidden
+      expect lena.disable(writer) fails e and e.kind is :forbidden
       expect writer.send(Server.account.my_name()) == writer.name
     }
 
-    bartek_id = id_of(lena.client, "bartek")
-    signed_in("admin").send(Server.people.set_disabled(bartek_id, true))
-    expect lena.send(Server.people.set_disabled(bartek_id, false)) fails e and e.kind is :forbidden
+    the_admin().disable(bartek)
+    expect lena.enable(bartek) fails e and e.kind is :forbidden
 
     tab = lena.open_tab("/people")
     expect tab.count(css(".list li")) == 7 and tab.count(css(".list button")) == 0
@@ -112,16 +107,15 @@ test "a lead neither disables nor enables a writer, but still invites one and wi
 
 test "a lead can't use an invitation to shut out, enable or rename someone" with scenarios {
   play(() => {
-    ((lena, _), (ann, ann_id)) = (invited("lena", :lead), invited("ann"))
-    expect lena.post_call(Server.people.withdraw(ann_id)).status() / 100 == 4
+    (lena, ann) = (joined("lena", :lead), joined("ann"))
+    expect lena.post_call(Server.people.withdraw(ann.user_id)).status() / 100 == 4
     expect ann.send(Server.account.my_name()) == "ann"
 
-    lena.send(Server.people.invite("cy", "cy@example.com", :writer))
-    for name in ["ann", "cy"] {
-      signed_in("admin").send(Server.people.set_disabled(id_of(lena, name), true))
-      inviting = Server.people.invite("Basia", "{name}@example.com", :writer)
-      expect lena.post_call(inviting).status() / 100 == 4
-      expect accounts().any(it => it.name == name and it.is_disabled)
+    for person in [ann, lena.invite("cy")] {
+      the_admin().disable(person)
+      renaming = Server.people.invite("Basia", person.email(), :writer)
+      expect lena.post_call(renaming).status() / 100 == 4
+      expect accounts().any(it => it.name == person.name and it.is_disabled)
     }
   })
 }
@@ -129,46 +123,44 @@ test "a lead can't use an invitation to shut out, enable or rename someone" with
 test "a lead can't let a disabled invitee in by withdrawing the invitation and sending another"
     with scenarios, test_tabs {
   play(() => {
-    ((lena, _), admin, since) = (invited("lena", :lead), signed_in("admin"), checkpoint())
-    inviting = Server.people.invite("Cy", "cy@example.com", :writer)
-    lena.send(inviting)
-    (cy_id, old_code) = (id_of(lena, "cy"), mailed_code("cy", since))
+    (lena, admin, since) = (joined("lena", :lead), the_admin(), checkpoint())
+    cy = lena.invite("Cy")
+    old_code = cy.mailed_code(since)
     tab = lena.open_tab("/people")
     tab.click("Change cy@example.com")
 
     // Her press is still on its way when he's disabled.
     tab.set_network(:late_request(5s))
     tab.click("Withdraw invitation")
-    admin.send(Server.people.set_disabled(cy_id, true))
+    admin.disable(cy)
     wait(6s)
     tab.set_network(:ok)
-    expect status_on(admin.open_tab("/people", browser: "admin"), "cy")
-      == "writer, invited, disabled"
+    expect status_on(admin.open_tab("/people"), cy) == "writer, invited, disabled"
     expect tab.screen().contains("Only an admin can withdraw the invitation")
     expect tab.count(css(".list button")) == 0
-    expect lena.send(Server.people.withdraw(cy_id)) fails e and e.kind is :forbidden
-    expect lena.post_call(inviting).status() == 409
-    expect anonymous().send(Server.reset.set_password(old_code, "a-password")) fails _
+    expect lena.send(Server.people.withdraw(cy.user_id)) fails e and e.kind is :forbidden
+    expect lena.post_call(inviting("Cy")).status() == 409
+    expect cy.choose_password(old_code) fails _
 
-    admin.send(Server.people.set_disabled(cy_id, false))
+    admin.enable(cy)
     wait(5s)
     tab.click("Change cy@example.com")
     tab.click("Withdraw invitation")
-    expect invited("cy", by: lena).0.send(Server.account.my_name()) == "cy"
+    expect joined("cy", by: lena).send(Server.account.my_name()) == "cy"
   })
 }
 
 test "an admin's withdrawal frees a disabled invitee's address" with scenarios, test_tabs {
   play(() => {
-    ((lena, _), admin) = (invited("lena", :lead), signed_in("admin"))
-    lena.send(Server.people.invite("Cy", "cy@example.com", :writer))
+    (lena, admin) = (joined("lena", :lead), the_admin())
+    _ = lena.invite("Cy")
     office = admin.open_tab("/people")
     for choice in ["Disable", "Withdraw invitation"] {
       office.click("Change cy@example.com")
       office.click(choice)
     }
 
-    expect invited("cy", by: lena).0.send(Server.account.my_name()) == "cy"
+    expect joined("cy", by: lena).send(Server.account.my_name()) == "cy"
   })
 }
 
@@ -192,27 +184,24 @@ test "someone who is disabled stays out at that address, whatever anyone but an 
 ) with scenarios {
   set_time_limit(2m)
   play(() => {
-    ((lena, _), since) = (invited("lena", :lead), checkpoint())
-    lena.send(Server.people.invite("Cy", "cy@example.com", :writer))
-    first_code = mailed_code("cy", since)
-    if has_joined {
-      anonymous().send(Server.reset.set_password(first_code, "a-password"))
-    }
-
-    id = id_of(lena, "cy")
-    signed_in("admin").send(Server.people.set_disabled(id, true))
+    (lena, since) = (joined("lena", :lead), checkpoint())
+    cy = lena.invite("Cy")
+    first_code = cy.mailed_code(since)
+    if has_joined { cy.choose_password(first_code) }
+    the_admin().disable(cy)
     for attempt in attempts {
-      make_attempt(lena, id, attempt)
+      make_attempt(lena, cy, attempt)
       wait(1s)
-      _ = anonymous().post_call(Server.reset.set_password(mailed_code("cy", since), "a-password"))
-      expect anonymous().send(Server.account.sign_in("cy@example.com", "a-password")) fails _
+      _ = cy.post_call(Server.reset.set_password(cy.mailed_code(since), "a-password"))
+      expect cy.send(cy.signing_in()) fails _
       at_address = accounts().filter(it => it.email.lower_ascii() == "cy@example.com")
       expect at_address.map(it => it.is_disabled) == [true]
     }
   })
 }
 
-fn make_attempt(lead: TestClient, id: Str, attempt: Attempt) {
+fn make_attempt(lead: Actor, cy: Actor, attempt: Attempt) {
+  id = cy.user_id
   match attempt {
     :invite(is_in_capitals) => {
       email = if is_in_capitals { "CY@Example.com" } else { "cy@example.com" }
@@ -222,9 +211,8 @@ fn make_attempt(lead: TestClient, id: Str, attempt: Attempt) {
     :enable => _ = lead.post_call(Server.people.set_disabled(id, false))
     :change_role => _ = lead.post_call(Server.people.set_role(id, :lead))
     :rename => _ = lead.post_call(Server.people.rename(id, Edit.of("Cy", "Cyryl")))
-    :join =>
-      _ = anonymous().post_call(Server.account.join("Cy", "cy@example.com", "a-password", none))
-    :ask_for_link => _ = anonymous().post_call(Server.reset.send_link("cy@example.com"))
+    :join => _ = cy.post_call(Server.account.join("Cy", cy.email(), "a-password", none))
+    :ask_for_link => _ = cy.post_call(Server.reset.send_link(cy.email()))
     :outwait_links => wait(8 * 24h)
     :restart => {
       kill()

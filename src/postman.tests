@@ -2,6 +2,7 @@ import test_tabs
 import server/scenarios { checkpoint, kill, set_peer, start, wait }
 import ../share/proposal { Question }
 import ./account
+import ./helpers/actor { the_admin }
 import ./helpers/studio { Studio, sides_taken, vote_open }
 import ./letters { Letter }
 import ./main { play }
@@ -34,7 +35,7 @@ test "a dispute's writers and lead are told that it's withdrawn, and nobody else
 test "a tie is announced only once it's broken, and not to someone who is disabled" {
   play(() => {
     Studio { lena, ania, adam, .. } = vote_open()
-    adam.set_disabled(true)
+    the_admin().disable(adam)
     since = checkpoint()
     lena.close_vote()
     wait(1m)

@@ -1,13 +1,11 @@
-import server/scenarios { anonymous, checkpoint, kill, set_peer, start, wait }
+import server/scenarios { checkpoint, kill, set_peer, start, wait }
 import ../share/schedule { Schedule }
 import ./account
 import ./disputes
-import ./helpers/actor { Actor, id_of, mailed_code, signed_in }
+import ./helpers/actor { the_admin, visitor }
 import ./helpers/calendar { first_week, march, wait_until }
 import ./helpers/studio { Studio, companion, posted, sides_taken, under_review, vote_open }
 import ./main { play }
-import ./people
-import ./reset
 
 with scenarios
 
@@ -53,20 +51,18 @@ test "a mail has the question, the prompts, the next deadline and a link" {
 test "nothing goes to someone who is disabled, hasn't joined or has turned mail off" {
   play(() => {
     Studio { lena, ania, adam, bartek, .. } = sides_taken()
-    ania.set_disabled(true)
+    the_admin().disable(ania)
     adam.send(Server.account.set_wants_mail(false))
-    lena.send(Server.people.invite("Ewa", "ewa@example.com", :writer))
+    ewa = lena.invite("Ewa")
     wait(1h)
     since = checkpoint()
     _ = lena.send(Server.disputes.post(companion()))
     wait(1h)
-    for person in [ania, adam, Actor { ..lena, name: "Ewa" }, lena] {
-      expect person.mail(since).is_empty()
-    }
+    for person in [ania, adam, ewa, lena] { expect person.mail(since).is_empty() }
 
     expect bartek.mailed_prompts(since) == ["Take a side"]
-    anonymous().send(Server.reset.send_link("adam@example.com"))
-    anonymous().send(Server.reset.set_password(mailed_code("adam", since), "another-password"))
+    adam.ask_for_link()
+    visitor().choose_password(adam.mailed_code(since), "another-password")
   })
 }
 
@@ -136,16 +132,16 @@ test "a restart neither loses a prompt's mail nor repeats it" {
 test "a prompt appears for someone who is enabled again, or is a lead again" {
   play(() => {
     Studio { lena, ania, .. } = vote_open()
-    admin = signed_in("admin")
+    admin = the_admin()
     lena.close_vote()
-    admin.send(Server.people.set_role(id_of(admin, "lena"), :writer))
-    ania.set_disabled(true)
+    admin.set_role(lena, :writer)
+    admin.disable(ania)
     _ = admin.send(Server.disputes.post(companion()))
     wait(1h)
 
     since = checkpoint()
-    admin.send(Server.people.set_role(id_of(admin, "lena"), :lead))
-    ania.set_disabled(false)
+    admin.set_role(lena, :lead)
+    admin.enable(ania)
     wait(15m)
     expect lena.mailed_prompts(since) == ["Break the tie"]
     expect ania.mailed_prompts(since) == ["Take a side"]

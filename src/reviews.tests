@@ -77,8 +77,7 @@ test "a review of outdated wording is refused, even if the words have come back"
   play(() => {
     Studio { ania, bartek, .. } = under_review()
     accepting = bartek.accepting(ania)
-    returning =
-      Server.reviews.send_back(ania.dispute_id, bartek.sees(ania).id, ania.reading(), "No.")
+    returning = Server.reviews.send_back(ania.dispute_id, ania.user_id, ania.reading(), "No.")
     for text in ["They're sentimental.", "Ania's first wording."] {
       ania.write(text)
       expect bartek.send(accepting) fails e and e.message == reworded

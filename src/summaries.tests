@@ -1,7 +1,7 @@
 import test_tabs { css }
-import server/scenarios { TestClient, anonymous, wait }
+import server/scenarios { wait }
 import server/two_worlds
-import ./helpers/actor { signed_in, try_edits, try_history }
+import ./helpers/actor { Actor, clients_of, the_admin, visitor }
 import ./helpers/studio { Studio, sides_taken }
 import ./main { play }
 import ./reviews { Reading }
@@ -102,30 +102,24 @@ test "an unsent summary survives a look at the other tab" with test_tabs {
 fn keeps_summary_secret(is_locked: Bool, is_withdrawn: Bool) {
   two_worlds.run(play, worlds => {
     Studio { lena, ania, adam, bartek, .. } = sides_taken()
-    var outsiders: List<TestClient> = [
-      adam.client,
-      lena.newcomer("Ewa").client,
-      signed_in("admin"),
-      anonymous(),
-    ]
+    var outsiders: List<Actor> = [adam, lena.newcomer("Ewa"), the_admin(), visitor()]
     if is_locked { lena.open_review() }
-    if is_withdrawn or not is_locked { outsiders.extend([bartek.client, lena.client]) }
+    if is_withdrawn or not is_locked { outsiders.extend([bartek, lena]) }
     (first, second) = (ania.writing("They like her."), ania.writing("They need her."))
     _ = worlds.secretly_either(
       owner: ania.client,
-      outsiders: outsiders,
+      outsiders: clients_of(outsiders),
       () => ania.post_call(first),
       () => ania.post_call(second),
     )
 
     if is_withdrawn { lena.withdraw() }
     guess = Seen.of(Reading { number: 1, text: "They like her." })
-    ania_id = ania.sees(ania).id
     for outsider in outsiders {
-      try_edits(outsider, lena.dispute_id)
-      try_history(outsider, ania)
-      _ = outsider.post_call(Server.reviews.accept(lena.dispute_id, ania_id, guess))
-      _ = outsider.post_call(Server.reviews.send_back(lena.dispute_id, ania_id, guess, "No."))
+      outsider.try_edits(lena.dispute_id)
+      outsider.try_history(ania)
+      _ = outsider.post_call(Server.reviews.accept(lena.dispute_id, ania.user_id, guess))
+      _ = outsider.post_call(Server.reviews.send_back(lena.dispute_id, ania.user_id, guess, "No."))
     }
   })
 }

@@ -1,34 +1,23 @@
 import test_tabs { css }
 import server/scenarios
-import ./helpers/actor { Actor, id_of, invited, signed_in }
+import ./helpers/actor { the_admin }
 import ./helpers/studio { Studio, vote_open }
 import ./main { play }
-import ./people
 
 with scenarios
 
 test "another lead takes over a tie once its own lead has been disabled or demoted" with test_tabs {
   play(() => {
     Studio { lena, .. } = vote_open()
-    (admin, marek) = (
-      signed_in("admin"),
-      Actor { name: "Marek", client: invited("Marek", :lead).0, dispute_id: lena.dispute_id },
-    )
+    (admin, marek) = (the_admin(), lena.newcomer("Marek", :lead))
     lena.close_vote()
     tab = marek.open()
     expect not tab.is_visible("Take it over")
     expect admin.send(Server.takeover.take_over(lena.dispute_id)) fails e
       and e.message == "This dispute already has a lead."
 
-    lena_id = id_of(admin, "lena")
     is_demoted = each(true, false)
-    admin.send(
-      if is_demoted {
-        Server.people.set_role(lena_id, :writer)
-      } else {
-        Server.people.set_disabled(lena_id, true)
-      }
-    )
+    if is_demoted { admin.set_role(lena, :writer) } else { admin.disable(lena) }
     expect lena.break_tie(:a) fails e
       and e.kind == (if is_demoted { :forbidden } else { :signed_out })
 
@@ -45,9 +34,9 @@ test "another lead takes over a tie once its own lead has been disabled or demot
 test "a dispute isn't taken over by a writer, or by a lead who has a side in it" {
   play(() => {
     Studio { lena, ania, .. } = vote_open()
-    (admin, ewa) = (signed_in("admin"), lena.newcomer("Ewa"))
-    admin.send(Server.people.set_role(id_of(admin, "ania"), :lead))
-    admin.send(Server.people.set_disabled(id_of(admin, "lena"), true))
+    (admin, ewa) = (the_admin(), lena.newcomer("Ewa"))
+    admin.set_role(ania, :lead)
+    admin.disable(lena)
     for person in [ania, ewa] {
       expect not person.send(Server.takeover.is_offered(lena.dispute_id))
       expect person.send(Server.takeover.take_over(lena.dispute_id)) fails e
@@ -60,7 +49,7 @@ test "a writer who is disabled keeps their ballot and the ballots that they gave
   play(() => {
     Studio { lena, ania, bartek, .. } = vote_open()
     for writer in [ania, bartek] { writer.vote(:b) }
-    signed_in("admin").send(Server.people.set_disabled(lena.sees(bartek).id, true))
+    the_admin().disable(bartek)
     lena.close_vote()
     expect lena.outcome().tally.votes(:b) == 2
   })
@@ -69,8 +58,7 @@ test "a writer who is disabled keeps their ballot and the ballots that they gave
 test "a lead who is made a writer reads no more of the summaries under review" {
   play(() => {
     Studio { lena, ania, .. } = vote_open()
-    admin = signed_in("admin")
-    admin.send(Server.people.set_role(id_of(admin, "lena"), :writer))
+    the_admin().set_role(lena, :writer)
     ania.write("Written after Lena stepped down.")
     expect lena.wordings_of(ania).is_empty()
   })

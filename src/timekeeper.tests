@@ -3,7 +3,7 @@ import test_tabs
 import server/scenarios { checkpoint, kill, move_clock, start, wait }
 import ../share/schedule { Schedule }
 import ./disputes
-import ./helpers/actor { Actor, id_of, invited, signed_in }
+import ./helpers/actor { Actor, joined, the_admin }
 import ./helpers/calendar {
   closing_on_the_8th, first_week, instant, march, server_time, wait_past, wait_until,
 }
@@ -60,7 +60,7 @@ test "a side whose only writer is disabled holds the dispute, until the lead set
   play(() => {
     lena = posted(first_week())
     (ania, ewa) = (lena.recruit("Ania", :a), lena.newcomer("Ewa"))
-    lena.recruit("Bartek", :b).set_disabled(true)
+    the_admin().disable(lena.recruit("Bartek", :b))
     wait_past(march(3, "17:00"))
     since = checkpoint()
     wait(15m)
@@ -162,14 +162,14 @@ test "nothing gets in between a deadline and what it does" {
     lena = posted(first_week())
     (ania, bartek, ewa) =
       (lena.recruit("Ania", :a), lena.recruit("Bartek", :b), lena.newcomer("Ewa"))
-    admin = signed_in("admin")
+    admin = the_admin()
     late = [
       ewa.new_call(ewa.taking_side(:a)),
       bartek.new_call(bartek.leaving()),
       ania.new_call(ania.writing("Their case.")),
       lena.new_call(lena.scheduling(Schedule {})),
       lena.new_call(Server.leading.withdraw(lena.dispute_id)),
-      admin.new_call(Server.people.set_disabled(id_of(admin, "bartek"), true)),
+      admin.new_call(Server.people.set_disabled(bartek.user_id, true)),
     ]
 
     move_clock(instant(march(3, "17:00")) - server_time())
@@ -197,9 +197,9 @@ test "a deadline outlasts an early move, its lead's leaving and a takeover" {
     lena.schedule(Schedule { ..first_week(), sides: none })
     wait_until(march(4, "17:00"))
     lena.open_vote()
-    lena.set_disabled(true)
+    the_admin().disable(lena)
     if each(false, true) {
-      invited("Marek", :lead).0.send(Server.takeover.take_over(lena.dispute_id))
+      joined("Marek", :lead).send(Server.takeover.take_over(lena.dispute_id))
     }
 
     for (writer, reviewer) in [(ania, bartek), (adam, bartek), (bartek, ania), (basia, ania)] {
@@ -219,8 +219,8 @@ test "a dispute that hasn't reached a deadline's stage is held, and a takeover d
     Studio { lena, ania, .. } = under_review()
     lena.schedule(closing_on_the_8th())
     wait_past(march(8, "17:00"))
-    lena.set_disabled(true)
-    marek = Actor { ..lena, client: invited("Marek", :lead).0 }
+    the_admin().disable(lena)
+    marek = lena.newcomer("Marek", :lead)
     marek.send(Server.takeover.take_over(lena.dispute_id))
     expect ania.room().hold == Hold { deadline: :voting, reasons: [:stage_not_reached] }
     expect ania.room().stage is :reviewing

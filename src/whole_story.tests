@@ -3,13 +3,13 @@
 import calls { Edit, Seen }
 import test_tabs
 import zone { LocalTime }
-import server/scenarios { Checkpoint, Reply, TestClient, checkpoint, kill, start, wait }
+import server/scenarios { Checkpoint, Reply, checkpoint, kill, start, wait }
 import ../share/outcome { TieBreak }
 import ../share/schedule { Schedule }
 import ./access { Verdict }
 import ./account
 import ./disputes
-import ./helpers/actor { first_press, invited, signed_in, whole_history }
+import ./helpers/actor { Actor, first_press, joined, the_admin }
 import ./helpers/calendar { march, wait_until }
 import ./helpers/pages { press_download }
 import ./helpers/studio { companion }
@@ -64,8 +64,12 @@ fn schedule_for(plan: Plan) -> Schedule {
   Schedule { sides: times[0], reviewing: times[1], voting: times[2] }
 }
 
-// `people` has each one's client and account id, in the order of `Who`.
-data Cast { admin: TestClient, people: List<(TestClient, Text)>, dispute_ids: List<Text> }
+// `people` is in the order of `Who`.
+data Cast { admin: Actor, people: List<Actor>, dispute_ids: List<Text> }
+
+fn Cast.in_dispute(self, who: Who, index: Int) -> Actor {
+  Actor { ..@people[Int(who)], dispute_id: @dispute_ids[index] }
+}
 
 fn act_out(steps: [Step]) {
   act_out_and(steps, (_cast, _model, _i) => {})
@@ -76,13 +80,13 @@ fn act_out_and(steps: [Step], after_call: fn(Cast, Model, Int)) {
   play(() => {
     var model = Model {}
     people =
-      Who.all.map(who => invited(who.name, if model.leads.has(who) { :lead } else { :writer }))
+      Who.all.map(who => joined(who.name, if model.leads.has(who) { :lead } else { :writer }))
     wait_until(march(1, "10:30"))
     since = checkpoint()
     var cast = Cast {
-      admin: signed_in("admin"),
+      admin: the_admin(),
       dispute_ids: model.disputes.map(
-        it => people[Int(it.lead)].0.send(Server.disputes.post(companion()))
+        it => people[Int(it.lead)].send(Server.disputes.post(companion()))
       ),
       people,
     }
@@ -103,7 +107,7 @@ fn act_out_and(steps: [Step], after_call: fn(Cast, Model, Int)) {
       // The mail for an ending has to go before the next step can disable someone.
       if step.deed is :close_vote | :break_tie(_) | :withdraw { wait(200ms) }
       if step.deed is :change_access and not model.disabled.has(step.who) {
-        cast.people[Int(step.who)].0 = signed_in(step.who.name)
+        cast.people[Int(step.who)] = cast.people[Int(step.who)].signed_in()
       }
 
       cast.compare(model, step.dispute, Who.all[i % Who.all.size])
@@ -120,16 +124,16 @@ fn act_out_and(steps: [Step], after_call: fn(Cast, Model, Int)) {
 
 // Sends a step from a screen that's up to date, apart from what a review says it has read.
 fn Cast.send(self, model: Model, step: Step) -> Reply {
-  ((client, user_id), id) = (@people[Int(step.who)], @dispute_ids[step.dispute])
+  (person, id) = (@people[Int(step.who)], @dispute_ids[step.dispute])
   writers = model.disputes[step.dispute].writers
   me = writers.get(step.who)
   stake =
     Seen.of(me.map(it => Stake { side: it.side, argument: "", summary: it.wordings.last()?.text }))
   match step.deed {
     :take_side(side) =>
-      client.post_call(Server.stances.take_side(id, Seen.of(companion()), stake, side))
-    :leave => client.post_call(Server.stances.leave(id, stake))
-    :write(text) => client.post_call(
+      person.post_call(Server.stances.take_side(id, Seen.of(companion()), stake, side))
+    :leave => person.post_call(Server.stances.leave(id, stake))
+    :write(text) => person.post_call(
       Server.summaries.write(
         id,
         me?.side else :a,
@@ -138,17 +142,17 @@ fn Cast.send(self, model: Model, step: Step) -> Reply {
       )
     )
     :review(Review { writer, number, text, is_fair }) => {
-      (writer_id, seen) = (@people[Int(writer)].1, Seen.of(Reading { number, text }))
+      (writer_id, seen) = (@people[Int(writer)].user_id, Seen.of(Reading { number, text }))
       if is_fair {
-        return client.post_call(Server.reviews.accept(id, writer_id, seen))
+        return person.post_call(Server.reviews.accept(id, writer_id, seen))
       }
 
-      client.post_call(Server.reviews.send_back(id, writer_id, seen, "From {step.who.name}."))
+      person.post_call(Server.reviews.send_back(id, writer_id, seen, "From {step.who.name}."))
     }
     :vote(side) => {
       // Someone who is disabled isn't shown anything, and presses anyway.
-      shown = client.send(Server.room.show(id)).my_press catch _ { none }
-      client.post_call(first_press(id, shown, side))
+      shown = person.send(Server.room.show(id)).my_press catch _ { none }
+      person.post_call(first_press(id, shown, side))
     }
     :lock => {
       left_out = @admin.send(Server.leading.undecided(id))
@@ -156,43 +160,46 @@ fn Cast.send(self, model: Model, step: Step) -> Reply {
         .filter(who => who != model.disputes[step.dispute].lead and not writers.has(who))
         .filter(who => not model.disabled.has(who))
       expect left_out.map(it => it.name) == ["Admin"] + expected.map(who => Text(who.name))
-      client.post_call(Server.leading.open_review(id, Seen.of(left_out)))
+      person.post_call(Server.leading.open_review(id, Seen.of(left_out)))
     }
-    :open_vote => client.post_call(Server.leading.open_vote(id))
+    :open_vote => person.post_call(Server.leading.open_vote(id))
     :close_vote => {
       earned = writers.keys().filter(who => writers[who].has_ballot())
       voted = earned.filter(who => writers[who].vote is not none)
       turnout = Turnout { earned: @ids_of(earned), voted: @ids_of(voted) }
-      client.post_call(Server.leading.close_vote(id, Seen.of(turnout)))
+      person.post_call(Server.leading.close_vote(id, Seen.of(turnout)))
     }
     :break_tie(side) =>
-      client.post_call(Server.leading.break_tie(id, TieBreak { side, reason: "" }))
-    :withdraw => client.post_call(Server.leading.withdraw(id))
-    :take_over => client.post_call(Server.takeover.take_over(id))
+      person.post_call(Server.leading.break_tie(id, TieBreak { side, reason: "" }))
+    :withdraw => person.post_call(Server.leading.withdraw(id))
+    :take_over => person.post_call(Server.takeover.take_over(id))
     :change_role => @admin.post_call(
-      Server.people.set_role(user_id, if model.leads.has(step.who) { :writer } else { :lead })
+      Server.people.set_role(
+        person.user_id,
+        if model.leads.has(step.who) { :writer } else { :lead },
+      )
     )
     :change_access =>
-      @admin.post_call(Server.people.set_disabled(user_id, not model.disabled.has(step.who)))
+      @admin.post_call(Server.people.set_disabled(person.user_id, not model.disabled.has(step.who)))
     :try_to_disable(other) =>
-      client.post_call(Server.people.set_disabled(@people[Int(other)].1, true))
+      person.post_call(Server.people.set_disabled(@people[Int(other)].user_id, true))
     :set_deadlines(plan) => {
       shown = schedule_for(model.disputes[step.dispute].plan)
-      client.post_call(Server.leading.set_deadlines(id, Edit.of(shown, schedule_for(plan))))
+      person.post_call(Server.leading.set_deadlines(id, Edit.of(shown, schedule_for(plan))))
     }
-    :switch_mail => client.post_call(Server.account.set_wants_mail(model.muted.has(step.who)))
+    :switch_mail => person.post_call(Server.account.set_wants_mail(model.muted.has(step.who)))
     :let_pass(_) => panic("that isn't a call")
   }
 }
 
 fn Cast.ids_of(self, people: [Who]) -> List<Text> {
-  people.map(who => @people[Int(who)].1).sorted()
+  people.map(who => @people[Int(who)].user_id).sorted()
 }
 
 // Expects that everyone has had just the mail that the model has sent them.
 fn Cast.compare_mail(self, model: Model, since: Checkpoint) {
   for who in Who.all {
-    mail = since.outgoing_calls("MAIL {who.name}@example.com")
+    mail = @people[Int(who)].mail(since)
     for index, dispute in model.disputes {
       subjects = mail.filter(it => it.contains(@dispute_ids[index])).map(it => it.header("subject"))
       expected = dispute.mail.filter(it => it.0 == who).map(it => "{it.1}: {companion().question}")
@@ -203,14 +210,15 @@ fn Cast.compare_mail(self, model: Model, since: Checkpoint) {
 
 // Expects that one person is shown just what the model has for them.
 fn Cast.compare(self, model: Model, index: Int, who: Who) {
-  (dispute, client, id) = (model.disputes[index], @people[Int(who)].0, @dispute_ids[index])
+  (dispute, person) = (model.disputes[index], @in_dispute(who, index))
   if model.disabled.has(who) {
-    expect client.send(Server.room.show(id)) fails e and e.kind is :signed_out
+    expect person.room() fails e and e.kind is :signed_out
     return
   }
 
-  expect client.send(Server.room.disabled_writers(id)) == @ids_of(model.marked(dispute))
-  shown = client.send(Server.room.show(id))
+  expect person.send(Server.room.disabled_writers(person.dispute_id))
+    == @ids_of(model.marked(dispute))
+  shown = person.room()
   expect (shown.stage, shown.lead) == (dispute.stage, Text(dispute.lead.name))
   expect (shown.schedule, shown.hold) == (schedule_for(dispute.plan), dispute.hold)
   expect shown.to_do == model.prompts(dispute, who)
@@ -219,7 +227,7 @@ fn Cast.compare(self, model: Model, index: Int, who: Who) {
   for writer in shown.writers {
     has_history = dispute.writers[named(writer.name)].wordings.size > 1
     history = if has_history {
-      whole_history(client, id, writer)
+      person.whole_history(writer)
     } else {
       [writer.current].filter_map(it => it)
     }
@@ -237,7 +245,7 @@ fn Cast.compare(self, model: Model, index: Int, who: Who) {
 
 fn Cast.compare_download(self, model: Model, index: Int, who: Who) {
   if model.disabled.has(who) { return }
-  tab = @people[Int(who)].0.open_tab("/disputes/{@dispute_ids[index]}", browser: who.name)
+  tab = @in_dispute(who, index).open()
   lines = press_download(tab).text().lines().map(line => Text(line))
   tab.close()
   skipped: List<Text> = ["", "Pitch:", companion().a.pitch, companion().b.pitch]

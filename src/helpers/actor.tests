@@ -7,7 +7,7 @@ import server/scenarios {
 }
 import ../../share/outcome { Outcome, TieBreak }
 import ../../share/press { Press }
-import ../../share/proposal { PlotOption, Proposal, Prose, Side }
+import ../../share/proposal { Prose, Side }
 import ../../share/schedule { Schedule }
 import ../account
 import ../ballots
@@ -20,40 +20,11 @@ import ../room { Room, Wording, Writer }
 import ../stances { Stake }
 import ../summaries
 
-// `Server.FILE.NAME(…)` makes the call that the page would. A client's `send` sends it and returns
-// the result, or fails as it would on the page. `post_call` returns the whole reply.
-pub fn joined(name: Str) -> TestClient { invited(name).0 }
+// `dispute_id` is the dispute that their calls are about. At first it names none that exists.
+pub data Actor { name: Text, user_id: Text, client: TestClient, dispute_id: Text = "missing" }
 
-// Returns the code that ends the link in the newest mail to them.
-pub fn mailed_code(name: Str, since: Checkpoint) -> Text {
-  to_them: Text = "MAIL {name.lower_ascii()}@example.com"
-  expect becomes_true(20s, () => not since.outgoing_calls(to_them).is_empty())
-  line = copy last_as_reply(since.outgoing_calls(to_them)).body.lines()[0]
-  Text(line.cut('#').1 else panic("that mail has no link"))
-}
-
-// The settings in `play` add an admin, who is `signed_in("admin")`.
-pub fn signed_in(name: Str) -> TestClient {
-  signing_in = Server.account.sign_in("{name}@example.com", "a-password")
-  as_user(name).with_login(anonymous().post_call(signing_in))
-}
-
-// Returns someone whom the admin has invited, unless `by` says who, and their account's id.
-pub fn invited(name: Str, role: Role = :writer, by: TestClient? = none) -> (TestClient, Text) {
-  (staff, since) = (by else signed_in("admin"), checkpoint())
-  staff.send(Server.people.invite(name, "{name.lower_ascii()}@example.com", role))
-  anonymous().send(Server.reset.set_password(mailed_code(name, since), "a-password"))
-  (signed_in(name), id_of(staff, name.lower_ascii()))
-}
-
-pub fn id_of(staff: TestClient, name: Str) -> Text {
-  everyone = staff.send(Server.people.list())
-  copy (everyone.first_where(it => it.email == "{name}@example.com") else panic("not listed")).id
-}
-
-// Someone who is signed in, and the id of the dispute that their calls are about.
-pub data Actor { name: Text, client: TestClient, dispute_id: Text }
-
+// `Server.FILE.NAME(…)` makes the call that the page would. `send` sends it and returns the result,
+// or fails as it would on the page. `post_call` returns the whole reply.
 pub fn Actor.send<T: Owned>(self, call: ExportCall<T>) -> T { @client.send(call) }
 
 pub fn Actor.post_call<T: Owned>(self, call: ExportCall<T>) -> Reply { @client.post_call(call) }
@@ -63,9 +34,84 @@ pub fn Actor.new_call<T: Owned>(self, call: ExportCall<T>) -> Call { @client.new
 // Each person has a browser of their own.
 pub fn Actor.open_tab(self, path: Str) -> BrowserTab { @client.open_tab(path, browser: @name) }
 
-// Returns a new writer who has no side.
-pub fn Actor.newcomer(self, name: Str) -> Actor {
-  Actor { name, client: joined(name), dispute_id: @dispute_id }
+// ## Accounts
+
+pub fn visitor() -> Actor { Actor { name: "Visitor", user_id: "", client: anonymous() } }
+
+// Returns the admin whom the settings in `play` add, newly signed in.
+pub fn the_admin() -> Actor {
+  admin = Actor { ..visitor(), name: "Admin" }.signed_in()
+  Actor { ..admin, user_id: admin.id_of("Admin") }
+}
+
+// Returns someone who has been invited, has chosen a password and is signed in. The admin invites
+// them, unless `by` says who does.
+pub fn joined(name: Str, role: Role = :writer, by: Actor? = none) -> Actor {
+  (lead, since) = (by else the_admin(), checkpoint())
+
+  // `invite` reads People before they've joined, which is more than two_worlds can hold.
+  lead.send(inviting(name, role))
+  lead.welcome(name, since)
+}
+
+fn email_of(name: Str) -> Text { "{name.lower_ascii()}@example.com" }
+
+pub fn Actor.email(self) -> Text { email_of(@name) }
+
+fn Actor.id_of(self, name: Str) -> Text {
+  everyone = @send(Server.people.list())
+  copy (everyone.first_where(it => it.email == email_of(name)) else panic("not listed")).id
+}
+
+pub fn inviting(name: Str, role: Role = :writer) -> ExportCall<()> {
+  Server.people.invite(name, email_of(name), role)
+}
+
+// Returns the invitee, who has no password yet.
+pub fn Actor.invite(self, name: Str, role: Role = :writer) -> Actor {
+  @send(inviting(name, role))
+  Actor { ..visitor(), name, user_id: @id_of(name) }
+}
+
+// Has this person's invitee choose a password by their link, and returns them signed in with it.
+pub fn Actor.welcome(self, name: Str, since: Checkpoint) -> Actor {
+  invitee = Actor { ..visitor(), name }
+  invitee.choose_password(invitee.mailed_code(since))
+  Actor { ..invitee.signed_in(), user_id: @id_of(name) }
+}
+
+pub fn Actor.ask_for_link(self) { visitor().send(Server.reset.send_link(@email())) }
+
+pub fn Actor.choose_password(self, code: Str, password: Str = "a-password") {
+  @send(Server.reset.set_password(code, password))
+}
+
+pub fn Actor.signing_in(self) -> ExportCall<()> { Server.account.sign_in(@email(), "a-password") }
+
+// Returns the same person, with a new session.
+pub fn Actor.signed_in(self) -> Actor {
+  Actor { ..self, client: as_user(@name).with_login(visitor().post_call(@signing_in())) }
+}
+
+pub fn Actor.set_role(self, other: Actor, role: Role) {
+  @send(Server.people.set_role(other.user_id, role))
+}
+
+pub fn Actor.disable(self, other: Actor) { @send(Server.people.set_disabled(other.user_id, true)) }
+
+// They're still signed out afterward.
+pub fn Actor.enable(self, other: Actor) { @send(Server.people.set_disabled(other.user_id, false)) }
+
+// ## Disputes
+
+// Returns the same person, with their calls now about `other`'s dispute.
+pub fn Actor.in_dispute_of(self, other: Actor) -> Actor {
+  Actor { ..self, dispute_id: other.dispute_id }
+}
+
+// Returns someone who has just joined, and has no side in this person's dispute.
+pub fn Actor.newcomer(self, name: Str, role: Role = :writer) -> Actor {
+  joined(name, role).in_dispute_of(self)
 }
 
 // Returns a new writer who has taken this side.
@@ -75,30 +121,22 @@ pub fn Actor.recruit(self, name: Str, side: Side) -> Actor {
   writer
 }
 
-// Has the admin disable this person, or enable them. Either way, they're left signed out.
-pub fn Actor.set_disabled(self, is_disabled: Bool) {
-  admin = signed_in("admin")
-  admin.send(Server.people.set_disabled(id_of(admin, @name.lower_ascii()), is_disabled))
-}
-
 pub fn Actor.open(self) -> BrowserTab { @open_tab("/disputes/{@dispute_id}") }
 
 pub fn Actor.room(self) -> Room { @send(Server.room.show(@dispute_id)) }
 
 // Returns what this person is shown of a writer.
 pub fn Actor.sees(self, writer: Actor) -> Writer {
-  @room().writers.first_where(it => it.name == writer.name) else panic("they have no side")
+  @room().writers.first_where(it => it.id == writer.user_id) else panic("they have no side")
 }
 
 // Returns every wording of a writer's that this person can get, with the oldest first.
-pub fn Actor.wordings_of(self, writer: Actor) -> List<Wording> {
-  whole_history(@client, @dispute_id, @sees(writer))
-}
+pub fn Actor.wordings_of(self, writer: Actor) -> List<Wording> { @whole_history(@sees(writer)) }
 
-pub fn whole_history(client: TestClient, id: Str, writer: Writer) -> List<Wording> {
+pub fn Actor.whole_history(self, writer: Writer) -> List<Wording> {
   var found = List<Wording>(), page: u32 = 1
   loop {
-    revisions = client.send(Server.room.history(id, writer.id, page))
+    revisions = @send(Server.room.history(@dispute_id, writer.id, page))
     found.append(revisions.map(it => it.wording))
     if revisions.last()?.previous is none { break }
     page += 1
@@ -155,13 +193,13 @@ pub fn Actor.reading(self) -> Seen<Reading> {
 }
 
 pub fn Actor.accepting(self, writer: Actor) -> ExportCall<()> {
-  Server.reviews.accept(@dispute_id, @sees(writer).id, writer.reading())
+  Server.reviews.accept(@dispute_id, writer.user_id, writer.reading())
 }
 
 pub fn Actor.accept(self, writer: Actor) { @send(@accepting(writer)) }
 
 pub fn Actor.send_back(self, writer: Actor, note: Str) {
-  @send(Server.reviews.send_back(@dispute_id, @sees(writer).id, writer.reading(), note))
+  @send(Server.reviews.send_back(@dispute_id, writer.user_id, writer.reading(), note))
 }
 
 pub fn Actor.open_vote(self) { @send(Server.leading.open_vote(@dispute_id)) }
@@ -202,9 +240,13 @@ pub fn Actor.scheduling(self, schedule: Schedule) -> ExportCall<Schedule> {
 
 pub fn Actor.schedule(self, schedule: Schedule) { _ = @send(@scheduling(schedule)) }
 
+pub fn Actor.outcome(self) -> Outcome { @room().outcome else panic("the vote hasn't closed") }
+
+// ## Mail
+
 // The mail that has reached this person.
 pub fn Actor.mail(self, since: Checkpoint) -> List<OutgoingCall> {
-  since.outgoing_calls("MAIL {@name.lower_ascii()}@example.com")
+  since.outgoing_calls("MAIL {@email()}")
 }
 
 // The prompts that each of those lists.
@@ -216,18 +258,27 @@ pub fn Actor.subjects(self, since: Checkpoint) -> List<Text> {
   @mail(since).map(it => it.header("subject"))
 }
 
-pub fn Actor.outcome(self) -> Outcome { @room().outcome else panic("the vote hasn't closed") }
+// Returns the code that ends the link in the newest mail to them.
+pub fn Actor.mailed_code(self, since: Checkpoint) -> Text {
+  expect becomes_true(20s, () => not @mail(since).is_empty())
+  link = copy last_as_reply(@mail(since)).body.lines()[0]
+  Text(link.cut('#').1 else panic("that mail has no link"))
+}
+
+// ## Looking for secrets
+
+pub fn clients_of(people: [Actor]) -> List<TestClient> { people.map(it => it.client) }
 
 // two_worlds can't make these calls up, so a scene sends them to have their replies compared.
-pub fn try_edits(client: TestClient, id: Str) {
-  _ = client.post_call(Server.stances.argue(id, :b, Edit.of("", "Stakes.")))
-  _ = client.post_call(Server.summaries.write(id, :b, Seen.of(false), Edit.of("", "Words.")))
-  _ = client.post_call(Server.stances.leave(id, Seen.of(none)))
-  _ = client.post_call(Server.leading.set_deadlines(id, Edit.of(Schedule {}, Schedule {})))
-  _ = client.post_call(Server.people.rename("missing", Edit.of("Ewa", "Iga")))
+pub fn Actor.try_edits(self, id: Str) {
+  _ = @post_call(Server.stances.argue(id, :b, Edit.of("", "Stakes.")))
+  _ = @post_call(Server.summaries.write(id, :b, Seen.of(false), Edit.of("", "Words.")))
+  _ = @post_call(Server.stances.leave(id, Seen.of(none)))
+  _ = @post_call(Server.leading.set_deadlines(id, Edit.of(Schedule {}, Schedule {})))
+  _ = @post_call(Server.people.rename("missing", Edit.of("Ewa", "Iga")))
 }
 
 // Nor can it try every mix of a history's arguments, so a scene asks for the one that could tell.
-pub fn try_history(client: TestClient, writer: Actor) {
-  _ = client.post_call(Server.room.history(writer.dispute_id, writer.sees(writer).id, 1))
+pub fn Actor.try_history(self, writer: Actor) {
+  _ = @post_call(Server.room.history(writer.dispute_id, writer.user_id, 1))
 }

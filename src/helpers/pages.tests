@@ -1,15 +1,16 @@
 // Steps on a page, and readings of one, that several features' tests need.
 import test_tabs { BrowserTab, TestFile, css }
+import ./actor { Actor }
 
-pub fn sign_in_by_form(tab: BrowserTab, name: Str, password: Str) {
-  tab.type("Email", "{name}@example.com")
+pub fn sign_in_by_form(tab: BrowserTab, person: Actor, password: Str = "a-password") {
+  tab.type("Email", person.email())
   tab.type("Password", password)
   tab.click("Sign in")
 }
 
 // Returns what People says under this person's name.
-pub fn status_on(tab: BrowserTab, name: Str) -> Text {
-  line = tab.texts(css(".list small")).first_where(it => it.starts_with("{name}@example.com"))
+pub fn status_on(tab: BrowserTab, person: Actor) -> Text {
+  line = tab.texts(css(".list small")).first_where(it => it.starts_with(person.email()))
   Text((line else panic("not listed")).cut_text(" · ").1 else "")
 }
 

@@ -3,7 +3,7 @@ import server/scenarios { wait }
 import ../../share/proposal { PlotOption, Proposal }
 import ../../share/schedule { Schedule }
 import ../disputes
-import ./actor { Actor, invited }
+import ./actor { Actor, joined }
 import ./calendar { closing_on_the_8th, march, server_time, wait_past }
 
 pub fn companion() -> Proposal {
@@ -17,12 +17,8 @@ pub fn companion() -> Proposal {
 
 // Returns Lena, who has just posted the dispute.
 pub fn posted(schedule: Schedule = Schedule {}) -> Actor {
-  (client, _) = invited("Lena", :lead)
-  Actor {
-    name: "Lena",
-    dispute_id: client.send(Server.disputes.post(companion(), schedule)),
-    client,
-  }
+  lena = joined("Lena", :lead)
+  Actor { ..lena, dispute_id: lena.send(Server.disputes.post(companion(), schedule)) }
 }
 
 pub data Studio { lena: Actor, ania: Actor, adam: Actor, bartek: Actor, basia: Actor }
