@@ -2,8 +2,7 @@ import server/access_test { Customer }
 import server/scenarios
 import server/two_worlds
 import ../share/proposal { Side }
-import ./disputes
-import ./helpers/actor { Actor, clients_of, joined, the_admin, visitor }
+import ./helpers/actor { clients_of, joined, the_admin, visitor }
 import ./helpers/studio { companion, posted }
 import ./main { play }
 import ./people
@@ -95,7 +94,7 @@ fn set_up_users(name: Str) -> Customer {
   admin.disable(leaver)
 
   // The test can't make up a call that takes a side, and the writing calls need one.
-  writer = Actor { ..user, dispute_id: clerk.send(Server.disputes.post(companion())) }
+  writer = user.in_dispute_of(clerk.post(companion()))
   for side in Side.all {
     writer.take_side(side)
     _ = user.send(writer.arguing("Stakes."))

@@ -3,7 +3,6 @@ import server/scenarios { wait }
 import server/two_worlds
 import ../share/outcome { Camp }
 import ../share/proposal { Side }
-import ./disputes
 import ./helpers/actor { clients_of, the_admin, visitor }
 import ./helpers/studio { Studio, companion, posted, sides_taken, under_review, vote_open }
 import ./main { play }
@@ -117,7 +116,7 @@ test "nobody can tell whether a vote was changed, or how often" {
     )
 
     // An id has a counter in it, which the changes mustn't have moved.
-    _ = lena.send(Server.disputes.post(companion()))
+    _ = lena.post(companion())
     for outsider in outsiders {
       outsider.try_edits(lena.dispute_id)
       outsider.try_history(ania)

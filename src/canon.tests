@@ -1,10 +1,7 @@
 import test_tabs { BrowserTab, css }
 import server/scenarios { wait }
 import ../share/proposal { PlotOption, Proposal, Side }
-import ./disputes
-import ./helpers/actor { Actor }
 import ./helpers/studio { Studio, companion, sides_taken, vote_open }
-import ./leading
 import ./main { play }
 
 with scenarios
@@ -20,10 +17,8 @@ test "the canon lists what's over, with its decision and figures, and can be sea
     adam.vote(:a)
     lena.close_vote()
     wait(1m)
-    dropped = lena.send(Server.disputes.post(proposal_of("Who burned the młyn?", "Jan", "Ola")))
-
-    lena.send(Server.leading.withdraw(dropped))
-    _ = lena.send(Server.disputes.post(Proposal { ..companion(), question: "Still open?" }))
+    lena.post(proposal_of("Who burned the młyn?", "Jan", "Ola")).withdraw()
+    _ = lena.post(Proposal { ..companion(), question: "Still open?" })
 
     tab.reload()
     expect tab.texts(css(".row-link")) == ["Who burned the młyn?", "Does Jagna survive the siege?"]
@@ -59,10 +54,9 @@ test "the first screen has the three votes that closed last" with test_tabs {
   play(() => {
     Studio { lena, ania, bartek, .. } = vote_open()
     for number in 1..=3 {
-      id = lena.send(Server.disputes.post(Proposal { ..companion(), question: "Q{number}" }))
-      Actor { ..ania, dispute_id: id }.take_side(:a)
-      Actor { ..bartek, dispute_id: id }.take_side(:b)
-      lead = Actor { ..lena, dispute_id: id }
+      lead = lena.post(Proposal { ..companion(), question: "Q{number}" })
+      ania.in_dispute_of(lead).take_side(:a)
+      bartek.in_dispute_of(lead).take_side(:b)
       lead.open_review()
       lead.open_vote()
       lead.close_vote()
@@ -86,12 +80,8 @@ fn proposal_of(question: Str, a: Str, b: Str) -> Proposal {
 // Has Lena post another dispute, which ends with these votes by Ania and Bartek. She picks B in a
 // tie.
 fn decide(studio: Studio, proposal: Proposal, votes: [Side]) {
-  id = studio.lena.send(Server.disputes.post(proposal))
-  (lead, ania, bartek) = (
-    Actor { ..studio.lena, dispute_id: id },
-    Actor { ..studio.ania, dispute_id: id },
-    Actor { ..studio.bartek, dispute_id: id },
-  )
+  lead = studio.lena.post(proposal)
+  (ania, bartek) = (studio.ania.in_dispute_of(lead), studio.bartek.in_dispute_of(lead))
   ania.take_side(:a)
   bartek.take_side(:b)
   lead.open_review()
@@ -104,10 +94,6 @@ fn decide(studio: Studio, proposal: Proposal, votes: [Side]) {
 
   lead.close_vote()
   if votes[0] != votes[1] { lead.break_tie(:b) }
-}
-
-fn withdraw(studio: Studio, proposal: Proposal) {
-  Actor { ..studio.lena, dispute_id: studio.lena.send(Server.disputes.post(proposal)) }.withdraw()
 }
 
 // Returns the questions that a search finds.
@@ -128,7 +114,7 @@ fn three_endings() -> BrowserTab {
   studio.adam.vote(:a)
   studio.lena.close_vote()
   decide(studio, proposal_of(mill, "The miller", "The abbot"), [:a, :b])
-  withdraw(studio, proposal_of(king, "Impostor", "True heir"))
+  studio.lena.post(proposal_of(king, "Impostor", "True heir")).withdraw()
   studio.ania.open_tab("/canon")
 }
 
@@ -152,7 +138,7 @@ test "a row shows both options on a phone, even with the longest names" with tes
   play(() => {
     (studio, a, b) = (sides_taken(), "ż".repeat(80), "w".repeat(80))
     decide(studio, proposal_of(mill, a, b), [:a, :b])
-    withdraw(studio, proposal_of(king, a, b))
+    studio.lena.post(proposal_of(king, a, b)).withdraw()
     tab = studio.ania.open_tab("/canon")
     tab.resize(320, 640)
     expect tab.texts(css(".decision")) == ["Withdrawn {a} or {b}", "{b} over {a}"]
@@ -178,7 +164,7 @@ test "however a dispute ends, its row names both options, and any name or word i
     match ending {
       :won_by(side) => decide(studio, proposal, [side, side])
       :tied => decide(studio, proposal, [:a, :b])
-      :withdrawn => withdraw(studio, proposal)
+      :withdrawn => studio.lena.post(proposal).withdraw()
     }
 
     tab = studio.ania.open_tab("/canon")

@@ -57,7 +57,7 @@ test "a deadline that's too soon, out of order or not on the clock changes nothi
     ] {
       message: Text = "The deadline for {problem}."
       expect lena.schedule(schedule) fails e and e.message == message
-      expect lena.send(Server.disputes.post(companion(), schedule)) fails e and e.message == message
+      expect lena.post(companion(), schedule) fails e and e.message == message
     }
 
     expect lena.send(Server.disputes.list()).map(it => it.schedule) == [first_week()]

@@ -12,7 +12,7 @@ test "a lead posts a dispute, and writers see the newest first" with test_tabs {
     lena = joined("lena", :lead)
     writer = joined("ania").open_tab("/")
     expect writer.is_visible("No open disputes") and not writer.is_visible("Post a dispute")
-    _ = lena.send(Server.disputes.post(companion()))
+    _ = lena.post(companion())
 
     tab = lena.open_tab("/")
     tab.click("Post a dispute")
@@ -33,7 +33,7 @@ test "a lead posts a dispute, and writers see the newest first" with test_tabs {
 
 test "a writer can't post a dispute, and a visitor sees none" {
   play(() => {
-    expect joined("ania").send(Server.disputes.post(companion())) fails e and e.kind is :forbidden
+    expect joined("ania").post(companion()) fails e and e.kind is :forbidden
     expect visitor().send(Server.disputes.list()) fails e and e.kind is :signed_out
   })
 }
@@ -61,7 +61,7 @@ test "the longest proposal can be posted and edited, in characters of any width"
       b: PlotOption { name: "ę".repeat(80), pitch },
     }
 
-    id = lena.send(Server.disputes.post(longest))
+    id = lena.post(longest).dispute_id
     edited = Proposal { ..longest, question: "ź".repeat(200) }
     expect lena.send(Server.disputes.update(id, Edit.of(longest, edited))) == edited
   })

@@ -3,7 +3,6 @@ import test_tabs { BrowserTab, TestFile, css }
 import server/scenarios { StoredRow, checkpoint, stored_rows, wait }
 import ../share/outcome { TieBreak }
 import ../share/proposal { PlotOption, Proposal }
-import ./disputes
 import ./helpers/actor { Actor, joined, the_admin }
 import ./helpers/calendar { march, wait_until }
 import ./helpers/pages { press_download, sign_in_by_form }
@@ -269,19 +268,19 @@ test "the lead's download for a meeting has every summary, and no result" {
 
 test "a bare dispute is named for its day in Poland, and has no empty heading" {
   play(() => {
-    lena = joined("Lena", :lead)
+    var lena = joined("Lena", :lead)
     wait_until(march(2, "00:30"))
     empty = each("", " \n")
-    id = lena.send(Server.disputes.post(Proposal {
+    lena = lena.post(Proposal {
       question: companion().question,
       background: empty,
       a: PlotOption { name: "She dies", pitch: empty },
       b: PlotOption { name: "She lives", pitch: empty },
-    }))
+    })
 
     tab = test_tabs.open_blank_tab()
     tab.set_time_zone("Europe/London")
-    tab.visit("/disputes/{id}")
+    tab.visit("/disputes/{lena.dispute_id}")
     sign_in_by_form(tab, lena)
     expected = """
       Does Jagna survive the siege?
@@ -301,7 +300,7 @@ test "a bare dispute is named for its day in Poland, and has no empty heading" {
       """
 
     expect press_download(tab) == TestFile { name: "dispute-2027-03-02.txt", body: expected.bytes }
-    Actor { ..lena, dispute_id: id }.withdraw()
+    lena.withdraw()
     expect press_download(tab).text() == expected.replace("Taking sides", "Withdrawn")
   })
 }
@@ -425,9 +424,7 @@ test "a screen that has lost its connection doesn't save an old copy" {
 
 test "the button fits on a phone, beside the longest question" {
   play(() => {
-    lena = joined("Lena", :lead)
-    id = lena.send(Server.disputes.post(Proposal { ..companion(), question: "ż".repeat(200) }))
-    tab = Actor { ..lena, dispute_id: id }.open()
+    tab = joined("Lena", :lead).post(Proposal { ..companion(), question: "ż".repeat(200) }).open()
     tab.resize(320, 640)
     button = tab.bounding_box("Download")
     expect 0 <= button.x and button.x + button.width <= 320

@@ -1,7 +1,6 @@
 // Sends calls from a screen that has fallen behind. None may do what its sender couldn't foresee.
 import server/scenarios { Call }
 import ../share/proposal { Side }
-import ./disputes
 import ./helpers/actor { Actor, joined, the_admin }
 import ./helpers/studio { Studio, companion, posted, sides_taken }
 import ./main { play }
@@ -113,14 +112,12 @@ fn Actor.roster(self) -> List<(Text, Bool, Bool)> {
 test "a vote closes exactly when each writer's ballot is as the lead was shown it" {
   set_time_limit(5m)
   play(() => {
-    var lena = posted()
-    var ania = lena.newcomer("Ania"), bartek = lena.newcomer("Bartek")
+    people = (joined("Lena", :lead), joined("Ania"), joined("Bartek"))
     (anias_first, barteks_first) = (each(Ballot.all), each(Ballot.all))
     for anias_next in Ballot.all {
       for barteks_next in Ballot.all {
-        lena.dispute_id = lena.send(Server.disputes.post(companion()))
-        ania.dispute_id = lena.dispute_id
-        bartek.dispute_id = lena.dispute_id
+        lena = people.0.post(companion())
+        (ania, bartek) = (people.1.in_dispute_of(lena), people.2.in_dispute_of(lena))
         ania.take_side(:a)
         bartek.take_side(:b)
         lena.open_review()

@@ -1,7 +1,6 @@
 import server/scenarios { checkpoint, kill, set_peer, start, wait }
 import ../share/schedule { Schedule }
 import ./account
-import ./disputes
 import ./helpers/actor { the_admin, visitor }
 import ./helpers/calendar { first_week, march, wait_until }
 import ./helpers/studio { Studio, companion, posted, sides_taken, under_review, vote_open }
@@ -56,7 +55,7 @@ test "nothing goes to someone who is disabled, hasn't joined or has turned mail 
     ewa = lena.invite("Ewa")
     wait(1h)
     since = checkpoint()
-    _ = lena.send(Server.disputes.post(companion()))
+    _ = lena.post(companion())
     wait(1h)
     for person in [ania, adam, ewa, lena] { expect person.mail(since).is_empty() }
 
@@ -136,7 +135,7 @@ test "a prompt appears for someone who is enabled again, or is a lead again" {
     lena.close_vote()
     admin.set_role(lena, :writer)
     admin.disable(ania)
-    _ = admin.send(Server.disputes.post(companion()))
+    _ = admin.post(companion())
     wait(1h)
 
     since = checkpoint()

@@ -3,7 +3,6 @@ import tasks
 import test_tabs { css }
 import server/scenarios { kill, start, wait }
 import ./helpers/studio { Studio, posted, under_review, vote_open }
-import ./leading
 import ./main { play }
 
 with scenarios
@@ -113,7 +112,7 @@ test "a vote with no ballots is a tie, and nothing can be added to it once it ha
     expect ania.vote(:a) fails e and e.message == closed
     expect ania.write("Too late.") fails e and e.message == closed
     expect bartek.accept(adam) fails e and e.message == closed
-    expect lena.send(Server.leading.withdraw(lena.dispute_id)) fails e and e.message == closed
+    expect lena.withdraw() fails e and e.message == closed
   })
 }
 
@@ -171,7 +170,7 @@ test "an open screen goes to the result, or leaves the ballot if the vote is wit
       wait(15s)
       expect tab.is_visible("Won the vote, 1 to 0.")
     } else {
-      lena.send(Server.leading.withdraw(lena.dispute_id))
+      lena.withdraw()
       wait(15s)
       expect tab.count(css(".ballot")) == 0 and ania.room().outcome is none
     }

@@ -1,6 +1,5 @@
 import test_tabs { css }
 import server/scenarios { wait }
-import ./disputes
 import ./helpers/studio { companion, posted, sides_taken }
 import ./main { play }
 import ./room
@@ -46,9 +45,9 @@ test "taking the same side again keeps the argument, and a side is only in its o
     ania.take_side(:a)
     expect lena.sees(ania).argument == "Stakes."
 
-    other = lena.send(Server.disputes.post(companion()))
-    expect ania.send(Server.room.show(other)).writers.is_empty()
-    expect ania.send(Server.stances.argue(other, :a, Edit.of("", "Stakes."))) fails e
+    elsewhere = ania.in_dispute_of(lena.post(companion()))
+    expect elsewhere.room().writers.is_empty()
+    expect ania.send(Server.stances.argue(elsewhere.dispute_id, :a, Edit.of("", "Stakes."))) fails e
       and e.message == "You haven't taken a side in this dispute."
     expect ania.send(Server.room.show("missing")) fails e and e.kind is :not_found
   })

@@ -2,8 +2,7 @@ import tasks
 import test_tabs
 import server/scenarios { checkpoint, kill, move_clock, start, wait }
 import ../share/schedule { Schedule }
-import ./disputes
-import ./helpers/actor { Actor, joined, the_admin }
+import ./helpers/actor { joined, the_admin }
 import ./helpers/calendar {
   closing_on_the_8th, first_week, instant, march, server_time, wait_past, wait_until,
 }
@@ -106,7 +105,7 @@ test "a hold gives every reason" {
     lena = under_review().lena
     lena.schedule(closing_on_the_8th())
     lena.open_vote()
-    empty = Actor { ..lena, dispute_id: lena.send(Server.disputes.post(companion(), first_week())) }
+    empty = lena.post(companion(), first_week())
 
     wait_past(march(8, "17:00"))
     expect lena.room().hold?.reasons == [:no_ballot, :owes_reviews(:a), :owes_reviews(:b)]

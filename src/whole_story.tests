@@ -8,7 +8,6 @@ import ../share/outcome { TieBreak }
 import ../share/schedule { Schedule }
 import ./access { Verdict }
 import ./account
-import ./disputes
 import ./helpers/actor { Actor, first_press, joined, the_admin }
 import ./helpers/calendar { march, wait_until }
 import ./helpers/pages { press_download }
@@ -85,9 +84,7 @@ fn act_out_and(steps: [Step], after_call: fn(Cast, Model, Int)) {
     since = checkpoint()
     var cast = Cast {
       admin: the_admin(),
-      dispute_ids: model.disputes.map(
-        it => people[Int(it.lead)].send(Server.disputes.post(companion()))
-      ),
+      dispute_ids: model.disputes.map(it => people[Int(it.lead)].post(companion()).dispute_id),
       people,
     }
 

@@ -7,10 +7,11 @@ import server/scenarios {
 }
 import ../../share/outcome { Outcome, TieBreak }
 import ../../share/press { Press }
-import ../../share/proposal { Prose, Side }
+import ../../share/proposal { Proposal, Prose, Side }
 import ../../share/schedule { Schedule }
 import ../account
 import ../ballots
+import ../disputes
 import ../leading { Turnout }
 import ../people
 import ../reset
@@ -103,6 +104,11 @@ pub fn Actor.disable(self, other: Actor) { @send(Server.people.set_disabled(othe
 pub fn Actor.enable(self, other: Actor) { @send(Server.people.set_disabled(other.user_id, false)) }
 
 // ## Disputes
+
+// Returns the same person, with their calls now about the dispute that they've posted.
+pub fn Actor.post(self, proposal: Proposal, schedule: Schedule = Schedule {}) -> Actor {
+  Actor { ..self, dispute_id: @send(Server.disputes.post(proposal, schedule)) }
+}
 
 // Returns the same person, with their calls now about `other`'s dispute.
 pub fn Actor.in_dispute_of(self, other: Actor) -> Actor {

@@ -2,7 +2,6 @@
 import server/scenarios { wait }
 import ../../share/proposal { PlotOption, Proposal }
 import ../../share/schedule { Schedule }
-import ../disputes
 import ./actor { Actor, joined }
 import ./calendar { closing_on_the_8th, march, server_time, wait_past }
 
@@ -17,8 +16,7 @@ pub fn companion() -> Proposal {
 
 // Returns Lena, who has just posted the dispute.
 pub fn posted(schedule: Schedule = Schedule {}) -> Actor {
-  lena = joined("Lena", :lead)
-  Actor { ..lena, dispute_id: lena.send(Server.disputes.post(companion(), schedule)) }
+  joined("Lena", :lead).post(companion(), schedule)
 }
 
 pub data Studio { lena: Actor, ania: Actor, adam: Actor, bartek: Actor, basia: Actor }
