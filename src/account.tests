@@ -1,6 +1,6 @@
-import test_tabs { BrowserTab, css, open_tab }
+import test_tabs { open_tab }
 import server/scenarios { checkpoint, wait }
-import ./helpers/actor { joined, the_admin, visitor }
+import ./helpers/actor { joined, visitor }
 import ./helpers/pages { sign_in_by_form }
 import ./main { play }
 
@@ -29,19 +29,5 @@ test "a call to join is refused, and adds no account and sends no mail" with sce
     wait(1m)
     expect since.outgoing_calls("MAIL").is_empty()
     expect visitor().send(Server.account.sign_in("bo@example.com", "a-password")) fails _
-  })
-}
-
-test "the first admin changes the name that the room sees" with scenarios, test_tabs {
-  play(() => {
-    tab = the_admin().open_tab("/account")
-    expect tab.is_visible("As an admin, you can change it under People.")
-    tab.click("People")
-    tab.click("Change admin@example.com")
-    expect tab.texts(css("[role=menuitem]")) == ["Rename"]
-    tab.click("Rename")
-    tab.type("New name", "Małgorzata Żak")
-    tab.click("Change name")
-    expect tab.has_text(css(".me"), "Małgorzata Żak")
   })
 }

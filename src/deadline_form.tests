@@ -1,14 +1,71 @@
-// The deadline form reports a clash just when there is one.
+// The form in which a lead changes deadlines. It reports a clash just when there is one.
 import test_tabs { BrowserTab, css }
 import zone { LocalTime }
 import server/scenarios { wait }
 import ../share/proposal { Side }
 import ../share/schedule { Schedule, Timed }
 import ./helpers/calendar { first_week, instant, march, wait_past, wait_until }
+import ./helpers/pages { sign_in_by_form }
 import ./helpers/studio { posted, sides_taken }
 import ./main { play }
 
 with scenarios, test_tabs
+
+test "a lead who is abroad moves one deadline and clears another" {
+  play(() => {
+    lena = posted(first_week())
+    tab = test_tabs.open_blank_tab()
+    tab.set_time_zone("America/Los_Angeles")
+    tab.visit("/disputes/{lena.dispute_id}")
+    sign_in_by_form(tab, lena)
+    tab.click("Clear the deadline for reviewing")
+    tab.type("For taking sides", "2027-03-01T10:30")
+    tab.click("Save deadlines")
+    expect tab.texts(css(".field-error"))
+      == ["The deadline for taking sides has to be at least an hour away."]
+    tab.type("For taking sides", "2027-03-06T12:00")
+    tab.click("Save deadlines")
+    expect lena.room().schedule == Schedule { sides: march(6, "12:00"), voting: march(8, "17:00") }
+    expect tab.texts(css(".deadlines dd"))
+      == ["Sat 6 Mar 2027, 12:00 Polish time", "Mon 8 Mar 2027, 17:00 Polish time"]
+  })
+}
+
+test "a deadline that's typed is back after a look at another tab, a reload or a visit elsewhere" {
+  play(() => {
+    tab = sides_taken().lena.open()
+    tab.type("For voting", "2027-03-08T17:00")
+    tab.click("Summaries")
+    if each(true, false) {
+      tab.reload()
+    } else {
+      tab.click("Canon")
+      tab.back()
+    }
+
+    expect tab.value("For voting") == "2027-03-08T17:00"
+  })
+}
+
+test "what was typed for a stage that ends doesn't stop the rest being saved" {
+  play(() => {
+    lena = sides_taken().lena
+    had_deadlines = each(false, true)
+    if had_deadlines { lena.schedule(first_week()) }
+    tab = lena.open()
+    tab.type("For taking sides", "2027-03-02T12:00")
+    tab.type("For voting", "2027-03-09T12:00")
+    lena.open_review()
+    if each(false, true) { tab.reload() }
+    wait(15s)
+    expect not tab.is_visible("For taking sides")
+
+    // If the lock took a deadline away, the first press may be stopped, to show that.
+    for _ in 0..if had_deadlines { 2 } else { 1 } { tab.click("Save deadlines") }
+    expect (lena.room().schedule.sides, lena.room().schedule.voting)
+      == (none, some(march(9, "12:00")))
+  })
+}
 
 fn shows_clash(tab: BrowserTab) -> Bool { tab.has_text(css(".deadline-form"), "changed") }
 

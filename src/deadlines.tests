@@ -5,7 +5,6 @@ import server/scenarios { wait }
 import ./disputes
 import ./helpers/actor { joined, the_admin }
 import ./helpers/calendar { first_week, in_2027, instant, march, wait_past }
-import ./helpers/pages { sign_in_by_form }
 import ./helpers/studio { companion, posted, sides_taken, unreviewed_since, vote_open }
 import ./main { play }
 
@@ -150,46 +149,6 @@ test "a lead posts with deadlines, which everyone sees, and the list has the nex
     expect home.texts(css(".deadlines dd"))
       == ["Fri 5 Mar 2027, 09:05 Polish time", "Mon 29 Mar 2027, 17:00 Polish time"]
     expect not home.is_visible("Save deadlines")
-  })
-}
-
-test "a lead who is abroad moves one deadline and clears another" with test_tabs {
-  play(() => {
-    lena = posted(first_week())
-    tab = test_tabs.open_blank_tab()
-    tab.set_time_zone("America/Los_Angeles")
-    tab.visit("/disputes/{lena.dispute_id}")
-    sign_in_by_form(tab, lena)
-    tab.click("Clear the deadline for reviewing")
-    tab.type("For taking sides", "2027-03-01T10:30")
-    tab.click("Save deadlines")
-    expect tab.texts(css(".field-error"))
-      == ["The deadline for taking sides has to be at least an hour away."]
-    tab.type("For taking sides", "2027-03-06T12:00")
-    tab.click("Save deadlines")
-    expect lena.room().schedule == Schedule { sides: march(6, "12:00"), voting: march(8, "17:00") }
-    expect tab.texts(css(".deadlines dd"))
-      == ["Sat 6 Mar 2027, 12:00 Polish time", "Mon 8 Mar 2027, 17:00 Polish time"]
-  })
-}
-
-test "what was typed for a stage that ends doesn't stop the rest being saved" with test_tabs {
-  play(() => {
-    lena = sides_taken().lena
-    had_deadlines = each(false, true)
-    if had_deadlines { lena.schedule(first_week()) }
-    tab = lena.open()
-    tab.type("For taking sides", "2027-03-02T12:00")
-    tab.type("For voting", "2027-03-09T12:00")
-    lena.open_review()
-    if each(false, true) { tab.reload() }
-    wait(15s)
-    expect not tab.is_visible("For taking sides")
-
-    // If the lock took a deadline away, the first press may be stopped, to show that.
-    for _ in 0..if had_deadlines { 2 } else { 1 } { tab.click("Save deadlines") }
-    expect (lena.room().schedule.sides, lena.room().schedule.voting)
-      == (none, some(march(9, "12:00")))
   })
 }
 

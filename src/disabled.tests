@@ -105,3 +105,13 @@ test "disabling a side's writers stops a lock that's on its way, but undoes none
     }
   })
 }
+
+test "a writer who is disabled keeps their ballot and the ballots that they gave" {
+  play(() => {
+    Studio { lena, ania, bartek, .. } = vote_open()
+    for writer in [ania, bartek] { writer.vote(:b) }
+    the_admin().disable(bartek)
+    lena.close_vote()
+    expect lena.outcome().tally.votes(:b) == 2
+  })
+}

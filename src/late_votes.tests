@@ -56,7 +56,53 @@ test "a press is accepted exactly when its screen knew of each that was accepted
   })
 }
 
+test "a vote that arrives late doesn't undo a newer one" {
+  play(() => {
+    ania = vote_open().ania
+    late = ania.voting(:a)
+    ania.vote(:b)
+    expect ania.send(late) fails e and e.message.contains("Your vote has changed")
+    expect ania.room().my_vote == :b
+  })
+}
+
+test "a press that was held up doesn't undo a vote that was changed and changed back"
+    with test_tabs {
+  play(() => {
+    ania = vote_open().ania
+    ania.vote(:a)
+    (first, second) =
+      (ania.open(), ania.client.open_tab("/disputes/{ania.dispute_id}", browser: "phone"))
+    for tab in [first, second] { tab.click("The vote") }
+    first.set_network(:late_request(10s))
+    first.click("Vote for “She lives”")
+    second.click("Vote for “She lives”")
+    expect ania.room().my_vote == :b
+    second.click("Vote for “She dies”")
+    wait(20s)
+    expect ania.room().my_vote == :a
+    expect first.has_text(
+      css("[role=alert]"),
+      "Your vote has changed since this screen showed it. Check it, and try again.",
+    )
+  })
+}
+
 // ## One screen
+
+test "a second press that's made before the first is answered becomes the vote" with test_tabs {
+  play(() => {
+    ania = vote_open().ania
+    tab = ania.open()
+    tab.set_network(:late_request(10s))
+    tab.click("Vote for “She dies”")
+    tab.click("Vote for “She lives”")
+    wait(20s)
+    expect ania.room().my_vote == :b
+    expect not tab.screen().contains("Your vote has changed")
+    expect tab.is_visible("You voted for “She lives”. You can change that until the vote closes.")
+  })
+}
 
 test "presses in a row on one screen leave the last as the vote, and show no error" with test_tabs {
   set_time_limit(5m)

@@ -1,4 +1,5 @@
-// Scenes run the real main on a simulated network, disk and clock. disputes.tests has examples.
+// Scenes run the real main on a simulated network, disk and clock. helpers/ has their people and
+// disputes, and disputes.tests has examples.
 import server/scenarios
 import ./helpers/actor { joined, the_admin }  // so that stet eval has them
 

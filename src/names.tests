@@ -91,3 +91,17 @@ test "a lead names the person whom they invite, and can correct that until they 
     }
   })
 }
+
+test "the first admin changes the name that the room sees" with test_tabs {
+  play(() => {
+    tab = the_admin().open_tab("/account")
+    expect tab.is_visible("As an admin, you can change it under People.")
+    tab.click("People")
+    tab.click("Change admin@example.com")
+    expect tab.texts(css("[role=menuitem]")) == ["Rename"]
+    tab.click("Rename")
+    tab.type("New name", "Małgorzata Żak")
+    tab.click("Change name")
+    expect tab.has_text(css(".me"), "Małgorzata Żak")
+  })
+}

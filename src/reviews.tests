@@ -139,17 +139,6 @@ test "of a rewording and two acceptances at the same time, exactly one goes thro
   })
 }
 
-test "a note that's half written survives a look at the case that it's about" with test_tabs {
-  play(() => {
-    tab = under_review().bartek.open()
-    tab.click("Return with a note: Ania's summary")
-    tab.type("What does Ania miss or get wrong?", "Half a thought")
-    tab.click("The two cases")
-    tab.click("Summaries")
-    expect tab.value("What does Ania miss or get wrong?") == "Half a thought"
-  })
-}
-
 test "Accept is stopped once if the wording changed during a look at the cases" with test_tabs {
   play(() => {
     Studio { ania, bartek, .. } = under_review()

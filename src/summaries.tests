@@ -85,18 +85,6 @@ test "a rewording is saved once, whatever the network does" with test_tabs {
   })
 }
 
-test "an unsent summary survives a look at the other tab" with test_tabs {
-  play(() => {
-    Studio { lena, ania, .. } = sides_taken()
-    lena.open_review()
-    tab = ania.open()
-    tab.type("Their case, in your words", "Half a thought")
-    tab.click("The two cases")
-    tab.click("Summaries")
-    expect tab.value("Their case, in your words") == "Half a thought"
-  })
-}
-
 // Ania writes one of two summaries, after Lena has locked the sides or not, and then Lena withdraws
 // the dispute or doesn't. Nobody who may not read the summary can tell which it was.
 fn keeps_summary_secret(is_locked: Bool, is_withdrawn: Bool) {

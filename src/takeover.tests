@@ -45,16 +45,6 @@ test "a dispute isn't taken over by a writer, or by a lead who has a side in it"
   })
 }
 
-test "a writer who is disabled keeps their ballot and the ballots that they gave" {
-  play(() => {
-    Studio { lena, ania, bartek, .. } = vote_open()
-    for writer in [ania, bartek] { writer.vote(:b) }
-    the_admin().disable(bartek)
-    lena.close_vote()
-    expect lena.outcome().tally.votes(:b) == 2
-  })
-}
-
 test "a lead who is made a writer reads no more of the summaries under review" {
   play(() => {
     Studio { lena, ania, .. } = vote_open()

@@ -7,7 +7,7 @@ import ./main { play }
 
 with scenarios, test_tabs
 
-// Each form of a dispute's screen.
+// Each form of a dispute's screen that takes words. The one for times is in deadline_form.tests.
 table Form  | part: Str       | field: Str                          | send: Str {
   argument  | "The two cases" | "Why are you on this side?"         | "Save argument"
   summary   | "Summaries"     | "Their case, in your words"         | "Save draft"
@@ -113,19 +113,25 @@ test "what's typed can still be read after someone else has closed its form" {
   })
 }
 
-// This form is beside the tabs, and takes times and not words.
-test "a deadline that's typed is back after a look at another tab, a reload or a visit elsewhere" {
+test "an unsent summary survives a look at the other tab" {
   play(() => {
-    tab = sides_taken().lena.open()
-    tab.type("For voting", "2027-03-08T17:00")
+    Studio { lena, ania, .. } = sides_taken()
+    lena.open_review()
+    tab = ania.open()
+    tab.type("Their case, in your words", "Half a thought")
+    tab.click("The two cases")
     tab.click("Summaries")
-    if each(true, false) {
-      tab.reload()
-    } else {
-      tab.click("Canon")
-      tab.back()
-    }
+    expect tab.value("Their case, in your words") == "Half a thought"
+  })
+}
 
-    expect tab.value("For voting") == "2027-03-08T17:00"
+test "a note that's half written survives a look at the case that it's about" {
+  play(() => {
+    tab = under_review().bartek.open()
+    tab.click("Return with a note: Ania's summary")
+    tab.type("What does Ania miss or get wrong?", "Half a thought")
+    tab.click("The two cases")
+    tab.click("Summaries")
+    expect tab.value("What does Ania miss or get wrong?") == "Half a thought"
   })
 }

@@ -1,4 +1,5 @@
 // Plays random votes against the real server, and against the brief's rules written out plainly.
+// The model of all the rules is plain.tests. They're kept apart, so that no slip is in both.
 import server/scenarios
 import ../share/proposal { Side }
 import ./helpers/studio { Studio, under_review }
