@@ -135,7 +135,10 @@ test "a writer who never stops rewording can't swell the dispute for everyone el
       _ = ania.post_call(ania.writing("{i} {"word ".repeat(790)}"))
     }
 
-    expect lena.post_call(Server.room.show(lena.dispute_id)).body.size < 250_000
+    // The dispute's own reply has one wording, and the history stops growing at the limit.
+    expect lena.post_call(Server.room.show(lena.dispute_id)).body.size < 7_000
+    history = lena.wordings_of(ania)
+    expect history.size == 50 and history.sum(it => it.text.size) < 250_000
   })
 }
 
