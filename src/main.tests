@@ -3,8 +3,11 @@
 import server/scenarios
 import ./helpers/actor { joined, the_admin }  // so that stet eval has them
 
-// Starts the server and runs a scene. Put any settings that the server needs here, as in "LIMIT=5".
-pub fn play(scene: fn()) {
+// Starts the server and runs a scene.
+pub fn play(scene: fn()) { play_without([], scene) }
+
+// The same, with the settings of these names left unset.
+pub fn play_without(names: [Str], scene: fn()) {
   settings: [Str] = [
     "ADMIN_EMAIL=admin@example.com",
     "ADMIN_PASSWORD=a-password",
@@ -13,5 +16,5 @@ pub fn play(scene: fn()) {
     "SITE_URL=https://app.example",
   ]
 
-  scenarios.run(main, settings: settings, scene)
+  scenarios.run(main, settings: settings.filter(it => not names.has(it.cut('=').0)), scene)
 }

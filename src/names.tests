@@ -53,6 +53,11 @@ test "an admin renames a writer, within the limits, and their earlier note follo
       expect basia.send(Server.account.my_name()) == "Basia"
     }
 
+    tab.click("Cancel")
+    expect tab.count(css("dialog")) == 0
+    tab.click("Change basia@example.com")
+    tab.click("Rename")
+    expect tab.value("New name") == "Basia"
     tab.type("New name", "Barbara")
     tab.click("Change name")
     expect tab.count(css("dialog")) == 0 and tab.has_text(css(".list"), "Barbara")

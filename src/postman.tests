@@ -3,6 +3,7 @@ import server/scenarios { checkpoint, kill, set_peer, start, wait }
 import ../share/proposal { Question }
 import ./account
 import ./helpers/actor { the_admin }
+import ./helpers/pages { status_on }
 import ./helpers/studio { Studio, sides_taken, vote_open }
 import ./letters { Letter }
 import ./main { play }
@@ -81,6 +82,24 @@ test "mail that can't be sent is tried for three days, even after a restart" {
     wait(2h)
     expect ania.mail(since).size == if outage < 72h { 1 } else { 0 }
     expect adam.mail(since).is_empty()
+  })
+}
+
+test "after a refusal, a dispute's mail is tried again, and an invitation is given up"
+    with test_tabs {
+  play(() => {
+    Studio { lena, ania, .. } = sides_taken()
+    wait(1h)
+    set_peer("smtp", :status(550))
+    lena.withdraw()
+    cy = lena.invite("Cy")
+    wait(1h)
+    since = checkpoint()
+    set_peer("smtp", :ok)
+    wait(2h)
+    expect ania.subjects(since) == ["Withdrawn: Does Jagna survive the siege?"]
+    expect cy.mail(since).is_empty()
+    expect status_on(lena.open_tab("/people"), cy) == "writer, invited, invitation not delivered"
   })
 }
 

@@ -53,3 +53,15 @@ test "a lead who is made a writer reads no more of the summaries under review" {
     expect lena.wordings_of(ania).is_empty()
   })
 }
+
+test "a lead who is made a writer can neither close their vote nor take it over" with test_tabs {
+  play(() => {
+    lena = vote_open().lena
+    the_admin().set_role(lena, :writer)
+    expect lena.close_vote() fails e
+      and e.message == "You're no longer a lead, so another has to take over."
+    tab = lena.open()
+    expect tab.is_visible("Does Jagna survive the siege?")
+    expect tab.count(css(".lead-panel")) == 0 and not tab.is_visible("Take it over")
+  })
+}

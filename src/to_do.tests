@@ -57,3 +57,15 @@ test "the lead is prompted once nobody would be left behind, and for a tie" {
     expect lena.room().to_do == [:break_tie] and ania.room().to_do.is_empty()
   })
 }
+
+test "during the vote, a dispute opens at the tab for its reader's first prompt, or else the vote"
+    with test_tabs {
+  play(() => {
+    Studio { lena, ania, adam, bartek, .. } = under_review()
+    bartek.accept(ania)
+    bartek.send_back(adam, "Too thin.")
+    lena.open_vote()
+    expect [adam, ania, bartek, lena].map(it => it.open().texts(css("[aria-selected=true]")))
+      == [["Summaries"], ["The vote"], ["The vote"], ["The vote"]]
+  })
+}

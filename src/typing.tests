@@ -135,3 +135,32 @@ test "a note that's half written survives a look at the case that it's about" {
     expect tab.value("What does Ania miss or get wrong?") == "Half a thought"
   })
 }
+
+test "a note or a rewording that's canceled is gone, even after a reload" {
+  play(() => {
+    tab = under_review().bartek.open()
+    for (button, field, saved) in [
+      ("Return with a note: Ania's summary", Form.note.field, ""),
+      ("Reword", Form.rewording.field, "Bartek's first wording."),
+    ] {
+      tab.click(button)
+      tab.type(field, "Half")
+      tab.click("Cancel")
+      tab.reload()
+      tab.click(button)
+      expect tab.value(field) == saved and not tab.screen().contains("Half")
+      tab.click("Cancel")
+    }
+  })
+}
+
+test "Cancel closes each form that has it, and discards what was typed there" {
+  play(() => {
+    form = each(Form.argument, Form.rewording, Form.note)
+    tab = half_fill(form)
+    tab.click("Cancel")
+    expect not tab.is_visible(form.field)
+    tab.reload()
+    expect not tab.screen().contains("Half a thought")
+  })
+}
