@@ -18,14 +18,15 @@ pub fn is_undelivered(db: State, member: Member) -> Bool {
   member.invited and db.unsent_invitations.get(member.id) == :given_up
 }
 
-// Calls `send`, which mails this member their link or fails, and then notes that it went.
-pub fn track(member_id: Str, send: fn() fails error.Error) {
-  unsent = database.state().unsent_invitations.get(member_id)
+// Calls `send`, which mails this member their link or fails, and notes that an invitee's went.
+pub fn track(member: Member, send: fn() fails error.Error) {
+  if not member.invited { return send() }
+  unsent = database.state().unsent_invitations.get(member.id)
   send()
   if unsent is not some(:queued(_)) { return }
   database.change(no_caller(), (db, _) => {
     // They may have been invited again while the relay was taking this one.
-    if db.unsent_invitations.get(member_id) == unsent { db.unsent_invitations.remove(member_id) }
+    if db.unsent_invitations.get(member.id) == unsent { db.unsent_invitations.remove(member.id) }
   })
 }
 

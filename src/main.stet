@@ -11,9 +11,11 @@ import server/config
 import server/earlier_pages
 import server/http
 import server/members
+import server/password_reset
 import server/private_rows
 import server/saved_state
 import ./access
+import ./account_mail
 import ./ballots
 import ./counting
 import ./leading
@@ -43,6 +45,12 @@ claim never uses members.remove_account
 claim never uses members.delete_account
 claim never uses members.set_name
 claim never uses members.change_name
+
+// Whoever has a password link can sign in as its owner, so one function asks the library for them.
+// reset.tests checks where they go.
+claim never uses password_reset.send_codes except [account_mail.send_links]
+claim never uses password_reset.mail_codes
+claim never uses password_reset.invite_by_hand
 
 fn main() {
   system.private_file_modes()  // so that this machine's other users can't read what it saves

@@ -1,11 +1,9 @@
 // Sends the mail about disputes.
-import error
-import smtp
 import server/backend
 import server/jobs { Queue }
-import server/mail
 import ./letters
 import ./mail_settings
+import ./mailing
 import ./notices { Notice, Outbox }
 import ./prompts
 import ./state { database }
@@ -28,18 +26,9 @@ fn send(job: jobs.Job<Notice>) {
   // A deadline that has just come may be about to make this untrue.
   if database.state().is_overdue(job.value.dispute_id, Clock.now()) { fail jobs.again_in(1s) }
   letter = letters.letter(database.state(), database.members(), job.value) else return
-  address = smtp.Address.parse_international(letter.address)
-    else fail jobs.give_up(error.other("that address can't be mailed"))
   mailer = mail_settings.mailer()
-  message = smtp.Mail {
-    sender: smtp.Mailbox { name: "", address: mailer.sender },
-    to: [smtp.Mailbox { name: "", address }],
-    subject: letter.subject(),
-    text: letter.text(mail_settings.site_url()),
-  }
+  text = letter.text(mailer.site_url)
 
-  // A full mailbox or a sending limit can sound final, so even a refusal is tried again.
-  verdict = mail.try_send_smtp(mailer.relay, "", message)
-  if verdict is :give_up(refusal, _) { fail refusal }
-  jobs.require_sent(verdict)
+  // A full mailbox or a sending limit can sound final, and nobody would know to ask for this again.
+  mailing.send(mailer, letter.address, letter.subject(), text, if_refused: :try_again)
 }

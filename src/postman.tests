@@ -1,3 +1,4 @@
+import smtp
 import test_tabs
 import server/scenarios { checkpoint, kill, set_peer, start, wait }
 import ../share/proposal { Question }

@@ -43,7 +43,7 @@ pub fn add(edit router: backend.Router) {
   backend.add_sign_out(edit router, database)
   postman.add_work(edit router)
   router.background(() => timekeeper.run())
-  router.background(() => account_mail.send_links(database))
+  router.background(() => account_mail.send_links())
   router.background(() => invitations.watch())
 }
 
