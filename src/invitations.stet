@@ -1,4 +1,5 @@
 // Keeps track of each invitation until the relay takes it, so that People can mark one that's lost.
+// No other file reads or writes `unsent_invitations`.
 //
 // The mail queue can't say that by itself. It forgets a failure after 30 days, and keeps no record
 // of dropping a mail whose invitee was disabled, or whose link expired, while it waited.
@@ -18,6 +19,14 @@ pub fn is_undelivered(db: State, member: Member) -> Bool {
   member.invited and db.unsent_invitations.get(member.id) == :given_up
 }
 
+// Call this as an invitation is queued. It takes the place of any earlier one, and its mark.
+pub fn note_queued(edit db: State, invitee_id: Str, now: Moment) {
+  db.unsent_invitations.put(invitee_id, :queued(now))
+}
+
+// For when the relay has taken their invitation, or they've joined or been withdrawn.
+pub fn forget(edit db: State, invitee_id: Str) { db.unsent_invitations.remove(invitee_id) }
+
 // Calls `send`, which mails this member their link or fails, and notes that an invitee's went.
 pub fn track(member: Member, send: fn() fails error.Error) {
   if not member.invited { return send() }
@@ -26,7 +35,7 @@ pub fn track(member: Member, send: fn() fails error.Error) {
   if unsent is not some(:queued(_)) { return }
   database.change(no_caller(), (db, _) => {
     // They may have been invited again while the relay was taking this one.
-    if db.unsent_invitations.get(member.id) == unsent { db.unsent_invitations.remove(member.id) }
+    if db.unsent_invitations.get(member.id) == unsent { forget(edit db, member.id) }
   })
 }
 

@@ -79,7 +79,7 @@ Invitation is backend.Change {
     members.set_role(edit tx, member.id, @role.rank(), members.as_staff(staff), database)
     assert_not_joined(tx, member.id)
     db.names.put(member.id, @name)
-    db.unsent_invitations.put(member.id, :queued(tx.now))
+    invitations.note_queued(edit db, member.id, tx.now)
   }
 }
 
@@ -97,7 +97,7 @@ export mutation withdraw(staff: Staff, edit db: State, edit tx: Tx, id: Text) {
   members.withdraw_invitation(edit tx, id, members.as_staff(staff), database)
   assert_not_joined(tx, id)
   db.names.remove(id)
-  db.unsent_invitations.remove(id)
+  invitations.forget(edit db, id)
 }
 
 // The library refuses to invite or withdraw someone who has joined, but the proof of the rule about

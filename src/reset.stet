@@ -2,6 +2,7 @@
 import server/backend { Password, Session }
 import server/backend_password_reset
 import ./account_mail
+import ./invitations
 import ./prompts
 import ./state { database }
 
@@ -14,7 +15,7 @@ export mutation send_link(edit session: Session, email: Text) by anyone {
 // A link works once. This signs the member out everywhere, and doesn't sign them in.
 export mutation set_password(edit session: Session, code: Text, password: Password) by anyone {
   backend_password_reset.finish(session, code, password, database, (draft, member) => {
-    draft.state.unsent_invitations.remove(member.id)
+    invitations.forget(edit draft.state, member.id)
     prompts.follow_account(edit draft.state, draft.tx, member.id)
   })
 }
