@@ -2,13 +2,61 @@
 // test the user themselves.
 import calls
 import error
-import server/backend { User }
+import server/backend { Staff, User }
 import server/members { Member, Members }
 import server/private_rows
 import ../share/stage { Stage }
 import ./roles { Role }
 import ./state { Ballot, Dispute, State }
 import ./summary { Summary, Wording }
+
+// ## Roles
+// These take a role's rank, as an account has it. An admin is a lead too.
+
+pub fn is_lead(role: Int) -> Bool { role >= Role.lead.rank() }
+pub fn is_admin(role: Int) -> Bool { role >= Role.admin.rank() }
+
+pub fn check_is_admin(staff: Staff) {
+  if not is_admin(staff.role) { fail calls.forbidden("You aren't allowed to do that.") }
+}
+
+// ## People
+
+// A writer sees only the people who take part in a dispute, and not who else has an account.
+pub fn check_may_list_people(user: User) {
+  if not is_lead(user.role) {
+    fail calls.forbidden("Only a narrative lead can see who is in the room.")
+  }
+}
+
+pub fn check_may_invite(staff: Staff, role: Role) {
+  if role is not :writer { check_is_admin(staff) }
+}
+
+// Whether server/members would let `staff` change this account, so that People offers only what can
+// work. That's one of a lower rank, or for an admin, another admin's.
+pub fn may_change(staff: Staff, member: Member) -> Bool {
+  member.role < staff.role
+    or (member.role == staff.role and is_admin(staff.role) and member.id != staff.id)
+}
+
+pub fn may_withdraw(staff: Staff, member: Member) -> Bool {
+  may_change(staff, member) and member.invited and may_free_address(staff, member)
+}
+
+// server/members refuses the other withdrawals that `may_withdraw` rules out.
+pub fn check_may_free_address(staff: Staff, invitee: Member) {
+  if not may_free_address(staff, invitee) {
+    fail calls.forbidden("Only an admin can withdraw the invitation of someone who is disabled.")
+  }
+}
+
+// Withdrawing an invitation frees its address, which would undo an admin's Disable.
+fn may_free_address(staff: Staff, invitee: Member) -> Bool {
+  not invitee.disabled or is_admin(staff.role)
+}
+
+// ## Disputes
 
 // Everyone who has an account was invited to the writers' room, so each may see every dispute.
 pub fn disputes_newest_first(db: State, _user: User) -> List<(Text, Dispute)> {
@@ -20,21 +68,9 @@ pub fn dispute_to_read(db: State, _user: User, id: Str) -> Dispute {
 }
 
 pub fn check_may_post(user: User) {
-  if user.role < Role.lead.rank() {
+  if not is_lead(user.role) {
     fail calls.forbidden("Only a narrative lead can post a dispute.")
   }
-}
-
-// A writer sees only the people who take part in a dispute, and not who else has an account.
-pub fn check_may_list_people(user: User) {
-  if user.role < Role.lead.rank() {
-    fail calls.forbidden("Only a narrative lead can see who is in the room.")
-  }
-}
-
-// Withdrawing an invitation frees its address, which would undo an admin's Disable.
-pub fn may_free_address(role: Int, invitee: Member) -> Bool {
-  not invitee.disabled or role >= Role.admin.rank()
 }
 
 // The ids of the writers whom a dispute marks as disabled. It's all that a writer learns of
@@ -59,7 +95,7 @@ pub type Part = lead | demoted_lead | writer | onlooker
 // This and `allowed` take no `User`, since mail asks them about people who aren't calling.
 pub fn part_in(db: State, user_id: Str, role: Int, id: Str, dispute: Dispute) -> Part {
   if dispute.lead_id == user_id {
-    return if role >= Role.lead.rank() { :lead } else { :demoted_lead }
+    return if is_lead(role) { :lead } else { :demoted_lead }
   }
 
   if db.stances.has((id, user_id)) { :writer } else { :onlooker }
@@ -185,13 +221,13 @@ fn wrong_time(action: Action, stage: Stage) -> Str? {
 
 // Returns why `user` may not become this dispute's lead. `lead` is the present one's account.
 pub fn takeover_refusal(db: State, user: User, id: Str, saved: Dispute, lead: Member?) -> Str? {
-  if user.role < Role.lead.rank() { return "Only a narrative lead can take over a dispute." }
+  if not is_lead(user.role) { return "Only a narrative lead can take over a dispute." }
   if not saved.stage.is_open() { return "This dispute is over." }
   if db.stances.has((id, user.id)) {
     return "You've taken a side, so you can't lead this dispute."
   }
 
-  if lead is some(member) and not member.disabled and member.role >= Role.lead.rank() {
+  if lead is some(member) and not member.disabled and is_lead(member.role) {
     return "This dispute already has a lead."
   }
 

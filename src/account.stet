@@ -1,7 +1,7 @@
 // Signing in, and a user's own account.
 import calls
 import server/backend { Password, Session, User }
-import ./roles { Role }
+import ./access
 import ./state { database, State }
 
 pub type UserName = state.UserName
@@ -19,8 +19,8 @@ export mutation set_wants_mail(user: User, edit db: State, is_wanted: Bool) {
   db.mail_choices.put(user.id, is_wanted)
 }
 
-export query is_lead(user: User) -> Bool { user.role >= Role.lead.rank() }
-export query is_admin(user: User) -> Bool { user.role >= Role.admin.rank() }
+export query is_lead(user: User) -> Bool { access.is_lead(user.role) }
+export query is_admin(user: User) -> Bool { access.is_admin(user.role) }
 
 // People get in only by `people.invite`, since the plot is confidential, and a writer with a second
 // account could accept their own summary. The page never calls this, and it only tells a caller so.

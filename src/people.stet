@@ -8,12 +8,10 @@ import server/backend { After, Staff, Tx }
 import server/members
 import server/password_reset
 import ./access
-import ./account
 import ./account { UserName }
 import ./account_mail
 import ./invitations
 import ./prompts
-import ./roles
 import ./roles { Role }
 import ./state { database, State }
 
@@ -45,20 +43,16 @@ pub data Person {
 }
 
 export query list(staff: Staff) -> List<Person> {
-  database.members().list().items.map(member => {
-    may_change = member.role < staff.role
-      or (member.role == staff.role and staff.role >= Role.admin.rank() and member.id != staff.id)
-    Person {
-      id: member.id,
-      name: account.name_of(database.state(), member.id),
-      email: member.name,
-      role: roles.with_rank(member.role),
-      is_invited: member.invited,
-      is_disabled: member.disabled,
-      is_undelivered: invitations.is_undelivered(database.state(), member),
-      may_change,
-      may_withdraw: may_change and member.invited and access.may_free_address(staff.role, member),
-    }
+  database.members().list().items.map(member => Person {
+    id: member.id,
+    name: account.name_of(database.state(), member.id),
+    email: member.name,
+    role: roles.with_rank(member.role),
+    is_invited: member.invited,
+    is_disabled: member.disabled,
+    is_undelivered: invitations.is_undelivered(database.state(), member),
+    may_change: access.may_change(staff, member),
+    may_withdraw: access.may_withdraw(staff, member),
   })
 }
 
@@ -74,7 +68,7 @@ data Invitation { name: UserName, email: Text, role: Role }
 
 Invitation is backend.Change {
   fn save(self, staff: Staff, edit db: State, edit tx: Tx) {
-    if @role is not :writer { roles.check_at_least(staff.role, :admin) }
+    access.check_may_invite(staff, @role)
     member = password_reset.invite(edit tx, @email, members.as_staff(staff), database)
     members.set_role(edit tx, member.id, @role.rank(), members.as_staff(staff), database)
     assert_not_joined(tx, member.id)
@@ -90,10 +84,7 @@ export mutation withdraw(staff: Staff, edit db: State, edit tx: Tx, id: Text) {
     staff.role >= Role.admin.rank()
   }
 
-  if tx.members.get(id) is some(member) and not access.may_free_address(staff.role, member) {
-    fail calls.forbidden("Only an admin can withdraw the invitation of someone who is disabled.")
-  }
-
+  if tx.members.get(id) is some(member) { access.check_may_free_address(staff, member) }
   members.withdraw_invitation(edit tx, id, members.as_staff(staff), database)
   assert_not_joined(tx, id)
   db.names.remove(id)
@@ -108,14 +99,14 @@ fn assert_not_joined(tx: Tx, id: Str) {
 
 // An admin may rename anyone, themselves included, since the first starts out as "Admin".
 export mutation rename(staff: Staff, edit db: State, id: Text, change: Edit<UserName>) -> UserName {
-  roles.check_at_least(staff.role, :admin)
+  access.check_is_admin(staff)
   name = change.over(db.names.get(id) else fail calls.not_found("There's no such person."))
   db.names.put(id, name)
   name
 }
 
 export mutation set_role(staff: Staff, edit db: State, edit tx: Tx, id: Text, role: Role) {
-  roles.check_at_least(staff.role, :admin)
+  access.check_is_admin(staff)
   members.set_role(edit tx, id, role.rank(), members.as_staff(staff), database)
   prompts.follow_account(edit db, tx, id)
 }
@@ -131,7 +122,7 @@ export mutation set_disabled(
   // A lead may have a side in a dispute, and so something to gain by shutting a writer out.
   claim if succeeds { staff.role >= Role.admin.rank() }
 
-  roles.check_at_least(staff.role, :admin)
+  access.check_is_admin(staff)
 
   // Whether sides lock depends on who was disabled at their deadline.
   for dispute_id in db.disputes.all_by(it => it.next_deadline.index).through(tx.now).keys() {

@@ -1,10 +1,9 @@
-// Each account has one role, which is saved as its rank (`user.role`). An export that takes `Staff`
-// in place of `User` refuses anyone whose rank is below the staff's.
-import calls
+// Each account has one role, which is saved as its rank (`user.role`). access.stet says what each
+// may do. An export that takes `Staff` in place of `User` refuses writers.
 
 pub type Role = writer | lead | admin
 
-// The gap is for roles that you add later, since a saved rank can't change its meaning.
+// Accounts are saved with these numbers, so they can't change.
 pub table Role.rank(self) -> Int {
   :writer => 0
   :lead   => 1
@@ -13,8 +12,4 @@ pub table Role.rank(self) -> Int {
 
 pub fn with_rank(rank: Int) -> Role {
   Role.all.filter(role => role.rank() <= rank).max_by(role => role.rank()) else :writer
-}
-
-pub fn check_at_least(rank: Int, least: Role) {
-  if rank < least.rank() { fail calls.forbidden("You aren't allowed to do that.") }
 }
