@@ -6,6 +6,7 @@ import ../share/locking
 import ../share/outcome { Outcome, TieBreak }
 import ../share/schedule { Schedule }
 import ../share/stage { Stage }
+import ../share/turnout { Turnout }
 import ./access
 import ./account
 import ./counting
@@ -54,23 +55,15 @@ export mutation open_vote(user: User, edit db: State, edit tx: Tx, id: Text) {
   db.disputes.put(id, dispute.moved_to(:voting))
 }
 
-// The ids of the writers who have earned a ballot, and of those of them who have voted.
-pub data Turnout { earned: List<Text>, voted: List<Text> }
-
-fn turnout(db: State, id: Str) -> Turnout {
-  earned = db.writer_ids(id).filter(writer_id => db.has_earned_ballot(id, writer_id))
-  Turnout { voted: earned.filter(writer_id => db.ballots.has((id, writer_id))), earned }
-}
-
 // `seen` is the turnout that the lead was shown, so they don't cut off a ballot unawares.
 export mutation close_vote(user: User, edit db: State, edit tx: Tx, id: Text, seen: Seen<Turnout>) {
   claim succeeds
-    == (leads_at(old db, user, id, :voting, tx.now) and seen.value == turnout(old db, id))
+    == (leads_at(old db, user, id, :voting, tx.now) and seen.value == (old db).turnout(id))
   claim if succeeds { db.stage(id) is some(:tied | :settled) }
 
   dispute = access.dispute(db, user, id, :close_vote, tx.now)
   seen.check_unchanged(
-    turnout(db, id),
+    db.turnout(id),
     message: "The turnout has just changed. Check it, and try again.",
   )
   db.disputes.put(id, dispute.closed(counting.tally(db, id), tx.now))

@@ -10,6 +10,7 @@ import ../share/outcome { Outcome, Tally }
 import ../share/press { Press }
 import ../share/proposal { Proposal, Prose, Side }
 import ../share/stage { Stage }
+import ../share/turnout { BallotStatus, Turnout }
 import ../share/wordings { max_wordings }
 import ./deadlines { Deadlines }
 import ./notices
@@ -271,6 +272,25 @@ pub fn State.has_earned_ballot(self, dispute_id: Str, writer_id: Str) -> Bool {
   some(some(acceptance)) =
     @summaries.read((dispute_id, writer_id), it => copy it.current.acceptance) else return false
   @are_opponents(dispute_id, writer_id, acceptance.reviewer_id)
+}
+
+// This opens no ballot, so it says no more about the vote than the roster does.
+pub fn State.turnout(self, dispute_id: Str) -> Turnout {
+  claim every writer_id: Text {
+    result.earned.has(writer_id) == @has_earned_ballot(dispute_id, writer_id)
+  }
+
+  claim every writer_id: Text {
+    result.voted.has(writer_id)
+      == (@has_earned_ballot(dispute_id, writer_id)
+        and @ballots.row((dispute_id, writer_id)) is not none)
+  }
+
+  Turnout.of(@writer_ids(dispute_id).map(writer_id => BallotStatus {
+    writer_id,
+    is_earned: @has_earned_ballot(dispute_id, writer_id),
+    is_cast: @ballots.has((dispute_id, writer_id)),
+  }))
 }
 
 pub fn State.has_wordings_left(self, dispute_id: Str, writer_id: Str) -> Bool {

@@ -115,18 +115,12 @@ fn reasons_to_hold(
   }
 
   if timed is :voting {
-    if not has_ballot_that_counts(db, id) { reasons.push(:no_ballot) }
+    if db.turnout(id).voted.is_empty() { reasons.push(:no_ballot) }
     if owes_reviews(db, id, :a, at) { reasons.push(:owes_reviews(:a)) }
     if owes_reviews(db, id, :b, at) { reasons.push(:owes_reviews(:b)) }
   }
 
   reasons
-}
-
-// This opens no ballot, so a hold says no more about the vote than the roster does.
-fn has_ballot_that_counts(db: State, id: Str) -> Bool {
-  db.writer_ids(id)
-    .any(writer_id => db.has_earned_ballot(id, writer_id) and db.ballots.has((id, writer_id)))
 }
 
 fn owes_reviews(db: State, id: Str, side: Side, deadline: Moment) -> Bool {

@@ -6,13 +6,14 @@ import zone { LocalTime }
 import server/scenarios { Checkpoint, Reply, checkpoint, kill, start, wait }
 import ../share/outcome { TieBreak }
 import ../share/schedule { Schedule }
+import ../share/turnout { Turnout }
 import ./access { Verdict }
 import ./account
 import ./helpers/actor { Actor, first_press, joined, the_admin }
 import ./helpers/calendar { march, wait_until }
 import ./helpers/pages { press_download }
 import ./helpers/studio { companion }
-import ./leading { Turnout }
+import ./leading
 import ./main { play }
 import ./people
 import ./plain { Dispute, Model, Plan, Review, Step, Who }

@@ -2,10 +2,12 @@
 import calls { Seen }
 import widgets/dialog
 import ../../share/locking
-import ../../src/leading { Turnout }
+import ../../share/turnout { Turnout }
+import ../../src/leading
 import ../../src/room { Room }
 import ../../src/takeover
 import ./deadlines { DeadlineForm }
+import ./writers
 
 pub view LeadPanel(dispute: Room, disabled_ids: List<Text>) {
   <div id="lead-panel" tabindex="-1" class="card stack lead-panel">
@@ -77,14 +79,8 @@ view OpenVote(id: Text) {
 }
 
 view CloseVote(dispute: Room, disabled_ids: List<Text>) {
-  live earned = dispute.writers.filter(writer => writer.standing is :earned)
-  live turnout = Turnout {
-    earned: @earned.map(writer => writer.id),
-    voted: @earned.filter(writer => writer.has_voted).map(writer => writer.id),
-  }
-
-  live not_counted =
-    dispute.writers.filter(writer => not (writer.has_voted and writer.standing is :earned))
+  live turnout = Turnout.of(dispute.writers.map(writer => writers.ballot_of(writer)))
+  live not_counted = dispute.writers.filter(writer => not writers.ballot_of(writer).counts())
   live disabled = dispute.writers.filter(writer => disabled_ids.has(writer.id))
 
   fn close() {

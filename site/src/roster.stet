@@ -54,7 +54,7 @@ pub view StandingBadge(writer: Writer, stage: Stage) {
     class.success={@is_earned and not @is_unused}
     class.warning={@needs_attention}
   >
-    if writer.has_voted and @is_earned { <Icon name={icons.check}/> }
+    if writers.ballot_of(writer).counts() { <Icon name={icons.check}/> }
     {label(writer.standing, writer.has_voted, stage)}
   </span>
 }

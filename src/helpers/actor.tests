@@ -9,10 +9,11 @@ import ../../share/outcome { Outcome, TieBreak }
 import ../../share/press { Press }
 import ../../share/proposal { Proposal, Prose, Side }
 import ../../share/schedule { Schedule }
+import ../../share/turnout { Turnout }
 import ../account
 import ../ballots
 import ../disputes
-import ../leading { Turnout }
+import ../leading
 import ../people
 import ../reset
 import ../reviews { Reading }
