@@ -80,3 +80,17 @@ pub view Field(label: Str, ...input) {<div><label>{label} <input .../></label></
 pub view ProseField(label: Str, ...textarea) {
   <div><label>{label} <textarea class="prose" ...></textarea></label></div>
 }
+
+// Goes inside a form. It discards what was typed there, or the draft would be back the next time.
+pub view CancelButton(on.cancel) {
+  <button
+    type="button"
+    class="ghost"
+    on.click={
+      form.reset()
+      on.cancel()
+    }
+  >
+    "Cancel"
+  </button>
+}

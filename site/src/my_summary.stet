@@ -6,7 +6,7 @@ import ../../share/proposal { Prose, Side }
 import ../../share/wordings { max_wordings }
 import ../../src/room { Room, Writer }
 import ../../src/summaries
-import ./layout { ProseField }
+import ./layout { CancelButton, ProseField }
 import ./parts { OptionLabel }
 import ./roster { StandingBadge }
 import ./summary_text { SummaryText }
@@ -95,16 +95,7 @@ view SummaryForm(dispute: Room, me: Writer, on.close) {
         if dispute.stage is :choosing { "Save draft" } else { "Send for review" }
       </button>
       if me.current is not none {
-        <button
-          type="button"
-          class="ghost"
-          on.click={
-            form.reset()
-            on.close()
-          }
-        >
-          "Cancel"
-        </button>
+        <CancelButton on.cancel={on.close()}/>
       }
     </footer>
   </form>

@@ -7,7 +7,7 @@ import widgets/menus
 import ../../src/account { UserName }
 import ../../src/people { Person }
 import ../../src/roles { Role }
-import ./layout { Field, Shell }
+import ./layout { CancelButton, Field, Shell }
 
 view PeopleScreen() at "/people" in Shell {
   live everyone = await Server.people.list()
@@ -127,16 +127,7 @@ view RenameDialog(person: Person, on.close) {
       <p class="muted">"It will show on all that they've written."</p>
       <footer>
         <button class="primary">"Change name"</button>
-        <button
-          type="button"
-          class="ghost"
-          on.click={
-            form.reset()
-            on.close()
-          }
-        >
-          "Cancel"
-        </button>
+        <CancelButton on.cancel={on.close()}/>
       </footer>
     </form>
   </dialog.Dialog>

@@ -6,7 +6,7 @@ import icons { Icon }
 import ../../src/reviews { Reading }
 import ../../src/room { Wording, Writer }
 import ../../src/summary { Note }
-import ./layout { ProseField }
+import ./layout { CancelButton, ProseField }
 
 // If the summary is reworded while it's on the screen, the next press is stopped and says so.
 pub view ReviewButtons(id: Text, author: Writer, wording: Wording) {
@@ -33,16 +33,7 @@ pub view ReviewButtons(id: Text, author: Writer, wording: Wording) {
       <drafts.Autosave name="note {author.id}"/>
       <footer>
         <button>"Return it"</button>
-        <button
-          type="button"
-          class="ghost"
-          on.click={
-            form.reset()
-            @is_returning = false
-          }
-        >
-          "Cancel"
-        </button>
+        <CancelButton on.cancel={@is_returning = false}/>
       </footer>
     </form>
   } else if author.verdicts.has(:accept) {

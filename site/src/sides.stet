@@ -7,7 +7,7 @@ import widgets/dialog
 import ../../share/proposal { Side }
 import ../../src/room { Room, Writer }
 import ../../src/stances { Stake }
-import ./layout { ProseField }
+import ./layout { CancelButton, ProseField }
 import ./parts { OptionLabel }
 import ./writers
 
@@ -76,16 +76,7 @@ view ArgumentForm(id: Text, me: Writer, on.close) {
     <drafts.Autosave name="argument {me.side.name}"/>
     <footer>
       <button>"Save argument"</button>
-      <button
-        type="button"
-        class="ghost"
-        on.click={
-          form.reset()
-          on.close()
-        }
-      >
-        "Cancel"
-      </button>
+      <CancelButton on.cancel={on.close()}/>
     </footer>
   </form>
 }
