@@ -1,14 +1,7 @@
-// A dispute's deadlines, why it's held, and where its lead sets them.
-import drafts
-import editing { Draft }
-import form_state
-import icons { Icon }
-import zone { LocalTime }
+// A dispute's deadlines, why it's held, and the fields for a new one's deadlines.
 import ../../share/hold { Hold, Reason }
 import ../../share/proposal { Proposal }
 import ../../share/schedule { Schedule, Timed, in_words }
-import ../../src/leading
-import ../../src/room { Room }
 import ./layout { Field }
 
 pub view DeadlineList(schedule: Schedule) {
@@ -55,82 +48,4 @@ pub view NewDeadlineFields() {
       }
     </div>
   </fieldset>
-}
-
-// Once its draft has been edited, even by code, a form takes any later change to the deadlines for
-// a clash. So this one edits the draft only to drop what was typed, and starts afresh if nothing is
-// left of the lead's edits.
-pub view DeadlineForm(dispute: Room) {
-  var draft = Draft.of(dispute.schedule)
-  var was_edited = false
-  var fresh_starts = 0
-
-  // What was typed for a stage that has since ended would have the whole form refused. A reload can
-  // bring it back too.
-  live has_late_sides = Timed.sides.has_ended(dispute.stage) and @draft.sides.text() != ""
-  live has_late_reviewing =
-    Timed.reviewing.has_ended(dispute.stage) and @draft.reviewing.text() != ""
-
-  task notice_edits {
-    run while form_state.is_dirty("deadline-form")
-
-    @was_edited = true
-  }
-
-  task follow_dispute {
-    restart on (dispute.schedule, @has_late_sides, @has_late_reviewing)
-
-    await sleep(0s)  // The draft takes in new deadlines just after the draw that shows them.
-    if @has_late_sides { @draft.sides.set(none) }
-    if @has_late_reviewing { @draft.reviewing.set(none) }
-    if @was_edited and @draft.value() == dispute.schedule {
-      @was_edited = false
-      @fresh_starts += 1
-    }
-  }
-
-  <form
-    id="deadline-form"
-    class="deadline-form"
-    edits={edit @draft}
-    key={(dispute.id, @fresh_starts)}
-    on.submit={
-      await Server.leading.set_deadlines(dispute.id, form)
-      @was_edited = false
-    }
-  >
-    <fieldset>
-      <legend>"Deadlines, in Polish time"</legend>
-      if not Timed.sides.has_ended(dispute.stage) {
-        <DeadlineField timed={:sides} draft={edit @draft.sides}/>
-      }
-      if not Timed.reviewing.has_ended(dispute.stage) {
-        <DeadlineField timed={:reviewing} draft={edit @draft.reviewing}/>
-      }
-      <DeadlineField timed={:voting} draft={edit @draft.voting}/>
-    </fieldset>
-    <drafts.Autosave name="deadlines"/>
-    <button>"Save deadlines"</button>
-  </form>
-}
-
-view DeadlineField(timed: Timed, edit draft: Draft<LocalTime?>) {
-  // A half-filled field already counts as blank, so only drawing it afresh empties it.
-  var clearings = 0
-
-  <div class="deadline-field">
-    <Field key={@clearings} label="For {timed.activity}" type="datetime-local" value={edit @draft}/>
-    <button
-      type="button"
-      class="ghost icon"
-      aria-label="Clear the deadline for {timed.activity}"
-      title="Clear"
-      on.click={
-        @draft.set(none)
-        @clearings += 1
-      }
-    >
-      <Icon name={icons.x}/>
-    </button>
-  </div>
 }

@@ -6,7 +6,7 @@ import ../../share/turnout { Turnout }
 import ../../src/leading
 import ../../src/room { Room }
 import ../../src/takeover
-import ./deadlines { DeadlineForm }
+import ./deadline_form { DeadlineForm }
 import ./writers
 
 pub view LeadPanel(dispute: Room, disabled_ids: List<Text>) {
