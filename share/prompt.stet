@@ -1,6 +1,7 @@
-// What a dispute can be waiting for from someone, as the page and the mail put it.
+// What a dispute can be waiting for from someone, as the page puts it under "Your turn" and as the
+// mail does.
 
-pub type ToDo =
+pub type Prompt =
   | take_side
   | write_summary
   | reword_summary
@@ -11,7 +12,7 @@ pub type ToDo =
   | break_tie
   | end_hold
 
-pub fn ToDo.wording(self) -> Text {
+pub fn Prompt.wording(self) -> Text {
   match self {
     :take_side => "Take a side"
     :write_summary => "State their case"

@@ -2,7 +2,7 @@
 import calls { Edit }
 import unicode
 import server/backend { Tx, User }
-import ../share/prompt { ToDo }
+import ../share/prompt { Prompt }
 import ../share/proposal { Proposal, Side }
 import ../share/schedule { Schedule }
 import ../share/stage { Stage }
@@ -21,7 +21,7 @@ pub data Listed {
   schedule: Schedule,
   is_held: Bool,
   headcounts: List<(Side, Int)>,
-  to_do: List<ToDo>,
+  to_do: List<Prompt>,
 }
 
 export query list(user: User, db: State) -> List<Listed> {

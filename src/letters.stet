@@ -1,6 +1,6 @@
 // What a mail about a dispute says, and whether it should still go.
 import server/members { Members }
-import ../share/prompt { ToDo }
+import ../share/prompt { Prompt }
 import ../share/schedule { Schedule }
 import ./notices { Notice }
 import ./state { State }
@@ -14,7 +14,7 @@ pub data Letter {
   heading: Heading,
   dispute_id: Text,
   question: Text,
-  to_do: List<ToDo> = [],
+  to_do: List<Prompt> = [],
   schedule: Schedule = Schedule {},
 }
 

@@ -1,6 +1,6 @@
 // SPEC.md and NOTES.md, written out plainly as a model. It shares only types with the server.
 import ../share/hold { Hold, Reason }
-import ../share/prompt { ToDo }
+import ../share/prompt { Prompt }
 import ../share/proposal { Side }
 import ../share/schedule { Timed }
 import ../share/stage { Stage }
@@ -32,8 +32,8 @@ pub data Dispute {
   plan: Plan = [none, none, none],
   set_in: [Hour; 3] = [0, 0, 0],  // When each deadline was last set.
   hold: Hold? = none,
-  mailed: List<(Who, ToDo)> = [],  // The prompts that have stood ever since they were mailed.
-  mail: List<(Who, Text)> = [],    // Each mail that's been sent, by its subject's first words.
+  mailed: List<(Who, Prompt)> = [],  // The prompts that have stood ever since they were mailed.
+  mail: List<(Who, Text)> = [],      // Each mail that's been sent, by its subject's first words.
 }
 
 pub data Model {
@@ -268,7 +268,7 @@ fn Writer.is_waiting(self) -> Bool {
   @wordings.last() is some(last) and last.accepted_by is none and last.returned_by.is_empty()
 }
 
-pub fn Model.prompts(self, dispute: Dispute, who: Who) -> List<ToDo> {
+pub fn Model.prompts(self, dispute: Dispute, who: Who) -> List<Prompt> {
   if @disabled.has(who) { return [] }
   (stage, is_running_it) = (dispute.stage, @is_running(dispute, who))
   is_before_close = stage is :choosing | :reviewing | :voting
@@ -277,7 +277,7 @@ pub fn Model.prompts(self, dispute: Dispute, who: Who) -> List<ToDo> {
     dispute.writers.count((other, it) => dispute.are_opponents(who, other) and it.is_waiting())
   all_earned = dispute.writers.all((_, it) => it.has_ballot())
   all_voted = dispute.writers.all((_, it) => it.vote is not none)
-  choices: List<(ToDo, Bool)> = [
+  choices: List<(Prompt, Bool)> = [
     (:end_hold, is_running_it and dispute.hold is not none),
     (:take_side, stage is :choosing and me is none and dispute.lead != who),
     (:vote, stage is :voting and me is some(it) and it.has_ballot() and it.vote is none),
@@ -295,8 +295,8 @@ pub fn Model.prompts(self, dispute: Dispute, who: Who) -> List<ToDo> {
   choices.filter(it => it.1).map(it => it.0)
 }
 
-fn Model.kinds(self, dispute: Dispute, who: Who) -> List<ToDo> {
-  @prompts(dispute, who).map(item => if item is :review(_) { ToDo.review(1) } else { item })
+fn Model.kinds(self, dispute: Dispute, who: Who) -> List<Prompt> {
+  @prompts(dispute, who).map(item => if item is :review(_) { Prompt.review(1) } else { item })
 }
 
 fn Writer.may_write(self, text: Str) -> Bool {

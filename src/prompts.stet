@@ -2,7 +2,7 @@
 import server/backend { Tx }
 import server/jobs { Queue }
 import server/members { Member, Members }
-import ../share/prompt { ToDo }
+import ../share/prompt { Prompt }
 import ./notices { Notice, Outbox }
 import ./state { Dispute, Seat, State }
 import ./to_do { Progress }
@@ -14,14 +14,14 @@ const time_before_mail = 10m
 const time_to_gather = 2m
 
 // One appearance of a prompt. It's forgotten when the prompt goes.
-pub data Prompt { kind: ToDo, since: Moment, queued_at: Moment? = none }
+pub data Appearance { kind: Prompt, since: Moment, queued_at: Moment? = none }
 
-pub fn Prompt.mail_due(self) -> Moment? {
+pub fn Appearance.mail_due(self) -> Moment? {
   if @queued_at is none { @since + time_before_mail + time_to_gather } else { none }
 }
 
 // A changed number of summaries to review isn't a new prompt.
-fn kind_of(item: ToDo) -> ToDo {
+fn kind_of(item: Prompt) -> Prompt {
   if item is :review(_) { :review(0) } else { item }
 }
 
@@ -54,7 +54,7 @@ fn follow(
   known = db.prompts.get(seat) else []
 
   // Someone who can't sign in sees no prompts, so theirs appear once they can.
-  items: List<ToDo> = if member.disabled or member.invited {
+  items: List<Prompt> = if member.disabled or member.invited {
     []
   } else {
     to_do.list_for(db, member.id, member.role, id, dispute, progress)
@@ -62,7 +62,7 @@ fn follow(
 
   standing = items.map(item => {
     known.first_where(it => it.kind == kind_of(item))
-      else Prompt { kind: kind_of(item), since: now }
+      else Appearance { kind: kind_of(item), since: now }
   })
 
   if standing == known { return }
@@ -71,14 +71,14 @@ fn follow(
 
 // Queues one mail for all of a person's prompts in a dispute that have now stood long enough.
 pub fn queue_mail(edit db: State, edit tx: Tx, seat: Seat) {
-  var prompts = db.prompts.get(seat) else panic("a row that's due is there")
-  for edit prompt in prompts {
-    if prompt.queued_at is none and prompt.since + time_before_mail <= tx.now {
-      prompt.queued_at = tx.now
+  var standing = db.prompts.get(seat) else panic("a row that's due is there")
+  for edit appearance in standing {
+    if appearance.queued_at is none and appearance.since + time_before_mail <= tx.now {
+      appearance.queued_at = tx.now
     }
   }
 
-  db.prompts.put(seat, prompts)
+  db.prompts.put(seat, standing)
   (dispute_id, person_id) = seat
   Outbox {}.add(edit tx, person_id, Notice { dispute_id, person_id, occasion: :turn(tx.now) })
 }

@@ -3,7 +3,7 @@ import server/backend { User }
 import ../share/hold { Hold }
 import ../share/outcome { Outcome }
 import ../share/press { Press }
-import ../share/prompt { ToDo }
+import ../share/prompt { Prompt }
 import ../share/proposal { Proposal, Prose, Side }
 import ../share/schedule { Schedule }
 import ../share/stage { Stage }
@@ -52,7 +52,7 @@ pub data Room {
   my_vote: Side?,
   my_press: Press?,  // The one that cast `my_vote`.
   allowed: List<Action>,
-  to_do: List<ToDo>,
+  to_do: List<Prompt>,
 }
 
 export query show(user: User, db: State, id: Text) -> Room {

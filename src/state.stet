@@ -14,7 +14,7 @@ import ../share/turnout { BallotStatus, Turnout }
 import ../share/wordings { max_wordings }
 import ./deadlines { Deadlines }
 import ./notices
-import ./prompts { Prompt }
+import ./prompts { Appearance }
 import ./roles { Role }
 import ./rules
 import ./summary { Summary }
@@ -73,8 +73,8 @@ pub AnnouncementIndexes is store.Indexes<(Text, Moment), Occasion> {
 
 pub data PromptIndexes { mail_due: store.Due }
 
-pub PromptIndexes is store.Indexes<Seat, List<Prompt>> {
-  fn add_keys(edit self, _seat: Seat, standing: List<Prompt>) {
+pub PromptIndexes is store.Indexes<Seat, List<Appearance>> {
+  fn add_keys(edit self, _seat: Seat, standing: List<Appearance>) {
     @mail_due.add(standing.filter_map(it => it.mail_due()).min())
   }
 }
@@ -91,7 +91,7 @@ pub type State {
   pub summaries: store.Table<Seat, Summary> = store.Table(),
   pub ballots: store.Table<Seat, Private<Ballot>> = store.Table(),  // each owned by its voter
   pub mail_choices: store.Table<Text, Bool> = store.Table(),  // by user id, for those who've chosen
-  pub prompts: store.Table<Seat, List<Prompt>, store.InMemory, PromptIndexes> = store.Table(),
+  pub prompts: store.Table<Seat, List<Appearance>, store.InMemory, PromptIndexes> = store.Table(),
 
   // Mail that's to go to several people, by its dispute's id and when it's due.
   pub announcements: store.Table<(Text, Moment), Occasion, store.InMemory, AnnouncementIndexes> =

@@ -1,6 +1,6 @@
-// What a dispute is waiting for from one person.
+// Works out one person's prompts: what a dispute is waiting for from them.
 import server/backend { User }
-import ../share/prompt { ToDo }
+import ../share/prompt { Prompt }
 import ../share/proposal { Side }
 import ./access
 import ./state { Dispute, State }
@@ -19,7 +19,7 @@ pub fn progress(db: State, id: Str) -> Progress {
   }
 }
 
-pub fn list(db: State, user: User, id: Str, dispute: Dispute) -> List<ToDo> {
+pub fn list(db: State, user: User, id: Str, dispute: Dispute) -> List<Prompt> {
   list_for(db, user.id, user.role, id, dispute, progress(db, id))
 }
 
@@ -31,13 +31,13 @@ pub fn list_for(
   id: Str,
   dispute: Dispute,
   others: Progress,
-) -> List<ToDo> {
+) -> List<Prompt> {
   allowed = access.allowed(db, user_id, role, id, dispute)
   (side, standing) = (db.starting_side(id, user_id), db.standing(id, user_id))
   needs_rewording = standing is :returned and db.has_wordings_left(id, user_id)
   to_review = if side == Side.a { others.unreviewed_on_b } else { others.unreviewed_on_a }
 
-  var found = List<ToDo>()
+  var found = List<Prompt>()
   if allowed.has(:set_deadlines) and dispute.hold is not none { found.push(:end_hold) }
   if allowed.has(:take_side) and side is none { found.push(:take_side) }
   if allowed.has(:vote) and not db.ballots.has((id, user_id)) { found.push(:vote) }

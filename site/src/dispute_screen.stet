@@ -1,7 +1,7 @@
 // One dispute, from its question to its result.
 import widgets/relative_time { RelativeTime }
 import widgets/tabs
-import ../../share/prompt { ToDo }
+import ../../share/prompt { Prompt }
 import ../../src/room { Room }
 import ./ballot { Ballot }
 import ./deadlines { DeadlineList, HoldNotice }
@@ -22,7 +22,7 @@ table Tab   | title: Str {
 }
 
 // The lead's panel, where a hold is ended, is beside every tab.
-table tab_for(item: ToDo) -> Tab? {
+table tab_for(item: Prompt) -> Tab? {
   :end_hold                                        => none
   :take_side                                       => :cases
   :write_summary or :reword_summary or :review(_)  => :summaries
@@ -30,7 +30,7 @@ table tab_for(item: ToDo) -> Tab? {
 }
 
 // The id of the element where it's done.
-table place_for(item: ToDo) -> Literal {
+table place_for(item: Prompt) -> Literal {
   :write_summary or :reword_summary      => "my-summary"
   :review(_)                             => "others-summaries"
   :open_vote or :close_vote or :end_hold => "lead-panel"
@@ -68,7 +68,7 @@ view DisputeScreen(id: Text) at "/disputes/{id}" in Shell {
     @tab = :cases
   }
 
-  fn go_to(item: ToDo) {
+  fn go_to(item: Prompt) {
     @tab = tab_for(item) else @tab
     Window.focus(place_for(item))
   }
