@@ -28,8 +28,8 @@ test "each route keeps users apart" with scenarios {
 }
 
 // The test above lets a `:shared` route send anything. This one plays a scene twice, changing only
-// a secret, and fails if any route then sends an outsider something different. Copy it for each
-// thing that your app hides, such as a private title or a bid.
+// a secret, and fails if any route then sends an outsider something different. ballots.tests and
+// summaries.tests do the same for votes and summaries.
 test "only a lead can tell what a writer's email address is" with scenarios {
   set_time_limit(5m)
   two_worlds.run(play, worlds => {
@@ -75,7 +75,7 @@ test "only a lead can tell who has been invited, or disabled without a side" wit
   })
 }
 
-// List what a lower role may use after `except`, so that a route that's added later is refused too.
+// These name what's allowed, after `except`, so that a route that's added later has to refuse too.
 const only_for_admins = """
   /_calls/people/* except /_calls/people/list /_calls/people/invite /_calls/people/withdraw
   """
@@ -85,8 +85,8 @@ const needs_an_account = """
   /_calls/sign_out
   """
 
-// This is called for each of two users, on one server. If the test can't make an export work, it
-// prints a line to add here, and a release waits for that.
+// This is called for each of two writers, on one server. It does what the test needs in order to
+// make every export work.
 fn set_up_users(name: Str) -> Customer {
   (user, signed_out, admin) = (joined(name), joined("old-{name}"), the_admin())
   expect signed_out.client.post("/_calls/sign_out", "").status() == 204

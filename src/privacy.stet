@@ -40,7 +40,9 @@ pub fn room_hides_votes(
   before = copy db
   db.ballots.put(seat, Private(seat.1, other))
 
-  // A whole room is too much to compare in one step, so its larger parts go first.
+  // A whole room is too much to compare in one step, so its larger parts go first. The prover needs
+  // these steps written out after each swap, and can't prove them from a lemma or a spec function.
+  // So `room_hides_summaries` has a copy.
   if db.disputes.get(id) is some(saved) {
     writers = (room.writers(before, user, id, saved), room.writers(db, user, id, saved))
     prove identical(writers.0, writers.1)
@@ -57,7 +59,8 @@ pub fn room_hides_votes(
   are_same(answer(() => room.show(user, before, id)), answer(() => room.show(user, db, id)))
 }
 
-pub fn lists_hide_votes(
+// This and `other_queries_hide_summaries` cover each `Query`, below.
+pub fn other_queries_hide_votes(
   edit db: State,
   accounts: Members,
   user: User,
@@ -118,6 +121,8 @@ pub fn room_hides_summaries(
   if not is_hidden_summary(db, user, seat, other) { return proof_only(true) }
   before = copy db
   db.summaries.put(seat, other)
+
+  // The prover needs this copy of the steps in `room_hides_votes`, which says why.
   if db.disputes.get(id) is some(saved) {
     writers = (room.writers(before, user, id, saved), room.writers(db, user, id, saved))
     prove identical(writers.0, writers.1)
@@ -134,7 +139,7 @@ pub fn room_hides_summaries(
   are_same(answer(() => room.show(user, before, id)), answer(() => room.show(user, db, id)))
 }
 
-pub fn lists_hide_summaries(
+pub fn other_queries_hide_summaries(
   edit db: State,
   accounts: Members,
   user: User,

@@ -1,4 +1,4 @@
-// The server's routes.
+// The server's routes, and the work that it does in the background.
 import server/backend
 import server/http
 import ./account
@@ -19,7 +19,6 @@ import ./summaries
 import ./takeover
 import ./timekeeper
 
-// To keep one user from filling the server, add `calls_per_tenant` (`stet doc OVERLOAD`).
 pub fn config() -> http.Config {
   http.Config {
     logged_params: ["id"],  // The log shows each mutation's id, so it mustn't be a secret.

@@ -219,8 +219,8 @@ pub fn Change.wordings_are_kept(self) -> Bool {
   })
 }
 
-// A summary is saved and sent whole, so neither of its lists may grow without end. It has only so
-// many wordings, and each of those has at most one note from each reviewer.
+// A summary is one row, which is saved whole at each change, so neither of its lists may grow
+// without end. It has only so many wordings, and each has at most one note from each reviewer.
 pub fn Change.summaries_stay_small(self) -> Bool {
   @after.summaries.all_changes(@before.summaries, (_, earlier, later) => {
     (some(previous), some(summary)) = (earlier, later) else return true

@@ -67,7 +67,8 @@ pub fn act(edit db: State, edit tx: Tx, id: Str) {
   db.disputes.put(id, later)
 }
 
-// The ticket's four reasons, in terms of the saved rows.
+// Whether this is a reason to hold the dispute at that deadline, in terms of the saved rows. It
+// checks `reasons_to_hold`, so it has its own wording.
 spec fn applies(
   db: State,
   accounts: Members,
