@@ -36,11 +36,11 @@ The page shows “She lives” with “Won the vote, 2 to 0.” It counts one ch
 
 **The vote is fair.** Nobody takes a side, words a summary, reviews one or votes for someone else. Sides never change once they're locked, and the lead has none. Only an opponent can accept a summary, and only in its current wording, and rewording it takes the acceptance away. The result has one vote for each ballot whose writer's current summary an opponent accepted, and its changed minds are those that went against their writer's starting side. The option with more votes wins, the lead picks only in a tie, and the count never changes afterward.
 
-**Fair calls go through.** An opponent can review a current wording, and a writer can cast an earned vote unless it would replace one that their screen didn't know of. The lead can open the vote, break a tie, and close the vote if the earned and cast ballots are as their screen reports. Once a lead has gone, another who has no side can take over. Each of these waits a moment if a deadline has just come.
+**Fair calls go through.** An opponent can accept a current wording that nobody has accepted, or return it once. A writer can cast an earned vote unless it would replace one that their screen didn't know of. The lead can open the vote, break a tie, and close the vote if the earned and cast ballots are as their screen reports. Once an open dispute's lead has gone, another who has no side in it can take over. Each of these waits a moment if a deadline has just come.
 
-**Only the right person or a deadline changes things.** A dispute is changed only by its lead, a deadline or a takeover, and never goes back a stage. Once a deadline has come, no side, summary or ballot changes until the server has acted on it. It holds the dispute for just the reasons in NOTES.md, and otherwise moves it on. Wordings and notes are never altered or removed after the lock. Only an admin disables or enables someone, or withdraws a disabled person's invitation. Only an admin renames someone who has joined, though for invitations that rests on a check at every call.
+**Only the right person or a deadline changes things.** Only its own lead edits a dispute or sets its deadlines, and nobody replaces a lead who is still there. Only that lead or a deadline moves it on, and it never goes back a stage. Once a deadline has come, no side, summary or ballot changes until the server has acted on it. The server then holds the dispute for just the reasons in NOTES.md, and otherwise moves it on. Wordings and notes are never altered or removed after the lock. Only an admin disables or enables someone, or withdraws a disabled person's invitation. Only an admin renames someone who has joined, though for invitations that rests on a check at every call.
 
-**Secrets stay secret.** What the server sends for a dispute, a summary's history, the list of disputes or the canon doesn't depend on how anyone else voted, apart from the result. Nor does it depend on the words or notes of a summary that its reader may not read, though it does show whether that was accepted, and by whom. A mail about a dispute doesn't depend on how anyone voted, on any summary's words or on the options. It goes only to the person whom it's for, and only if they've joined, aren't disabled and want mail. These proofs are about what a reply says, and not how long it takes.
+**Secrets stay secret.** What the server sends for a dispute, a summary's history, the list of disputes or the canon doesn't depend on how anyone else voted, apart from the result. Nor does it depend on the words or notes of a summary that its reader may not read. That proof doesn't hide whether a summary exists, was returned or was accepted, or who accepted it. A mail about a dispute doesn't depend on how anyone voted, on any summary's words or on the options. It goes only to the person whom it's for, and only if they've joined, aren't disabled and want mail. These proofs are about what a reply says, and not how long it takes.
 
 **A download is faithful.** Its text has the question, the pitches, the arguments and the summaries that the server sent, whole and unchanged, and the winner that it works out is the right one.
 
